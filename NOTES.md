@@ -1,0 +1,26 @@
+# Notes
+
+## Open questions
+- **Where is the boat between calls?** The brief doesn't say. We take it that the boat may leave as soon as a call ends, and may sail at night. A call at short notice is measured from the call before it, and not from the moment of publishing, so the skipper has to judge that one.
+- **Are newly published weeks "added" calls?** We say no. A notice is for a difference from what a village had been told, so the first timetable, and regular calls after the last one's end, bring none.
+- **Is the timetable public?** We say yes, like the sheet on the quay. An account is only needed to follow a village.
+
+## Rules that always hold
+Who may see and do what:
+- A **visitor** sees each village's published visits and changes, and nothing else.
+- A **resident** also chooses their own village, and may have its changes mailed to them. Nobody else sees or changes that choice. Anyone can join as a resident.
+- The **librarian** edits the draft: villages, sailing times, rounds and exceptions. They can't publish.
+- The **skipper** reads the draft, and publishes it or sends it back. They can't edit it.
+- An **admin** gives out roles, and can do the librarian's work. They can't publish either.
+
+The timetable:
+1. Published calls always leave the boat enough time to sail from each to the next.
+2. A village gets a notice when its own published dates or times differ, and only then.
+3. Nothing that the librarian does reaches residents until the skipper publishes it, not even a village's name.
+4. The skipper publishes just the draft that they were looking at.
+5. A visit that has begun never changes, and no visit is added in the past.
+6. No exception is lost silently. It takes effect, or it's flagged, or someone withdraws it and that's recorded.
+
+## Other rules
+- All times are Norwegian, wherever the reader is. Sailing time is real time, so the night when the clocks go forward is an hour shorter.
+- A sailing time is the same in both directions. It's never guessed: two villages that follow each other need a time of their own.

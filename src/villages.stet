@@ -1,0 +1,47 @@
+// The villages in the draft.
+import calls { Edit, Seen }
+import unicode
+import server/backend { Tx, User }
+import ../share/village { ListedVillage, Village }
+import ./access
+import ./state { Draft, SavedVillage, State }
+
+export query list(user: User, db: State) -> List<ListedVillage> {
+  access.draft(db, user).listed_villages()
+}
+
+export mutation add(user: User, edit db: State, edit tx: Tx, village: Village) -> Text {
+  access.permit(user, :edit_draft)
+  id = tx.new_id()
+  check_name_is_free(db.draft, id, village.name)
+  db.draft.villages.insert(id, SavedVillage { village })
+  id
+}
+
+export mutation update(user: User, edit db: State, id: Text, change: Edit<Village>) -> Village {
+  access.permit(user, :edit_draft)
+  village = change.over(find(db.draft, id))
+  check_name_is_free(db.draft, id, village.name)
+  db.draft.villages.put(id, SavedVillage { village })
+  village
+}
+
+export mutation remove(user: User, edit db: State, seen: Seen<ListedVillage>) {
+  access.permit(user, :edit_draft)
+  id = seen.value.id
+  village = db.draft.villages.get(id)?.village else return
+  seen.check_unchanged(ListedVillage { id, village })
+  db.draft.villages.remove(id)
+}
+
+pub fn find(draft: Draft, id: Str) -> Village {
+  draft.villages.get(id)?.village else fail calls.invalid("That village has been removed.")
+}
+
+fn check_name_is_free(draft: Draft, id: Str, name: Str) {
+  for other in draft.listed_villages() {
+    if other.id != id and unicode.name_key(other.village.name) == unicode.name_key(name) {
+      fail calls.invalid("There's already a village called {other.village.name}.", field: "name")
+    }
+  }
+}

@@ -1,0 +1,47 @@
+import test_tabs { css }
+import server/scenarios
+import ./main { play }
+import ./people { invited }
+
+test "the librarian adds, renames and removes villages" with scenarios, test_tabs {
+  play(() => {
+    tab = invited("liv", :librarian).0.open_tab("/sailing")
+    expect tab.is_visible("There are no villages yet.")
+    for name in ["Vik", "Åsen"] {
+      tab.type("New village", name)
+      tab.click("Add village")
+    }
+
+    tab.click("Edit Vik")
+    tab.type("Name", "Vika")
+    tab.type("Quay", "Ferry quay")
+    tab.click("Save")
+    expect tab.texts(css(".villages strong")) == ["Vika", "Åsen"] and tab.is_visible("Ferry quay")
+    tab.click("Remove Åsen")
+    tab.click("Remove")
+    expect tab.texts(css(".villages strong")) == ["Vika"]
+  })
+}
+
+test "two villages can't have the same name, however it's spelled" with scenarios {
+  play(() => {
+    (liv, _) = invited("liv", :librarian)
+    _ = liv.send(Server.villages.add(Village { name: "Åsen" }))
+    vik = liv.send(Server.villages.add(Village { name: "Vik" }))
+    expect liv.send(Server.villages.add(Village { name: " åSEN" })) fails e
+      and e.message == "There's already a village called Åsen."
+    renaming = Edit.of(Village { name: "Vik" }, Village { name: "Åsen" })
+    expect liv.send(Server.villages.update(vik, renaming)) fails e and e.kind is :invalid
+  })
+}
+
+test "the skipper sees the villages, but can't change them" with scenarios, test_tabs {
+  play(() => {
+    _ = invited("liv", :librarian).0.send(Server.villages.add(Village { name: "Vik" }))
+    (sverre, _) = invited("sverre", :skipper)
+    tab = sverre.open_tab("/sailing")
+    expect tab.is_visible("Vik") and not tab.is_visible("Add village")
+    expect sverre.send(Server.villages.add(Village { name: "Nes" })) fails e
+      and e.message == "Only the librarian can change the draft."
+  })
+}

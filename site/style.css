@@ -18,3 +18,8 @@ fieldset[name=code] { display: contents }
 .fields { display: flex; flex-flow: row wrap; align-items: start; gap: 0.75rem; max-width: none }
 .fields > div, .fields > label { flex: 1 1 8rem; min-width: 0 }
 .fields > button { margin-top: 1.6rem }
+
+.chart td button { font-variant-numeric: tabular-nums; opacity: 1 }
+.chart td button:enabled { color: var(--primary-text) }
+.chart td button:enabled:hover { text-decoration: underline }
+.chart td button.unset { color: var(--muted-foreground); font-style: italic }

@@ -32,7 +32,8 @@ test "only an admin can tell what a member's email address is" with scenarios {
 
 // What a role may use is listed after `except`, so that a route that's added later is refused too.
 const not_for_the_skipper = """
-  /_calls/people/* /_calls/villages/* except /_calls/villages/list
+  /_calls/people/* /_calls/villages/* /_calls/sailing_times/*
+  except /_calls/villages/list /_calls/sailing_times/list
   """
 
 const not_for_the_librarian = "/_calls/people/*"
@@ -48,7 +49,7 @@ fn set_up_users(name: Str) -> Customer {
   Customer {
     people: [user],
     staff: [copy admin, copy librarian, copy skipper],
-    staff_only: ["/_calls/people/*", "/_calls/villages/*"],
+    staff_only: ["/_calls/people/*", "/_calls/villages/*", "/_calls/sailing_times/*"],
     refused: [
       (signed_out, "/_calls/account/me"),
       (librarian, not_for_the_librarian),

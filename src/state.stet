@@ -3,6 +3,7 @@
 import server/members
 import server/saved_state
 import server/store
+import ../share/sailing { Crossing, SailingMinutes }
 import ../share/village { ListedVillage, Village }
 import ./roles
 import ./roles { Role }
@@ -17,6 +18,9 @@ pub data SavedVillage { village: Village }
 // What the librarian works on. Residents see none of it.
 pub data Draft {
   villages: store.Table<Text, SavedVillage> = store.Table(),  // by id
+
+  // By the two villages' ids, with the lower one first.
+  sailing_times: store.Table<(Text, Text), SailingMinutes> = store.Table(),
 }
 
 pub Draft is store.Tables
@@ -24,6 +28,11 @@ pub Draft is store.Tables
 // In the order that they were added, which is usually the order along the fjord.
 pub fn Draft.listed_villages(self) -> List<ListedVillage> {
   @villages.all().map(row => ListedVillage { id: row.key(), village: row.value().village })
+}
+
+pub fn Draft.crossings(self) -> List<Crossing> {
+  @sailing_times.all()
+    .map(row => Crossing { from: row.key().0, to: row.key().1, minutes: row.value() })
 }
 
 pub type State {
@@ -68,6 +77,7 @@ pub State is saved_state.Stored {
 }
 
 fn Draft.is_same_as(self, before: Draft) -> Bool {
-  Draft { villages } = self
+  Draft { villages, sailing_times } = self
   villages.all_changes(before.villages, (_, _, _) => false)
+    and sailing_times.all_changes(before.sailing_times, (_, _, _) => false)
 }

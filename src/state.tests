@@ -23,4 +23,5 @@ test "only the librarian changes the draft" (role: Role) {
   may_draft = role is :librarian | :admin
   expect is_allowed(role, db => db.draft.villages.put("vik", named("Vika"))) == may_draft
   expect is_allowed(role, db => db.draft.villages.remove("vik")) == may_draft
+  expect is_allowed(role, db => db.draft.sailing_times.put(("nes", "vik"), 40)) == may_draft
 }

@@ -32,6 +32,9 @@ export mutation remove(user: User, edit db: State, seen: Seen<ListedVillage>) {
   village = db.draft.villages.get(id)?.village else return
   seen.check_unchanged(ListedVillage { id, village })
   db.draft.villages.remove(id)
+  for pair in db.draft.sailing_times.all().keys() {
+    if pair.0 == id or pair.1 == id { db.draft.sailing_times.remove(pair) }
+  }
 }
 
 pub fn find(draft: Draft, id: Str) -> Village {

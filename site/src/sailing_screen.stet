@@ -1,13 +1,16 @@
-// The villages that the boat serves.
+// The villages that the boat serves, and the sailing times between them.
 import icons { Icon }
 import ../../src/account
+import ../../src/sailing_times
 import ../../src/villages
 import ./layout { Wide }
+import ./sailing_chart { SailingChart }
 import ./village_forms { NewVillageForm, VillageRow }
 
 view SailingScreen() at "/sailing" in Wide {
   live me = await Server.account.me()
   live listed = await Server.villages.list()
+  live crossings = await Server.sailing_times.list()
   live may_edit = @me.allowed.has(:edit_draft)
 
   <title>"Villages"</title>
@@ -27,4 +30,13 @@ view SailingScreen() at "/sailing" in Wide {
     </ul>
     if @may_edit { <NewVillageForm/> }
   </section>
+  if @listed.size >= 2 {
+    <section>
+      <h2>"Sailing times"</h2>
+      <p class="muted">
+        "You only need those that the boat sails. The plan flags any that's missing."
+      </p>
+      <SailingChart villages={@listed} crossings={@crossings} may_edit={@may_edit}/>
+    </section>
+  }
 }

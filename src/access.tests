@@ -32,8 +32,8 @@ test "only an admin can tell what a member's email address is" with scenarios {
 
 // What a role may use is listed after `except`, so that a route that's added later is refused too.
 const not_for_the_skipper = """
-  /_calls/people/* /_calls/villages/* /_calls/sailing_times/*
-  except /_calls/villages/list /_calls/sailing_times/list
+  /_calls/* except /_calls/account/* /_calls/reset/* /_calls/session /_calls/sign_out
+  /_calls/villages/list /_calls/sailing_times/list /_calls/rounds/pattern /_calls/rounds/one
   """
 
 const not_for_the_librarian = "/_calls/people/*"
@@ -49,7 +49,9 @@ fn set_up_users(name: Str) -> Customer {
   Customer {
     people: [user],
     staff: [copy admin, copy librarian, copy skipper],
-    staff_only: ["/_calls/people/*", "/_calls/villages/*", "/_calls/sailing_times/*"],
+    staff_only: [
+      "/_calls/people/*", "/_calls/villages/*", "/_calls/sailing_times/*", "/_calls/rounds/*",
+    ],
     refused: [
       (signed_out, "/_calls/account/me"),
       (librarian, not_for_the_librarian),

@@ -5,6 +5,7 @@ import ./account
 import ./account_mail
 import ./people
 import ./reset
+import ./rounds
 import ./sailing_times
 import ./state { database }
 import ./villages
@@ -21,6 +22,7 @@ pub fn add(edit router: backend.Router) {
   account.add_routes(edit router)
   people.add_routes(edit router)
   reset.add_routes(edit router)
+  rounds.add_routes(edit router)
   sailing_times.add_routes(edit router)
   villages.add_routes(edit router)
   backend.add_sign_out(edit router, database)

@@ -3,6 +3,7 @@
 import server/members
 import server/saved_state
 import server/store
+import ../share/round { ListedRound, Round }
 import ../share/sailing { Crossing, SailingMinutes }
 import ../share/village { ListedVillage, Village }
 import ./roles
@@ -14,6 +15,7 @@ pub type UserName = Text
 
 // A row wraps what the page sends, so that a caller can't set a field that's added to it later.
 pub data SavedVillage { village: Village }
+pub data SavedRound { round: Round }
 
 // What the librarian works on. Residents see none of it.
 pub data Draft {
@@ -21,6 +23,7 @@ pub data Draft {
 
   // By the two villages' ids, with the lower one first.
   sailing_times: store.Table<(Text, Text), SailingMinutes> = store.Table(),
+  rounds: store.Table<Text, SavedRound> = store.Table(),  // by id
 }
 
 pub Draft is store.Tables
@@ -33,6 +36,10 @@ pub fn Draft.listed_villages(self) -> List<ListedVillage> {
 pub fn Draft.crossings(self) -> List<Crossing> {
   @sailing_times.all()
     .map(row => Crossing { from: row.key().0, to: row.key().1, minutes: row.value() })
+}
+
+pub fn Draft.listed_rounds(self) -> List<ListedRound> {
+  @rounds.all().map(row => ListedRound { id: row.key(), round: row.value().round })
 }
 
 pub type State {
@@ -77,7 +84,8 @@ pub State is saved_state.Stored {
 }
 
 fn Draft.is_same_as(self, before: Draft) -> Bool {
-  Draft { villages, sailing_times } = self
+  Draft { villages, sailing_times, rounds } = self
   villages.all_changes(before.villages, (_, _, _) => false)
     and sailing_times.all_changes(before.sailing_times, (_, _, _) => false)
+    and rounds.all_changes(before.rounds, (_, _, _) => false)
 }

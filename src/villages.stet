@@ -31,6 +31,7 @@ export mutation remove(user: User, edit db: State, seen: Seen<ListedVillage>) {
   id = seen.value.id
   village = db.draft.villages.get(id)?.village else return
   seen.check_unchanged(ListedVillage { id, village })
+  check_is_unused(db.draft, seen.value)
   db.draft.villages.remove(id)
   for pair in db.draft.sailing_times.all().keys() {
     if pair.0 == id or pair.1 == id { db.draft.sailing_times.remove(pair) }
@@ -45,6 +46,15 @@ fn check_name_is_free(draft: Draft, id: Str, name: Str) {
   for other in draft.listed_villages() {
     if other.id != id and unicode.name_key(other.village.name) == unicode.name_key(name) {
       fail calls.invalid("There's already a village called {other.village.name}.", field: "name")
+    }
+  }
+}
+
+fn check_is_unused(draft: Draft, listed: ListedVillage) {
+  name = listed.village.name
+  for saved in draft.rounds.all().values() {
+    if saved.round.stops.any(stop => stop.village_id == listed.id) {
+      fail calls.invalid("Take {name} off the round {saved.round.name} first.")
     }
   }
 }

@@ -1,0 +1,53 @@
+// The small fjord that the scenes share. A scene starts on Monday 1 March 2027, at 10:00 in Norway.
+import calls { Edit }
+import time { Date, TimeOfDay }
+import server/scenarios { TestClient }
+import ../share/round { ClockTime, Round, Stop, Stops, Weekday }
+import ../share/sailing { SailingMinutes }
+import ../share/village { Village }
+import ./people { invited }
+import ./sailing_times
+import ./villages
+
+pub data Fjord { liv: TestClient, sverre: TestClient, vik: Text, nes: Text, dal: Text }
+
+// Liv is the librarian and Sverre the skipper. Vik to Nes takes 30 minutes, and Nes to Dal 45.
+// Nobody has timed Vik to Dal.
+pub fn fjord() -> Fjord {
+  (liv, _) = invited("liv", :librarian)
+  fjord = Fjord {
+    sverre: invited("sverre", :skipper).0,
+    vik: liv.send(Server.villages.add(Village { name: "Vik", quay: "Ferry quay" })),
+    nes: liv.send(Server.villages.add(Village { name: "Nes" })),
+    dal: liv.send(Server.villages.add(Village { name: "Dal" })),
+    liv,
+  }
+
+  fjord.time(fjord.vik, fjord.nes, none, 30)
+  fjord.time(fjord.nes, fjord.dal, none, 45)
+  fjord
+}
+
+pub fn Fjord.time(self, from: Str, to: Str, was: SailingMinutes?, minutes: SailingMinutes?) {
+  _ = @liv.send(Server.sailing_times.set(from, to, Edit.of(was, minutes)))
+}
+
+pub fn march(day: Int) -> Date { Date.of(2027, 3, day) else panic("no such day") }
+
+pub fn clock(text: Str) -> ClockTime {
+  ClockTime.of(TimeOfDay.parse(text) else panic("not a time")) else panic("it has seconds")
+}
+
+// A weekly round that stays for an hour in each village, and arrives at the time that's given.
+pub fn weekly(weekday: Weekday, arrivals: [(Text, Text)]) -> Round {
+  stops = List.filled_by(arrivals.size, id => {
+    Stop { id, village_id: arrivals[id].0, arrives: clock(arrivals[id].1), stay: 60 }
+  })
+
+  Round {
+    name: if weekday is :tuesday { "Inner fjord" } else { "Outer fjord" },
+    weekday,
+    starts_on: march(1),
+    stops: Stops.of(stops) else panic("a village comes twice"),
+  }
+}

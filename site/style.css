@@ -23,3 +23,19 @@ fieldset[name=code] { display: contents }
 .chart td button:enabled { color: var(--primary-text) }
 .chart td button:enabled:hover { text-decoration: underline }
 .chart td button.unset { color: var(--muted-foreground); font-style: italic }
+
+.cards { display: grid; grid-template-columns: repeat(auto-fill, minmax(min(17rem, 100%), 1fr)); gap: 1rem }
+
+/* A round's stops, strung on a line like the harbors on a ferry's route map. */
+.route { display: grid; margin: 0; padding: 0; list-style: none }
+.route li { position: relative; display: grid; grid-template-columns: 4.75rem 1fr auto; margin: 0; padding-block: 0.35rem }
+.route time { font-variant-numeric: tabular-nums }
+.route li::before, .route li::after { content: ""; position: absolute; inset-inline-start: 3.65rem; translate: -50% }
+.route li::before { inset-block: 0; border-inline-start: 2px solid var(--primary-text) }
+.route li:first-child::before { top: 50% }
+.route li:last-child::before { bottom: 50% }
+.route li::after { top: calc(50% - 6px); width: 12px; height: 12px; border: 2px solid var(--primary-text); border-radius: 50%; background: var(--card); box-sizing: border-box }
+.round .next-dates { margin-top: auto }
+.stop > label:first-child { flex: 2 1 11rem }
+.stop > div { flex-basis: 6rem }
+.leg-hint { padding-inline-start: 0.75rem; border-inline-start: 2px dotted var(--border) }

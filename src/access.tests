@@ -1,9 +1,13 @@
 import server/access_test { Customer }
-import server/scenarios { anonymous }
+import server/scenarios { TestClient, anonymous }
 import server/two_worlds
+import ../share/village { Village, VillageName }
 import ./account { joined, signed_in }
+import ./fjord { weekly }
 import ./main { play }
 import ./people { invited }
+import ./villages
+import ./rounds
 
 // This fails if a user can see or change what's another's, or use what's only for staff. It finds
 // each export by itself.
@@ -46,6 +50,7 @@ fn set_up_users(name: Str) -> Customer {
   (librarian, _) = invited("librarian-{name}", :librarian)
   (skipper, _) = invited("skipper-{name}", :skipper)
   (leaver, leaver_id) = invited("left-{name}", :librarian)
+  draft_a_round(librarian, name)
   Customer {
     people: [user],
     staff: [copy admin, copy librarian, copy skipper],
@@ -59,4 +64,13 @@ fn set_up_users(name: Str) -> Customer {
     ],
     leavers: [(leaver, admin.new_call(Server.people.set_disabled(leaver_id, true)))],
   }
+}
+
+// The test can't make up a time of day, so it copies these requests.
+fn draft_a_round(librarian: TestClient, name: Str) {
+  village = Village { name: VillageName.of(name) else panic("it's short") }
+  village_id = librarian.send(Server.villages.add(village))
+  round = weekly(:tuesday, [(village_id, "10:00")])
+  id = librarian.send(Server.rounds.add(round))
+  _ = librarian.send(Server.rounds.update(id, calls.Edit.of(round, round)))
 }

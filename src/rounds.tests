@@ -1,3 +1,4 @@
+import test_tabs { css }
 import server/scenarios
 import ./fjord { fjord, march, weekly }
 import ./main { play }
@@ -45,5 +46,59 @@ test "a village isn't removed while a round calls there" with scenarios {
     vik = copy f.liv.send(Server.villages.list())[0]
     expect f.liv.send(Server.villages.remove(Seen.of(vik))) fails e
       and e.message == "Take Vik off the round Inner fjord first."
+  })
+}
+
+// ## Through the page
+
+test "the librarian drafts a round, and is told about each leg as they type"
+    with scenarios, test_tabs {
+  play(() => {
+    tab = fjord().liv.open_tab("/rounds")
+    tab.click("New round")
+    tab.type("Name", "Islands")
+    tab.type("How often", "Every other week")
+    tab.type("Day", "Thursday")
+    tab.type("Village 1", "Vik")
+    tab.type("Arrival 1", "10:10")
+    tab.click("Add a stop")
+    tab.type("Village 2", "Nes")
+
+    // It leaves Vik at 10:55, and can be in Nes at 11:25.
+    expect tab.value("Arrival 2") == "11:30"
+    expect tab.texts(css(".leg-hint")) == ["In time, with 5 min to spare"]
+    tab.type("Stay 1", "60")
+    expect tab.texts(css(".leg-hint")) == ["The boat can't be there before 11:40"]
+    tab.type("Village 2", "Dal")
+    expect tab.texts(css(".leg-hint")) == ["This leg has no sailing time yet"]
+
+    tab.click("Save to the draft")
+    expect tab.is_visible("Every other week on Thursday")
+    expect tab.texts(css(".route li > *")) == ["10:10", "Vik", "1 h", "11:30", "Dal", "45 min"]
+    expect tab.texts(css(".next-dates")) == ["Usual dates: 4 Mar, 18 Mar, 1 Apr."]
+  })
+}
+
+test "the librarian edits a round, can't call anywhere twice, and deletes it"
+    with scenarios, test_tabs {
+  play(() => {
+    f = fjord()
+    _ = f.liv.send(Server.rounds.add(weekly(:tuesday, [(f.vik, "10:00"), (f.nes, "12:00")])))
+    expect not f.sverre.open_tab("/rounds").is_visible("Edit Inner fjord")
+
+    tab = f.liv.open_tab("/rounds")
+    tab.click("Edit Inner fjord")
+    tab.type("Village 2", "Vik")
+    tab.click("Save to the draft")
+    expect tab.has_text(css("form"), "A round calls at each village once.")
+    tab.click("Remove stop 1")
+    tab.type("Until (optional)", "2027-03-09")
+    tab.click("Save to the draft")
+    expect tab.texts(css(".route li > *")) == ["12:00", "Vik", "1 h"]
+    expect tab.texts(css(".next-dates")) == ["Usual dates: 2 Mar, 9 Mar. Ends 9 March 2027."]
+
+    tab.click("Delete Inner fjord")
+    tab.click("Delete")
+    expect tab.is_visible("There are no rounds yet.")
   })
 }

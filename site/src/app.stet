@@ -6,6 +6,8 @@ import ./layout { Narrow }
 import ./account_screen
 import ./people_screen
 import ./reset_screens
+import ./round_editor
+import ./rounds_screen
 import ./sailing_screen
 import ./sign_in { SignInForm }
 

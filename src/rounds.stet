@@ -4,7 +4,7 @@ import time { Date }
 import server/backend { Now, Tx, User }
 import ../share/round { ListedRound, Round, Stops }
 import ./access
-import ./oslo
+import ../share/oslo
 import ./state { Draft, SavedRound, State }
 import ./villages
 

@@ -1,0 +1,23 @@
+// A visit is one village's turn, and a call is that visit at a certain time. Moving a visit gives it
+// a different call.
+import time { Date }
+import ./oslo
+import ./round { ClockTime, StayMinutes }
+
+// When the boat is at the quay.
+pub data Slot { starts: Moment, ends: Moment } where starts < ends
+
+pub fn slot_on(date: Date, arrives: ClockTime, stay: StayMinutes) -> Slot {
+  starts = oslo.moment(date, arrives)
+  Slot { starts, ends: starts + 1m * stay }
+}
+
+pub fn Slot.date(self) -> Date { oslo.date(@starts) }
+
+pub fn Slot.minutes(self) -> Int { (@ends - @starts).ms() / 60_000 }
+
+// `series_id` is its round's id, or one of its own for an extra visit.
+pub data Visit { village_id: Text, series_id: Text, usual_date: Date }
+
+// `note` tells residents why the call is out of the ordinary.
+pub data Call { visit: Visit, slot: Slot, note: Text = "" }

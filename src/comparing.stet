@@ -1,0 +1,48 @@
+// Compares what a village has been told with what's now planned for it. Only the dates and times
+// count, so a call that passes from one round to another, or gets a new note, brings no notice.
+import ../share/notice { Notice }
+import ../share/visit { Call, Slot }
+
+// `told` and `planned` are one village's coming calls. It has been told nothing about the time from
+// `told_until` on, so a call there isn't news. `called_off` has the reasons for canceling.
+pub fn notices(
+  told: [Call],
+  planned: [Call],
+  told_until: Moment,
+  called_off: [Call],
+) -> List<Notice> {
+  gone = told.filter(call => not has_slot(planned, call.slot))
+  new = planned.filter(call => not has_slot(told, call.slot))
+  changed = gone.map(call => match replacement(call, gone, new) {
+    some(other) => Notice { was: call.slot, now: other.slot, reason: other.note }
+    none => Notice { was: call.slot, now: none, reason: reason_for(call, called_off) }
+  })
+
+  added = new
+    .filter(call => call.slot.starts < told_until and not changed.any(it => it.now == call.slot))
+    .map(call => Notice { was: none, now: call.slot, reason: call.note })
+
+  changed + added
+}
+
+fn has_slot(calls: [Call], slot: Slot) -> Bool { calls.any(call => call.slot == slot) }
+
+// The new call that takes the place of one that's gone. It's the same visit, or else the only other
+// change in that week, as when a round gets a different weekday.
+fn replacement(call: Call, gone: [Call], new: [Call]) -> Call? {
+  if new.first_where(other => other.visit == call.visit) is some(same) { return same }
+  if unmatched_that_week(call, gone, new).size != 1 { return none }
+  [only] = unmatched_that_week(call, new, gone) else return none
+  only
+}
+
+fn unmatched_that_week(call: Call, calls: [Call], others: [Call]) -> List<Call> {
+  monday = call.slot.date().monday()
+  calls.filter(it => {
+    it.slot.date().monday() == monday and not others.any(other => other.visit == it.visit)
+  })
+}
+
+fn reason_for(call: Call, called_off: [Call]) -> Text {
+  called_off.first_where(other => other.visit == call.visit)?.note else ""
+}

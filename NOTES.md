@@ -2,7 +2,7 @@
 
 ## Open questions
 - **Where is the boat between calls?** The brief doesn't say. We take it that the boat may leave as soon as a call ends, and may sail at night. A call at short notice is measured from the call before it, and not from the moment of publishing, so the skipper has to judge that one.
-- **Are newly published weeks "added" calls?** We say no. A notice is for a difference from what a village had been told, so the first timetable, and regular calls after the last one's end, bring none.
+- **Are newly published weeks "added" calls?** We say no. A notice is for a difference from what a village had been told, so the first timetable, and calls after the last one's end, bring none.
 - **Is the timetable public?** We say yes, like the sheet on the quay. An account is only needed to follow a village.
 
 ## Rules that always hold
@@ -24,3 +24,7 @@ The timetable:
 ## Other rules
 - All times are Norwegian, wherever the reader is. Sailing time is real time, so the night when the clocks go forward is an hour shorter.
 - A sailing time is the same in both directions. It's never guessed: two villages that follow each other need a time of their own.
+- A timetable covers the week in which it's published and the 25 after it. Publishing again extends it.
+- A round calls at each village once. One that the boat couldn't sail can be saved, but not published.
+- A village can't be removed while a round calls there, or if it has a published visit.
+- A changed stay counts as a move. A lost call and a new one in the same week read as a move too, if there's only one way to pair them.

@@ -5,9 +5,9 @@ import ./visit { Slot }
 pub data Notice { was: Slot?, now: Slot?, reason: Text = "" } where was != now
 
 pub table Kind | title: Str {
-  moved    | "Moved"
-  added    | "Added"
-  canceled | "Canceled"
+  moved        | "Moved"
+  added        | "Added"
+  canceled     | "Canceled"
 }
 
 pub fn Notice.kind(self) -> Kind {

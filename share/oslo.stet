@@ -21,3 +21,6 @@ pub fn moment(date: Date, time: TimeOfDay) -> Moment {
 pub fn days_after(date: Date, days: Int) -> Date {
   date.plus_days(days) else panic("the boat doesn't sail in the year 10000")
 }
+
+// The midnight that follows it.
+pub fn end_of(date: Date) -> Moment { oslo.start_of_day(days_after(date, 1)) }

@@ -1,5 +1,5 @@
-// A visit is one village's turn, and a call is that visit at a certain time. Moving a visit gives it
-// a different call.
+// A visit is one village's turn, and a call is that visit at a certain time. Moving a visit gives
+// it a different call.
 import time { Date }
 import ./oslo
 import ./round { ClockTime, StayMinutes }

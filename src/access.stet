@@ -1,9 +1,10 @@
 // Who may do what. Queries and mutations ask here, and don't test the user themselves.
 import calls
 import server/backend { User }
+import ./draft { Draft }
 import ./roles
 import ./roles { Role }
-import ./state { Draft, State }
+import ./state { State }
 
 pub type Action = read_draft | edit_draft | publish | manage_people
 

@@ -1,11 +1,14 @@
 // The small fjord that the scenes share. A scene starts on Monday 1 March 2027, at 10:00 in Norway.
-import calls { Edit }
+import calls { Edit, Seen }
 import time { Date, TimeOfDay }
 import server/scenarios { TestClient }
 import ../share/round { ClockTime, Round, Stop, Stops, Weekday }
 import ../share/sailing { SailingMinutes }
 import ../share/village { Village }
 import ./people { invited }
+import ./publishing
+import ./publishing { Proposal }
+import ./rounds
 import ./sailing_times
 import ./villages
 
@@ -30,6 +33,21 @@ pub fn fjord() -> Fjord {
 
 pub fn Fjord.time(self, from: Str, to: Str, was: SailingMinutes?, minutes: SailingMinutes?) {
   _ = @liv.send(Server.sailing_times.set(from, to, Edit.of(was, minutes)))
+}
+
+// Adds a round that's in Vik from 10:00 to 11:00, and in Nes from 12:00 to 13:00.
+pub fn Fjord.add_tuesdays(self) -> Text {
+  @liv.send(Server.rounds.add(weekly(:tuesday, [(@vik, "10:00"), (@nes, "12:00")])))
+}
+
+pub fn Fjord.edit_round(self, id: Str, round: Round) {
+  _ = @liv.send(Server.rounds.update(id, Edit.of(@liv.send(Server.rounds.one(id)), round)))
+}
+
+pub fn Fjord.proposal(self) -> Proposal { @sverre.send(Server.publishing.proposal()) }
+
+pub fn Fjord.publish(self) {
+  @sverre.send(Server.publishing.publish(Seen.of(@proposal())))
 }
 
 pub fn march(day: Int) -> Date { Date.of(2027, 3, day) else panic("no such day") }

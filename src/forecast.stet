@@ -16,16 +16,31 @@ pub fn last_day(now: Moment) -> Date {
 }
 
 // All that a forecast goes by.
-pub data Facts { rounds: List<ListedRound>, crossings: List<Crossing>, now: Moment, through: Date }
+pub data Facts {
+  rounds: List<ListedRound>,
+  crossings: List<Crossing>,
+  published: List<Call> = [],  // past ones too, in order
+  now: Moment,
+  through: Date,
+}
 
 // `calls` are those still to begin, in order.
-pub data Forecast { calls: List<Call>, bad_legs: List<BadLeg> }
+pub data Forecast { calls: List<Call>, bad_legs: List<BadLeg>, through: Date }
+
+pub fn Forecast.has_problems(self) -> Bool { not @bad_legs.is_empty() }
 
 pub fn of(facts: Facts) -> Forecast {
+  begun = facts.published.filter(call => call.slot.starts <= facts.now)
+  made = Set.of(begun.map(call => copy call.visit))
+
+  // If a round gets a later time on the day that it sailed, its visits aren't made again.
   var calls = usual_calls(facts.rounds, oslo.date(facts.now), facts.through)
-  calls.retain(call => call.slot.starts > facts.now)
+  calls.retain(call => call.slot.starts > facts.now and not made.has(call.visit))
   calls.sort_by(call => call.slot.starts)
-  Forecast { bad_legs: reach.bad_legs(calls, facts.crossings), calls }
+
+  // The boat sets out from the last call that has begun.
+  voyage = begun[max(begun.size - 1, 0)..] + calls
+  Forecast { bad_legs: reach.bad_legs(voyage, facts.crossings), calls, through: facts.through }
 }
 
 // The calls that the rounds alone would make on these days.

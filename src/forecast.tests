@@ -50,3 +50,15 @@ test "two rounds that clash are flagged in just the weeks when both sail" {
   expect flagged.map(bad => (brief(bad.from), brief(bad.to), bad.leg))
     == [("nes 9 12:00", "vik 9 13:15", :timed(30, -15))]
 }
+
+// Those facts once they've been published, and time has passed.
+pub fn later(facts: Facts, now: Moment) -> Facts {
+  begun = facts.published.filter(call => call.slot.starts <= facts.now)
+  Facts { ..facts, published: begun + of(facts).calls, now }
+}
+
+test "a visit that has been made isn't made again when its round gets a later time" {
+  var facts = later(two_weeks(), at(2, "11:00"))
+  facts.rounds[0].round = weekly(:tuesday, [("vik", "14:00"), ("nes", "16:00")])
+  expect timetable(facts) == "nes 2 16:00, vik 9 14:00, nes 9 16:00"
+}

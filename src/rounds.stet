@@ -5,7 +5,8 @@ import server/backend { Now, Tx, User }
 import ../share/round { ListedRound, Round, Stops }
 import ./access
 import ../share/oslo
-import ./state { Draft, SavedRound, State }
+import ./draft { Draft, SavedRound }
+import ./state { State }
 import ./villages
 
 pub data Pattern { today: Date, rounds: List<ListedRound> }

@@ -3,9 +3,8 @@
 import server/members
 import server/saved_state
 import server/store
-import ../share/round { ListedRound, Round }
-import ../share/sailing { Crossing, SailingMinutes }
-import ../share/village { ListedVillage, Village }
+import ./draft { Draft }
+import ./published { Published }
 import ./roles
 import ./roles { Role }
 
@@ -13,39 +12,11 @@ import ./roles { Role }
 pub type UserName = Text
   where not it.is_blank() and it.char_count() <= 100, "Enter a name of up to 100 characters."
 
-// A row wraps what the page sends, so that a caller can't set a field that's added to it later.
-pub data SavedVillage { village: Village }
-pub data SavedRound { round: Round }
-
-// What the librarian works on. Residents see none of it.
-pub data Draft {
-  villages: store.Table<Text, SavedVillage> = store.Table(),  // by id
-
-  // By the two villages' ids, with the lower one first.
-  sailing_times: store.Table<(Text, Text), SailingMinutes> = store.Table(),
-  rounds: store.Table<Text, SavedRound> = store.Table(),  // by id
-}
-
-pub Draft is store.Tables
-
-// In the order that they were added, which is usually the order along the fjord.
-pub fn Draft.listed_villages(self) -> List<ListedVillage> {
-  @villages.all().map(row => ListedVillage { id: row.key(), village: row.value().village })
-}
-
-pub fn Draft.crossings(self) -> List<Crossing> {
-  @sailing_times.all()
-    .map(row => Crossing { from: row.key().0, to: row.key().1, minutes: row.value() })
-}
-
-pub fn Draft.listed_rounds(self) -> List<ListedRound> {
-  @rounds.all().map(row => ListedRound { id: row.key(), round: row.value().round })
-}
-
 pub type State {
   // By user id. Show these to others, and not email addresses.
   pub names: store.Table<Text, UserName> = store.Table(),
   pub draft: Draft = Draft {},
+  pub published: Published = Published {},
 }
 
 pub State is store.Tables
@@ -68,11 +39,15 @@ pub State is saved_state.Stored {
   keeps_jobs = true
   staff_role = Role.admin.rank()  // The lowest rank for an export that takes `Staff`.
 
+  fn add_to_change(before: State, edit after: State, edit _tx: saved_state.Tx) {
+    if not after.draft.is_same_as(before.draft) { after.draft.revision += 1 }
+  }
+
   // This runs after every change, whichever mutation, job or sign-up made it. If a rule is broken,
   // nothing is saved.
   fn rules(before: State, after: State, edit tx: saved_state.Tx) {
     // A new table won't compile until it's listed here.
-    State { names, draft } = after
+    State { names, draft, published: _ } = after
     role = roles.with_rank(tx.role)
 
     only_own_name = names.all_changes(before.names, (member_id, _, _) => member_id == tx.user_id)
@@ -81,11 +56,4 @@ pub State is saved_state.Stored {
     may_draft = role is :librarian | :admin or draft.is_same_as(before.draft)
     tx.guard_rule("only the librarian changes the draft", may_draft)
   }
-}
-
-fn Draft.is_same_as(self, before: Draft) -> Bool {
-  Draft { villages, sailing_times, rounds } = self
-  villages.all_changes(before.villages, (_, _, _) => false)
-    and sailing_times.all_changes(before.sailing_times, (_, _, _) => false)
-    and rounds.all_changes(before.rounds, (_, _, _) => false)
 }

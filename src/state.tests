@@ -1,6 +1,7 @@
 // These tests break each rule in `State.rules` on purpose. The mutations never do, so nothing else
 // would notice if a rule were weakened or removed.
-import ../share/village { VillageName }
+import ../share/village { Village, VillageName }
+import ./draft { SavedVillage }
 
 fn named(name: VillageName) -> SavedVillage { SavedVillage { village: Village { name } } }
 

@@ -4,7 +4,8 @@ import unicode
 import server/backend { Tx, User }
 import ../share/village { ListedVillage, Village }
 import ./access
-import ./state { Draft, SavedVillage, State }
+import ./draft { Draft, SavedVillage }
+import ./state { State }
 
 export query list(user: User, db: State) -> List<ListedVillage> {
   access.draft(db, user).listed_villages()
@@ -31,7 +32,7 @@ export mutation remove(user: User, edit db: State, seen: Seen<ListedVillage>) {
   id = seen.value.id
   village = db.draft.villages.get(id)?.village else return
   seen.check_unchanged(ListedVillage { id, village })
-  check_is_unused(db.draft, seen.value)
+  check_is_unused(db, seen.value)
   db.draft.villages.remove(id)
   for pair in db.draft.sailing_times.all().keys() {
     if pair.0 == id or pair.1 == id { db.draft.sailing_times.remove(pair) }
@@ -50,9 +51,13 @@ fn check_name_is_free(draft: Draft, id: Str, name: Str) {
   }
 }
 
-fn check_is_unused(draft: Draft, listed: ListedVillage) {
+fn check_is_unused(db: State, listed: ListedVillage) {
   name = listed.village.name
-  for saved in draft.rounds.all().values() {
+  if db.published.all_calls().any(call => call.visit.village_id == listed.id) {
+    fail calls.invalid("{name} has published visits, so it stays on record.")
+  }
+
+  for saved in db.draft.rounds.all().values() {
     if saved.round.stops.any(stop => stop.village_id == listed.id) {
       fail calls.invalid("Take {name} off the round {saved.round.name} first.")
     }

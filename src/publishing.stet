@@ -1,0 +1,100 @@
+// The only way from the draft to the residents.
+import calls { Seen }
+import time { Date }
+import server/backend { Now, Tx, User }
+import ../share/notice { Kind, Notice }
+import ../share/oslo
+import ../share/visit { Call }
+import ./access
+import ./comparing
+import ./draft { Draft }
+import ./forecast { Forecast }
+import ./published { Bulletin, Edition, Published }
+import ./state { State }
+
+// What the skipper agrees to. The revision says which draft it is. The rest can change with no
+// edit, as time passes.
+pub data Proposal { revision: Int, through: Date, moved: Int, added: Int, canceled: Int }
+
+pub data VillageNews { key id: Text, name: Text, notices: List<Notice> }
+
+export query proposal(user: User, db: State, now: Now) -> Proposal {
+  draft = access.draft(db, user)
+  planned = draft.forecast(db.published, now)
+  propose(draft, planned, news(draft, planned, db.published, now))
+}
+
+export mutation publish(user: User, edit db: State, edit tx: Tx, seen: Seen<Proposal>) {
+  access.permit(user, :publish)
+  planned = db.draft.forecast(db.published, tx.now)
+  if refusal(db.draft, planned, db.published) is some(reason) { fail calls.invalid(reason) }
+  all_news = news(db.draft, planned, db.published, tx.now)
+  seen.check_unchanged(
+    propose(db.draft, planned, all_news),
+    "The draft has changed since you looked. Read it again before you publish.",
+  )
+
+  number = db.published.editions.size() + 1
+  db.published.editions.insert(number, Edition {
+    at: tx.now,
+    skipper_id: user.id,
+    draft_revision: db.draft.revision,
+    through: planned.through,
+    villages: db.draft.listed_villages(),
+    crossings: db.draft.crossings(),
+  })
+
+  db.published.replace_coming_calls(planned.calls, tx.now)
+  for village in all_news {
+    if village.notices.is_empty() { continue }
+    db.published.bulletins.insert((village.id, number), Bulletin { notices: village.notices })
+  }
+}
+
+// Returns why the draft can't be published, or none if it can.
+pub fn refusal(draft: Draft, planned: Forecast, published: Published) -> Str? {
+  if planned.has_problems() {
+    return "The draft has problems that the librarian must settle first."
+  }
+
+  latest = published.latest()
+    else return if planned.calls.is_empty() { "There are no calls to publish yet." } else { none }
+
+  is_same = latest.draft_revision == draft.revision and latest.through == planned.through
+  if is_same { "Everything in the draft is already published." } else { none }
+}
+
+// Each village, with the notices that publishing would send it, soonest first.
+pub fn news(
+  draft: Draft,
+  planned: Forecast,
+  published: Published,
+  now: Moment,
+) -> List<VillageNews> {
+  told = published.calls_after(now)
+  told_until = published.latest().map(edition => oslo.end_of(edition.through)) else now
+  draft.listed_villages().map(listed => VillageNews {
+    id: listed.id,
+    name: listed.village.name,
+    notices: comparing.notices(at(listed.id, told), at(listed.id, planned.calls), told_until, [])
+      .sorted_by(notice => notice.soonest()),
+  })
+}
+
+fn at(village_id: Str, all: [Call]) -> List<Call> {
+  all.filter(call => call.visit.village_id == village_id)
+}
+
+pub fn propose(draft: Draft, planned: Forecast, all_news: [VillageNews]) -> Proposal {
+  Proposal {
+    revision: draft.revision,
+    through: planned.through,
+    moved: count(all_news, :moved),
+    added: count(all_news, :added),
+    canceled: count(all_news, :canceled),
+  }
+}
+
+fn count(all_news: [VillageNews], kind: Kind) -> Int {
+  all_news.sum(village => village.notices.count(notice => notice.kind() == kind))
+}

@@ -1,0 +1,85 @@
+import server/scenarios { anonymous, stored_rows, wait }
+import ./account { signed_in }
+import ./fjord { fjord, weekly }
+import ./main { play }
+import ./people { invited }
+import ./rounds
+import ./villages
+
+test "only the skipper publishes, and only once" with scenarios {
+  play(() => {
+    f = fjord()
+    expect f.publish() fails e and e.message == "There are no calls to publish yet."
+    _ = f.add_tuesdays()
+    publishing = Server.publishing.publish(Seen.of(f.proposal()))
+    for other in [copy f.liv, signed_in("admin"), invited("bo").0] {
+      expect other.send(publishing) fails e and e.message == "Only the skipper can do that."
+    }
+
+    expect anonymous().send(publishing) fails e and e.kind is :signed_out
+    f.sverre.send(publishing)
+    expect stored_rows("published.calls").size == 26 * 2
+    expect f.sverre.send(publishing) fails e
+      and e.message == "Everything in the draft is already published."
+  })
+}
+
+test "a draft isn't published while a call is out of reach or a leg has no time" with scenarios {
+  play(() => {
+    f = fjord()
+    _ = f.liv.send(Server.rounds.add(weekly(:tuesday, [(f.vik, "10:00"), (f.dal, "12:00")])))
+    expect f.publish() fails e and e.message.contains("has problems")
+    f.time(f.vik, f.dal, none, 61)
+    expect f.publish() fails e and e.message.contains("has problems")
+    f.time(f.vik, f.dal, 61, 60)
+    f.publish()
+  })
+}
+
+test "the first new call has to be in reach of the one that the boat is making" with scenarios {
+  play(() => {
+    f = fjord()
+    id = f.add_tuesdays()
+    f.publish()
+    wait(24h + 30m)  // The boat is in Vik until 11:00.
+    f.edit_round(id, weekly(:tuesday, [(f.nes, "11:15")]))
+    expect f.publish() fails e and e.message.contains("has problems")
+    f.edit_round(id, weekly(:tuesday, [(f.nes, "11:30")]))
+    f.publish()
+  })
+}
+
+test "the skipper can't publish an edit that they haven't seen" with scenarios {
+  play(() => {
+    f = fjord()
+    _ = f.add_tuesdays()
+    seen = f.proposal()
+    f.time(f.vik, f.nes, 30, 5)
+    expect f.sverre.send(Server.publishing.publish(Seen.of(seen))) fails e
+      and e.message.contains("The draft has changed since you looked.")
+  })
+}
+
+test "a week later there's another week to publish, and it brings no notices" with scenarios {
+  play(() => {
+    f = fjord()
+    _ = f.add_tuesdays()
+    f.publish()
+    wait(24h * 7)
+    f.publish()
+    expect stored_rows("published.calls").size == 27 * 2
+    expect stored_rows("published.bulletins").is_empty()
+  })
+}
+
+test "a village that has had a published call stays on record" with scenarios {
+  play(() => {
+    f = fjord()
+    id = f.add_tuesdays()
+    f.publish()
+    f.edit_round(id, weekly(:tuesday, [(f.nes, "12:00")]))
+    vik = copy f.liv.send(Server.villages.list())[0]
+    expect f.liv.send(Server.villages.remove(Seen.of(vik))) fails e
+      and e.message == "Vik has published visits, so it stays on record."
+  })
+}

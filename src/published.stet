@@ -45,9 +45,35 @@ pub fn Published.last_begun(self, now: Moment) -> Call? {
 
 // Swaps the calls that haven't begun for these.
 pub fn Published.replace_coming_calls(edit self, coming: [Call], now: Moment) {
-  for starts in @calls.all().after(now).keys() { @calls.remove(starts) }
+  claim @has_same_past(old self, now)
+  claim every starts: Moment {
+    if starts > now and @calls.row(starts) is some(row) { row.call.slot.starts == starts }
+  }
+
+  keys = @calls.all().after(now).keys()
+  for done, starts in keys {
+    invariant @has_same_past(old self, now)
+    invariant every key: Moment { if key > now and @calls.row(key) is not none { keys[done..].has(key) } }
+    @calls.remove(starts)
+  }
+
   for call in coming {
+    invariant @has_same_past(old self, now)
+    invariant every starts: Moment {
+      if starts > now and @calls.row(starts) is some(row) { row.call.slot.starts == starts }
+    }
     if call.slot.starts <= now { panic("a forecast has only calls that haven't begun") }
     @calls.insert(call.slot.starts, PublishedCall { call })
   }
+}
+
+spec fn Published.has_same_past(self, before: Published, now: Moment) -> Bool {
+  every starts: Moment { if starts <= now { identical(@calls.row(starts), before.calls.row(starts)) } }
+}
+
+pub fn Published.is_same_as(self, before: Published) -> Bool {
+  Published { editions, calls, bulletins } = self
+  editions.all_changes(before.editions, (_, _, _) => false)
+    and calls.all_changes(before.calls, (_, _, _) => false)
+    and bulletins.all_changes(before.bulletins, (_, _, _) => false)
 }

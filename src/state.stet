@@ -3,6 +3,7 @@
 import server/members
 import server/saved_state
 import server/store
+import ./audit
 import ./draft { Draft }
 import ./published { Published }
 import ./roles
@@ -47,13 +48,57 @@ pub State is saved_state.Stored {
   // nothing is saved.
   fn rules(before: State, after: State, edit tx: saved_state.Tx) {
     // A new table won't compile until it's listed here.
-    State { names, draft, published: _ } = after
+    State { names, draft, published } = after
     role = roles.with_rank(tx.role)
 
     only_own_name = names.all_changes(before.names, (member_id, _, _) => member_id == tx.user_id)
     tx.guard_rule("only an admin can set someone else's name", only_own_name or role is :admin)
 
     may_draft = role is :librarian | :admin or draft.is_same_as(before.draft)
-    tx.guard_rule("only the librarian changes the draft", may_draft)
+    kept_may_draft = tx.keeps_rule("only the librarian changes the draft", may_draft)
+    proved require kept_may_draft
+
+    publishes_nothing = published.is_same_as(before.published)
+    kept_only_skipper = tx.keeps_rule(
+      "only the skipper changes what residents see",
+      publishes_nothing or role is :skipper,
+    )
+    proved require kept_only_skipper
+
+    only_coming_calls =
+      published.calls.all_changes(before.published.calls, (starts, _, _) => starts > tx.now)
+    kept_past = tx.keeps_rule("past visits never change", only_coming_calls)
+    proved require kept_past
+
+    history_stays = published.editions.all_old_rows(before.published.editions, _ => false)
+      and published.bulletins.all_old_rows(before.published.bulletins, _ => false)
+    kept_history = tx.keeps_rule("an edition and its notices are never rewritten", history_stays)
+    proved require kept_history
+
+    if not publishes_nothing {
+      tx.guard_rule(
+        "published calls leave enough sailing time",
+        audit.leaves_enough_time(published, tx.now),
+      )
+      tx.guard_rule(
+        "a village gets a notice only if its times differ",
+        audit.notices_are_true(before.published, published),
+      )
+      tx.guard_rule(
+        "a village is told whenever its times differ",
+        audit.changes_are_told(before.published, published),
+      )
+    }
+  }
+
+  fn invariants(before: State, after: State, edit checks: saved_state.Checks) {
+    // The rule about past visits goes by a call's key.
+    is_filed_by_start = after.published.calls.all_changes(
+      before.published.calls,
+      (starts, _, row) => { row is not some(filed) or filed.call.slot.starts == starts },
+    )
+
+    kept_filing = checks.keeps_rule("a call is filed under its start", is_filed_by_start)
+    proved require kept_filing
   }
 }

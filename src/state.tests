@@ -1,18 +1,57 @@
 // These tests break each rule in `State.rules` on purpose. The mutations never do, so nothing else
 // would notice if a rule were weakened or removed.
-import ../share/village { Village, VillageName }
-import ./draft { SavedVillage }
+import ../share/notice { Notice }
+import ../share/reach { call_at }
+import ../share/sailing { Crossing, SailingMinutes }
+import ../share/village { Village }
+import ../share/visit { Call }
+import ./draft { SavedRound, SavedVillage }
+import ./fjord { march, weekly }
+import ./forecast { at }
+import ./published { Bulletin, Edition, PublishedCall }
 
-fn named(name: VillageName) -> SavedVillage { SavedVillage { village: Village { name } } }
+fn edition(minutes: SailingMinutes) -> Edition {
+  Edition {
+    at: at(1, "10:00"),
+    skipper_id: "sverre",
+    draft_revision: 0,
+    through: march(14),
+    villages: [],
+    crossings: [Crossing { from: "nes", to: "vik", minutes }],
+  }
+}
 
-// Returns whether the rules let Ann, in that role, make this edit.
-fn is_allowed(role: Role, make_edit: fn(edit State)) -> Bool {
+fn put_call(edit db: State, call: Call) {
+  db.published.calls.put(call.slot.starts, PublishedCall { call })
+}
+
+// Returns the rule that Ann, in that role, would break by this edit. It's 10:00 on March 2, so the
+// call in Vik has just begun, and the one in Nes is at noon.
+fn broken_by(role: Role, make_edit: fn(edit State)) -> Text? {
   var before = State {}
-  before.draft.villages.insert("vik", named("Vik"))
-  var after = copy before, tx = saved_state.fake_tx("ann", Moment.epoch(), role.rank())
+  before.draft.villages.insert("vik", SavedVillage { village: Village { name: "Vik" } })
+  before.published.editions.insert(1, edition(30))
+  put_call(edit before, call_at("vik", 2, "10:00"))
+  put_call(edit before, call_at("nes", 2, "12:00"))
+
+  var after = copy before, tx = saved_state.fake_tx("ann", at(2, "10:00"), role.rank())
   make_edit(edit after)
   saved_state.run_rules(before, after, edit tx)
-  tx.broken_rule is none
+  tx.broken_rule.map(error => "{error.text()}")
+}
+
+fn is_allowed(role: Role, make_edit: fn(edit State)) -> Bool { broken_by(role, make_edit) is none }
+
+// Publishes a new time for Nes, and gives the notice to whichever village is named.
+fn move_nes(edit db: State, arrives: Str, tell: Str?) {
+  (was, now) = (call_at("nes", 2, "12:00"), call_at("nes", 2, arrives))
+  db.published.editions.insert(2, edition(30))
+  db.published.calls.remove(was.slot.starts)
+  put_call(edit db, now)
+  village_id = tell else return
+  db.published.bulletins.insert((village_id, 2), Bulletin {
+    notices: [Notice { was: was.slot, now: now.slot }],
+  })
 }
 
 test "only an admin can set someone else's name" (role: Role) {
@@ -22,7 +61,45 @@ test "only an admin can set someone else's name" (role: Role) {
 
 test "only the librarian changes the draft" (role: Role) {
   may_draft = role is :librarian | :admin
-  expect is_allowed(role, db => db.draft.villages.put("vik", named("Vika"))) == may_draft
+  round = SavedRound { round: weekly(:friday, []) }
   expect is_allowed(role, db => db.draft.villages.remove("vik")) == may_draft
   expect is_allowed(role, db => db.draft.sailing_times.put(("nes", "vik"), 40)) == may_draft
+  expect is_allowed(role, db => db.draft.rounds.put("outer", round)) == may_draft
+}
+
+test "only the skipper changes what residents see" (role: Role) {
+  expect is_allowed(role, db => move_nes(edit db, "13:00", "nes")) == (role is :skipper)
+  expect is_allowed(role, db => db.published.editions.put(2, edition(20))) == (role is :skipper)
+  expect is_allowed(role, db => put_call(edit db, call_at("nes", 16, "12:00")))
+    == (role is :skipper)
+}
+
+test "past visits never change" {
+  rule = "past visits never change"
+  expect broken_by(:skipper, db => db.published.calls.remove(at(2, "10:00"))) == rule
+  expect broken_by(:skipper, db => put_call(edit db, call_at("nes", 2, "10:00"))) == rule
+  expect broken_by(:skipper, db => put_call(edit db, call_at("vik", 1, "10:00"))) == rule
+}
+
+test "an edition is never rewritten" {
+  expect broken_by(:skipper, db => db.published.editions.put(1, edition(20)))
+    == "an edition and its notices are never rewritten"
+}
+
+test "published calls leave enough sailing time" {
+  rule = "published calls leave enough sailing time"
+  expect is_allowed(:skipper, db => move_nes(edit db, "11:30", "nes"))
+  expect broken_by(:skipper, db => move_nes(edit db, "11:29", "nes")) == rule
+  expect broken_by(:skipper, db => db.published.editions.put(2, edition(61))) == rule
+  expect broken_by(:skipper, db => put_call(edit db, call_at("dal", 16, "12:00"))) == rule
+}
+
+test "a village gets a notice if its own times differ, and only then" {
+  expect broken_by(:skipper, db => move_nes(edit db, "13:00", "vik"))
+    == "a village gets a notice only if its times differ"
+
+  rule = "a village is told whenever its times differ"
+  expect broken_by(:skipper, db => move_nes(edit db, "13:00", none)) == rule
+  expect broken_by(:skipper, db => db.published.calls.remove(at(2, "12:00"))) == rule
+  expect broken_by(:skipper, db => put_call(edit db, call_at("nes", 14, "12:00"))) == rule
 }

@@ -14,10 +14,15 @@ pub fn slot_on(date: Date, arrives: ClockTime, stay: StayMinutes) -> Slot {
 
 pub fn Slot.date(self) -> Date { oslo.date(@starts) }
 
+// Whether any of it falls on these days.
+pub fn Slot.touches(self, first: Date, last: Date) -> Bool {
+  @date() <= last and oslo.date(@ends - 1ms) >= first
+}
+
 pub fn Slot.minutes(self) -> Int { (@ends - @starts).ms() / 60_000 }
 
 // `series_id` is its round's id, or one of its own for an extra visit.
-pub data Visit { village_id: Text, series_id: Text, usual_date: Date }
+pub data Visit { village_id: Text, series_id: Text, usual_date: Date, is_extra: Bool = false }
 
 // `note` tells residents why the call is out of the ordinary.
 pub data Call { visit: Visit, slot: Slot, note: Text = "" }

@@ -1,5 +1,6 @@
 // Expands the draft into dated calls: what the timetable would be if it were published now.
 import time { Date }
+import ../share/exception { Entry, Verdict }
 import ../share/oslo
 import ../share/reach
 import ../share/reach { BadLeg }
@@ -7,6 +8,8 @@ import ../share/round { ListedRound }
 import ../share/sailing { Crossing }
 import ../share/visit
 import ../share/visit { Call, Visit }
+import ./fates
+import ./fates { Setting }
 
 // A timetable covers this week and the 25 after it.
 const weeks_ahead = 26
@@ -19,28 +22,75 @@ pub fn last_day(now: Moment) -> Date {
 pub data Facts {
   rounds: List<ListedRound>,
   crossings: List<Crossing>,
-  published: List<Call> = [],  // past ones too, in order
+  exceptions: List<Entry> = [],  // at most one for each visit
+  published: List<Call> = [],    // past ones too, in order
   now: Moment,
   through: Date,
 }
 
-// `calls` are those still to begin, in order.
-pub data Forecast { calls: List<Call>, bad_legs: List<BadLeg>, through: Date }
+pub data Forecast {
+  calls: List<Call>,       // those still to begin, in order
+  called_off: List<Call>,  // the calls that won't be made, each with the reason as its note
+  verdicts: List<Verdict>,
+  bad_legs: List<BadLeg>,
+  through: Date,
+}
 
-pub fn Forecast.has_problems(self) -> Bool { not @bad_legs.is_empty() }
+pub fn Forecast.has_problems(self) -> Bool {
+  not @bad_legs.is_empty() or @verdicts.any(verdict => verdict.fate.stops_publishing)
+}
 
 pub fn of(facts: Facts) -> Forecast {
-  begun = facts.published.filter(call => call.slot.starts <= facts.now)
-  made = Set.of(begun.map(call => copy call.visit))
+  usual = usual_calls(facts.rounds, oslo.date(facts.now), facts.through)
+  setting = Setting {
+    now: facts.now,
+    usual: fates.slots_by_visit(usual),
+    published: fates.slots_by_visit(facts.published),
+    closures: facts.exceptions.filter(entry => entry.exception is :closure(_, _)),
+  }
+
+  verdicts = facts.exceptions.map(entry => Verdict { entry, fate: fates.fate(entry, setting) })
+  applied = verdicts.filter(it => it.fate is :in_effect | :closed).map(it => copy it.entry)
 
   // If a round gets a later time on the day that it sailed, its visits aren't made again.
-  var calls = usual_calls(facts.rounds, oslo.date(facts.now), facts.through)
-  calls.retain(call => call.slot.starts > facts.now and not made.has(call.visit))
-  calls.sort_by(call => call.slot.starts)
+  regular = usual.filter(call => {
+    call.slot.starts > facts.now
+      and not setting.has_begun(call.visit)
+      and not applied.any(entry => entry.exception.visit() == call.visit)
+  })
 
-  // The boat sets out from the last call that has begun.
-  voyage = begun[max(begun.size - 1, 0)..] + calls
-  Forecast { bad_legs: reach.bad_legs(voyage, facts.crossings), calls, through: facts.through }
+  sailed = regular.filter(call => fates.closure_during(applied, call.slot) is none)
+  calls = (sailed + applied.filter_map(one_time_call)).sorted_by(call => call.slot.starts)
+  Forecast {
+    called_off: regular.filter_map(call => closed_call(call, applied))
+      + applied.filter_map(entry => canceled_call(entry, setting)),
+    bad_legs: reach.bad_legs(voyage(facts, calls), facts.crossings),
+    calls,
+    verdicts,
+    through: facts.through,
+  }
+}
+
+// The boat sets out from the last call that has begun.
+pub fn voyage(facts: Facts, coming: [Call]) -> List<Call> {
+  start = facts.published.last_where(call => call.slot.starts <= facts.now) else return coming
+  [start] + coming
+}
+
+fn one_time_call(entry: Entry) -> Call? {
+  Call { visit: try entry.exception.visit(), slot: try entry.exception.slot(), note: entry.reason }
+}
+
+fn closed_call(call: Call, applied: [Entry]) -> Call? {
+  closure = try fates.closure_during(applied, call.slot)
+  Call { ..call, note: closure.reason }
+}
+
+// It's shown at the time that residents know, if they still expect it.
+fn canceled_call(entry: Entry, setting: Setting) -> Call? {
+  :cancel(visit) = entry.exception else return none
+  slot = setting.published.get(visit) else try setting.usual.get(visit)
+  Call { visit, slot, note: entry.reason }
 }
 
 // The calls that the rounds alone would make on these days.

@@ -76,8 +76,12 @@ pub fn news(
   draft.listed_villages().map(listed => VillageNews {
     id: listed.id,
     name: listed.village.name,
-    notices: comparing.notices(at(listed.id, told), at(listed.id, planned.calls), told_until, [])
-      .sorted_by(notice => notice.soonest()),
+    notices: comparing.notices(
+      at(listed.id, told),
+      at(listed.id, planned.calls),
+      told_until,
+      planned.called_off,
+    ).sorted_by(notice => notice.soonest()),
   })
 }
 

@@ -1,0 +1,45 @@
+// A one-time departure from the rounds, and what becomes of it.
+import time { Date }
+import ./visit { Slot, Visit }
+
+pub type Reason = Text where it.char_count() <= 200, "Keep the reason to 200 characters."
+
+// A closure takes the boat out of service for whole days, as for a holiday or a repair.
+pub type Exception =
+  | cancel(visit: Visit)
+  | move(visit: Visit, to: Slot)
+  | extra(visit: Visit, at: Slot)
+  | closure(first: Date, last: Date)
+
+pub fn Exception.visit(self) -> Visit? {
+  match self {
+    :cancel(visit) | :move(visit, _) | :extra(visit, _) => visit
+    :closure(_, _) => none
+  }
+}
+
+// The time that it gives its visit.
+pub fn Exception.slot(self) -> Slot? {
+  match self {
+    :move(_, slot) | :extra(_, slot) => slot
+    :cancel(_) | :closure(_, _) => none
+  }
+}
+
+pub data Entry { id: Text, exception: Exception, reason: Reason, made_at: Moment }
+
+// - stranded: its round has been edited, and no longer makes that visit.
+// - closed: it puts a call on a day when the boat is out of service.
+// - missed: its time passed before it was published, and the visit is still to be made.
+// - too_late: its time passed before it was published, and nothing is left to decide. That mustn't
+//   keep the skipper from publishing other changes.
+pub table Fate | is_flagged: Bool | stops_publishing: Bool {
+  in_effect | false | false
+  over      | false | false
+  stranded  | true  | true
+  closed    | true  | true
+  missed    | true  | true
+  too_late  | true  | false
+}
+
+pub data Verdict { entry: Entry, fate: Fate }

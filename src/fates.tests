@@ -1,0 +1,102 @@
+// The rounds here call at Vik at 10:00 and Nes at 12:00, on Tuesdays 2 and 9 March.
+import ../share/exception { Exception }
+import ../share/visit
+import ./fjord { clock, march, weekly }
+import ./forecast
+import ./forecast { at, brief, Facts, later, timetable, two_weeks }
+
+fn vik(day: Int) -> Visit {
+  Visit { village_id: "vik", series_id: "inner", usual_date: march(day) }
+}
+
+fn extra(day: Int) -> Exception {
+  :extra(Visit { ..vik(day), series_id: "extra", is_extra: true }, slot(day))
+}
+
+fn slot(day: Int) -> Slot { visit.slot_on(march(day), clock("15:00"), 60) }
+
+fn given(facts: Facts, exceptions: [Exception]) -> Facts {
+  entries =
+    exceptions.map(exception => Entry { id: "", exception, reason: "Gale", made_at: facts.now })
+  Facts { ..facts, exceptions: entries }
+}
+
+fn fates_in(facts: Facts) -> List<Fate> { forecast.of(facts).verdicts.map(verdict => verdict.fate) }
+
+// The rounds have been published, but these exceptions still haven't been by `now`.
+fn unpublished(exceptions: [Exception], now: Moment) -> Facts {
+  Facts { ..given(later(two_weeks(), at(1, "11:00")), exceptions), now }
+}
+
+test "canceling, moving and adding each change one call" {
+  facts = given(two_weeks(), [:cancel(vik(2)), :move(vik(9), slot(3)), extra(12)])
+  expect timetable(facts) == "nes 2 12:00, vik 3 15:00, nes 9 12:00, vik 12 15:00"
+  expect fates_in(facts) == [:in_effect, :in_effect, :in_effect]
+  expect forecast.of(facts).called_off.map(call => (brief(call), copy call.note))
+    == [("vik 2 10:00", "Gale")]
+}
+
+test "a closure cancels the calls on its days, from the first to the last" {
+  expect timetable(given(two_weeks(), [:closure(march(2), march(9))])) == ""
+  expect timetable(given(two_weeks(), [:closure(march(3), march(8))])) == timetable(two_weeks())
+}
+
+test "a visit can be moved out of a closure, and one that's inside is flagged and not dropped" {
+  closure = Exception.closure(march(8), march(10))
+  rescued = given(two_weeks(), [closure, :move(vik(9), slot(11))])
+  expect timetable(rescued) == "vik 2 10:00, nes 2 12:00, vik 11 15:00"
+  expect not forecast.of(rescued).has_problems()
+
+  caught = given(two_weeks(), [each(:move(vik(2), slot(10)), extra(10)), closure])
+  expect fates_in(caught) == [:closed, :in_effect] and forecast.of(caught).has_problems()
+  expect timetable(caught).contains("vik 10 15:00")
+}
+
+test "an exception is flagged if its round no longer makes the visit" {
+  var facts = given(two_weeks(), [each(:cancel(vik(9)), :move(vik(9), slot(11)))])
+  match each("weekday", "stop", "end", "round") {
+    "weekday" => facts.rounds[0].round.weekday = :wednesday
+    "stop" => facts.rounds[0].round.stops = []
+    "end" => facts.rounds[0].round.ends_on = march(8)
+    else => facts.rounds.clear()
+  }
+
+  expect fates_in(facts) == [:stranded] and forecast.of(facts).has_problems()
+}
+
+test "an exception stays with its visit when the round only gets new times" {
+  var facts = given(two_weeks(), [:cancel(vik(2)), :move(vik(9), slot(11))])
+  facts.rounds[0].round = weekly(:tuesday, [("vik", "09:00")])
+  expect timetable(facts) == "vik 11 15:00"
+}
+
+test "a visit that was put off keeps its new time, even if its round is then deleted" {
+  var facts = later(given(two_weeks(), [:move(vik(2), slot(5))]), at(3, "10:00"))
+  facts.rounds.clear()
+  expect timetable(facts) == "vik 5 15:00" and fates_in(facts) == [:in_effect]
+}
+
+test "a published exception is over once its time has passed" {
+  exceptions = [
+    :cancel(vik(2)), :move(vik(9), slot(4)), extra(5), Exception.closure(march(2), march(3)),
+  ]
+  facts = later(given(two_weeks(), exceptions), at(6, "10:00"))
+  expect fates_in(facts) == [:over, :over, :over, :over]
+
+  // The visit that was brought forward isn't made again on its usual day.
+  expect timetable(facts) == "nes 9 12:00"
+}
+
+test "an exception that wasn't published in time is flagged, but doesn't stop other changes" {
+  late =
+    each(:cancel(vik(2)), :move(vik(2), slot(5)), extra(2), Exception.closure(march(2), march(2)))
+  facts = unpublished([late], at(3, "00:00"))
+  expect fates_in(facts) == [:too_late] and not forecast.of(facts).has_problems()
+  expect timetable(facts) == "vik 9 10:00, nes 9 12:00"
+}
+
+test "a village doesn't lose a visit that was to be brought forward to a time that has passed" {
+  facts = unpublished([:move(vik(9), slot(3))], at(3, "15:00"))
+  expect fates_in(facts) == [:missed] and forecast.of(facts).has_problems()
+  expect timetable(facts) == "vik 9 10:00, nes 9 12:00"
+}

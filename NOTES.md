@@ -28,3 +28,7 @@ The timetable:
 - A round calls at each village once. One that the boat couldn't sail can be saved, but not published.
 - A village can't be removed while a round calls there, or if it has a published visit.
 - A changed stay counts as a move. A lost call and a new one in the same week read as a move too, if there's only one way to pair them.
+- A visit has one exception at a time. Moving or canceling it again replaces that, and the old one stays on record.
+- A visit can be moved out of a closure, but not into one, into the past, or beyond the timetable's end. A move can't be withdrawn once the usual time has passed.
+- An exception stays with its visit when the round gets new times. If the round no longer makes that visit, or a closure covers its new time, it's flagged and nothing can be published until the librarian settles it.
+- An exception whose time passes before it's published has no effect, and is flagged until it's withdrawn. It only stops publishing if its visit is still to be made.

@@ -1,6 +1,6 @@
 // A one-time departure from the rounds, and what becomes of it.
 import time { Date }
-import ./visit { Slot, Visit }
+import ./visit { Call, Slot, Visit }
 
 pub type Reason = Text where it.char_count() <= 200, "Keep the reason to 200 characters."
 
@@ -34,12 +34,21 @@ pub data Entry { id: Text, exception: Exception, reason: Reason, made_at: Moment
 // - too_late: its time passed before it was published, and nothing is left to decide. That mustn't
 //   keep the skipper from publishing other changes.
 pub table Fate | is_flagged: Bool | stops_publishing: Bool {
-  in_effect | false | false
-  over      | false | false
-  stranded  | true  | true
-  closed    | true  | true
-  missed    | true  | true
-  too_late  | true  | false
+  in_effect    | false            | false
+  over         | false            | false
+  stranded     | true             | true
+  closed       | true             | true
+  missed       | true             | true
+  too_late     | true             | false
 }
 
 pub data Verdict { entry: Entry, fate: Fate }
+
+// The call that a flagged move was meant to make, if it could still be made as an extra visit.
+pub fn Verdict.orphaned_call(self, now: Moment) -> (Visit, Slot)? {
+  :move(visit, slot) = @entry.exception else return none
+  if @fate is :stranded | :too_late and slot.starts > now { (visit, slot) } else { none }
+}
+
+// A coming visit as it stands in the draft, with the exception that's about it.
+pub data Standing { call: Call, is_off: Bool = false, exception_id: Text? = none }

@@ -38,7 +38,7 @@ test "only an admin can tell what a member's email address is" with scenarios {
 const not_for_the_skipper = """
   /_calls/* except /_calls/account/* /_calls/reset/* /_calls/session /_calls/sign_out
   /_calls/villages/list /_calls/sailing_times/list /_calls/rounds/pattern /_calls/rounds/one
-  /_calls/publishing/*
+  /_calls/plan/* /_calls/publishing/*
   """
 
 const not_for_the_librarian = "/_calls/people/* /_calls/publishing/publish"
@@ -57,7 +57,7 @@ fn set_up_users(name: Str) -> Customer {
     staff: [copy admin, copy librarian, copy skipper],
     staff_only: [
       "/_calls/people/*", "/_calls/villages/*", "/_calls/sailing_times/*", "/_calls/rounds/*",
-      "/_calls/publishing/*",
+      "/_calls/plan/*", "/_calls/exceptions/*", "/_calls/publishing/*",
     ],
     refused: [
       (signed_out, "/_calls/account/me"),

@@ -1,5 +1,7 @@
 // What the librarian works on. Residents see none of it.
+import time { Date }
 import server/store
+import ../share/exception { Entry, Exception, Reason }
 import ../share/round { ListedRound, Round }
 import ../share/sailing { Crossing, SailingMinutes }
 import ../share/village { ListedVillage, Village }
@@ -11,13 +13,38 @@ import ./published { Published }
 pub data SavedVillage { village: Village }
 pub data SavedRound { round: Round }
 
+// Who did something, by their account's id, and when.
+pub data Stamp { by: Text, at: Moment }
+
+// An exception is never edited or removed, only withdrawn. `revision` is the draft's just before it
+// was made.
+pub data SavedException {
+  exception: Exception,
+  reason: Reason,
+  revision: Int,
+  made: Stamp,
+  withdrawn: Stamp? = none,
+}
+
+// A visit has at most one exception that hasn't been withdrawn.
+pub data ExceptionIndexes { visit: store.Index<(Text, Text, Date)> }
+
+pub ExceptionIndexes is store.Indexes<Text, SavedException> {
+  fn add_keys(edit self, _id: Text, saved: SavedException) {
+    if saved.withdrawn is none and saved.exception.visit() is some(visit) {
+      @visit.add_unique((visit.series_id, visit.village_id, visit.usual_date))
+    }
+  }
+}
+
 pub data Draft {
   villages: store.Table<Text, SavedVillage> = store.Table(),  // by id
 
   // By the two villages' ids, with the lower one first.
   sailing_times: store.Table<(Text, Text), SailingMinutes> = store.Table(),
   rounds: store.Table<Text, SavedRound> = store.Table(),  // by id
-  revision: Int = 0,                                      // goes up with each edit
+  exceptions: store.Table<Text, SavedException, store.InMemory, ExceptionIndexes> = store.Table(),
+  revision: Int = 0,  // goes up with each edit
 }
 
 pub Draft is store.Tables
@@ -36,21 +63,48 @@ pub fn Draft.listed_rounds(self) -> List<ListedRound> {
   @rounds.all().map(row => ListedRound { id: row.key(), round: row.value().round })
 }
 
-pub fn Draft.forecast(self, published: Published, now: Moment) -> Forecast {
-  // What's published is never cut short, even if the clock is put back.
-  through = forecast.last_day(max(now, published.latest()?.at else now))
-  forecast.of(Facts {
-    rounds: @listed_rounds(),
-    crossings: @crossings(),
-    published: published.all_calls(),
-    now,
-    through,
+// The exceptions that haven't been withdrawn, oldest first.
+pub fn Draft.entries(self) -> List<Entry> {
+  @exceptions.all().to_list().filter_map(((id, saved)) => {
+    if saved.withdrawn is none { saved.entry(id) } else { none }
   })
 }
 
+pub fn SavedException.entry(self, id: Str) -> Entry {
+  Entry { id, exception: @exception, reason: @reason, made_at: @made.at }
+}
+
+pub fn Draft.add_exception(edit self, id: Str, exception: Exception, reason: Reason, made: Stamp) {
+  @exceptions.insert(id, SavedException { exception, reason, revision: @revision, made })
+}
+
+pub fn Draft.withdraw(edit self, id: Str, stamp: Stamp) {
+  saved = @exceptions.get(id) else panic("an exception is never removed")
+  if saved.withdrawn is none {
+    @exceptions.put(id, SavedException { ..saved, withdrawn: stamp })
+  }
+}
+
+pub fn Draft.facts(self, published: Published, now: Moment) -> Facts {
+  Facts {
+    rounds: @listed_rounds(),
+    crossings: @crossings(),
+    exceptions: @entries(),
+    published: published.all_calls(),
+    now,
+    // What's published is never cut short, even if the clock is put back.
+    through: forecast.last_day(max(now, published.latest()?.at else now)),
+  }
+}
+
+pub fn Draft.forecast(self, published: Published, now: Moment) -> Forecast {
+  forecast.of(@facts(published, now))
+}
+
 pub fn Draft.is_same_as(self, before: Draft) -> Bool {
-  Draft { villages, sailing_times, rounds, revision: _ } = self
+  Draft { villages, sailing_times, rounds, exceptions, revision: _ } = self
   villages.all_changes(before.villages, (_, _, _) => false)
     and sailing_times.all_changes(before.sailing_times, (_, _, _) => false)
     and rounds.all_changes(before.rounds, (_, _, _) => false)
+    and exceptions.all_changes(before.exceptions, (_, _, _) => false)
 }

@@ -40,7 +40,7 @@ fn Setting.fate_of_new_time(self, visit: Visit, slot: Slot) -> Fate {
 }
 
 fn Setting.fate_of_closure(self, first: Date, last: Date, made_at: Moment) -> Fate {
-  if @now < oslo.end_of(last) { return :in_effect }
+  if oslo.date(@now) <= last { return :in_effect }
   has_sailed_anyway =
     @published.any((_, slot) => slot.starts > made_at and slot.touches(first, last))
   if has_sailed_anyway { :too_late } else { :over }

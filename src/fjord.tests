@@ -2,10 +2,14 @@
 import calls { Edit, Seen }
 import time { Date, TimeOfDay }
 import server/scenarios { TestClient }
+import ../share/exception { Reason, Standing, Verdict }
 import ../share/round { ClockTime, Round, Stop, Stops, Weekday }
 import ../share/sailing { SailingMinutes }
 import ../share/village { Village }
+import ./exceptions
+import ./exceptions { NewTime }
 import ./people { invited }
+import ./plan
 import ./publishing
 import ./publishing { Proposal }
 import ./rounds
@@ -42,6 +46,27 @@ pub fn Fjord.add_tuesdays(self) -> Text {
 
 pub fn Fjord.edit_round(self, id: Str, round: Round) {
   _ = @liv.send(Server.rounds.update(id, Edit.of(@liv.send(Server.rounds.one(id)), round)))
+}
+
+// A village's call on a day in March, as the librarian's plan shows it.
+pub fn Fjord.standing(self, village_id: Str, day: Int) -> Standing {
+  shown = copy @liv.send(Server.plan.week(march(day))).days[march(day).weekday() - 1]
+  standings = shown.calls.map(it => copy it.standing) + shown.gone.map(it => copy it.standing)
+  standings.first_where(it => it.call.visit.village_id == village_id) else panic("no such call")
+}
+
+pub fn Fjord.move(self, village_id: Str, day: Int, to: NewTime) {
+  @liv.send(Server.exceptions.move(Seen.of(@standing(village_id, day)), to))
+}
+
+pub fn Fjord.cancel(self, village_id: Str, day: Int, reason: Reason = "") {
+  @liv.send(Server.exceptions.cancel(Seen.of(@standing(village_id, day)), reason))
+}
+
+pub fn Fjord.verdicts(self) -> List<Verdict> { @liv.send(Server.plan.week(none)).verdicts }
+
+pub fn on(day: Int, arrives: Str, reason: Reason = "") -> NewTime {
+  NewTime { date: march(day), arrives: clock(arrives), stay: 60, reason }
 }
 
 pub fn Fjord.proposal(self) -> Proposal { @sverre.send(Server.publishing.proposal()) }

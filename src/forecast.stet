@@ -1,6 +1,6 @@
 // Expands the draft into dated calls: what the timetable would be if it were published now.
 import time { Date }
-import ../share/exception { Entry, Verdict }
+import ../share/exception { Entry, Standing, Verdict }
 import ../share/oslo
 import ../share/reach
 import ../share/reach { BadLeg }
@@ -31,6 +31,7 @@ pub data Facts {
 pub data Forecast {
   calls: List<Call>,       // those still to begin, in order
   called_off: List<Call>,  // the calls that won't be made, each with the reason as its note
+  usual: List<Call>,       // the coming calls that the rounds alone would make
   verdicts: List<Verdict>,
   bad_legs: List<BadLeg>,
   through: Date,
@@ -38,6 +39,34 @@ pub data Forecast {
 
 pub fn Forecast.has_problems(self) -> Bool {
   not @bad_legs.is_empty() or @verdicts.any(verdict => verdict.fate.stops_publishing)
+}
+
+// Returns none if the visit has begun, or isn't in the draft.
+pub fn Forecast.standing(self, visit: Visit) -> Standing? {
+  exception_id = @exception_id(visit)
+  if @calls.first_where(it => it.visit == visit) is some(call) {
+    return Standing { call, exception_id }
+  }
+
+  Standing {
+    call: try @called_off.first_where(it => it.visit == visit),
+    is_off: true,
+    exception_id,
+  }
+}
+
+pub fn Forecast.exception_id(self, visit: Visit) -> Text? {
+  @verdicts.first_where(verdict => verdict.entry.exception.visit() == visit)?.entry.id
+}
+
+pub fn Forecast.why_not_withdraw(self, verdict: Verdict) -> Str? {
+  if verdict.fate is :over { return "That's in the past, which doesn't change." }
+  if verdict.fate is not (:in_effect | :closed) { return none }
+  match verdict.entry.exception {
+    :move(visit, _) if not @usual.any(call => call.visit == visit) =>
+      "Its usual time has passed. Move it again, or cancel it."
+    else => none
+  }
 }
 
 pub fn of(facts: Facts) -> Forecast {
@@ -53,12 +82,8 @@ pub fn of(facts: Facts) -> Forecast {
   applied = verdicts.filter(it => it.fate is :in_effect | :closed).map(it => copy it.entry)
 
   // If a round gets a later time on the day that it sailed, its visits aren't made again.
-  regular = usual.filter(call => {
-    call.slot.starts > facts.now
-      and not setting.has_begun(call.visit)
-      and not applied.any(entry => entry.exception.visit() == call.visit)
-  })
-
+  coming = usual.filter(call => call.slot.starts > facts.now and not setting.has_begun(call.visit))
+  regular = coming.filter(call => not applied.any(entry => entry.exception.visit() == call.visit))
   sailed = regular.filter(call => fates.closure_during(applied, call.slot) is none)
   calls = (sailed + applied.filter_map(one_time_call)).sorted_by(call => call.slot.starts)
   Forecast {
@@ -66,6 +91,7 @@ pub fn of(facts: Facts) -> Forecast {
       + applied.filter_map(entry => canceled_call(entry, setting)),
     bad_legs: reach.bad_legs(voyage(facts, calls), facts.crossings),
     calls,
+    usual: coming,
     verdicts,
     through: facts.through,
   }

@@ -53,7 +53,10 @@ pub fn Published.replace_coming_calls(edit self, coming: [Call], now: Moment) {
   keys = @calls.all().after(now).keys()
   for done, starts in keys {
     invariant @has_same_past(old self, now)
-    invariant every key: Moment { if key > now and @calls.row(key) is not none { keys[done..].has(key) } }
+    invariant every key: Moment {
+      if key > now and @calls.row(key) is not none { keys[done..].has(key) }
+    }
+
     @calls.remove(starts)
   }
 
@@ -62,13 +65,16 @@ pub fn Published.replace_coming_calls(edit self, coming: [Call], now: Moment) {
     invariant every starts: Moment {
       if starts > now and @calls.row(starts) is some(row) { row.call.slot.starts == starts }
     }
+
     if call.slot.starts <= now { panic("a forecast has only calls that haven't begun") }
     @calls.insert(call.slot.starts, PublishedCall { call })
   }
 }
 
 spec fn Published.has_same_past(self, before: Published, now: Moment) -> Bool {
-  every starts: Moment { if starts <= now { identical(@calls.row(starts), before.calls.row(starts)) } }
+  every starts: Moment {
+    if starts <= now { identical(@calls.row(starts), before.calls.row(starts)) }
+  }
 }
 
 pub fn Published.is_same_as(self, before: Published) -> Bool {

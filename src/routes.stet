@@ -3,7 +3,9 @@ import server/backend
 import server/http
 import ./account
 import ./account_mail
+import ./exceptions
 import ./people
+import ./plan
 import ./publishing
 import ./reset
 import ./rounds
@@ -21,7 +23,9 @@ pub fn config() -> http.Config {
 // A file's add_routes serves its queries and mutations.
 pub fn add(edit router: backend.Router) {
   account.add_routes(edit router)
+  exceptions.add_routes(edit router)
   people.add_routes(edit router)
+  plan.add_routes(edit router)
   publishing.add_routes(edit router)
   reset.add_routes(edit router)
   rounds.add_routes(edit router)

@@ -4,7 +4,7 @@ import server/members
 import server/saved_state
 import server/store
 import ./audit
-import ./draft { Draft }
+import ./draft { Draft, SavedException, Stamp }
 import ./published { Published }
 import ./roles
 import ./roles { Role }
@@ -57,6 +57,26 @@ pub State is saved_state.Stored {
     may_draft = role is :librarian | :admin or draft.is_same_as(before.draft)
     kept_may_draft = tx.keeps_rule("only the librarian changes the draft", may_draft)
     proved require kept_may_draft
+
+    // All that can happen to an exception is that it's withdrawn, once, in the caller's name.
+    stamp = Stamp { by: tx.user_id, at: tx.now }
+    only_withdrawn = draft.exceptions.all_changes(
+      before.draft.exceptions,
+      (_, old_row, new_row) => {
+        previous = old_row else return true
+        previous.withdrawn is none and new_row == SavedException { ..previous, withdrawn: stamp }
+      },
+    )
+
+    kept_on_record = tx.keeps_rule("an exception never goes without a record", only_withdrawn)
+    proved require kept_on_record
+
+    is_no_side_effect = draft.exceptions.all_old_rows(before.draft.exceptions, _ => false)
+      or (draft.rounds.all_changes(before.draft.rounds, (_, _, _) => false)
+        and draft.villages.all_changes(before.draft.villages, (_, _, _) => false))
+    kept_apart =
+      tx.keeps_rule("editing a round or a village withdraws no exception", is_no_side_effect)
+    proved require kept_apart
 
     publishes_nothing = published.is_same_as(before.published)
     kept_only_skipper = tx.keeps_rule(

@@ -5,7 +5,7 @@ import ../share/reach { call_at }
 import ../share/sailing { Crossing, SailingMinutes }
 import ../share/village { Village }
 import ../share/visit { Call }
-import ./draft { SavedRound, SavedVillage }
+import ./draft { SavedException, SavedRound, SavedVillage }
 import ./fjord { march, weekly }
 import ./forecast { at }
 import ./published { Bulletin, Edition, PublishedCall }
@@ -21,6 +21,8 @@ fn edition(minutes: SailingMinutes) -> Edition {
   }
 }
 
+fn by(user_id: Str) -> Stamp { Stamp { by: user_id, at: at(2, "10:00") } }
+
 fn put_call(edit db: State, call: Call) {
   db.published.calls.put(call.slot.starts, PublishedCall { call })
 }
@@ -30,6 +32,7 @@ fn put_call(edit db: State, call: Call) {
 fn broken_by(role: Role, make_edit: fn(edit State)) -> Text? {
   var before = State {}
   before.draft.villages.insert("vik", SavedVillage { village: Village { name: "Vik" } })
+  before.draft.add_exception("easter", :closure(march(25), march(29)), "Easter", by("liv"))
   before.published.editions.insert(1, edition(30))
   put_call(edit before, call_at("vik", 2, "10:00"))
   put_call(edit before, call_at("nes", 2, "12:00"))
@@ -65,6 +68,7 @@ test "only the librarian changes the draft" (role: Role) {
   expect is_allowed(role, db => db.draft.villages.remove("vik")) == may_draft
   expect is_allowed(role, db => db.draft.sailing_times.put(("nes", "vik"), 40)) == may_draft
   expect is_allowed(role, db => db.draft.rounds.put("outer", round)) == may_draft
+  expect is_allowed(role, db => db.draft.withdraw("easter", by("ann"))) == may_draft
 }
 
 test "only the skipper changes what residents see" (role: Role) {
@@ -102,4 +106,26 @@ test "a village gets a notice if its own times differ, and only then" {
   expect broken_by(:skipper, db => move_nes(edit db, "13:00", none)) == rule
   expect broken_by(:skipper, db => db.published.calls.remove(at(2, "12:00"))) == rule
   expect broken_by(:skipper, db => put_call(edit db, call_at("nes", 14, "12:00"))) == rule
+}
+
+test "an exception never goes without a record" {
+  rule = "an exception never goes without a record"
+  expect broken_by(:librarian, db => db.draft.exceptions.remove("easter")) == rule
+  expect broken_by(:librarian, db => db.draft.withdraw("easter", by("liv"))) == rule
+  expect broken_by(:librarian, db => {
+    _ = db.draft.exceptions.update("easter", row => {
+      row.exception = :closure(march(25), march(25))
+    })
+  }) == rule
+}
+
+test "editing a round or a village withdraws no exception" {
+  expect broken_by(:librarian, db => {
+    db.draft.withdraw("easter", by("ann"))
+    if each(true, false) {
+      db.draft.villages.remove("vik")
+    } else {
+      db.draft.rounds.put("outer", SavedRound { round: weekly(:friday, []) })
+    }
+  }) == "editing a round or a village withdraws no exception"
 }

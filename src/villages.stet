@@ -57,6 +57,10 @@ fn check_is_unused(db: State, listed: ListedVillage) {
     fail calls.invalid("{name} has published visits, so it stays on record.")
   }
 
+  if db.draft.entries().any(entry => entry.exception.visit()?.village_id == listed.id) {
+    fail calls.invalid("{name} has an exception. Withdraw that first.")
+  }
+
   for saved in db.draft.rounds.all().values() {
     if saved.round.stops.any(stop => stop.village_id == listed.id) {
       fail calls.invalid("Take {name} off the round {saved.round.name} first.")

@@ -1,0 +1,137 @@
+// Moving, canceling and adding single visits, and taking the boat out of service.
+import calls { Seen }
+import time { Date }
+import server/backend { Tx, User }
+import ../share/exception { Exception, Reason, Standing, Verdict }
+import ../share/oslo
+import ../share/round { ClockTime, StayMinutes }
+import ../share/visit
+import ../share/visit { Slot, Visit }
+import ../share/wording
+import ./access
+import ./draft { Stamp }
+import ./fates
+import ./forecast
+import ./state { State }
+import ./villages
+
+pub data NewTime { date: Date, arrives: ClockTime, stay: StayMinutes, reason: Reason = "" }
+
+export mutation move(user: User, edit db: State, edit tx: Tx, seen: Seen<Standing>, to: NewTime) {
+  access.permit(user, :edit_draft)
+  standing = check_standing(db, seen, tx.now)
+  (which, slot) = (copy standing.call.visit, open_slot(db, to, tx.now))
+  if standing.exception_id is none and slot == standing.call.slot {
+    fail calls.invalid("That's when it is already. Choose another date or time.")
+  }
+
+  moved: Exception = if which.is_extra { :extra(which, slot) } else { :move(which, slot) }
+  record(edit db, edit tx, standing.exception_id, moved, to.reason)
+}
+
+export mutation cancel(
+  user: User,
+  edit db: State,
+  edit tx: Tx,
+  seen: Seen<Standing>,
+  reason: Reason,
+) {
+  access.permit(user, :edit_draft)
+  standing = check_standing(db, seen, tx.now)
+  if standing.is_off { fail calls.invalid("That visit is already canceled.") }
+  record(edit db, edit tx, standing.exception_id, :cancel(standing.call.visit), reason)
+}
+
+export mutation add_visit(user: User, edit db: State, edit tx: Tx, village_id: Text, at: NewTime) {
+  access.permit(user, :edit_draft)
+  _ = villages.find(db.draft, village_id)
+  slot = open_slot(db, at, tx.now)
+  record(edit db, edit tx, none, extra_visit(tx.new_id(), village_id, slot), at.reason)
+}
+
+export mutation close(
+  user: User,
+  edit db: State,
+  edit tx: Tx,
+  first: Date,
+  last: Date,
+  reason: Reason,
+) {
+  access.permit(user, :edit_draft)
+  if first < oslo.date(tx.now) { fail calls.invalid("That day has passed.", field: "first") }
+  if last < first {
+    fail calls.invalid("The last day can't be before the first.", field: "last")
+  }
+
+  record(edit db, edit tx, none, :closure(first, last), reason)
+}
+
+export mutation withdraw(user: User, edit db: State, edit tx: Tx, seen: Seen<Verdict>) {
+  access.permit(user, :edit_draft)
+  verdict = check_verdict(db, seen, tx.now)
+  if db.draft.forecast(db.published, tx.now).why_not_withdraw(verdict) is some(reason) {
+    fail calls.invalid(reason)
+  }
+
+  db.draft.withdraw(verdict.entry.id, Stamp { by: tx.user_id, at: tx.now })
+}
+
+// For a move that has lost its visit, when the boat should still call at the new time.
+export mutation keep_as_extra(user: User, edit db: State, edit tx: Tx, seen: Seen<Verdict>) {
+  access.permit(user, :edit_draft)
+  verdict = check_verdict(db, seen, tx.now)
+  (lost, slot) = verdict.orphaned_call(tx.now)
+    else fail calls.invalid("Only a move that has lost its visit can be kept as an extra one.")
+
+  extra = extra_visit(tx.new_id(), lost.village_id, slot)
+  record(edit db, edit tx, verdict.entry.id, extra, verdict.entry.reason)
+}
+
+fn extra_visit(id: Str, village_id: Str, slot: Slot) -> Exception {
+  :extra(Visit { village_id, series_id: id, usual_date: slot.date(), is_extra: true }, slot)
+}
+
+// Saves an exception, in place of the one that the librarian was looking at, if there was one.
+fn record(edit db: State, edit tx: Tx, old_id: Text?, exception: Exception, reason: Reason) {
+  stamp = Stamp { by: tx.user_id, at: tx.now }
+  if old_id is some(id) { db.draft.withdraw(id, stamp) }
+  db.draft.add_exception(tx.new_id(), exception, reason, stamp)
+}
+
+// The visit as it stands in the draft, which has to be as the librarian saw it.
+fn check_standing(db: State, seen: Seen<Standing>, now: Moment) -> Standing {
+  standing = db.draft.forecast(db.published, now).standing(seen.value.call.visit)
+    else fail calls.invalid("That visit has already begun, or is no longer in the draft.")
+
+  seen.check_unchanged(standing, "That visit has changed since you opened it. Look at it again.")
+  standing
+}
+
+fn check_verdict(db: State, seen: Seen<Verdict>, now: Moment) -> Verdict {
+  verdicts = db.draft.forecast(db.published, now).verdicts
+  verdict = verdicts.first_where(it => it.entry.id == seen.value.entry.id)
+    else fail calls.invalid("That exception has already been withdrawn or replaced.")
+
+  seen.check_unchanged(verdict)
+  verdict
+}
+
+// A call that's out of reach is let through, since moving the next one may put that right.
+fn open_slot(db: State, at: NewTime, now: Moment) -> Slot {
+  last_day = forecast.last_day(now)
+  if at.date > last_day {
+    fail calls.invalid("The timetable only runs to {wording.full_date(last_day)}.", field: "date")
+  }
+
+  if at.date < oslo.date(now) { fail calls.invalid("That day has passed.", field: "date") }
+  slot = visit.slot_on(at.date, at.arrives, at.stay)
+  if slot.starts <= now {
+    fail calls.invalid("That time has passed.", field: "arrives")
+  }
+
+  if fates.closure_during(db.draft.entries(), slot) is not none {
+    fail calls.invalid("The boat is out of service that day.", field: "date")
+  }
+
+  slot
+}

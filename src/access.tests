@@ -56,7 +56,7 @@ fn set_up_users(name: Str) -> Customer {
     people: [user],
     staff: [copy admin, copy librarian, copy skipper],
     staff_only: [
-      "/_calls/people/*", "/_calls/villages/*", "/_calls/sailing_times/*", "/_calls/rounds/*",
+      "/_calls/people/*", "/_calls/villages/*", "/_calls/sailing_times/*", "/_calls/rounds/*", "/_calls/sample/*",
       "/_calls/plan/*", "/_calls/exceptions/*", "/_calls/publishing/*",
     ],
     refused: [

@@ -59,6 +59,14 @@ pub fn Draft.crossings(self) -> List<Crossing> {
     .map(row => Crossing { from: row.key().0, to: row.key().1, minutes: row.value() })
 }
 
+pub fn Draft.set_sailing_time(edit self, a: Str, b: Str, entered: SailingMinutes?) {
+  pair = if a < b { (a, b) } else { (b, a) }
+  match entered {
+    some(minutes) => @sailing_times.put(pair, minutes)
+    none => @sailing_times.remove(pair)
+  }
+}
+
 pub fn Draft.listed_rounds(self) -> List<ListedRound> {
   @rounds.all().map(row => ListedRound { id: row.key(), round: row.value().round })
 }

@@ -10,6 +10,7 @@ import ./publishing
 import ./reset
 import ./rounds
 import ./sailing_times
+import ./sample
 import ./state { database }
 import ./villages
 
@@ -30,6 +31,7 @@ pub fn add(edit router: backend.Router) {
   reset.add_routes(edit router)
   rounds.add_routes(edit router)
   sailing_times.add_routes(edit router)
+  sample.add_routes(edit router)
   villages.add_routes(edit router)
   backend.add_sign_out(edit router, database)
   router.background(() => account_mail.send_codes(database))

@@ -20,12 +20,8 @@ export mutation set(
   _ = (villages.find(db.draft, from), villages.find(db.draft, to))
   if from == to { fail calls.invalid("Choose two different villages.") }
 
-  pair = if from < to { (from, to) } else { (to, from) }
-  entered = change.over(db.draft.sailing_times.get(pair))
-  match entered {
-    some(minutes) => db.draft.sailing_times.put(pair, minutes)
-    none => db.draft.sailing_times.remove(pair)
-  }
-
+  saved = db.draft.sailing_times.get((from, to)) else db.draft.sailing_times.get((to, from))
+  entered = change.over(saved)
+  db.draft.set_sailing_time(from, to, entered)
   entered
 }

@@ -2,6 +2,7 @@
 import icons { Icon }
 import ../../src/account
 import ../../src/sailing_times
+import ../../src/sample
 import ../../src/villages
 import ./layout { Wide }
 import ./sailing_chart { SailingChart }
@@ -23,7 +24,11 @@ view SailingScreen() at "/sailing" in Wide {
   <section>
     <h2>"Villages"</h2>
     if @listed.is_empty() {
-      <div class="empty"><Icon name={icons.anchor}/><p>"There are no villages yet."</p></div>
+      <div class="empty">
+        <Icon name={icons.anchor}/>
+        <p>"There are no villages yet."</p>
+        if @may_edit { <button on.click={await Server.sample.load()}>"Try it with a sample fjord"</button> }
+      </div>
     }
     <ul class="list villages">
       for village in @listed { <VillageRow listed={village} may_edit={@may_edit}/> }

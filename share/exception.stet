@@ -26,6 +26,16 @@ pub fn Exception.slot(self) -> Slot? {
   }
 }
 
+// Whether it's about any of these days.
+pub fn Exception.touches(self, from: Date, until: Date) -> Bool {
+  match self {
+    :cancel(visit) => from <= visit.usual_date <= until
+    :move(visit, slot) => from <= visit.usual_date <= until or slot.touches(from, until)
+    :extra(_, slot) => slot.touches(from, until)
+    :closure(first, last) => first <= until and last >= from
+  }
+}
+
 pub data Entry { id: Text, exception: Exception, reason: Reason, made_at: Moment }
 
 // - stranded: its round has been edited, and no longer makes that visit.

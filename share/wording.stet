@@ -1,7 +1,9 @@
 // How dates and times are written, on the page and in mail. Like the printed timetable, it has a
 // 24-hour clock and puts the day first, whatever the reader's device prefers.
 import time { Date, TimeOfDay }
+import ./oslo
 import ./round
+import ./visit { Slot }
 
 pub fn minutes(count: Int) -> Text {
   (hours, rest) = (count / 60, count % 60)
@@ -19,6 +21,10 @@ pub fn day_and_month(date: Date) -> Text { "{date.day} {month(date)}" }
 pub fn day(date: Date) -> Text { "{weekday(date)} {day_and_month(date)}" }
 
 pub fn full_date(date: Date) -> Text { "{date.day} {time.month_names[date.month - 1]} {date.year}" }
+
+pub fn hours(slot: Slot) -> Text { "{clock(oslo.clock(slot.starts))}–{clock(oslo.clock(slot.ends))}" }
+
+pub fn when(slot: Slot) -> Text { "{day(slot.date())}, {hours(slot)}" }
 
 const sample = Date { year: 2027, month: 3, day: 9 }
 

@@ -3,7 +3,11 @@
 /* The blue of a fjord, on the warm gray of a book's pages. */
 @palette { color: #14587a; gray: warm }
 
-:root { --font-heading: "Iowan Old Style", Charter, "Bitstream Charter", Georgia, serif }
+:root {
+  --font-heading: "Iowan Old Style", Charter, "Bitstream Charter", Georgia, serif;
+  --font-size: 15px;
+  --water: light-dark(#e4f0f6, #14303f);
+}
 .brand { font-family: var(--font-heading) }
 
 .sign-in { width: 100%; max-width: 24rem; margin-inline: auto }
@@ -24,7 +28,7 @@ fieldset[name=code] { display: contents }
 .chart td button:enabled:hover { text-decoration: underline }
 .chart td button.unset { color: var(--muted-foreground); font-style: italic }
 
-.cards { display: grid; grid-template-columns: repeat(auto-fill, minmax(min(17rem, 100%), 1fr)); gap: 1rem }
+.cards { display: grid; grid-template-columns: repeat(auto-fill, minmax(min(20rem, 100%), 1fr)); gap: 1rem }
 
 /* A round's stops, strung on a line like the harbors on a ferry's route map. */
 .route { display: grid; margin: 0; padding: 0; list-style: none }
@@ -39,3 +43,8 @@ fieldset[name=code] { display: contents }
 .stop > label:first-child { flex: 2 1 11rem }
 .stop > div { flex-basis: 6rem }
 .leg-hint { padding-inline-start: 0.75rem; border-inline-start: 2px dotted var(--border) }
+main.narrow form { max-width: none }
+.round { --gap: 0.75rem }
+.round > * { margin-block: 0 }
+.villages { display: grid; grid-template-columns: repeat(auto-fill, minmax(min(16rem, 100%), 1fr)); gap: 0.5rem }
+.villages > li { gap: 0; padding: 0.5rem 0.5rem 0.5rem 0.9rem; border: 1px solid var(--border); border-radius: var(--radius); background: var(--card); flex-wrap: nowrap }

@@ -23,7 +23,16 @@ pub data Day { key date: Date, calls: List<PlannedCall>, gone: List<Gone>, closu
 
 pub data Gone { usual: Call, standing: Standing }
 
-pub data Week { monday: Date, today: Date, through: Date, days: List<Day>, verdicts: List<Verdict> }
+pub data WeekMark { key monday: Date, is_flagged: Bool, has_exception: Bool }
+
+pub data Week {
+  monday: Date,
+  today: Date,
+  through: Date,
+  days: List<Day>,
+  verdicts: List<Verdict>,
+  marks: List<WeekMark>,
+}
 
 // The week that has `date` in it, or else this week.
 export query week(user: User, db: State, now: Now, date: Date?) -> Week {
@@ -41,7 +50,7 @@ export query week(user: User, db: State, now: Now, date: Date?) -> Week {
   })
 
   verdicts = planned.verdicts.filter(verdict => verdict.fate is not :over)
-  Week { monday, today, through: facts.through, days, verdicts }
+  Week { monday, today, through: facts.through, days, verdicts, marks: marks(planned, today) }
 }
 
 fn begun_calls(facts: Facts) -> List<PlannedCall> {
@@ -87,4 +96,18 @@ fn closure_reason(planned: Forecast, day: Date) -> Text? {
   })
 
   covering?.entry.reason
+}
+
+fn marks(planned: Forecast, today: Date) -> List<WeekMark> {
+  mondays = today.monday().through(planned.through).filter(date => date.weekday() == 1)
+  mondays.map(monday => {
+    sunday = oslo.days_after(monday, 6)
+    verdicts = planned.verdicts.filter(it => it.entry.exception.touches(monday, sunday))
+    WeekMark {
+      monday,
+      is_flagged: verdicts.any(it => it.fate.stops_publishing)
+        or planned.bad_legs.any(bad => bad.to.slot.date().monday() == monday),
+      has_exception: not verdicts.is_empty(),
+    }
+  })
 }

@@ -5,6 +5,7 @@ import site
 import ./layout { Narrow }
 import ./account_screen
 import ./people_screen
+import ./plan_screen
 import ./reset_screens
 import ./round_editor
 import ./rounds_screen

@@ -32,6 +32,7 @@ pub view Shell(children: view()) in Layout {
       <a class="brand" href="/"><Icon name={icons.ship}/>"The library boat"</a>
       if @me is some(me) and me.allowed.has(:read_draft) {
         <nav>
+          <NavLink section="plan" href="/plan"><Icon name={icons.calendar_days}/>"Plan"</NavLink>
           <NavLink section="rounds" href="/rounds"><Icon name={icons.repeat}/>"Rounds"</NavLink>
           <NavLink section="sailing" href="/sailing"><Icon name={icons.anchor}/>"Villages"</NavLink>
         </nav>

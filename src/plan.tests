@@ -1,0 +1,63 @@
+import test_tabs { BrowserTab, css }
+import server/scenarios { wait }
+import ./exceptions
+import ./fjord { fjord, march, on, weekly }
+import ./main { play }
+import ./rounds
+
+// What the plan shows for a day of the week, from 1 for Monday.
+pub fn day(tab: BrowserTab, weekday: Int) -> Text {
+  rows = tab.texts(css(".day .voyage"))
+  expect rows.size == 7
+  rows[weekday - 1].words().list().map(word => word.utf8_lossy()).join(" ")
+}
+
+test "the plan shows each call, its leg, and what has become of the rest"
+    with scenarios, test_tabs {
+  play(() => {
+    f = fjord()
+    stops: List<(Text, Text)> = [(f.vik, "10:00"), (f.nes, "11:40"), (f.dal, "13:15")]
+    _ = f.liv.send(Server.rounds.add(weekly(:tuesday, stops)))
+    tab = f.sverre.open_tab("/plan")
+    expect tab.is_visible("Week 9") and tab.is_visible("1 Mar to 7 Mar 2027")
+    expect day(tab, 1) == "No calls"
+    expect tab.texts(css(".leg > *")) == ["30 min", "10 min spare", "45 min", "10 min short"]
+    expect tab.texts(css(".call.late strong")) == ["Dal"]
+      and tab.count(css(".weeks .flagged")) == 26
+
+    f.cancel(f.dal, 9)
+    f.move(f.vik, 9, on(11, "08:00"))
+    f.liv.send(Server.exceptions.close(march(12), march(13), "Engine service"))
+    tab.click("Week after")
+    expect tab.texts(css(".call strong")) == ["Nes", "Vik", "Dal", "Vik"]
+    expect tab.texts(css(".call time"))
+      == ["11:40–12:40", "10:00–11:00", "13:15–14:15", "08:00–09:00"]
+    expect tab.texts(css(".call small"))
+      == ["Moved to Thu 11 Mar", "Canceled", "Moved from Tue 9 Mar"]
+    expect day(tab, 6) == "Out of service: Engine service" and day(tab, 7) == "No calls"
+    expect tab.texts(css(".weeks .changed")) == ["10"] and tab.count(css(".weeks .flagged")) == 25
+  })
+}
+
+test "a past week shows what was published, whatever the round has become"
+    with scenarios, test_tabs {
+  play(() => {
+    f = fjord()
+    id = f.add_tuesdays()
+    f.publish()
+    wait(24h * 7)
+    f.edit_round(id, weekly(:tuesday, [(f.vik, "09:00"), (f.nes, "12:00")]))
+    tab = f.liv.open_tab("/plan")
+    expect tab.texts(css(".call time")) == ["09:00–10:00", "12:00–13:00"]
+    expect tab.texts(css(".call.unpublished strong")) == ["Vik"]
+    tab.click("Week before")
+    expect tab.texts(css(".call.begun time")) == ["10:00–11:00", "12:00–13:00"]
+  })
+}
+
+test "a week beyond the timetable's end gives its last week" with scenarios {
+  play(() => {
+    far = Date { year: 9999, month: 12, day: 31 }
+    expect "{fjord().liv.send(Server.plan.week(far)).monday}" == "2027-08-23"
+  })
+}

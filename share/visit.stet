@@ -1,6 +1,7 @@
 // A visit is one village's turn, and a call is that visit at a certain time. Moving a visit gives
 // it a different call.
 import time { Date }
+import ./exception { Reason }
 import ./oslo
 import ./round { ClockTime, StayMinutes }
 
@@ -25,4 +26,4 @@ pub fn Slot.minutes(self) -> Int { (@ends - @starts).ms() / 60_000 }
 pub data Visit { village_id: Text, series_id: Text, usual_date: Date, is_extra: Bool = false }
 
 // `note` tells residents why the call is out of the ordinary.
-pub data Call { visit: Visit, slot: Slot, note: Text = "" }
+pub data Call { visit: Visit, slot: Slot, note: Reason = "" }

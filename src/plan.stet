@@ -5,14 +5,16 @@ import ../share/exception { Standing, Verdict }
 import ../share/oslo
 import ../share/reach
 import ../share/reach { Leg }
-import ../share/visit { Call }
+import ../share/visit
+import ../share/visit { Call, Visit }
 import ./access
+import ./exceptions { NewTime }
 import ./forecast
 import ./forecast { Facts, Forecast }
 import ./state { State }
 
-// How the boat gets to a call from the one before.
-pub data Approach { from: Call, leg: Leg }
+// The leg between a call and the `other` one, just before or after it.
+pub data Approach { other: Call, leg: Leg }
 
 pub type Stage = begun | published | unpublished
 
@@ -53,6 +55,36 @@ export query week(user: User, db: State, now: Now, date: Date?) -> Week {
   Week { monday, today, through: facts.through, days, verdicts, marks: marks(planned, today) }
 }
 
+pub data Fit { before: Approach? = none, after: Approach? = none }
+
+// The legs that the boat would have, if it called at a village at that time.
+export query fit(
+  user: User,
+  db: State,
+  now: Now,
+  village_id: Text,
+  moving: Visit?,
+  at: NewTime,
+) -> Fit {
+  facts = access.draft(db, user).facts(db.published, now)
+  if at.date > facts.through { return Fit {} }
+  call = Call {
+    visit: Visit { village_id, series_id: "", usual_date: at.date },
+    slot: visit.slot_on(at.date, at.arrives, at.stay),
+  }
+
+  if call.slot.starts <= now { return Fit {} }
+  others = forecast.voyage(facts, forecast.of(facts).calls).filter(other => other.visit != moving)
+  Fit {
+    before: others
+      .last_where(other => other.slot.starts <= call.slot.starts)
+      .map(other => Approach { other, leg: reach.leg(other, call, facts.crossings) }),
+    after: others
+      .first_where(other => other.slot.starts > call.slot.starts)
+      .map(other => Approach { other, leg: reach.leg(call, other, facts.crossings) }),
+  }
+}
+
 fn begun_calls(facts: Facts) -> List<PlannedCall> {
   facts.published
     .filter(call => call.slot.starts <= facts.now)
@@ -73,7 +105,7 @@ fn coming_calls(facts: Facts, planned: Forecast) -> List<PlannedCall> {
         :unpublished
       },
       approach: voyage.get(i - 1)
-        .map(from => Approach { from, leg: reach.leg(from, call, facts.crossings) }),
+        .map(from => Approach { other: from, leg: reach.leg(from, call, facts.crossings) }),
     })
   }
 

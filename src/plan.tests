@@ -61,3 +61,69 @@ test "a week beyond the timetable's end gives its last week" with scenarios {
     expect "{fjord().liv.send(Server.plan.week(far)).monday}" == "2027-08-23"
   })
 }
+
+test "the librarian moves a visit, sees whether it fits, and puts it back"
+    with scenarios, test_tabs {
+  play(() => {
+    f = fjord()
+    _ = f.add_tuesdays()
+    tab = f.liv.open_tab("/plan")
+    tab.click("Change Nes, Tue 2 Mar, 12:00–13:00")
+    tab.type("Arrives", "11:10")
+    expect tab.texts(css(".fit p")) == ["From Vik: 20 min short", "On to Vik: plenty of time"]
+    tab.type("Arrives", "08:15")
+    expect tab.texts(css(".fit p")) == ["On to Vik: 15 min to spare"]
+    tab.type("Date", "2027-03-01")
+    tab.click("Move visit")
+    expect tab.is_visible("That time has passed.")
+    tab.type("Date", "2027-03-02")
+    tab.click("Move visit")
+    expect tab.texts(css(".call time")) == ["08:15–09:15", "10:00–11:00"]
+    expect tab.texts(css(".call small")) == ["Changed time"]
+
+    tab.click("Change Nes, Tue 2 Mar, 08:15–09:15")
+    tab.click("Put it back as usual")
+    expect tab.texts(css(".call time")) == ["10:00–11:00", "12:00–13:00"]
+  })
+}
+
+test "the librarian cancels a visit, adds one, and closes some days" with scenarios, test_tabs {
+  play(() => {
+    f = fjord()
+    _ = f.add_tuesdays()
+    tab = f.liv.open_tab("/plan?week=2027-03-10")
+    tab.click("Change Vik, Tue 9 Mar, 10:00–11:00")
+    tab.click("Cancel it")
+    tab.click("Cancel visit")
+    expect tab.texts(css(".call.gone strong")) == ["Vik"]
+
+    tab.click("Extra visit")
+    tab.type("Village", "Dal")
+    tab.type("Arrives", "15:00")
+    expect tab.texts(css(".fit p")) == ["From Nes: plenty of time", "On to Nes: plenty of time"]
+    tab.click("Add visit")
+    expect tab.texts(css(".call small")) == ["Extra visit", "Canceled"]
+
+    tab.click("Holiday or repair")
+    tab.type("First day", "2027-03-09")
+    tab.type("Last day", "2027-03-10")
+    tab.type("Reason", "New propeller")
+    tab.click("Take out of service")
+    expect tab.texts(css(".call.gone strong")) == ["Vik", "Nes"]
+    expect tab.count(css(".day.closed")) == 2
+  })
+}
+
+test "the skipper can't open a visit, and nobody can open one that has begun"
+    with scenarios, test_tabs {
+  play(() => {
+    f = fjord()
+    _ = f.add_tuesdays()
+    f.publish()
+    wait(24h + 5m)
+    skippers = f.sverre.open_tab("/plan")
+    expect skippers.count(css("button.call:enabled")) == 0
+      and not skippers.is_visible("Extra visit")
+    expect f.liv.open_tab("/plan").texts(css("button.call:enabled strong")) == ["Nes"]
+  })
+}

@@ -17,8 +17,11 @@ p { margin: 0 }
 .leg.late { color: var(--destructive); font-weight: 600 }
 
 .call { display: grid; align-content: center; min-width: 8.5rem; min-height: 3.6rem; padding: 0.4rem 0.75rem; border: 1.5px solid var(--primary-text); border-radius: 0.5rem; background: var(--water); line-height: 1.3; text-align: start; box-sizing: border-box }
+.call:disabled { opacity: 1; cursor: default }
+.call:enabled:hover { box-shadow: 0 0 0 3px var(--water) }
 .call time { font-size: 0.875rem; font-variant-numeric: tabular-nums }
 .call small { color: var(--primary-text); font-size: 0.75rem }
+.call:not(.begun, .gone) { color: var(--foreground) }
 .call.unpublished { border-style: dashed; background: var(--card) }
 .call.late { border-color: var(--destructive) }
 .call.begun, .call.gone { border-color: var(--border); background: var(--muted); color: var(--muted-foreground) }

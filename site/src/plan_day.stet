@@ -1,14 +1,20 @@
 // One day of the plan: its calls, and the legs between them.
+import calls
 import icons { Icon }
-import ../../share/exception { Standing }
+import time { Date }
+import ../../share/exception { Standing, Verdict }
 import ../../share/village
 import ../../share/village { ListedVillage }
 import ../../share/visit { Call }
 import ../../share/wording
-import ../../src/plan { Approach, Day, Gone, PlannedCall, Week }
+import ../../src/plan { Approach, Day, Gone, PlannedCall }
+import ./visit_dialog { VisitDialog }
 
-pub view DayRow(day: Day, week: Week, villages: List<ListedVillage>) {
-  <li class="day" class.today={day.date == week.today} class.closed={day.closure is not none}>
+// What all of a week's days share.
+pub data Board { today: Date, villages: List<ListedVillage>, verdicts: List<Verdict>, may_edit: Bool }
+
+pub view DayRow(day: Day, board: Board) {
+  <li class="day" class.today={day.date == board.today} class.closed={day.closure is not none}>
     <h2>{wording.weekday(day.date)} <small>{wording.day_and_month(day.date)}</small></h2>
     <div class="voyage">
       if day.closure is some(reason) {
@@ -23,13 +29,13 @@ pub view DayRow(day: Day, week: Week, villages: List<ListedVillage>) {
         <div class="hop">
           // A night is usually time enough, so that leg only shows if something is wrong with it.
           if planned.approach is some(approach)
-              and (approach.from.slot.date() == day.date or not approach.leg.is_possible()) {
+              and (approach.other.slot.date() == day.date or not approach.leg.is_possible()) {
             <LegLine approach={approach}/>
           }
-          <Tile planned={planned} villages={villages}/>
+          <CallTile planned={planned} board={board}/>
         </div>
       }
-      for gone in day.gone key gone.usual.visit { <GoneTile gone={gone} villages={villages}/> }
+      for gone in day.gone key gone.usual.visit { <GoneTile gone={gone} board={board}/> }
     </div>
   </li>
 }
@@ -46,17 +52,18 @@ view LegLine(approach: Approach) {
   </p>
 }
 
-view Tile(planned: PlannedCall, villages: List<ListedVillage>) {
+view CallTile(planned: PlannedCall, board: Board) {
   live call = planned.standing.call
 
-  <div
-    class="call"
+  <Tile
+    standing={planned.standing}
+    shown={@call}
+    board={board}
+    is_fixed={planned.stage is :begun or not board.may_edit}
     class.begun={planned.stage is :begun}
     class.unpublished={planned.stage is :unpublished}
     class.late={planned.approach is some(approach) and not approach.leg.is_possible()}
   >
-    <strong>{village.name_in(villages, @call.visit.village_id)}</strong>
-    <time>{wording.hours(@call.slot)}</time>
     if @call.visit.is_extra {
       <small>"Extra visit"</small>
     } else if @call.visit.usual_date != @call.slot.date() {
@@ -64,16 +71,34 @@ view Tile(planned: PlannedCall, villages: List<ListedVillage>) {
     } else if planned.standing.exception_id is not none {
       <small>"Changed time"</small>
     }
-    if planned.stage is :unpublished { <span class="sr-only">"Not published"</span> }
-  </div>
+  </Tile>
 }
 
-view GoneTile(gone: Gone, villages: List<ListedVillage>) {
-  <div class="call gone">
-    <strong>{village.name_in(villages, gone.usual.visit.village_id)}</strong>
-    <time>{wording.hours(gone.usual.slot)}</time>
-    <small>
-      if gone.standing.is_off { "Canceled" } else { "Moved to {wording.day(gone.standing.call.slot.date())}" }
-    </small>
-  </div>
+view GoneTile(gone: Gone, board: Board) {
+  live now_on = gone.standing.call.slot.date()
+
+  <Tile standing={gone.standing} shown={gone.usual} board={board} is_fixed={not board.may_edit} class="gone">
+    <small>if gone.standing.is_off { "Canceled" } else { "Moved to {wording.day(@now_on)}" }</small>
+  </Tile>
+}
+
+// Pressing it opens the visit, which may by now be at another time than the one that's `shown`.
+view Tile(standing: Standing, shown: Call, board: Board, is_fixed: Bool, children: view(), ...button) {
+  live name = village.name_in(board.villages, shown.visit.village_id)
+  live decision = calls.deciding_on(standing)
+  var is_open = false
+
+  <button class="plain call" aria-label={if not is_fixed { "Change {@name}, {wording.when(shown.slot)}" }} disabled={is_fixed} on.click={@is_open = true} ...>
+    <strong>{@name}</strong>
+    <time>{wording.hours(shown.slot)}</time>
+    children()
+  </button>
+  if @is_open {
+    <VisitDialog
+      seen={@decision.seen}
+      verdict={board.verdicts.first_where(it => it.entry.id == standing.exception_id)}
+      villages={board.villages}
+      on.close={@is_open = false}
+    />
+  }
 }

@@ -7,13 +7,17 @@ import ../../src/account
 import ../../src/plan
 import ../../src/plan { Day, Week }
 import ../../src/villages
+import ./exception_dialogs { ExceptionButtons }
 import ./layout { Wide }
-import ./plan_day { DayRow }
+import ./plan_day { Board, DayRow }
 
 view PlanScreen(week: Date? = none) at "/plan" in Wide {
+  live me = await Server.account.me()
   live shown = await Server.plan.week(week)
   live villages = await Server.villages.list()
   live sunday = oslo.days_after(@shown.monday, 6)
+  live may_edit = @me.allowed.has(:edit_draft)
+  live board = Board { today: @shown.today, villages: @villages, verdicts: @shown.verdicts, may_edit: @may_edit }
 
   <title>"Plan"</title>
   <header>
@@ -21,10 +25,13 @@ view PlanScreen(week: Date? = none) at "/plan" in Wide {
       <h1>"Week {@shown.monday.iso_week().1}"</h1>
       <p>"{wording.day_and_month(@shown.monday)} to {wording.day_and_month(@sunday)} {@sunday.year}"</p>
     </hgroup>
+    if @may_edit and not @villages.is_empty() {
+      <ExceptionButtons date={if @shown.monday > @shown.today { @shown.monday } else { @shown.today }} villages={@villages}/>
+    }
   </header>
   <WeekPicker shown={@shown}/>
   <ol class="days">
-    for day in @shown.days { <DayRow day={day} week={@shown} villages={@villages}/> }
+    for day in @shown.days { <DayRow day={day} board={@board}/> }
   </ol>
   <p class="row muted legend">
     <span class="is-published">"Published"</span>

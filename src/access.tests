@@ -38,7 +38,7 @@ test "only an admin can tell what a member's email address is" with scenarios {
 const not_for_the_skipper = """
   /_calls/* except /_calls/account/* /_calls/reset/* /_calls/session /_calls/sign_out
   /_calls/villages/list /_calls/sailing_times/list /_calls/rounds/pattern /_calls/rounds/one
-  /_calls/plan/* /_calls/publishing/*
+  /_calls/exception_log/* /_calls/plan/* /_calls/problems/* /_calls/publishing/*
   """
 
 const not_for_the_librarian = "/_calls/people/* /_calls/publishing/publish"
@@ -56,7 +56,7 @@ fn set_up_users(name: Str) -> Customer {
     people: [user],
     staff: [copy admin, copy librarian, copy skipper],
     staff_only: [
-      "/_calls/people/*", "/_calls/villages/*", "/_calls/sailing_times/*", "/_calls/rounds/*", "/_calls/sample/*",
+      "/_calls/people/*", "/_calls/villages/*", "/_calls/sailing_times/*", "/_calls/rounds/*", "/_calls/exception_log/*", "/_calls/problems/*", "/_calls/sample/*",
       "/_calls/plan/*", "/_calls/exceptions/*", "/_calls/publishing/*",
     ],
     refused: [

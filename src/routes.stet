@@ -3,9 +3,11 @@ import server/backend
 import server/http
 import ./account
 import ./account_mail
+import ./exception_log
 import ./exceptions
 import ./people
 import ./plan
+import ./problems
 import ./publishing
 import ./reset
 import ./rounds
@@ -24,9 +26,11 @@ pub fn config() -> http.Config {
 // A file's add_routes serves its queries and mutations.
 pub fn add(edit router: backend.Router) {
   account.add_routes(edit router)
+  exception_log.add_routes(edit router)
   exceptions.add_routes(edit router)
   people.add_routes(edit router)
   plan.add_routes(edit router)
+  problems.add_routes(edit router)
   publishing.add_routes(edit router)
   reset.add_routes(edit router)
   rounds.add_routes(edit router)

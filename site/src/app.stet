@@ -4,6 +4,7 @@ import calls { CallError }
 import site
 import ./layout { Narrow }
 import ./account_screen
+import ./exceptions_screen
 import ./people_screen
 import ./plan_screen
 import ./reset_screens

@@ -6,15 +6,18 @@ import ../../share/wording
 import ../../src/account
 import ../../src/plan
 import ../../src/plan { Day, Week }
+import ../../src/problems
 import ../../src/villages
 import ./exception_dialogs { ExceptionButtons }
 import ./layout { Wide }
 import ./plan_day { Board, DayRow }
+import ./problem_list { ProblemList }
 
 view PlanScreen(week: Date? = none) at "/plan" in Wide {
   live me = await Server.account.me()
   live shown = await Server.plan.week(week)
   live villages = await Server.villages.list()
+  live problems = await Server.problems.list()
   live sunday = oslo.days_after(@shown.monday, 6)
   live may_edit = @me.allowed.has(:edit_draft)
   live board = Board { today: @shown.today, villages: @villages, verdicts: @shown.verdicts, may_edit: @may_edit }
@@ -29,6 +32,12 @@ view PlanScreen(week: Date? = none) at "/plan" in Wide {
       <ExceptionButtons date={if @shown.monday > @shown.today { @shown.monday } else { @shown.today }} villages={@villages}/>
     }
   </header>
+  if @villages.is_empty() {
+    <p class="alert">
+      <span>"Begin with the " <a href="/sailing">"villages and their sailing times"</a> ", and then draft a round."</span>
+    </p>
+  }
+  <ProblemList problems={@problems} villages={@villages} may_edit={@may_edit}/>
   <WeekPicker shown={@shown}/>
   <ol class="days">
     for day in @shown.days { <DayRow day={day} board={@board}/> }

@@ -1,0 +1,24 @@
+// How an exception and its fate are put to the crew.
+import ../../share/exception { Exception, Fate }
+import ../../share/village
+import ../../share/village { ListedVillage }
+import ../../share/wording
+
+pub fn describe(exception: Exception, villages: [ListedVillage]) -> Text {
+  name = village.name_in(villages, exception.visit()?.village_id else "")
+  match exception {
+    :cancel(visit) => "Cancel {name} on {wording.day(visit.usual_date)}"
+    :move(visit, to) => "Move {name} from {wording.day(visit.usual_date)} to {wording.when(to)}"
+    :extra(_, at) => "Extra visit to {name} on {wording.when(at)}"
+    :closure(first, last) if first == last => "Out of service on {wording.day(first)}"
+    :closure(first, last) => "Out of service from {wording.day(first)} to {wording.day(last)}"
+  }
+}
+
+pub table explain(fate: Fate) -> Str {
+  :stranded           => "Its round no longer makes that visit."
+  :closed             => "The boat is out of service that day."
+  :missed             => "That time passed before it was published, and the village is still waiting."
+  :too_late           => "It wasn't published in time, so it had no effect. This doesn't hold up publishing."
+  :in_effect or :over => ""
+}

@@ -1,0 +1,86 @@
+// The draft's problems, each with a way to settle it.
+import calls
+import icons { Icon }
+import ../../share/village
+import ../../share/village { ListedVillage }
+import ../../share/wording
+import ../../src/exceptions
+import ../../src/problems { FlaggedException, LegProblem, Problems }
+import ./exception_words
+import ./sailing_chart { SailingTimeEditor }
+
+pub view ProblemList(problems: Problems, villages: List<ListedVillage>, may_edit: Bool) {
+  live count = problems.legs.size + problems.exceptions.size
+
+  if @count > 0 {
+    <aside class="problems" aria-label="Problems">
+      <h2><Icon name={icons.triangle_alert}/>"{@count.with_noun("thing", "things")} to settle"</h2>
+      <ul class="list">
+        for flagged in problems.exceptions key flagged.verdict.entry.id {
+          <ExceptionProblem flagged={flagged} villages={villages} may_edit={may_edit}/>
+        }
+        for problem in problems.legs key problem.first.to.visit {
+          <LegProblemRow problem={problem} villages={villages} may_edit={may_edit}/>
+        }
+      </ul>
+    </aside>
+  }
+}
+
+view LegProblemRow(problem: LegProblem, villages: List<ListedVillage>, may_edit: Bool) {
+  live bad = problem.first
+  live from = village.name_in(villages, @bad.from.visit.village_id)
+  live to = village.name_in(villages, @bad.to.visit.village_id)
+  var is_entering = false
+
+  <li>
+    <div>
+      <strong>
+        match @bad.leg {
+          :untimed => "There's no sailing time between {@from} and {@to}"
+          :timed(0, _) => "Two calls at {@to} overlap"
+          :timed(_, spare) => "The boat would reach {@to} {wording.minutes(-spare)} late from {@from}"
+        }
+      </strong>
+      <small>
+        {wording.when(@bad.to.slot)}
+        if problem.count > 1 { ", and {(problem.count - 1).with_noun("later call", "later calls")}" }
+      </small>
+    </div>
+    if may_edit and @bad.leg is :untimed {
+      <button class="small" aria-label="Enter the time from {@from} to {@to}" on.click={@is_entering = true}>"Enter it"</button>
+    } else {
+      <a class="button small" href="/plan?week={@bad.to.slot.date()}">"Show the week"</a>
+    }
+    if @is_entering {
+      <SailingTimeEditor
+        villages={villages}
+        crossings={[]}
+        from={@bad.from.visit.village_id}
+        to={@bad.to.visit.village_id}
+        on.close={@is_entering = false}
+      />
+    }
+  </li>
+}
+
+view ExceptionProblem(flagged: FlaggedException, villages: List<ListedVillage>, may_edit: Bool) {
+  live title = exception_words.describe(flagged.verdict.entry.exception, villages)
+  live decision = calls.deciding_on(flagged.verdict)
+
+  <li>
+    <div><strong>{@title}</strong><small>{exception_words.explain(flagged.verdict.fate)}</small></div>
+    if flagged.verdict.fate is :closed and flagged.verdict.entry.exception.slot() is some(slot) {
+      <a class="button small" href="/plan?week={slot.date()}">"Show the week"</a>
+    } else if may_edit {
+      if flagged.may_keep_as_extra {
+        <button class="small" on.click={await Server.exceptions.keep_as_extra(@decision.seen)}>
+          "Keep as an extra visit"
+        </button>
+      }
+      <button class="small" aria-label="Withdraw: {@title}" on.click={await Server.exceptions.withdraw(@decision.seen)}>
+        "Withdraw"
+      </button>
+    }
+  </li>
+}

@@ -1,0 +1,74 @@
+import test_tabs { css }
+import server/scenarios { becomes_true, wait }
+import ./fjord { fjord, on, weekly }
+import ./main { play }
+import ./rounds
+
+test "a round's fault is listed once, and a missing time can be entered on the spot"
+    with scenarios, test_tabs {
+  play(() => {
+    f = fjord()
+    _ = f.liv.send(Server.rounds.add(weekly(:tuesday, [(f.vik, "10:00"), (f.dal, "12:00")])))
+    tab = f.liv.open_tab("/plan")
+
+    // It sails there on 26 Tuesdays, and back before 25 of them.
+    expect tab.texts(css(".problems li div > *")) == [
+      "There's no sailing time between Vik and Dal",
+      "Tue 2 Mar, 12:00–13:00, and 50 later calls",
+    ]
+
+    tab.click("Enter the time from Vik to Dal")
+    tab.type("Minutes", "75")
+    tab.click("Save")
+    expect tab.texts(css(".problems li div > *")) == [
+      "The boat would reach Dal 15 min late from Vik",
+      "Tue 2 Mar, 12:00–13:00, and 25 later calls",
+    ]
+
+    f.time(f.vik, f.dal, 75, 60)
+    expect becomes_true(10s, () => tab.count(css(".problems")) == 0)
+  })
+}
+
+test "exceptions that lose their visits wait for the librarian to settle them"
+    with scenarios, test_tabs {
+  play(() => {
+    f = fjord()
+    id = f.add_tuesdays()
+    f.cancel(f.nes, 9)
+    f.move(f.vik, 9, on(12, "15:00"))
+    f.edit_round(id, weekly(:wednesday, [(f.vik, "10:00"), (f.nes, "12:00")]))
+    listed: List<Text> = [
+      "Cancel Nes on Tue 9 Mar",
+      "Move Vik from Tue 9 Mar to Fri 12 Mar, 15:00–16:00",
+    ]
+    skippers = f.sverre.open_tab("/plan")
+    expect skippers.texts(css(".problems strong")) == listed
+      and skippers.count(css(".problems button")) == 0
+
+    tab = f.liv.open_tab("/plan?week=2027-03-08")
+    expect tab.is_visible("2 things to settle")
+    tab.click("Keep as an extra visit")
+    tab.click("Withdraw: Cancel Nes on Tue 9 Mar")
+    expect tab.count(css(".problems")) == 0
+    expect tab.texts(css(".call strong")) == ["Vik", "Nes", "Vik"]
+  })
+}
+
+test "a cancellation that nobody published in time is flagged, and publishing goes on"
+    with scenarios, test_tabs {
+  play(() => {
+    f = fjord()
+    _ = f.add_tuesdays()
+    f.publish()
+    f.cancel(f.vik, 2)
+    f.cancel(f.vik, 9)
+    wait(25h)
+    expect f.proposal().canceled == 1
+    f.publish()
+    tab = f.liv.open_tab("/plan")
+    expect tab.texts(css(".problems strong")) == ["Cancel Vik on Tue 2 Mar"]
+    expect tab.has_text(css(".problems"), "It wasn't published in time")
+    expect tab.texts(css(".call.begun strong")) == ["Vik"]
+  })
+}

@@ -22,7 +22,9 @@ pub fn day(date: Date) -> Text { "{weekday(date)} {day_and_month(date)}" }
 
 pub fn full_date(date: Date) -> Text { "{date.day} {time.month_names[date.month - 1]} {date.year}" }
 
-pub fn hours(slot: Slot) -> Text { "{clock(oslo.clock(slot.starts))}–{clock(oslo.clock(slot.ends))}" }
+pub fn hours(slot: Slot) -> Text {
+  "{clock(oslo.clock(slot.starts))}–{clock(oslo.clock(slot.ends))}"
+}
 
 pub fn when(slot: Slot) -> Text { "{day(slot.date())}, {hours(slot)}" }
 

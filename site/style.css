@@ -49,3 +49,5 @@ main.narrow form { max-width: none }
 .villages { display: grid; grid-template-columns: repeat(auto-fill, minmax(min(16rem, 100%), 1fr)); gap: 0.5rem }
 .villages > li { gap: 0; padding: 0.5rem 0.5rem 0.5rem 0.9rem; border: 1px solid var(--border); border-radius: var(--radius); background: var(--card); flex-wrap: nowrap }
 .fit { display: grid; gap: 0.25rem; align-content: start; min-height: 3rem }
+.news { align-self: start }
+.news h3 { margin: 0 }

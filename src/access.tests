@@ -39,6 +39,7 @@ const not_for_the_skipper = """
   /_calls/* except /_calls/account/* /_calls/reset/* /_calls/session /_calls/sign_out
   /_calls/villages/list /_calls/sailing_times/list /_calls/rounds/pattern /_calls/rounds/one
   /_calls/exception_log/* /_calls/plan/* /_calls/problems/* /_calls/publishing/*
+  /_calls/review/*
   """
 
 const not_for_the_librarian = "/_calls/people/* /_calls/publishing/publish"
@@ -56,7 +57,8 @@ fn set_up_users(name: Str) -> Customer {
     people: [user],
     staff: [copy admin, copy librarian, copy skipper],
     staff_only: [
-      "/_calls/people/*", "/_calls/villages/*", "/_calls/sailing_times/*", "/_calls/rounds/*", "/_calls/exception_log/*", "/_calls/problems/*", "/_calls/sample/*",
+      "/_calls/people/*", "/_calls/villages/*", "/_calls/sailing_times/*", "/_calls/rounds/*",
+      "/_calls/review/*", "/_calls/exception_log/*", "/_calls/problems/*", "/_calls/sample/*",
       "/_calls/plan/*", "/_calls/exceptions/*", "/_calls/publishing/*",
     ],
     refused: [

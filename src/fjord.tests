@@ -15,6 +15,7 @@ import ./publishing { Proposal }
 import ./rounds
 import ./sailing_times
 import ./villages
+import ./review
 
 pub data Fjord { liv: TestClient, sverre: TestClient, vik: Text, nes: Text, dal: Text }
 
@@ -69,7 +70,7 @@ pub fn on(day: Int, arrives: Str, reason: Reason = "") -> NewTime {
   NewTime { date: march(day), arrives: clock(arrives), stay: 60, reason }
 }
 
-pub fn Fjord.proposal(self) -> Proposal { @sverre.send(Server.publishing.proposal()) }
+pub fn Fjord.proposal(self) -> Proposal { @sverre.send(Server.review.of_draft()).proposal }
 
 pub fn Fjord.publish(self) {
   @sverre.send(Server.publishing.publish(Seen.of(@proposal())))

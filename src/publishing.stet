@@ -1,7 +1,7 @@
 // The only way from the draft to the residents.
 import calls { Seen }
 import time { Date }
-import server/backend { Now, Tx, User }
+import server/backend { Tx, User }
 import ../share/notice { Kind, Notice }
 import ../share/oslo
 import ../share/visit { Call }
@@ -17,12 +17,6 @@ import ./state { State }
 pub data Proposal { revision: Int, through: Date, moved: Int, added: Int, canceled: Int }
 
 pub data VillageNews { key id: Text, name: Text, notices: List<Notice> }
-
-export query proposal(user: User, db: State, now: Now) -> Proposal {
-  draft = access.draft(db, user)
-  planned = draft.forecast(db.published, now)
-  propose(draft, planned, news(draft, planned, db.published, now))
-}
 
 export mutation publish(user: User, edit db: State, edit tx: Tx, seen: Seen<Proposal>) {
   access.permit(user, :publish)

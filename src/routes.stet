@@ -10,6 +10,7 @@ import ./plan
 import ./problems
 import ./publishing
 import ./reset
+import ./review
 import ./rounds
 import ./sailing_times
 import ./sample
@@ -33,6 +34,7 @@ pub fn add(edit router: backend.Router) {
   problems.add_routes(edit router)
   publishing.add_routes(edit router)
   reset.add_routes(edit router)
+  review.add_routes(edit router)
   rounds.add_routes(edit router)
   sailing_times.add_routes(edit router)
   sample.add_routes(edit router)

@@ -3,6 +3,7 @@ import server/scenarios
 import ./main { play }
 import ./people { invited }
 import ./publishing
+import ./review
 
 test "the sample fjord loads once, into the draft, and can be published" with scenarios, test_tabs {
   play(() => {
@@ -12,6 +13,8 @@ test "the sample fjord loads once, into the draft, and can be published" with sc
     expect tab.count(css(".villages li")) == 8 and not tab.is_visible("Not set")
     expect liv.send(Server.sample.load()) fails e
       and e.message == "The sample only goes into an empty draft."
-    sverre.send(Server.publishing.publish(calls.Seen.of(sverre.send(Server.publishing.proposal()))))
+    sverre.send(
+      Server.publishing.publish(calls.Seen.of(sverre.send(Server.review.of_draft()).proposal))
+    )
   })
 }

@@ -7,6 +7,7 @@ import ./account_screen
 import ./exceptions_screen
 import ./people_screen
 import ./plan_screen
+import ./publish_screen
 import ./reset_screens
 import ./round_editor
 import ./rounds_screen

@@ -18,8 +18,12 @@ pub view ExceptionButtons(date: Date, villages: List<ListedVillage>) {
   <div class="row">
     <button on.click={@is_closing = true}><Icon name={icons.wrench}/>"Holiday or repair"</button>
     <button on.click={@is_adding = true}><Icon name={icons.plus}/>"Extra visit"</button>
-    if @is_adding { <ExtraVisitDialog date={date} villages={villages} on.close={@is_adding = false}/> }
-    if @is_closing { <ClosureDialog date={date} on.close={@is_closing = false}/> }
+    if @is_adding {
+      <ExtraVisitDialog date={date} villages={villages} on.close={@is_adding = false}/>
+    }
+    if @is_closing {
+      <ClosureDialog date={date} on.close={@is_closing = false}/>
+    }
   </div>
 }
 
@@ -48,7 +52,12 @@ view ExtraVisitDialog(date: Date, villages: List<ListedVillage>, on.close) {
           for listed in villages { <option value={listed.id}>{listed.village.name}</option> }
         </select>
       </label>
-      <NewTimeFields draft={edit @draft} village_id={@village_id} moving={none} villages={villages}/>
+      <NewTimeFields
+        draft={edit @draft}
+        village_id={@village_id}
+        moving={none}
+        villages={villages}
+      />
       <footer>
         <button type="button" on.click={on.close()}>"Close"</button>
         <button class="primary">"Add visit"</button>
@@ -68,7 +77,9 @@ view ClosureDialog(date: Date, on.close) {
     >
       <hgroup>
         <h2>"Take the boat out of service"</h2>
-        <p>"The rounds' visits on these days are canceled, except any that you move to another day."</p>
+        <p>
+          "The rounds' visits on these days are canceled, except any that you move to another day."
+        </p>
       </hgroup>
       <div class="fields">
         <Field label="First day" name="first" type="date" value={date} required/>

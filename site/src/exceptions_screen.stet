@@ -18,12 +18,12 @@ import ./exception_dialogs { ExceptionButtons }
 import ./exception_words
 import ./layout { Wide }
 
-table Status | title: Str | tone: Literal {
-  drafted   | "Not published" | "warning"
-  published | "Published"     | "success"
-  flagged   | "To settle"     | "danger"
-  past      | "Past"          | ""
-  withdrawn | "Withdrawn"     | ""
+table Status | title: Str      | tone: Literal {
+  drafted    | "Not published" | "warning"
+  published  | "Published"     | "success"
+  flagged    | "To settle"     | "danger"
+  past       | "Past"          | ""
+  withdrawn  | "Withdrawn"     | ""
 }
 
 type Period = current | earlier
@@ -41,13 +41,23 @@ view ExceptionsScreen(edit show: Period = :current) at "/exceptions" in Wide {
 
   <title>"Exceptions"</title>
   <header>
-    <hgroup><h1>"Exceptions"</h1><p>"To move or cancel one visit, press it in the plan."</p></hgroup>
+    <hgroup>
+      <h1>"Exceptions"</h1><p>"To move or cancel one visit, press it in the plan."</p>
+    </hgroup>
     if @me.allowed.has(:edit_draft) and not @villages.is_empty() {
       <ExceptionButtons date={@pattern.today} villages={@villages}/>
     }
   </header>
-  <tabs.Tabs id="periods" aria-label="Which exceptions" items={Period.all} selected={@show} on.select={@show = value}>
-    view label(period) { if period is :current { "Current" } else { "Past and withdrawn" } }
+  <tabs.Tabs
+    id="periods"
+    aria-label="Which exceptions"
+    items={Period.all}
+    selected={@show}
+    on.select={@show = value}
+  >
+    view label(period) {
+      if period is :current { "Current" } else { "Past and withdrawn" }
+    }
   </tabs.Tabs>
   <tabs.Panel id="periods">
     <ExceptionTable
@@ -120,6 +130,10 @@ fn row_for(logged: LoggedException, villages: [ListedVillage]) -> Row {
       some(:in_effect) => if logged.is_published { :published } else { :drafted }
       else => :flagged
     },
-    by: if logged.withdrawn_by is some(name) { "{logged.made_by}, withdrawn by {name}" } else { logged.made_by },
+    by: if logged.withdrawn_by is some(name) {
+      "{logged.made_by}, withdrawn by {name}"
+    } else {
+      logged.made_by
+    },
   }
 }

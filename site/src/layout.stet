@@ -34,8 +34,11 @@ pub view Shell(children: view()) in Layout {
         <nav>
           <NavLink section="plan" href="/plan"><Icon name={icons.calendar_days}/>"Plan"</NavLink>
           <NavLink section="rounds" href="/rounds"><Icon name={icons.repeat}/>"Rounds"</NavLink>
-          <NavLink section="exceptions" href="/exceptions"><Icon name={icons.calendar_x}/>"Exceptions"</NavLink>
+          <NavLink section="exceptions" href="/exceptions">
+            <Icon name={icons.calendar_x}/>"Exceptions"
+          </NavLink>
           <NavLink section="sailing" href="/sailing"><Icon name={icons.anchor}/>"Villages"</NavLink>
+          <NavLink section="publish" href="/publish"><Icon name={icons.send}/>"Publish"</NavLink>
         </nav>
       }
       <div class="row end">

@@ -9,7 +9,12 @@ import ../../src/exceptions { NewTime }
 import ../../src/plan
 import ./layout { Field }
 
-pub view NewTimeFields(edit draft: Draft<NewTime>, village_id: Text, moving: Visit?, villages: List<ListedVillage>) {
+pub view NewTimeFields(
+  edit draft: Draft<NewTime>,
+  village_id: Text,
+  moving: Visit?,
+  villages: List<ListedVillage>,
+) {
   <div class="fields">
     <Field label="Date" type="date" value={edit @draft.date} required/>
     <Field label="Arrives" type="time" value={edit @draft.arrives} required/>
@@ -17,7 +22,12 @@ pub view NewTimeFields(edit draft: Draft<NewTime>, village_id: Text, moving: Vis
   </div>
   <div class="fit" role="status">
     if @draft.value() is some(at) and not village_id.is_empty() {
-      <Fit village_id={village_id} moving={moving} at={NewTime { ..at, reason: "" }} villages={villages}/>
+      <Fit
+        village_id={village_id}
+        moving={moving}
+        at={NewTime { ..at, reason: "" }}
+        villages={villages}
+      />
     }
   </div>
   <ReasonField value={edit @draft.reason}/>
@@ -37,17 +47,25 @@ view Fit(village_id: Text, moving: Visit?, at: NewTime, villages: List<ListedVil
   live fit = Server.plan.fit(village_id, moving, at)
 
   if @fit?.before is some(before) {
-    <FitLine leg={before.leg} trip="From {village.name_in(villages, before.other.visit.village_id)}"/>
+    <FitLine
+      leg={before.leg}
+      trip="From {village.name_in(villages, before.other.visit.village_id)}"
+    />
   }
   if @fit?.after is some(after) {
-    <FitLine leg={after.leg} trip="On to {village.name_in(villages, after.other.visit.village_id)}"/>
+    <FitLine
+      leg={after.leg}
+      trip="On to {village.name_in(villages, after.other.visit.village_id)}"
+    />
   }
 }
 
 view FitLine(leg: Leg, trip: Text) {
   match leg {
     :untimed => <p class="status warning">"{trip}: no sailing time yet"</p>
-    :timed(_, spare) if spare < 0 => <p class="status danger">"{trip}: {wording.minutes(-spare)} short"</p>
+    :timed(_, spare) if spare < 0 => <p class="status danger">
+      "{trip}: {wording.minutes(-spare)} short"
+    </p>
     :timed(_, spare) if spare >= 12 * 60 => <p class="status success">"{trip}: plenty of time"</p>
     :timed(_, spare) => <p class="status success">"{trip}: {wording.minutes(spare)} to spare"</p>
   }

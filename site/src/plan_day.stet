@@ -11,7 +11,12 @@ import ../../src/plan { Approach, Day, Gone, PlannedCall }
 import ./visit_dialog { VisitDialog }
 
 // What all of a week's days share.
-pub data Board { today: Date, villages: List<ListedVillage>, verdicts: List<Verdict>, may_edit: Bool }
+pub data Board {
+  today: Date,
+  villages: List<ListedVillage>,
+  verdicts: List<Verdict>,
+  may_edit: Bool,
+}
 
 pub view DayRow(day: Day, board: Board) {
   <li class="day" class.today={day.date == board.today} class.closed={day.closure is not none}>
@@ -77,18 +82,39 @@ view CallTile(planned: PlannedCall, board: Board) {
 view GoneTile(gone: Gone, board: Board) {
   live now_on = gone.standing.call.slot.date()
 
-  <Tile standing={gone.standing} shown={gone.usual} board={board} is_fixed={not board.may_edit} class="gone">
-    <small>if gone.standing.is_off { "Canceled" } else { "Moved to {wording.day(@now_on)}" }</small>
+  <Tile
+    standing={gone.standing}
+    shown={gone.usual}
+    board={board}
+    is_fixed={not board.may_edit}
+    class="gone"
+  >
+    <small>
+      if gone.standing.is_off { "Canceled" } else { "Moved to {wording.day(@now_on)}" }
+    </small>
   </Tile>
 }
 
 // Pressing it opens the visit, which may by now be at another time than the one that's `shown`.
-view Tile(standing: Standing, shown: Call, board: Board, is_fixed: Bool, children: view(), ...button) {
+view Tile(
+  standing: Standing,
+  shown: Call,
+  board: Board,
+  is_fixed: Bool,
+  children: view(),
+  ...button,
+) {
   live name = village.name_in(board.villages, shown.visit.village_id)
   live decision = calls.deciding_on(standing)
   var is_open = false
 
-  <button class="plain call" aria-label={if not is_fixed { "Change {@name}, {wording.when(shown.slot)}" }} disabled={is_fixed} on.click={@is_open = true} ...>
+  <button
+    class="plain call"
+    aria-label={if not is_fixed { "Change {@name}, {wording.when(shown.slot)}" }}
+    disabled={is_fixed}
+    on.click={@is_open = true}
+    ...
+  >
     <strong>{@name}</strong>
     <time>{wording.hours(shown.slot)}</time>
     children()

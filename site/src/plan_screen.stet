@@ -20,21 +20,35 @@ view PlanScreen(week: Date? = none) at "/plan" in Wide {
   live problems = await Server.problems.list()
   live sunday = oslo.days_after(@shown.monday, 6)
   live may_edit = @me.allowed.has(:edit_draft)
-  live board = Board { today: @shown.today, villages: @villages, verdicts: @shown.verdicts, may_edit: @may_edit }
+  live board = Board {
+    today: @shown.today,
+    villages: @villages,
+    verdicts: @shown.verdicts,
+    may_edit: @may_edit,
+  }
 
   <title>"Plan"</title>
   <header>
     <hgroup>
       <h1>"Week {@shown.monday.iso_week().1}"</h1>
-      <p>"{wording.day_and_month(@shown.monday)} to {wording.day_and_month(@sunday)} {@sunday.year}"</p>
+      <p>
+        "{wording.day_and_month(@shown.monday)} to {wording.day_and_month(@sunday)} {@sunday.year}"
+      </p>
     </hgroup>
     if @may_edit and not @villages.is_empty() {
-      <ExceptionButtons date={if @shown.monday > @shown.today { @shown.monday } else { @shown.today }} villages={@villages}/>
+      <ExceptionButtons
+        date={if @shown.monday > @shown.today { @shown.monday } else { @shown.today }}
+        villages={@villages}
+      />
     }
   </header>
   if @villages.is_empty() {
     <p class="alert">
-      <span>"Begin with the " <a href="/sailing">"villages and their sailing times"</a> ", and then draft a round."</span>
+      <span>
+        "Begin with the "
+        <a href="/sailing">"villages and their sailing times"</a>
+        ", and then draft a round."
+      </span>
     </p>
   }
   <ProblemList problems={@problems} villages={@villages} may_edit={@may_edit}/>
@@ -73,7 +87,11 @@ view WeekPicker(shown: Week) {
       }
     </div>
     if shown.monday < shown.through.monday() {
-      <a class="button ghost icon" href="/plan?week={oslo.days_after(shown.monday, 7)}" aria-label="Week after">
+      <a
+        class="button ghost icon"
+        href="/plan?week={oslo.days_after(shown.monday, 7)}"
+        aria-label="Week after"
+      >
         <Icon name={icons.chevron_right}/>
       </a>
     }

@@ -39,16 +39,26 @@ view LegProblemRow(problem: LegProblem, villages: List<ListedVillage>, may_edit:
         match @bad.leg {
           :untimed => "There's no sailing time between {@from} and {@to}"
           :timed(0, _) => "Two calls at {@to} overlap"
-          :timed(_, spare) => "The boat would reach {@to} {wording.minutes(-spare)} late from {@from}"
+          :timed(
+            _, spare,
+          ) => "The boat would reach {@to} {wording.minutes(-spare)} late from {@from}"
         }
       </strong>
       <small>
         {wording.when(@bad.to.slot)}
-        if problem.count > 1 { ", and {(problem.count - 1).with_noun("later call", "later calls")}" }
+        if problem.count > 1 {
+          ", and {(problem.count - 1).with_noun("later call", "later calls")}"
+        }
       </small>
     </div>
     if may_edit and @bad.leg is :untimed {
-      <button class="small" aria-label="Enter the time from {@from} to {@to}" on.click={@is_entering = true}>"Enter it"</button>
+      <button
+        class="small"
+        aria-label="Enter the time from {@from} to {@to}"
+        on.click={@is_entering = true}
+      >
+        "Enter it"
+      </button>
     } else {
       <a class="button small" href="/plan?week={@bad.to.slot.date()}">"Show the week"</a>
     }
@@ -69,7 +79,9 @@ view ExceptionProblem(flagged: FlaggedException, villages: List<ListedVillage>, 
   live decision = calls.deciding_on(flagged.verdict)
 
   <li>
-    <div><strong>{@title}</strong><small>{exception_words.explain(flagged.verdict.fate)}</small></div>
+    <div>
+      <strong>{@title}</strong><small>{exception_words.explain(flagged.verdict.fate)}</small>
+    </div>
     if flagged.verdict.fate is :closed and flagged.verdict.entry.exception.slot() is some(slot) {
       <a class="button small" href="/plan?week={slot.date()}">"Show the week"</a>
     } else if may_edit {
@@ -78,7 +90,11 @@ view ExceptionProblem(flagged: FlaggedException, villages: List<ListedVillage>, 
           "Keep as an extra visit"
         </button>
       }
-      <button class="small" aria-label="Withdraw: {@title}" on.click={await Server.exceptions.withdraw(@decision.seen)}>
+      <button
+        class="small"
+        aria-label="Withdraw: {@title}"
+        on.click={await Server.exceptions.withdraw(@decision.seen)}
+      >
         "Withdraw"
       </button>
     }

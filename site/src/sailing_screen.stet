@@ -27,7 +27,9 @@ view SailingScreen() at "/sailing" in Wide {
       <div class="empty">
         <Icon name={icons.anchor}/>
         <p>"There are no villages yet."</p>
-        if @may_edit { <button on.click={await Server.sample.load()}>"Try it with a sample fjord"</button> }
+        if @may_edit {
+          <button on.click={await Server.sample.load()}>"Try it with a sample fjord"</button>
+        }
       </div>
     }
     <ul class="list villages">

@@ -18,7 +18,12 @@ import ./new_time_fields { NewTimeFields, ReasonField }
 type Choice = move | cancel
 
 // `verdict` is the exception that the visit already has, if there is one.
-pub view VisitDialog(seen: Seen<Standing>, verdict: Verdict?, villages: List<ListedVillage>, on.close) {
+pub view VisitDialog(
+  seen: Seen<Standing>,
+  verdict: Verdict?,
+  villages: List<ListedVillage>,
+  on.close,
+) {
   live call = seen.value.call
   var choice = Choice.move
 
@@ -44,8 +49,16 @@ pub view VisitDialog(seen: Seen<Standing>, verdict: Verdict?, villages: List<Lis
         </div>
       }
       if not seen.value.is_off {
-        <tabs.Tabs id="change" aria-label="What to do" items={Choice.all} selected={@choice} on.select={@choice = value}>
-          view label(choice) { if choice is :move { "Move it" } else { "Cancel it" } }
+        <tabs.Tabs
+          id="change"
+          aria-label="What to do"
+          items={Choice.all}
+          selected={@choice}
+          on.select={@choice = value}
+        >
+          view label(choice) {
+            if choice is :move { "Move it" } else { "Cancel it" }
+          }
         </tabs.Tabs>
       }
       <tabs.Panel id="change">
@@ -72,7 +85,12 @@ view MoveForm(seen: Seen<Standing>, villages: List<ListedVillage>, on.close) {
       await on.close()
     }
   >
-    <NewTimeFields draft={edit @draft} village_id={@call.visit.village_id} moving={@call.visit} villages={villages}/>
+    <NewTimeFields
+      draft={edit @draft}
+      village_id={@call.visit.village_id}
+      moving={@call.visit}
+      villages={villages}
+    />
     <footer>
       <button type="button" on.click={on.close()}>"Close"</button>
       <button class="primary">"Move visit"</button>

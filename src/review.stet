@@ -1,0 +1,109 @@
+// What the skipper reads before publishing.
+import time { Date }
+import server/backend { Now, User }
+import ../share/sailing
+import ../share/village
+import ../share/visit { Call }
+import ../share/wording
+import ./access
+import ./account
+import ./draft { Draft }
+import ./published { Edition }
+import ./publishing
+import ./publishing { Proposal, VillageNews }
+import ./state { State }
+
+pub data PastEdition { key number: Int, at: Moment, skipper: Text, notified: List<Text> }
+
+// `other_edits` are those that get published too, but bring no notice.
+pub data Review {
+  proposal: Proposal,
+  refusal: Text?,
+  call_count: Int,
+  published_through: Date?,
+  news: List<VillageNews>,
+  other_edits: List<Text>,
+  history: List<PastEdition>,
+}
+
+const history_size = 8
+
+export query of_draft(user: User, db: State, now: Now) -> Review {
+  draft = access.draft(db, user)
+  planned = draft.forecast(db.published, now)
+  news = publishing.news(draft, planned, db.published, now)
+  latest = db.published.latest()
+  Review {
+    proposal: publishing.propose(draft, planned, news),
+    refusal: publishing.refusal(draft, planned, db.published),
+    call_count: planned.calls.size,
+    published_through: latest?.through,
+    news,
+    other_edits: match latest {
+      some(edition) => village_edits(edition, draft)
+        + sailing_edits(edition, draft)
+        + note_edits(db, planned.calls)
+      none => []
+    },
+    history: db.published.editions.all()
+      .reversed()
+      .limit(history_size)
+      .map(row => past_edition(db, row.key(), row.value())),
+  }
+}
+
+fn village_edits(edition: Edition, draft: Draft) -> List<Text> {
+  var edits = List<Text>()
+  for listed in draft.listed_villages() {
+    (name, quay) = (listed.village.name, listed.village.quay)
+    was = edition.villages.first_where(it => it.id == listed.id)?.village else {
+      edits.push(
+        "{name} is a new village{if quay.is_blank() { "" } else { ", with the quay “{quay}”" }}."
+      )
+      continue
+    }
+
+    if was.name != name { edits.push("{was.name} is renamed {name}.") }
+    if was.quay != quay {
+      edits.push("The quay at {name} changes from “{was.quay}” to “{quay}”.")
+    }
+  }
+
+  removed = edition.villages.filter(listed => not draft.villages.has(listed.id))
+  edits + removed.map(listed => "{listed.village.name} is removed.")
+}
+
+// A shorter time can make a call seem in reach, so the skipper should see each one.
+fn sailing_edits(edition: Edition, draft: Draft) -> List<Text> {
+  villages = draft.listed_villages()
+  draft.crossings().filter_map(crossing => {
+    pair = "{village.name_in(villages, crossing.from)} to {village.name_in(villages, crossing.to)}"
+    takes = wording.minutes(crossing.minutes)
+    match sailing.minutes_between(edition.crossings, crossing.from, crossing.to) {
+      none => "{pair} takes {takes}."
+      some(was) if was != crossing.minutes =>
+        "{pair} takes {takes}, and not {wording.minutes(was)}."
+      else => none
+    }
+  })
+}
+
+// The notes that residents would read beside a call, apart from those that they already do.
+fn note_edits(db: State, planned: [Call]) -> List<Text> {
+  planned.filter_map(call => {
+    was = db.published.calls.get(call.slot.starts)?.call
+    if call.note.is_blank() or was == call { return none }
+    name = db.draft.villages.get(call.visit.village_id)?.village.name else ""
+    "{name} on {wording.day(call.slot.date())} has the note “{call.note}”."
+  })
+}
+
+fn past_edition(db: State, number: Int, edition: Edition) -> PastEdition {
+  notified = edition.villages.filter(listed => db.published.bulletins.has((listed.id, number)))
+  PastEdition {
+    number,
+    at: edition.at,
+    skipper: account.name_of(db, edition.skipper_id),
+    notified: notified.map(listed => Text(listed.village.name)),
+  }
+}

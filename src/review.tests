@@ -1,0 +1,89 @@
+import calls { Edit }
+import test_tabs { css }
+import server/scenarios { becomes_true }
+import ../share/village { Village }
+import ./fjord { fjord, march, on, weekly }
+import ./main { play }
+import ./exceptions
+import ./villages
+import ./rounds
+
+test "the skipper reads what each village will be told, and publishes" with scenarios, test_tabs {
+  play(() => {
+    f = fjord()
+    _ = f.add_tuesdays()
+    f.publish()
+    f.move(f.vik, 2, on(3, "14:00", "School trip"))
+    f.liv.send(Server.exceptions.close(march(22), march(31), "Easter"))
+
+    tab = f.sverre.open_tab("/publish")
+    expect tab.texts(css(".stats dd")) == ["48", "1", "0", "4"]
+    expect tab.texts(css(".news h3")) == ["Vik", "Nes"]
+      and tab.is_visible("Nothing changes for Dal.")
+    expect tab.texts(css(".notices .badge"))
+      == ["Moved", "Canceled", "Canceled", "Canceled", "Canceled"]
+    expect tab.texts(css(".notices strong")) == ["Wed 3 Mar, 14:00–15:00"]
+    expect tab.texts(css(".notices del"))[..2]
+      == ["Tue 2 Mar, 10:00–11:00", "Tue 23 Mar, 10:00–11:00"]
+    expect tab.texts(css(".notices small"))[..2] == ["School trip", "Easter"]
+    expect not f.liv.open_tab("/publish").is_visible("Publish the timetable")
+
+    tab.click("Publish the timetable")
+    expect tab.is_visible("Notices go to 2 villages.")
+    tab.click("Publish")
+    expect tab.is_visible("Everything in the draft is already published.")
+    expect tab.is_disabled("Publish the timetable")
+    expect tab.texts(css(".history small")) == ["Notices to Vik and Nes", "No notices"]
+  })
+}
+
+test "edits that bring no notice are shown to the skipper too" with scenarios, test_tabs {
+  play(() => {
+    f = fjord()
+    id = f.add_tuesdays()
+    f.publish()
+    f.time(f.vik, f.nes, 30, 20)
+    renaming = Edit.of(Village { name: "Nes" }, Village { name: "Neset", quay: "Shop" })
+    _ = f.liv.send(Server.villages.update(f.nes, renaming))
+
+    // The same calls, from a new round.
+    f.liv.send(Server.rounds.remove(calls.Seen.of(f.liv.send(Server.rounds.pattern()).rounds[0])))
+    expect f.add_tuesdays() != id
+
+    tab = f.sverre.open_tab("/publish")
+    expect tab.is_visible("The boat can reach every call. No village gets a notice.")
+    expect tab.texts(css(".other-edits li")) == [
+      "Nes is renamed Neset.",
+      "The quay at Neset changes from “” to “Shop”.",
+      "Vik to Neset takes 20 min, and not 30 min.",
+    ]
+  })
+}
+
+test "a long list of changes begins short" with scenarios, test_tabs {
+  play(() => {
+    f = fjord()
+    id = f.add_tuesdays()
+    f.publish()
+    f.edit_round(id, weekly(:tuesday, [(f.vik, "10:00"), (f.nes, "12:30")]))
+    tab = f.sverre.open_tab("/publish")
+    expect tab.count(css(".notices li")) == 4
+    tab.click("Show 22 more")
+    expect tab.count(css(".notices li")) == 26
+  })
+}
+
+test "an edit that arrives while the skipper is confirming isn't published"
+    with scenarios, test_tabs {
+  play(() => {
+    f = fjord()
+    _ = f.add_tuesdays()
+    tab = f.sverre.open_tab("/publish")
+    tab.click("Publish the timetable")
+    f.cancel(f.vik, 2)
+    expect becomes_true(10s, () => tab.texts(css(".stats dd"))[0] == "51")
+    tab.click("Publish")
+    expect tab.has_text(css("body"), "has changed since")
+    expect tab.is_visible("Residents can't see a timetable yet.")
+  })
+}

@@ -20,6 +20,18 @@ pub fn day_and_month(date: Date) -> Text { "{date.day} {month(date)}" }
 
 pub fn day(date: Date) -> Text { "{weekday(date)} {day_and_month(date)}" }
 
+pub fn long_day(date: Date) -> Text {
+  "{round.weekday_of(date).title} {date.day} {time.month_names[date.month - 1]}"
+}
+
+pub fn days_until(date: Date, today: Date) -> Text {
+  match time.days_between(today, date) {
+    0 => "today"
+    1 => "tomorrow"
+    days => "in {days} days"
+  }
+}
+
 pub fn full_date(date: Date) -> Text { "{date.day} {time.month_names[date.month - 1]} {date.year}" }
 
 pub fn hours(slot: Slot) -> Text {

@@ -94,5 +94,5 @@ pub fn propose(draft: Draft, planned: Forecast, all_news: [VillageNews]) -> Prop
 }
 
 fn count(all_news: [VillageNews], kind: Kind) -> Int {
-  all_news.sum(village => village.notices.count(notice => notice.kind() == kind))
+  all_news.sum(village => village.notices.count(notice => notice.as_change().kind() == kind))
 }

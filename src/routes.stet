@@ -15,6 +15,7 @@ import ./rounds
 import ./sailing_times
 import ./sample
 import ./state { database }
+import ./timetable
 import ./villages
 
 // To keep one user from filling the server, add `calls_per_tenant` (`stet doc OVERLOAD`).
@@ -38,6 +39,7 @@ pub fn add(edit router: backend.Router) {
   rounds.add_routes(edit router)
   sailing_times.add_routes(edit router)
   sample.add_routes(edit router)
+  timetable.add_routes(edit router)
   villages.add_routes(edit router)
   backend.add_sign_out(edit router, database)
   router.background(() => account_mail.send_codes(database))

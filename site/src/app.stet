@@ -5,6 +5,7 @@ import site
 import ./layout { Narrow }
 import ./account_screen
 import ./exceptions_screen
+import ./overview_screen
 import ./people_screen
 import ./plan_screen
 import ./publish_screen
@@ -13,6 +14,7 @@ import ./round_editor
 import ./rounds_screen
 import ./sailing_screen
 import ./sign_in { SignInForm }
+import ./village_screen
 
 // The page's settings, which an ordinary app leaves as they are.
 const config = site.Config {}

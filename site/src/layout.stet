@@ -27,6 +27,14 @@ pub view Shell(children: view()) in Layout {
 
   task live { await Server.follow_changes() }
 
+  // A visit begins and ends with nothing being saved, and this may be open all day in a shop window.
+  task keep_time {
+    loop {
+      await sleep(1m)
+      Server.refresh()
+    }
+  }
+
   <div class="shell">
     <header>
       <a class="brand" href="/"><Icon name={icons.ship}/>"The library boat"</a>
@@ -39,6 +47,7 @@ pub view Shell(children: view()) in Layout {
           </NavLink>
           <NavLink section="sailing" href="/sailing"><Icon name={icons.anchor}/>"Villages"</NavLink>
           <NavLink section="publish" href="/publish"><Icon name={icons.send}/>"Publish"</NavLink>
+          <NavLink section="" href="/"><Icon name={icons.book_open}/>"Timetable"</NavLink>
         </nav>
       }
       <div class="row end">

@@ -1,38 +1,40 @@
 // A village's changes. The skipper's preview is drawn by this too, so it's what residents get.
-import ../../share/notice { Notice }
+import ../../share/notice { Change, Kind }
 import ../../share/wording
 
 const short_list = 4
 
-pub view NoticeList(notices: List<Notice>) {
+pub view NoticeList(changes: List<Change>) {
   var shows_all = false
 
   <ul class="notices">
-    for i, notice in notices if @shows_all or i < short_list key i { <NoticeRow notice={notice}/> }
+    for i, change in changes if @shows_all or i < short_list key i { <ChangeRow change={change}/> }
   </ul>
-  if notices.size > short_list {
+  if changes.size > short_list {
     <button class="link more" on.click={@shows_all = not @shows_all}>
-      if @shows_all { "Show fewer" } else { "Show {notices.size - short_list} more" }
+      if @shows_all { "Show fewer" } else { "Show {changes.size - short_list} more" }
     </button>
   }
 }
 
-view NoticeRow(notice: Notice) {
-  live kind = notice.kind()
-
+view ChangeRow(change: Change) {
   <li>
-    <span
-      class="badge"
-      class.warning={@kind is :moved}
-      class.success={@kind is :added}
-      class.danger={@kind is :canceled}
-    >
-      {@kind.title}
-    </span>
+    <KindBadge kind={change.kind()}/>
     <div>
-      if notice.now is some(slot) { <strong>{wording.when(slot)}</strong> }
-      if notice.was is some(slot) { <del>{wording.when(slot)}</del> }
-      if not notice.reason.is_blank() { <small>{notice.reason}</small> }
+      if change.now is some(slot) { <strong>{wording.when(slot)}</strong> }
+      for slot in change.was key slot { <del>{wording.when(slot)}</del> }
+      if not change.reason.is_blank() { <small>{change.reason}</small> }
     </div>
   </li>
+}
+
+pub view KindBadge(kind: Kind) {
+  <span
+    class="badge"
+    class.warning={kind is :moved}
+    class.success={kind is :added}
+    class.danger={kind is :canceled}
+  >
+    {kind.title}
+  </span>
 }

@@ -103,7 +103,7 @@ view News(draft: Review) {
         for village in draft.news if not village.notices.is_empty() {
           <article class="card stack news">
             <h3>{village.name}</h3>
-            <NoticeList notices={village.notices}/>
+            <NoticeList changes={village.notices.map(notice => notice.as_change())}/>
           </article>
         }
       </div>

@@ -51,3 +51,7 @@ main.narrow form { max-width: none }
 .fit { display: grid; gap: 0.25rem; align-content: start; min-height: 3rem }
 .news { align-self: start }
 .news h3 { margin: 0 }
+.fit p { margin: 0 }
+.list small { white-space: normal }
+.decision .stats > div { padding-top: 0; border: 0 }
+dialog:has(.fit) { width: 33rem }

@@ -33,18 +33,15 @@ export query of_draft(user: User, db: State, now: Now) -> Review {
   planned = draft.forecast(db.published, now)
   news = publishing.news(draft, planned, db.published, now)
   latest = db.published.latest()
+  edits =
+    latest.map(edition => village_edits(edition, draft) + sailing_edits(edition, draft)) else []
   Review {
     proposal: publishing.propose(draft, planned, news),
     refusal: publishing.refusal(draft, planned, db.published),
     call_count: planned.calls.size,
     published_through: latest?.through,
     news,
-    other_edits: match latest {
-      some(edition) => village_edits(edition, draft)
-        + sailing_edits(edition, draft)
-        + note_edits(db, planned.calls)
-      none => []
-    },
+    other_edits: edits + note_edits(db, planned.calls, news),
     history: db.published.editions.all()
       .reversed()
       .limit(history_size)
@@ -88,13 +85,14 @@ fn sailing_edits(edition: Edition, draft: Draft) -> List<Text> {
   })
 }
 
-// The notes that residents would read beside a call, apart from those that they already do.
-fn note_edits(db: State, planned: [Call]) -> List<Text> {
+// The notes that residents would read beside a call, unless they already do or it's in a notice.
+fn note_edits(db: State, planned: [Call], news: [VillageNews]) -> List<Text> {
   planned.filter_map(call => {
     was = db.published.calls.get(call.slot.starts)?.call
     if call.note.is_blank() or was == call { return none }
-    name = db.draft.villages.get(call.visit.village_id)?.village.name else ""
-    "{name} on {wording.day(call.slot.date())} has the note “{call.note}”."
+    told = try news.first_where(it => it.id == call.visit.village_id)
+    if told.notices.any(notice => notice.now == call.slot) { return none }
+    "{told.name} on {wording.day(call.slot.date())} has the note “{call.note}”."
   })
 }
 

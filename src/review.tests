@@ -49,6 +49,8 @@ test "edits that bring no notice are shown to the skipper too" with scenarios, t
     // The same calls, from a new round.
     f.liv.send(Server.rounds.remove(calls.Seen.of(f.liv.send(Server.rounds.pattern()).rounds[0])))
     expect f.add_tuesdays() != id
+    f.move(f.vik, 9, on(9, "14:00"))
+    f.move(f.vik, 9, on(9, "10:00", "Book sale"))
 
     tab = f.sverre.open_tab("/publish")
     expect tab.is_visible("The boat can reach every call. No village gets a notice.")
@@ -56,6 +58,7 @@ test "edits that bring no notice are shown to the skipper too" with scenarios, t
       "Nes is renamed Neset.",
       "The quay at Neset changes from “” to “Shop”.",
       "Vik to Neset takes 20 min, and not 30 min.",
+      "Vik on Tue 9 Mar has the note “Book sale”.",
     ]
   })
 }

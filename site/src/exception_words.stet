@@ -8,6 +8,8 @@ pub fn describe(exception: Exception, villages: [ListedVillage]) -> Text {
   name = village.name_in(villages, exception.visit()?.village_id else "")
   match exception {
     :cancel(visit) => "Cancel {name} on {wording.day(visit.usual_date)}"
+    :move(visit, to) if to.date() == visit.usual_date =>
+      "Move {name} on {wording.day(to.date())} to {wording.hours(to)}"
     :move(visit, to) => "Move {name} from {wording.day(visit.usual_date)} to {wording.when(to)}"
     :extra(_, at) => "Extra visit to {name} on {wording.when(at)}"
     :closure(first, last) if first == last => "Out of service on {wording.day(first)}"

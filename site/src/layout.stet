@@ -27,14 +27,6 @@ pub view Shell(children: view()) in Layout {
 
   task live { await Server.follow_changes() }
 
-  // A visit begins and ends with nothing being saved, and this may be open all day in a shop window.
-  task keep_time {
-    loop {
-      await sleep(1m)
-      Server.refresh()
-    }
-  }
-
   <div class="shell">
     <header>
       <a class="brand" href="/"><Icon name={icons.ship}/>"The library boat"</a>

@@ -1,6 +1,9 @@
 .notices { display: grid; gap: 0.75rem; margin: 0; padding: 0; list-style: none }
 li { display: grid; grid-template-columns: 5.75rem 1fr; align-items: baseline; justify-items: start; margin: 0 }
 li > div { display: grid; font-variant-numeric: tabular-nums; overflow-wrap: anywhere }
-strong ~ del { color: var(--muted-foreground); font-size: 0.9em }
+strong ~ span { color: var(--muted-foreground); font-size: 0.9em }
+
+/* The badge already says that it's off, and a date is hard to read with a line through it. */
+del { text-decoration: none }
 small { color: var(--muted-foreground); font-size: 0.9em; font-style: italic }
 .more { align-self: start; justify-self: start }

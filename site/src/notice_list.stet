@@ -22,7 +22,11 @@ view ChangeRow(change: Change) {
     <KindBadge kind={change.kind()}/>
     <div>
       if change.now is some(slot) { <strong>{wording.when(slot)}</strong> }
-      for slot in change.was key slot { <del>{wording.when(slot)}</del> }
+      for slot in change.was key slot {
+        <span>
+          if change.now is not none { "Was " } <del>{wording.when(slot)}</del>
+        </span>
+      }
       if not change.reason.is_blank() { <small>{change.reason}</small> }
     </div>
   </li>

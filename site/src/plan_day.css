@@ -8,7 +8,7 @@ p { margin: 0 }
 
 .voyage { display: flex; flex-wrap: wrap; align-items: center; row-gap: 0.6rem }
 .hop { display: flex; align-items: center }
-.closure { display: flex; flex-basis: 100%; align-items: center; gap: 0.5rem; font-weight: 500 }
+.closure { display: flex; flex-basis: 100%; align-items: center; gap: 0.5rem; max-width: none; padding-block: 0.3rem; font-weight: 500 }
 
 /* A leg is drawn as the dotted line that charts use for a ferry route. */
 .leg { display: grid; grid-template-rows: 1fr 1fr; min-width: 6.25rem; color: var(--muted-foreground); font-size: 0.78rem; text-align: center }
@@ -16,14 +16,14 @@ p { margin: 0 }
 .leg small { color: inherit; font-size: inherit }
 .leg.late { color: var(--destructive); font-weight: 600 }
 
-.call { display: grid; align-content: center; min-width: 8.5rem; min-height: 3.6rem; padding: 0.4rem 0.75rem; border: 1.5px solid var(--primary-text); border-radius: 0.5rem; background: var(--water); line-height: 1.3; text-align: start; box-sizing: border-box }
+.call { display: grid; place-content: center start; gap: 0; min-width: 8.5rem; min-height: 3.6rem; padding: 0.4rem 0.75rem; border: 1.5px solid var(--primary-text); border-radius: 0.5rem; background: var(--water); line-height: 1.3; text-align: start; box-sizing: border-box }
 .call:disabled { opacity: 1; cursor: default }
 .call:enabled:hover { box-shadow: 0 0 0 3px var(--water) }
 .call time { font-size: 0.875rem; font-variant-numeric: tabular-nums }
 .call small { color: var(--primary-text); font-size: 0.75rem }
 .call:not(.begun, .gone) { color: var(--foreground) }
 .call.unpublished { border-style: dashed; background: var(--card) }
-.call.late { border-color: var(--destructive) }
+.call.late, .closed .call:not(.gone, .begun) { border-color: var(--destructive) }
 .call.begun, .call.gone { border-color: var(--border); background: var(--muted); color: var(--muted-foreground) }
 .call.gone { margin-inline-end: 0.6rem; background: var(--card) }
 .call.gone :is(strong, time) { font-weight: 400; text-decoration: line-through }

@@ -1,4 +1,4 @@
-.back, .next-visit p:has(svg) { display: flex; align-items: center; gap: 0.35rem }
+.back, .quay { display: flex; align-items: center; gap: 0.35rem }
 .back { width: fit-content; color: inherit; text-decoration: none }
 .back:hover { text-decoration: underline }
 .next-visit { display: grid; gap: 0.15rem; margin-top: 0.75rem }

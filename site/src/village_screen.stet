@@ -44,7 +44,7 @@ view NextVisit(shown: VillageTimetable) {
       </p>
       <p class="when">"{wording.long_day(date)}, " <time>{wording.hours(next.slot)}</time></p>
       if not shown.village.quay.is_blank() {
-        <p><Icon name={icons.map_pin}/>{shown.village.quay}</p>
+        <p class="quay"><Icon name={icons.map_pin}/>{shown.village.quay}</p>
       }
     } else {
       <p class="when">"No visits are planned."</p>

@@ -55,3 +55,5 @@ main.narrow form { max-width: none }
 .list small { white-space: normal }
 .decision .stats > div { padding-top: 0; border: 0 }
 dialog:has(.fit) { width: 33rem }
+.home-choice { --gap: 0.75rem; margin-top: 1rem }
+.home-choice p { margin: 0 }

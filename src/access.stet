@@ -1,10 +1,11 @@
 // Who may do what. Queries and mutations ask here, and don't test the user themselves.
 import calls
 import server/backend { User }
+import server/private_rows
 import ./draft { Draft }
 import ./roles
 import ./roles { Role }
-import ./state { State }
+import ./state { Home, State }
 
 pub type Action = read_draft | edit_draft | publish | manage_people
 
@@ -43,4 +44,11 @@ pub fn draft(db: State, user: User) -> read Draft {
 
   permit(user, :read_draft)
   db.draft
+}
+
+pub fn own_home(db: State, user: User) -> Home? {
+  claim if result is not none { db.homes.row(user.id)?.owner == user.id }
+
+  stored = try db.homes.get(user.id)
+  stored.read(private_rows.read_as(user.id))
 }

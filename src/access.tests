@@ -40,7 +40,7 @@ const not_for_the_skipper = """
   /_calls/* except /_calls/account/* /_calls/reset/* /_calls/session /_calls/sign_out
   /_calls/villages/list /_calls/sailing_times/list /_calls/rounds/pattern /_calls/rounds/one
   /_calls/exception_log/* /_calls/plan/* /_calls/problems/* /_calls/publishing/*
-  /_calls/review/* /_calls/timetable/*
+  /_calls/review/* /_calls/timetable/* /_calls/homes/*
   """
 
 const not_for_the_librarian = "/_calls/people/* /_calls/publishing/publish"

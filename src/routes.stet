@@ -5,6 +5,7 @@ import ./account
 import ./account_mail
 import ./exception_log
 import ./exceptions
+import ./homes
 import ./people
 import ./plan
 import ./problems
@@ -30,6 +31,7 @@ pub fn add(edit router: backend.Router) {
   account.add_routes(edit router)
   exception_log.add_routes(edit router)
   exceptions.add_routes(edit router)
+  homes.add_routes(edit router)
   people.add_routes(edit router)
   plan.add_routes(edit router)
   problems.add_routes(edit router)

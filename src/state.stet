@@ -1,6 +1,7 @@
 // What the server saves, and the rules that it follows. Rows are held in memory, and each change is
 // synced to a log on disk before the reply is sent.
 import server/members
+import server/private_rows { Private }
 import server/saved_state
 import server/store
 import ./audit
@@ -13,9 +14,13 @@ import ./roles { Role }
 pub type UserName = Text
   where not it.is_blank() and it.char_count() <= 100, "Enter a name of up to 100 characters."
 
+// Where a resident lives is their own business, so these rows are private.
+pub data Home { village_id: Text, wants_mail: Bool }
+
 pub type State {
   // By user id. Show these to others, and not email addresses.
   pub names: store.Table<Text, UserName> = store.Table(),
+  pub homes: store.Table<Text, Private<Home>> = store.Table(),  // by user id
   pub draft: Draft = Draft {},
   pub published: Published = Published {},
 }
@@ -48,11 +53,15 @@ pub State is saved_state.Stored {
   // nothing is saved.
   fn rules(before: State, after: State, edit tx: saved_state.Tx) {
     // A new table won't compile until it's listed here.
-    State { names, draft, published } = after
+    State { names, homes, draft, published } = after
     role = roles.with_rank(tx.role)
 
     only_own_name = names.all_changes(before.names, (member_id, _, _) => member_id == tx.user_id)
     tx.guard_rule("only an admin can set someone else's name", only_own_name or role is :admin)
+
+    only_own_home = homes.all_changes(before.homes, (user_id, _, _) => user_id == tx.user_id)
+    kept_own_home = tx.keeps_rule("nobody chooses someone else's village", only_own_home)
+    proved require kept_own_home
 
     may_draft = role is :librarian | :admin or draft.is_same_as(before.draft)
     kept_may_draft = tx.keeps_rule("only the librarian changes the draft", may_draft)

@@ -62,6 +62,12 @@ test "only an admin can set someone else's name" (role: Role) {
   expect is_allowed(role, db => db.names.put("bo", "Bo")) == (role is :admin)
 }
 
+test "nobody chooses someone else's village" (role: Role) {
+  home = Home { village_id: "vik", wants_mail: true }
+  expect is_allowed(role, db => db.homes.put("ann", Private("ann", home)))
+  expect not is_allowed(role, db => db.homes.put("bo", Private("bo", home)))
+}
+
 test "only the librarian changes the draft" (role: Role) {
   may_draft = role is :librarian | :admin
   round = SavedRound { round: weekly(:friday, []) }

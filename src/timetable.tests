@@ -14,7 +14,7 @@ test "a visitor sees nothing until it's published, and then each village's next 
     expect anonymous().send(Server.timetable.village(f.vik)) fails e and e.kind is :not_found
 
     f.publish()
-    expect becomes_true(10s, () => tab.is_visible("Its next call is Vik, tomorrow."))
+    expect becomes_true(10s, () => tab.is_visible("Its next call is Vik, tomorrow, 10:00–11:00."))
     expect tab.texts(css(".card > p:first-of-type"))
       == ["Tue 2 Mar, 10:00–11:00", "Tue 2 Mar, 12:00–13:00", "No visits planned"]
 

@@ -48,7 +48,7 @@ view SignedIn() at "/sign-in" in Narrow {
   live me = await Server.account.me()
 
   task go_on {
-    router.replace(if @me.allowed.has(:read_draft) { "/plan" } else { "/account" })
+    router.replace(if @me.allowed.has(:read_draft) { "/plan" } else { "/" })
   }
 
   <p>"Welcome, {@me.name}."</p>

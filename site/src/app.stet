@@ -14,6 +14,7 @@ import ./round_editor
 import ./rounds_screen
 import ./sailing_screen
 import ./sign_in { SignInForm }
+import ./start_screen
 import ./village_screen
 
 // The page's settings, which an ordinary app leaves as they are.

@@ -1,14 +1,19 @@
-// The first screen: every village, with its next visit.
+// Every village, with its next visit.
 import time { Date }
 import ../../share/wording
 import ../../src/timetable
-import ../../src/timetable { VillageSummary }
+import ../../src/timetable { Overview, VillageSummary }
 import ./banner { Banner }
 import ./layout { Wide }
 
-view OverviewScreen() at "/" in Wide {
+view OverviewScreen() at "/villages" in Wide {
   live overview = await Server.timetable.overview()
-  live soonest = @overview.villages
+
+  <AllVillages overview={@overview}/>
+}
+
+pub view AllVillages(overview: Overview) {
+  live soonest = overview.villages
     .filter(it => it.next is not none)
     .min_by(it => it.next?.starts else Moment.epoch())
 
@@ -19,9 +24,9 @@ view OverviewScreen() at "/" in Wide {
         if first.is_here {
           "It's at {first.village.name} now, {wording.hours(slot)}."
         } else {
-          "Its next call is {first.village.name}, {wording.days_until(slot.date(), @overview.today)}."
+          "Its next call is {first.village.name}, {wording.days_until(slot.date(), overview.today)}, {wording.hours(slot)}."
         }
-      } else if @overview.villages.is_empty() {
+      } else if overview.villages.is_empty() {
         "The skipper hasn't published a timetable yet."
       } else {
         "No visits are planned just now."
@@ -29,7 +34,7 @@ view OverviewScreen() at "/" in Wide {
     </p>
   </Banner>
   <ul class="villages-served">
-    for summary in @overview.villages { <VillageCard summary={summary} today={@overview.today}/> }
+    for summary in overview.villages { <VillageCard summary={summary} today={overview.today}/> }
   </ul>
 }
 

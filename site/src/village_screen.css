@@ -7,4 +7,4 @@
 .when time { white-space: nowrap }
 .columns { --gap: 2.5rem; align-items: start }
 section.stack { --gap: 0.9rem }
-section.stack > * { margin-block: 0 }
+section.stack > :where(h2, p, ul) { margin-block: 0 }

@@ -4,6 +4,7 @@ import ../../share/wording
 import ../../src/timetable
 import ../../src/timetable { Stopover, VillageTimetable }
 import ./banner { Banner }
+import ./home_choice { HomeChoice }
 import ./layout { Wide }
 import ./notice_list { KindBadge, NoticeList }
 
@@ -12,22 +13,27 @@ const short_list = 6
 view VillageScreen(id: Text) at "/villages/{id}" in Wide {
   live shown = await Server.timetable.village(id)
 
-  <title>"{@shown.village.name}: the library boat"</title>
+  <OneVillage shown={@shown}/>
+}
+
+pub view OneVillage(shown: VillageTimetable) {
+  <title>"{shown.village.name}: the library boat"</title>
   <Banner>
-    <a class="back" href="/"><Icon name={icons.arrow_left}/>"All villages"</a>
-    <h1>{@shown.village.name}</h1>
-    <NextVisit shown={@shown}/>
+    <a class="back" href="/villages"><Icon name={icons.arrow_left}/>"All villages"</a>
+    <h1>{shown.village.name}</h1>
+    <NextVisit shown={shown}/>
   </Banner>
   <div class="columns">
     <section class="stack">
-      <h2>"Changes for {@shown.village.name}"</h2>
-      if @shown.changes.is_empty() {
+      <h2>"Changes for {shown.village.name}"</h2>
+      if shown.changes.is_empty() {
         <p class="status success">"Nothing has changed."</p>
       } else {
-        <NoticeList changes={@shown.changes}/>
+        <NoticeList changes={shown.changes}/>
       }
+      <HomeChoice id={shown.id} name={shown.village.name}/>
     </section>
-    <Visits shown={@shown}/>
+    <Visits shown={shown}/>
   </div>
 }
 

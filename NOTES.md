@@ -33,3 +33,4 @@ The timetable:
 - An exception stays with its visit when the round gets new times. If the round no longer makes that visit, or a closure covers its new time, it's flagged and nothing can be published until the librarian settles it.
 - An exception whose time passes before it's published has no effect, and is flagged until it's withdrawn. It only stops publishing if its visit is still to be made.
 - A village's list sums up its notices: a call that's changed twice is one line, with both old times. A line stays until all of its times have passed.
+- Choosing a village turns its mail on. A mail that's held up says how its calls stand when it's sent, and is dropped if they've all passed.

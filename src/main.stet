@@ -18,7 +18,7 @@ import ./routes
 import ./state { database }
 
 // Nothing else can look at which village a resident has chosen.
-claim never uses private_rows.read_as except [access.own_home]
+claim never uses private_rows.read_as except [access.own_home, access.is_mailed_about]
 
 fn main() {
   system.private_file_modes()  // so that this machine's other users can't read what it saves

@@ -9,6 +9,7 @@ import ./access
 import ./comparing
 import ./draft { Draft }
 import ./forecast { Forecast }
+import ./notice_mail
 import ./published { Bulletin, Edition, Published }
 import ./state { State }
 
@@ -42,6 +43,7 @@ export mutation publish(user: User, edit db: State, edit tx: Tx, seen: Seen<Prop
   for village in all_news {
     if village.notices.is_empty() { continue }
     db.published.bulletins.insert((village.id, number), Bulletin { notices: village.notices })
+    notice_mail.queue(db, edit tx, village.id, number)
   }
 }
 

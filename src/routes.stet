@@ -6,6 +6,7 @@ import ./account_mail
 import ./exception_log
 import ./exceptions
 import ./homes
+import ./notice_mail
 import ./people
 import ./plan
 import ./problems
@@ -46,6 +47,7 @@ pub fn add(edit router: backend.Router) {
   backend.add_sign_out(edit router, database)
   router.background(() => account_mail.send_codes(database))
   router.background(() => account_mail.send_links(database))
+  router.background(() => notice_mail.send_all())
 }
 
 // Says who sent each request.

@@ -1,0 +1,90 @@
+// Mails a village's changes to the residents who have asked for them.
+import error
+import json { Json }
+import smtp
+import server/backend { Tx }
+import server/jobs
+import server/mail
+import ../share/notice { Change, Notice }
+import ../share/wording
+import ./access
+import ./mail_settings
+import ./mail_settings { Mailer }
+import ./state { database, State }
+import ./timetable
+
+data Delivery { user_id: Text, village_id: Text, edition: Int }
+
+Delivery is Json { is_saved = true }
+
+data NoticeMails {}
+
+NoticeMails is jobs.Queue {
+  name = "notice_mails"
+  Value = Delivery
+}
+
+// Call this in the change that saves the village's bulletin, so that a crash can't lose the mail.
+pub fn queue(db: State, edit tx: Tx, village_id: Str, edition: Int) {
+  for user_id in db.homes.all().keys() {
+    if access.is_mailed_about(db, user_id, village_id) {
+      NoticeMails {}.add(edit tx, village_id, Delivery { user_id, village_id, edition })
+    }
+  }
+}
+
+// Sends them until the server stops. `account_mail.send_links` logs what's wrong with the settings.
+pub fn send_all() {
+  (mailer, site_url) = (mail_settings.mailer(), mail_settings.site_url()) catch _ { return }
+  NoticeMails {}.run_calls(database, :one_peer, job => send(mailer, site_url, job.value))
+}
+
+fn send(mailer: Mailer, site_url: Href, delivery: Delivery) {
+  member = database.members().get(delivery.user_id) else return
+  if member.disabled { return }
+  (subject, text) = compose(database.state(), delivery, site_url, Clock.now()) else return
+  address = smtp.Address.parse_international(member.name)
+    else fail jobs.give_up(error.other("the address can't be read"))
+
+  message = smtp.Mail {
+    sender: smtp.Mailbox { name: "The library boat", address: mailer.sender },
+    to: [smtp.Mailbox { name: "", address }],
+    subject,
+    text,
+  }
+
+  with mail.Transport = mailer.relay { jobs.require_sent(mail.try_send("", message)) }
+}
+
+// A mail may be held up until after the next edition's. So it says how its calls stand now, and
+// isn't sent if they have all passed, or if the resident no longer wants it.
+fn compose(db: State, delivery: Delivery, site_url: Href, now: Moment) -> (Text, Text)? {
+  if not access.is_mailed_about(db, delivery.user_id, delivery.village_id) { return none }
+  shown = try timetable.of_village(db.published, delivery.village_id, now)
+  bulletin = try db.published.bulletins.get((delivery.village_id, delivery.edition))
+  changes = shown.changes.filter(change => bulletin.notices.any(notice => is_about(change, notice)))
+  if changes.is_empty() { return none }
+
+  link: Href = "{site_url}/villages/{shown.id}"
+  (
+    "The library boat: {changes.size.with_noun("change", "changes")} for {shown.village.name}",
+    "{changes.map(line).join("\n")}\n\nTo see all the visits, or to stop these emails, go to {link}\n",
+  )
+}
+
+fn is_about(change: Change, notice: Notice) -> Bool {
+  [notice.was, notice.now].any(
+    named => named is some(slot) and (change.now == slot or change.was.has(slot))
+  )
+}
+
+fn line(change: Change) -> Text {
+  was = change.was.map(wording.when).join(", then ")
+  times = match change.now {
+    some(slot) if was.is_empty() => wording.when(slot)
+    some(slot) => "{wording.when(slot)} (was {was})"
+    none => was
+  }
+
+  "{change.kind().title}: {times}.{if change.reason.is_blank() { "" } else { " {change.reason}" }}"
+}

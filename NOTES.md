@@ -34,3 +34,4 @@ The timetable:
 - An exception whose time passes before it's published has no effect, and is flagged until it's withdrawn. It only stops publishing if its visit is still to be made.
 - A village's list sums up its notices: a call that's changed twice is one line, with both old times. A line stays until all of its times have passed.
 - Choosing a village turns its mail on. A mail that's held up says how its calls stand when it's sent, and is dropped if they've all passed.
+- The librarian can ask the skipper to publish, and the skipper can send the draft back with a reason. Each is mailed when it's their turn. The skipper may also publish without being asked.

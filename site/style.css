@@ -57,3 +57,4 @@ main.narrow form { max-width: none }
 dialog:has(.fit) { width: 33rem }
 .home-choice { --gap: 0.75rem; margin-top: 1rem }
 .home-choice p { margin: 0 }
+.handover p { margin: 0; overflow-wrap: anywhere }

@@ -56,5 +56,7 @@ pub fn own_home(db: State, user: User) -> Home? {
 // This is for sending the mail, and no reply may depend on it.
 pub fn is_mailed_about(db: State, user_id: Str, village_id: Str) -> Bool {
   stored = db.homes.get(user_id) else return false
-  stored.read(private_rows.read_as(user_id)) is some(home) and home.wants_mail and home.village_id == village_id
+  stored.read(private_rows.read_as(user_id)) is some(home)
+    and home.wants_mail
+    and home.village_id == village_id
 }

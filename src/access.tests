@@ -40,10 +40,12 @@ const not_for_the_skipper = """
   /_calls/* except /_calls/account/* /_calls/reset/* /_calls/session /_calls/sign_out
   /_calls/villages/list /_calls/sailing_times/list /_calls/rounds/pattern /_calls/rounds/one
   /_calls/exception_log/* /_calls/plan/* /_calls/problems/* /_calls/publishing/*
-  /_calls/review/* /_calls/timetable/* /_calls/homes/*
+  /_calls/review/* /_calls/timetable/* /_calls/homes/* /_calls/handover/status
+  /_calls/handover/send_back
   """
 
-const not_for_the_librarian = "/_calls/people/* /_calls/publishing/publish"
+const not_for_the_librarian =
+  "/_calls/people/* /_calls/publishing/publish /_calls/handover/send_back"
 
 // This is called for each of two users, on one server. If the test can't make an export work, it
 // prints a line to add here, and a release waits for that.
@@ -59,8 +61,8 @@ fn set_up_users(name: Str) -> Customer {
     staff: [copy admin, copy librarian, copy skipper],
     staff_only: [
       "/_calls/people/*", "/_calls/villages/*", "/_calls/sailing_times/*", "/_calls/rounds/*",
-      "/_calls/review/*", "/_calls/exception_log/*", "/_calls/problems/*", "/_calls/sample/*",
-      "/_calls/plan/*", "/_calls/exceptions/*", "/_calls/publishing/*",
+      "/_calls/handover/*", "/_calls/review/*", "/_calls/exception_log/*", "/_calls/problems/*",
+      "/_calls/sample/*", "/_calls/plan/*", "/_calls/exceptions/*", "/_calls/publishing/*",
     ],
     refused: [
       (signed_out, "/_calls/account/me"),

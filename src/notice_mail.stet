@@ -1,15 +1,13 @@
 // Mails a village's changes to the residents who have asked for them.
-import error
 import json { Json }
-import smtp
 import server/backend { Tx }
 import server/jobs
-import server/mail
 import ../share/notice { Change, Notice }
 import ../share/wording
 import ./access
 import ./mail_settings
 import ./mail_settings { Mailer }
+import ./mailing
 import ./state { database, State }
 import ./timetable
 
@@ -40,20 +38,8 @@ pub fn send_all() {
 }
 
 fn send(mailer: Mailer, site_url: Href, delivery: Delivery) {
-  member = database.members().get(delivery.user_id) else return
-  if member.disabled { return }
   (subject, text) = compose(database.state(), delivery, site_url, Clock.now()) else return
-  address = smtp.Address.parse_international(member.name)
-    else fail jobs.give_up(error.other("the address can't be read"))
-
-  message = smtp.Mail {
-    sender: smtp.Mailbox { name: "The library boat", address: mailer.sender },
-    to: [smtp.Mailbox { name: "", address }],
-    subject,
-    text,
-  }
-
-  with mail.Transport = mailer.relay { jobs.require_sent(mail.try_send("", message)) }
+  mailing.send(mailer, delivery.user_id, subject, text)
 }
 
 // A mail may be held up until after the next edition's. So it says how its calls stand now, and

@@ -39,6 +39,7 @@ export mutation publish(user: User, edit db: State, edit tx: Tx, seen: Seen<Prop
     crossings: db.draft.crossings(),
   })
 
+  db.handover = none
   db.published.replace_coming_calls(planned.calls, tx.now)
   for village in all_news {
     if village.notices.is_empty() { continue }

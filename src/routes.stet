@@ -5,6 +5,7 @@ import ./account
 import ./account_mail
 import ./exception_log
 import ./exceptions
+import ./handover
 import ./homes
 import ./notice_mail
 import ./people
@@ -32,6 +33,7 @@ pub fn add(edit router: backend.Router) {
   account.add_routes(edit router)
   exception_log.add_routes(edit router)
   exceptions.add_routes(edit router)
+  handover.add_routes(edit router)
   homes.add_routes(edit router)
   people.add_routes(edit router)
   plan.add_routes(edit router)
@@ -48,6 +50,7 @@ pub fn add(edit router: backend.Router) {
   router.background(() => account_mail.send_codes(database))
   router.background(() => account_mail.send_links(database))
   router.background(() => notice_mail.send_all())
+  router.background(() => handover.send_mails())
 }
 
 // Says who sent each request.

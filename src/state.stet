@@ -17,11 +17,19 @@ pub type UserName = Text
 // Where a resident lives is their own business, so these rows are private.
 pub data Home { village_id: Text, wants_mail: Bool }
 
+pub type Message = Text where it.char_count() <= 500, "Keep the message to 500 characters."
+
+pub type HandoverKind = ready | sent_back
+
+// The last word between the librarian and the skipper, about that revision of the draft.
+pub data Handover { kind: HandoverKind, message: Message, revision: Int, made: Stamp }
+
 pub type State {
   // By user id. Show these to others, and not email addresses.
   pub names: store.Table<Text, UserName> = store.Table(),
   pub homes: store.Table<Text, Private<Home>> = store.Table(),  // by user id
   pub draft: Draft = Draft {},
+  pub handover: Handover? = none,
   pub published: Published = Published {},
 }
 
@@ -53,7 +61,7 @@ pub State is saved_state.Stored {
   // nothing is saved.
   fn rules(before: State, after: State, edit tx: saved_state.Tx) {
     // A new table won't compile until it's listed here.
-    State { names, homes, draft, published } = after
+    State { names, homes, draft, handover, published } = after
     role = roles.with_rank(tx.role)
 
     only_own_name = names.all_changes(before.names, (member_id, _, _) => member_id == tx.user_id)
@@ -66,6 +74,11 @@ pub State is saved_state.Stored {
     may_draft = role is :librarian | :admin or draft.is_same_as(before.draft)
     kept_may_draft = tx.keeps_rule("only the librarian changes the draft", may_draft)
     proved require kept_may_draft
+
+    tx.guard_rule(
+      "only the crew pass the draft on",
+      handover == before.handover or role is not :resident,
+    )
 
     // All that can happen to an exception is that it's withdrawn, once, in the caller's name.
     stamp = Stamp { by: tx.user_id, at: tx.now }

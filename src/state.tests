@@ -77,6 +77,11 @@ test "only the librarian changes the draft" (role: Role) {
   expect is_allowed(role, db => db.draft.withdraw("easter", by("ann"))) == may_draft
 }
 
+test "only the crew pass the draft on" (role: Role) {
+  handover = Handover { kind: :ready, message: "", revision: 0, made: by("ann") }
+  expect is_allowed(role, db => { db.handover = handover }) == (role is not :resident)
+}
+
 test "only the skipper changes what residents see" (role: Role) {
   expect is_allowed(role, db => move_nes(edit db, "13:00", "nes")) == (role is :skipper)
   expect is_allowed(role, db => db.published.editions.put(2, edition(20))) == (role is :skipper)

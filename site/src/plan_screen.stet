@@ -4,11 +4,13 @@ import time { Date }
 import ../../share/oslo
 import ../../share/wording
 import ../../src/account
+import ../../src/handover
 import ../../src/plan
 import ../../src/plan { Day, Week }
 import ../../src/problems
 import ../../src/villages
 import ./exception_dialogs { ExceptionButtons }
+import ./handover_card { UnpublishedNote }
 import ./layout { Wide }
 import ./plan_day { Board, DayRow }
 import ./problem_list { ProblemList }
@@ -18,6 +20,7 @@ view PlanScreen(week: Date? = none) at "/plan" in Wide {
   live shown = await Server.plan.week(week)
   live villages = await Server.villages.list()
   live problems = await Server.problems.list()
+  live status = await Server.handover.status()
   live sunday = oslo.days_after(@shown.monday, 6)
   live may_edit = @me.allowed.has(:edit_draft)
   live board = Board {
@@ -51,6 +54,7 @@ view PlanScreen(week: Date? = none) at "/plan" in Wide {
       </span>
     </p>
   }
+  <UnpublishedNote status={@status}/>
   <ProblemList problems={@problems} villages={@villages} may_edit={@may_edit}/>
   <WeekPicker shown={@shown}/>
   <ol class="days">

@@ -7,11 +7,13 @@ import widgets/toasts
 import ../../share/oslo
 import ../../share/wording
 import ../../src/account
+import ../../src/handover
 import ../../src/problems
 import ../../src/publishing
 import ../../src/review
 import ../../src/review { PastEdition, Review }
 import ../../src/villages
+import ./handover_card { AskForm, HandoverNote, SendBackForm }
 import ./layout { Wide }
 import ./notice_list { NoticeList }
 import ./problem_list { ProblemList }
@@ -21,6 +23,9 @@ view PublishScreen() at "/publish" in Wide {
   live draft = await Server.review.of_draft()
   live problems = await Server.problems.list()
   live villages = await Server.villages.list()
+  live status = await Server.handover.status()
+  live is_asked = @status.handover?.kind == :ready
+  live is_waiting = @is_asked and @status.handover?.is_edited_since == false
 
   <title>"Publish"</title>
   <header>
@@ -35,8 +40,12 @@ view PublishScreen() at "/publish" in Wide {
       </p>
     </hgroup>
   </header>
+  if @status.handover is some(handover) { <HandoverNote handover={handover}/> }
   <ProblemList problems={@problems} villages={@villages} may_edit={@me.allowed.has(:edit_draft)}/>
-  <Decision draft={@draft} may_publish={@me.allowed.has(:publish)}/>
+  <Decision draft={@draft} may_publish={@me.allowed.has(:publish)}>
+    if @me.allowed.has(:edit_draft) and @draft.refusal is none and not @is_waiting { <AskForm/> }
+    if @me.allowed.has(:publish) and @is_asked { <SendBackForm revision={@status.revision}/> }
+  </Decision>
   <News draft={@draft}/>
   if not @draft.other_edits.is_empty() {
     <section>
@@ -49,7 +58,7 @@ view PublishScreen() at "/publish" in Wide {
   if not @draft.history.is_empty() { <History editions={@draft.history}/> }
 }
 
-view Decision(draft: Review, may_publish: Bool) {
+view Decision(draft: Review, may_publish: Bool, children: view()) {
   live decision = calls.deciding_on(draft.proposal)
   live notified = draft.news.count(village => not village.notices.is_empty())
   live effect = if @notified == 0 {
@@ -89,6 +98,7 @@ view Decision(draft: Review, may_publish: Bool) {
         </button>
       }
     </div>
+    children()
   </div>
 }
 

@@ -1,0 +1,55 @@
+import test_tabs { css }
+import server/scenarios { becomes_true, checkpoint }
+import ./fjord { fjord, weekly }
+import ./main { play }
+import ./rounds
+
+test "the draft goes to the skipper, comes back, and is then published" with scenarios, test_tabs {
+  play(() => {
+    f = fjord()
+    _ = f.add_tuesdays()
+    (librarians, since) = (f.liv.open_tab("/plan"), checkpoint())
+    librarians.click("Review them")
+    librarians.type("A word to the skipper (optional)", "For the spring")
+    librarians.click("Ask the skipper to publish")
+    expect not librarians.is_visible("Ask the skipper to publish")
+    expect becomes_true(20s, () => since.outgoing_calls("MAIL sverre@example.com").size == 1)
+
+    skippers = f.sverre.open_tab("/publish")
+    expect skippers.is_visible("liv has asked the skipper to publish.")
+      and skippers.is_visible("“For the spring”")
+    skippers.click("Send it back")
+    expect skippers.is_visible("Say what needs changing.")
+    skippers.type("Or say what needs changing", "Nes takes longer")
+    skippers.click("Send it back")
+    expect becomes_true(20s, () => since.outgoing_calls("MAIL liv@example.com").size == 1)
+    expect becomes_true(5s, () => librarians.is_visible("“Nes takes longer”"))
+
+    f.time(f.vik, f.nes, 30, 50)
+    expect becomes_true(5s, () => librarians.is_visible("It has been edited since."))
+    f.publish()
+    librarians.visit("/plan")
+    expect librarians.count(css(".handover")) == 0 and not librarians.is_visible("Review them")
+  })
+}
+
+test "each can only take their own turn, and a draft with problems isn't handed over"
+    with scenarios {
+  play(() => {
+    f = fjord()
+    id = f.liv.send(Server.rounds.add(weekly(:tuesday, [(f.vik, "10:00"), (f.nes, "11:00")])))
+    asking = Server.handover.ask_to_publish("")
+    expect f.liv.send(asking) fails e and e.message.contains("has problems")
+
+    f.edit_round(id, weekly(:tuesday, [(f.vik, "10:00")]))
+    sending_back = Server.handover.send_back(Seen.of(f.proposal().revision), "No")
+    expect f.sverre.send(sending_back) fails e
+      and e.message == "Nobody is waiting for you to publish."
+    expect f.sverre.send(asking) fails e and e.kind is :forbidden
+    f.liv.send(asking)
+    expect f.liv.send(sending_back) fails e and e.kind is :forbidden
+    f.time(f.vik, f.nes, 30, 50)
+    expect f.sverre.send(sending_back) fails e
+      and e.message.contains("has changed since you looked")
+  })
+}

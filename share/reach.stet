@@ -17,10 +17,32 @@ pub fn leg(from: Call, to: Call, crossings: [Crossing]) -> Leg {
   :timed(minutes, gap - minutes)
 }
 
+// The rule, as the skipper would put it.
+pub spec fn is_in_time(from: Call, to: Call, crossings: [Crossing]) -> Bool {
+  sailing.minutes_between(crossings, from.visit.village_id, to.visit.village_id) is some(minutes)
+    and from.slot.ends.ms() + minutes * 60_000 <= to.slot.starts.ms()
+}
+
+// The harm to rule out: if nothing is flagged, no two calls need the boat at once.
+pub proof fn never_in_two_places(calls: [Call], crossings: [Crossing], i: Size, j: Size) {
+  require bad_legs(calls, crossings).is_empty() and i < j < calls.size
+  claim calls[i].slot.ends.ms() <= calls[j].slot.starts.ms()
+
+  if i + 1 < j { never_in_two_places(calls, crossings, i, j - 1) }
+}
+
 pub data BadLeg { from: Call, to: Call, leg: Leg }
 
 // Flags each call that the boat couldn't reach from the one before it in the list.
 pub fn bad_legs(calls: [Call], crossings: [Crossing]) -> List<BadLeg> {
+  claim result.is_empty()
+    == (every i in 1..calls.size { is_in_time(calls[i - 1], calls[i], crossings) })
+  claim every i in 1..calls.size {
+    is_in_time(calls[i - 1], calls[i], crossings) or result.any(bad => bad.to == calls[i])
+  }
+
+  claim every bad in result { not is_in_time(bad.from, bad.to, crossings) }
+
   var found = List<BadLeg>()
   for i in 1..calls.size {
     trip = leg(calls[i - 1], calls[i], crossings)

@@ -11,6 +11,23 @@ pub fn notices(
   told_until: Moment,
   called_off: [Call],
 ) -> List<Notice> {
+  // A notice is only about a time that the village has lost or gained.
+  claim every notice in result {
+    (if notice.was is some(slot) { is_among(slot, told) and not is_among(slot, planned) })
+      and (if notice.now is some(slot) { is_among(slot, planned) and not is_among(slot, told) })
+  }
+
+  // Nobody waits on the quay for a boat that isn't coming, or misses one that is.
+  claim every call in told {
+    is_among(call.slot, planned) or result.any(it => it.was == call.slot)
+  }
+
+  claim every call in planned {
+    is_among(call.slot, told)
+      or call.slot.starts >= told_until
+      or result.any(it => it.now == call.slot)
+  }
+
   gone = told.filter(call => not has_slot(planned, call.slot))
   new = planned.filter(call => not has_slot(told, call.slot))
   changed = gone.map(call => match replacement(call, gone, new) {
@@ -25,11 +42,17 @@ pub fn notices(
   changed + added
 }
 
+spec fn is_among(slot: Slot, calls: [Call]) -> Bool {
+  any call in calls { call.slot == slot }
+}
+
 fn has_slot(calls: [Call], slot: Slot) -> Bool { calls.any(call => call.slot == slot) }
 
 // The new call that takes the place of one that's gone. It's the same visit, or else the only other
 // change in that week, as when a round gets a different weekday.
 fn replacement(call: Call, gone: [Call], new: [Call]) -> Call? {
+  claim if result is some(found) { new.has(found) }
+
   if new.first_where(other => other.visit == call.visit) is some(same) { return same }
   if unmatched_that_week(call, gone, new).size != 1 { return none }
   [only] = unmatched_that_week(call, new, gone) else return none

@@ -13,6 +13,17 @@ pub data Setting {
 }
 
 pub fn fate(entry: Entry, setting: Setting) -> Fate {
+  claim if result is :in_effect | :closed and entry.exception.slot() is some(slot) {
+    slot.starts > setting.now
+  }
+
+  // A new time only counts as over if the boat really called then.
+  claim if result is :over
+      and entry.exception.slot() is some(slot)
+      and entry.exception.visit() is some(visit) {
+    setting.published.get(visit) == slot and slot.starts <= setting.now
+  }
+
   match entry.exception {
     :cancel(visit) => setting.fate_of_cancel(visit)
     :move(visit, slot) | :extra(visit, slot) => setting.fate_of_new_time(visit, slot)

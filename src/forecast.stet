@@ -70,6 +70,33 @@ pub fn Forecast.why_not_withdraw(self, verdict: Verdict) -> Str? {
 }
 
 pub fn of(facts: Facts) -> Forecast {
+  // Every exception gets a verdict, and one that's in effect shows in the calls.
+  claim result.verdicts.map(verdict => verdict.entry) == facts.exceptions
+  claim every verdict in result.verdicts {
+    if verdict.fate is :in_effect and verdict.entry.exception.slot() is some(slot) {
+      result.calls.any(call => call.visit == verdict.entry.exception.visit() and call.slot == slot)
+    }
+  }
+
+  // A canceled visit has no call, unless another exception gives it one.
+  claim every verdict in result.verdicts {
+    if verdict.fate is :in_effect and verdict.entry.exception is :cancel(canceled) {
+      every call in result.calls {
+        call.visit != canceled
+          or facts.exceptions.any(
+            it => it.exception.visit() == canceled and it.exception.slot() == call.slot
+          )
+      }
+    }
+  }
+
+  claim every call in result.calls { call.slot.starts > facts.now }
+  claim if result.bad_legs.is_empty() {
+    every i in 1..result.calls.size {
+      reach.is_in_time(result.calls[i - 1], result.calls[i], facts.crossings)
+    }
+  }
+
   usual = usual_calls(facts.rounds, oslo.date(facts.now), facts.through)
   setting = Setting {
     now: facts.now,
@@ -79,15 +106,19 @@ pub fn of(facts: Facts) -> Forecast {
   }
 
   verdicts = facts.exceptions.map(entry => Verdict { entry, fate: fates.fate(entry, setting) })
-  applied = verdicts.filter(it => it.fate is :in_effect | :closed).map(it => copy it.entry)
+  applied = to_apply(verdicts)
 
   // If a round gets a later time on the day that it sailed, its visits aren't made again.
   coming = usual.filter(call => call.slot.starts > facts.now and not setting.has_begun(call.visit))
-  regular = coming.filter(call => not applied.any(entry => entry.exception.visit() == call.visit))
-  sailed = regular.filter(call => fates.closure_during(applied, call.slot) is none)
-  calls = (sailed + applied.filter_map(one_time_call)).sorted_by(call => call.slot.starts)
+  calls = apply(applied, coming)
+  prove every entry in applied { facts.exceptions.has(entry) }
+  prove every entry in applied {
+    if entry.exception.slot() is some(slot) { slot.starts > facts.now }
+  }
+
+  prove every call in coming { call.slot.starts > facts.now }
   Forecast {
-    called_off: regular.filter_map(call => closed_call(call, applied))
+    called_off: coming.filter_map(call => closed_call(call, applied))
       + applied.filter_map(entry => canceled_call(entry, setting)),
     bad_legs: reach.bad_legs(voyage(facts, calls), facts.crossings),
     calls,
@@ -95,6 +126,41 @@ pub fn of(facts: Facts) -> Forecast {
     verdicts,
     through: facts.through,
   }
+}
+
+// A call that's caught in a closure stays in view, so that the librarian can move it.
+fn to_apply(verdicts: [Verdict]) -> List<Entry> {
+  claim every verdict in verdicts {
+    if verdict.fate is :in_effect { result.has(verdict.entry) }
+  }
+
+  claim every entry in result {
+    verdicts.any(it => it.entry == entry and it.fate is :in_effect | :closed)
+  }
+
+  verdicts.filter(it => it.fate is :in_effect | :closed).map(it => copy it.entry)
+}
+
+// The calls that are left once these exceptions are applied to the usual ones, in order.
+fn apply(applied: [Entry], usual: [Call]) -> List<Call> {
+  claim every entry in applied {
+    if one_time_call(entry) is some(call) { result.has(call) }
+  }
+
+  claim every call in result {
+    (usual.has(call) and not has_exception(call, applied))
+      or applied.any(entry => one_time_call(entry) == call)
+  }
+
+  regular = usual.filter(call => {
+    not has_exception(call, applied) and fates.closure_during(applied, call.slot) is none
+  })
+
+  (regular + applied.filter_map(one_time_call)).sorted_by(call => call.slot.starts)
+}
+
+fn has_exception(call: Call, applied: [Entry]) -> Bool {
+  applied.any(entry => entry.exception.visit() == call.visit)
 }
 
 // The boat sets out from the last call that has begun.
@@ -107,7 +173,9 @@ fn one_time_call(entry: Entry) -> Call? {
   Call { visit: try entry.exception.visit(), slot: try entry.exception.slot(), note: entry.reason }
 }
 
+// An exception that's about this very visit comes before a closure.
 fn closed_call(call: Call, applied: [Entry]) -> Call? {
+  if has_exception(call, applied) { return none }
   closure = try fates.closure_during(applied, call.slot)
   Call { ..call, note: closure.reason }
 }

@@ -68,6 +68,7 @@ view ExtraVisitDialog(date: Date, villages: List<ListedVillage>, on.close) {
 
 view ClosureDialog(date: Date, on.close) {
   <dialog.Dialog aria-label="Take the boat out of service" on.close={on.close()}>
+    // allow(unchecked-edit): this adds a closure, and the date is only a suggestion.
     <form
       on.submit={
         await Server.exceptions.close(form)

@@ -34,19 +34,7 @@ pub view VisitDialog(
         <p>"{wording.when(@call.slot)}{if seen.value.is_off { ", canceled" } else { "" }}"</p>
       </hgroup>
       if verdict is some(current) and not @call.visit.is_extra {
-        <div class="alert row">
-          <span>"This is an exception to its round."</span>
-          <button
-            class="small end"
-            on.click={
-              await Server.exceptions.withdraw(Seen.of(current))
-              toasts.show("The visit is back as usual in the draft.", kind: :success)
-              await on.close()
-            }
-          >
-            "Put it back as usual"
-          </button>
-        </div>
+        <PutBack verdict={current} on.close={on.close()}/>
       }
       if not seen.value.is_off {
         <tabs.Tabs
@@ -72,9 +60,27 @@ pub view VisitDialog(
   </dialog.Dialog>
 }
 
+view PutBack(verdict: Verdict, on.close) {
+  live decision = calls.deciding_on(verdict)
+
+  <div class="alert row">
+    <span>"This is an exception to its round."</span>
+    <button
+      class="small end"
+      on.click={
+        await Server.exceptions.withdraw(@decision.seen)
+        toasts.show("The visit is back as usual in the draft.", kind: :success)
+        await on.close()
+      }
+    >
+      "Put it back as usual"
+    </button>
+  </div>
+}
+
 view MoveForm(seen: Seen<Standing>, villages: List<ListedVillage>, on.close) {
   live call = seen.value.call
-  var draft = Draft.of(time_of(@call))
+  var draft = Draft<NewTime>.blank().preset((edit new) => new.set(time_of(@call)))
 
   <form
     edits={edit @draft}

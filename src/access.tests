@@ -1,22 +1,29 @@
+import calls { Edit, Seen }
 import server/access_test { Customer }
 import server/scenarios { TestClient, anonymous }
 import server/two_worlds
-import ../share/village { Village, VillageName }
+import ../share/round { Round }
+import ../share/village { Village }
 import ./account { joined, signed_in }
-import ./fjord { weekly }
+import ./exceptions
+import ./fjord { Fjord, fjord, march, on, weekly }
+import ./handover
+import ./homes
 import ./main { play }
 import ./people { invited }
-import ./villages
 import ./rounds
+import ./villages
 
 // This fails if a user can see or change what's another's, or use what's only for staff. It finds
 // each export by itself.
 test "each route keeps users apart" with scenarios {
   set_time_limit(5m)
-  access_test.run(play, set_up_users, [
+  access_test.run(play_in_the_fjord, set_up_users, [
     :shared("/_calls/account/join"),
     :shared("/_calls/reset/*"),
     :shared("/_calls/timetable/*"),
+    :shared_input("POST /_calls/homes/choose", "village_id"),  // Anyone may choose any village.
+    :untested("/_calls/sample/load"),  // It needs an empty draft, so sample.tests tries each role.
   ])
 }
 
@@ -35,6 +42,39 @@ test "only an admin can tell what a member's email address is" with scenarios {
   })
 }
 
+test "a resident can't tell that the librarian has edited the draft" with scenarios {
+  set_time_limit(5m)
+  two_worlds.run(play, worlds => {
+    (f, ragna) = (fjord(), joined("ragna"))
+    _ = f.add_tuesdays()
+    f.publish()
+    ragna.send(Server.homes.choose(f.vik, true))
+    renaming = Edit.of(Village { name: "Vik", quay: "Ferry quay" }, Village { name: "Vika" })
+    moving = Server.exceptions.move(Seen.of(f.standing(f.vik, 2)), on(3, "10:00"))
+    _ = worlds.secretly(owner: f.liv, outsiders: [ragna, anonymous()], () => {
+      f.liv.send(moving)
+      _ = f.liv.send(Server.villages.update(f.vik, renaming))
+      _ = f.liv.send(Server.villages.add(Village { name: "Øyra" }))
+      f.liv.post_call(Server.exceptions.close(march(9), march(16), "Repairs"))
+    })
+  })
+}
+
+test "not even an admin can tell which village a resident has chosen" with scenarios {
+  set_time_limit(5m)
+  two_worlds.run(play, worlds => {
+    (f, ragna) = (fjord(), joined("ragna"))
+    _ = f.add_tuesdays()
+    f.publish()
+    _ = worlds.secretly_either(
+      owner: ragna,
+      outsiders: [joined("bo"), signed_in("admin"), anonymous()],
+      () => ragna.post_call(Server.homes.choose(f.vik, true)),
+      () => ragna.post_call(Server.homes.choose(f.nes, true)),
+    )
+  })
+}
+
 // What a role may use is listed after `except`, so that a route that's added later is refused too.
 const not_for_the_skipper = """
   /_calls/* except /_calls/account/* /_calls/reset/* /_calls/session /_calls/sign_out
@@ -47,6 +87,15 @@ const not_for_the_skipper = """
 const not_for_the_librarian =
   "/_calls/people/* /_calls/publishing/publish /_calls/handover/send_back"
 
+fn play_in_the_fjord(scene: fn()) {
+  play(() => {
+    f = fjord()
+    _ = f.liv.send(Server.rounds.add(weekly(:friday, [(f.nes, "10:00")])))
+    f.publish()
+    scene()
+  })
+}
+
 // This is called for each of two users, on one server. If the test can't make an export work, it
 // prints a line to add here, and a release waits for that.
 fn set_up_users(name: Str) -> Customer {
@@ -55,7 +104,7 @@ fn set_up_users(name: Str) -> Customer {
   (librarian, _) = invited("librarian-{name}", :librarian)
   (skipper, _) = invited("skipper-{name}", :skipper)
   (leaver, leaver_id) = invited("left-{name}", :librarian)
-  draft_a_round(librarian, name)
+  user.send(Server.homes.choose(plan_a_village(librarian, skipper, name), true))
   Customer {
     people: [user],
     staff: [copy admin, copy librarian, copy skipper],
@@ -73,11 +122,25 @@ fn set_up_users(name: Str) -> Customer {
   }
 }
 
-// The test can't make up a time of day, so it copies these requests.
-fn draft_a_round(librarian: TestClient, name: Str) {
-  village = Village { name: VillageName.of(name) else panic("it's short") }
-  village_id = librarian.send(Server.villages.add(village))
-  round = weekly(:tuesday, [(village_id, "10:00")])
-  id = librarian.send(Server.rounds.add(round))
-  _ = librarian.send(Server.rounds.update(id, calls.Edit.of(round, round)))
+// The test can't make up a time of day or a visit, so it copies these requests. They leave an
+// extra visit to withdraw, and a draft that can be published.
+fn plan_a_village(librarian: TestClient, skipper: TestClient, name: Str) -> Text {
+  // Each customer has a village of the fjord, and an hour of the day, to themselves.
+  turn = if name == access_test.names[0] { 0 } else { 1 }
+  id = copy librarian.send(Server.villages.list())[turn].id
+  f = Fjord { liv: copy librarian, sverre: copy skipper, vik: id, nes: id, dal: id }
+  arrives: Text = "{10 + 2 * turn}:00"
+  round = weekly(:tuesday, [(id, arrives)])
+  round_id = librarian.send(Server.rounds.add(round))
+  f.cancel(id, 16)
+  f.move(id, 23, on(24, arrives))
+  f.edit_round(round_id, Round { ..round, ends_on: march(16) })
+  librarian.send(Server.exceptions.keep_as_extra(Seen.of(f.verdicts().last() else panic("none"))))
+  librarian.send(Server.exceptions.add_visit(id, on(20, arrives)))
+  librarian.send(Server.exceptions.withdraw(Seen.of(f.verdicts().last() else panic("none"))))
+
+  // The crew share one draft, and this is rightly refused if the test's own writes have left that
+  // with problems since the first customer was set up.
+  _ = librarian.post_call(Server.handover.ask_to_publish(""))
+  id
 }

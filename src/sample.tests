@@ -18,3 +18,10 @@ test "the sample fjord loads once, into the draft, and can be published" with sc
     )
   })
 }
+
+test "neither a resident nor the skipper can load the sample" with scenarios {
+  play(() => {
+    (other, _) = invited("bo", each(:resident, :skipper))
+    expect other.send(Server.sample.load()) fails e and e.kind is :forbidden
+  })
+}

@@ -1,0 +1,107 @@
+#!/usr/bin/env python3
+"""Runs the built server with far more than one boat could serve, and times what each screen asks.
+
+There are 40 villages with every sailing time, eight calls on every day, and 200 exceptions.
+"""
+import datetime, http.cookiejar, json, os, re, subprocess, time, urllib.error, urllib.request, uuid
+
+URL = os.environ["URL"]
+PASSWORD = "a-long-password"
+WEEKDAYS = "monday tuesday wednesday thursday friday saturday sunday".split()
+
+
+class Client:
+    def __init__(self, email=None):
+        self.opener = urllib.request.build_opener(
+            urllib.request.ProxyHandler({}),
+            urllib.request.HTTPCookieProcessor(http.cookiejar.CookieJar()),
+        )
+        if email:
+            self.call("account/sign_in", email=email, password=PASSWORD)
+
+    def call(self, export, **arguments):
+        headers = {"content-type": "application/json", "idempotency-key": str(uuid.uuid4()), "origin": URL}
+        request = urllib.request.Request(f"{URL}/_calls/{export}", json.dumps(arguments).encode(), headers)
+        try:
+            return json.load(self.opener.open(request, timeout=30))
+        except urllib.error.HTTPError as refusal:
+            raise SystemExit(f"{export}: {refusal.code} {refusal.read().decode()}")
+
+    def timed(self, export, **arguments):
+        began = time.monotonic()
+        reply = self.call(export, **arguments)
+        seconds = time.monotonic() - began
+        print(f"{export}: {seconds * 1000:.0f} ms")
+        assert seconds < 5, f"{export} is too slow to use"
+        return reply
+
+
+def wait_for(attempt):
+    for _ in range(300):
+        try:
+            if found := attempt():
+                return found
+        except OSError:
+            pass
+        time.sleep(0.1)
+    raise SystemExit("the server didn't answer in time")
+
+
+def invite_skipper(admin):
+    admin.call("people/invite", name="Sverre", email="sverre@example.com", role="skipper")
+    link = wait_for(lambda: re.search(r"/reset#([\w.-]+)", open("server.log").read()))
+    Client().call("reset/set_password", code=link[1], password=PASSWORD)
+    return Client("sverre@example.com")
+
+
+def draft_fjord(admin, monday):
+    ids = [admin.call("villages/add", village={"name": f"Village {n}", "quay": ""}) for n in range(40)]
+    for i, here in enumerate(ids):
+        for there in ids[:i]:
+            admin.call("sailing_times/set", to=there, change={"was": None, "now": 30}, **{"from": here})
+    for day, weekday in enumerate(WEEKDAYS):
+        stops = [
+            {"id": n, "village_id": ids[(8 * day + n) % 40], "arrives": f"{8 + n:02}:00", "stay": 30}
+            for n in range(8)
+        ]
+        admin.call("rounds/add", round={"name": weekday, "weekday": weekday, "starts_on": str(monday), "stops": stops})
+    return ids
+
+
+def cancel_visits(admin, monday):
+    for week in range(20):
+        days = admin.call("plan/week", date=str(monday + datetime.timedelta(weeks=week)))["days"]
+        for call in [call for day in days for call in day["calls"]][:10]:
+            admin.call("exceptions/cancel", seen=call["standing"], reason="Gale")
+
+
+def publish(skipper):
+    proposal = skipper.timed("review/of_draft")["proposal"]
+    skipper.timed("publishing/publish", seen=proposal)
+    return proposal
+
+
+def main():
+    admin = wait_for(lambda: Client("admin@example.com"))
+    skipper = invite_skipper(admin)
+    next_monday = datetime.date.fromisoformat(admin.call("plan/week")["monday"]) + datetime.timedelta(weeks=1)
+    ids = draft_fjord(admin, next_monday)
+    publish(skipper)
+    cancel_visits(admin, next_monday)
+    assert publish(skipper)["canceled"] == 200
+
+    for export in ["plan/week", "problems/list", "exception_log/list"]:
+        admin.timed(export)
+    villages = Client().timed("timetable/overview")["villages"]
+    assert sum(village["change_count"] for village in villages) == 200
+    assert len(Client().timed("timetable/village", id=ids[39])["coming"]) == 25
+
+
+settings = {"DATA": "data", "ADMIN_EMAIL": "admin@example.com", "ADMIN_PASSWORD": PASSWORD, "SMTP": "log"}
+with open("server.log", "w") as log:
+    server = subprocess.Popen([os.environ["PROGRAM"]], env=os.environ | settings, stdout=log, stderr=log)
+try:
+    main()
+finally:
+    server.terminate()
+    server.wait()

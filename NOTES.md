@@ -26,10 +26,10 @@ The timetable:
 - A sailing time is the same in both directions. It's never guessed: two villages that follow each other need a time of their own.
 - A timetable covers the week in which it's published and the 25 after it. Publishing again extends it.
 - A round calls at each village once. One that the boat couldn't sail can be saved, but not published.
-- A village can't be removed while a round calls there, or if it has a published visit.
+- A village can't be removed while a round or a current exception needs it, or if it has a published visit.
 - A changed stay counts as a move. A lost call and a new one in the same week read as a move too, if there's only one way to pair them.
 - A visit has one exception at a time. Moving or canceling it again replaces that, and the old one stays on record.
-- A visit can be moved out of a closure, but not into one, into the past, or beyond the timetable's end. A move can't be withdrawn once the usual time has passed.
+- A visit can be moved out of a closure, but not into one, into the past, or beyond the timetable's end. A move or a cancellation can't be withdrawn if the visit has no usual time to go back to.
 - An exception stays with its visit when the round gets new times. If the round no longer makes that visit, or a closure covers its new time, it's flagged and nothing can be published until the librarian settles it.
 - An exception whose time passes before it's published has no effect, and is flagged until it's withdrawn. It only stops publishing if its visit is still to be made.
 - A village's list sums up its notices: a call that's changed twice is one line, with both old times. A line stays until all of its times have passed.

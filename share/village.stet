@@ -11,5 +11,5 @@ pub data Village { name: VillageName, quay: Quay = "" }
 pub data ListedVillage { key id: Text, village: Village }
 
 pub fn name_in(villages: [ListedVillage], id: Str) -> Text {
-  villages.first_where(listed => listed.id == id)?.village.name else "an unknown village"
+  villages.first_where(listed => listed.id == id)?.village.name else "a removed village"
 }

@@ -121,3 +121,29 @@ test "a move that loses its round stops publishing, until it's kept as an extra 
     f.publish()
   })
 }
+
+test "a canceled extra visit is put back by giving it a time, and not by withdrawing"
+    with scenarios {
+  play(() => {
+    f = fjord()
+    f.liv.send(Server.exceptions.add_visit(f.dal, on(5, "10:00")))
+    f.publish()
+    f.cancel(f.dal, 5, "Author ill")
+    expect f.liv.send(Server.exceptions.withdraw(Seen.of(f.verdicts()[0]))) fails e
+      and e.message.starts_with("It has no usual time to go back to.")
+    f.move(f.dal, 5, on(5, "10:00"))
+    expect (f.proposal().moved, f.proposal().added, f.proposal().canceled) == (0, 0, 0)
+  })
+}
+
+test "a village can be removed once its only exception has come to nothing" with scenarios {
+  play(() => {
+    f = fjord()
+    f.liv.send(Server.exceptions.add_visit(f.dal, on(5, "10:00")))
+    removing = Server.villages.remove(Seen.of(f.liv.send(Server.villages.list())[2]))
+    expect f.liv.send(removing) fails e
+      and e.message == "Dal has an exception. Withdraw that first."
+    f.cancel(f.dal, 5)
+    f.liv.send(removing)
+  })
+}

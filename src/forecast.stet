@@ -62,9 +62,10 @@ pub fn Forecast.exception_id(self, visit: Visit) -> Text? {
 pub fn Forecast.why_not_withdraw(self, verdict: Verdict) -> Str? {
   if verdict.fate is :over { return "That's in the past, which doesn't change." }
   if verdict.fate is not (:in_effect | :closed) { return none }
+  has_usual_time = @usual.any(call => call.visit == verdict.entry.exception.visit())
   match verdict.entry.exception {
-    :move(visit, _) if not @usual.any(call => call.visit == visit) =>
-      "Its usual time has passed. Move it again, or cancel it."
+    :move(_, _) if not has_usual_time => "Its usual time has passed. Move it again, or cancel it."
+    :cancel(_) if not has_usual_time => "It has no usual time to go back to. Give it a new one."
     else => none
   }
 }

@@ -27,12 +27,12 @@ export mutation update(user: User, edit db: State, id: Text, change: Edit<Villag
   village
 }
 
-export mutation remove(user: User, edit db: State, seen: Seen<ListedVillage>) {
+export mutation remove(user: User, edit db: State, edit tx: Tx, seen: Seen<ListedVillage>) {
   access.permit(user, :edit_draft)
   id = seen.value.id
   village = db.draft.villages.get(id)?.village else return
   seen.check_unchanged(ListedVillage { id, village })
-  check_is_unused(db, seen.value)
+  check_is_unused(db, seen.value, tx.now)
   db.draft.villages.remove(id)
   for pair in db.draft.sailing_times.all().keys() {
     if pair.0 == id or pair.1 == id { db.draft.sailing_times.remove(pair) }
@@ -51,13 +51,14 @@ fn check_name_is_free(draft: Draft, id: Str, name: Str) {
   }
 }
 
-fn check_is_unused(db: State, listed: ListedVillage) {
+fn check_is_unused(db: State, listed: ListedVillage, now: Moment) {
   name = listed.village.name
   if db.published.all_calls().any(call => call.visit.village_id == listed.id) {
     fail calls.invalid("{name} has published visits, so it stays on record.")
   }
 
-  if db.draft.entries().any(entry => entry.exception.visit()?.village_id == listed.id) {
+  current = db.draft.forecast(db.published, now).verdicts.filter(it => it.fate is not :over)
+  if current.any(it => it.entry.exception.visit()?.village_id == listed.id) {
     fail calls.invalid("{name} has an exception. Withdraw that first.")
   }
 

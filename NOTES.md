@@ -24,7 +24,7 @@ The timetable:
 ## Other rules
 - All times are Norwegian, wherever the reader is. Sailing time is real time, so the night when the clocks go forward is an hour shorter.
 - A sailing time is the same in both directions. It's never guessed: two villages that follow each other need a time of their own.
-- A timetable covers the week in which it's published and the 25 after it. Publishing again extends it.
+- A timetable covers the week in which it's published and the 25 after it. Publishing again extends it, and the plan reminds the crew when eight weeks are left.
 - A round calls at each village once. One that the boat couldn't sail can be saved, but not published.
 - A village can't be removed while a round or a current exception needs it, or if it has a published visit.
 - A changed stay counts as a move. A lost call and a new one in the same week read as a move too, if there's only one way to pair them.

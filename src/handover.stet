@@ -1,8 +1,10 @@
 // Passing the draft between the librarian and the skipper. It only carries a message: the skipper
 // doesn't need to be asked before publishing.
 import calls { Seen }
-import server/backend { Tx, User }
+import time { Date }
+import server/backend { Now, Tx, User }
 import server/jobs
+import ../share/oslo
 import ./access
 import ./account
 import ./draft { Stamp }
@@ -15,13 +17,22 @@ import ./state { database, Handover, HandoverKind, Message, State }
 
 pub data ShownHandover { kind: HandoverKind, by: Text, message: Text, is_edited_since: Bool }
 
-pub data Status { revision: Int, has_unpublished_edits: Bool, handover: ShownHandover? }
+// `ends_soon` is the published timetable's last day, once that's near enough for a reminder.
+pub data Status {
+  revision: Int,
+  has_unpublished_edits: Bool,
+  ends_soon: Date?,
+  handover: ShownHandover?,
+}
 
-export query status(user: User, db: State) -> Status {
+const reminder_days = 8 * 7
+
+export query status(user: User, db: State, now: Now) -> Status {
   revision = access.draft(db, user).revision
   Status {
     revision,
     has_unpublished_edits: revision > (db.published.latest()?.draft_revision else 0),
+    ends_soon: ends_soon(db, oslo.date(now)),
     handover: db.handover.map(saved => ShownHandover {
       kind: saved.kind,
       by: account.name_of(db, saved.made.by),
@@ -31,6 +42,11 @@ export query status(user: User, db: State) -> Status {
   }
 }
 
+fn ends_soon(db: State, today: Date) -> Date? {
+  last = try db.published.latest()?.through
+  if time.days_between(today, last) <= reminder_days { last } else { none }
+}
+
 export mutation ask_to_publish(user: User, edit db: State, edit tx: Tx, message: Message) {
   access.permit(user, :edit_draft)
   planned = db.draft.forecast(db.published, tx.now)
@@ -38,10 +54,16 @@ export mutation ask_to_publish(user: User, edit db: State, edit tx: Tx, message:
     fail calls.invalid(reason)
   }
 
-  hand_over(edit db, tx, :ready, message)
-  for member in tx.members.list().items {
-    if member.role == Role.skipper.rank() { mail_to(edit tx, member.id) }
+  skippers =
+    tx.members.list().items.filter(it => it.role == Role.skipper.rank() and not it.disabled)
+  if skippers.is_empty() {
+    fail calls.invalid(
+      "There's no skipper yet. An admin can invite one, under People on their account's page."
+    )
   }
+
+  hand_over(edit db, tx, :ready, message)
+  for skipper in skippers { mail_to(edit tx, skipper.id) }
 }
 
 export mutation send_back(

@@ -1,8 +1,10 @@
 import test_tabs { css }
-import server/scenarios { becomes_true, checkpoint }
+import server/scenarios { becomes_true, checkpoint, move_clock }
+import ./account { signed_in }
 import ./fjord { fjord, weekly }
 import ./main { play }
 import ./rounds
+import ./sample
 
 test "the draft goes to the skipper, comes back, and is then published" with scenarios, test_tabs {
   play(() => {
@@ -51,5 +53,27 @@ test "each can only take their own turn, and a draft with problems isn't handed 
     f.time(f.vik, f.nes, 30, 50)
     expect f.sverre.send(sending_back) fails e
       and e.message.contains("has changed since you looked")
+  })
+}
+
+test "the librarian is told if there's no skipper to ask" with scenarios {
+  play(() => {
+    admin = signed_in("admin")
+    admin.send(Server.sample.load())
+    expect admin.send(Server.handover.ask_to_publish("")) fails e
+      and e.message.starts_with("There's no skipper yet.")
+  })
+}
+
+test "the crew are reminded eight weeks before the timetable runs out" with scenarios, test_tabs {
+  play(() => {
+    f = fjord()
+    _ = f.add_tuesdays()
+    f.publish()
+    move_clock(24h * 124)
+    expect signed_in("liv").send(Server.handover.status()).ends_soon is none
+    move_clock(24h)
+    tab = signed_in("sverre").open_tab("/plan")
+    expect tab.has_text(css("main"), "The published timetable only runs to 29 August 2027.")
   })
 }

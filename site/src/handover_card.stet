@@ -1,6 +1,7 @@
 // Whose turn it is with the draft, and the forms that pass it on.
 import calls
 import icons { Icon }
+import ../../share/wording
 import ../../src/handover
 import ../../src/handover { ShownHandover, Status }
 import ./layout { Field }
@@ -23,6 +24,11 @@ pub view HandoverNote(handover: ShownHandover) {
 
 // Reminds the crew that what they see in the plan isn't what residents see.
 pub view UnpublishedNote(status: Status) {
+  if status.ends_soon is some(last) {
+    <p class="status danger">
+      <span>"The published timetable only runs to {wording.full_date(last)}. " <a href="/publish">"Extend it"</a></span>
+    </p>
+  }
   if status.handover is some(handover) and not handover.is_edited_since {
     <HandoverNote handover={handover}/>
   } else if status.has_unpublished_edits {

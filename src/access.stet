@@ -19,7 +19,7 @@ table may(role: Role, action: Action) -> Bool {
   _                    | _              => false
 }
 
-// Nobody can publish their own edits.
+// No role can both edit the draft and publish it.
 claim every role: Role { not (may(role, :edit_draft) and may(role, :publish)) }
 
 table refusal(action: Action) -> Str {

@@ -17,7 +17,7 @@ import ./sign_in { SignInForm }
 import ./start_screen
 import ./village_screen
 
-// The page's settings, which an ordinary app leaves as they are.
+// The page's settings.
 const config = site.Config {}
 
 // This takes a screen's place if there's no such address, or if a query that the screen awaits is

@@ -26,7 +26,10 @@ pub view HandoverNote(handover: ShownHandover) {
 pub view UnpublishedNote(status: Status) {
   if status.ends_soon is some(last) {
     <p class="status danger">
-      <span>"The published timetable only runs to {wording.full_date(last)}. " <a href="/publish">"Extend it"</a></span>
+      <span>
+        "The published timetable only runs to {wording.full_date(last)}. "
+        <a href="/publish">"Extend it"</a>
+      </span>
     </p>
   }
   if status.handover is some(handover) and not handover.is_edited_since {

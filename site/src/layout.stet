@@ -39,7 +39,7 @@ pub view Shell(children: view()) in Layout {
           </NavLink>
           <NavLink section="sailing" href="/sailing"><Icon name={icons.anchor}/>"Villages"</NavLink>
           <NavLink section="publish" href="/publish"><Icon name={icons.send}/>"Publish"</NavLink>
-          <NavLink section="" href="/"><Icon name={icons.book_open}/>"Timetable"</NavLink>
+          <NavLink section="villages" href="/"><Icon name={icons.book_open}/>"Timetable"</NavLink>
         </nav>
       }
       <div class="row end">
@@ -58,7 +58,15 @@ pub view Shell(children: view()) in Layout {
 }
 
 view NavLink(section: Str, children: view(), ...a) {
-  <a aria-current={if (router.segments().first() else "") == section { "page" }} ...>
+  <a
+    aria-current={
+      if router.segments().first() == section
+          or (section == "villages" and router.segments().is_empty()) {
+        "page"
+      }
+    }
+    ...
+  >
     children()
   </a>
 }

@@ -64,6 +64,7 @@ view PlanScreen(week: Date? = none) at "/plan" in Wide {
     <span class="is-published">"Published"</span>
     <span class="is-draft">"Not published yet"</span>
     <span class="is-late">"Out of reach"</span>
+    if @may_edit { <em class="end">"Press a call to move or cancel it."</em> }
   </p>
 }
 

@@ -1,0 +1,1 @@
+.handover p { margin: 0; overflow-wrap: anywhere }

@@ -1,0 +1,2 @@
+.home-choice { --gap: 0.75rem; margin-top: 1rem }
+.home-choice p { margin: 0 }

@@ -72,3 +72,19 @@ test "a cancellation that nobody published in time is flagged, and publishing go
     expect tab.texts(css(".call.begun strong")) == ["Vik"]
   })
 }
+
+test "calls that are late by different amounts are listed apart, as is an overlap"
+    with scenarios, test_tabs {
+  play(() => {
+    f = fjord()
+    _ = f.add_tuesdays()
+    f.move(f.nes, 2, on(2, "11:20"))
+    f.move(f.nes, 9, on(9, "11:05"))
+    f.move(f.nes, 16, on(23, "12:30"))
+    expect f.liv.open_tab("/publish").texts(css(".problems strong")) == [
+      "The boat would reach Nes 10 min late from Vik",
+      "The boat would reach Nes 25 min late from Vik",
+      "Two calls at Nes overlap",
+    ]
+  })
+}

@@ -1,5 +1,6 @@
 import test_tabs { css }
 import server/scenarios
+import ../share/round { Weekday }
 import ./fjord { fjord, march, weekly }
 import ./main { play }
 
@@ -100,5 +101,17 @@ test "the librarian edits a round, can't call anywhere twice, and deletes it"
     tab.click("Delete Inner fjord")
     tab.click("Delete")
     expect tab.is_visible("There are no rounds yet.")
+  })
+}
+
+test "the rounds are listed from Monday to Sunday" with scenarios, test_tabs {
+  play(() => {
+    f = fjord()
+    for weekday in [Weekday.friday, Weekday.monday, Weekday.sunday] {
+      _ = f.liv.send(Server.rounds.add(weekly(weekday, [(f.vik, "10:00")])))
+    }
+
+    expect f.sverre.open_tab("/rounds").texts(css(".round hgroup p"))
+      == ["Every week on Monday", "Every week on Friday", "Every week on Sunday"]
   })
 }

@@ -1,5 +1,5 @@
 import test_tabs { css, open_tab }
-import server/scenarios { anonymous, becomes_true, wait }
+import server/scenarios { anonymous, becomes_true, move_clock, wait }
 import ./fjord { fjord, march, on }
 import ./main { play }
 import ./exceptions
@@ -73,5 +73,35 @@ test "a visit shows until the boat leaves, and its notice goes with it" with sce
     expect tab.is_visible("Next visit, in 7 days") and tab.is_visible("Nothing has changed.")
     tab.click("Recent visits")
     expect tab.texts(css(".recent time")) == ["14:00–15:00"]
+  })
+}
+
+test "a moved visit is marked in the list, and shows its reason as it was last published"
+    with scenarios, test_tabs {
+  play(() => {
+    f = fjord()
+    _ = f.add_tuesdays()
+    f.publish()
+    f.move(f.vik, 9, on(10, "10:00", "Shool trip"))
+    f.publish()
+    f.move(f.vik, 10, on(10, "10:00", "School trip"))
+    f.publish()
+    tab = open_tab("/villages/{f.vik}")
+    expect tab.texts(css(".notices small")) == ["School trip"]
+    expect tab.texts(css(".coming li > *:not(time)"))[..4].map(text => text.first_bytes(12))
+      == ["Tuesday 2 Ma", "Wednesday 10", "Moved", "Tuesday 16 M"]
+  })
+}
+
+test "the recent visits are the last three, with the latest first" with scenarios, test_tabs {
+  play(() => {
+    f = fjord()
+    _ = f.add_tuesdays()
+    f.publish()
+    move_clock(24h * 23)
+    tab = open_tab("/villages/{f.nes}")
+    tab.click("Recent visits")
+    expect tab.texts(css(".recent strong"))
+      == ["Tuesday 23 March", "Tuesday 16 March", "Tuesday 9 March"]
   })
 }

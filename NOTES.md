@@ -25,9 +25,11 @@ The timetable:
 - All times are Norwegian, wherever the reader is. Sailing time is real time, so the night when the clocks go forward is an hour shorter.
 - A sailing time is the same in both directions. It's never guessed: two villages that follow each other need a time of their own.
 - A timetable covers the week in which it's published and the 25 after it. Publishing again extends it, and the plan reminds the crew when eight weeks are left.
+- A visit that has been made isn't made again if its round gets a later time that day. If the round's new time has already passed, today's visit is canceled.
 - A round calls at each village once. One that the boat couldn't sail can be saved, but not published.
-- A village can't be removed while a round or a current exception needs it, or if it has a published visit.
+- Two villages can't share a name. A village can't be removed while a round or a current exception needs it, or if it has a published visit.
 - A changed stay counts as a move. A lost call and a new one in the same week read as a move too, if there's only one way to pair them.
+- A closure, for a holiday or a repair, takes the boat out of service for whole days, from today on.
 - A visit has one exception at a time. Moving or canceling it again replaces that, and the old one stays on record.
 - A visit can be moved out of a closure, but not into one, into the past, or beyond the timetable's end. A move or a cancellation can't be withdrawn if the visit has no usual time to go back to.
 - An exception stays with its visit when the round gets new times. If the round no longer makes that visit, or a closure covers its new time, it's flagged and nothing can be published until the librarian settles it.

@@ -110,9 +110,27 @@ pub fn Draft.forecast(self, published: Published, now: Moment) -> Forecast {
 }
 
 pub fn Draft.is_same_as(self, before: Draft) -> Bool {
+  // The revision and the rules both go by this, so only this claim would notice a missing table.
+  claim if result {
+    has_rows_of(@villages, before.villages)
+      and has_rows_of(@sailing_times, before.sailing_times)
+      and has_rows_of(@rounds, before.rounds)
+      and has_rows_of(@exceptions, before.exceptions)
+  }
+
   Draft { villages, sailing_times, rounds, exceptions, revision: _ } = self
   villages.all_changes(before.villages, (_, _, _) => false)
     and sailing_times.all_changes(before.sailing_times, (_, _, _) => false)
     and rounds.all_changes(before.rounds, (_, _, _) => false)
     and exceptions.all_changes(before.exceptions, (_, _, _) => false)
+}
+
+// Two tables can only be compared if they're states of the same one, within one change.
+spec fn has_rows_of<K: store.SavedKey, V: Copy + Owned + Equal, By: store.Indexes<K, V>>(
+  after: store.Table<K, V, store.InMemory, By>,
+  before: store.Table<K, V, store.InMemory, By>,
+) -> Bool {
+  if after.has_same_origin(before) {
+    every key: K { after.row(key) == before.row(key) }
+  }
 }

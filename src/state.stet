@@ -65,7 +65,9 @@ pub State is saved_state.Stored {
     role = roles.with_rank(tx.role)
 
     only_own_name = names.all_changes(before.names, (member_id, _, _) => member_id == tx.user_id)
-    tx.guard_rule("only an admin can set someone else's name", only_own_name or role is :admin)
+    kept_own_name =
+      tx.keeps_rule("only an admin can set someone else's name", only_own_name or role is :admin)
+    proved require kept_own_name
 
     only_own_home = homes.all_changes(before.homes, (user_id, _, _) => user_id == tx.user_id)
     kept_own_home = tx.keeps_rule("nobody chooses someone else's village", only_own_home)
@@ -75,10 +77,19 @@ pub State is saved_state.Stored {
     kept_may_draft = tx.keeps_rule("only the librarian changes the draft", may_draft)
     proved require kept_may_draft
 
-    tx.guard_rule(
+    // The skipper agrees to a revision, so two different drafts must never have the same one.
+    edits = if draft.is_same_as(before.draft) { 0 } else { 1 }
+    kept_revision = tx.keeps_rule(
+      "the revision goes up with each edit, and only then",
+      draft.revision == before.draft.revision + edits,
+    )
+    proved require kept_revision
+
+    kept_handover = tx.keeps_rule(
       "only the crew pass the draft on",
       handover == before.handover or role is not :resident,
     )
+    proved require kept_handover
 
     // All that can happen to an exception is that it's withdrawn, once, in the caller's name.
     stamp = Stamp { by: tx.user_id, at: tx.now }

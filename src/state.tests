@@ -77,6 +77,15 @@ test "only the librarian changes the draft" (role: Role) {
   expect is_allowed(role, db => db.draft.withdraw("easter", by("ann"))) == may_draft
 }
 
+test "the revision goes up with each edit, and only then" {
+  rule = "the revision goes up with each edit, and only then"
+  expect broken_by(:librarian, db => { db.draft.revision += each(1, -1) }) == rule
+  expect broken_by(:librarian, db => {
+    db.draft.sailing_times.put(("nes", "vik"), 40)
+    db.draft.revision -= 1  // This undoes the counting.
+  }) == rule
+}
+
 test "only the crew pass the draft on" (role: Role) {
   handover = Handover { kind: :ready, message: "", revision: 0, made: by("ann") }
   expect is_allowed(role, db => { db.handover = handover }) == (role is not :resident)

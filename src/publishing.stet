@@ -1,10 +1,12 @@
 // The only way from the draft to the residents.
 import calls { Seen }
+import codec
+import sha256
 import time { Date }
 import server/backend { Tx, User }
 import ../share/notice { Kind, Notice }
 import ../share/oslo
-import ../share/visit { Call }
+import ../share/visit { Call, Slot }
 import ./access
 import ./comparing
 import ./draft { Draft }
@@ -14,8 +16,16 @@ import ./published { Bulletin, Edition, Published }
 import ./state { State }
 
 // What the skipper agrees to. The revision says which draft it is. The rest can change with no
-// edit, as time passes.
-pub data Proposal { revision: Int, through: Date, moved: Int, added: Int, canceled: Int }
+// edit, as time passes. A notice can even give way to another of its kind, so the counts aren't
+// enough, and `fingerprint` stands for the notices themselves.
+pub data Proposal {
+  revision: Int,
+  through: Date,
+  moved: Int,
+  added: Int,
+  canceled: Int,
+  fingerprint: Text,
+}
 
 pub data VillageNews { key id: Text, name: Text, notices: List<Notice> }
 
@@ -93,7 +103,25 @@ pub fn propose(draft: Draft, planned: Forecast, all_news: [VillageNews]) -> Prop
     moved: count(all_news, :moved),
     added: count(all_news, :added),
     canceled: count(all_news, :canceled),
+    fingerprint: fingerprint(all_news),
   }
+}
+
+// A hash, since a whole timetable's notices could be too many to send back.
+fn fingerprint(all_news: [VillageNews]) -> Text {
+  var hash = sha256.Sha256()
+  for village in all_news {
+    for notice in village.notices {
+      hash.add("{village.id} {times(notice.was)} {times(notice.now)} ")
+      hash.add("{notice.reason.size} {notice.reason}\n")
+    }
+  }
+
+  codec.hex(hash.digest())
+}
+
+fn times(slot: Slot?) -> Text {
+  slot.map(it => "{it.starts.ms()}-{it.ends.ms()}") else "none"
 }
 
 fn count(all_news: [VillageNews], kind: Kind) -> Int {

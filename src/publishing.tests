@@ -1,10 +1,28 @@
 import server/scenarios { anonymous, stored_rows, wait }
+import ../share/reach { call_at }
 import ./account { signed_in }
 import ./fjord { fjord, weekly }
 import ./main { play }
 import ./people { invited }
 import ./rounds
 import ./villages
+
+test "the fingerprint changes with every part of a notice" {
+  (first, second) = (call_at("vik", 2, "10:00").slot, call_at("vik", 3, "10:00").slot)
+  notices = [
+    Notice { was: first, now: none },
+    Notice { was: none, now: first },
+    Notice { was: first, now: second },
+    Notice { was: first, now: Slot { ..second, ends: second.ends + 1m } },
+    Notice { was: first, now: Slot { ..second, starts: second.starts + 1m } },
+    Notice { was: first, now: none, reason: "Gale" },
+  ]
+
+  prints = ["vik", "nes"].flat_map(id => notices.map(notice => fingerprint([
+    VillageNews { id, name: "", notices: [notice] },
+  ])))
+  expect Set.of(prints).size == 12
+}
 
 test "only the skipper publishes, and only once" with scenarios {
   play(() => {

@@ -138,6 +138,27 @@ test "a visit that begins while the skipper hesitates stays as it was" with scen
   })
 }
 
+test "the skipper can't send a notice that they haven't read, though the counts are the same"
+    with scenarios {
+  play(() => {
+    f = published_fjord()
+    f.cancel(f.vik, 9)
+    f.move(f.vik, 2, on(9, "10:00"))
+    seen = f.proposal()  // Vik would lose the 2nd, and keep the 9th.
+    wait(24h + 1m)       // Now the boat has called on the 2nd, so it's the 9th that would go.
+    expect seen.canceled == 1 and f.proposal().canceled == 1
+    expect f.sverre.send(Server.publishing.publish(Seen.of(seen))) fails e
+      and e.message.contains("has changed since you looked")
+    expect changes_in(f.vik) == 0
+
+    // Time alone doesn't stop them, while the notices stay the same.
+    read_again = f.proposal()
+    wait(24h)
+    f.sverre.send(Server.publishing.publish(Seen.of(read_again)))
+    expect changes_in(f.vik) == 1
+  })
+}
+
 test "a resident who follows a link to the draft is told why they can't see it"
     with scenarios, test_tabs {
   play(() => {

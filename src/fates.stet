@@ -7,9 +7,42 @@ import ../share/visit { Call, Slot, Visit }
 // What an exception is judged against.
 pub data Setting {
   now: Moment,
-  usual: Map<Visit, Slot>,      // what the rounds alone would do, from the start of today
-  published: Map<Visit, Slot>,  // past visits too
+  usual: Set<Visit>,          // what the rounds alone would do, from the start of today
+  begun: Map<Visit, Slot>,    // the published calls that have begun
+  awaited: Map<Visit, Slot>,  // the coming time that residents know, or else the usual one
+  published: [Call],
   closures: List<Entry>,
+}
+
+pub fn Setting.new(now: Moment, usual: [Call], published: [Call], entries: [Entry]) -> Setting {
+  from published
+
+  claim result.now == now and result.published == published
+  claim every call in published {
+    if call.slot.starts <= now {
+      result.begun.has(call.visit)
+    } else {
+      result.awaited.has(call.visit)
+    }
+  }
+
+  claim every call in usual { call.slot.starts <= now or result.awaited.has(call.visit) }
+  claim every visit, slot in result.begun {
+    slot.starts <= now and published.any(call => call.visit == visit and call.slot == slot)
+  }
+
+  claim every entry in entries {
+    if entry.exception is :closure(_, _) { result.closures.has(entry) }
+  }
+
+  Setting {
+    now,
+    usual: Set.of(usual.map(call => copy call.visit)),
+    begun: slots_by_visit(published.filter(call => call.slot.starts <= now)),
+    awaited: slots_by_visit((usual + published).filter(call => call.slot.starts > now)),
+    published,
+    closures: entries.filter(entry => entry.exception is :closure(_, _)),
+  }
 }
 
 pub fn fate(entry: Entry, setting: Setting) -> Fate {
@@ -21,7 +54,27 @@ pub fn fate(entry: Entry, setting: Setting) -> Fate {
   claim if result is :over
       and entry.exception.slot() is some(slot)
       and entry.exception.visit() is some(visit) {
-    setting.published.get(visit) == slot and slot.starts <= setting.now
+    setting.begun.get(visit) == slot
+  }
+
+  // A cancellation only counts as over if the visit wasn't made, and no longer could be.
+  claim if result is :over and entry.exception is :cancel(visit) {
+    not setting.begun.has(visit) and not setting.awaited.has(visit)
+  }
+
+  // It's only too late if nothing is left to decide.
+  claim if result is :too_late and entry.exception.visit() is some(visit) {
+    setting.begun.has(visit) or not setting.awaited.has(visit)
+  }
+
+  // A closure holds until its last day has passed, and is only over if the boat kept to it.
+  claim if entry.exception is :closure(first, last) {
+    (result is :in_effect) == (oslo.date(setting.now) <= last)
+      and if result is :over {
+        every call in setting.published {
+          call.slot.starts <= entry.made_at or not call.slot.touches(first, last)
+        }
+      }
   }
 
   match entry.exception {
@@ -34,16 +87,16 @@ pub fn fate(entry: Entry, setting: Setting) -> Fate {
 fn Setting.fate_of_cancel(self, visit: Visit) -> Fate {
   if @has_begun(visit) { return :too_late }
   if @is_stranded(visit) { return :stranded }
-  if @is_awaited(visit) { :in_effect } else { :over }
+  if @awaited.has(visit) { :in_effect } else { :over }
 }
 
 fn Setting.fate_of_new_time(self, visit: Visit, slot: Slot) -> Fate {
   if @has_begun(visit) {
-    return if @published.get(visit) == slot { :over } else { :too_late }
+    return if @begun.get(visit) == slot { :over } else { :too_late }
   }
 
   if slot.starts <= @now {
-    return if @is_awaited(visit) { :missed } else { :too_late }
+    return if @awaited.has(visit) { :missed } else { :too_late }
   }
 
   if @is_stranded(visit) { return :stranded }
@@ -53,20 +106,11 @@ fn Setting.fate_of_new_time(self, visit: Visit, slot: Slot) -> Fate {
 fn Setting.fate_of_closure(self, first: Date, last: Date, made_at: Moment) -> Fate {
   if oslo.date(@now) <= last { return :in_effect }
   has_sailed_anyway =
-    @published.any((_, slot) => slot.starts > made_at and slot.touches(first, last))
+    @published.any(call => call.slot.starts > made_at and call.slot.touches(first, last))
   if has_sailed_anyway { :too_late } else { :over }
 }
 
-pub fn Setting.has_begun(self, visit: Visit) -> Bool {
-  @published.get(visit) is some(slot) and slot.starts <= @now
-}
-
-// Whether it would still be made, or residents still expect it.
-fn Setting.is_awaited(self, visit: Visit) -> Bool {
-  [@usual.get(visit), @published.get(visit)].any(
-    known => known is some(slot) and slot.starts > @now
-  )
-}
+pub fn Setting.has_begun(self, visit: Visit) -> Bool { @begun.has(visit) }
 
 // Editing a round says nothing about days that have passed, so a visit that was put off from one of
 // those keeps its new time.
@@ -80,6 +124,6 @@ pub fn closure_during(entries: [Entry], slot: Slot) -> Entry? {
   )
 }
 
-pub fn slots_by_visit(calls: [Call]) -> Map<Visit, Slot> {
+fn slots_by_visit(calls: [Call]) -> Map<Visit, Slot> {
   Map.of(calls, call => (copy call.visit, call.slot))
 }

@@ -87,6 +87,20 @@ test "a published exception is over once its time has passed" {
   expect timetable(facts) == "nes 9 12:00"
 }
 
+test "a cancellation or a closure is in effect until its last minute" {
+  facts = given(two_weeks(), [:cancel(vik(2)), :closure(march(2), march(3))])
+  expect fates_in(later(facts, at(2, "09:59"))) == [:in_effect, :in_effect]
+  expect fates_in(later(facts, at(2, "10:00"))) == [:over, :in_effect]
+  expect fates_in(later(facts, at(3, "23:59"))) == [:over, :in_effect]
+  expect fates_in(later(facts, at(4, "00:00"))) == [:over, :over]
+}
+
+test "a cancellation takes effect again if its round gets a later time that day" {
+  var facts = later(given(two_weeks(), [:cancel(vik(2))]), at(2, "11:00"))
+  facts.rounds[0].round = weekly(:tuesday, [("vik", "14:00")])
+  expect fates_in(facts) == [:in_effect] and timetable(facts) == "vik 9 14:00"
+}
+
 test "an exception that wasn't published in time is flagged, but doesn't stop other changes" {
   late =
     each(:cancel(vik(2)), :move(vik(2), slot(5)), extra(2), Exception.closure(march(2), march(2)))

@@ -79,6 +79,11 @@ pub fn of(facts: Facts) -> Forecast {
     }
   }
 
+  // None is put away as over while it still has work to do, or if it never did its work.
+  claim every verdict in result.verdicts {
+    if verdict.fate is :over { facts.is_done(verdict.entry, result.usual) }
+  }
+
   // A canceled visit has no call, unless another exception gives it one.
   claim every verdict in result.verdicts {
     if verdict.fate is :in_effect and verdict.entry.exception is :cancel(canceled) {
@@ -99,13 +104,7 @@ pub fn of(facts: Facts) -> Forecast {
   }
 
   usual = usual_calls(facts.rounds, oslo.date(facts.now), facts.through)
-  setting = Setting {
-    now: facts.now,
-    usual: fates.slots_by_visit(usual),
-    published: fates.slots_by_visit(facts.published),
-    closures: facts.exceptions.filter(entry => entry.exception is :closure(_, _)),
-  }
-
+  setting = Setting(facts.now, usual, facts.published, facts.exceptions)
   verdicts = facts.exceptions.map(entry => Verdict { entry, fate: fates.fate(entry, setting) })
   applied = to_apply(verdicts)
 
@@ -126,6 +125,19 @@ pub fn of(facts: Facts) -> Forecast {
     usual: coming,
     verdicts,
     through: facts.through,
+  }
+}
+
+// `usual` has the calls that the rounds would still make.
+pub spec fn Facts.is_done(self, entry: Entry, usual: [Call]) -> Bool {
+  match entry.exception {
+    :cancel(visit) => (every call in @published { call.visit != visit })
+      and (every call in usual { call.visit != visit })
+    :move(visit, slot) | :extra(visit, slot) => slot.starts <= @now
+      and any call in @published { call.visit == visit and call.slot == slot }
+    :closure(first, last) => last < oslo.date(@now) and every call in @published {
+      call.slot.starts <= entry.made_at or not call.slot.touches(first, last)
+    }
   }
 }
 
@@ -184,8 +196,7 @@ fn closed_call(call: Call, applied: [Entry]) -> Call? {
 // It's shown at the time that residents know, if they still expect it.
 fn canceled_call(entry: Entry, setting: Setting) -> Call? {
   :cancel(visit) = entry.exception else return none
-  slot = setting.published.get(visit) else try setting.usual.get(visit)
-  Call { visit, slot, note: entry.reason }
+  Call { visit, slot: try setting.awaited.get(visit), note: entry.reason }
 }
 
 // The calls that the rounds alone would make on these days.

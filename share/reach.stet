@@ -23,6 +23,10 @@ pub spec fn is_in_time(from: Call, to: Call, crossings: [Crossing]) -> Bool {
     and from.slot.ends.ms() + minutes * 60_000 <= to.slot.starts.ms()
 }
 
+pub spec fn can_sail(calls: [Call], crossings: [Crossing]) -> Bool {
+  every i in 1..calls.size { is_in_time(calls[i - 1], calls[i], crossings) }
+}
+
 // The harm to rule out: if nothing is flagged, no two calls need the boat at once.
 pub proof fn never_in_two_places(calls: [Call], crossings: [Crossing], i: Size, j: Size) {
   require bad_legs(calls, crossings).is_empty() and i < j < calls.size
@@ -35,8 +39,7 @@ pub data BadLeg { from: Call, to: Call, leg: Leg }
 
 // Flags each call that the boat couldn't reach from the one before it in the list.
 pub fn bad_legs(calls: [Call], crossings: [Crossing]) -> List<BadLeg> {
-  claim result.is_empty()
-    == (every i in 1..calls.size { is_in_time(calls[i - 1], calls[i], crossings) })
+  claim result.is_empty() == can_sail(calls, crossings)
   claim every i in 1..calls.size {
     is_in_time(calls[i - 1], calls[i], crossings) or result.any(bad => bad.to == calls[i])
   }

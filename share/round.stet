@@ -52,6 +52,13 @@ pub data ListedRound { key id: Text, round: Round }
 
 // It first sails on the first of its weekdays from `starts_on`, and the rhythm counts from there.
 pub fn Round.sails_on(self, date: Date) -> Bool {
+  spec wait = (Int(@weekday) + 1 - @starts_on.weekday()).floor_mod(7)
+  spec days_since_first = time.days_between(@starts_on, date) - wait
+  claim result
+    == (days_since_first >= 0
+      and days_since_first % (7 * @rhythm.weeks) == 0
+      and (@ends_on is not some(last) or date <= last))
+
   days_in = time.days_between(@starts_on, date)
   has_ended = @ends_on is some(last) and date > last
   days_in >= 0

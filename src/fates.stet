@@ -35,11 +35,25 @@ pub fn Setting.new(now: Moment, usual: [Call], published: [Call], entries: [Entr
     if entry.exception is :closure(_, _) { result.closures.has(entry) }
   }
 
+  var visits = Set<Visit>(), begun = Map<Visit, Slot>(), awaited = Map<Visit, Slot>()
+  for call in usual {
+    visits.add(call.visit)
+    if call.slot.starts > now { awaited[call.visit] = call.slot }
+  }
+
+  for call in published {
+    if call.slot.starts > now {
+      awaited[call.visit] = call.slot
+    } else {
+      begun[call.visit] = call.slot
+    }
+  }
+
   Setting {
     now,
-    usual: Set.of(usual.map(call => copy call.visit)),
-    begun: slots_by_visit(published.filter(call => call.slot.starts <= now)),
-    awaited: slots_by_visit((usual + published).filter(call => call.slot.starts > now)),
+    usual: visits,
+    begun,
+    awaited,
     published,
     closures: entries.filter(entry => entry.exception is :closure(_, _)),
   }
@@ -48,6 +62,11 @@ pub fn Setting.new(now: Moment, usual: [Call], published: [Call], entries: [Entr
 pub fn fate(entry: Entry, setting: Setting) -> Fate {
   claim if result is :in_effect | :closed and entry.exception.slot() is some(slot) {
     slot.starts > setting.now
+      and (result is :closed) == (closure_during(setting.closures, slot) is not none)
+  }
+
+  claim if result is :in_effect | :closed and entry.exception.visit() is some(visit) {
+    not setting.begun.has(visit)
   }
 
   // A new time only counts as over if the boat really called then.
@@ -119,11 +138,11 @@ fn Setting.is_stranded(self, visit: Visit) -> Bool {
 }
 
 pub fn closure_during(entries: [Entry], slot: Slot) -> Entry? {
+  claim (result is not none) == any entry in entries {
+    entry.exception is :closure(first, last) and slot.touches(first, last)
+  }
+
   entries.first_where(
     entry => entry.exception is :closure(first, last) and slot.touches(first, last)
   )
-}
-
-fn slots_by_visit(calls: [Call]) -> Map<Visit, Slot> {
-  Map.of(calls, call => (copy call.visit, call.slot))
 }

@@ -4,10 +4,10 @@ import ../share/exception { Entry, Standing, Verdict }
 import ../share/oslo
 import ../share/reach
 import ../share/reach { BadLeg }
-import ../share/round { ListedRound }
+import ../share/round { ListedRound, Stop }
 import ../share/sailing { Crossing }
 import ../share/visit
-import ../share/visit { Call, Visit }
+import ../share/visit { Call, Slot, Visit }
 import ./fates
 import ./fates { Setting }
 
@@ -84,24 +84,44 @@ pub fn of(facts: Facts) -> Forecast {
     if verdict.fate is :over { facts.is_done(verdict.entry, result.usual) }
   }
 
-  // A canceled visit has no call, unless another exception gives it one.
+  // A visit that's canceled or moved gets no call from its round, unless that's flagged.
   claim every verdict in result.verdicts {
-    if verdict.fate is :in_effect and verdict.entry.exception is :cancel(canceled) {
-      every call in result.calls {
-        call.visit != canceled
-          or facts.exceptions.any(
-            it => it.exception.visit() == canceled and it.exception.slot() == call.slot
-          )
+    if not verdict.fate.stops_publishing and verdict.entry.exception.visit() is some(changed) {
+      every call in result.calls { call.visit != changed or facts.is_one_time(call) }
+    }
+  }
+
+  // Nobody is sent out during a closure, unless that's flagged.
+  claim if not result.has_problems() {
+    every call in result.calls { not facts.is_closed(call.slot) }
+  }
+
+  // No village loses a visit without a reason.
+  claim every date in oslo.date(facts.now).through(facts.through) {
+    every listed in facts.rounds {
+      every stop in listed.round.stops {
+        if listed.round.sails_on(date) and facts.is_open(call_of(listed.id, stop, date)) {
+          result.usual.has(call_of(listed.id, stop, date))
+        }
       }
     }
   }
 
-  claim every call in result.calls { call.slot.starts > facts.now }
-  claim if result.bad_legs.is_empty() {
-    every i in 1..result.calls.size {
-      reach.is_in_time(result.calls[i - 1], result.calls[i], facts.crossings)
-    }
+  claim every call in result.usual {
+    result.calls.has(call)
+      or facts.is_closed(call.slot)
+      or any entry in facts.exceptions { entry.exception.visit() == call.visit }
   }
+
+  // No call is made up, is in the past, or repeats a visit that has been made.
+  claim every call in result.calls {
+    facts.is_open(call)
+      and (facts.is_one_time(call)
+        or is_usual(call, facts.rounds, oslo.date(facts.now), facts.through))
+  }
+
+  // Nothing is flagged just if the boat can sail every leg, beginning at its last call.
+  claim result.bad_legs.is_empty() == reach.can_sail(voyage(facts, result.calls), facts.crossings)
 
   usual = usual_calls(facts.rounds, oslo.date(facts.now), facts.through)
   setting = Setting(facts.now, usual, facts.published, facts.exceptions)
@@ -128,6 +148,43 @@ pub fn of(facts: Facts) -> Forecast {
   }
 }
 
+// Whether the call is still to come, and its visit hasn't been made.
+pub spec fn Facts.is_open(self, call: Call) -> Bool {
+  call.slot.starts > @now
+    and every known in @published { known.visit != call.visit or known.slot.starts > @now }
+}
+
+// Whether a move or an extra visit asks for that call.
+pub spec fn Facts.is_one_time(self, call: Call) -> Bool {
+  any entry in @exceptions {
+    entry.exception.visit() == call.visit and entry.exception.slot() == call.slot
+  }
+}
+
+// Whether any of it is in a closure that hasn't ended.
+pub spec fn Facts.is_closed(self, slot: Slot) -> Bool {
+  any entry in @exceptions {
+    entry.exception is :closure(first, last)
+      and oslo.date(@now) <= last
+      and slot.touches(first, last)
+  }
+}
+
+pub spec fn is_usual(call: Call, rounds: [ListedRound], first: Date, last: Date) -> Bool {
+  date = call.visit.usual_date
+  first <= date <= last and any listed in rounds {
+    listed.round.sails_on(date)
+      and any stop in listed.round.stops { call == call_of(listed.id, stop, date) }
+  }
+}
+
+pub spec fn call_of(round_id: Text, stop: Stop, date: Date) -> Call {
+  Call {
+    visit: Visit { village_id: stop.village_id, series_id: round_id, usual_date: date },
+    slot: visit.slot_on(date, stop.arrives, stop.stay),
+  }
+}
+
 // `usual` has the calls that the rounds would still make.
 pub spec fn Facts.is_done(self, entry: Entry, usual: [Call]) -> Bool {
   match entry.exception {
@@ -144,7 +201,7 @@ pub spec fn Facts.is_done(self, entry: Entry, usual: [Call]) -> Bool {
 // A call that's caught in a closure stays in view, so that the librarian can move it.
 fn to_apply(verdicts: [Verdict]) -> List<Entry> {
   claim every verdict in verdicts {
-    if verdict.fate is :in_effect { result.has(verdict.entry) }
+    if verdict.fate is :in_effect | :closed { result.has(verdict.entry) }
   }
 
   claim every entry in result {
@@ -161,8 +218,16 @@ fn apply(applied: [Entry], usual: [Call]) -> List<Call> {
   }
 
   claim every call in result {
-    (usual.has(call) and not has_exception(call, applied))
+    (usual.has(call)
+        and not has_exception(call, applied)
+        and fates.closure_during(applied, call.slot) is none)
       or applied.any(entry => one_time_call(entry) == call)
+  }
+
+  claim every call in usual {
+    result.has(call)
+      or has_exception(call, applied)
+      or fates.closure_during(applied, call.slot) is not none
   }
 
   regular = usual.filter(call => {
@@ -201,11 +266,35 @@ fn canceled_call(entry: Entry, setting: Setting) -> Call? {
 
 // The calls that the rounds alone would make on these days.
 pub fn usual_calls(rounds: [ListedRound], first: Date, last: Date) -> List<Call> {
+  claim every call in result { is_usual(call, rounds, first, last) }
+  claim every date in first.through(last) {
+    every listed in rounds { has_trip(result, listed, date) }
+  }
+
   var calls = List<Call>()
-  for date in first.through(last) {
-    for listed in rounds {
+  dates = first.through(last)
+  for days_done, date in dates {
+    invariant every call in calls { is_usual(call, rounds, first, last) }
+    invariant every day in dates[..days_done] {
+      every listed in rounds { has_trip(calls, listed, day) }
+    }
+
+    spec before_today = calls
+    for rounds_done, listed in rounds {
+      invariant every call in calls { is_usual(call, rounds, first, last) }
+      invariant every call in before_today { calls.has(call) }
+      invariant every earlier in rounds[..rounds_done] { has_trip(calls, earlier, date) }
+
       if not listed.round.sails_on(date) { continue }
-      for stop in listed.round.stops {
+      spec before_trip = calls
+      for stops_done, stop in listed.round.stops {
+        invariant every call in calls { is_usual(call, rounds, first, last) }
+        invariant every call in before_trip { calls.has(call) }
+        invariant every earlier in listed.round.stops[..stops_done] {
+          calls.has(call_of(listed.id, earlier, date))
+        }
+
+        prove is_usual(call_of(listed.id, stop, date), rounds, first, last)
         calls.push(Call {
           visit: Visit { village_id: stop.village_id, series_id: listed.id, usual_date: date },
           slot: visit.slot_on(date, stop.arrives, stop.stay),
@@ -215,4 +304,11 @@ pub fn usual_calls(rounds: [ListedRound], first: Date, last: Date) -> List<Call>
   }
 
   calls
+}
+
+// Whether they include each of the round's stops, if it sails that day.
+spec fn has_trip(calls: [Call], listed: ListedRound, date: Date) -> Bool {
+  if listed.round.sails_on(date) {
+    every stop in listed.round.stops { calls.has(call_of(listed.id, stop, date)) }
+  }
 }

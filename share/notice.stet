@@ -4,6 +4,9 @@ import ./visit { Slot }
 // `was` is none for a call that's added, and `now` is none for one that's canceled.
 pub data Notice { was: Slot?, now: Slot?, reason: Text = "" } where was != now
 
+// What one edition would tell one village.
+pub data VillageNews { key id: Text, name: Text, notices: List<Notice> }
+
 pub table Kind | title: Str {
   moved        | "Moved"
   added        | "Added"

@@ -120,6 +120,8 @@ pub fn of(facts: Facts) -> Forecast {
         or is_usual(call, facts.rounds, oslo.date(facts.now), facts.through))
   }
 
+  claim is_in_order(result.calls)
+
   // Nothing is flagged just if the boat can sail every leg, beginning at its last call.
   claim result.bad_legs.is_empty() == reach.can_sail(voyage(facts, result.calls), facts.crossings)
 
@@ -145,6 +147,12 @@ pub fn of(facts: Facts) -> Forecast {
     usual: coming,
     verdicts,
     through: facts.through,
+  }
+}
+
+pub spec fn is_in_order(calls: [Call]) -> Bool {
+  every j in 0..calls.size {
+    every i in 0..j { calls[i].slot.starts <= calls[j].slot.starts }
   }
 }
 
@@ -213,6 +221,7 @@ fn to_apply(verdicts: [Verdict]) -> List<Entry> {
 
 // The calls that are left once these exceptions are applied to the usual ones, in order.
 fn apply(applied: [Entry], usual: [Call]) -> List<Call> {
+  claim is_in_order(result)
   claim every entry in applied {
     if one_time_call(entry) is some(call) { result.has(call) }
   }
@@ -243,6 +252,14 @@ fn has_exception(call: Call, applied: [Entry]) -> Bool {
 
 // The boat sets out from the last call that has begun.
 pub fn voyage(facts: Facts, coming: [Call]) -> List<Call> {
+  claim if every call in facts.published { call.slot.starts > facts.now } { result == coming }
+  claim every i, call in facts.published {
+    if call.slot.starts <= facts.now
+        and (every later in facts.published[i + 1..] { later.slot.starts > facts.now }) {
+      result == [call] + coming
+    }
+  }
+
   start = facts.published.last_where(call => call.slot.starts <= facts.now) else return coming
   [start] + coming
 }

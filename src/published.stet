@@ -1,7 +1,7 @@
 // What the skipper has published. It's all that residents are ever shown.
 import time { Date }
 import server/store
-import ../share/notice { Notice }
+import ../share/notice { Notice, VillageNews }
 import ../share/sailing { Crossing }
 import ../share/village { ListedVillage }
 import ../share/visit { Call }
@@ -32,7 +32,38 @@ pub Published is store.Tables
 
 pub fn Published.latest(self) -> Edition? { @editions.get(@editions.size()) }
 
-pub fn Published.all_calls(self) -> List<Call> { @calls.all().map(row => row.value().call) }
+pub spec fn Published.call_at(self, starts: Moment) -> Call? { @calls.row(starts)?.call }
+
+pub spec fn Published.is_filed_by_start(self) -> Bool {
+  every starts: Moment {
+    if @call_at(starts) is some(call) { call.slot.starts == starts }
+  }
+}
+
+// Whether the list has just the published calls, in order.
+pub spec fn Published.is_listed_by(self, list: [Call]) -> Bool {
+  @is_filed_by_start()
+    and (every call in list { @call_at(call.slot.starts) == call })
+    and (every starts: Moment {
+      if @call_at(starts) is some(call) { list.has(call) }
+    })
+    and every j in 0..list.size {
+      every i in 0..j { list[i].slot.starts < list[j].slot.starts }
+    }
+}
+
+pub fn Published.all_calls(self) -> List<Call> {
+  claim if @is_filed_by_start() { @is_listed_by(result) }
+
+  var calls = List<Call>()
+  for row in take @calls.all().values() { calls.push(take row.call) }
+  prove calls == @calls.entries().map(row => row.1.call)
+  prove if @is_filed_by_start() {
+    every i, call in calls { call.slot.starts == @calls.entries()[i].0 }
+  }
+
+  calls
+}
 
 pub fn Published.calls_after(self, moment: Moment) -> List<Call> {
   @calls.all().after(moment).map(row => row.value().call)
@@ -43,12 +74,30 @@ pub fn Published.last_begun(self, now: Moment) -> Call? {
   @calls.all().through(now).reversed().limit(1).values().first()?.call
 }
 
-// Swaps the calls that haven't begun for these.
-pub fn Published.replace_coming_calls(edit self, coming: [Call], now: Moment) {
-  claim @has_same_past(old self, now)
-  claim every starts: Moment {
-    if starts > now and @calls.row(starts) is some(row) { row.call.slot.starts == starts }
+// Returns the edition's number.
+pub fn Published.add_edition(
+  edit self,
+  edition: Edition,
+  coming: [Call],
+  news: [VillageNews],
+) -> Int {
+  claim result == @editions.size() and @latest() == edition
+  claim @has_same_past(old self, edition.at) and @has_just_coming(coming, edition.at)
+
+  number = @editions.size() + 1
+  @editions.insert(number, edition)
+  for village in news {
+    if village.notices.is_empty() { continue }
+    @bulletins.insert((village.id, number), Bulletin { notices: village.notices })
   }
+
+  @replace_coming_calls(coming, edition.at)
+  number
+}
+
+// Swaps the calls that haven't begun for these.
+fn Published.replace_coming_calls(edit self, coming: [Call], now: Moment) {
+  claim @has_same_past(old self, now) and @has_just_coming(coming, now)
 
   keys = @calls.all().after(now).keys()
   for done, starts in keys {
@@ -60,21 +109,29 @@ pub fn Published.replace_coming_calls(edit self, coming: [Call], now: Moment) {
     @calls.remove(starts)
   }
 
-  for call in coming {
-    invariant @has_same_past(old self, now)
-    invariant every starts: Moment {
-      if starts > now and @calls.row(starts) is some(row) { row.call.slot.starts == starts }
-    }
+  for done, call in coming {
+    invariant @has_same_past(old self, now) and @has_just_coming(coming[..done], now)
 
     if call.slot.starts <= now { panic("a forecast has only calls that haven't begun") }
     @calls.insert(call.slot.starts, PublishedCall { call })
   }
 }
 
-spec fn Published.has_same_past(self, before: Published, now: Moment) -> Bool {
+pub spec fn Published.has_same_past(self, before: Published, now: Moment) -> Bool {
   every starts: Moment {
     if starts <= now { identical(@calls.row(starts), before.calls.row(starts)) }
   }
+}
+
+pub spec fn Published.has_just_coming(self, coming: [Call], now: Moment) -> Bool {
+  (every call in coming {
+    call.slot.starts > now and @call_at(call.slot.starts) == call
+  })
+    and every starts: Moment {
+      if starts > now and @call_at(starts) is some(call) {
+        call.slot.starts == starts and coming.has(call)
+      }
+    }
 }
 
 pub fn Published.is_same_as(self, before: Published) -> Bool {

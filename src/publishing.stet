@@ -4,15 +4,17 @@ import codec
 import sha256
 import time { Date }
 import server/backend { Tx, User }
-import ../share/notice { Kind, Notice }
+import ../share/notice { Kind, VillageNews }
 import ../share/oslo
 import ../share/visit { Call, Slot }
 import ./access
 import ./comparing
 import ./draft { Draft }
+import ./forecast
 import ./forecast { Forecast }
+import ./guarantees
 import ./notice_mail
-import ./published { Bulletin, Edition, Published }
+import ./published { Edition, Published }
 import ./state { State }
 
 // What the skipper agrees to. The revision says which draft it is. The rest can change with no
@@ -27,11 +29,12 @@ pub data Proposal {
   fingerprint: Text,
 }
 
-pub data VillageNews { key id: Text, name: Text, notices: List<Notice> }
-
 export mutation publish(user: User, edit db: State, edit tx: Tx, seen: Seen<Proposal>) {
+  claim if succeeds and (old db).is_valid() { guarantees.leaves_enough_time(db.published, tx.now) }
+
   access.permit(user, :publish)
-  planned = db.draft.forecast(db.published, tx.now)
+  facts = db.draft.facts(db.published, tx.now)
+  planned = forecast.of(facts)
   if refusal(db.draft, planned, db.published) is some(reason) { fail calls.invalid(reason) }
   all_news = news(db.draft, planned, db.published, tx.now)
   seen.check_unchanged(
@@ -39,22 +42,23 @@ export mutation publish(user: User, edit db: State, edit tx: Tx, seen: Seen<Prop
     "The draft has changed since you looked. Read it again before you publish.",
   )
 
-  number = db.published.editions.size() + 1
-  db.published.editions.insert(number, Edition {
+  edition = Edition {
     at: tx.now,
     skipper_id: user.id,
     draft_revision: db.draft.revision,
     through: planned.through,
     villages: db.draft.listed_villages(),
-    crossings: db.draft.crossings(),
-  })
+    crossings: copy facts.crossings,
+  }
+
+  number = db.published.add_edition(edition, planned.calls, all_news)
+  prove if (old db).is_valid() { guarantees.leaves_enough_time(db.published, tx.now) } by {
+    guarantees.time_is_left((old db).published, db.published, facts, planned.calls)
+  }
 
   db.handover = none
-  db.published.replace_coming_calls(planned.calls, tx.now)
   for village in all_news {
-    if village.notices.is_empty() { continue }
-    db.published.bulletins.insert((village.id, number), Bulletin { notices: village.notices })
-    notice_mail.queue(db, edit tx, village.id, number)
+    if not village.notices.is_empty() { notice_mail.queue(db, edit tx, village.id, number) }
   }
 }
 

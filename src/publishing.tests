@@ -1,4 +1,5 @@
 import server/scenarios { anonymous, stored_rows, wait }
+import ../share/notice { Notice }
 import ../share/reach { call_at }
 import ./account { signed_in }
 import ./fjord { fjord, weekly }

@@ -1,6 +1,7 @@
 // What the skipper reads before publishing.
 import time { Date }
 import server/backend { Now, User }
+import ../share/notice { VillageNews }
 import ../share/sailing
 import ../share/village
 import ../share/visit { Call }
@@ -10,7 +11,7 @@ import ./account
 import ./draft { Draft }
 import ./published { Edition }
 import ./publishing
-import ./publishing { Proposal, VillageNews }
+import ./publishing { Proposal }
 import ./state { State }
 
 pub data PastEdition { key number: Int, at: Moment, skipper: Text, notified: List<Text> }

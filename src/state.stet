@@ -6,6 +6,7 @@ import server/saved_state
 import server/store
 import ./audit
 import ./draft { Draft, SavedException, Stamp }
+import ./guarantees
 import ./published { Published }
 import ./roles
 import ./roles { Role }
@@ -142,6 +143,10 @@ pub State is saved_state.Stored {
         audit.changes_are_told(before.published, published),
       )
     }
+
+    if not publishes_nothing and not tx.skips_proof {
+      proved require if before.is_valid() { guarantees.leaves_enough_time(published, tx.now) }
+    }
   }
 
   fn invariants(before: State, after: State, edit checks: saved_state.Checks) {
@@ -153,5 +158,15 @@ pub State is saved_state.Stored {
 
     kept_filing = checks.keeps_rule("a call is filed under its start", is_filed_by_start)
     proved require kept_filing
+
+    // `have_passed` implies the guards, but the prover only uses those that are named.
+    proved require if before.is_valid() and checks.have_passed() and is_filed_by_start {
+      after.is_valid()
+    }
   }
 }
+
+// What's true of the rows at every start and after every change, so that a proof can rest on it.
+pub spec fn State.is_valid(self) -> Bool { @published.is_filed_by_start() }
+
+pub proof fn new_state_is_valid() { claim State {}.is_valid() }

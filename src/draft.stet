@@ -49,14 +49,43 @@ pub data Draft {
 
 pub Draft is store.Tables
 
+pub spec fn Draft.has_village(self, id: Text) -> Bool { @villages.row(id) is not none }
+
+// Whether its rounds and exceptions only send the boat to villages that it has.
+pub spec fn Draft.has_its_villages(self) -> Bool {
+  every id: Text {
+    (if @rounds.row(id) is some(saved) {
+      every stop in saved.round.stops { @has_village(stop.village_id) }
+    }) and if @exceptions.row(id)?.destination() is some(village_id) { @has_village(village_id) }
+  }
+}
+
+// The exception with that id, unless it has been withdrawn.
+pub spec fn Draft.standing(self, id: Text) -> Exception? {
+  saved = try @exceptions.row(id)
+  if saved.withdrawn is none { saved.exception } else { none }
+}
+
 // In the order that they were added, which is usually the order along the fjord.
 pub fn Draft.listed_villages(self) -> List<ListedVillage> {
-  @villages.all().map(row => ListedVillage { id: row.key(), village: row.value().village })
+  claim every listed in result { @villages.row(listed.id)?.village == listed.village }
+  claim every id: Text {
+    if @has_village(id) {
+      any listed in result { listed.id == id }
+    }
+  }
+
+  @villages.all().to_list().map(((id, saved)) => ListedVillage { id, village: saved.village })
 }
 
 pub fn Draft.crossings(self) -> List<Crossing> {
+  claim every crossing in result {
+    @sailing_times.row((crossing.from, crossing.to)) == crossing.minutes
+  }
+
   @sailing_times.all()
-    .map(row => Crossing { from: row.key().0, to: row.key().1, minutes: row.value() })
+    .to_list()
+    .map(((pair, minutes)) => Crossing { from: pair.0, to: pair.1, minutes })
 }
 
 pub fn Draft.set_sailing_time(edit self, a: Str, b: Str, entered: SailingMinutes?) {
@@ -68,11 +97,23 @@ pub fn Draft.set_sailing_time(edit self, a: Str, b: Str, entered: SailingMinutes
 }
 
 pub fn Draft.listed_rounds(self) -> List<ListedRound> {
-  @rounds.all().map(row => ListedRound { id: row.key(), round: row.value().round })
+  claim every listed in result { @rounds.row(listed.id)?.round == listed.round }
+  claim every id: Text {
+    if @rounds.row(id) is some(saved) { result.has(ListedRound { id, round: saved.round }) }
+  }
+
+  @rounds.all().to_list().map(((id, saved)) => ListedRound { id, round: saved.round })
 }
 
 // The exceptions that haven't been withdrawn, oldest first.
 pub fn Draft.entries(self) -> List<Entry> {
+  claim every entry in result { @standing(entry.id) == entry.exception }
+  claim every id: Text {
+    if @standing(id) is some(exception) {
+      any entry in result { entry.exception == exception }
+    }
+  }
+
   @exceptions.all().to_list().filter_map(((id, saved)) => {
     if saved.withdrawn is none { saved.entry(id) } else { none }
   })
@@ -80,6 +121,12 @@ pub fn Draft.entries(self) -> List<Entry> {
 
 pub fn SavedException.entry(self, id: Str) -> Entry {
   Entry { id, exception: @exception, reason: @reason, made_at: @made.at }
+}
+
+// The village that it sends the boat to, if it still stands.
+pub fn SavedException.destination(self) -> Text? {
+  if @withdrawn is not none or @exception.slot() is none { return none }
+  @exception.visit()?.village_id
 }
 
 pub fn Draft.add_exception(edit self, id: Str, exception: Exception, reason: Reason, made: Stamp) {

@@ -100,6 +100,8 @@ fn record(edit db: State, edit tx: Tx, old_id: Text?, exception: Exception, reas
 
 // The visit as it stands in the draft, which has to be as the librarian saw it.
 fn check_standing(db: State, seen: Seen<Standing>, now: Moment) -> Standing {
+  claim if succeeds and db.is_valid() { db.draft.has_village(result.call.visit.village_id) }
+
   standing = db.draft.forecast(db.published, now).standing(seen.value.call.visit)
     else fail calls.invalid("That visit has already begun, or is no longer in the draft.")
 

@@ -27,6 +27,10 @@ pub fn Setting.new(now: Moment, usual: [Call], published: [Call], entries: [Entr
   }
 
   claim every call in usual { call.slot.starts <= now or result.awaited.has(call.visit) }
+  claim every visit, _ in result.awaited {
+    usual.any(call => call.visit == visit) or published.any(call => call.visit == visit)
+  }
+
   claim every visit, slot in result.begun {
     slot.starts <= now and published.any(call => call.visit == visit and call.slot == slot)
   }

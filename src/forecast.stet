@@ -43,6 +43,8 @@ pub fn Forecast.has_problems(self) -> Bool {
 
 // Returns none if the visit has begun, or isn't in the draft.
 pub fn Forecast.standing(self, visit: Visit) -> Standing? {
+  claim if result is some(found) { @calls.has(found.call) or @called_off.has(found.call) }
+
   exception_id = @exception_id(visit)
   if @calls.first_where(it => it.visit == visit) is some(call) {
     return Standing { call, exception_id }
@@ -121,11 +123,13 @@ pub fn of(facts: Facts) -> Forecast {
   }
 
   claim is_in_order(result.calls)
+  claim every call in result.called_off { facts.is_on_the_map(call.visit.village_id) }
 
   // Nothing is flagged just if the boat can sail every leg, beginning at its last call.
   claim result.bad_legs.is_empty() == reach.can_sail(voyage(facts, result.calls), facts.crossings)
 
   usual = usual_calls(facts.rounds, oslo.date(facts.now), facts.through)
+  prove every call in usual { facts.is_on_the_map(call.visit.village_id) }
   setting = Setting(facts.now, usual, facts.published, facts.exceptions)
   verdicts = facts.exceptions.map(entry => Verdict { entry, fate: fates.fate(entry, setting) })
   applied = to_apply(verdicts)
@@ -160,6 +164,13 @@ pub spec fn is_in_order(calls: [Call]) -> Bool {
 pub spec fn Facts.is_open(self, call: Call) -> Bool {
   call.slot.starts > @now
     and every known in @published { known.visit != call.visit or known.slot.starts > @now }
+}
+
+// Whether a round stops there, or a call there has been published.
+pub spec fn Facts.is_on_the_map(self, village_id: Text) -> Bool {
+  (any call in @published { call.visit.village_id == village_id }) or any listed in @rounds {
+    any stop in listed.round.stops { stop.village_id == village_id }
+  }
 }
 
 // Whether a move or an extra visit asks for that call.

@@ -30,11 +30,16 @@ pub data Proposal {
 }
 
 export mutation publish(user: User, edit db: State, edit tx: Tx, seen: Seen<Proposal>) {
+  claim if succeeds and (old db).is_valid() { db.is_valid() }
   claim if succeeds and (old db).is_valid() { guarantees.leaves_enough_time(db.published, tx.now) }
 
   access.permit(user, :publish)
   facts = db.draft.facts(db.published, tx.now)
   planned = forecast.of(facts)
+  prove if db.is_valid() {
+    every call in planned.calls { db.draft.has_village(call.visit.village_id) }
+  }
+
   if refusal(db.draft, planned, db.published) is some(reason) { fail calls.invalid(reason) }
   all_news = news(db.draft, planned, db.published, tx.now)
   seen.check_unchanged(

@@ -144,6 +144,11 @@ pub State is saved_state.Stored {
       )
     }
 
+    // So no change is ever refused by the guards in `invariants`.
+    if not tx.skips_proof {
+      proved require if before.is_valid() { after.is_valid() }
+    }
+
     if not publishes_nothing and not tx.skips_proof {
       proved require if before.is_valid() { guarantees.leaves_enough_time(published, tx.now) }
     }
@@ -159,14 +164,62 @@ pub State is saved_state.Stored {
     kept_filing = checks.keeps_rule("a call is filed under its start", is_filed_by_start)
     proved require kept_filing
 
+    // Notices only go to the draft's villages, so the boat mustn't call at any other.
+    Draft { villages, rounds, exceptions, .. } = after.draft
+    villages_exist = after.published.calls.all_changes(before.published.calls, (_, _, row) => {
+      row is not some(new) or villages.has(new.call.visit.village_id)
+    })
+      and rounds.all_changes(before.draft.rounds, (_, _, row) => {
+        row is not some(new) or new.round.stops.all(stop => villages.has(stop.village_id))
+      })
+      and exceptions.all_changes(before.draft.exceptions, (_, _, row) => {
+        row?.destination() is not some(id) or villages.has(id)
+      })
+
+    checks.guard_rule("the boat only calls at the draft's villages", villages_exist)
+
+    needed_villages_stay = villages.all_changes(before.draft.villages, (id, _, row) => {
+      row is not none or not after.needs_village(id)
+    })
+
+    checks.guard_rule("a village that's needed isn't removed", needed_villages_stay)
+
     // `have_passed` implies the guards, but the prover only uses those that are named.
-    proved require if before.is_valid() and checks.have_passed() and is_filed_by_start {
+    proved require if before.is_valid()
+        and checks.have_passed()
+        and is_filed_by_start
+        and villages_exist
+        and needed_villages_stay {
       after.is_valid()
     }
   }
 }
 
 // What's true of the rows at every start and after every change, so that a proof can rest on it.
-pub spec fn State.is_valid(self) -> Bool { @published.is_filed_by_start() }
+pub spec fn State.is_valid(self) -> Bool {
+  @published.is_filed_by_start() and @draft.has_its_villages() and every starts: Moment {
+    if @published.call_at(starts) is some(call) { @draft.has_village(call.visit.village_id) }
+  }
+}
+
+pub spec fn State.never_calls_at(self, id: Str) -> Bool {
+  (every starts: Moment { @published.call_at(starts)?.visit.village_id != id })
+    and (every key: Text { @draft.exceptions.row(key)?.destination() != id })
+    and every key: Text {
+      if @draft.rounds.row(key) is some(saved) {
+        every stop in saved.round.stops { stop.village_id != id }
+      }
+    }
+}
+
+fn State.needs_village(self, id: Str) -> Bool {
+  claim result != @never_calls_at(id)
+
+  @published.calls.all().values().any(row => row.call.visit.village_id == id)
+    or @draft.exceptions.all().values().any(saved => saved.destination() == id)
+    or @draft.rounds.all()
+      .values()
+      .any(saved => saved.round.stops.any(stop => stop.village_id == id))
+}
 
 pub proof fn new_state_is_valid() { claim State {}.is_valid() }

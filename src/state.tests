@@ -31,7 +31,10 @@ fn put_call(edit db: State, call: Call) {
 // call in Vik has just begun, and the one in Nes is at noon.
 fn broken_by(role: Role, make_edit: fn(edit State)) -> Text? {
   var before = State {}
-  before.draft.villages.insert("vik", SavedVillage { village: Village { name: "Vik" } })
+  for id in ["vik", "nes", "dal"] {
+    before.draft.villages.insert(id, SavedVillage { village: Village { name: "A village" } })
+  }
+
   before.draft.add_exception("easter", :closure(march(25), march(29)), "Easter", by("liv"))
   before.published.editions.insert(1, edition(30))
   put_call(edit before, call_at("vik", 2, "10:00"))
@@ -71,7 +74,7 @@ test "nobody chooses someone else's village" (role: Role) {
 test "only the librarian changes the draft" (role: Role) {
   may_draft = role is :librarian | :admin
   round = SavedRound { round: weekly(:friday, []) }
-  expect is_allowed(role, db => db.draft.villages.remove("vik")) == may_draft
+  expect is_allowed(role, db => db.draft.villages.remove("dal")) == may_draft
   expect is_allowed(role, db => db.draft.sailing_times.put(("nes", "vik"), 40)) == may_draft
   expect is_allowed(role, db => db.draft.rounds.put("outer", round)) == may_draft
   expect is_allowed(role, db => db.draft.withdraw("easter", by("ann"))) == may_draft
@@ -143,9 +146,30 @@ test "editing a round or a village withdraws no exception" {
   expect broken_by(:librarian, db => {
     db.draft.withdraw("easter", by("ann"))
     if each(true, false) {
-      db.draft.villages.remove("vik")
+      db.draft.villages.remove("dal")
     } else {
       db.draft.rounds.put("outer", SavedRound { round: weekly(:friday, []) })
     }
   }) == "editing a round or a village withdraws no exception"
+}
+
+fn send_to(edit db: State, village_id: Str, by_round: Bool) {
+  if by_round {
+    db.draft.rounds.put("outer", SavedRound { round: weekly(:friday, [(village_id, "10:00")]) })
+  } else {
+    call = call_at(village_id, 5, "10:00")
+    db.draft.add_exception("extra", :extra(call.visit, call.slot), "", by("ann"))
+  }
+}
+
+test "the boat only calls at the draft's villages" (by_round: Bool) {
+  rule = "the boat only calls at the draft's villages"
+  expect is_allowed(:librarian, db => send_to(edit db, "dal", by_round))
+  expect broken_by(:librarian, db => send_to(edit db, "øyra", by_round)) == rule
+  expect broken_by(:librarian, db => db.draft.villages.remove("vik"))
+    == "a village that's needed isn't removed"
+
+  var db = State {}
+  send_to(edit db, "dal", by_round)
+  expect db.needs_village("dal") and not db.needs_village("vik")
 }

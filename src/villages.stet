@@ -52,6 +52,8 @@ fn check_name_is_free(draft: Draft, id: Str, name: Str) {
 }
 
 fn check_is_unused(db: State, listed: ListedVillage, now: Moment) {
+  claim if succeeds and db.is_valid() { db.never_calls_at(listed.id) }
+
   name = listed.village.name
   if db.published.all_calls().any(call => call.visit.village_id == listed.id) {
     fail calls.invalid("{name} has published visits, so it stays on record.")

@@ -1,16 +1,72 @@
 // Compares what a village has been told with what's now planned for it. Only the dates and times
 // count, so a call that passes from one round to another, or gets a new note, brings no notice.
-import ../share/notice { Notice }
+import ../share/notice { Notice, VillageNews }
 import ../share/visit { Call, Slot }
 
-// `told` and `planned` are one village's coming calls. It has been told nothing about the time from
-// `told_until` on, so a call there isn't news. `called_off` has the reasons for canceling.
-pub fn notices(
+// One village's notices, soonest first. `told` and `planned` have every village's coming calls.
+pub fn notices_for(
+  village_id: Str,
   told: [Call],
   planned: [Call],
   told_until: Moment,
   called_off: [Call],
 ) -> List<Notice> {
+  claim are_right(result, village_id, told, planned, told_until)
+
+  notices(calls_at(village_id, told), calls_at(village_id, planned), told_until, called_off)
+    .sorted_by(notice => notice.soonest())
+}
+
+fn calls_at(village_id: Str, all: [Call]) -> List<Call> {
+  claim every slot: Slot { is_among(slot, result) == has_call(all, village_id, slot) }
+
+  all.filter(call => call.visit.village_id == village_id)
+}
+
+// Whether they're about all the times that the village has lost or gained, and no others.
+pub spec fn are_right(
+  list: [Notice],
+  village_id: Str,
+  told: [Call],
+  planned: [Call],
+  until: Moment,
+) -> Bool {
+  (every notice in list {
+    (if notice.was is some(slot) { is_only_among(told, planned, village_id, slot) })
+      and if notice.now is some(slot) { is_only_among(planned, told, village_id, slot) }
+  })
+    and every slot: Slot {
+      (if is_only_among(told, planned, village_id, slot) {
+        any notice in list { notice.was == slot }
+      })
+        and if is_only_among(planned, told, village_id, slot) and slot.starts < until {
+          any notice in list { notice.now == slot }
+        }
+    }
+}
+
+// Whether each village's notices are right, and no village that has a call is left out.
+pub spec fn is_all_news(news: [VillageNews], told: [Call], planned: [Call], until: Moment) -> Bool {
+  (every village in news { are_right(village.notices, village.id, told, planned, until) })
+    and (every call in told {
+      any village in news { village.id == call.visit.village_id }
+    })
+    and every call in planned {
+      any village in news { village.id == call.visit.village_id }
+    }
+}
+
+pub spec fn is_only_among(these: [Call], others: [Call], village_id: Str, slot: Slot) -> Bool {
+  has_call(these, village_id, slot) and not has_call(others, village_id, slot)
+}
+
+pub spec fn has_call(calls: [Call], village_id: Str, slot: Slot) -> Bool {
+  any call in calls { call.visit.village_id == village_id and call.slot == slot }
+}
+
+// `told` and `planned` are one village's coming calls. It has been told nothing about the time from
+// `told_until` on, so a call there isn't news. `called_off` has the reasons for canceling.
+fn notices(told: [Call], planned: [Call], told_until: Moment, called_off: [Call]) -> List<Notice> {
   // A notice is only about a time that the village has lost or gained.
   claim every notice in result {
     (if notice.was is some(slot) { is_among(slot, told) and not is_among(slot, planned) })

@@ -60,6 +60,12 @@ pub spec fn Draft.has_its_villages(self) -> Bool {
   }
 }
 
+pub spec fn Draft.has_villages_of(self, published: Published) -> Bool {
+  every starts: Moment {
+    if published.call_at(starts) is some(call) { @has_village(call.visit.village_id) }
+  }
+}
+
 // The exception with that id, unless it has been withdrawn.
 pub spec fn Draft.standing(self, id: Text) -> Exception? {
   saved = try @exceptions.row(id)

@@ -66,7 +66,9 @@ pub fn Published.all_calls(self) -> List<Call> {
 }
 
 pub fn Published.calls_after(self, moment: Moment) -> List<Call> {
-  @calls.all().after(moment).map(row => row.value().call)
+  claim if @is_filed_by_start() { @has_just_coming(result, moment) }
+
+  @calls.all().after(moment).values().map(row => copy row.call)
 }
 
 // The call that the boat is making, or else the last that it made.
@@ -83,10 +85,13 @@ pub fn Published.add_edition(
 ) -> Int {
   claim result == @editions.size() and @latest() == edition
   claim @has_same_past(old self, edition.at) and @has_just_coming(coming, edition.at)
+  claim @has_new_bulletins(old self, result, news)
 
   number = @editions.size() + 1
   @editions.insert(number, edition)
-  for village in news {
+  for done, village in news {
+    invariant @has_new_bulletins(old self, number, news[..done])
+
     if village.notices.is_empty() { continue }
     @bulletins.insert((village.id, number), Bulletin { notices: village.notices })
   }
@@ -130,6 +135,26 @@ pub spec fn Published.has_just_coming(self, coming: [Call], now: Moment) -> Bool
     and every starts: Moment {
       if starts > now and @call_at(starts) is some(call) {
         call.slot.starts == starts and coming.has(call)
+      }
+    }
+}
+
+// Whether the bulletins that have been added are just this news, for the villages that have any.
+pub spec fn Published.has_new_bulletins(
+  self,
+  before: Published,
+  number: Int,
+  news: [VillageNews],
+) -> Bool {
+  (every village in news {
+    village.notices.is_empty()
+      or @bulletins.row((village.id, number)) == Bulletin { notices: village.notices }
+  })
+    and every key: (Text, Int) {
+      if before.bulletins.row(key) is none and @bulletins.row(key) is some(bulletin) {
+        key.1 == number
+          and not bulletin.notices.is_empty()
+          and any village in news { village.id == key.0 and village.notices == bulletin.notices }
       }
     }
 }

@@ -6,7 +6,7 @@ import time { Date }
 import server/backend { Tx, User }
 import ../share/notice { Kind, VillageNews }
 import ../share/oslo
-import ../share/visit { Call, Slot }
+import ../share/visit { Slot }
 import ./access
 import ./comparing
 import ./draft { Draft }
@@ -32,6 +32,10 @@ pub data Proposal {
 export mutation publish(user: User, edit db: State, edit tx: Tx, seen: Seen<Proposal>) {
   claim if succeeds and (old db).is_valid() { db.is_valid() }
   claim if succeeds and (old db).is_valid() { guarantees.leaves_enough_time(db.published, tx.now) }
+  claim if succeeds and (old db).is_valid() {
+    guarantees.notices_are_true((old db).published, db.published)
+      and guarantees.changes_are_told((old db).published, db.published)
+  }
 
   access.permit(user, :publish)
   facts = db.draft.facts(db.published, tx.now)
@@ -61,6 +65,21 @@ export mutation publish(user: User, edit db: State, edit tx: Tx, seen: Seen<Prop
     guarantees.time_is_left((old db).published, db.published, facts, planned.calls)
   }
 
+  prove if (old db).is_valid() {
+    guarantees.notices_are_true((old db).published, db.published)
+      and guarantees.changes_are_told((old db).published, db.published)
+  } by {
+    guarantees.news_is_right(
+      (old db).published,
+      db.published,
+      tx.now,
+      (old db).published.calls_after(tx.now),
+      planned.calls,
+      told_until((old db).published, tx.now),
+      all_news,
+    )
+  }
+
   db.handover = none
   for village in all_news {
     if not village.notices.is_empty() { notice_mail.queue(db, edit tx, village.id, number) }
@@ -87,22 +106,27 @@ pub fn news(
   published: Published,
   now: Moment,
 ) -> List<VillageNews> {
-  told = published.calls_after(now)
-  told_until = published.latest().map(edition => oslo.end_of(edition.through)) else now
+  claim if published.is_filed_by_start()
+      and draft.has_villages_of(published)
+      and every call in planned.calls { draft.has_village(call.visit.village_id) } {
+    comparing.is_all_news(
+      result,
+      published.calls_after(now),
+      planned.calls,
+      told_until(published, now),
+    )
+  }
+
+  (told, until) = (published.calls_after(now), told_until(published, now))
   draft.listed_villages().map(listed => VillageNews {
     id: listed.id,
     name: listed.village.name,
-    notices: comparing.notices(
-      at(listed.id, told),
-      at(listed.id, planned.calls),
-      told_until,
-      planned.called_off,
-    ).sorted_by(notice => notice.soonest()),
+    notices: comparing.notices_for(listed.id, told, planned.calls, until, planned.called_off),
   })
 }
 
-fn at(village_id: Str, all: [Call]) -> List<Call> {
-  all.filter(call => call.visit.village_id == village_id)
+fn told_until(published: Published, now: Moment) -> Moment {
+  published.latest().map(edition => oslo.end_of(edition.through)) else now
 }
 
 pub fn propose(draft: Draft, planned: Forecast, all_news: [VillageNews]) -> Proposal {

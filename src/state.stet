@@ -151,6 +151,13 @@ pub State is saved_state.Stored {
 
     if not publishes_nothing and not tx.skips_proof {
       proved require if before.is_valid() { guarantees.leaves_enough_time(published, tx.now) }
+      proved require if before.is_valid() {
+        guarantees.notices_are_true(before.published, published)
+      }
+
+      proved require if before.is_valid() {
+        guarantees.changes_are_told(before.published, published)
+      }
     }
   }
 
@@ -197,9 +204,9 @@ pub State is saved_state.Stored {
 
 // What's true of the rows at every start and after every change, so that a proof can rest on it.
 pub spec fn State.is_valid(self) -> Bool {
-  @published.is_filed_by_start() and @draft.has_its_villages() and every starts: Moment {
-    if @published.call_at(starts) is some(call) { @draft.has_village(call.visit.village_id) }
-  }
+  @published.is_filed_by_start()
+    and @draft.has_its_villages()
+    and @draft.has_villages_of(@published)
 }
 
 pub spec fn State.never_calls_at(self, id: Str) -> Bool {

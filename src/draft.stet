@@ -146,7 +146,23 @@ pub fn Draft.withdraw(edit self, id: Str, stamp: Stamp) {
   }
 }
 
+// Whether the facts have just its rounds, and the exceptions that stand.
+pub spec fn Draft.is_listed_by(self, facts: Facts) -> Bool {
+  (every listed in facts.rounds { @rounds.row(listed.id)?.round == listed.round })
+    and (every entry in facts.exceptions { @standing(entry.id) == entry.exception })
+    and every id: Text {
+      (if @rounds.row(id) is some(saved) {
+        any listed in facts.rounds { listed.id == id and listed.round == saved.round }
+      })
+        and if @standing(id) is some(exception) {
+          any entry in facts.exceptions { entry.exception == exception }
+        }
+    }
+}
+
 pub fn Draft.facts(self, published: Published, now: Moment) -> Facts {
+  claim @is_listed_by(result)
+
   Facts {
     rounds: @listed_rounds(),
     crossings: @crossings(),

@@ -90,6 +90,12 @@ pub fn fate(entry: Entry, setting: Setting) -> Fate {
     setting.begun.has(visit) or not setting.awaited.has(visit)
   }
 
+  claim if result is :too_late
+      and entry.exception.slot() is some(slot)
+      and entry.exception.visit() is some(visit) {
+    setting.begun.has(visit) or slot.starts <= setting.now
+  }
+
   // A closure holds until its last day has passed, and is only over if the boat kept to it.
   claim if entry.exception is :closure(first, last) {
     (result is :in_effect) == (oslo.date(setting.now) <= last)

@@ -93,6 +93,17 @@ pub fn of(facts: Facts) -> Forecast {
     }
   }
 
+  // A new time that's still to come gets its call, unless the visit has been made already.
+  claim if not result.has_problems() {
+    every entry in facts.exceptions {
+      if entry.exception.visit() is some(visit)
+          and entry.exception.slot() is some(slot)
+          and facts.is_open(Call { visit, slot }) {
+        any call in result.calls { call.visit == visit and call.slot == slot }
+      }
+    }
+  }
+
   // Nobody is sent out during a closure, unless that's flagged.
   claim if not result.has_problems() {
     every call in result.calls { not facts.is_closed(call.slot) }

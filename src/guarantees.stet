@@ -1,16 +1,30 @@
 // What's proved of every change to what's published. None of this runs. It's written from NOTES.md,
-// about the saved rows, and audit.stet checks the same things in its own way at each publishing.
+// about the saved rows, and audit.stet checks the first three in its own way at each publishing.
+part proofs/draft
 part proofs/notices
 part proofs/sailing
 
+import time { Date }
 import ../share/notice { Notice, VillageNews }
 import ../share/oslo
 import ../share/reach
-import ../share/visit { Call, Slot }
+import ../share/visit { Call, Slot, Visit }
 import ./comparing
+import ./draft { Draft }
 import ./forecast
-import ./forecast { Facts }
+import ./forecast { Facts, Forecast }
 import ./published { Published }
+
+pub spec fn hold(before: Published, after: Published, draft: Draft, now: Moment) -> Bool {
+  leaves_enough_time(after, now)
+    and notices_are_true(before, after)
+    and changes_are_told(before, after)
+    and is_next_edition(before, after, draft, now)
+    and follows_exceptions(after, draft, now)
+    and follows_rounds(after, draft, now)
+}
+
+// ## Sailing time
 
 // The boat can reach each coming call from the one just before it, even if that one has begun.
 pub spec fn leaves_enough_time(published: Published, now: Moment) -> Bool {
@@ -38,6 +52,8 @@ pub spec fn are_in_a_row(published: Published, from: Moment, to: Moment) -> Bool
       if from < between < to { published.call_at(between) is none }
     }
 }
+
+// ## Notices
 
 // A village only gets a notice about a time that it has lost or gained.
 pub spec fn notices_are_true(before: Published, after: Published) -> Bool {
@@ -89,4 +105,122 @@ pub spec fn has_call(published: Published, village_id: Text, slot: Slot) -> Bool
   published.call_at(slot.starts) is some(call)
     and call.visit.village_id == village_id
     and call.slot == slot
+}
+
+// ## The draft
+
+// There's one new edition, and its villages and sailing times are the draft's.
+pub spec fn is_next_edition(
+  before: Published,
+  after: Published,
+  draft: Draft,
+  now: Moment,
+) -> Bool {
+  opaque
+
+  after.editions.size() == before.editions.size() + 1
+    and after.latest() is some(edition)
+    and edition.draft_revision == draft.revision
+    and edition.through == forecast.last_day(max(now, before.latest()?.at else now))
+    and (every listed in edition.villages {
+      draft.villages.row(listed.id)?.village == listed.village
+    })
+    and (every id: Text {
+      if draft.has_village(id) {
+        any listed in edition.villages { listed.id == id }
+      }
+    })
+    and every crossing in edition.crossings {
+      draft.sailing_times.row((crossing.from, crossing.to)) == crossing.minutes
+    }
+}
+
+// Each exception that stands shows in the coming calls, unless it's too late for that.
+pub spec fn follows_exceptions(published: Published, draft: Draft, now: Moment) -> Bool {
+  opaque
+
+  (every id: Text {
+    if draft.standing(id) is some(exception)
+        and exception.visit() is some(visit)
+        and exception.slot() is some(slot)
+        and slot.starts > now
+        and not was_made(published, visit, now) {
+      published.call_at(slot.starts) is some(call) and call.visit == visit and call.slot == slot
+    }
+  })
+    and every starts: Moment {
+      if starts > now and published.call_at(starts) is some(call) {
+        not is_closed(draft, call.slot, now)
+          and if has_exception(draft, call.visit) { is_one_time(draft, call) }
+      }
+    }
+}
+
+// Each of the rounds' visits is made, unless an exception or a closure is about it. There's no
+// other call but those that an exception asks for, and no visit is made a second time.
+pub spec fn follows_rounds(published: Published, draft: Draft, now: Moment) -> Bool {
+  opaque
+
+  published.latest() is some(edition)
+    and (every id: Text {
+      if draft.rounds.row(id) is some(saved) {
+        every date: Date {
+          every stop in saved.round.stops {
+            if oslo.date(now) <= date <= edition.through and saved.round.sails_on(date) {
+              is_made_or_excused(published, draft, forecast.call_of(id, stop, date), now)
+            }
+          }
+        }
+      }
+    })
+    and every starts: Moment {
+      if starts > now and published.call_at(starts) is some(call) {
+        not was_made(published, call.visit, now)
+          and (is_usual(draft, call) or is_one_time(draft, call))
+      }
+    }
+}
+
+pub spec fn is_made_or_excused(
+  published: Published,
+  draft: Draft,
+  call: Call,
+  now: Moment,
+) -> Bool {
+  published.call_at(call.slot.starts) == call
+    or call.slot.starts <= now
+    or was_made(published, call.visit, now)
+    or has_exception(draft, call.visit)
+    or is_closed(draft, call.slot, now)
+}
+
+pub spec fn was_made(published: Published, visit: Visit, now: Moment) -> Bool {
+  any starts: Moment { starts <= now and published.call_at(starts)?.visit == visit }
+}
+
+pub spec fn has_exception(draft: Draft, visit: Visit) -> Bool {
+  any id: Text { draft.standing(id)?.visit() == visit }
+}
+
+pub spec fn is_one_time(draft: Draft, call: Call) -> Bool {
+  any id: Text {
+    draft.standing(id) is some(exception)
+      and exception.visit() == call.visit
+      and exception.slot() == call.slot
+  }
+}
+
+pub spec fn is_closed(draft: Draft, slot: Slot, now: Moment) -> Bool {
+  any id: Text {
+    draft.standing(id) is some(:closure(first, last))
+      and oslo.date(now) <= last
+      and slot.touches(first, last)
+  }
+}
+
+pub spec fn is_usual(draft: Draft, call: Call) -> Bool {
+  (id, date) = (call.visit.series_id, call.visit.usual_date)
+  draft.rounds.row(id) is some(saved)
+    and saved.round.sails_on(date)
+    and any stop in saved.round.stops { call == forecast.call_of(id, stop, date) }
 }

@@ -76,16 +76,10 @@ pub fn Published.last_begun(self, now: Moment) -> Call? {
   @calls.all().through(now).reversed().limit(1).values().first()?.call
 }
 
-// Returns the edition's number.
-pub fn Published.add_edition(
-  edit self,
-  edition: Edition,
-  coming: [Call],
-  news: [VillageNews],
-) -> Int {
-  claim result == @editions.size() and @latest() == edition
-  claim @has_same_past(old self, edition.at) and @has_just_coming(coming, edition.at)
-  claim @has_new_bulletins(old self, result, news)
+pub fn Published.add_edition(edit self, edition: Edition, coming: [Call], news: [VillageNews]) {
+  claim @editions.size() == old @editions.size() + 1 and @latest() == edition
+  claim @only_adds_to(old self, edition.at) and @has_just_coming(coming, edition.at)
+  claim @has_new_bulletins(old self, @editions.size(), news)
 
   number = @editions.size() + 1
   @editions.insert(number, edition)
@@ -97,7 +91,6 @@ pub fn Published.add_edition(
   }
 
   @replace_coming_calls(coming, edition.at)
-  number
 }
 
 // Swaps the calls that haven't begun for these.
@@ -120,6 +113,21 @@ fn Published.replace_coming_calls(edit self, coming: [Call], now: Moment) {
     if call.slot.starts <= now { panic("a forecast has only calls that haven't begun") }
     @calls.insert(call.slot.starts, PublishedCall { call })
   }
+}
+
+// Whether all that has happened is kept, and the coming calls are filed under their starts.
+pub spec fn Published.only_adds_to(self, before: Published, now: Moment) -> Bool {
+  @has_same_past(before, now)
+    and (every starts: Moment {
+      if starts > now and @call_at(starts) is some(call) { call.slot.starts == starts }
+    })
+    and (every number: Int {
+      before.editions.row(number) is none
+        or identical(@editions.row(number), before.editions.row(number))
+    })
+    and every key: (Text, Int) {
+      before.bulletins.row(key) is none or identical(@bulletins.row(key), before.bulletins.row(key))
+    }
 }
 
 pub spec fn Published.has_same_past(self, before: Published, now: Moment) -> Bool {

@@ -6,6 +6,7 @@ import time { Date }
 import server/backend { Tx, User }
 import ../share/notice { Kind, VillageNews }
 import ../share/oslo
+import ../share/reach
 import ../share/visit { Slot }
 import ./access
 import ./comparing
@@ -30,60 +31,76 @@ pub data Proposal {
 }
 
 export mutation publish(user: User, edit db: State, edit tx: Tx, seen: Seen<Proposal>) {
-  claim if succeeds and (old db).is_valid() { db.is_valid() }
-  claim if succeeds and (old db).is_valid() { guarantees.leaves_enough_time(db.published, tx.now) }
-  claim if succeeds and (old db).is_valid() {
-    guarantees.notices_are_true((old db).published, db.published)
-      and guarantees.changes_are_told((old db).published, db.published)
-  }
-
   access.permit(user, :publish)
-  facts = db.draft.facts(db.published, tx.now)
-  planned = forecast.of(facts)
-  prove if db.is_valid() {
-    every call in planned.calls { db.draft.has_village(call.visit.village_id) }
+  all_news = put_out(edit db.published, db.draft, seen, user.id, tx.now)
+  db.handover = none
+  for village in all_news {
+    if village.notices.is_empty() { continue }
+    notice_mail.queue(db, edit tx, village.id, db.published.editions.size())
+  }
+}
+
+// Adds the draft as a new edition, and returns what each village is told.
+fn put_out(
+  edit published: Published,
+  draft: Draft,
+  seen: Seen<Proposal>,
+  skipper_id: Str,
+  now: Moment,
+) -> List<VillageNews> {
+  spec before = old published
+  spec is_valid =
+    before.is_filed_by_start() and draft.has_its_villages() and draft.has_villages_of(before)
+  claim if succeeds and is_valid {
+    guarantees.hold(before, published, draft, now) and draft.has_villages_of(published)
   }
 
-  if refusal(db.draft, planned, db.published) is some(reason) { fail calls.invalid(reason) }
-  all_news = news(db.draft, planned, db.published, tx.now)
+  claim if succeeds { published.only_adds_to(before, now) }
+
+  // What goes out is the draft that the skipper was looking at, with its weeks and its notices.
+  claim if succeeds {
+    published.latest() is some(latest)
+      and (latest.draft_revision, latest.through) == (seen.value.revision, seen.value.through)
+  }
+
+  claim if succeeds {
+    fingerprint(result) == seen.value.fingerprint
+      and published.has_new_bulletins(before, published.editions.size(), result)
+  }
+
+  facts = draft.facts(published, now)
+  planned = forecast.of(facts)
+  prove if is_valid {
+    every call in planned.calls { draft.has_village(call.visit.village_id) }
+  }
+
+  if refusal(draft, planned, published) is some(reason) { fail calls.invalid(reason) }
+  prove reach.can_sail(forecast.voyage(facts, planned.calls), facts.crossings)
+  all_news = news(draft, planned, published, now)
   seen.check_unchanged(
-    propose(db.draft, planned, all_news),
+    propose(draft, planned, all_news),
     "The draft has changed since you looked. Read it again before you publish.",
   )
 
   edition = Edition {
-    at: tx.now,
-    skipper_id: user.id,
-    draft_revision: db.draft.revision,
+    at: now,
+    skipper_id,
+    draft_revision: draft.revision,
     through: planned.through,
-    villages: db.draft.listed_villages(),
+    villages: draft.listed_villages(),
     crossings: copy facts.crossings,
   }
 
-  number = db.published.add_edition(edition, planned.calls, all_news)
-  prove if (old db).is_valid() { guarantees.leaves_enough_time(db.published, tx.now) } by {
-    guarantees.time_is_left((old db).published, db.published, facts, planned.calls)
+  published.add_edition(edition, planned.calls, all_news)
+  prove if is_valid { guarantees.hold(before, published, draft, now) } by {
+    (told, until) = (before.calls_after(now), told_until(before, now))
+    guarantees.news_is_right(before, published, now, told, planned.calls, until, all_news)
+    guarantees.time_is_left(before, published, facts, planned.calls)
+    guarantees.draft_is_followed(before, published, draft, facts, planned)
+    prove guarantees.is_next_edition(before, published, draft, now)
   }
 
-  prove if (old db).is_valid() {
-    guarantees.notices_are_true((old db).published, db.published)
-      and guarantees.changes_are_told((old db).published, db.published)
-  } by {
-    guarantees.news_is_right(
-      (old db).published,
-      db.published,
-      tx.now,
-      (old db).published.calls_after(tx.now),
-      planned.calls,
-      told_until((old db).published, tx.now),
-      all_news,
-    )
-  }
-
-  db.handover = none
-  for village in all_news {
-    if not village.notices.is_empty() { notice_mail.queue(db, edit tx, village.id, number) }
-  }
+  all_news
 }
 
 // Returns why the draft can't be published, or none if it can.

@@ -150,13 +150,8 @@ pub State is saved_state.Stored {
     }
 
     if not publishes_nothing and not tx.skips_proof {
-      proved require if before.is_valid() { guarantees.leaves_enough_time(published, tx.now) }
       proved require if before.is_valid() {
-        guarantees.notices_are_true(before.published, published)
-      }
-
-      proved require if before.is_valid() {
-        guarantees.changes_are_told(before.published, published)
+        guarantees.hold(before.published, published, draft, tx.now)
       }
     }
   }

@@ -1,0 +1,50 @@
+// What `forecast.of` claims of its lists is true of the rows, once it's published.
+part of guarantees
+
+pub proof fn draft_is_followed(
+  before: Published,
+  after: Published,
+  draft: Draft,
+  facts: Facts,
+  planned: Forecast,
+) {
+  require before.is_listed_by(facts.published) and draft.is_listed_by(facts)
+  require identical(planned, forecast.of(facts)) and not planned.has_problems()
+  require after.has_same_past(before, facts.now) and after.has_just_coming(planned.calls, facts.now)
+  require after.latest()?.through == facts.through
+  claim follows_exceptions(after, draft, facts.now) and follows_rounds(after, draft, facts.now)
+
+  prove every visit: Visit {
+    was_made(after, visit, facts.now)
+      == any call in facts.published { call.visit == visit and call.slot.starts <= facts.now }
+  }
+
+  prove every call: Call { is_one_time(draft, call) == facts.is_one_time(call) }
+  prove every slot: Slot { is_closed(draft, slot, facts.now) == facts.is_closed(slot) }
+  prove every visit: Visit {
+    has_exception(draft, visit)
+      == any entry in facts.exceptions { entry.exception.visit() == visit }
+  }
+
+  prove every call in planned.calls {
+    has_exception(draft, call.visit) == false or facts.is_one_time(call)
+  }
+
+  prove every call in planned.calls { is_usual(draft, call) or facts.is_one_time(call) }
+  prove follows_exceptions(after, draft, facts.now)
+  prove every call in planned.usual { is_made_or_excused(after, draft, call, facts.now) }
+  prove every listed in facts.rounds {
+    every date: Date {
+      every stop in listed.round.stops {
+        if oslo.date(facts.now) <= date <= facts.through and listed.round.sails_on(date) {
+          is_made_or_excused(after, draft, forecast.call_of(listed.id, stop, date), facts.now)
+        }
+      }
+    }
+  } by {
+    prove oslo.date(facts.now).through(facts.through).has(date)
+    prove if facts.is_open(forecast.call_of(listed.id, stop, date)) {
+      planned.usual.has(forecast.call_of(listed.id, stop, date))
+    }
+  }
+}

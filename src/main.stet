@@ -13,12 +13,19 @@ import server/http
 import server/private_rows
 import server/saved_state
 import ./access
+import ./notice_mail
 import ./people
+import ./publishing
 import ./routes
+import ./secrecy  // so that a release proves it
 import ./state { database }
 
 // Nothing else can look at which village a resident has chosen.
 claim never uses private_rows.read_as except [access.own_home, access.is_mailed_about]
+
+// Only the mail can ask who follows a village, and only publishing sends that mail.
+claim never uses access.is_mailed_about except [notice_mail.queue, notice_mail.send_all]
+claim never uses notice_mail.queue except [publishing.publish]
 
 fn main() {
   system.private_file_modes()  // so that this machine's other users can't read what it saves

@@ -11,7 +11,7 @@ import ./mailing
 import ./state { database, State }
 import ./timetable
 
-data Delivery { user_id: Text, village_id: Text, edition: Int }
+pub data Delivery { user_id: Text, village_id: Text, edition: Int }
 
 Delivery is Json { is_saved = true }
 
@@ -24,11 +24,13 @@ NoticeMails is jobs.Queue {
 
 // Call this in the change that saves the village's bulletin, so that a crash can't lose the mail.
 pub fn queue(db: State, edit tx: Tx, village_id: Str, edition: Int) {
-  for user_id in db.homes.all().keys() {
-    if access.is_mailed_about(db, user_id, village_id) {
-      NoticeMails {}.add(edit tx, village_id, Delivery { user_id, village_id, edition })
-    }
+  for user_id in followers(db, village_id) {
+    NoticeMails {}.add(edit tx, village_id, Delivery { user_id, village_id, edition })
   }
+}
+
+pub fn followers(db: State, village_id: Str) -> List<Text> {
+  db.homes.all().keys().filter(user_id => access.is_mailed_about(db, user_id, village_id))
 }
 
 // Sends them until the server stops. `account_mail.send_links` logs what's wrong with the settings.
@@ -44,7 +46,7 @@ fn send(mailer: Mailer, site_url: Href, delivery: Delivery) {
 
 // A mail may be held up until after the next edition's. So it says how its calls stand now, and
 // isn't sent if they have all passed, or if the resident no longer wants it.
-fn compose(db: State, delivery: Delivery, site_url: Href, now: Moment) -> (Text, Text)? {
+pub fn compose(db: State, delivery: Delivery, site_url: Href, now: Moment) -> (Text, Text)? {
   if not access.is_mailed_about(db, delivery.user_id, delivery.village_id) { return none }
   shown = try timetable.of_village(db.published, delivery.village_id, now)
   bulletin = try db.published.bulletins.get((delivery.village_id, delivery.edition))

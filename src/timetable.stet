@@ -7,7 +7,6 @@ import ../share/notice { Change }
 import ../share/oslo
 import ../share/village { ListedVillage, Village }
 import ../share/visit { Call, Slot }
-import ./draft { Draft }
 import ./published { Published }
 import ./state { State }
 
@@ -87,22 +86,4 @@ fn summary(timetable: VillageTimetable) -> VillageSummary {
     next: timetable.coming.first()?.slot,
     change_count: timetable.changes.size,
   }
-}
-
-// Whatever the draft is changed to, a visitor is shown the same.
-pub fn draft_is_hidden(edit db: State, take other: Draft, now: Now, id: Text) -> ProofOnly<Bool>
-    fails nothing {
-  claim result
-
-  before = (outcome(() => overview(db, now)), outcome(() => village(db, now, id)))
-  db.draft = other
-  proof_only(
-    identical(before, (outcome(() => overview(db, now)), outcome(() => village(db, now, id))))
-  )
-}
-
-type Outcome<T, E> = replied(T) | refused(E)
-
-fn outcome<T, E>(ask: fn() -> T fails E) -> Outcome<T, E> {
-  :replied(ask() catch failure { return :refused(failure) })
 }

@@ -1,0 +1,340 @@
+// Plays months against the real server and a plain model, side by side. There are several rounds
+// of every rhythm, changing sailing times, long closures, and night calls across a change of
+// clocks. The server has to publish just when the model would, and just the same calls.
+import calls { Seen }
+import random
+import server/scenarios { anonymous, checkpoint, move_clock }
+import ../share/exception { Exception, Standing, Verdict }
+import ../share/notice { VillageNews }
+import ../share/round { ListedRound, Rhythm, Round, Stop, Stops, Weekday }
+import ../share/sailing { SailingMinutes }
+import ../share/visit { Call, Slot }
+import ./account { signed_in }
+import ./exception_log
+import ./exceptions
+import ./exceptions { NewTime }
+import ./fjord { clock, Fjord, fjord }
+import ./main { play }
+import ./model
+import ./model { date_of, day_at, Model }
+import ./plan
+import ./problems
+import ./review
+import ./rounds
+import ./timetable
+
+type Season {
+  fjord: Fjord,
+  dice: random.Rng,
+  model: Model = Model {},
+  ever_told: Set<(Text, Slot)> = Set(),
+  editions: Int = 0,
+  refusals: Int = 0,
+}
+
+fn now() -> Moment { Moment.from_ms(checkpoint().at) }
+
+fn today() -> Int { day_at(now()) }
+
+test "through months of edits, the server publishes just what a plain model would" with scenarios {
+  set_time_limit(5m)
+  (change_of_clocks, seed) = (each(model.spring, model.autumn), each(1..=12))
+  play(() => {
+    move_clock(24h * (change_of_clocks - 20))
+    var season = Season { fjord: fjord(), dice: random.new(seed + change_of_clocks) }
+    season.begin()
+    while today() < change_of_clocks + 45 {
+      match season.dice.below(10) {
+        0 | 1 => season.pass_time()
+        2 | 3 => season.settle_and_publish()
+        else => season.edit_draft()
+      }
+    }
+
+    expect season.editions >= 8 and season.refusals >= 3
+  })
+}
+
+fn Season.villages(self) -> List<Text> { [@fjord.vik, @fjord.nes, @fjord.dal] }
+
+fn Season.one_of<T: Copy>(edit self, choices: [T]) -> T { choices[@dice.below(choices.size)] }
+
+fn Season.begin(edit self) {
+  for (from, to, minutes) in [(0, 1, 30), (1, 2, 45)] {
+    @note_time(@villages()[from], @villages()[to], minutes)
+  }
+
+  for _ in 0..3 { @add_round() }
+
+  @settle_and_publish()
+}
+
+fn Season.pass_time(edit self) {
+  move_clock(1m * @dice.below(@one_of([6, 48, 240]) * 60))
+  (@fjord.liv, @fjord.sverre) = (signed_in("liv"), signed_in("sverre"))  // A session lasts a month.
+  if @editions > 0 { @check_villages() }
+}
+
+// ## The librarian
+// An edit may only be refused for a reason that the model can see. The model notes the rest.
+
+fn Season.edit_draft(edit self) {
+  round_id = @model.rounds.keys().get(@dice.below(4))
+  match @dice.below(12) {
+    0 | 1 => if round_id is some(id) { @change_round(id) } else { @add_round() }
+    2 => {
+      (ids, i) = (@villages(), @dice.below(3))
+      @set_time(ids[i], ids[(i + 1) % 3], @one_of([none, 20, 60, 61, 600]))
+    }
+    3 => {
+      first = @some_day()
+      (from, until) = (date_of(first), date_of(first + @one_of([0, 1, 3, 9])))
+      @fjord.liv.send(Server.exceptions.close(from, until, ""))
+      @model.exceptions.push(:closure(from, until))
+    }
+    4 => @add_visit()
+    5 | 6 => {
+      verdicts = @fjord.verdicts()
+      if verdicts.is_empty() { return }
+      @withdraw(@one_of(verdicts)) catch refusal { expect refusal.message.contains("usual time") }
+    }
+    else => @change_visit()
+  }
+
+  standing =
+    @fjord.liv.send(Server.exception_log.list()).filter_map(it => it.verdict?.entry.exception)
+  expect standing == @model.exceptions
+}
+
+fn Season.some_day(edit self) -> Int { today() + @dice.below(@one_of([2, 7, 21])) }
+
+// 02:30 is skipped on one Sunday, and comes twice on another.
+fn Season.some_clock(edit self) -> Text {
+  @one_of(["00:30", "02:30", "09:00", "14:00", "23:00", "23:30"])
+}
+
+fn Season.some_time(edit self) -> NewTime {
+  NewTime { date: date_of(@some_day()), arrives: clock(@some_clock()), stay: @one_of([30, 60]) }
+}
+
+// Its stops are two hours apart, which is an hour's call and an hour's sailing.
+fn Season.some_round(edit self) -> Round {
+  var ids = @villages()
+  @dice.shuffle(edit ids)
+  first_hour = @one_of([0, 0, 9, 19])
+  stops = List.filled_by(1 + @dice.below(3), id => {
+    Stop {
+      id,
+      village_id: ids[id],
+      arrives: clock("{(first_hour + 2 * id).zero_pad(2)}:30"),
+      stay: 60,
+    }
+  })
+
+  starts = today() + @dice.below(50) - 35
+  Round {
+    name: "A round",
+    weekday: if @dice.below(3) == 0 { :sunday } else { @one_of(Weekday.all) },
+    rhythm: if @dice.below(3) == 0 { :weekly } else { @one_of(Rhythm.all) },
+    starts_on: date_of(starts),
+    ends_on: if @dice.below(3) == 0 { date_of(starts + 28 + @dice.below(60)) } else { none },
+    stops: Stops.of(stops) else panic("a village comes twice"),
+  }
+}
+
+fn Season.add_round(edit self) {
+  round = @some_round()
+  @model.rounds[@fjord.liv.send(Server.rounds.add(round))] = round
+}
+
+fn Season.change_round(edit self, id: Str) {
+  (was, other) = (copy @model.rounds[id], @some_round())
+  round = match @dice.below(5) {
+    0 => Round { ..was, weekday: other.weekday }
+    1 => Round { ..was, rhythm: other.rhythm }
+    2 => Round { ..was, starts_on: other.starts_on, ends_on: other.ends_on }
+    else => Round { ..was, stops: other.stops }
+  }
+
+  @fjord.edit_round(id, round)
+  @model.rounds[id] = round
+}
+
+fn Season.set_time(edit self, from: Str, to: Str, minutes: Int?) {
+  (was, entered) = (@model.minutes.get((from, to)), minutes)
+  @fjord.time(from, to, SailingMinutes.of(was else 0), SailingMinutes.of(entered else 0))
+  @note_time(from, to, minutes)
+}
+
+fn Season.note_time(edit self, from: Str, to: Str, minutes: Int?) {
+  for pair in [(Text(from), Text(to)), (Text(to), Text(from))] {
+    if minutes is some(known) {
+      @model.minutes[pair] = known
+    } else {
+      _ = @model.minutes.swap_remove(pair)
+    }
+  }
+}
+
+fn Season.add_visit(edit self) {
+  (village_id, at) = (@one_of(@villages()), @some_time())
+  slot = model.slot_at(at.date, at.arrives, at.stay)
+  @fjord.liv.send(Server.exceptions.add_visit(village_id, at)) catch refusal {
+    expect slot.starts <= now() or @model.is_closed(slot)
+    expect refusal.kind is :invalid
+    return
+  }
+
+  expect slot.starts > now() and not @model.is_closed(slot)
+  newest = @fjord.verdicts().last()?.entry.exception.visit() else panic("it isn't listed")
+  expect newest.village_id == village_id
+  @model.exceptions.push(:extra(newest, slot))
+}
+
+fn Season.change_visit(edit self) {
+  days = @fjord.liv.send(Server.plan.week(date_of(@some_day()))).days
+  standings = days.flat_map(
+    day => day.calls.map(it => copy it.standing) + day.gone.map(it => copy it.standing)
+  )
+  if standings.is_empty() { return }
+  (standing, to) = (@one_of(standings), @some_time())
+  (visit, slot) = (copy standing.call.visit, model.slot_at(to.date, to.arrives, to.stay))
+  has_begun = @model.published.any(it => it.visit == visit and it.slot.starts <= now())
+  if @dice.below(3) == 0 {
+    return @cancel(standing) catch refusal {
+      expect refusal.kind is :invalid and (has_begun or standing.is_off)
+    }
+  }
+
+  is_open = not has_begun and slot.starts > now() and not @model.is_closed(slot)
+  @fjord.liv.send(Server.exceptions.move(Seen.of(standing), to)) catch refusal {
+    expect refusal.kind is :invalid and (not is_open or slot == standing.call.slot)
+    return
+  }
+
+  expect is_open
+  @replace(if visit.is_extra { :extra(visit, slot) } else { :move(visit, slot) })
+}
+
+fn Season.cancel(edit self, standing: Standing) {
+  @fjord.liv.send(Server.exceptions.cancel(Seen.of(standing), ""))
+  @replace(:cancel(standing.call.visit))
+}
+
+fn Season.replace(edit self, new: Exception) {
+  @model.exceptions.retain(it => model.visit_in(it) != model.visit_in(new))
+  @model.exceptions.push(new)
+}
+
+fn Season.withdraw(edit self, verdict: Verdict) {
+  logged = @fjord.liv.send(Server.exception_log.list()).filter(it => it.verdict is not none)
+  @fjord.liv.send(Server.exceptions.withdraw(Seen.of(verdict)))
+  _ = @model.exceptions.remove(
+    logged.find_where(it => it.entry == verdict.entry) else panic("unlisted")
+  )
+}
+
+// Settles the first thing that stops publishing. The plan has to show one.
+fn Season.settle(edit self) {
+  found = @fjord.liv.send(Server.problems.list())
+  if found.exceptions.first_where(it => it.verdict.fate.stops_publishing) is some(flagged) {
+    if flagged.verdict.fate is :closed {
+      return @withdraw(
+        @fjord.verdicts().last_where(it => it.entry.exception is :closure(_, _))
+          else panic("no closure")
+      )
+    }
+
+    return @withdraw(flagged.verdict)
+  }
+
+  leg = copy found.legs.first()?.first else panic("nothing is flagged")
+  if leg.leg is not :timed(0..=20, _) {
+    return @set_time(leg.from.visit.village_id, leg.to.visit.village_id, 20)
+  }
+
+  id = copy leg.to.visit.series_id
+  if found.legs[0].count > 2 and @model.rounds.get(id) is some(round) {
+    @fjord.liv.send(Server.rounds.remove(Seen.of(ListedRound { id, round })))
+    _ = @model.rounds.swap_remove(id)
+    return
+  }
+
+  days = @fjord.liv.send(Server.plan.week(date_of(day_at(leg.to.slot.starts)))).days
+  planned = days.flat_map(day => day.calls.map(it => copy it.standing))
+  @cancel(planned.first_where(it => it.call == leg.to) else panic("it isn't in the plan"))
+}
+
+// ## The skipper
+
+fn Season.settle_and_publish(edit self) {
+  for _ in 0..12 {
+    if @model.coming(now()) is some(coming) { return @publish(coming) }
+    expect @fjord.publish() fails e and e.message.contains("has problems")
+    @refusals += 1
+    @settle()
+  }
+}
+
+fn Season.publish(edit self, coming: [Call]) {
+  told = @model.published.filter(call => call.slot.starts > now())
+  news = @fjord.sverre.send(Server.review.of_draft()).news
+  @fjord.publish() catch refusal {
+    expect refusal.message
+      == if @editions == 0 {
+        "There are no calls to publish yet."
+      } else {
+        "Everything in the draft is already published."
+      }
+
+    expect coming == told and (@editions == 0 or @model.through == model.last_day(now()))
+    return
+  }
+
+  for village in news {
+    @check_notices(village, slots_of(village.id, told), slots_of(village.id, coming))
+  }
+
+  @model.published = @model.published.filter(call => call.slot.starts <= now()) + coming
+  @model.through = model.last_day(now())
+  @editions += 1
+  for call in coming { @ever_told.add((call.visit.village_id, call.slot)) }
+  @check_villages()
+}
+
+fn slots_of(village_id: Str, calls: [Call]) -> List<Slot> {
+  calls.filter(call => call.visit.village_id == village_id).map(call => call.slot)
+}
+
+fn Season.check_notices(self, village: VillageNews, told: [Slot], coming: [Slot]) {
+  lost = village.notices.filter_map(it => it.was).sorted_by(slot => slot.starts)
+  expect lost == told.filter(slot => not coming.has(slot))
+
+  // A call in the newly published weeks is only news if a known one has moved there.
+  gained = village.notices.filter_map(it => it.now).sorted_by(slot => slot.starts)
+  expect gained == coming.filter(slot => {
+    is_moved_there = village.notices.any(it => it.now == slot and it.was is not none)
+    not told.has(slot) and (day_at(slot.starts) <= @model.through or is_moved_there)
+  })
+}
+
+// ## The residents
+
+// Whatever has happened to the draft since, they see the last edition, and what it took away.
+fn Season.check_villages(self) {
+  for id in @villages() {
+    (shown, slots) =
+      (anonymous().send(Server.timetable.village(id)), slots_of(id, @model.published))
+    expect shown.through == date_of(@model.through)
+    expect shown.coming.map(it => it.slot) == slots.filter(slot => slot.ends > now())
+    ended = slots.filter(slot => slot.ends <= now()).reversed()
+    expect shown.recent.map(it => it.slot) == ended[..min(ended.size, 3)]
+
+    shown_as_off = shown.changes.flat_map(change => copy change.was)
+    for (village_id, slot) in @ever_told {
+      if village_id == id and slot.starts > now() {
+        expect slots.has(slot) != shown_as_off.has(slot)
+      }
+    }
+  }
+}

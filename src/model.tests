@@ -1,0 +1,129 @@
+// A slow, plain timetable, written from NOTES.md. It shares the app's types but none of its code,
+// and has its own calendar, so that a slip in either one shows.
+import time { Date }
+import ../share/exception { Exception }
+import ../share/round { Round }
+import ../share/visit { Call, Slot, Visit }
+
+// ## Norwegian time
+// A day is counted from Monday 1 March 2027. The clocks change at 01:00 UTC on these days, which
+// are 28 March, 31 October and then 26 March 2028.
+pub const spring = 27
+pub const autumn = 244
+const next_spring = 391
+
+const first_date = Date { year: 2027, month: 3, day: 1 }
+const day_minutes = 24 * 60
+
+pub fn date_of(day: Int) -> Date { first_date.plus_days(day) else panic("too far off") }
+
+fn day_of(date: Date) -> Int { time.days_between(first_date, date) }
+
+// `hour` is when the clocks change, by the kind of time that `minute` is in.
+fn offset(minute: Int, hour: Int) -> Int {
+  changes = [spring, autumn, next_spring].count(day => minute >= day * day_minutes + hour * 60)
+  if changes % 2 == 1 { 120 } else { 60 }
+}
+
+pub fn day_at(moment: Moment) -> Int {
+  minute = (moment - first_date.start_of_day()).ms() / 60_000
+  (minute + offset(minute, 1)) / day_minutes
+}
+
+pub fn slot_at(date: Date, arrives: time.TimeOfDay, stay: Int) -> Slot {
+  shown = day_of(date) * day_minutes + Int(arrives.hour) * 60 + Int(arrives.minute)
+  starts = first_date.start_of_day() + 1m * (shown - offset(shown, 3))
+  Slot { starts, ends: starts + 1m * stay }
+}
+
+// ## The timetable
+
+pub data Model {
+  rounds: Map<Text, Round> = Map(),
+  minutes: Map<(Text, Text), Int> = Map(),  // in both directions
+  exceptions: List<Exception> = [],         // those that stand
+  published: List<Call> = [],               // past ones too, in order, and with no notes
+  through: Int = -1,                        // the last day that's published
+}
+
+pub fn last_day(now: Moment) -> Int { day_at(now) / 7 * 7 + 26 * 7 - 1 }
+
+pub fn visit_in(exception: Exception) -> Visit? {
+  match exception {
+    :cancel(visit) | :move(visit, _) | :extra(visit, _) => visit
+    :closure(_, _) => none
+  }
+}
+
+// The coming calls, if the draft were published now. It's none if that has to be refused.
+pub fn Model.coming(self, now: Moment) -> List<Call>? {
+  usual = @usual(now)
+  made = @published.filter(call => call.slot.starts <= now)
+  var calls = usual.filter(call => {
+    call.slot.starts > now
+      and not made.any(it => it.visit == call.visit)
+      and not @exceptions.any(it => visit_in(it) == call.visit)
+      and not @is_closed(call.slot)
+  })
+
+  for exception in @exceptions {
+    visit = visit_in(exception) else continue
+    if made.any(it => it.visit == visit) { continue }
+    is_still_to_be_made = (usual + @published).any(it => it.visit == visit and it.slot.starts > now)
+    has_lost_its_round = not visit.is_extra
+      and day_of(visit.usual_date) >= day_at(now)
+      and not usual.any(it => it.visit == visit)
+
+    match exception {
+      :move(_, slot) | :extra(_, slot) if slot.starts <= now => if is_still_to_be_made {
+        return none
+      }
+      :move(_, slot) | :extra(_, slot) => {
+        if has_lost_its_round or @is_closed(slot) { return none }
+        calls.push(Call { visit, slot })
+      }
+      else => if has_lost_its_round { return none }
+    }
+  }
+
+  calls.sort_by(call => call.slot.starts)
+  voyage = made[max(made.size - 1, 0)..] + calls
+  for i in 1..voyage.size {
+    (from, to) = (copy voyage[i - 1].visit.village_id, copy voyage[i].visit.village_id)
+    minutes = if from == to { 0 } else { try @minutes.get((from, to)) }
+    if voyage[i - 1].slot.ends + 1m * minutes > voyage[i].slot.starts { return none }
+  }
+
+  calls
+}
+
+// What the rounds alone would do, from the start of today.
+fn Model.usual(self, now: Moment) -> List<Call> {
+  var calls = List<Call>()
+  for series_id, round in @rounds {
+    var day = day_of(round.starts_on)
+    while day.floor_mod(7) != Int(round.weekday) { day += 1 }
+    while day <= min(last_day(now), round.ends_on.map(day_of) else last_day(now)) {
+      for stop in round.stops {
+        if day < day_at(now) { continue }
+        calls.push(Call {
+          visit: Visit { village_id: stop.village_id, series_id, usual_date: date_of(day) },
+          slot: slot_at(date_of(day), stop.arrives, stop.stay),
+        })
+      }
+
+      day += 7 * (Int(round.rhythm) + 1)
+    }
+  }
+
+  calls
+}
+
+pub fn Model.is_closed(self, slot: Slot) -> Bool {
+  any day in day_at(slot.starts)..=day_at(slot.ends - 1m) {
+    @exceptions.any(it => it is :closure(first, last) and day_of(first) <= day <= day_of(last))
+  }
+}
+
+expect "{date_of(spring)} {date_of(autumn)} {date_of(next_spring)}"
+  == "2027-03-28 2027-10-31 2028-03-26"

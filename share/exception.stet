@@ -52,6 +52,9 @@ pub table Fate | is_flagged: Bool | stops_publishing: Bool {
   too_late     | true             | false
 }
 
+// The crew's list of problems goes by `is_flagged`, so it has every exception that isn't working.
+claim every fate: Fate { fate.is_flagged == (fate is not (:in_effect | :over)) }
+
 pub data Verdict { entry: Entry, fate: Fate }
 
 // The call that a flagged move was meant to make, if it could still be made as an extra visit.

@@ -8,6 +8,7 @@ import ../share/village { ListedVillage, Village }
 import ./forecast
 import ./forecast { Facts, Forecast }
 import ./published { Published }
+import ./tables { has_rows_of }
 
 // A row wraps what the page sends, so that a caller can't set a field that's added to it later.
 pub data SavedVillage { village: Village }
@@ -192,14 +193,4 @@ pub fn Draft.is_same_as(self, before: Draft) -> Bool {
     and sailing_times.all_changes(before.sailing_times, (_, _, _) => false)
     and rounds.all_changes(before.rounds, (_, _, _) => false)
     and exceptions.all_changes(before.exceptions, (_, _, _) => false)
-}
-
-// Two tables can only be compared if they're states of the same one, within one change.
-spec fn has_rows_of<K: store.SavedKey, V: Copy + Owned + Equal, By: store.Indexes<K, V>>(
-  after: store.Table<K, V, store.InMemory, By>,
-  before: store.Table<K, V, store.InMemory, By>,
-) -> Bool {
-  if after.has_same_origin(before) {
-    every key: K { after.row(key) == before.row(key) }
-  }
 }

@@ -134,6 +134,8 @@ pub fn of(facts: Facts) -> Forecast {
   }
 
   claim is_in_order(result.calls)
+
+  // A call that's off can be given a new time, so its village has to be a real one.
   claim every call in result.called_off { facts.is_on_the_map(call.visit.village_id) }
 
   // Nothing is flagged just if the boat can sail every leg, beginning at its last call.

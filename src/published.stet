@@ -5,6 +5,7 @@ import ../share/notice { Notice, VillageNews }
 import ../share/sailing { Crossing }
 import ../share/village { ListedVillage }
 import ../share/visit { Call }
+import ./tables { has_rows_of }
 
 // One act of publishing. It has its own copy of the villages and the sailing times, so that editing
 // the draft's changes nothing here.
@@ -168,6 +169,13 @@ pub spec fn Published.has_new_bulletins(
 }
 
 pub fn Published.is_same_as(self, before: Published) -> Bool {
+  // The rules about publishing are skipped if this is true, so it mustn't miss a table.
+  claim if result {
+    has_rows_of(@editions, before.editions)
+      and has_rows_of(@calls, before.calls)
+      and has_rows_of(@bulletins, before.bulletins)
+  }
+
   Published { editions, calls, bulletins } = self
   editions.all_changes(before.editions, (_, _, _) => false)
     and calls.all_changes(before.calls, (_, _, _) => false)

@@ -144,7 +144,7 @@ pub State is saved_state.Stored {
       )
     }
 
-    // So no change is ever refused by the guards in `invariants`.
+    // `invariants` guards this, and here it's proved that no change runs into those guards.
     if not tx.skips_proof {
       proved require if before.is_valid() { after.is_valid() }
     }

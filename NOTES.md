@@ -17,7 +17,7 @@ The timetable:
 1. Published calls always leave the boat enough time to sail from each to the next.
 2. A village gets a notice when its own published dates or times differ, and only then.
 3. Nothing that the librarian does reaches residents until the skipper publishes it, not even a village's name.
-4. The skipper publishes just the draft that they were looking at.
+4. The skipper publishes just the draft that they were looking at, with just the notices that they read.
 5. A visit that has begun never changes, and no visit is added in the past.
 6. No exception is lost silently. It takes effect, or it's flagged, or someone withdraws it and that's recorded.
 
@@ -34,6 +34,8 @@ The timetable:
 - A visit can be moved out of a closure, but not into one, into the past, or beyond the timetable's end. A move or a cancellation can't be withdrawn if the visit has no usual time to go back to.
 - An exception stays with its visit when the round gets new times. If the round no longer makes that visit, or a closure covers its new time, it's flagged and nothing can be published until the librarian settles it.
 - An exception whose time passes before it's published has no effect, and is flagged until it's withdrawn. It only stops publishing if its visit is still to be made.
+- An exception is over once it has nothing left to do. So canceling an extra visit is over as soon as residents don't expect that visit, even if its day is still to come.
+- If time passes and the same draft would bring different notices, the skipper has to read it again.
 - A village's list sums up its notices: a call that's changed twice is one line, with both old times. A line stays until all of its times have passed.
 - Choosing a village turns its mail on. A mail that's held up says how its calls stand when it's sent, and is dropped if they've all passed.
 - The librarian can ask the skipper to publish, and the skipper can send the draft back with a reason. Each is mailed when it's their turn. The skipper may also publish without being asked.

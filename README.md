@@ -10,27 +10,46 @@ Open http://127.0.0.1:8081 and sign in. Under **Villages**, load the sample fjor
 `stet test` runs the tests, which need Node 22.15 or later, and Chromium. `stet prove` checks the proofs.
 
 ## What's proved, and what's tested
-Proved of every change that the server can save:
-- Only a librarian or an admin changes the draft, and only a skipper changes what's published.
-- A published call that has begun is never changed or removed, and none is added in the past.
+Proved of every change that the server can save, including any mutation that's added later:
+- Only a librarian or an admin changes the draft, and only a skipper changes what's published. Only the crew pass the draft on, and only an admin sets someone else's name.
+- The draft's revision goes up with each edit, and only then.
+- A published call that has begun is never changed or removed, and none is added in the past. An edition and its notices are never rewritten.
 - An exception is never edited or deleted. It can only be marked as withdrawn, with who did that and when, and editing a round or a village never withdraws one.
+- Rounds, exceptions and published calls only send the boat to villages that are in the draft, so a village that they need is never removed.
 - Nobody changes someone else's choice of village.
 
-Checked each time that something is published, which saves nothing if a check fails:
-- The boat has time to sail from its last call to each coming one, by the sailing times that are published with them.
-- Each notice is about a time that its village has lost or gained, and no such change in the weeks that it knew about goes without one.
+Proved of every change to what's published (src/guarantees.stet):
+- The boat has time to sail to each coming call from the one before it, even if that one has begun, by the draft's sailing times.
+- Each new notice is about a time that its village has lost or gained. Every lost time gets one, and so does every gained time in the weeks that were already published.
+- A move or an extra visit that stands has its call, unless its time has passed or its visit has been made. A visit that's canceled or moved gets no call but one that an exception asks for, and no coming call touches a closure that hasn't ended.
+- Each of the rounds' coming visits is made, to the timetable's end, unless it has been made already or an exception or a closure is about it. There's no other call, and no visit that has been made gets another.
+- It's one new edition, with the draft's revision and villages.
 
 Proved of the functions that decide:
-- Given a list of calls, one is flagged exactly when the sailing time from the one before is missing or too long. If none is flagged, no two overlap.
-- Given a village's old and new calls, its notices cover just the times that differ, apart from new calls in newly published weeks. Whether two differences are shown as one move, and how several notices are summed up, is only tested.
-- Every exception that hasn't been withdrawn gets a verdict. A move or an extra visit that's in effect has its call, and a canceled visit gets none from its round. A move or an extra visit only counts as over if its call was published and has begun. The rest of choosing a verdict, and what a closure does, is only tested.
-- The list of villages and a village's timetable come out the same, whatever is in the draft.
+- Publishing only succeeds for the revision and the last day that the skipper agreed to, and for notices with the fingerprint that they agreed to. That different notices have different fingerprints, and that the page shows what it sends back, is only tested.
+- Every exception that stands gets a verdict, and is in effect, over or flagged. A move or an extra visit is only over if its call was published and has begun. A cancellation is only over if its visit has no published call and no round would still make it. A closure is only over once its last day has passed, and if no call that began after it was entered was published for its days.
+- A round sails on the first of its weekdays from its start, and then by its rhythm until its end.
+- The draft has no leg flagged just when the boat can sail them all, beginning at its last call.
 
-The rest is only tested: turning rounds into dates, the change of clocks, that the skipper publishes just what they saw, that residents can't read the draft by other routes or see each other's villages, the mail, and the whole page. src/season.tests plays weeks of random edits against the server, and src/together.tests has the races, crashes and old screens.
+Proved about what's kept from residents (src/secrecy.stet):
+- The list of villages, a village's timetable, a resident's own timetable and their choosing of a village come out the same, refusals too, whatever the draft and the crew's messages are. So do the mail about changes and who gets it.
+- Each of the crew's ten queries refuses a resident with the same message. A query that's added later has to be listed there.
+- Someone else's choice of village makes no difference to a resident's own choice or timetable. The compiler checks that only those two queries and the mail can look at a choice.
+
+Where the proofs stop:
+- The claims and the code share Norwegian time: which day a moment is on, which moment a clock time means, which days a call touches, and where the 26 weeks end. Those are only tested, against a separate calendar.
+- They say what may be saved, and not that a good draft is accepted. That's tested, as is which flag an exception gets.
+- They trust Stet's store, the server's clock, and sign-in to find the right user. They say nothing of a call that panics, which saves nothing.
+- The store refuses a second standing exception for one visit, on every change. That isn't proved.
+- The rules are about changes. Of the rows that another release saved, a start checks only that calls are filed under their times and that their villages, and those of rounds and exceptions, exist.
+
+Sailing time and notices are also checked at each publishing, by src/audit.stet, and nothing is saved if that fails.
+
+The rest is only tested: whether two differences are shown as one move, how a village's list sums up its notices, that a village's page shows the published calls, the crew's lists, that the crew's mutations tell a resident nothing, the wording and sending of mail, and the whole page. src/season.tests plays days of dense random edits against the server. src/long_season.tests plays months of them, across both changes of clocks, and the server has to publish just when and what the plain model in src/model.tests would. src/together.tests has the races, crashes and old screens.
 
 ## Where things are
 - share/ has what both sides use: rounds, visits, exceptions, notices and Norwegian time.
-- src/ is the server. Start with state.stet for the rules, and access.stet for who may do what. forecast.stet and fates.stet expand the draft, comparing.stet makes the notices, and publishing.stet is the only way from draft.stet to published.stet.
+- src/ is the server. Start with state.stet and guarantees.stet for the rules, and access.stet for who may do what. forecast.stet and fates.stet expand the draft, comparing.stet makes the notices, and publishing.stet is the only way from draft.stet to published.stet. src/proofs/ has the lemmas.
 - site/ is the page, with a file for each screen.
 
 The page uses Stet's look, data table, dialogs, tabs, toasts and icons. It leaves out extra/sortable, since a round's stops go in the order of their times, and the combobox, since a plain select holds one fjord's villages. The plan isn't a data table, because each of its days is a route with any number of calls.

@@ -24,6 +24,8 @@ pub spec fn is_in_time(from: Call, to: Call, crossings: [Crossing]) -> Bool {
 }
 
 pub spec fn can_sail(calls: [Call], crossings: [Crossing]) -> Bool {
+  opaque
+
   every i in 1..calls.size { is_in_time(calls[i - 1], calls[i], crossings) }
 }
 

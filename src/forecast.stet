@@ -149,6 +149,10 @@ pub fn of(facts: Facts) -> Forecast {
 
   // If a round gets a later time on the day that it sailed, its visits aren't made again.
   coming = usual.filter(call => call.slot.starts > facts.now and not setting.has_begun(call.visit))
+  prove every call in usual {
+    if facts.is_open(call) { coming.has(call) }
+  }
+
   calls = apply(applied, coming)
   prove every entry in applied { facts.exceptions.has(entry) }
   prove every entry in applied {

@@ -51,6 +51,8 @@ const trips: List<Trip> = [
 ]
 
 export mutation load(user: User, edit db: State, edit tx: Tx) {
+  claim if succeeds and (old db).is_valid() { db.is_valid() }
+
   access.permit(user, :edit_draft)
   if db.draft.villages.size() > 0 {
     fail calls.invalid("The sample only goes into an empty draft.")
@@ -58,6 +60,9 @@ export mutation load(user: User, edit db: State, edit tx: Tx) {
 
   ids = Place.all.map(_ => tx.new_id())
   for i, place in Place.all {
+    invariant every id in ids[..i] { db.draft.has_village(id) }
+    invariant if (old db).is_valid() { db.is_valid() }
+
     db.draft.villages.insert(ids[i], SavedVillage {
       village: Village { name: place.title, quay: place.quay },
     })
@@ -72,11 +77,15 @@ export mutation load(user: User, edit db: State, edit tx: Tx) {
   }
 
   for trip in trips {
+    invariant if (old db).is_valid() { db.is_valid() }
+
     db.draft.rounds.insert(tx.new_id(), SavedRound { round: trip.round(ids, oslo.date(tx.now)) })
   }
 }
 
 fn Trip.round(self, ids: [Text], today: Date) -> Round {
+  claim every stop in result.stops { ids.has(stop.village_id) }
+
   stops = @stops.map(((place, hour, minute, stay)) => Stop {
     id: Int(place),
     village_id: ids[Int(place)],

@@ -1,5 +1,7 @@
+import calls { Seen }
 import test_tabs { css }
 import server/scenarios { becomes_true, wait }
+import ./exceptions
 import ./fjord { fjord, on, weekly }
 import ./main { play }
 import ./rounds
@@ -70,6 +72,38 @@ test "a cancellation that nobody published in time is flagged, and publishing go
     expect tab.texts(css(".problems strong")) == ["Cancel Vik on Tue 2 Mar"]
     expect tab.has_text(css(".problems"), "It wasn't published in time")
     expect tab.texts(css(".call.begun strong")) == ["Vik"]
+  })
+}
+
+test "a visit that was put off, and then missed a newer time, can still be given one"
+    with scenarios, test_tabs {
+  play(() => {
+    f = fjord()
+    _ = f.add_tuesdays()
+    f.move(f.vik, 2, on(12, "10:00"))
+    f.publish()
+    wait(48h)
+    f.move(f.vik, 12, on(3, "15:00"))
+    wait(6h)
+
+    // Vik still expects the boat on the 12th, and Tuesday the 2nd has passed.
+    expect f.liv.send(Server.exceptions.withdraw(Seen.of(f.verdicts()[0]))) fails e
+      and e.message == "Its usual time has passed. Move it again, or cancel it."
+
+    tab = f.liv.open_tab("/plan")
+    expect tab.count(css(".problems li")) == 1 and tab.count(css(".problems button")) == 0
+    tab.click("Show the week")
+    tab.click("Change Vik, Fri 12 Mar, 10:00–11:00")
+    if each(true, false) {
+      tab.click("Move visit")
+      expect f.proposal().canceled == 0
+    } else {
+      tab.click("Cancel it")
+      tab.click("Cancel visit")
+      expect f.proposal().canceled == 1
+    }
+
+    f.publish()
   })
 }
 

@@ -62,6 +62,12 @@ pub fn Forecast.exception_id(self, visit: Visit) -> Text? {
 }
 
 pub fn Forecast.why_not_withdraw(self, verdict: Verdict) -> Str? {
+  // Withdrawing puts a visit back as usual, unless its round has lost it or it's too late to
+  // matter.
+  claim if result is none and verdict.entry.exception is :move(visit, _) | :cancel(visit) {
+    verdict.fate is :stranded | :too_late or @usual.any(call => call.visit == visit)
+  }
+
   if verdict.fate is :over { return "That's in the past, which doesn't change." }
   if verdict.fate is not (:in_effect | :closed) { return none }
   has_usual_time = @usual.any(call => call.visit == verdict.entry.exception.visit())
@@ -124,6 +130,18 @@ pub fn of(facts: Facts) -> Forecast {
     result.calls.has(call)
       or facts.is_closed(call.slot)
       or any entry in facts.exceptions { entry.exception.visit() == call.visit }
+  }
+
+  // Nor does an exception hide a visit that a village is waiting for. It stays in the plan, where
+  // it can be moved or canceled, unless its round has lost it.
+  claim every verdict in result.verdicts {
+    every known in facts.published {
+      if verdict.entry.exception.visit() == known.visit and facts.is_open(known) {
+        verdict.fate is :stranded
+          or result.calls.any(call => call.visit == known.visit)
+          or result.called_off.any(call => call.visit == known.visit)
+      }
+    }
   }
 
   // No call is made up, is in the past, or repeats a visit that has been made.

@@ -69,7 +69,7 @@ pub fn fate(entry: Entry, setting: Setting) -> Fate {
       and (result is :closed) == (closure_during(setting.closures, slot) is not none)
   }
 
-  claim if result is :in_effect | :closed and entry.exception.visit() is some(visit) {
+  claim if result is :in_effect | :closed | :missed and entry.exception.visit() is some(visit) {
     not setting.begun.has(visit)
   }
 
@@ -83,6 +83,10 @@ pub fn fate(entry: Entry, setting: Setting) -> Fate {
   // A cancellation only counts as over if the visit wasn't made, and no longer could be.
   claim if result is :over and entry.exception is :cancel(visit) {
     not setting.begun.has(visit) and not setting.awaited.has(visit)
+  }
+
+  claim if result is :missed and entry.exception.visit() is some(visit) {
+    setting.awaited.has(visit)
   }
 
   // It's only too late if nothing is left to decide.
@@ -124,11 +128,10 @@ fn Setting.fate_of_new_time(self, visit: Visit, slot: Slot) -> Fate {
     return if @begun.get(visit) == slot { :over } else { :too_late }
   }
 
-  if slot.starts <= @now {
-    return if @awaited.has(visit) { :missed } else { :too_late }
-  }
-
+  has_passed = slot.starts <= @now
+  if has_passed and not @awaited.has(visit) { return :too_late }
   if @is_stranded(visit) { return :stranded }
+  if has_passed { return :missed }
   if closure_during(@closures, slot) is none { :in_effect } else { :closed }
 }
 

@@ -113,4 +113,20 @@ test "a village doesn't lose a visit that was to be brought forward to a time th
   facts = unpublished([:move(vik(9), slot(3))], at(3, "15:00"))
   expect fates_in(facts) == [:missed] and forecast.of(facts).has_problems()
   expect timetable(facts) == "vik 9 10:00, nes 9 12:00"
+
+  // If its round has lost it too, withdrawing the move is the way out.
+  planned = forecast.of(Facts { ..facts, rounds: [] })
+  expect planned.verdicts[0].fate is :stranded
+  expect planned.why_not_withdraw(planned.verdicts[0]) is none
+}
+
+test "a visit with no usual time that misses its new one stays where residents expect it" {
+  (first, second) = each(
+    (Exception.move(vik(2), slot(5)), Exception.move(vik(2), slot(3))),
+    (extra(5), Exception.extra(extra(5).visit() else panic("it has one"), slot(3))),
+  )
+
+  facts = given(later(given(two_weeks(), [first]), at(3, "16:00")), [second])
+  expect fates_in(facts) == [:missed] and forecast.of(facts).has_problems()
+  expect timetable(facts) == "vik 5 15:00, vik 9 10:00, nes 9 12:00"
 }

@@ -69,7 +69,7 @@ pub fn Forecast.why_not_withdraw(self, verdict: Verdict) -> Str? {
   }
 
   if verdict.fate is :over { return "That's in the past, which doesn't change." }
-  if verdict.fate is not (:in_effect | :closed) { return none }
+  if verdict.fate is :stranded | :too_late { return none }
   has_usual_time = @usual.any(call => call.visit == verdict.entry.exception.visit())
   match verdict.entry.exception {
     :move(_, _) if not has_usual_time => "Its usual time has passed. Move it again, or cancel it."
@@ -144,11 +144,13 @@ pub fn of(facts: Facts) -> Forecast {
     }
   }
 
-  // No call is made up, is in the past, or repeats a visit that has been made.
+  // No call is made up, is in the past, or repeats a visit that has been made. One that's only
+  // there because residents expect it has to be settled before anything is published.
   claim every call in result.calls {
     facts.is_open(call)
       and (facts.is_one_time(call)
-        or is_usual(call, facts.rounds, oslo.date(facts.now), facts.through))
+        or is_usual(call, facts.rounds, oslo.date(facts.now), facts.through)
+        or (facts.published.has(call) and result.has_problems()))
   }
 
   claim is_in_order(result.calls)
@@ -171,16 +173,37 @@ pub fn of(facts: Facts) -> Forecast {
     if facts.is_open(call) { coming.has(call) }
   }
 
-  calls = apply(applied, coming)
+  waiting = left_waiting(facts.published, verdicts, coming)
+  prove every call in waiting { facts.is_open(call) }
+  prove waiting.is_empty() or verdicts.any(verdict => verdict.fate.stops_publishing)
+  calls = apply(applied, coming, waiting)
   prove every entry in applied { facts.exceptions.has(entry) }
   prove every entry in applied {
     if entry.exception.slot() is some(slot) { slot.starts > facts.now }
   }
 
   prove every call in coming { call.slot.starts > facts.now }
+  called_off = off_calls(applied, coming, setting)
+  prove every visit, _ in setting.awaited { facts.is_on_the_map(visit.village_id) }
+  prove every known in facts.published {
+    if facts.is_open(known) {
+      setting.awaited.has(known.visit) and not setting.begun.has(known.visit)
+    }
+  }
+
+  prove every entry in applied {
+    if entry.exception.visit() is some(visit) and setting.awaited.has(visit) {
+      calls.any(call => call.visit == visit) or called_off.any(call => call.visit == visit)
+    }
+  }
+
+  prove every wanted in coming {
+    calls.any(call => call.visit == wanted.visit)
+      or called_off.any(call => call.visit == wanted.visit)
+  }
+
   Forecast {
-    called_off: coming.filter_map(call => closed_call(call, applied))
-      + applied.filter_map(entry => canceled_call(entry, setting)),
+    called_off,
     bad_legs: reach.bad_legs(voyage(facts, calls), facts.crossings),
     calls,
     usual: coming,
@@ -265,9 +288,34 @@ fn to_apply(verdicts: [Verdict]) -> List<Entry> {
   verdicts.filter(it => it.fate is :in_effect | :closed).map(it => copy it.entry)
 }
 
-// The calls that are left once these exceptions are applied to the usual ones, in order.
-fn apply(applied: [Entry], usual: [Call]) -> List<Call> {
+// A visit that has missed its new time falls back on its usual one. If it has none, it stays in
+// view at the time that residents know, so that the librarian can move or cancel it.
+fn left_waiting(published: [Call], verdicts: [Verdict], usual: [Call]) -> List<Call> {
+  claim every call in result {
+    published.has(call)
+      and verdicts.any(it => it.fate is :missed and it.entry.exception.visit() == call.visit)
+  }
+
+  claim every verdict in verdicts {
+    every known in published {
+      if verdict.fate is :missed and verdict.entry.exception.visit() == known.visit {
+        result.has(known) or usual.any(call => call.visit == known.visit)
+      }
+    }
+  }
+
+  missed = verdicts.filter(verdict => verdict.fate is :missed)
+  published.filter(known => {
+    missed.any(verdict => verdict.entry.exception.visit() == known.visit)
+      and not usual.any(call => call.visit == known.visit)
+  })
+}
+
+// The calls that are left once these exceptions are applied to the usual ones, in order. A closure
+// doesn't take away those that are `waiting`.
+fn apply(applied: [Entry], usual: [Call], waiting: [Call]) -> List<Call> {
   claim is_in_order(result)
+  claim every call in waiting { result.has(call) or has_exception(call, applied) }
   claim every entry in applied {
     if one_time_call(entry) is some(call) { result.has(call) }
   }
@@ -277,6 +325,7 @@ fn apply(applied: [Entry], usual: [Call]) -> List<Call> {
         and not has_exception(call, applied)
         and fates.closure_during(applied, call.slot) is none)
       or applied.any(entry => one_time_call(entry) == call)
+      or (waiting.has(call) and not has_exception(call, applied))
   }
 
   claim every call in usual {
@@ -289,7 +338,8 @@ fn apply(applied: [Entry], usual: [Call]) -> List<Call> {
     not has_exception(call, applied) and fates.closure_during(applied, call.slot) is none
   })
 
-  (regular + applied.filter_map(one_time_call)).sorted_by(call => call.slot.starts)
+  kept = waiting.filter(call => not has_exception(call, applied))
+  (regular + applied.filter_map(one_time_call) + kept).sorted_by(call => call.slot.starts)
 }
 
 fn has_exception(call: Call, applied: [Entry]) -> Bool {
@@ -312,6 +362,28 @@ pub fn voyage(facts: Facts, coming: [Call]) -> List<Call> {
 
 fn one_time_call(entry: Entry) -> Call? {
   Call { visit: try entry.exception.visit(), slot: try entry.exception.slot(), note: entry.reason }
+}
+
+// The visits that a closure or a cancellation takes away.
+fn off_calls(applied: [Entry], usual: [Call], setting: Setting) -> List<Call> {
+  claim every off in result {
+    usual.any(call => call.visit == off.visit) or setting.awaited.has(off.visit)
+  }
+
+  claim every call in usual {
+    if not has_exception(call, applied) and fates.closure_during(applied, call.slot) is not none {
+      result.any(off => off.visit == call.visit)
+    }
+  }
+
+  claim every entry in applied {
+    if entry.exception is :cancel(visit) and setting.awaited.has(visit) {
+      result.any(off => off.visit == visit)
+    }
+  }
+
+  usual.filter_map(call => closed_call(call, applied))
+    + applied.filter_map(entry => canceled_call(entry, setting))
 }
 
 // An exception that's about this very visit comes before a closure.

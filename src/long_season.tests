@@ -3,6 +3,7 @@
 // clocks. The server has to publish just when the model would, and just the same calls.
 import calls { Seen }
 import random
+import time
 import server/scenarios { anonymous, checkpoint, move_clock }
 import ../share/exception { Exception, Standing, Verdict }
 import ../share/notice { VillageNews }
@@ -191,11 +192,14 @@ fn Season.add_visit(edit self) {
   @model.exceptions.push(:extra(newest, slot))
 }
 
+// The visits that the plan shows in that week.
+fn Season.standings(self, date: time.Date) -> List<Standing> {
+  @fjord.liv.send(Server.plan.week(date)).days
+    .flat_map(day => day.calls.map(it => copy it.standing) + day.gone.map(it => copy it.standing))
+}
+
 fn Season.change_visit(edit self) {
-  days = @fjord.liv.send(Server.plan.week(date_of(@some_day()))).days
-  standings = days.flat_map(
-    day => day.calls.map(it => copy it.standing) + day.gone.map(it => copy it.standing)
-  )
+  standings = @standings(date_of(@some_day()))
   if standings.is_empty() { return }
   (standing, to) = (@one_of(standings), @some_time())
   (visit, slot) = (copy standing.call.visit, model.slot_at(to.date, to.arrives, to.stay))
@@ -245,7 +249,12 @@ fn Season.settle(edit self) {
       )
     }
 
-    return @withdraw(flagged.verdict)
+    if flagged.may_withdraw { return @withdraw(flagged.verdict) }
+    return @cancel(
+      @standings(flagged.shown_on else panic("there's no way to settle it"))
+          .first_where(it => it.exception_id == flagged.verdict.entry.id)
+        else panic("it isn't in the plan")
+    )
   }
 
   leg = copy found.legs.first()?.first else panic("nothing is flagged")

@@ -1,14 +1,23 @@
 // What's wrong with the draft.
+import time { Date }
 import server/backend { Now, User }
 import ../share/exception { Verdict }
 import ../share/reach { BadLeg }
 import ./access
+import ./forecast { Forecast }
 import ./state { State }
 
 // A fault in a round comes back each time that it sails, so it's listed once, with a count.
 pub data LegProblem { first: BadLeg, count: Int }
 
-pub data FlaggedException { verdict: Verdict, may_keep_as_extra: Bool }
+// `shown_on` is the day on which the plan has its visit, if moving or canceling that would settle
+// it.
+pub data FlaggedException {
+  verdict: Verdict,
+  shown_on: Date?,
+  may_keep_as_extra: Bool,
+  may_withdraw: Bool,
+}
 
 pub data Problems { legs: List<LegProblem>, exceptions: List<FlaggedException> }
 
@@ -19,9 +28,16 @@ export query list(user: User, db: State, now: Now) -> Problems {
     legs: grouped(planned.bad_legs),
     exceptions: flagged.map(verdict => FlaggedException {
       verdict,
+      shown_on: shown_on(planned, verdict),
       may_keep_as_extra: verdict.orphaned_call(now) is not none,
+      may_withdraw: planned.why_not_withdraw(verdict) is none,
     }),
   }
+}
+
+fn shown_on(planned: Forecast, verdict: Verdict) -> Date? {
+  if verdict.fate is not (:closed | :missed) { return none }
+  planned.standing(try verdict.entry.exception.visit())?.call.slot.date()
 }
 
 fn grouped(bad_legs: [BadLeg]) -> List<LegProblem> {

@@ -82,9 +82,10 @@ view ExceptionProblem(flagged: FlaggedException, villages: List<ListedVillage>, 
     <div>
       <strong>{@title}</strong><small>{exception_words.explain(flagged.verdict.fate)}</small>
     </div>
-    if flagged.verdict.fate is :closed and flagged.verdict.entry.exception.slot() is some(slot) {
-      <a class="button small" href="/plan?week={slot.date()}">"Show the week"</a>
-    } else if may_edit {
+    if flagged.shown_on is some(date) {
+      <a class="button small" href="/plan?week={date}">"Show the week"</a>
+    }
+    if may_edit and flagged.may_withdraw {
       if flagged.may_keep_as_extra {
         <button class="small" on.click={await Server.exceptions.keep_as_extra(@decision.seen)}>
           "Keep as an extra visit"

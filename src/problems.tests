@@ -75,6 +75,20 @@ test "a cancellation that nobody published in time is flagged, and publishing go
   })
 }
 
+test "a cancellation that nobody published is flagged, though its round has replaced another"
+    with scenarios {
+  play(() => {
+    f = fjord()
+    _ = f.add_tuesdays()
+    f.publish()
+    f.liv.send(Server.rounds.remove(Seen.of(f.liv.send(Server.rounds.pattern()).rounds[0])))
+    _ = f.add_tuesdays()
+    f.cancel(f.vik, 2)
+    wait(48h)
+    expect f.liv.send(Server.problems.list()).exceptions.map(it => it.verdict.fate) == [:too_late]
+  })
+}
+
 test "a visit that was put off, and then missed a newer time, can still be given one"
     with scenarios, test_tabs {
   play(() => {

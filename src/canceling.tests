@@ -1,0 +1,93 @@
+// A published call can pass to another visit in the draft before it's canceled. These scenes try
+// each way that can happen, and go only by what the village and the crew are shown.
+import calls { Seen }
+import server/scenarios { anonymous, wait }
+import ../share/round { Round }
+import ./exceptions
+import ./fjord { Fjord, fjord, march, on, weekly }
+import ./main { play }
+import ./problems
+import ./rounds
+import ./timetable
+
+type Handover = same_round | new_round | new_time | new_weekday | next_round | kept_as_extra
+
+// Publishes a call at Vik on Tuesday the 9th, and hands it over. Returns its day in the draft.
+fn hand_over(f: Fjord, how: Handover) -> Int {
+  tuesdays = weekly(:tuesday, [(f.vik, "10:00")])
+  id = f.liv.send(Server.rounds.add(tuesdays))
+  if how is :kept_as_extra { f.move(f.vik, 9, on(9, "11:00")) }
+  f.publish()
+  if how is :new_round | :new_time | :kept_as_extra {
+    f.liv.send(Server.rounds.remove(Seen.of(f.liv.send(Server.rounds.pattern()).rounds[0])))
+  }
+
+  match how {
+    :same_round => {}
+    :new_round => _ = f.liv.send(Server.rounds.add(tuesdays))
+    :new_time => _ = f.liv.send(Server.rounds.add(weekly(:tuesday, [(f.vik, "14:00")])))
+    :new_weekday => f.edit_round(id, weekly(:wednesday, [(f.vik, "10:00")]))
+    :next_round => {
+      f.edit_round(id, Round { ..tuesdays, ends_on: march(7) })
+      _ = f.liv.send(Server.rounds.add(Round { ..tuesdays, starts_on: march(8) }))
+    }
+    :kept_as_extra => f.liv.send(Server.exceptions.keep_as_extra(Seen.of(f.verdicts()[0])))
+  }
+
+  if how is :new_weekday { 10 } else { 9 }
+}
+
+fn reason_for_the_9th(f: Fjord) -> Text? {
+  changes = anonymous().send(Server.timetable.village(f.vik)).changes
+  changes.first_where(it => it.now is none and it.was.any(slot => slot.date() == march(9)))?.reason
+}
+
+test "a cancellation reaches the village with its reason, or else it's flagged" with scenarios {
+  (how, is_moved_first, is_in_time) = (each(Handover.all), each(false, true), each(false, true))
+  play(() => {
+    f = fjord()
+    day = hand_over(f, how)
+    if is_moved_first { f.move(f.vik, day, on(15, "10:00")) }
+    f.cancel(f.vik, if is_moved_first { 15 } else { day }, "Gale")
+    expect f.verdicts().map(it => it.fate) == [:in_effect]
+    if is_in_time {
+      f.publish()
+      expect reason_for_the_9th(f) == "Gale"
+    }
+
+    wait(24h * 10)
+    if not is_in_time { f.publish() }
+    made = anonymous().send(Server.timetable.village(f.vik)).recent
+    flagged = f.liv.send(Server.problems.list()).exceptions
+    expect made.any(it => it.slot.date() >= march(8)) == not is_in_time
+    expect flagged.map(it => it.verdict.fate) == if is_in_time { [] } else { [:too_late] }
+  })
+}
+
+test "a closure's reason reaches the village too" with scenarios {
+  how = each(Handover.all.filter(it => it is not :kept_as_extra))  // It would flag the extra visit.
+  play(() => {
+    f = fjord()
+    _ = hand_over(f, how)
+    f.liv.send(Server.exceptions.close(march(8), march(12), "Repairs"))
+    f.publish()
+    expect reason_for_the_9th(f) == "Repairs"
+  })
+}
+
+test "a cancellation that's published in time isn't taken for the village's other call that day"
+    with scenarios {
+  play(() => {
+    f = fjord()
+    _ = f.liv.send(Server.rounds.add(weekly(:tuesday, [(f.vik, "10:00")])))
+    _ = f.liv.send(Server.rounds.add(weekly(:tuesday, [(f.vik, "18:00")])))
+    f.publish()
+    f.cancel(f.vik, 2, "Gale")
+    f.liv.send(Server.rounds.remove(Seen.of(f.liv.send(Server.rounds.pattern()).rounds[1])))
+    f.publish()
+    changes = anonymous().send(Server.timetable.village(f.vik)).changes
+    expect changes[..2].map(it => copy it.reason) == ["Gale", ""]
+    wait(48h)
+    expect f.liv.send(Server.problems.list()).exceptions.is_empty()
+  })
+}

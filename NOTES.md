@@ -34,6 +34,7 @@ The timetable:
 - A visit can be moved out of a closure, but not into one, into the past, or beyond the timetable's end. A move or a cancellation can't be withdrawn if the visit has no usual time to go back to.
 - An exception stays with its visit when the round gets new times. If the round no longer makes that visit, or a closure covers its new time, it's flagged and nothing can be published until the librarian settles it.
 - An exception whose time passes before it's published has no effect, and is flagged until it's withdrawn. It only stops publishing if its visit is still to be made. That visit then stays in the plan, where it can be moved or canceled.
+- If a new round, or a move that's kept as an extra visit, takes over a published call, canceling the visit is about that call too. It brings the reason, and is flagged if the boat made that call.
 - An exception is over once it has nothing left to do. So canceling an extra visit is over as soon as residents don't expect that visit, even if its day is still to come.
 - If time passes and the same draft would bring different notices, the skipper has to read it again.
 - A village's list sums up its notices: a call that's changed twice is one line, with both old times. A line stays until all of its times have passed.

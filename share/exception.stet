@@ -36,7 +36,15 @@ pub fn Exception.touches(self, from: Date, until: Date) -> Bool {
   }
 }
 
-pub data Entry { id: Text, exception: Exception, reason: Reason, made_at: Moment }
+// `stands_for` is the published call that its visit had taken over from another, as when one round
+// replaces another, or a move is kept as an extra visit.
+pub data Entry {
+  id: Text,
+  exception: Exception,
+  reason: Reason,
+  made_at: Moment,
+  stands_for: Call? = none,
+}
 
 // - stranded: its round has been edited, and no longer makes that visit.
 // - closed: it puts a call on a day when the boat is out of service.

@@ -5,6 +5,7 @@ import ../share/exception { Entry, Exception, Reason }
 import ../share/round { ListedRound, Round }
 import ../share/sailing { Crossing, SailingMinutes }
 import ../share/village { ListedVillage, Village }
+import ../share/visit { Call }
 import ./forecast
 import ./forecast { Facts, Forecast }
 import ./published { Published }
@@ -25,6 +26,7 @@ pub data SavedException {
   revision: Int,
   made: Stamp,
   withdrawn: Stamp? = none,
+  stands_for: Call? = none,
 }
 
 // A visit has at most one exception that hasn't been withdrawn.
@@ -127,7 +129,7 @@ pub fn Draft.entries(self) -> List<Entry> {
 }
 
 pub fn SavedException.entry(self, id: Str) -> Entry {
-  Entry { id, exception: @exception, reason: @reason, made_at: @made.at }
+  Entry { id, exception: @exception, reason: @reason, made_at: @made.at, stands_for: @stands_for }
 }
 
 // The village that it sends the boat to, if it still stands.
@@ -136,8 +138,21 @@ pub fn SavedException.destination(self) -> Text? {
   @exception.visit()?.village_id
 }
 
-pub fn Draft.add_exception(edit self, id: Str, exception: Exception, reason: Reason, made: Stamp) {
-  @exceptions.insert(id, SavedException { exception, reason, revision: @revision, made })
+pub fn Draft.add_exception(
+  edit self,
+  id: Str,
+  exception: Exception,
+  reason: Reason,
+  made: Stamp,
+  stands_for: Call? = none,
+) {
+  @exceptions.insert(id, SavedException {
+    exception,
+    reason,
+    revision: @revision,
+    made,
+    stands_for,
+  })
 }
 
 pub fn Draft.withdraw(edit self, id: Str, stamp: Stamp) {

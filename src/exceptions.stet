@@ -6,9 +6,10 @@ import ../share/exception { Exception, Reason, Standing, Verdict }
 import ../share/oslo
 import ../share/round { ClockTime, StayMinutes }
 import ../share/visit
-import ../share/visit { Slot, Visit }
+import ../share/visit { Call, Slot, Visit }
 import ../share/wording
 import ./access
+import ./comparing
 import ./draft { Stamp }
 import ./fates
 import ./forecast
@@ -26,7 +27,8 @@ export mutation move(user: User, edit db: State, edit tx: Tx, seen: Seen<Standin
   }
 
   moved: Exception = if which.is_extra { :extra(which, slot) } else { :move(which, slot) }
-  record(edit db, edit tx, standing.exception_id, moved, to.reason)
+  stands_for = taken_over(db, standing, tx.now)
+  record(edit db, edit tx, standing.exception_id, moved, to.reason, stands_for)
 }
 
 export mutation cancel(
@@ -39,7 +41,8 @@ export mutation cancel(
   access.permit(user, :edit_draft)
   standing = check_standing(db, seen, tx.now)
   if standing.is_off { fail calls.invalid("That visit is already canceled.") }
-  record(edit db, edit tx, standing.exception_id, :cancel(standing.call.visit), reason)
+  stands_for = taken_over(db, standing, tx.now)
+  record(edit db, edit tx, standing.exception_id, :cancel(standing.call.visit), reason, stands_for)
 }
 
 export mutation add_visit(user: User, edit db: State, edit tx: Tx, village_id: Text, at: NewTime) {
@@ -92,10 +95,34 @@ fn extra_visit(id: Str, village_id: Str, slot: Slot) -> Exception {
 }
 
 // Saves an exception, in place of the one that the librarian was looking at, if there was one.
-fn record(edit db: State, edit tx: Tx, old_id: Text?, exception: Exception, reason: Reason) {
+fn record(
+  edit db: State,
+  edit tx: Tx,
+  old_id: Text?,
+  exception: Exception,
+  reason: Reason,
+  stands_for: Call? = none,
+) {
   stamp = Stamp { by: tx.user_id, at: tx.now }
   if old_id is some(id) { db.draft.withdraw(id, stamp) }
-  db.draft.add_exception(tx.new_id(), exception, reason, stamp)
+  db.draft.add_exception(tx.new_id(), exception, reason, stamp, stands_for)
+}
+
+// The call that residents know this visit by, if it was published for one that has left the draft.
+// It has the same time, or else a notice would show it as moved to this one.
+fn taken_over(db: State, standing: Standing, now: Moment) -> Call? {
+  (call, planned) = (standing.call, db.draft.forecast(db.published, now))
+  village_id = call.visit.village_id
+  told = db.published.calls_after(now).filter(it => it.visit.village_id == village_id)
+  if standing.exception_id is some(id)
+      and db.draft.exceptions.get(id)?.stands_for is some(earlier)
+      and told.has(earlier) {
+    return earlier
+  }
+
+  notices = comparing.notices_for(village_id, told, planned.calls, now, [])
+  slot = notices.first_where(it => it.now == call.slot)?.was else call.slot
+  told.first_where(it => it.slot == slot and planned.standing(it.visit) is none)
 }
 
 // The visit as it stands in the draft, which has to be as the librarian saw it.

@@ -82,7 +82,9 @@ pub fn fate(entry: Entry, setting: Setting) -> Fate {
 
   // A cancellation only counts as over if the visit wasn't made, and no longer could be.
   claim if result is :over and entry.exception is :cancel(visit) {
-    not setting.begun.has(visit) and not setting.awaited.has(visit)
+    not setting.begun.has(visit)
+      and not setting.awaited.has(visit)
+      and every call in setting.published { call != entry.stands_for }
   }
 
   claim if result is :missed and entry.exception.visit() is some(visit) {
@@ -111,16 +113,19 @@ pub fn fate(entry: Entry, setting: Setting) -> Fate {
   }
 
   match entry.exception {
-    :cancel(visit) => setting.fate_of_cancel(visit)
+    :cancel(visit) => setting.fate_of_cancel(visit, entry.stands_for)
     :move(visit, slot) | :extra(visit, slot) => setting.fate_of_new_time(visit, slot)
     :closure(first, last) => setting.fate_of_closure(first, last, entry.made_at)
   }
 }
 
-fn Setting.fate_of_cancel(self, visit: Visit) -> Fate {
+fn Setting.fate_of_cancel(self, visit: Visit, stands_for: Call?) -> Fate {
   if @has_begun(visit) { return :too_late }
   if @is_stranded(visit) { return :stranded }
-  if @awaited.has(visit) { :in_effect } else { :over }
+  if @awaited.has(visit) { return :in_effect }
+  call = stands_for else return :over
+  if not @published.has(call) { return :over }
+  if call.slot.starts > @now { :in_effect } else { :too_late }
 }
 
 fn Setting.fate_of_new_time(self, visit: Visit, slot: Slot) -> Fate {

@@ -61,6 +61,17 @@ pub fn Forecast.exception_id(self, visit: Visit) -> Text? {
   @verdicts.first_where(verdict => verdict.entry.exception.visit() == visit)?.entry.id
 }
 
+// The calls that are off, and those of `told` that an exception takes away under another visit's
+// name. Each has the reason as its note.
+pub fn Forecast.with_reasons(self, told: [Call]) -> List<Call> {
+  applied = to_apply(@verdicts)
+  @called_off + told.filter_map(call => {
+    cancellation = applied.first_where(it => it.exception is :cancel(_) and it.stands_for == call)
+    cause = cancellation else try fates.closure_during(applied, call.slot)
+    Call { ..call, note: cause.reason }
+  })
+}
+
 pub fn Forecast.why_not_withdraw(self, verdict: Verdict) -> Str? {
   // Withdrawing puts a visit back as usual, unless its round has lost it or it's too late to
   // matter.
@@ -265,8 +276,9 @@ pub spec fn call_of(round_id: Text, stop: Stop, date: Date) -> Call {
 // `usual` has the calls that the rounds would still make.
 pub spec fn Facts.is_done(self, entry: Entry, usual: [Call]) -> Bool {
   match entry.exception {
-    :cancel(visit) => (every call in @published { call.visit != visit })
-      and (every call in usual { call.visit != visit })
+    :cancel(visit) => (every call in @published {
+      call.visit != visit and call != entry.stands_for
+    }) and (every call in usual { call.visit != visit })
     :move(visit, slot) | :extra(visit, slot) => slot.starts <= @now
       and any call in @published { call.visit == visit and call.slot == slot }
     :closure(first, last) => last < oslo.date(@now) and every call in @published {
@@ -367,7 +379,9 @@ fn one_time_call(entry: Entry) -> Call? {
 // The visits that a closure or a cancellation takes away.
 fn off_calls(applied: [Entry], usual: [Call], setting: Setting) -> List<Call> {
   claim every off in result {
-    usual.any(call => call.visit == off.visit) or setting.awaited.has(off.visit)
+    usual.any(call => call.visit == off.visit)
+      or setting.awaited.has(off.visit)
+      or setting.published.any(call => call.visit.village_id == off.visit.village_id)
   }
 
   claim every call in usual {
@@ -396,7 +410,12 @@ fn closed_call(call: Call, applied: [Entry]) -> Call? {
 // It's shown at the time that residents know, if they still expect it.
 fn canceled_call(entry: Entry, setting: Setting) -> Call? {
   :cancel(visit) = entry.exception else return none
-  Call { visit, slot: try setting.awaited.get(visit), note: entry.reason }
+  if setting.awaited.get(visit) is some(slot) { return Call { visit, slot, note: entry.reason } }
+  known = try setting.published.first_where(call => {
+    call.visit.village_id == visit.village_id and call == entry.stands_for
+  })
+
+  Call { visit, slot: known.slot, note: entry.reason }
 }
 
 // The calls that the rounds alone would make on these days.

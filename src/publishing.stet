@@ -135,10 +135,11 @@ pub fn news(
   }
 
   (told, until) = (published.calls_after(now), told_until(published, now))
+  called_off = planned.with_reasons(told)
   draft.listed_villages().map(listed => VillageNews {
     id: listed.id,
     name: listed.village.name,
-    notices: comparing.notices_for(listed.id, told, planned.calls, until, planned.called_off),
+    notices: comparing.notices_for(listed.id, told, planned.calls, until, called_off),
   })
 }
 

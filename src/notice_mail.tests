@@ -1,8 +1,11 @@
-import server/scenarios { Checkpoint, checkpoint, kill, last_as_reply, set_peer, start, wait }
+import server/scenarios {
+  Checkpoint, checkpoint, kill, last_as_reply, move_clock, PeerResponse, set_peer, start, wait,
+}
 import ./account { joined, signed_in }
 import ./fjord { fjord, on }
 import ./main { play }
 import ./people { invited }
+import ./handover
 import ./homes
 
 fn mails_to(name: Str, since: Checkpoint) -> List<Text> {
@@ -72,5 +75,36 @@ test "a mail that's held up outlasts a restart, and never gives a time that's ou
         "Moved: Thu 4 Mar, 10:00–11:00 (was Tue 2 Mar, 10:00–11:00, then Wed 3 Mar"
       )
     )
+  })
+}
+
+test "a mail outlasts any trouble at the relay, for as long as its call is still to come"
+    with scenarios {
+  set_time_limit(2m)
+  trouble = each(PeerResponse.status(550), PeerResponse.down)
+  play(() => {
+    f = fjord()
+    _ = f.add_tuesdays()
+    f.publish()
+    joined("ragna").send(Server.homes.choose(f.vik, true))
+    joined("nils").send(Server.homes.choose(f.nes, true))
+    set_peer("smtp", trouble)
+    f.cancel(f.vik, 23)
+    f.cancel(f.nes, 2)
+    f.publish()
+    f.cancel(f.vik, 30)
+    f.liv.send(Server.handover.ask_to_publish(""))
+    for _ in 0..4 {
+      wait(20m)
+      move_clock(48h)
+    }
+
+    wait(20m)
+    since = checkpoint()
+    set_peer("smtp", :ok)
+    wait(1h)
+    expect mails_to("ragna", since).map(body => Text(body.lines()[0]))
+      == ["Canceled: Tue 23 Mar, 10:00–11:00."]
+    expect mails_to("sverre", since).size == 1 and mails_to("nils", since).is_empty()
   })
 }

@@ -38,5 +38,5 @@ The timetable:
 - An exception is over once it has nothing left to do. So canceling an extra visit is over as soon as residents don't expect that visit, even if its day is still to come.
 - If time passes and the same draft would bring different notices, the skipper has to read it again.
 - A village's list sums up its notices: a call that's changed twice is one line, with both old times. A line stays until all of its times have passed.
-- Choosing a village turns its mail on. A mail that's held up says how its calls stand when it's sent, and is dropped if they've all passed.
+- Choosing a village turns its mail on. A mail that's held up or refused by the relay is tried until its calls have all passed, and says how they stand when it's sent.
 - The librarian can ask the skipper to publish, and the skipper can send the draft back with a reason. Each is mailed when it's their turn. The skipper may also publish without being asked.

@@ -7,6 +7,10 @@ import server/mail
 import ./mail_settings { Mailer }
 import ./state { database }
 
+// For a queue of such jobs. A relay may be down for days, or refuse a mail for a while, so each job
+// has to end itself once its mail is no longer needed.
+pub const until_sent: jobs.Options = jobs.Options { give_up: :not_ever }
+
 pub fn send(mailer: Mailer, user_id: Str, subject: Str, text: Str) {
   member = database.members().get(user_id) else return
   if member.disabled { return }

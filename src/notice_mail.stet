@@ -36,7 +36,12 @@ pub fn followers(db: State, village_id: Str) -> List<Text> {
 // Sends them until the server stops. `account_mail.send_links` logs what's wrong with the settings.
 pub fn send_all() {
   (mailer, site_url) = (mail_settings.mailer(), mail_settings.site_url()) catch _ { return }
-  NoticeMails {}.run_calls(database, :one_peer, job => send(mailer, site_url, job.value))
+  NoticeMails {}.run_calls(
+    database,
+    :one_peer,
+    job => send(mailer, site_url, job.value),
+    mailing.until_sent,
+  )
 }
 
 fn send(mailer: Mailer, site_url: Href, delivery: Delivery) {

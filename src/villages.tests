@@ -1,7 +1,10 @@
 import test_tabs { css }
-import server/scenarios
+import server/scenarios { anonymous, wait }
+import ./exceptions
+import ./fjord { fjord, on }
 import ./main { play }
 import ./people { invited }
+import ./timetable
 
 test "the librarian adds, renames and removes villages" with scenarios, test_tabs {
   play(() => {
@@ -43,5 +46,23 @@ test "the skipper sees the villages, but can't change them" with scenarios, test
     expect tab.is_visible("Vik") and not tab.is_visible("Add village")
     expect sverre.send(Server.villages.add(Village { name: "Nes" })) fails e
       and e.message == "Only the librarian can change the draft."
+  })
+}
+
+test "a village stays until the visits that it was told are canceled have passed" with scenarios {
+  play(() => {
+    f = fjord()
+    f.liv.send(Server.exceptions.add_visit(f.dal, on(5, "10:00")))
+    f.publish()
+    f.cancel(f.dal, 5, "The quay is closed")
+    f.publish()
+    removing = Server.villages.remove(Seen.of(f.liv.send(Server.villages.list())[2]))
+    wait(96h + 59m)
+    expect f.liv.send(removing) fails e
+      and e.message == "Dal has notices of canceled visits, so it stays until those have passed."
+
+    wait(1m)
+    expect anonymous().send(Server.timetable.village(f.dal)).changes.is_empty()
+    f.liv.send(removing)
   })
 }

@@ -77,6 +77,13 @@ pub fn Published.last_begun(self, now: Moment) -> Call? {
   @calls.all().through(now).reversed().limit(1).values().first()?.call
 }
 
+// Whether the village has been told about a time that hasn't passed.
+pub fn Published.has_news_for(self, village_id: Str, now: Moment) -> Bool {
+  @bulletins.all().under(village_id).values().any(bulletin => {
+    bulletin.notices.any(notice => [notice.was, notice.now].any(named => named is some(slot) and slot.ends > now))
+  })
+}
+
 pub fn Published.add_edition(edit self, edition: Edition, coming: [Call], news: [VillageNews]) {
   claim @editions.size() == old @editions.size() + 1 and @latest() == edition
   claim @only_adds_to(old self, edition.at) and @has_just_coming(coming, edition.at)

@@ -112,6 +112,14 @@ pub State is saved_state.Stored {
       tx.keeps_rule("editing a round or a village withdraws no exception", is_no_side_effect)
     proved require kept_apart
 
+    // Residents can only read the notices of a village that's in the latest edition.
+    news_stays = draft.villages.all_changes(before.draft.villages, (id, _, row) => {
+      row is not none or not published.has_news_for(id, tx.now)
+    })
+
+    kept_news = tx.keeps_rule("a village isn't removed while its notices matter", news_stays)
+    proved require kept_news
+
     publishes_nothing = published.is_same_as(before.published)
     kept_only_skipper = tx.keeps_rule(
       "only the skipper changes what residents see",

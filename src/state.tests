@@ -153,6 +153,20 @@ test "editing a round or a village withdraws no exception" {
   }) == "editing a round or a village withdraws no exception"
 }
 
+test "a village isn't removed while its notices matter" {
+  (was, is_past) = each((call_at("dal", 2, "09:00"), true), (call_at("dal", 2, "09:01"), false))
+  var before = State {}
+  before.draft.villages.insert("dal", SavedVillage { village: Village { name: "Dal" } })
+  before.published.bulletins.insert(("dal", 1), Bulletin {
+    notices: [Notice { was: was.slot, now: none }],
+  })
+
+  var after = copy before, tx = saved_state.fake_tx("ann", at(2, "10:00"), Role.librarian.rank())
+  after.draft.villages.remove("dal")
+  saved_state.run_rules(before, after, edit tx)
+  expect (tx.broken_rule is none) == is_past
+}
+
 fn send_to(edit db: State, village_id: Str, by_round: Bool) {
   if by_round {
     db.draft.rounds.put("outer", SavedRound { round: weekly(:friday, [(village_id, "10:00")]) })

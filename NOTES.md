@@ -27,7 +27,7 @@ The timetable:
 - A timetable covers the week in which it's published and the 25 after it. Publishing again extends it, and the plan reminds the crew when eight weeks are left.
 - A visit that has been made isn't made again if its round gets a later time that day. If the round's new time has already passed, today's visit is canceled.
 - A round calls at each village once. One that the boat couldn't sail can be saved, but not published.
-- Two villages can't share a name. A village can't be removed while a round or a current exception needs it, or if it has a published visit.
+- Two villages can't share a name. A village can't be removed while a round or a current exception needs it, if it has a published visit, or while it has a notice about a time that's still to come.
 - A changed stay counts as a move. A lost call and a new one in the same week read as a move too, if there's only one way to pair them.
 - A closure, for a holiday or a repair, takes the boat out of service for whole days, from today on.
 - A visit has one exception at a time. Moving or canceling it again replaces that, and the old one stays on record.

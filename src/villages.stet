@@ -53,10 +53,17 @@ fn check_name_is_free(draft: Draft, id: Str, name: Str) {
 
 fn check_is_unused(db: State, listed: ListedVillage, now: Moment) {
   claim if succeeds and db.is_valid() { db.never_calls_at(listed.id) }
+  claim if succeeds { not db.published.has_news_for(listed.id, now) }
 
   name = listed.village.name
   if db.published.all_calls().any(call => call.visit.village_id == listed.id) {
     fail calls.invalid("{name} has published visits, so it stays on record.")
+  }
+
+  if db.published.has_news_for(listed.id, now) {
+    fail calls.invalid(
+      "{name} has notices of canceled visits, so it stays until those have passed."
+    )
   }
 
   current = db.draft.forecast(db.published, now).verdicts.filter(it => it.fate is not :over)

@@ -1,10 +1,11 @@
 import calls { Seen }
 import test_tabs { css }
-import server/scenarios { becomes_true, wait }
+import server/scenarios { anonymous, becomes_true, wait }
 import ./exceptions
-import ./fjord { fjord, on, weekly }
+import ./fjord { fjord, march, on, weekly }
 import ./main { play }
 import ./rounds
+import ./timetable
 
 test "a round's fault is listed once, and a missing time can be entered on the spot"
     with scenarios, test_tabs {
@@ -86,6 +87,29 @@ test "a cancellation that nobody published is flagged, though its round has repl
     f.cancel(f.vik, 2)
     wait(48h)
     expect f.liv.send(Server.problems.list()).exceptions.map(it => it.verdict.fate) == [:too_late]
+  })
+}
+
+test "a closure that's published late is only blamed for the days that it missed"
+    with scenarios, test_tabs {
+  (days_late, calls_made) = each((0, 0), (2, 1), (10, 2))
+  play(() => {
+    f = fjord()
+    _ = f.add_tuesdays()
+    f.publish()
+    f.liv.send(Server.exceptions.close(march(2), march(10), "Repairs"))
+    wait(24h * days_late)
+    f.publish()
+    wait(24h * (10 - days_late))
+    expect anonymous().send(Server.timetable.village(f.vik)).recent.size == calls_made
+    expect f.liv.open_tab("/plan").texts(css(".problems small"))
+      == if calls_made == 0 {
+        []
+      } else {
+        [
+          "It wasn't published in time to stop every call on those days. This doesn't hold up publishing.",
+        ]
+      }
   })
 }
 

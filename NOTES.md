@@ -29,7 +29,7 @@ The timetable:
 - A round calls at each village once. One that the boat couldn't sail can be saved, but not published.
 - Two villages can't share a name. A village can't be removed while a round or a current exception needs it, if it has a published visit, or while it has a notice about a time that's still to come.
 - A changed stay counts as a move. A lost call and a new one in the same week read as a move too, if there's only one way to pair them.
-- A closure, for a holiday or a repair, takes the boat out of service for whole days, from today on.
+- A closure, for a holiday or a repair, takes the boat out of service for whole days, from today on. One that's published late cancels the calls that are left, and is flagged once it has ended.
 - A visit has one exception at a time. Moving or canceling it again replaces that, and the old one stays on record.
 - A visit can be moved out of a closure, but not into one, into the past, or beyond the timetable's end. A move or a cancellation can't be withdrawn if the visit has no usual time to go back to.
 - An exception stays with its visit when the round gets new times. If the round no longer makes that visit, or a closure covers its new time, it's flagged and nothing can be published until the librarian settles it.

@@ -1,5 +1,5 @@
 // How an exception and its fate are put to the crew.
-import ../../share/exception { Exception, Fate }
+import ../../share/exception { Exception, Verdict }
 import ../../share/village
 import ../../share/village { ListedVillage }
 import ../../share/wording
@@ -17,10 +17,14 @@ pub fn describe(exception: Exception, villages: [ListedVillage]) -> Text {
   }
 }
 
-pub table explain(fate: Fate) -> Str {
-  :stranded           => "Its round no longer makes that visit."
-  :closed             => "The boat is out of service that day."
-  :missed             => "That time passed before it was published, and the village is still waiting."
-  :too_late           => "It wasn't published in time, so it had no effect. This doesn't hold up publishing."
-  :in_effect or :over => ""
+pub fn explain(verdict: Verdict) -> Str {
+  match verdict.fate {
+    :stranded => "Its round no longer makes that visit."
+    :closed => "The boat is out of service that day."
+    :missed => "That time passed before it was published, and the village is still waiting."
+    :too_late if verdict.entry.exception is :closure(_, _) =>
+      "It wasn't published in time to stop every call on those days. This doesn't hold up publishing."
+    :too_late => "It wasn't published in time, so it had no effect. This doesn't hold up publishing."
+    :in_effect | :over => ""
+  }
 }

@@ -80,7 +80,7 @@ view ExceptionProblem(flagged: FlaggedException, villages: List<ListedVillage>, 
 
   <li>
     <div>
-      <strong>{@title}</strong><small>{exception_words.explain(flagged.verdict.fate)}</small>
+      <strong>{@title}</strong><small>{exception_words.explain(flagged.verdict)}</small>
     </div>
     if flagged.shown_on is some(date) {
       <a class="button small" href="/plan?week={date}">"Show the week"</a>

@@ -108,7 +108,12 @@ fn mail_to(edit tx: Tx, user_id: Str) { TurnMails {}.add(edit tx, user_id, user_
 
 pub fn send_mails() {
   (mailer, site_url) = (mail_settings.mailer(), mail_settings.site_url()) catch _ { return }
-  TurnMails {}.run_calls(database, :one_peer, job => send_mail(mailer, site_url, job.value), mailing.until_sent)
+  TurnMails {}.run_calls(
+    database,
+    :one_peer,
+    job => send_mail(mailer, site_url, job.value),
+    mailing.until_sent,
+  )
 }
 
 // The message stays on the page, where only the crew can read it.

@@ -80,7 +80,9 @@ pub fn Published.last_begun(self, now: Moment) -> Call? {
 // Whether the village has been told about a time that hasn't passed.
 pub fn Published.has_news_for(self, village_id: Str, now: Moment) -> Bool {
   @bulletins.all().under(village_id).values().any(bulletin => {
-    bulletin.notices.any(notice => [notice.was, notice.now].any(named => named is some(slot) and slot.ends > now))
+    bulletin.notices.any(
+      notice => [notice.was, notice.now].any(named => named is some(slot) and slot.ends > now)
+    )
   })
 }
 

@@ -22,9 +22,9 @@ pub fn explain(verdict: Verdict) -> Str {
     :stranded => "Its round no longer makes that visit."
     :closed => "The boat is out of service that day."
     :missed => "That time passed before it was published, and the village is still waiting."
-    :too_late if verdict.entry.exception is :closure(_, _) =>
-      "It wasn't published in time to stop every call on those days. This doesn't hold up publishing."
-    :too_late => "It wasn't published in time, so it had no effect. This doesn't hold up publishing."
+    :too_late if verdict.entry.exception is :closure(_, _) => "It wasn't published in time to stop every call on those days. This doesn't hold up publishing."
+    :too_late =>
+      "It wasn't published in time, so it had no effect. This doesn't hold up publishing."
     :in_effect | :over => ""
   }
 }

@@ -25,6 +25,9 @@ pub fn minutes_between(crossings: [Crossing], from: Str, to: Str) -> Int? {
 }
 
 fn Crossing.joins(self, a: Str, b: Str) -> Bool {
+  // Every claim about sailing time goes by this, so none of them would notice another pair's time.
+  claim result == ((@from, @to) == (a, b) or (@to, @from) == (a, b))
+
   (@from == a and @to == b) or (@from == b and @to == a)
 }
 

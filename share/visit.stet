@@ -9,6 +9,9 @@ import ./round { ClockTime, StayMinutes }
 pub data Slot { starts: Moment, ends: Moment } where starts < ends
 
 pub fn slot_on(date: Date, arrives: ClockTime, stay: StayMinutes) -> Slot {
+  claim result.starts == oslo.moment(date, arrives)
+  claim result.ends - result.starts == 1m * stay
+
   starts = oslo.moment(date, arrives)
   Slot { starts, ends: starts + 1m * stay }
 }

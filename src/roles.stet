@@ -14,3 +14,7 @@ pub table Role.rank(self) -> Int {
 pub fn with_rank(rank: Int) -> Role {
   Role.all.filter(role => role.rank() <= rank).max_by(role => role.rank()) else :resident
 }
+
+// The rules and the exports both go by `with_rank`. Someone who joins by themselves has rank 0.
+claim every role: Role { with_rank(role.rank()) == role }
+claim with_rank(0) is :resident

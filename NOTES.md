@@ -1,7 +1,12 @@
 # Notes
 
 ## Open questions
-- **Where is the boat between calls?** The brief doesn't say. We take it that the boat may leave as soon as a call ends, and may sail at night. A call at short notice is measured from the call before it, and not from the moment of publishing, so the skipper has to judge that one.
+- **Where is the boat between calls?** The brief doesn't say. We take it that the boat may leave as soon as a call ends, and may sail at night. A call at short notice is measured from the call before it, and not from the moment of publishing, so the skipper has to judge that one: a call five minutes from now passes, however far away it is.
+- **Can the boat sail during a closure?** We say yes: a closure only stops calls, and its days count as sailing time. After a repair, the skipper has to judge whether the first call is in reach.
+- **What if a visit is put back as usual, and that time passes before it's published?** The village then loses the visit. It's told so, and the skipper reads that notice, but nothing is flagged. The same goes for a round's new weekday or time. Both could stop publishing instead, as a missed move does.
+- **Can a published reason for canceling be corrected?** Not now. Residents see the first one until the visit's time has passed, even if it's canceled again with another. A moved or an extra visit's reason can be corrected.
+- **What if the server's clock is put back?** We trust it. A visit that was made in the meantime then counts as still to come, and can be canceled. Publishing could be refused while the clock is behind the last edition, but a clock that had been too far ahead would then block it.
+- **May an admin make a skipper of themselves?** They can't change their own role, but nothing stops them from inviting a second address of their own as skipper.
 - **Are newly published weeks "added" calls?** We say no. A notice is for a difference from what a village had been told, so the first timetable, and calls after the last one's end, bring none.
 - **Is the timetable public?** We say yes, like the sheet on the quay. An account is only needed to follow a village.
 
@@ -34,7 +39,7 @@ The timetable:
 - A visit can be moved out of a closure, but not into one, into the past, or beyond the timetable's end. A move or a cancellation can't be withdrawn if the visit has no usual time to go back to.
 - An exception stays with its visit when the round gets new times. If the round no longer makes that visit, or a closure covers its new time, it's flagged and nothing can be published until the librarian settles it.
 - An exception whose time passes before it's published has no effect, and is flagged until it's withdrawn. It only stops publishing if its visit is still to be made. That visit then stays in the plan, where it can be moved or canceled.
-- If a new round, or a move that's kept as an extra visit, takes over a published call, canceling the visit is about that call too. It brings the reason, and is flagged if the boat made that call.
+- A visit can take over a published call, as when one round replaces another, or a move is kept as an extra visit. Canceling the visit then gives the village its reason for that call, and is flagged if the boat makes the call anyway.
 - An exception is over once it has nothing left to do. So canceling an extra visit is over as soon as residents don't expect that visit, even if its day is still to come.
 - If time passes and the same draft would bring different notices, the skipper has to read it again.
 - A village's list sums up its notices: a call that's changed twice is one line, with both old times. A line stays until all of its times have passed.

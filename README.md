@@ -15,7 +15,7 @@ Proved of every change that the server can save, including any mutation that's a
 - The draft's revision goes up with each edit, and only then.
 - A published call that has begun is never changed or removed, and none is added in the past. An edition and its notices are never rewritten.
 - An exception is never edited or deleted. It can only be marked as withdrawn, with who did that and when, and editing a round or a village never withdraws one.
-- Rounds, exceptions and published calls only send the boat to villages that are in the draft, so a village that they need is never removed.
+- Rounds, exceptions and published calls only send the boat to villages that are in the draft, so a village that they need is never removed. Nor is one that has a notice about a time that's still to come.
 - Nobody changes someone else's choice of village.
 
 Proved of every change to what's published (src/guarantees.stet):
@@ -27,7 +27,8 @@ Proved of every change to what's published (src/guarantees.stet):
 
 Proved of the functions that decide:
 - Publishing only succeeds for the revision and the last day that the skipper agreed to, and for notices with the fingerprint that they agreed to. That different notices have different fingerprints, and that the page shows what it sends back, is only tested.
-- Every exception that stands gets a verdict, and is in effect, over or flagged. A move or an extra visit is only over if its call was published and has begun. A cancellation is only over if its visit has no published call and no round would still make it. A closure is only over once its last day has passed, and if no call that began after it was entered was published for its days.
+- Every exception that stands gets a verdict, and is in effect, over or flagged. A move or an extra visit is only over if its call was published and has begun. A cancellation is only over if its visit has no published call, of its own or taken over from another visit, and no round would still make it. Finding the call that it took over is only tested. A closure is only over once its last day has passed, and if no call that began after it was entered was published for its days.
+- An exception never hides a visit that a village is waiting for: it stays in the draft, as a call or as canceled, unless it's flagged because its round has lost it. A move or a cancellation that can still take effect, or that missed its time while the village waits, can only be withdrawn if the visit has a usual time to go back to.
 - A round sails on the first of its weekdays from its start, and then by its rhythm until its end.
 - The draft has no leg flagged just when the boat can sail them all, beginning at its last call.
 
@@ -37,15 +38,16 @@ Proved about what's kept from residents (src/secrecy.stet):
 - Someone else's choice of village makes no difference to a resident's own choice or timetable. The compiler checks that only those two queries and the mail can look at a choice.
 
 Where the proofs stop:
-- The claims and the code share Norwegian time: which day a moment is on, which moment a clock time means, which days a call touches, and where the 26 weeks end. Those are only tested, against a separate calendar.
-- They say what may be saved, and not that a good draft is accepted. That's tested, as is which flag an exception gets.
+- The claims and the code share Norwegian time: which day a moment is on, which moment a clock time means, which days a call touches, and where the 26 weeks end. Those are only tested, against a separate calendar. They also share the weeks in each rhythm, which visit and time an exception names, and which of a village's notices are still to come, and those are only tested too.
+- They say what may be saved, and not that a good draft is accepted. That's tested, as is which flag an exception gets, and so whether it stops publishing.
+- Sailing time is counted from the end of the call before, and through any closure. The open questions in NOTES.md say what that leaves to the skipper.
 - They trust Stet's store, the server's clock, and sign-in to find the right user. They say nothing of a call that panics, which saves nothing.
 - The store refuses a second standing exception for one visit, on every change. That isn't proved.
 - The rules are about changes. Of the rows that another release saved, a start checks only that calls are filed under their times and that their villages, and those of rounds and exceptions, exist.
 
 Sailing time and notices are also checked at each publishing, by src/audit.stet, and nothing is saved if that fails.
 
-The rest is only tested: whether two differences are shown as one move, how a village's list sums up its notices, that a village's page shows the published calls, the crew's lists, that the crew's mutations tell a resident nothing, the wording and sending of mail, and the whole page. src/season.tests plays days of dense random edits against the server. src/long_season.tests plays months of them, across both changes of clocks, and the server has to publish just when and what the plain model in src/model.tests would. src/together.tests has the races, crashes and old screens.
+The rest is only tested: whether two differences are shown as one move, the reasons that residents are given, how a village's list sums up its notices, that a village's page shows the published calls, the crew's lists, that the crew's mutations tell a resident nothing, the wording and sending of mail, and the whole page. src/season.tests plays days of dense random edits against the server. src/long_season.tests plays months of them, across both changes of clocks, and the server has to publish just when and what the plain model in src/model.tests would. src/canceling.tests cancels calls that have passed from one round to another, and src/together.tests has the races, crashes and old screens.
 
 ## Where things are
 - share/ has what both sides use: rounds, visits, exceptions, notices and Norwegian time.

@@ -1,8 +1,10 @@
 // The small fjord that the scenes share. A scene starts on Monday 1 March 2027, at 10:00 in Norway.
 import calls { Edit, Seen }
 import time { Date, TimeOfDay }
-import server/scenarios { TestClient }
+import server/scenarios { anonymous, checkpoint, move_clock, TestClient }
 import ../share/exception { Reason, Standing, Verdict }
+import ../share/notice { Change }
+import ../share/oslo
 import ../share/round { ClockTime, Round, Stop, Stops, Weekday }
 import ../share/sailing { SailingMinutes }
 import ../share/village { Village }
@@ -14,6 +16,7 @@ import ./publishing
 import ./publishing { Proposal }
 import ./rounds
 import ./sailing_times
+import ./timetable
 import ./villages
 import ./review
 
@@ -34,6 +37,14 @@ pub fn fjord() -> Fjord {
   fjord.time(fjord.vik, fjord.nes, none, 30)
   fjord.time(fjord.nes, fjord.dal, none, 45)
   fjord
+}
+
+// The same, with the Tuesday round published.
+pub fn published_fjord() -> Fjord {
+  f = fjord()
+  _ = f.add_tuesdays()
+  f.publish()
+  f
 }
 
 pub fn Fjord.time(self, from: Str, to: Str, was: SailingMinutes?, minutes: SailingMinutes?) {
@@ -74,6 +85,16 @@ pub fn Fjord.proposal(self) -> Proposal { @sverre.send(Server.review.of_draft())
 
 pub fn Fjord.publish(self) {
   @sverre.send(Server.publishing.publish(Seen.of(@proposal())))
+}
+
+// What a visitor sees in a village's list of changes.
+pub fn changes_at(village_id: Str) -> List<Change> {
+  anonymous().send(Server.timetable.village(village_id)).changes
+}
+
+// Puts the clock forward to that time on a day in March.
+pub fn skip_to(day: Int, time: Str) {
+  move_clock(oslo.moment(march(day), clock(time)) - Moment.from_ms(checkpoint().at))
 }
 
 pub fn march(day: Int) -> Date { Date.of(2027, 3, day) else panic("no such day") }

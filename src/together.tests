@@ -5,18 +5,11 @@ import test_tabs { css }
 import server/scenarios { anonymous, becomes_true, kill, start, stored_rows, wait }
 import ./account { signed_in }
 import ./exceptions
-import ./fjord { Fjord, fjord, on }
+import ./fjord { on, published_fjord }
 import ./main { play }
 import ./people { invited }
 import ./publishing
 import ./timetable
-
-fn published_fjord() -> Fjord {
-  f = fjord()
-  _ = f.add_tuesdays()
-  f.publish()
-  f
-}
 
 fn changes_in(village_id: Str) -> Int {
   anonymous().send(Server.timetable.village(village_id)).changes.size

@@ -1,5 +1,5 @@
 // What's proved of every change to what's published. None of this runs. It's written from NOTES.md,
-// about the saved rows, and audit.stet checks the first three in its own way at each publishing.
+// about the saved rows, and audit.stet checks the first four in its own way at each publishing.
 part proofs/draft
 part proofs/notices
 part proofs/sailing
@@ -8,6 +8,7 @@ import time { Date }
 import ../share/notice { Notice, VillageNews }
 import ../share/oslo
 import ../share/reach
+import ../share/sailing
 import ../share/visit { Call, Slot, Visit }
 import ./comparing
 import ./draft { Draft }
@@ -17,6 +18,7 @@ import ./published { Published }
 
 pub spec fn hold(before: Published, after: Published, draft: Draft, now: Moment) -> Bool {
   leaves_enough_time(after, now)
+    and gives_enough_notice(before, after, now)
     and notices_are_true(before, after)
     and changes_are_told(before, after)
     and is_next_edition(before, after, draft, now)
@@ -42,6 +44,36 @@ pub spec fn is_in_reach(published: Published, from: Moment, to: Moment) -> Bool 
     and published.call_at(to) is some(second)
     and published.latest() is some(edition)
     and reach.is_in_time(first, second, edition.crossings)
+}
+
+// There's time from now on to sail from the last call to the next, unless that village already
+// expected the boat by then.
+pub spec fn gives_enough_notice(before: Published, after: Published, now: Moment) -> Bool {
+  opaque
+
+  every from: Moment {
+    every to: Moment {
+      if from <= now < to and are_in_a_row(after, from, to) {
+        has_notice(before, after, from, to, now)
+      }
+    }
+  }
+}
+
+pub spec fn has_notice(
+  before: Published,
+  after: Published,
+  from: Moment,
+  to: Moment,
+  now: Moment,
+) -> Bool {
+  after.call_at(from)?.visit.village_id is some(here)
+    and after.call_at(to)?.visit.village_id is some(there)
+    and after.latest() is some(edition)
+    and sailing.minutes_between(edition.crossings, here, there) is some(minutes)
+    and (now.ms() + minutes * 60_000 <= to.ms() or any starts: Moment {
+      now < starts <= to and before.call_at(starts)?.visit.village_id == there
+    })
 }
 
 pub spec fn are_in_a_row(published: Published, from: Moment, to: Moment) -> Bool {

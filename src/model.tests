@@ -92,6 +92,14 @@ pub fn Model.coming(self, now: Moment) -> List<Call>? {
     (from, to) = (copy voyage[i - 1].visit.village_id, copy voyage[i].visit.village_id)
     minutes = if from == to { 0 } else { try @minutes.get((from, to)) }
     if voyage[i - 1].slot.ends + 1m * minutes > voyage[i].slot.starts { return none }
+    may_be_on_its_way = @published.any(it => {
+      it.visit.village_id == to and now < it.slot.starts <= voyage[i].slot.starts
+    })
+
+    is_next_call = i == 1 and not made.is_empty()
+    if is_next_call and not may_be_on_its_way and now + 1m * minutes > voyage[i].slot.starts {
+      return none
+    }
   }
 
   calls

@@ -1,7 +1,6 @@
 # Notes
 
 ## Open questions
-- **Where is the boat between calls?** The brief doesn't say. We take it that the boat may leave as soon as a call ends, and may sail at night. A call at short notice is measured from the call before it, and not from the moment of publishing, so the skipper has to judge that one: a call five minutes from now passes, however far away it is.
 - **Can the boat sail during a closure?** We say yes: a closure only stops calls, and its days count as sailing time. After a repair, the skipper has to judge whether the first call is in reach.
 - **What if a visit is put back as usual, and that time passes before it's published?** The village then loses the visit. It's told so, and the skipper reads that notice, but nothing is flagged. The same goes for a round's new weekday or time. Both could stop publishing instead, as a missed move does.
 - **Can a published reason for canceling be corrected?** Not now. Residents see the first one until the visit's time has passed, even if it's canceled again with another. A moved or an extra visit's reason can be corrected.
@@ -19,7 +18,7 @@ Who may see and do what:
 - An **admin** gives out roles, and can do the librarian's work. They can't publish either.
 
 The timetable:
-1. Published calls always leave the boat enough time to sail from each to the next.
+1. Published calls always leave the boat enough time to sail from each to the next. Unless its village already expected the boat by then, the next call is never published with less notice than it takes to sail there from the last one.
 2. A village gets a notice when its own published dates or times differ, and only then.
 3. Nothing that the librarian does reaches residents until the skipper publishes it, not even a village's name.
 4. The skipper publishes just the draft that they were looking at, with just the notices that they read.
@@ -29,6 +28,8 @@ The timetable:
 ## Other rules
 - All times are Norwegian, wherever the reader is. Sailing time is real time, so the night when the clocks go forward is an hour shorter.
 - A sailing time is the same in both directions. It's never guessed: two villages that follow each other need a time of their own.
+- The boat may leave as soon as a call ends, and may sail at night. If the draft's first coming call is in another village than the last one that has begun, its sailing time counts from that call's end or from the present moment, whichever is later. Arriving just on time is enough. If counting from the present makes it late, it's flagged as too short notice, and stops publishing.
+- If that village has a published call that's still to come and starts no later, the boat may be on its way, so the time counts from the last call's end. Before the boat's first call, any notice will do.
 - A timetable covers the week in which it's published and the 25 after it. Publishing again extends it, and the plan reminds the crew when eight weeks are left.
 - A visit that has been made isn't made again if its round gets a later time that day. If the round's new time has already passed, today's visit is canceled.
 - A round calls at each village once. One that the boat couldn't sail can be saved, but not published.

@@ -20,6 +20,7 @@ Proved of every change that the server can save, including any mutation that's a
 
 Proved of every change to what's published (src/guarantees.stet):
 - The boat has time to sail to each coming call from the one before it, even if that one has begun, by the draft's sailing times.
+- There's time from the moment of publishing to sail from the last call to the next, unless that village already had a published call that was still to come and started no later.
 - Each new notice is about a time that its village has lost or gained. Every lost time gets one, and so does every gained time in the weeks that were already published.
 - A move or an extra visit that stands has its call, unless its time has passed or its visit has been made. A visit that's canceled or moved gets no call but one that an exception asks for, and no coming call touches a closure that hasn't ended.
 - Each of the rounds' coming visits is made, to the timetable's end, unless it has been made already or an exception or a closure is about it. There's no other call, and no visit that has been made gets another.
@@ -30,7 +31,7 @@ Proved of the functions that decide:
 - Every exception that stands gets a verdict, and is in effect, over or flagged. A move or an extra visit is only over if its call was published and has begun. A cancellation is only over if its visit has no published call, of its own or taken over from another visit, and no round would still make it. Finding the call that it took over is only tested. A closure is only over once its last day has passed, and if no call that began after it was entered was published for its days.
 - An exception never hides a visit that a village is waiting for: it stays in the draft, as a call or as canceled, unless it's flagged because its round has lost it. A move or a cancellation that can still take effect, or that missed its time while the village waits, can only be withdrawn if the visit has a usual time to go back to.
 - A round sails on the first of its weekdays from its start, and then by its rhythm until its end.
-- The draft has no leg flagged just when the boat can sail them all, beginning at its last call.
+- The draft has no leg flagged just when the boat can sail them all, beginning at its last call, and with enough notice.
 
 Proved about what's kept from residents (src/secrecy.stet):
 - The list of villages, a village's timetable, a resident's own timetable and their choosing of a village come out the same, refusals too, whatever the draft and the crew's messages are. So do the mail about changes and who gets it.
@@ -40,7 +41,7 @@ Proved about what's kept from residents (src/secrecy.stet):
 Where the proofs stop:
 - The claims and the code share Norwegian time: which day a moment is on, which moment a clock time means, which days a call touches, and where the 26 weeks end. Those are only tested, against a separate calendar. They also share the weeks in each rhythm, which visit and time an exception names, and which of a village's notices are still to come, and those are only tested too.
 - They say what may be saved, and not that a good draft is accepted. That's tested, as is which flag an exception gets, and so whether it stops publishing.
-- Sailing time is counted from the end of the call before, and through any closure. The open questions in NOTES.md say what that leaves to the skipper.
+- The app doesn't know where the boat really is. It takes the boat to be at the last call that has begun, or on its way to a village that expects it, and counts a closure's days as sailing time. The skipper has to judge the rest.
 - They trust Stet's store, the server's clock, and sign-in to find the right user. They say nothing of a call that panics, which saves nothing.
 - The store refuses a second standing exception for one visit, on every change. That isn't proved.
 - The rules are about changes. Of the rows that another release saved, a start checks only that calls are filed under their times and that their villages, and those of rounds and exceptions, exist.

@@ -6,10 +6,10 @@ import ../share/visit { Slot }
 import ./published { Published }
 
 // Whether the boat can go on from its last call to all the coming ones, by the published times.
-pub fn leaves_enough_time(published: Published, now: Moment) -> Bool {
-  var voyage = published.calls_after(now)
-  if published.last_begun(now) is some(call) { voyage.insert(0, call) }
-  reach.bad_legs(voyage, published.latest()?.crossings else []).is_empty()
+pub fn leaves_enough_time(before: Published, after: Published, now: Moment) -> Bool {
+  var voyage = after.calls_after(now)
+  if after.last_begun(now) is some(call) { voyage.insert(0, call) }
+  reach.bad_legs(voyage, after.latest()?.crossings else [], before.calls_after(now), now).is_empty()
 }
 
 // Whether each new notice is about a time that its village has really lost or gained.

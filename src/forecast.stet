@@ -169,8 +169,16 @@ pub fn of(facts: Facts) -> Forecast {
   // A call that's off can be given a new time, so its village has to be a real one.
   claim every call in result.called_off { facts.is_on_the_map(call.visit.village_id) }
 
-  // Nothing is flagged just if the boat can sail every leg, beginning at its last call.
-  claim result.bad_legs.is_empty() == reach.can_sail(voyage(facts, result.calls), facts.crossings)
+  // Nothing is flagged just if the boat can sail every leg, beginning at its last call, and has
+  // the notice that it needs.
+  claim result.bad_legs.is_empty()
+    == (reach.can_sail(voyage(facts, result.calls), facts.crossings)
+      and reach.all_have_notice(
+        voyage(facts, result.calls),
+        facts.crossings,
+        facts.published,
+        facts.now,
+      ))
 
   usual = usual_calls(facts.rounds, oslo.date(facts.now), facts.through)
   prove every call in usual { facts.is_on_the_map(call.visit.village_id) }
@@ -215,7 +223,7 @@ pub fn of(facts: Facts) -> Forecast {
 
   Forecast {
     called_off,
-    bad_legs: reach.bad_legs(voyage(facts, calls), facts.crossings),
+    bad_legs: reach.bad_legs(voyage(facts, calls), facts.crossings, facts.published, facts.now),
     calls,
     usual: coming,
     verdicts,

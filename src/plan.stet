@@ -78,11 +78,15 @@ export query fit(
   Fit {
     before: others
       .last_where(other => other.slot.starts <= call.slot.starts)
-      .map(other => Approach { other, leg: reach.leg(other, call, facts.crossings) }),
+      .map(other => Approach { other, leg: leg(facts, other, call) }),
     after: others
       .first_where(other => other.slot.starts > call.slot.starts)
-      .map(other => Approach { other, leg: reach.leg(call, other, facts.crossings) }),
+      .map(other => Approach { other, leg: leg(facts, call, other) }),
   }
+}
+
+fn leg(facts: Facts, from: Call, to: Call) -> Leg {
+  reach.leg(from, to, facts.crossings, facts.published, facts.now)
 }
 
 fn begun_calls(facts: Facts) -> List<PlannedCall> {
@@ -105,7 +109,7 @@ fn coming_calls(facts: Facts, planned: Forecast) -> List<PlannedCall> {
         :unpublished
       },
       approach: voyage.get(i - 1)
-        .map(from => Approach { other: from, leg: reach.leg(from, call, facts.crossings) }),
+        .map(from => Approach { other: from, leg: leg(facts, from, call) }),
     })
   }
 

@@ -76,6 +76,12 @@ fn put_out(
 
   if refusal(draft, planned, published) is some(reason) { fail calls.invalid(reason) }
   prove reach.can_sail(forecast.voyage(facts, planned.calls), facts.crossings)
+  prove reach.all_have_notice(
+    forecast.voyage(facts, planned.calls),
+    facts.crossings,
+    facts.published,
+    now,
+  )
   all_news = news(draft, planned, published, now)
   seen.check_unchanged(
     propose(draft, planned, all_news),

@@ -140,7 +140,7 @@ pub State is saved_state.Stored {
     if not publishes_nothing {
       tx.guard_rule(
         "published calls leave enough sailing time",
-        audit.leaves_enough_time(published, tx.now),
+        audit.leaves_enough_time(before.published, published, tx.now),
       )
       tx.guard_rule(
         "a village gets a notice only if its times differ",

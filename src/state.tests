@@ -29,7 +29,9 @@ fn put_call(edit db: State, call: Call) {
 
 // Returns the rule that Ann, in that role, would break by this edit. It's 10:00 on March 2, so the
 // call in Vik has just begun, and the one in Nes is at noon.
-fn broken_by(role: Role, make_edit: fn(edit State)) -> Text? {
+fn broken_by(role: Role, make_edit: fn(edit State)) -> Text? { broken_at("10:00", role, make_edit) }
+
+fn broken_at(time: Str, role: Role, make_edit: fn(edit State)) -> Text? {
   var before = State {}
   for id in ["vik", "nes", "dal"] {
     before.draft.villages.insert(id, SavedVillage { village: Village { name: "A village" } })
@@ -40,7 +42,7 @@ fn broken_by(role: Role, make_edit: fn(edit State)) -> Text? {
   put_call(edit before, call_at("vik", 2, "10:00"))
   put_call(edit before, call_at("nes", 2, "12:00"))
 
-  var after = copy before, tx = saved_state.fake_tx("ann", at(2, "10:00"), role.rank())
+  var after = copy before, tx = saved_state.fake_tx("ann", at(2, time), role.rank())
   make_edit(edit after)
   saved_state.run_rules(before, after, edit tx)
   tx.broken_rule.map(error => "{error.text()}")
@@ -119,6 +121,13 @@ test "published calls leave enough sailing time" {
   expect broken_by(:skipper, db => move_nes(edit db, "11:29", "nes")) == rule
   expect broken_by(:skipper, db => db.published.editions.put(2, edition(61))) == rule
   expect broken_by(:skipper, db => put_call(edit db, call_at("dal", 16, "12:00"))) == rule
+}
+
+test "the next call is published with time to sail there, unless it was expected by then" {
+  expect broken_at("11:25", :skipper, db => move_nes(edit db, "11:55", "nes")) is none
+  expect broken_at("11:50", :skipper, db => move_nes(edit db, "12:10", "nes")) is none
+  expect broken_at("11:26", :skipper, db => move_nes(edit db, "11:55", "nes"))
+    == "published calls leave enough sailing time"
 }
 
 test "a village gets a notice if its own times differ, and only then" {

@@ -63,6 +63,7 @@ view Fit(village_id: Text, moving: Visit?, at: NewTime, villages: List<ListedVil
 view FitLine(leg: Leg, trip: Text) {
   match leg {
     :untimed => <p class="status warning">"{trip}: no sailing time yet"</p>
+    :short_notice(_) => <p class="status danger">"{trip}: the notice is too short"</p>
     :timed(_, spare) if spare < 0 => <p class="status danger">
       "{trip}: {wording.minutes(-spare)} short"
     </p>

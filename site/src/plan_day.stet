@@ -49,6 +49,10 @@ view LegLine(approach: Approach) {
   <p class="leg" class.late={not approach.leg.is_possible()}>
     match approach.leg {
       :untimed => <span>"No sailing time"</span>
+      :short_notice(sailing) => {
+        <span>{wording.minutes(sailing)}</span>
+        <small>"Notice too short"</small>
+      }
       :timed(sailing, spare) => {
         <span>{wording.minutes(sailing)}</span>
         <small>"{wording.minutes(spare.abs())} {if spare < 0 { "short" } else { "spare" }}"</small>

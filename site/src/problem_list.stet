@@ -38,6 +38,9 @@ view LegProblemRow(problem: LegProblem, villages: List<ListedVillage>, may_edit:
       <strong>
         match @bad.leg {
           :untimed => "There's no sailing time between {@from} and {@to}"
+          :short_notice(
+            sailing
+          ) => "The notice is too short to reach {@to}, which is {wording.minutes(sailing)} from {@from}"
           :timed(0, _) => "Two calls at {@to} overlap"
           :timed(
             _, spare,

@@ -1,4 +1,4 @@
-// A forecast with no bad legs leaves enough time once it's published.
+// A forecast with no bad legs leaves enough time, and gives enough notice, once it's published.
 part of guarantees
 
 pub proof fn time_is_left(before: Published, after: Published, facts: Facts, coming: [Call]) {
@@ -6,7 +6,13 @@ pub proof fn time_is_left(before: Published, after: Published, facts: Facts, com
   require after.has_just_coming(coming, facts.now) and forecast.is_in_order(coming)
   require after.latest() is some(edition) and edition.crossings == facts.crossings
   require reach.can_sail(forecast.voyage(facts, coming), facts.crossings)
-  claim leaves_enough_time(after, facts.now)
+  require reach.all_have_notice(
+    forecast.voyage(facts, coming),
+    facts.crossings,
+    facts.published,
+    facts.now,
+  )
+  claim leaves_enough_time(after, facts.now) and gives_enough_notice(before, after, facts.now)
 
   prove every from: Moment {
     every to: Moment {
@@ -18,6 +24,16 @@ pub proof fn time_is_left(before: Published, after: Published, facts: Facts, com
     } else {
       first_leg_is_checked(before, after, facts, coming, from, to)
     }
+  }
+
+  prove every from: Moment {
+    every to: Moment {
+      if from <= facts.now < to and are_in_a_row(after, from, to) {
+        has_notice(before, after, from, to, facts.now)
+      }
+    }
+  } by {
+    first_leg_is_checked(before, after, facts, coming, from, to)
   }
 }
 
@@ -64,11 +80,18 @@ proof fn first_leg_is_checked(
   require before.is_listed_by(facts.published) and after.has_same_past(before, facts.now)
   require after.has_just_coming(coming, facts.now) and forecast.is_in_order(coming)
   require reach.can_sail(forecast.voyage(facts, coming), facts.crossings)
+  require reach.all_have_notice(
+    forecast.voyage(facts, coming),
+    facts.crossings,
+    facts.published,
+    facts.now,
+  )
   claim if from <= facts.now < to
       and are_in_a_row(after, from, to)
       and after.call_at(from) is some(first)
       and after.call_at(to) is some(second) {
     reach.is_in_time(first, second, facts.crossings)
+      and reach.has_notice(first, second, facts.crossings, facts.published, facts.now)
   }
 
   if from <= facts.now < to

@@ -77,6 +77,10 @@ pub fn Fjord.cancel(self, village_id: Str, day: Int, reason: Reason = "") {
 
 pub fn Fjord.verdicts(self) -> List<Verdict> { @liv.send(Server.plan.week(none)).verdicts }
 
+pub fn Fjord.withdraw_last(self) {
+  @liv.send(Server.exceptions.withdraw(Seen.of(@verdicts().last() else panic("there's none"))))
+}
+
 pub fn on(day: Int, arrives: Str, reason: Reason = "") -> NewTime {
   NewTime { date: march(day), arrives: clock(arrives), stay: 60, reason }
 }

@@ -24,6 +24,7 @@ pub spec fn hold(before: Published, after: Published, draft: Draft, now: Moment)
     and is_next_edition(before, after, draft, now)
     and follows_exceptions(after, draft, now)
     and follows_rounds(after, draft, now)
+    and keeps_put_back_visits(before, after, draft, now)
 }
 
 // ## Sailing time
@@ -224,6 +225,50 @@ pub spec fn is_made_or_excused(
     or was_made(published, call.visit, now)
     or has_exception(draft, call.visit)
     or is_closed(draft, call.slot, now)
+}
+
+// A village doesn't lose a visit because its published move was withdrawn, however late that's
+// published. Only an exception or a closure can take it away.
+pub spec fn keeps_put_back_visits(
+  before: Published,
+  after: Published,
+  draft: Draft,
+  now: Moment,
+) -> Bool {
+  opaque
+
+  every starts: Moment {
+    if starts > now
+        and before.call_at(starts) is some(known)
+        and is_put_back(before, draft, known)
+        and not was_made(after, known.visit, now) {
+      has_exception(draft, known.visit) or is_back_as_usual(after, draft, known.visit, now)
+    }
+  }
+}
+
+// Whether the move behind this call has been withdrawn since the last edition, and its round has
+// the visit.
+pub spec fn is_put_back(published: Published, draft: Draft, call: Call) -> Bool {
+  (any id: Text {
+    draft.exceptions.row(id) is some(saved)
+      and saved.exception == :move(call.visit, call.slot)
+      and saved.withdrawn is some(stamp)
+      and published.latest() is some(edition)
+      and stamp.at >= edition.at
+  })
+    and draft.rounds.row(call.visit.series_id) is some(saved)
+    and saved.round.sails_on(call.visit.usual_date)
+    and any stop in saved.round.stops { stop.village_id == call.visit.village_id }
+}
+
+pub spec fn is_back_as_usual(published: Published, draft: Draft, visit: Visit, now: Moment) -> Bool {
+  any call: Call {
+    call.visit == visit
+      and call.slot.starts > now
+      and is_usual(draft, call)
+      and (published.call_at(call.slot.starts) == call or is_closed(draft, call.slot, now))
+  }
 }
 
 pub spec fn was_made(published: Published, visit: Visit, now: Moment) -> Bool {

@@ -45,9 +45,11 @@ test "through months of edits, the server publishes just what a plain model woul
     var season = Season { fjord: fjord(), dice: random.new(seed + change_of_clocks) }
     season.begin()
     while today() < change_of_clocks + 45 {
-      match season.dice.below(10) {
+      season.model.was_overdue = season.model.overdue(now())
+      match season.dice.below(11) {
         0 | 1 => season.pass_time()
         2 | 3 => season.settle_and_publish()
+        4 => season.change_and_take_back()
         else => season.edit_draft()
       }
     }
@@ -105,6 +107,14 @@ fn Season.edit_draft(edit self) {
   standing =
     @fjord.liv.send(Server.exception_log.list()).filter_map(it => it.verdict?.entry.exception)
   expect standing == @model.exceptions
+}
+
+// Chance alone would seldom withdraw an exception between its publishing and its day.
+fn Season.change_and_take_back(edit self) {
+  @change_visit()
+  @settle_and_publish()
+  newest = @fjord.verdicts().last() else return
+  @withdraw(newest) catch refusal { expect refusal.message.contains("usual time") }
 }
 
 fn Season.some_day(edit self) -> Int { today() + @dice.below(@one_of([2, 7, 21])) }
@@ -226,6 +236,8 @@ fn Season.cancel(edit self, standing: Standing) {
 }
 
 fn Season.replace(edit self, new: Exception) {
+  @model.withdrawn += @model.exceptions.filter(it => model.visit_in(it) == model.visit_in(new))
+  @model.was_overdue.retain(visit => visit != model.visit_in(new))
   @model.exceptions.retain(it => model.visit_in(it) != model.visit_in(new))
   @model.exceptions.push(new)
 }
@@ -233,6 +245,7 @@ fn Season.replace(edit self, new: Exception) {
 fn Season.withdraw(edit self, verdict: Verdict) {
   logged = @fjord.liv.send(Server.exception_log.list()).filter(it => it.verdict is not none)
   @fjord.liv.send(Server.exceptions.withdraw(Seen.of(verdict)))
+  @model.withdrawn.push(verdict.entry.exception)
   _ = @model.exceptions.remove(
     logged.find_where(it => it.entry == verdict.entry) else panic("unlisted")
   )
@@ -306,6 +319,7 @@ fn Season.publish(edit self, coming: [Call]) {
 
   @model.published = @model.published.filter(call => call.slot.starts <= now()) + coming
   @model.through = model.last_day(now())
+  @model.withdrawn.clear()
   @editions += 1
   for call in coming { @ever_told.add((call.visit.village_id, call.slot)) }
   @check_villages()

@@ -44,6 +44,8 @@ pub data Model {
   exceptions: List<Exception> = [],         // those that stand
   published: List<Call> = [],               // past ones too, in order, and with no notes
   through: Int = -1,                        // the last day that's published
+  withdrawn: List<Exception> = [],  // since it was last published
+  was_overdue: List<Visit> = [],  // a moment ago, which no edit of a round settles
 }
 
 pub fn last_day(now: Moment) -> Int { day_at(now) / 7 * 7 + 26 * 7 - 1 }
@@ -57,6 +59,7 @@ pub fn visit_in(exception: Exception) -> Visit? {
 
 // The coming calls, if the draft were published now. It's none if that has to be refused.
 pub fn Model.coming(self, now: Moment) -> List<Call>? {
+  if not @overdue(now).is_empty() { return none }
   usual = @usual(now)
   made = @published.filter(call => call.slot.starts <= now)
   var calls = usual.filter(call => {
@@ -103,6 +106,22 @@ pub fn Model.coming(self, now: Moment) -> List<Call>? {
   }
 
   calls
+}
+
+// The visits that were put back from their published calls, and have missed their usual times.
+pub fn Model.overdue(self, now: Moment) -> List<Visit> {
+  put_back = @published.filter(call => {
+    call.slot.starts > now
+      and @withdrawn.has(:move(call.visit, call.slot))
+      and not @exceptions.any(it => visit_in(it) == call.visit)
+  })
+
+  put_back.map(call => copy call.visit).filter(visit => {
+    match @usual(visit.usual_date.start_of_day()).first_where(it => it.visit == visit) {
+      some(usual) => usual.slot.starts <= now
+      none => @was_overdue.has(visit)
+    }
+  })
 }
 
 // What the rounds alone would do, from the start of today.

@@ -1,12 +1,15 @@
 // Vik's visit on Tuesday the 2nd is put off to Friday the 5th, and that's published. On Monday the
 // librarian puts it back.
+import calls { Seen }
 import test_tabs { css }
 import server/scenarios { anonymous }
+import ../share/round { Round }
 import ../share/wording
 import ./exception_log
-import ./fjord { Fjord, on, published_fjord, skip_to }
+import ./fjord { Fjord, march, on, published_fjord, skip_to, weekly }
 import ./main { play }
 import ./review
+import ./rounds
 import ./timetable
 
 fn put_off() -> Fjord {
@@ -84,5 +87,98 @@ test "the flag goes if the boat makes the published call" with scenarios, test_t
     expect notices(f).is_empty()
     f.publish()
     expect anonymous().send(Server.timetable.village(f.vik)).is_here
+  })
+}
+
+type Withdrawal = at_once | after_another_move | after_canceling
+
+type RoundEdit = no_edit | renamed | earlier | monday | thursday | without_vik | removed
+
+fn edit_the_round(f: Fjord, how: RoundEdit) {
+  listed = copy f.liv.send(Server.rounds.pattern()).rounds[0]
+  f.edit_round(listed.id, match how {
+    :no_edit => return
+    :renamed => Round { ..listed.round, name: "The Tuesday round" }
+    :earlier => weekly(:tuesday, [(f.vik, "08:00"), (f.nes, "12:00")])
+    :monday => Round { ..listed.round, weekday: :monday }
+    :thursday => Round { ..listed.round, weekday: :thursday }
+    :without_vik => weekly(:tuesday, [(f.nes, "12:00")])
+    :removed => return f.liv.send(Server.rounds.remove(Seen.of(listed)))
+  })
+}
+
+fn is_held_up(f: Fjord) -> Bool {
+  f.sverre.send(Server.review.of_draft()).refusal?.contains("has problems") == true
+}
+
+test "however a move is withdrawn, only the librarian can take the village's visit away"
+    with scenarios {
+  (how, later_edit, day) = (each(Withdrawal.all), each(RoundEdit.all), each(2, 3))
+  play(() => {
+    f = put_off()
+    if how is :after_another_move { f.move(f.vik, 5, on(6, "10:00")) }
+    if how is :after_canceling { f.cancel(f.vik, 5) }
+    f.withdraw_last()
+    skip_to(day, "10:00")
+    expect is_held_up(f)
+
+    // A round's edits say nothing about a time that has passed.
+    edit_the_round(f, later_edit)
+    expect is_held_up(f) and f.standing(f.vik, 5).call.slot.date() == march(5)
+
+    // On the day itself, an exception to a visit that its round has lost is flagged for that.
+    f.cancel(f.vik, 5, "No crew")
+    if f.verdicts()[0].fate is :stranded { f.withdraw_last() }
+    f.publish()
+  })
+}
+
+test "a visit that its round loses in good time goes as any other does" with scenarios {
+  (how, is_withdrawn_first) = (each(RoundEdit.all), each(false, true))
+  play(() => {
+    f = put_off()
+    if is_withdrawn_first { f.withdraw_last() }
+    edit_the_round(f, how)
+    if not is_withdrawn_first { f.withdraw_last() }
+    skip_to(3, "10:00")
+    expect is_held_up(f) == (how is :no_edit | :renamed | :earlier)
+  })
+}
+
+test "a round's new time that passes unpublished isn't blamed on a move" with scenarios {
+  play(() => {
+    f = published_fjord()
+    match each("no move", "never published", "published and put back") {
+      "no move" => {}
+      "never published" => {
+        f.move(f.vik, 2, on(5, "10:00"))
+        f.withdraw_last()
+      }
+      else => {
+        f.move(f.vik, 2, on(5, "10:00"))
+        f.move(f.vik, 5, on(2, "10:00", "As usual"))
+        f.publish()
+        f.withdraw_last()
+        skip_to(1, "11:00")
+        f.publish()
+      }
+    }
+
+    edit_the_round(f, :earlier)
+    skip_to(2, "09:00")
+    expect notices(f)[0] == "Canceled Tue 2 Mar"
+    f.publish()
+  })
+}
+
+test "the flag goes if the round gets a later time that day" with scenarios {
+  play(() => {
+    f = put_back()
+    skip_to(2, "10:30")
+    id = copy f.liv.send(Server.rounds.pattern()).rounds[0].id
+    f.edit_round(id, weekly(:tuesday, [(f.nes, "12:00"), (f.vik, "14:00")]))
+    expect not is_held_up(f) and notices(f)[0] == "Moved Fri 5 Mar to Tue 2 Mar"
+    skip_to(2, "14:00")
+    expect is_held_up(f)
   })
 }

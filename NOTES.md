@@ -2,7 +2,6 @@
 
 ## Open questions
 - **Can the boat sail during a closure?** We say yes: a closure only stops calls, and its days count as sailing time. After a repair, the skipper has to judge whether the first call is in reach.
-- **What if a visit is put back as usual, and that time passes before it's published?** The village then loses the visit. It's told so, and the skipper reads that notice, but nothing is flagged. The same goes for a round's new weekday or time. Both could stop publishing instead, as a missed move does.
 - **Can a published reason for canceling be corrected?** Not now. Residents see the first one until the visit's time has passed, even if it's canceled again with another. A moved or an extra visit's reason can be corrected.
 - **What if the server's clock is put back?** We trust it. A visit that was made in the meantime then counts as still to come, and can be canceled. Publishing could be refused while the clock is behind the last edition, but a clock that had been too far ahead would then block it.
 - **May an admin make a skipper of themselves?** They can't change their own role, but nothing stops them from inviting a second address of their own as skipper.
@@ -24,6 +23,7 @@ The timetable:
 4. The skipper publishes just the draft that they were looking at, with just the notices that they read.
 5. A visit that has begun never changes, and no visit is added in the past.
 6. No exception is lost silently. It takes effect, or it's flagged, or someone withdraws it and that's recorded.
+7. Withdrawing a move never costs a village its visit just because the skipper published late.
 
 ## Other rules
 - All times are Norwegian, wherever the reader is. Sailing time is real time, so the night when the clocks go forward is an hour shorter.
@@ -40,6 +40,8 @@ The timetable:
 - A visit can be moved out of a closure, but not into one, into the past, or beyond the timetable's end. A move or a cancellation can't be withdrawn if the visit has no usual time to go back to.
 - An exception stays with its visit when the round gets new times. If the round no longer makes that visit, or a closure covers its new time, it's flagged and nothing can be published until the librarian settles it.
 - An exception whose time passes before it's published has no effect, and is flagged until it's withdrawn. It only stops publishing if its visit is still to be made. That visit then stays in the plan, where it can be moved or canceled.
+- If a published move is withdrawn to put a visit back, and its usual time passes unpublished while its published call is still to come, it's flagged and stops publishing. That holds too if the move was replaced first, by another move or a cancellation that was then withdrawn. The visit stays in the plan at the time that residents know, until the librarian cancels it or moves it, even to that same time. The flag goes if the published call begins first, or if its round gets a later time that day. No other edit of the round settles it.
+- A round's new weekday or time that passes unpublished cancels that visit, with a notice but no flag. So does a round that loses a put-back visit before its usual time.
 - A visit can take over a published call, as when one round replaces another, or a move is kept as an extra visit. Canceling the visit then gives the village its reason for that call, and is flagged if the boat makes the call anyway.
 - An exception is over once it has nothing left to do. So canceling an extra visit is over as soon as residents don't expect that visit, even if its day is still to come.
 - If time passes and the same draft would bring different notices, the skipper has to read it again.

@@ -24,12 +24,14 @@ Proved of every change to what's published (src/guarantees.stet):
 - Each new notice is about a time that its village has lost or gained. Every lost time gets one, and so does every gained time in the weeks that were already published.
 - A move or an extra visit that stands has its call, unless its time has passed or its visit has been made. A visit that's canceled or moved gets no call but one that an exception asks for, and no coming call touches a closure that hasn't ended.
 - Each of the rounds' coming visits is made, to the timetable's end, unless it has been made already or an exception or a closure is about it. There's no other call, and no visit that has been made gets another.
+- If a coming call's move has been withdrawn since the last edition, and its round has the visit, the visit is published at its usual time, unless an exception or a closure is about it. So it can't be lost by publishing after that time.
 - It's one new edition, with the draft's revision and villages.
 
 Proved of the functions that decide:
 - Publishing only succeeds for the revision and the last day that the skipper agreed to, and for notices with the fingerprint that they agreed to. That different notices have different fingerprints, and that the page shows what it sends back, is only tested.
 - Every exception that stands gets a verdict, and is in effect, over or flagged. A move or an extra visit is only over if its call was published and has begun. A cancellation is only over if its visit has no published call, of its own or taken over from another visit, and no round would still make it. Finding the call that it took over is only tested. A closure is only over once its last day has passed, and if no call that began after it was entered was published for its days.
 - An exception never hides a visit that a village is waiting for: it stays in the draft, as a call or as canceled, unless it's flagged because its round has lost it. A move or a cancellation that can still take effect, or that missed its time while the village waits, can only be withdrawn if the visit has a usual time to go back to.
+- A visit that's put back from a published move has a usual time that's still to come, or else it's flagged and stays in the draft at its published time. That the flag outlasts a later edit of its round is only tested.
 - A round sails on the first of its weekdays from its start, and then by its rhythm until its end.
 - The draft has no leg flagged just when the boat can sail them all, beginning at its last call, and with enough notice.
 

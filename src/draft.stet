@@ -5,15 +5,17 @@ import ../share/exception { Entry, Exception, Reason }
 import ../share/round { ListedRound, Round }
 import ../share/sailing { Crossing, SailingMinutes }
 import ../share/village { ListedVillage, Village }
-import ../share/visit { Call }
+import ../share/visit { Call, Slot, Visit }
 import ./forecast
 import ./forecast { Facts, Forecast }
+import ./guarantees
 import ./published { Published }
 import ./tables { has_rows_of }
 
 // A row wraps what the page sends, so that a caller can't set a field that's added to it later.
 pub data SavedVillage { village: Village }
 pub data SavedRound { round: Round }
+pub data SavedVisit { visit: Visit }
 
 // Who did something, by their account's id, and when.
 pub data Stamp { by: Text, at: Moment }
@@ -48,6 +50,9 @@ pub data Draft {
   rounds: store.Table<Text, SavedRound> = store.Table(),  // by id
   exceptions: store.Table<Text, SavedException, store.InMemory, ExceptionIndexes> = store.Table(),
   revision: Int = 0,  // goes up with each edit
+
+  // The visits that were overdue when a round was last edited, and haven't been settled since.
+  overdue: List<SavedVisit> = [],
 }
 
 pub Draft is store.Tables
@@ -146,6 +151,7 @@ pub fn Draft.add_exception(
   made: Stamp,
   stands_for: Call? = none,
 ) {
+  @overdue.retain(saved => saved.visit != exception.visit())
   @exceptions.insert(id, SavedException {
     exception,
     reason,
@@ -160,6 +166,33 @@ pub fn Draft.withdraw(edit self, id: Str, stamp: Stamp) {
   if saved.withdrawn is none {
     @exceptions.put(id, SavedException { ..saved, withdrawn: stamp })
   }
+}
+
+// The moves that have been withdrawn since then, to put their visits back. One that its round has
+// lost has nowhere to go back to, unless it was overdue already.
+fn Draft.put_back(self, since: Moment) -> List<(Visit, Slot)> {
+  claim every id: Text {
+    if @exceptions.row(id) is some(saved)
+        and saved.exception is :move(visit, slot)
+        and saved.withdrawn is some(stamp)
+        and stamp.at >= since
+        and (@is_in_its_round(visit) or @overdue.has(SavedVisit { visit })) {
+      result.has((visit, slot))
+    }
+  }
+
+  @exceptions.all().to_list().filter_map(((_, saved)) => {
+    :move(visit, slot) = saved.exception else return none
+    withdrawn = try saved.withdrawn
+    if withdrawn.at < since { return none }
+    if @is_in_its_round(visit) or @overdue.has(SavedVisit { visit }) { (visit, slot) } else { none }
+  })
+}
+
+fn Draft.is_in_its_round(self, visit: Visit) -> Bool {
+  @rounds.get(visit.series_id)?.round is some(round)
+    and round.sails_on(visit.usual_date)
+    and round.stops.any(stop => stop.village_id == visit.village_id)
 }
 
 // Whether the facts have just its rounds, and the exceptions that stand.
@@ -178,15 +211,22 @@ pub spec fn Draft.is_listed_by(self, facts: Facts) -> Bool {
 
 pub fn Draft.facts(self, published: Published, now: Moment) -> Facts {
   claim @is_listed_by(result)
+  claim every call: Call {
+    if guarantees.is_put_back(published, self, call) {
+      result.put_back.has((call.visit, call.slot))
+    }
+  }
 
+  published_at = published.latest()?.at else now
   Facts {
     rounds: @listed_rounds(),
     crossings: @crossings(),
     exceptions: @entries(),
+    put_back: @put_back(published_at),
     published: published.all_calls(),
     now,
     // What's published is never cut short, even if the clock is put back.
-    through: forecast.last_day(max(now, published.latest()?.at else now)),
+    through: forecast.last_day(max(now, published_at)),
   }
 }
 
@@ -201,11 +241,13 @@ pub fn Draft.is_same_as(self, before: Draft) -> Bool {
       and has_rows_of(@sailing_times, before.sailing_times)
       and has_rows_of(@rounds, before.rounds)
       and has_rows_of(@exceptions, before.exceptions)
+      and @overdue == before.overdue
   }
 
-  Draft { villages, sailing_times, rounds, exceptions, revision: _ } = self
+  Draft { villages, sailing_times, rounds, exceptions, overdue, revision: _ } = self
   villages.all_changes(before.villages, (_, _, _) => false)
     and sailing_times.all_changes(before.sailing_times, (_, _, _) => false)
     and rounds.all_changes(before.rounds, (_, _, _) => false)
     and exceptions.all_changes(before.exceptions, (_, _, _) => false)
+    and overdue == before.overdue
 }

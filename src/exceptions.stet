@@ -22,7 +22,9 @@ export mutation move(user: User, edit db: State, edit tx: Tx, seen: Seen<Standin
   access.permit(user, :edit_draft)
   standing = check_standing(db, seen, tx.now)
   (which, slot) = (copy standing.call.visit, open_slot(db, to, tx.now))
-  if standing.exception_id is none and slot == standing.call.slot {
+  if standing.exception_id is none
+      and slot == standing.call.slot
+      and not is_overdue(db, standing, tx.now) {
     fail calls.invalid("That's when it is already. Choose another date or time.")
   }
 
@@ -88,6 +90,10 @@ export mutation keep_as_extra(user: User, edit db: State, edit tx: Tx, seen: See
 
   extra = extra_visit(tx.new_id(), lost.village_id, slot)
   record(edit db, edit tx, verdict.entry.id, extra, verdict.entry.reason)
+}
+
+fn is_overdue(db: State, standing: Standing, now: Moment) -> Bool {
+  db.draft.forecast(db.published, now).overdue.has(standing.call)
 }
 
 fn extra_visit(id: Str, village_id: Str, slot: Slot) -> Exception {

@@ -22,8 +22,9 @@ pub fn last_day(now: Moment) -> Date {
 pub data Facts {
   rounds: List<ListedRound>,
   crossings: List<Crossing>,
-  exceptions: List<Entry> = [],  // at most one for each visit
-  published: List<Call> = [],    // past ones too, in order
+  exceptions: List<Entry> = [],        // at most one for each visit
+  put_back: List<(Visit, Slot)> = [],  // the moves that have been withdrawn since the last edition
+  published: List<Call> = [],          // past ones too, in order
   now: Moment,
   through: Date,
 }
@@ -32,13 +33,16 @@ pub data Forecast {
   calls: List<Call>,       // those still to begin, in order
   called_off: List<Call>,  // the calls that won't be made, each with the reason as its note
   usual: List<Call>,       // the coming calls that the rounds alone would make
+  overdue: List<Call>,     // the published calls whose visits weren't put back in time
   verdicts: List<Verdict>,
   bad_legs: List<BadLeg>,
   through: Date,
 }
 
 pub fn Forecast.has_problems(self) -> Bool {
-  not @bad_legs.is_empty() or @verdicts.any(verdict => verdict.fate.stops_publishing)
+  not @bad_legs.is_empty()
+    or not @overdue.is_empty()
+    or @verdicts.any(verdict => verdict.fate.stops_publishing)
 }
 
 // Returns none if the visit has begun, or isn't in the draft.
@@ -138,6 +142,11 @@ pub fn of(facts: Facts) -> Forecast {
   }
 
   claim every call in result.usual {
+    call.slot.starts > facts.now
+      and is_usual(call, facts.rounds, oslo.date(facts.now), facts.through)
+  }
+
+  claim every call in result.usual {
     result.calls.has(call)
       or facts.is_closed(call.slot)
       or any entry in facts.exceptions { entry.exception.visit() == call.visit }
@@ -152,6 +161,17 @@ pub fn of(facts: Facts) -> Forecast {
           or result.calls.any(call => call.visit == known.visit)
           or result.called_off.any(call => call.visit == known.visit)
       }
+    }
+  }
+
+  // A visit that's put back has a usual time to go to. If not, it's flagged, and stays at the time
+  // that residents know.
+  claim every known in facts.published {
+    if facts.put_back.has((known.visit, known.slot))
+        and facts.is_open(known)
+        and (every entry in facts.exceptions { entry.exception.visit() != known.visit }) {
+      result.usual.any(call => call.visit == known.visit)
+        or (result.overdue.has(known) and result.calls.has(known))
     }
   }
 
@@ -192,9 +212,12 @@ pub fn of(facts: Facts) -> Forecast {
     if facts.is_open(call) { coming.has(call) }
   }
 
-  waiting = left_waiting(facts.published, verdicts, coming)
+  overdue = overdue_calls(facts, setting, coming)
+  waiting = left_waiting(facts.published, verdicts, coming) + overdue
   prove every call in waiting { facts.is_open(call) }
-  prove waiting.is_empty() or verdicts.any(verdict => verdict.fate.stops_publishing)
+  prove waiting.is_empty()
+    or not overdue.is_empty()
+    or verdicts.any(verdict => verdict.fate.stops_publishing)
   calls = apply(applied, coming, waiting)
   prove every entry in applied { facts.exceptions.has(entry) }
   prove every entry in applied {
@@ -226,6 +249,7 @@ pub fn of(facts: Facts) -> Forecast {
     bad_legs: reach.bad_legs(voyage(facts, calls), facts.crossings, facts.published, facts.now),
     calls,
     usual: coming,
+    overdue,
     verdicts,
     through: facts.through,
   }
@@ -327,6 +351,17 @@ fn left_waiting(published: [Call], verdicts: [Verdict], usual: [Call]) -> List<C
   missed = verdicts.filter(verdict => verdict.fate is :missed)
   published.filter(known => {
     missed.any(verdict => verdict.entry.exception.visit() == known.visit)
+      and not usual.any(call => call.visit == known.visit)
+  })
+}
+
+// A visit that's put back is overdue if its usual time passes before that's published. It too stays
+// at the time that residents know, until it's moved or canceled, or the boat makes that call.
+fn overdue_calls(facts: Facts, setting: Setting, usual: [Call]) -> List<Call> {
+  facts.published.filter(known => {
+    facts.put_back.any(((visit, slot)) => visit == known.visit and slot == known.slot)
+      and not setting.has_begun(known.visit)
+      and not has_exception(known, facts.exceptions)
       and not usual.any(call => call.visit == known.visit)
   })
 }

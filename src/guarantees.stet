@@ -248,7 +248,7 @@ pub spec fn keeps_put_back_visits(
 }
 
 // Whether the move behind this call has been withdrawn since the last edition, and its round has
-// the visit.
+// the visit, or had it when its usual time passed.
 pub spec fn is_put_back(published: Published, draft: Draft, call: Call) -> Bool {
   (any id: Text {
     draft.exceptions.row(id) is some(saved)
@@ -257,12 +257,18 @@ pub spec fn is_put_back(published: Published, draft: Draft, call: Call) -> Bool 
       and published.latest() is some(edition)
       and stamp.at >= edition.at
   })
-    and draft.rounds.row(call.visit.series_id) is some(saved)
-    and saved.round.sails_on(call.visit.usual_date)
-    and any stop in saved.round.stops { stop.village_id == call.visit.village_id }
+    and (draft.overdue.any(saved => saved.visit == call.visit)
+      or (draft.rounds.row(call.visit.series_id) is some(saved)
+        and saved.round.sails_on(call.visit.usual_date)
+        and any stop in saved.round.stops { stop.village_id == call.visit.village_id }))
 }
 
-pub spec fn is_back_as_usual(published: Published, draft: Draft, visit: Visit, now: Moment) -> Bool {
+pub spec fn is_back_as_usual(
+  published: Published,
+  draft: Draft,
+  visit: Visit,
+  now: Moment,
+) -> Bool {
   any call: Call {
     call.visit == visit
       and call.slot.starts > now

@@ -270,6 +270,9 @@ fn Season.settle(edit self) {
     )
   }
 
+  expect found.overdue.map(call => copy call.visit) == @model.overdue(now())
+  if found.overdue.first() is some(call) { return @cancel_call(call) }
+
   leg = copy found.legs.first()?.first else panic("nothing is flagged")
   if leg.leg is not :timed(0..=20, _) {
     return @set_time(leg.from.visit.village_id, leg.to.visit.village_id, 20)
@@ -282,9 +285,13 @@ fn Season.settle(edit self) {
     return
   }
 
-  days = @fjord.liv.send(Server.plan.week(date_of(day_at(leg.to.slot.starts)))).days
+  @cancel_call(leg.to)
+}
+
+fn Season.cancel_call(edit self, call: Call) {
+  days = @fjord.liv.send(Server.plan.week(date_of(day_at(call.slot.starts)))).days
   planned = days.flat_map(day => day.calls.map(it => copy it.standing))
-  @cancel(planned.first_where(it => it.call == leg.to) else panic("it isn't in the plan"))
+  @cancel(planned.first_where(it => it.call == call) else panic("it isn't in the plan"))
 }
 
 // ## The skipper

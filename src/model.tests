@@ -44,8 +44,8 @@ pub data Model {
   exceptions: List<Exception> = [],         // those that stand
   published: List<Call> = [],               // past ones too, in order, and with no notes
   through: Int = -1,                        // the last day that's published
-  withdrawn: List<Exception> = [],  // since it was last published
-  was_overdue: List<Visit> = [],  // a moment ago, which no edit of a round settles
+  withdrawn: List<Exception> = [],          // since it was last published
+  was_overdue: List<Visit> = [],            // a moment ago, which no edit of a round settles
 }
 
 pub fn last_day(now: Moment) -> Int { day_at(now) / 7 * 7 + 26 * 7 - 1 }

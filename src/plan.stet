@@ -142,6 +142,7 @@ fn marks(planned: Forecast, today: Date) -> List<WeekMark> {
     WeekMark {
       monday,
       is_flagged: verdicts.any(it => it.fate.stops_publishing)
+        or planned.overdue.any(call => call.slot.date().monday() == monday)
         or planned.bad_legs.any(bad => bad.to.slot.date().monday() == monday),
       has_exception: not verdicts.is_empty(),
     }

@@ -3,6 +3,7 @@ import time { Date }
 import server/backend { Now, User }
 import ../share/exception { Verdict }
 import ../share/reach { BadLeg }
+import ../share/visit { Call }
 import ./access
 import ./forecast { Forecast }
 import ./state { State }
@@ -19,7 +20,12 @@ pub data FlaggedException {
   may_withdraw: Bool,
 }
 
-pub data Problems { legs: List<LegProblem>, exceptions: List<FlaggedException> }
+// `overdue` has the published calls whose visits weren't put back in time.
+pub data Problems {
+  legs: List<LegProblem>,
+  exceptions: List<FlaggedException>,
+  overdue: List<Call>,
+}
 
 export query list(user: User, db: State, now: Now) -> Problems {
   planned = access.draft(db, user).forecast(db.published, now)
@@ -32,6 +38,7 @@ export query list(user: User, db: State, now: Now) -> Problems {
       may_keep_as_extra: verdict.orphaned_call(now) is not none,
       may_withdraw: planned.why_not_withdraw(verdict) is none,
     }),
+    overdue: planned.overdue,
   }
 }
 

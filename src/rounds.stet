@@ -5,7 +5,7 @@ import server/backend { Now, Tx, User }
 import ../share/round { ListedRound, Round, Stops }
 import ./access
 import ../share/oslo
-import ./draft { Draft, SavedRound }
+import ./draft { Draft, SavedRound, SavedVisit }
 import ./state { State }
 import ./villages
 
@@ -24,19 +24,34 @@ export mutation add(user: User, edit db: State, edit tx: Tx, round: Round) -> Te
   id
 }
 
-export mutation update(user: User, edit db: State, id: Text, change: Edit<Round>) -> Round {
+export mutation update(
+  user: User,
+  edit db: State,
+  edit tx: Tx,
+  id: Text,
+  change: Edit<Round>,
+) -> Round {
   access.permit(user, :edit_draft)
   round = checked(db.draft, change.over(find(db.draft, id)))
+  keep_overdue(edit db, tx.now)
   db.draft.rounds.put(id, SavedRound { round })
   round
 }
 
-export mutation remove(user: User, edit db: State, seen: Seen<ListedRound>) {
+export mutation remove(user: User, edit db: State, edit tx: Tx, seen: Seen<ListedRound>) {
   access.permit(user, :edit_draft)
   id = seen.value.id
   round = db.draft.rounds.get(id)?.round else return
   seen.check_unchanged(ListedRound { id, round })
+  keep_overdue(edit db, tx.now)
   db.draft.rounds.remove(id)
+}
+
+// An edit says nothing about a time that has passed. So a visit that has missed its usual time
+// stays flagged, though its round may no longer show that it had one.
+fn keep_overdue(edit db: State, now: Moment) {
+  db.draft.overdue =
+    db.draft.forecast(db.published, now).overdue.map(call => SavedVisit { visit: call.visit })
 }
 
 fn find(draft: Draft, id: Str) -> Round {

@@ -3,6 +3,7 @@ import calls
 import icons { Icon }
 import ../../share/village
 import ../../share/village { ListedVillage }
+import ../../share/visit { Call }
 import ../../share/wording
 import ../../src/exceptions
 import ../../src/problems { FlaggedException, LegProblem, Problems }
@@ -10,7 +11,7 @@ import ./exception_words
 import ./sailing_chart { SailingTimeEditor }
 
 pub view ProblemList(problems: Problems, villages: List<ListedVillage>, may_edit: Bool) {
-  live count = problems.legs.size + problems.exceptions.size
+  live count = problems.legs.size + problems.exceptions.size + problems.overdue.size
 
   if @count > 0 {
     <aside class="problems" aria-label="Problems">
@@ -18,6 +19,9 @@ pub view ProblemList(problems: Problems, villages: List<ListedVillage>, may_edit
       <ul class="list">
         for flagged in problems.exceptions key flagged.verdict.entry.id {
           <ExceptionProblem flagged={flagged} villages={villages} may_edit={may_edit}/>
+        }
+        for call in problems.overdue key call.visit {
+          <OverdueProblem call={call} villages={villages}/>
         }
         for problem in problems.legs key problem.first.to.visit {
           <LegProblemRow problem={problem} villages={villages} may_edit={may_edit}/>
@@ -74,6 +78,21 @@ view LegProblemRow(problem: LegProblem, villages: List<ListedVillage>, may_edit:
         on.close={@is_entering = false}
       />
     }
+  </li>
+}
+
+view OverdueProblem(call: Call, villages: List<ListedVillage>) {
+  live name = village.name_in(villages, call.visit.village_id)
+
+  <li>
+    <div>
+      <strong>"{@name} wasn't put back to {wording.day(call.visit.usual_date)} in time"</strong>
+      <small>
+        "That time passed before it was published, and the village still expects the boat on "
+        "{wording.when(call.slot)}. Cancel the visit, or move it, even to that same time."
+      </small>
+    </div>
+    <a class="button small" href="/plan?week={call.slot.date()}">"Show the week"</a>
   </li>
 }
 

@@ -48,3 +48,33 @@ pub proof fn draft_is_followed(
     }
   }
 }
+
+pub proof fn put_back_visits_are_kept(
+  before: Published,
+  after: Published,
+  draft: Draft,
+  facts: Facts,
+  planned: Forecast,
+) {
+  require before.is_listed_by(facts.published) and draft.is_listed_by(facts)
+  require every call: Call {
+    if is_put_back(before, draft, call) { facts.put_back.has((call.visit, call.slot)) }
+  }
+
+  require identical(planned, forecast.of(facts)) and not planned.has_problems()
+  require after.has_same_past(before, facts.now) and after.has_just_coming(planned.calls, facts.now)
+  claim keeps_put_back_visits(before, after, draft, facts.now)
+
+  prove every call in planned.usual {
+    has_exception(draft, call.visit) or is_back_as_usual(after, draft, call.visit, facts.now)
+  } by {
+    prove is_usual(draft, call) and call.slot.starts > facts.now
+    prove is_closed(draft, call.slot, facts.now) == facts.is_closed(call.slot)
+  }
+
+  prove every known in facts.published {
+    if known.slot.starts > facts.now and not was_made(after, known.visit, facts.now) {
+      facts.is_open(known)
+    }
+  }
+}

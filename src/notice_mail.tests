@@ -8,7 +8,7 @@ import ./people { invited }
 import ./handover
 import ./homes
 
-fn mails_to(name: Str, since: Checkpoint) -> List<Text> {
+pub fn mails_to(name: Str, since: Checkpoint) -> List<Text> {
   sent = since.outgoing_calls("MAIL {name}@example.com")
   List.filled_by(sent.size, i => copy last_as_reply(sent[..i + 1]).body)
 }

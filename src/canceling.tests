@@ -10,10 +10,10 @@ import ./problems
 import ./rounds
 import ./timetable
 
-type Handover = same_round | new_round | new_time | new_weekday | next_round | kept_as_extra
+pub type Handover = same_round | new_round | new_time | new_weekday | next_round | kept_as_extra
 
 // Publishes a call at Vik on Tuesday the 9th, and hands it over. Returns its day in the draft.
-fn hand_over(f: Fjord, how: Handover) -> Int {
+pub fn hand_over(f: Fjord, how: Handover) -> Int {
   tuesdays = weekly(:tuesday, [(f.vik, "10:00")])
   id = f.liv.send(Server.rounds.add(tuesdays))
   if how is :kept_as_extra { f.move(f.vik, 9, on(9, "11:00")) }
@@ -37,7 +37,7 @@ fn hand_over(f: Fjord, how: Handover) -> Int {
   if how is :new_weekday { 10 } else { 9 }
 }
 
-fn reason_for_the_9th(f: Fjord) -> Text? {
+pub fn reason_for_the_9th(f: Fjord) -> Text? {
   changes = anonymous().send(Server.timetable.village(f.vik)).changes
   changes.first_where(it => it.now is none and it.was.any(slot => slot.date() == march(9)))?.reason
 }

@@ -1,13 +1,20 @@
 // Correcting the reason that a village has been given for a canceled call.
+import calls { Seen }
+import random
 import test_tabs { css, open_tab }
 import server/scenarios { checkpoint, set_peer, stored_rows, wait }
 import ../share/exception { Reason }
+import ../share/notice { Change }
 import ./account { joined }
+import ./canceling { hand_over, Handover, reason_for_the_9th }
+import ./exception_log
 import ./exceptions
-import ./fjord { changes_at, Fjord, march, published_fjord }
+import ./fjord { changes_at, Fjord, fjord, march, on, published_fjord, skip_to, weekly }
 import ./homes
 import ./main { play }
 import ./notice_mail { mails_to }
+import ./review
+import ./rounds
 
 fn reasons_at(village_id: Str) -> List<Text> {
   changes_at(village_id).filter(it => it.kind() is :canceled).map(it => copy it.reason)
@@ -86,5 +93,181 @@ test "a mail that's still waiting gives the corrected reason" with scenarios {
     wait(20m)
     expect mails_to("ragna", since).map(body => Text(body.lines()[0]))
       == ["Canceled: Tue 16 Mar, 10:00–11:00. No crew"]
+  })
+}
+
+// ## Any order of edits
+
+// What the draft has for Vik's visit on the 16th. `excuses` has each reason that a closure has had.
+type Story {
+  fjord: Fjord,
+  cancellation: Reason? = none,
+  is_moved: Bool = false,  // to the 25th
+  closure: Reason? = none,
+  excuses: List<Text> = [],
+  is_in_round: Bool = true,
+}
+
+test "each publishing gives a canceled line the reason of whatever then takes its call away"
+    with scenarios {
+  set_time_limit(5m)
+  seed = each(1..=16)
+  play(() => {
+    var story = Story { fjord: published_fjord() }, dice = random.new(seed)
+    for step in 0..60 {
+      if dice.below(3) == 0 {
+        story.publish()
+        continue
+      }
+
+      before = changes_at(story.fjord.vik)
+      story.edit_draft(dice.below(8), Reason(if dice.below(5) == 0 { "" } else { "Reason {step}" }))
+      expect changes_at(story.fjord.vik) == before
+    }
+  })
+}
+
+fn Story.withdraw(self, is_closure: Bool) {
+  log = @fjord.liv.send(Server.exception_log.list()).filter_map(it => copy it.verdict)
+  verdict = log.first_where(it => (it.entry.exception is :closure(_, _)) == is_closure) else return
+  @fjord.liv.send(Server.exceptions.withdraw(Seen.of(verdict)))
+}
+
+fn Story.edit_draft(edit self, choice: Int, reason: Reason) {
+  (f, day) = (copy @fjord, if @is_moved { 25 } else { 16 })
+  match choice {
+    0 | 1 if @is_in_round => {
+      if @cancellation is not none { @withdraw(false) }
+      @cancellation = none
+      if f.standing(f.vik, day).is_off { return }
+      f.cancel(f.vik, day, reason)
+      (@cancellation, @is_moved) = (reason, false)
+    }
+    2 if @is_in_round => {
+      f.move(f.vik, day, on(25, "10:00"))
+      (@cancellation, @is_moved) = (none, true)
+    }
+    3 => {
+      @withdraw(true)
+      close(f, reason)
+      @closure = reason
+      @excuses.push(reason)
+    }
+    4 => {
+      @withdraw(true)
+      @closure = none
+    }
+    5 => @edit_round(if @is_in_round and reason.size % 2 == 0 { "09:00" } else { "10:00" })
+    else => {
+      @withdraw(false)
+      (@cancellation, @is_moved) = (none, false)
+      if choice == 7 { @edit_round(none) }
+    }
+  }
+}
+
+fn Story.edit_round(edit self, arrives: Str?) {
+  var stops: List<(Text, Text)> = [(@fjord.nes, "12:00")]
+  if arrives is some(time) { stops.insert(0, (@fjord.vik, time)) }
+  @fjord.edit_round(@fjord.liv.send(Server.rounds.pattern()).rounds[0].id, weekly(:tuesday, stops))
+  @is_in_round = arrives is not none
+}
+
+fn Story.lines(self) -> List<Change> {
+  changes_at(@fjord.vik).filter(line => {
+    line.now is none and line.was.any(slot => [march(16), march(25)].has(slot.date()))
+  })
+}
+
+fn Story.publish(self) {
+  (before, read) = (@lines(), @fjord.sverre.send(Server.review.of_draft()))
+  if read.refusal is some(why) {
+    expect why.contains("already published")
+    return
+  }
+
+  @fjord.publish()
+  var corrected = 0
+  for line in @lines() {
+    showed = before.first_where(it => line.was.all(slot => it.was.has(slot)))?.reason
+    expect line.reason == (@cause(line, showed) else showed else "")
+    if showed is some(reason) and reason != line.reason { corrected += 1 }
+  }
+
+  expect read.other_edits.count(it => it.starts_with("Vik's canceled visit")) == corrected
+}
+
+// A closure also answers for a call on its days that's gone anyway, if a closure was blamed for it.
+fn Story.cause(self, line: Change, showed: Text?) -> Text? {
+  if @cancellation is some(reason) { return reason }
+  closure = try @closure
+  if @is_in_round and not @is_moved { return closure }
+  is_blamed = showed is not some(reason) or @excuses.has(reason)
+  if is_blamed and line.was.any(slot => slot.date() == march(16)) { closure } else { none }
+}
+
+test "a reason can be corrected after its call has passed to another round" with scenarios {
+  (how, is_closure) = (each(Handover.all), each(false, true))
+  if is_closure and how is :kept_as_extra { return }  // It would flag the extra visit.
+  play(() => {
+    f = fjord()
+    day = hand_over(f, how)
+    for reason in [Reason("Gale"), Reason("No crew")] {
+      if is_closure {
+        if reason != "Gale" { f.withdraw_last() }
+        f.liv.send(Server.exceptions.close(march(8), march(12), reason))
+      } else {
+        // An extra visit's cancellation is over once it's published, so it's added afresh.
+        if reason != "Gale" and how is :kept_as_extra {
+          f.liv.send(Server.exceptions.add_visit(f.vik, on(9, "11:00")))
+        } else if reason != "Gale" {
+          f.withdraw_last()
+        }
+
+        f.cancel(f.vik, day, reason)
+      }
+
+      f.publish()
+      expect reason_for_the_9th(f) == reason
+    }
+  })
+}
+
+test "a closure isn't blamed for a call that was gone already" with scenarios {
+  is_extra = each(false, true)
+  play(() => {
+    f = published_fjord()
+    if is_extra {
+      f.liv.send(Server.exceptions.add_visit(f.vik, on(17, "10:00")))
+      f.publish()
+      f.cancel(f.vik, 17, "Author ill")
+    } else {
+      f.liv.send(Server.rounds.remove(Seen.of(f.liv.send(Server.rounds.pattern()).rounds[0])))
+    }
+
+    f.publish()
+    before = reasons_at(f.vik)
+    f.liv.send(Server.exceptions.close(march(if is_extra { 17 } else { 16 }), march(21), "Easter"))
+    f.publish()
+    expect reasons_at(f.vik) == before
+  })
+}
+
+test "a moved visit's corrected reason is read by the skipper, and outlasts the call"
+    with scenarios {
+  (reason, for_the_skipper) = each(
+    (Reason("School trip"), "Vik on Thu 4 Mar has the note “School trip”."),
+    (Reason(""), "Vik on Thu 4 Mar no longer has a note."),
+  )
+
+  play(() => {
+    f = published_fjord()
+    f.move(f.vik, 9, on(4, "10:00", "Librarian in hospital"))
+    f.publish()
+    f.move(f.vik, 4, on(4, "10:00", reason))
+    expect f.sverre.send(Server.review.of_draft()).other_edits == [for_the_skipper]
+    f.publish()
+    skip_to(5, "10:00")
+    expect changes_at(f.vik).map(it => copy it.reason) == [reason]
   })
 }

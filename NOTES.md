@@ -2,7 +2,7 @@
 
 ## Open questions
 - **Can the boat sail during a closure?** We say yes: a closure only stops calls, and its days count as sailing time. After a repair, the skipper has to judge whether the first call is in reach.
-- **Can a published reason for canceling be corrected?** Not now. Residents see the first one until the visit's time has passed, even if it's canceled again with another. A moved or an extra visit's reason can be corrected.
+- **How is a reason taken back when there's no cancellation left to withdraw?** That's so for an extra visit, for one whose usual time has passed, and for one that its round has lost. For now the librarian adds an extra visit at the line's time, and cancels it with the right reason.
 - **What if the server's clock is put back?** We trust it. A visit that was made in the meantime then counts as still to come, and can be canceled. Publishing could be refused while the clock is behind the last edition, but a clock that had been too far ahead would then block it.
 - **May an admin make a skipper of themselves?** They can't change their own role, but nothing stops them from inviting a second address of their own as skipper.
 - **Are newly published weeks "added" calls?** We say no. A notice is for a difference from what a village had been told, so the first timetable, and calls after the last one's end, bring none.
@@ -20,10 +20,11 @@ The timetable:
 1. Published calls always leave the boat enough time to sail from each to the next. Unless its village already expected the boat by then, the next call is never published with less notice than it takes to sail there from the last one.
 2. A village gets a notice when its own published dates or times differ, and only then.
 3. Nothing that the librarian does reaches residents until the skipper publishes it, not even a village's name.
-4. The skipper publishes just the draft that they were looking at, with just the notices that they read.
+4. The skipper publishes just the draft that they were looking at, with just the notices and corrected reasons that they read.
 5. A visit that has begun never changes, and no visit is added in the past.
 6. No exception is lost silently. It takes effect, or it's flagged, or someone withdraws it and that's recorded.
 7. Withdrawing a move never costs a village its visit just because the skipper published late.
+8. A corrected reason reaches residents only through the skipper, and is never a notice.
 
 ## Other rules
 - All times are Norwegian, wherever the reader is. Sailing time is real time, so the night when the clocks go forward is an hour shorter.
@@ -44,7 +45,9 @@ The timetable:
 - A round's new weekday or time that passes unpublished cancels that visit, with a notice but no flag. So does a round that loses a put-back visit before its usual time.
 - A visit can take over a published call, as when one round replaces another, or a move is kept as an extra visit. Canceling the visit then gives the village its reason for that call, and is flagged if the boat makes the call anyway.
 - An exception is over once it has nothing left to do. So canceling an extra visit is over as soon as residents don't expect that visit, even if its day is still to come.
-- If time passes and the same draft would bring different notices, the skipper has to read it again.
+- If time passes and the same draft would bring different notices or corrections, the skipper has to read it again.
 - A village's list sums up its notices: a call that's changed twice is one line, with both old times. A line stays until all of its times have passed.
+- After each publishing, a canceled line shows the reason of the cancellation or closure that then takes its call away, even a blank one. If none does, it keeps the reason that it last showed. A closure doesn't take away a call that's gone anyway, unless the line shows a closure's reason already.
+- The skipper reads each corrected reason beforehand, among the edits that bring no notice. A correction brings no notice and no new mail, and a mail that's still waiting gives the same reason as the page.
 - Choosing a village turns its mail on. A mail that's held up or refused by the relay is tried until its calls have all passed, and says how they stand when it's sent.
 - The librarian can ask the skipper to publish, and the skipper can send the draft back with a reason. Each is mailed when it's their turn. The skipper may also publish without being asked.

@@ -13,7 +13,7 @@ Open http://127.0.0.1:8081 and sign in. Under **Villages**, load the sample fjor
 Proved of every change that the server can save, including any mutation that's added later:
 - Only a librarian or an admin changes the draft, and only a skipper changes what's published. Only the crew pass the draft on, and only an admin sets someone else's name.
 - The draft's revision goes up with each edit, and only then.
-- A published call that has begun is never changed or removed, and none is added in the past. An edition and its notices are never rewritten.
+- A published call that has begun is never changed or removed, and none is added in the past. An edition, its notices and its corrected reasons are never rewritten.
 - An exception is never edited or deleted. It can only be marked as withdrawn, with who did that and when, and editing a round or a village never withdraws one.
 - Rounds, exceptions and published calls only send the boat to villages that are in the draft, so a village that they need is never removed. Nor is one that has a notice about a time that's still to come.
 - Nobody changes someone else's choice of village.
@@ -28,7 +28,7 @@ Proved of every change to what's published (src/guarantees.stet):
 - It's one new edition, with the draft's revision and villages.
 
 Proved of the functions that decide:
-- Publishing only succeeds for the revision and the last day that the skipper agreed to, and for notices with the fingerprint that they agreed to. That different notices have different fingerprints, and that the page shows what it sends back, is only tested.
+- Publishing only succeeds for the revision and the last day that the skipper agreed to, and for notices and corrected reasons with the fingerprint that they agreed to. That different ones have different fingerprints, and that the page shows what it sends back, is only tested.
 - Every exception that stands gets a verdict, and is in effect, over or flagged. A move or an extra visit is only over if its call was published and has begun. A cancellation is only over if its visit has no published call, of its own or taken over from another visit, and no round would still make it. Finding the call that it took over is only tested. A closure is only over once its last day has passed, and if no call that began after it was entered was published for its days.
 - An exception never hides a visit that a village is waiting for: it stays in the draft, as a call or as canceled, unless it's flagged because its round has lost it. A move or a cancellation that can still take effect, or that missed its time while the village waits, can only be withdrawn if the visit has a usual time to go back to.
 - A visit that's put back from a published move has a usual time that's still to come, or else it's flagged and stays in the draft at its published time. That the flag outlasts a later edit of its round is only tested.
@@ -50,11 +50,11 @@ Where the proofs stop:
 
 Sailing time and notices are also checked at each publishing, by src/audit.stet, and nothing is saved if that fails.
 
-The rest is only tested: whether two differences are shown as one move, the reasons that residents are given, how a village's list sums up its notices, that a village's page shows the published calls, the crew's lists, that the crew's mutations tell a resident nothing, the wording and sending of mail, and the whole page. src/season.tests plays days of dense random edits against the server. src/long_season.tests plays months of them, across both changes of clocks, and the server has to publish just when and what the plain model in src/model.tests would. src/canceling.tests cancels calls that have passed from one round to another, and src/together.tests has the races, crashes and old screens.
+The rest is only tested: whether two differences are shown as one move, the reasons that residents are given and which of those get corrected, that a correction sends no mail, how a village's list sums up its notices, that a village's page shows the published calls, the crew's lists, that the crew's mutations tell a resident nothing, the wording and sending of mail, and the whole page. src/season.tests plays days of dense random edits against the server. src/long_season.tests plays months of them, across both changes of clocks, and the server has to publish just when and what the plain model in src/model.tests would. src/canceling.tests cancels calls that have passed from one round to another, src/correcting.tests corrects reasons in any order, and src/together.tests has the races, crashes and old screens.
 
 ## Where things are
 - share/ has what both sides use: rounds, visits, exceptions, notices and Norwegian time.
-- src/ is the server. Start with state.stet and guarantees.stet for the rules, and access.stet for who may do what. forecast.stet and fates.stet expand the draft, comparing.stet makes the notices, and publishing.stet is the only way from draft.stet to published.stet. src/proofs/ has the lemmas.
+- src/ is the server. Start with state.stet and guarantees.stet for the rules, and access.stet for who may do what. forecast.stet and fates.stet expand the draft, comparing.stet makes the notices, correcting.stet corrects their reasons, and publishing.stet is the only way from draft.stet to published.stet. src/proofs/ has the lemmas.
 - site/ is the page, with a file for each screen.
 
 The page uses Stet's look, data table, dialogs, tabs, toasts and icons. It leaves out extra/sortable, since a round's stops go in the order of their times, and the combobox, since a plain select holds one fjord's villages. The plan isn't a data table, because each of its days is a route with any number of calls.

@@ -1,11 +1,22 @@
 // What a village is told about one call.
-import ./visit { Slot }
+import ./visit { Slot, Visit }
 
-// `was` is none for a call that's added, and `now` is none for one that's canceled.
-pub data Notice { was: Slot?, now: Slot?, reason: Text = "" } where was != now
+// `was` is none for a call that's added, and `now` is none for one that's canceled. `visit` is
+// the one that had the old time. It's missing from the notices that earlier releases saved.
+pub data Notice { was: Slot?, now: Slot?, reason: Text = "", visit: Visit? = none } where was != now
+
+// A new reason for the canceled line that has that time. It isn't news, so nobody is mailed.
+pub data Correction { was: Slot, reason: Text }
+
+pub type Word = notice(Notice) | correction(Correction)
 
 // What one edition would tell one village.
-pub data VillageNews { key id: Text, name: Text, notices: List<Notice> }
+pub data VillageNews {
+  key id: Text,
+  name: Text,
+  notices: List<Notice>,
+  corrections: List<Correction> = [],
+}
 
 pub table Kind | title: Str {
   moved        | "Moved"
@@ -30,11 +41,22 @@ pub fn Notice.as_change(self) -> Change {
   Change { was: if @was is some(slot) { [slot] } else { [] }, now: @now, reason: @reason }
 }
 
-// Sums up a village's notices, which come oldest first. A change is listed until all of its times
+// Sums up what a village has been told, oldest first. A change is listed until all of its times
 // have passed, and the soonest comes first.
-pub fn net_changes(notices: [Notice], now: Moment) -> List<Change> {
+pub fn net_changes(told: [Word], now: Moment) -> List<Change> {
   var changes = List<Change>()
-  for notice in notices {
+  for word in told {
+    notice = match word {
+      :notice(sent) => sent
+      :correction(correction) => {
+        for edit listed in changes {
+          if listed.was.has(correction.was) { listed.reason = correction.reason }
+        }
+
+        continue
+      }
+    }
+
     var change = notice.as_change()
     if notice.was is some(slot) and changes.find_where(it => it.now == slot) is some(i) {
       change.was = changes.remove(i).was + change.was

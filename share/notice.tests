@@ -7,7 +7,8 @@ fn slot(hour: Int) -> Slot {
 fn hour_of(slot: Slot) -> Int { slot.starts.ms() / 3_600_000 }
 
 fn summed(steps: [(Int?, Int?)], at: Int = 0) -> List<Text> {
-  notices = steps.map(((was, now)) => Notice { was: was.map(slot), now: now.map(slot) })
+  notices =
+    steps.map(((was, now)) => Word.notice(Notice { was: was.map(slot), now: now.map(slot) }))
   net_changes(notices, slot(at).starts).map(change => {
     was = change.was.map(it => " was {hour_of(it)}").join("")
     "{change.kind().name} {change.now.map(it => "{hour_of(it)}") else "-"}{was}"

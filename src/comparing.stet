@@ -87,8 +87,13 @@ fn notices(told: [Call], planned: [Call], told_until: Moment, called_off: [Call]
   gone = told.filter(call => not has_slot(planned, call.slot))
   new = planned.filter(call => not has_slot(told, call.slot))
   changed = gone.map(call => match replacement(call, gone, new) {
-    some(other) => Notice { was: call.slot, now: other.slot, reason: other.note }
-    none => Notice { was: call.slot, now: none, reason: reason_for(call, called_off) }
+    some(other) => Notice { was: call.slot, now: other.slot, reason: other.note, visit: call.visit }
+    none => Notice {
+      was: call.slot,
+      now: none,
+      reason: reason_for(call, called_off),
+      visit: call.visit,
+    }
   })
 
   added = new

@@ -13,6 +13,7 @@ import ./fjord { changes_at, Fjord, fjord, march, on, published_fjord, skip_to, 
 import ./homes
 import ./main { play }
 import ./notice_mail { mails_to }
+import ./plan
 import ./review
 import ./rounds
 
@@ -111,7 +112,7 @@ type Story {
 test "each publishing gives a canceled line the reason of whatever then takes its call away"
     with scenarios {
   set_time_limit(5m)
-  seed = each(1..=16)
+  seed = each(1..=32)
   play(() => {
     var story = Story { fjord: published_fjord() }, dice = random.new(seed)
     for step in 0..60 {
@@ -133,18 +134,24 @@ fn Story.withdraw(self, is_closure: Bool) {
   @fjord.liv.send(Server.exceptions.withdraw(Seen.of(verdict)))
 }
 
+// Where the plan shows it. A canceled visit is shown at the time that residents know.
+fn Story.day(self) -> Int {
+  thursday = copy @fjord.liv.send(Server.plan.week(march(25))).days[3]
+  if thursday.calls.is_empty() and thursday.gone.is_empty() { 16 } else { 25 }
+}
+
 fn Story.edit_draft(edit self, choice: Int, reason: Reason) {
-  (f, day) = (copy @fjord, if @is_moved { 25 } else { 16 })
+  f = copy @fjord
   match choice {
     0 | 1 if @is_in_round => {
       if @cancellation is not none { @withdraw(false) }
       @cancellation = none
-      if f.standing(f.vik, day).is_off { return }
-      f.cancel(f.vik, day, reason)
+      if f.standing(f.vik, @day()).is_off { return }
+      f.cancel(f.vik, @day(), reason)
       (@cancellation, @is_moved) = (reason, false)
     }
     2 if @is_in_round => {
-      f.move(f.vik, day, on(25, "10:00"))
+      f.move(f.vik, @day(), on(25, "10:00"))
       (@cancellation, @is_moved) = (none, true)
     }
     3 => {
@@ -189,21 +196,30 @@ fn Story.publish(self) {
   @fjord.publish()
   var corrected = 0
   for line in @lines() {
-    showed = before.first_where(it => line.was.all(slot => it.was.has(slot)))?.reason
-    expect line.reason == (@cause(line, showed) else showed else "")
-    if showed is some(reason) and reason != line.reason { corrected += 1 }
+    earlier = before.first_where(it => line.was.all(slot => it.was.has(slot)))
+    showed = earlier?.reason else @first_reason(line)
+    expect line.reason == (@cause() else @blamed_closure(line, showed) else showed)
+    if line.reason != showed { corrected += 1 }
   }
 
   expect read.other_edits.count(it => it.starts_with("Vik's canceled visit")) == corrected
 }
 
-// A closure also answers for a call on its days that's gone anyway, if a closure was blamed for it.
-fn Story.cause(self, line: Change, showed: Text?) -> Text? {
+fn Story.cause(self) -> Text? {
   if @cancellation is some(reason) { return reason }
-  closure = try @closure
-  if @is_in_round and not @is_moved { return closure }
-  is_blamed = showed is not some(reason) or @excuses.has(reason)
-  if is_blamed and line.was.any(slot => slot.date() == march(16)) { closure } else { none }
+  if @is_in_round and not @is_moved { @closure } else { none }
+}
+
+// A notice gives a closure's reason for any call on its days.
+fn Story.first_reason(self, line: Change) -> Text {
+  if @cause() is some(reason) { return reason }
+  if line.was.last()?.date() == march(16) { @closure else "" } else { "" }
+}
+
+// A closure answers for a call that's gone anyway, if the line shows a closure's reason.
+fn Story.blamed_closure(self, line: Change, showed: Text) -> Text? {
+  is_blamed = @excuses.has(showed) and line.was.any(slot => slot.date() == march(16))
+  if is_blamed { @closure } else { none }
 }
 
 test "a reason can be corrected after its call has passed to another round" with scenarios {

@@ -133,6 +133,11 @@ pub fn Draft.entries(self) -> List<Entry> {
   })
 }
 
+// Every exception, withdrawn or not.
+pub fn Draft.record(self) -> List<Entry> {
+  @exceptions.all().to_list().map(((id, saved)) => saved.entry(id))
+}
+
 pub fn SavedException.entry(self, id: Str) -> Entry {
   Entry { id, exception: @exception, reason: @reason, made_at: @made.at, stands_for: @stands_for }
 }

@@ -50,7 +50,8 @@ fn ends_soon(db: State, today: Date) -> Date? {
 export mutation ask_to_publish(user: User, edit db: State, edit tx: Tx, message: Message) {
   access.permit(user, :edit_draft)
   planned = db.draft.forecast(db.published, tx.now)
-  if publishing.refusal(db.draft, planned, db.published) is some(reason) {
+  news = publishing.news(db.draft, planned, db.published, tx.now)
+  if publishing.refusal(db.draft, planned, db.published, news) is some(reason) {
     fail calls.invalid(reason)
   }
 

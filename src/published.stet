@@ -1,7 +1,7 @@
 // What the skipper has published. It's all that residents are ever shown.
 import time { Date }
 import server/store
-import ../share/notice { Notice, VillageNews }
+import ../share/notice { Correction, Notice, VillageNews, Word }
 import ../share/sailing { Crossing }
 import ../share/village { ListedVillage }
 import ../share/visit { Call }
@@ -23,10 +23,14 @@ pub data PublishedCall { call: Call }
 // What one edition changed for one village.
 pub data Bulletin { notices: List<Notice> }
 
+// The reasons that one edition corrected for one village.
+pub data Errata { corrections: List<Correction> }
+
 pub data Published {
   editions: store.Table<Int, Edition> = store.Table(),            // numbered from 1
   calls: store.Table<Moment, PublishedCall> = store.Table(),      // by when they start
   bulletins: store.Table<(Text, Int), Bulletin> = store.Table(),  // by village and edition
+  errata: store.Table<(Text, Int), Errata> = store.Table(),       // likewise
 }
 
 pub Published is store.Tables
@@ -77,6 +81,19 @@ pub fn Published.last_begun(self, now: Moment) -> Call? {
   @calls.all().through(now).reversed().limit(1).values().first()?.call
 }
 
+// The village's notices and corrections, oldest first. An edition's notices come first.
+pub fn Published.told_to(self, village_id: Str) -> List<Word> {
+  notices = @bulletins.all()
+    .under(village_id)
+    .to_list()
+    .flat_map(((key, row)) => row.notices.map(it => (key.1, Word.notice(it))))
+  corrections = @errata.all()
+    .under(village_id)
+    .to_list()
+    .flat_map(((key, row)) => row.corrections.map(it => (key.1, Word.correction(it))))
+  (notices + corrections).sorted_by(((edition, _)) => edition).map(((_, word)) => copy word)
+}
+
 // Whether the village has been told about a time that hasn't passed.
 pub fn Published.has_news_for(self, village_id: Str, now: Moment) -> Bool {
   @bulletins.all().under(village_id).values().any(bulletin => {
@@ -90,6 +107,7 @@ pub fn Published.add_edition(edit self, edition: Edition, coming: [Call], news: 
   claim @editions.size() == old @editions.size() + 1 and @latest() == edition
   claim @only_adds_to(old self, edition.at) and @has_just_coming(coming, edition.at)
   claim @has_new_bulletins(old self, @editions.size(), news)
+  claim @has_new_errata(old self, @editions.size(), news)
 
   number = @editions.size() + 1
   @editions.insert(number, edition)
@@ -98,6 +116,13 @@ pub fn Published.add_edition(edit self, edition: Edition, coming: [Call], news: 
 
     if village.notices.is_empty() { continue }
     @bulletins.insert((village.id, number), Bulletin { notices: village.notices })
+  }
+
+  for done, village in news {
+    invariant @has_new_errata(old self, number, news[..done])
+
+    if village.corrections.is_empty() { continue }
+    @errata.insert((village.id, number), Errata { corrections: village.corrections })
   }
 
   @replace_coming_calls(coming, edition.at)
@@ -135,8 +160,11 @@ pub spec fn Published.only_adds_to(self, before: Published, now: Moment) -> Bool
       before.editions.row(number) is none
         or identical(@editions.row(number), before.editions.row(number))
     })
-    and every key: (Text, Int) {
+    and (every key: (Text, Int) {
       before.bulletins.row(key) is none or identical(@bulletins.row(key), before.bulletins.row(key))
+    })
+    and every key: (Text, Int) {
+      before.errata.row(key) is none or identical(@errata.row(key), before.errata.row(key))
     }
 }
 
@@ -177,16 +205,38 @@ pub spec fn Published.has_new_bulletins(
     }
 }
 
+// The same for the corrections.
+pub spec fn Published.has_new_errata(
+  self,
+  before: Published,
+  number: Int,
+  news: [VillageNews],
+) -> Bool {
+  (every village in news {
+    village.corrections.is_empty()
+      or @errata.row((village.id, number)) == Errata { corrections: village.corrections }
+  })
+    and every key: (Text, Int) {
+      if before.errata.row(key) is none and @errata.row(key) is some(errata) {
+        key.1 == number and any village in news {
+          village.id == key.0 and village.corrections == errata.corrections
+        }
+      }
+    }
+}
+
 pub fn Published.is_same_as(self, before: Published) -> Bool {
   // The rules about publishing are skipped if this is true, so it mustn't miss a table.
   claim if result {
     has_rows_of(@editions, before.editions)
       and has_rows_of(@calls, before.calls)
       and has_rows_of(@bulletins, before.bulletins)
+      and has_rows_of(@errata, before.errata)
   }
 
-  Published { editions, calls, bulletins } = self
+  Published { editions, calls, bulletins, errata } = self
   editions.all_changes(before.editions, (_, _, _) => false)
     and calls.all_changes(before.calls, (_, _, _) => false)
     and bulletins.all_changes(before.bulletins, (_, _, _) => false)
+    and errata.all_changes(before.errata, (_, _, _) => false)
 }

@@ -4,12 +4,13 @@ import codec
 import sha256
 import time { Date }
 import server/backend { Tx, User }
-import ../share/notice { Kind, VillageNews }
+import ../share/notice { Kind, VillageNews, Word }
 import ../share/oslo
 import ../share/reach
 import ../share/visit { Slot }
 import ./access
 import ./comparing
+import ./correcting
 import ./draft { Draft }
 import ./forecast
 import ./forecast { Forecast }
@@ -20,7 +21,7 @@ import ./state { State }
 
 // What the skipper agrees to. The revision says which draft it is. The rest can change with no
 // edit, as time passes. A notice can even give way to another of its kind, so the counts aren't
-// enough, and `fingerprint` stands for the notices themselves.
+// enough, and `fingerprint` stands for the notices themselves, and the corrected reasons.
 pub data Proposal {
   revision: Int,
   through: Date,
@@ -66,6 +67,7 @@ fn put_out(
   claim if succeeds {
     fingerprint(result) == seen.value.fingerprint
       and published.has_new_bulletins(before, published.editions.size(), result)
+      and published.has_new_errata(before, published.editions.size(), result)
   }
 
   facts = draft.facts(published, now)
@@ -74,7 +76,8 @@ fn put_out(
     every call in planned.calls { draft.has_village(call.visit.village_id) }
   }
 
-  if refusal(draft, planned, published) is some(reason) { fail calls.invalid(reason) }
+  all_news = news(draft, planned, published, now)
+  if refusal(draft, planned, published, all_news) is some(reason) { fail calls.invalid(reason) }
   prove reach.can_sail(forecast.voyage(facts, planned.calls), facts.crossings)
   prove reach.all_have_notice(
     forecast.voyage(facts, planned.calls),
@@ -82,7 +85,6 @@ fn put_out(
     facts.published,
     now,
   )
-  all_news = news(draft, planned, published, now)
   seen.check_unchanged(
     propose(draft, planned, all_news),
     "The draft has changed since you looked. Read it again before you publish.",
@@ -111,7 +113,12 @@ fn put_out(
 }
 
 // Returns why the draft can't be published, or none if it can.
-pub fn refusal(draft: Draft, planned: Forecast, published: Published) -> Str? {
+pub fn refusal(
+  draft: Draft,
+  planned: Forecast,
+  published: Published,
+  all_news: [VillageNews],
+) -> Str? {
   if planned.has_problems() {
     return "The draft has problems that the librarian must settle first."
   }
@@ -119,11 +126,15 @@ pub fn refusal(draft: Draft, planned: Forecast, published: Published) -> Str? {
   latest = published.latest()
     else return if planned.calls.is_empty() { "There are no calls to publish yet." } else { none }
 
-  is_same = latest.draft_revision == draft.revision and latest.through == planned.through
+  // An earlier release may have published this very draft, and left its reasons uncorrected.
+  is_same = latest.draft_revision == draft.revision
+    and latest.through == planned.through
+    and all_news.all(village => village.corrections.is_empty())
+
   if is_same { "Everything in the draft is already published." } else { none }
 }
 
-// Each village, with the notices that publishing would send it, soonest first.
+// Each village, with the notices and the corrections that publishing would bring it, soonest first.
 pub fn news(
   draft: Draft,
   planned: Forecast,
@@ -143,10 +154,16 @@ pub fn news(
 
   (told, until) = (published.calls_after(now), told_until(published, now))
   called_off = planned.with_reasons(told)
-  draft.listed_villages().map(listed => VillageNews {
-    id: listed.id,
-    name: listed.village.name,
-    notices: comparing.notices_for(listed.id, told, planned.calls, until, called_off),
+  record = draft.record()
+  draft.listed_villages().map(listed => {
+    notices = comparing.notices_for(listed.id, told, planned.calls, until, called_off)
+    all_told = published.told_to(listed.id) + notices.map(it => Word.notice(it))
+    VillageNews {
+      id: listed.id,
+      name: listed.village.name,
+      notices,
+      corrections: correcting.corrections(listed.id, all_told, planned, record, now),
+    }
   })
 }
 
@@ -172,6 +189,11 @@ fn fingerprint(all_news: [VillageNews]) -> Text {
     for notice in village.notices {
       hash.add("{village.id} {times(notice.was)} {times(notice.now)} ")
       hash.add("{notice.reason.size} {notice.reason}\n")
+    }
+
+    for correction in village.corrections {
+      hash.add("{village.id} {times(correction.was)} corrected ")
+      hash.add("{correction.reason.size} {correction.reason}\n")
     }
   }
 

@@ -1,10 +1,14 @@
 import server/scenarios { anonymous, stored_rows, wait }
-import ../share/notice { Notice }
+import ../share/notice { Correction, Notice }
 import ../share/reach { call_at }
+import ../share/village { Village }
 import ./account { signed_in }
+import ./draft { SavedRound, SavedVillage, Stamp }
 import ./fjord { fjord, weekly }
+import ./forecast { at }
 import ./main { play }
 import ./people { invited }
+import ./published { Bulletin }
 import ./rounds
 import ./villages
 
@@ -23,6 +27,44 @@ test "the fingerprint changes with every part of a notice" {
     VillageNews { id, name: "", notices: [notice] },
   ])))
   expect Set.of(prints).size == 12
+}
+
+test "the fingerprint changes with every part of a correction, and tells it from a notice" {
+  (first, second) = (call_at("vik", 2, "10:00").slot, call_at("vik", 3, "10:00").slot)
+  corrections = [
+    Correction { was: first, reason: "" },
+    Correction { was: second, reason: "" },
+    Correction { was: first, reason: "Gale" },
+  ]
+
+  prints = ["vik", "nes"].flat_map(id => corrections.map(correction => fingerprint([
+    VillageNews { id, name: "", notices: [], corrections: [correction] },
+  ])))
+  canceled = VillageNews { id: "vik", name: "", notices: [Notice { was: first, now: none }] }
+  expect Set.of(prints + [fingerprint([]), fingerprint([canceled])]).size == 8
+}
+
+test "a reason that an earlier release left stuck is corrected, with no further edit" {
+  (lost, now) = (call_at("vik", 16, "10:00"), at(1, "10:00"))
+  var db = State {}
+  db.draft.villages.insert("vik", SavedVillage { village: Village { name: "Vik" } })
+  db.draft.rounds.insert("round", SavedRound { round: weekly(:tuesday, [("vik", "10:00")]) })
+  db.draft.add_exception("second", :cancel(lost.visit), "No crew", Stamp { by: "liv", at: now })
+  planned = db.draft.forecast(db.published, now)
+  first = propose(db.draft, planned, news(db.draft, planned, db.published, now))
+  _ = put_out(edit db.published, db.draft, Seen.of(first), "sverre", now)
+
+  // Its notices didn't name their visits.
+  db.published.bulletins.insert(("vik", 1), Bulletin {
+    notices: [Notice { was: lost.slot, now: none, reason: "Librarian in hospital" }],
+  })
+
+  all_news = news(db.draft, planned, db.published, now)
+  expect all_news[0].corrections == [Correction { was: lost.slot, reason: "No crew" }]
+  second = Seen.of(propose(db.draft, planned, all_news))
+  _ = put_out(edit db.published, db.draft, second, "sverre", now)
+  expect put_out(edit db.published, db.draft, second, "sverre", now) fails e
+    and e.message == "Everything in the draft is already published."
 }
 
 test "only the skipper publishes, and only once" with scenarios {

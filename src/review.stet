@@ -38,11 +38,11 @@ export query of_draft(user: User, db: State, now: Now) -> Review {
     latest.map(edition => village_edits(edition, draft) + sailing_edits(edition, draft)) else []
   Review {
     proposal: publishing.propose(draft, planned, news),
-    refusal: publishing.refusal(draft, planned, db.published),
+    refusal: publishing.refusal(draft, planned, db.published, news),
     call_count: planned.calls.size,
     published_through: latest?.through,
     news,
-    other_edits: edits + note_edits(db, planned.calls, news),
+    other_edits: edits + note_edits(db, planned.calls, news) + news.flat_map(reason_edits),
     history: db.published.editions.all()
       .reversed()
       .limit(history_size)
@@ -90,10 +90,28 @@ fn sailing_edits(edition: Edition, draft: Draft) -> List<Text> {
 fn note_edits(db: State, planned: [Call], news: [VillageNews]) -> List<Text> {
   planned.filter_map(call => {
     was = db.published.calls.get(call.slot.starts)?.call
-    if call.note.is_blank() or was == call { return none }
+    if was == call or (call.note.is_blank() and (was?.note else "").is_blank()) { return none }
     told = try news.first_where(it => it.id == call.visit.village_id)
     if told.notices.any(notice => notice.now == call.slot) { return none }
-    "{told.name} on {wording.day(call.slot.date())} has the note “{call.note}”."
+    change = if call.note.is_blank() {
+      "no longer has a note"
+    } else {
+      "has the note “{call.note}”"
+    }
+
+    "{told.name} on {wording.day(call.slot.date())} {change}."
+  })
+}
+
+fn reason_edits(village: VillageNews) -> List<Text> {
+  village.corrections.map(it => {
+    change = if it.reason.is_blank() {
+      "no longer has a reason"
+    } else {
+      "gets the reason “{it.reason}”"
+    }
+
+    "{village.name}'s canceled visit on {wording.when(it.was)} {change}."
   })
 }
 

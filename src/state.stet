@@ -134,6 +134,7 @@ pub State is saved_state.Stored {
 
     history_stays = published.editions.all_old_rows(before.published.editions, _ => false)
       and published.bulletins.all_old_rows(before.published.bulletins, _ => false)
+      and published.errata.all_old_rows(before.published.errata, _ => false)
     kept_history = tx.keeps_rule("an edition and its notices are never rewritten", history_stays)
     proved require kept_history
 

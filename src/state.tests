@@ -8,7 +8,7 @@ import ../share/visit { Call }
 import ./draft { SavedException, SavedRound, SavedVillage }
 import ./fjord { march, weekly }
 import ./forecast { at }
-import ./published { Bulletin, Edition, PublishedCall }
+import ./published { Bulletin, Edition, Errata, PublishedCall }
 
 fn edition(minutes: SailingMinutes) -> Edition {
   Edition {
@@ -39,6 +39,7 @@ fn broken_at(time: Str, role: Role, make_edit: fn(edit State)) -> Text? {
 
   before.draft.add_exception("easter", :closure(march(25), march(29)), "Easter", by("liv"))
   before.published.editions.insert(1, edition(30))
+  before.published.errata.insert(("vik", 1), Errata { corrections: [] })
   put_call(edit before, call_at("vik", 2, "10:00"))
   put_call(edit before, call_at("nes", 2, "12:00"))
 
@@ -101,6 +102,8 @@ test "only the skipper changes what residents see" (role: Role) {
   expect is_allowed(role, db => db.published.editions.put(2, edition(20))) == (role is :skipper)
   expect is_allowed(role, db => put_call(edit db, call_at("nes", 16, "12:00")))
     == (role is :skipper)
+  expect is_allowed(role, db => db.published.errata.put(("nes", 1), Errata { corrections: [] }))
+    == (role is :skipper)
 }
 
 test "past visits never change" {
@@ -111,8 +114,9 @@ test "past visits never change" {
 }
 
 test "an edition is never rewritten" {
-  expect broken_by(:skipper, db => db.published.editions.put(1, edition(20)))
-    == "an edition and its notices are never rewritten"
+  rule = "an edition and its notices are never rewritten"
+  expect broken_by(:skipper, db => db.published.editions.put(1, edition(20))) == rule
+  expect broken_by(:skipper, db => db.published.errata.remove(("vik", 1))) == rule
 }
 
 test "published calls leave enough sailing time" {

@@ -60,7 +60,7 @@ pub fn of_village(published: Published, id: Str, now: Moment) -> VillageTimetabl
     village: listed.village,
     is_here: coming.any(it => it.slot.starts <= now),
     recent: ended[..min(ended.size, recent_count)],
-    changes: current_changes(published, id, coming, now),
+    changes: current_changes(published, id, visits, now),
     coming,
     today: oslo.date(now),
     through: edition.through,
@@ -68,11 +68,10 @@ pub fn of_village(published: Published, id: Str, now: Moment) -> VillageTimetabl
 }
 
 // A call's note can be corrected with no notice, so that's the reason to show.
-fn current_changes(published: Published, id: Str, coming: [Stopover], now: Moment) -> List<Change> {
-  notices = published.bulletins.all().under(id).values().flat_map(bulletin => copy bulletin.notices)
-  notice.net_changes(notices, now).map(change => Change {
+fn current_changes(published: Published, id: Str, visits: [Stopover], now: Moment) -> List<Change> {
+  notice.net_changes(published.told_to(id), now).map(change => Change {
     ..change,
-    reason: coming.first_where(it => it.slot == change.now)?.note else change.reason,
+    reason: visits.first_where(it => it.slot == change.now)?.note else change.reason,
   })
 }
 

@@ -1,9 +1,13 @@
 // The screens on a phone that's 390 px wide.
+import calls { Edit, Seen }
 import test_tabs { BrowserTab, css }
 import server/scenarios { move_clock }
+import ../share/village { Village, VillageName }
 import ./account { signed_in }
-import ./fjord { published_fjord }
+import ./exceptions
+import ./fjord { on, published_fjord, skip_to }
 import ./main { play }
+import ./villages
 
 const width = 390
 
@@ -27,5 +31,48 @@ test "the plan's two reminders can be read whole, with their links" with scenari
     expect not tab.overflows_horizontally(css("html"))
     tab.click("Review them")
     expect tab.address() == "/publish"
+  })
+}
+
+fn check_fit(tab: BrowserTab) {
+  expect not tab.overflows_horizontally(css("html"))
+  if tab.count(css(".status")) == 0 { return }
+  expect is_whole(tab, css(".status")) and not tab.overflows_horizontally(css(".status"))
+}
+
+test "no screen scrolls sideways, or cuts off what it says of the draft" with scenarios, test_tabs {
+  set_time_limit(2m)
+  play(() => {
+    f = published_fjord()
+    longest = Village { name: VillageName("Ytre Langevågsbotnen ".repeat(3).first_bytes(59)) }
+    _ = f.liv.send(Server.villages.update(f.nes, Edit.of(Village { name: "Nes" }, longest)))
+    f.move(f.vik, 2, on(5, "10:00"))
+    f.publish()
+    f.cancel(f.nes, 9, "Gale")
+    tab = f.liv.open_tab("/")
+    tab.resize(width, 800)
+    for screen in [
+      "/",
+      "/villages/{f.vik}",
+      "/rounds",
+      "/exceptions",
+      "/sailing",
+      "/publish",
+      "/plan",
+    ] {
+      tab.visit(screen)
+      check_fit(tab)
+    }
+
+    // A visit that's put back too late, and then another at too short notice.
+    f.liv.send(Server.exceptions.withdraw(Seen.of(f.verdicts()[0])))
+    skip_to(2, "14:00")
+    f.liv.send(Server.exceptions.add_visit(f.vik, on(2, "14:05")))
+    tab.reload()
+    expect tab.is_visible("2 things to settle")
+    check_fit(tab)
+    tab.click("Change Vik, Tue 2 Mar, 14:05–15:05")
+    expect tab.count(css(".fit .status")) == 2
+    check_fit(tab)
   })
 }

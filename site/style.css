@@ -20,6 +20,9 @@ fieldset[name=code] { display: contents }
 
 main.narrow form { max-width: none }
 .list small { white-space: normal }
+
+/* The look keeps a status on one line, but ours are sentences. */
+.status { align-items: baseline; white-space: normal }
 .cards { display: grid; grid-template-columns: repeat(auto-fill, minmax(min(20rem, 100%), 1fr)); gap: 1rem }
 
 /* Fields that sit side by side, as far as there's room. A button lines up with their boxes. */

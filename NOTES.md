@@ -1,20 +1,15 @@
 # Notes
 
 ## Open questions
-- **Can the boat sail during a closure?** We say yes: a closure only stops calls, and its days count as sailing time. After a repair, the skipper has to judge whether the first call is in reach.
 - **How is a reason taken back when there's no cancellation left to withdraw?** That's so for an extra visit, for one whose usual time has passed, and for one that its round has lost. For now the librarian adds an extra visit at the line's time, and cancels it with the right reason.
-- **What if the server's clock is put back?** We trust it. A visit that was made in the meantime then counts as still to come, and can be canceled. Publishing could be refused while the clock is behind the last edition, but a clock that had been too far ahead would then block it.
-- **May an admin make a skipper of themselves?** They can't change their own role, but nothing stops them from inviting a second address of their own as skipper.
-- **Are newly published weeks "added" calls?** We say no. A notice is for a difference from what a village had been told, so the first timetable, and calls after the last one's end, bring none.
-- **Is the timetable public?** We say yes, like the sheet on the quay. An account is only needed to follow a village.
 
 ## Rules that always hold
 Who may see and do what:
-- A **visitor** sees each village's published visits and changes, and nothing else.
+- A **visitor** sees each village's published visits and changes, and nothing else. The timetable is public, and an account is only needed to follow a village.
 - A **resident** also chooses their own village, and may have its changes mailed to them. Nobody else sees or changes that choice. Anyone can join as a resident.
 - The **librarian** edits the draft: villages, sailing times, rounds and exceptions. They can't publish.
 - The **skipper** reads the draft, and publishes it or sends it back. They can't edit it.
-- An **admin** gives out roles, and can do the librarian's work. They can't publish either.
+- An **admin** gives out roles, and can do the librarian's work. They can't publish either, or change their own role, but may invite any address as skipper.
 
 The timetable:
 1. Published calls always leave the boat enough time to sail from each to the next. Unless its village already expected the boat by then, the next call is never published with less notice than it takes to sail there from the last one.
@@ -28,15 +23,16 @@ The timetable:
 
 ## Other rules
 - All times are Norwegian, wherever the reader is. Sailing time is real time, so the night when the clocks go forward is an hour shorter.
+- The server's clock is trusted. If it's put back, a visit that was made in the meantime counts as still to come.
 - A sailing time is the same in both directions. It's never guessed: two villages that follow each other need a time of their own.
 - The boat may leave as soon as a call ends, and may sail at night. If the draft's first coming call is in another village than the last one that has begun, its sailing time counts from that call's end or from the present moment, whichever is later. Arriving just on time is enough. If counting from the present makes it late, it's flagged as too short notice, and stops publishing.
 - If that village has a published call that's still to come and starts no later, the boat may be on its way, so the time counts from the last call's end. Before the boat's first call, any notice will do.
-- A timetable covers the week in which it's published and the 25 after it. Publishing again extends it, and the plan reminds the crew when eight weeks are left.
+- A timetable covers the week in which it's published and the 25 after it. Publishing again extends it, and the plan reminds the crew when eight weeks are left. Newly published weeks bring no notice, and nor does the first timetable.
 - A visit that has been made isn't made again if its round gets a later time that day. If the round's new time has already passed, today's visit is canceled.
 - A round calls at each village once. One that the boat couldn't sail can be saved, but not published.
 - Two villages can't share a name. A village can't be removed while a round or a current exception needs it, if it has a published visit, or while it has a notice about a time that's still to come.
 - A changed stay counts as a move. A lost call and a new one in the same week read as a move too, if there's only one way to pair them.
-- A closure, for a holiday or a repair, takes the boat out of service for whole days, from today on. One that's published late cancels the calls that are left, and is flagged once it has ended.
+- A closure, for a holiday or a repair, takes the boat out of service for whole days, from today on. It only stops calls, so its days count as sailing time. One that's published late cancels the calls that are left, and is flagged once it has ended.
 - A visit has one exception at a time. Moving or canceling it again replaces that, and the old one stays on record.
 - A visit can be moved out of a closure, but not into one, into the past, or beyond the timetable's end. A move or a cancellation can't be withdrawn if the visit has no usual time to go back to.
 - An exception stays with its visit when the round gets new times. If the round no longer makes that visit, or a closure covers its new time, it's flagged and nothing can be published until the librarian settles it.

@@ -2,6 +2,7 @@
 """Runs the built server with far more than one boat could serve, and times what each screen asks.
 
 There are 40 villages with every sailing time, eight calls on every day, and 200 exceptions.
+Then a closure cancels all the rest, and its reason is corrected.
 """
 import datetime, http.cookiejar, json, os, re, subprocess, time, urllib.error, urllib.request, uuid
 
@@ -81,6 +82,17 @@ def publish(skipper):
     return proposal
 
 
+def correct_a_closure(admin, skipper, monday):
+    days = {"first": str(monday), "last": str(monday + datetime.timedelta(weeks=26))}
+    admin.call("exceptions/close", reason="Easter", **days)
+    canceled = publish(skipper)["canceled"]
+    admin.timed("exceptions/withdraw", seen=admin.call("exception_log/list")[-1]["verdict"])
+    admin.call("exceptions/close", reason="Engine repair", **days)
+    assert len(skipper.call("review/of_draft")["other_edits"]) == canceled
+    admin.timed("handover/ask_to_publish", message="")
+    assert publish(skipper)["canceled"] == 0
+
+
 def main():
     admin = wait_for(lambda: Client("admin@example.com"))
     skipper = invite_skipper(admin)
@@ -95,6 +107,12 @@ def main():
     villages = Client().timed("timetable/overview")["villages"]
     assert sum(village["change_count"] for village in villages) == 200
     assert len(Client().timed("timetable/village", id=ids[39])["coming"]) == 25
+
+    correct_a_closure(admin, skipper, next_monday)
+    Client().timed("timetable/overview")
+    changes = Client().timed("timetable/village", id=ids[0])["changes"]
+    assert {change["reason"] for change in changes} == {"Gale", "Engine repair"}
+    admin.timed("rounds/remove", seen=admin.call("rounds/pattern")["rounds"][0])
 
 
 settings = {"DATA": "data", "ADMIN_EMAIL": "admin@example.com", "ADMIN_PASSWORD": PASSWORD, "SMTP": "log"}

@@ -53,6 +53,20 @@ test "the notice is counted when the skipper presses Publish" with scenarios, te
   })
 }
 
+test "a skipper who confirms too late sees the flag on the same screen" with scenarios, test_tabs {
+  play(() => {
+    f = published_fjord()
+    skip_to(2, "14:04")
+    f.liv.send(Server.exceptions.add_visit(f.vik, on(2, "14:35")))
+    tab = f.sverre.open_tab("/publish")
+    tab.click("Publish the timetable")
+    skip_to(2, "14:06")
+    tab.click("Publish")
+    expect flags(tab) == ["The notice is too short to reach Vik, which is 30 min from Nes"]
+    expect tab.is_disabled("Publish the timetable") and changes_at(f.vik).is_empty()
+  })
+}
+
 test "the boat may be on its way to a village that expects it by then" with scenarios, test_tabs {
   play(() => {
     f = published_fjord()

@@ -1,6 +1,7 @@
 # Notes
 
 ## Open questions
+- **What if a visit is put back, and its round is edited too?** We go by which comes first. If the round loses the visit before its usual time, as with a new weekday, that's an edit like any other, and nothing is flagged. Once the visit is flagged, such an edit doesn't settle it.
 - **How is a reason taken back when there's no cancellation left to withdraw?** That's so for an extra visit, for one whose usual time has passed, and for one that its round has lost. For now the librarian adds an extra visit at the line's time, and cancels it with the right reason.
 
 ## Rules that always hold

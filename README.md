@@ -31,7 +31,7 @@ Proved of the functions that decide:
 - Publishing only succeeds for the revision and the last day that the skipper agreed to, and for notices and corrected reasons with the fingerprint that they agreed to. That different ones have different fingerprints, and that the page shows what it sends back, is only tested.
 - Every exception that stands gets a verdict, and is in effect, over or flagged. A move or an extra visit is only over if its call was published and has begun. A cancellation is only over if its visit has no published call, of its own or taken over from another visit, and no round would still make it. Finding the call that it took over is only tested. A closure is only over once its last day has passed, and if no call that began after it was entered was published for its days.
 - An exception never hides a visit that a village is waiting for: it stays in the draft, as a call or as canceled, unless it's flagged because its round has lost it. A move or a cancellation that can still take effect, or that missed its time while the village waits, can only be withdrawn if the visit has a usual time to go back to.
-- A visit that's put back from a published move has a usual time that's still to come, or else it's flagged and stays in the draft at its published time. That the flag outlasts a later edit of its round is only tested.
+- A visit that's put back from a published move, is in its round and has no other exception, has a usual time that's still to come. If not, it's flagged and stays in the draft at its published time. That the flag outlasts a later edit of its round is only tested.
 - A round sails on the first of its weekdays from its start, and then by its rhythm until its end.
 - The draft has no leg flagged just when the boat can sail them all, beginning at its last call, and with enough notice.
 
@@ -50,7 +50,7 @@ Where the proofs stop:
 
 Sailing time and notices are also checked at each publishing, by src/audit.stet, and nothing is saved if that fails.
 
-The rest is only tested: whether two differences are shown as one move, the reasons that residents are given and which of those get corrected, that a correction sends no mail, how a village's list sums up its notices, that a village's page shows the published calls, the crew's lists, that the crew's mutations tell a resident nothing, the wording and sending of mail, and the whole page. src/season.tests plays days of dense random edits against the server. src/long_season.tests plays months of them, across both changes of clocks, and the server has to publish just when and what the plain model in src/model.tests would. src/canceling.tests cancels calls that have passed from one round to another, src/correcting.tests corrects reasons in any order, and src/together.tests has the races, crashes and old screens.
+The rest is only tested: whether two differences are shown as one move, the reasons that residents are given and which of those get corrected, that a correction sends no mail, how a village's list sums up its notices, that a village's page shows the published calls, the crew's lists, that the crew's mutations tell a resident nothing, the wording and sending of mail, and the whole page. src/season.tests plays days of dense random edits against the server. src/long_season.tests plays months of them, across both changes of clocks, and the server has to publish just when and what the plain model in src/model.tests would. src/canceling.tests cancels calls that have passed from one round to another, src/correcting.tests corrects reasons in any order, src/phone.tests measures the screens at 390 px, and src/together.tests has the races, crashes and old screens.
 
 ## Where things are
 - share/ has what both sides use: rounds, visits, exceptions, notices and Norwegian time.

@@ -1,4 +1,5 @@
 // What a village is told about one call.
+import time { Date }
 import ./visit { Slot, Visit }
 
 // `was` is none for a call that's added, and `now` is none for one that's canceled. `visit` is
@@ -35,6 +36,11 @@ pub data Change { was: List<Slot>, now: Slot?, reason: Text }
 
 pub fn Change.kind(self) -> Kind {
   if @now is none { :canceled } else if @was.is_empty() { :added } else { :moved }
+}
+
+// The date that it goes by: its new one, or else the last that it had.
+pub fn Change.date(self) -> Date {
+  (@now else @was.last() else panic("a change has an old time or a new one")).date()
 }
 
 pub fn Notice.as_change(self) -> Change {

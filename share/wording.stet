@@ -32,6 +32,8 @@ pub fn days_until(date: Date, today: Date) -> Text {
   }
 }
 
+pub fn long_date(date: Date) -> Text { "{date.day} {time.month_names[date.month - 1]}" }
+
 pub fn full_date(date: Date) -> Text { "{date.day} {time.month_names[date.month - 1]} {date.year}" }
 
 pub fn hours(slot: Slot) -> Text {

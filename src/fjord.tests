@@ -97,11 +97,16 @@ pub fn changes_at(village_id: Str) -> List<Change> {
 }
 
 // Puts the clock forward to that time on a day in March.
-pub fn skip_to(day: Int, time: Str) {
-  move_clock(oslo.moment(march(day), clock(time)) - Moment.from_ms(checkpoint().at))
+pub fn skip_to(day: Int, shown: Str) {
+  move_clock(oslo.moment(march(day), clock(shown)) - Moment.from_ms(checkpoint().at))
 }
 
-pub fn march(day: Int) -> Date { Date.of(2027, 3, day) else panic("no such day") }
+// The days run on past the end of March, so the 32nd is 1 April.
+pub fn march(day: Int) -> Date { oslo.days_after(Date { year: 2027, month: 3, day: 1 }, day - 1) }
+
+pub fn day_in(month: Int, day: Int) -> Int {
+  time.days_between(march(0), Date.of(2027, month, day) else panic("no such day"))
+}
 
 pub fn clock(text: Str) -> ClockTime {
   ClockTime.of(TimeOfDay.parse(text) else panic("not a time")) else panic("it has seconds")

@@ -2,7 +2,10 @@
 import json { Json }
 import server/backend { Tx }
 import server/jobs
+import ../share/joined
+import ../share/joined { Line }
 import ../share/notice { Change, Notice }
+import ../share/visit { Slot }
 import ../share/wording
 import ./access
 import ./mail_settings
@@ -58,10 +61,11 @@ pub fn compose(db: State, delivery: Delivery, site_url: Href, now: Moment) -> (T
   changes = shown.changes.filter(change => bulletin.notices.any(notice => is_about(change, notice)))
   if changes.is_empty() { return none }
 
+  lines = joined.lines(changes)
   link: Href = "{site_url}/villages/{shown.id}"
   (
-    "The library boat: {changes.size.with_noun("change", "changes")} for {shown.village.name}",
-    "{changes.map(line).join("\n")}\n\nTo see all the visits, or to stop these emails, go to {link}\n",
+    "The library boat: {lines.size.with_noun("change", "changes")} for {shown.village.name}",
+    "{lines.map(line_text).join("\n")}\n\nTo see all the visits, or to stop these emails, go to {link}\n",
   )
 }
 
@@ -71,13 +75,22 @@ fn is_about(change: Change, notice: Notice) -> Bool {
   )
 }
 
-fn line(change: Change) -> Text {
-  was = change.was.map(wording.when).join(", then ")
-  times = match change.now {
-    some(slot) if was.is_empty() => wording.when(slot)
-    some(slot) => "{wording.when(slot)} (was {was})"
-    none => was
+fn line_text(line: Line) -> Text {
+  first = line.changes[0]
+  when = if line.changes.size == 1 {
+    times(first, wording.when)
+  } else {
+    "{times(first, slot => joined.weekly_time(first, slot))}, {line.dates().text()}"
   }
 
-  "{change.kind().title}: {times}.{if change.reason.is_blank() { "" } else { " {change.reason}" }}"
+  "{first.kind().title}: {when}.{if first.reason.is_blank() { "" } else { " {first.reason}" }}"
+}
+
+fn times(change: Change, in_words: fn(Slot) -> Text) -> Text {
+  was = change.was.map(in_words).join(", then ")
+  match change.now {
+    some(slot) if was.is_empty() => in_words(slot)
+    some(slot) => "{in_words(slot)} (was {was})"
+    none => was
+  }
 }

@@ -1,6 +1,7 @@
 import calls { Edit }
 import test_tabs { css }
 import server/scenarios { becomes_true }
+import ../share/exception { Reason }
 import ../share/village { Village }
 import ./fjord { fjord, march, on, weekly }
 import ./main { play }
@@ -66,9 +67,11 @@ test "edits that bring no notice are shown to the skipper too" with scenarios, t
 test "a long list of changes begins short" with scenarios, test_tabs {
   play(() => {
     f = fjord()
-    id = f.add_tuesdays()
+    _ = f.add_tuesdays()
     f.publish()
-    f.edit_round(id, weekly(:tuesday, [(f.vik, "10:00"), (f.nes, "12:30")]))
+
+    // Each has its own reason, so none are joined.
+    for week in 0..26 { f.cancel(f.nes, 2 + 7 * week, Reason("Reason {week}")) }
     tab = f.sverre.open_tab("/publish")
     expect tab.count(css(".notices li")) == 4
     tab.click("Show 22 more")

@@ -2,6 +2,7 @@
 import calls
 import time { Date }
 import server/backend { Now }
+import ../share/joined
 import ../share/notice
 import ../share/notice { Change }
 import ../share/oslo
@@ -83,6 +84,6 @@ fn summary(timetable: VillageTimetable) -> VillageSummary {
     village: timetable.village,
     is_here: timetable.is_here,
     next: timetable.coming.first()?.slot,
-    change_count: timetable.changes.size,
+    change_count: joined.lines(timetable.changes).size,
   }
 }

@@ -105,7 +105,9 @@ def main():
     for export in ["plan/week", "problems/list", "exception_log/list"]:
         admin.timed(export)
     villages = Client().timed("timetable/overview")["villages"]
-    assert sum(village["change_count"] for village in villages) == 200
+    changes = [Client().call("timetable/village", id=id)["changes"] for id in ids]
+    assert sum(map(len, changes)) == 200
+    assert sum(village["change_count"] for village in villages) == 10  # Each stop's 20 are one line.
     assert len(Client().timed("timetable/village", id=ids[39])["coming"]) == 25
 
     correct_a_closure(admin, skipper, next_monday)

@@ -7,3 +7,8 @@ strong ~ span { color: var(--muted-foreground); font-size: 0.9em }
 del { text-decoration: none }
 small { color: var(--muted-foreground); font-size: 0.9em; font-style: italic }
 .more { align-self: start; justify-self: start }
+
+.dates { margin: 0 }
+.dates::first-letter { text-transform: uppercase }
+details { margin: 0.25rem 0 0; font-size: 0.9em }
+.call-change { display: grid; margin-top: 0.4rem }

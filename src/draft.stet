@@ -2,7 +2,7 @@
 import time { Date }
 import server/store
 import ../share/exception { Entry, Exception, Reason }
-import ../share/round { ListedRound, Round }
+import ../share/round { ListedRound, Round, RoundChange }
 import ../share/sailing { Crossing, SailingMinutes }
 import ../share/village { ListedVillage, Village }
 import ../share/visit { Call, Slot, Visit }
@@ -14,8 +14,12 @@ import ./tables { has_rows_of }
 
 // A row wraps what the page sends, so that a caller can't set a field that's added to it later.
 pub data SavedVillage { village: Village }
-pub data SavedRound { round: Round }
+pub data SavedRound { round: Round, changes: List<RoundChange> = [], recounted_from: Date? = none }
 pub data SavedVisit { visit: Visit }
+
+pub fn SavedRound.listed(self, id: Str) -> ListedRound {
+  ListedRound { id, round: @round, changes: @changes, recounted_from: @recounted_from }
+}
 
 // Who did something, by their account's id, and when.
 pub data Stamp { by: Text, at: Moment }
@@ -63,7 +67,9 @@ pub spec fn Draft.has_village(self, id: Text) -> Bool { @villages.row(id) is not
 pub spec fn Draft.has_its_villages(self) -> Bool {
   every id: Text {
     (if @rounds.row(id) is some(saved) {
-      every stop in saved.round.stops { @has_village(stop.village_id) }
+      every village_id: Text {
+        if saved.listed(id).ever_calls_at(village_id) { @has_village(village_id) }
+      }
     }) and if @exceptions.row(id)?.destination() is some(village_id) { @has_village(village_id) }
   }
 }
@@ -111,12 +117,17 @@ pub fn Draft.set_sailing_time(edit self, a: Str, b: Str, entered: SailingMinutes
 }
 
 pub fn Draft.listed_rounds(self) -> List<ListedRound> {
-  claim every listed in result { @rounds.row(listed.id)?.round == listed.round }
+  claim every listed in result { @rounds.row(listed.id)?.listed(listed.id) == listed }
   claim every id: Text {
-    if @rounds.row(id) is some(saved) { result.has(ListedRound { id, round: saved.round }) }
+    if @rounds.row(id) is some(saved) { result.has(saved.listed(id)) }
   }
 
-  @rounds.all().to_list().map(((id, saved)) => ListedRound { id, round: saved.round })
+  @rounds.all().to_list().map(((id, saved)) => saved.listed(id))
+}
+
+pub fn Draft.put_round(edit self, listed: ListedRound) {
+  ListedRound { id, round, changes, recounted_from } = listed
+  @rounds.put(id, SavedRound { round, changes, recounted_from })
 }
 
 // The exceptions that haven't been withdrawn, oldest first.
@@ -195,19 +206,17 @@ fn Draft.put_back(self, since: Moment) -> List<(Visit, Slot)> {
 }
 
 fn Draft.is_in_its_round(self, visit: Visit) -> Bool {
-  @rounds.get(visit.series_id)?.round is some(round)
-    and round.sails_on(visit.usual_date)
-    and round.stops.any(stop => stop.village_id == visit.village_id)
+  saved = @rounds.get(visit.series_id) else return false
+  stops = saved.listed(visit.series_id).stops_on(visit.usual_date)
+  stops.any(stop => stop.village_id == visit.village_id)
 }
 
 // Whether the facts have just its rounds, and the exceptions that stand.
 pub spec fn Draft.is_listed_by(self, facts: Facts) -> Bool {
-  (every listed in facts.rounds { @rounds.row(listed.id)?.round == listed.round })
+  (every listed in facts.rounds { @rounds.row(listed.id)?.listed(listed.id) == listed })
     and (every entry in facts.exceptions { @standing(entry.id) == entry.exception })
     and every id: Text {
-      (if @rounds.row(id) is some(saved) {
-        any listed in facts.rounds { listed.id == id and listed.round == saved.round }
-      })
+      (if @rounds.row(id) is some(saved) { facts.rounds.has(saved.listed(id)) })
         and if @standing(id) is some(exception) {
           any entry in facts.exceptions { entry.exception == exception }
         }

@@ -5,7 +5,7 @@ import server/scenarios { anonymous, checkpoint, move_clock, TestClient }
 import ../share/exception { Reason, Standing, Verdict }
 import ../share/notice { Change }
 import ../share/oslo
-import ../share/round { ClockTime, Round, Stop, Stops, Weekday }
+import ../share/round { ClockTime, ListedRound, Round, Stop, Stops, Weekday }
 import ../share/sailing { SailingMinutes }
 import ../share/village { Village }
 import ./exceptions
@@ -60,6 +60,11 @@ pub fn Fjord.edit_round(self, id: Str, round: Round) {
   _ = @liv.send(Server.rounds.update(id, Edit.of(@liv.send(Server.rounds.one(id)), round)))
 }
 
+pub fn Fjord.listed(self, id: Str) -> ListedRound {
+  @liv.send(Server.rounds.pattern()).rounds.first_where(it => it.id == id)
+    else panic("no such round")
+}
+
 // A village's call on a day in March, as the librarian's plan shows it.
 pub fn Fjord.standing(self, village_id: Str, day: Int) -> Standing {
   shown = copy @liv.send(Server.plan.week(march(day))).days[march(day).weekday() - 1]
@@ -102,7 +107,9 @@ pub fn skip_to(day: Int, shown: Str) {
 }
 
 // The days run on past the end of March, so the 32nd is 1 April.
-pub fn march(day: Int) -> Date { oslo.days_after(Date { year: 2027, month: 3, day: 1 }, day - 1) }
+pub fn march(day: Int) -> Date {
+  oslo.days_after(Date { year: 2027, month: 3, day: 1 }, day - 1)
+}
 
 pub fn day_in(month: Int, day: Int) -> Int {
   time.days_between(march(0), Date.of(2027, month, day) else panic("no such day"))

@@ -133,8 +133,8 @@ pub fn of(facts: Facts) -> Forecast {
   // No village loses a visit without a reason.
   claim every date in oslo.date(facts.now).through(facts.through) {
     every listed in facts.rounds {
-      every stop in listed.round.stops {
-        if listed.round.sails_on(date) and facts.is_open(call_of(listed.id, stop, date)) {
+      every stop in listed.stops_on(date) {
+        if facts.is_open(call_of(listed.id, stop, date)) {
           result.usual.has(call_of(listed.id, stop, date))
         }
       }
@@ -269,9 +269,8 @@ pub spec fn Facts.is_open(self, call: Call) -> Bool {
 
 // Whether a round stops there, or a call there has been published.
 pub spec fn Facts.is_on_the_map(self, village_id: Text) -> Bool {
-  (any call in @published { call.visit.village_id == village_id }) or any listed in @rounds {
-    any stop in listed.round.stops { stop.village_id == village_id }
-  }
+  (any call in @published { call.visit.village_id == village_id })
+    or any listed in @rounds { listed.ever_calls_at(village_id) }
 }
 
 // Whether a move or an extra visit asks for that call.
@@ -293,8 +292,7 @@ pub spec fn Facts.is_closed(self, slot: Slot) -> Bool {
 pub spec fn is_usual(call: Call, rounds: [ListedRound], first: Date, last: Date) -> Bool {
   date = call.visit.usual_date
   first <= date <= last and any listed in rounds {
-    listed.round.sails_on(date)
-      and any stop in listed.round.stops { call == call_of(listed.id, stop, date) }
+    any stop in listed.stops_on(date) { call == call_of(listed.id, stop, date) }
   }
 }
 
@@ -482,12 +480,12 @@ pub fn usual_calls(rounds: [ListedRound], first: Date, last: Date) -> List<Call>
       invariant every call in before_today { calls.has(call) }
       invariant every earlier in rounds[..rounds_done] { has_trip(calls, earlier, date) }
 
-      if not listed.round.sails_on(date) { continue }
+      stops = listed.stops_on(date)
       spec before_trip = calls
-      for stops_done, stop in listed.round.stops {
+      for stops_done, stop in stops {
         invariant every call in calls { is_usual(call, rounds, first, last) }
         invariant every call in before_trip { calls.has(call) }
-        invariant every earlier in listed.round.stops[..stops_done] {
+        invariant every earlier in stops[..stops_done] {
           calls.has(call_of(listed.id, earlier, date))
         }
 
@@ -505,7 +503,5 @@ pub fn usual_calls(rounds: [ListedRound], first: Date, last: Date) -> List<Call>
 
 // Whether they include each of the round's stops, if it sails that day.
 spec fn has_trip(calls: [Call], listed: ListedRound, date: Date) -> Bool {
-  if listed.round.sails_on(date) {
-    every stop in listed.round.stops { calls.has(call_of(listed.id, stop, date)) }
-  }
+  every stop in listed.stops_on(date) { calls.has(call_of(listed.id, stop, date)) }
 }

@@ -198,8 +198,8 @@ pub spec fn follows_rounds(published: Published, draft: Draft, now: Moment) -> B
     and (every id: Text {
       if draft.rounds.row(id) is some(saved) {
         every date: Date {
-          every stop in saved.round.stops {
-            if oslo.date(now) <= date <= edition.through and saved.round.sails_on(date) {
+          every stop in saved.listed(id).stops_on(date) {
+            if oslo.date(now) <= date <= edition.through {
               is_made_or_excused(published, draft, forecast.call_of(id, stop, date), now)
             }
           }
@@ -259,8 +259,9 @@ pub spec fn is_put_back(published: Published, draft: Draft, call: Call) -> Bool 
   })
     and (draft.overdue.any(saved => saved.visit == call.visit)
       or (draft.rounds.row(call.visit.series_id) is some(saved)
-        and saved.round.sails_on(call.visit.usual_date)
-        and any stop in saved.round.stops { stop.village_id == call.visit.village_id }))
+        and any stop in saved.listed(call.visit.series_id).stops_on(call.visit.usual_date) {
+          stop.village_id == call.visit.village_id
+        }))
 }
 
 pub spec fn is_back_as_usual(
@@ -304,6 +305,5 @@ pub spec fn is_closed(draft: Draft, slot: Slot, now: Moment) -> Bool {
 pub spec fn is_usual(draft: Draft, call: Call) -> Bool {
   (id, date) = (call.visit.series_id, call.visit.usual_date)
   draft.rounds.row(id) is some(saved)
-    and saved.round.sails_on(date)
-    and any stop in saved.round.stops { call == forecast.call_of(id, stop, date) }
+    and any stop in saved.listed(id).stops_on(date) { call == forecast.call_of(id, stop, date) }
 }

@@ -7,8 +7,6 @@ import ./fjord { day_in, march, on, published_fjord }
 import ./homes
 import ./main { play }
 import ./notice_mail { mails_to }
-import ./rounds
-import ./timetable
 
 // Each line as it reads before it's opened.
 pub fn lines_in(tab: BrowserTab, list: Str = ".notices") -> List<Text> {

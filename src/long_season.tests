@@ -7,7 +7,7 @@ import time
 import server/scenarios { anonymous, checkpoint, move_clock }
 import ../share/exception { Exception, Standing, Verdict }
 import ../share/notice { VillageNews }
-import ../share/round { ListedRound, Rhythm, Round, Stop, Stops, Weekday }
+import ../share/round { Rhythm, Round, Stop, Stops, Trip, Weekday }
 import ../share/sailing { SailingMinutes }
 import ../share/visit { Call, Slot }
 import ./account { signed_in }
@@ -17,7 +17,7 @@ import ./exceptions { NewTime }
 import ./fjord { clock, Fjord, fjord }
 import ./main { play }
 import ./model
-import ./model { date_of, day_at, Model }
+import ./model { date_of, day_at, Model, Series }
 import ./plan
 import ./problems
 import ./review
@@ -155,11 +155,14 @@ fn Season.some_round(edit self) -> Round {
 
 fn Season.add_round(edit self) {
   round = @some_round()
-  @model.rounds[@fjord.liv.send(Server.rounds.add(round))] = round
+  @model.rounds[@fjord.liv.send(Server.rounds.add(round))] = Series { round }
 }
 
 fn Season.change_round(edit self, id: Str) {
-  (was, other) = (copy @model.rounds[id], @some_round())
+  (series, other) = (copy @model.rounds[id], @some_round())
+  Trip { weekday, rhythm, stops } = series.last_trip(today() / 7)
+  was = Round { ..series.round, weekday, rhythm, stops }
+  expect @fjord.liv.send(Server.rounds.one(id)) == was
   round = match @dice.below(5) {
     0 => Round { ..was, weekday: other.weekday }
     1 => Round { ..was, rhythm: other.rhythm }
@@ -168,7 +171,7 @@ fn Season.change_round(edit self, id: Str) {
   }
 
   @fjord.edit_round(id, round)
-  @model.rounds[id] = round
+  @model.rounds[id].edit_in(today() / 7, round)
 }
 
 fn Season.set_time(edit self, from: Str, to: Str, minutes: Int?) {
@@ -279,8 +282,8 @@ fn Season.settle(edit self) {
   }
 
   id = copy leg.to.visit.series_id
-  if found.legs[0].count > 2 and @model.rounds.get(id) is some(round) {
-    @fjord.liv.send(Server.rounds.remove(Seen.of(ListedRound { id, round })))
+  if found.legs[0].count > 2 and @model.rounds.has(id) {
+    @fjord.liv.send(Server.rounds.remove(Seen.of(@fjord.listed(id))))
     _ = @model.rounds.swap_remove(id)
     return
   }

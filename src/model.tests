@@ -2,7 +2,7 @@
 // and has its own calendar, so that a slip in either one shows.
 import time { Date }
 import ../share/exception { Exception }
-import ../share/round { Round }
+import ../share/round { Round, Trip }
 import ../share/visit { Call, Slot, Visit }
 
 // ## Norwegian time
@@ -38,8 +38,67 @@ pub fn slot_at(date: Date, arrives: time.TimeOfDay, stay: Int) -> Slot {
 
 // ## The timetable
 
+// A week is counted as a day is, and `changes` has none for one from which it doesn't sail.
+pub data Series { round: Round, changes: Map<Int, Trip?> = Map(), recounted_in: Int? = none }
+
+pub fn week_of(date: Date) -> Int { day_of(date).floor_div(7) }
+
+// The trip that it has in that week, or else the last that it had.
+pub fn Series.last_trip(self, week: Int) -> Trip {
+  var trip = Trip { weekday: @round.weekday, rhythm: @round.rhythm, stops: @round.stops }
+  for from in @changes.keys().sorted() {
+    if from <= week and @changes[from] is some(new) { trip = new }
+  }
+
+  trip
+}
+
+// An edit with no week chosen.
+pub fn Series.edit_in(edit self, week: Int, to: Round) {
+  trip = Trip { weekday: to.weekday, rhythm: to.rhythm, stops: to.stops }
+  if trip != @last_trip(week) {
+    was_sailing = @changes.keys().filter(from => from < week).max() is not some(last)
+      or @changes[last] is not none
+    @changes[week] = some(trip)
+    if was_sailing and trip == @last_trip(week - 1) { _ = @changes.swap_remove(week) }
+  }
+
+  if to.starts_on != @round.starts_on {
+    @recounted_in = first_week(to.starts_on, @last_trip(week_of(to.starts_on)))
+  }
+
+  (@round.starts_on, @round.ends_on) = (to.starts_on, to.ends_on)
+}
+
+fn first_week(starts_on: Date, trip: Trip) -> Int {
+  var day = day_of(starts_on)
+  while day.floor_mod(7) != Int(trip.weekday) { day += 1 }
+  day.floor_div(7)
+}
+
+// The trip that's due in each week to `last`, whatever its first and last dates.
+fn Series.trips(self, last: Int) -> Map<Int, Trip> {
+  var trips = Map<Int, Trip>(), trip: Trip? = @last_trip(-100)
+  var counts_from = @recounted_in else first_week(@round.starts_on, @last_trip(-100))
+  for week in -10..=last {
+    if @changes.get(week) is some(change) {
+      is_new_count = change is some(new) and (trip is none or trip?.rhythm != new.rhythm)
+      if is_new_count and week > (@recounted_in else -100) { counts_from = week }
+      trip = change
+    }
+
+    if trip is some(due) and (week - counts_from) % (Int(due.rhythm) + 1) == 0 { trips[week] = due }
+  }
+
+  trips
+}
+
+fn Series.is_running(self, date: Date) -> Bool {
+  @round.starts_on <= date <= (@round.ends_on else date)
+}
+
 pub data Model {
-  rounds: Map<Text, Round> = Map(),
+  rounds: Map<Text, Series> = Map(),
   minutes: Map<(Text, Text), Int> = Map(),  // in both directions
   exceptions: List<Exception> = [],         // those that stand
   published: List<Call> = [],               // past ones too, in order, and with no notes
@@ -127,19 +186,16 @@ pub fn Model.overdue(self, now: Moment) -> List<Visit> {
 // What the rounds alone would do, from the start of today.
 fn Model.usual(self, now: Moment) -> List<Call> {
   var calls = List<Call>()
-  for series_id, round in @rounds {
-    var day = day_of(round.starts_on)
-    while day.floor_mod(7) != Int(round.weekday) { day += 1 }
-    while day <= min(last_day(now), round.ends_on.map(day_of) else last_day(now)) {
-      for stop in round.stops {
-        if day < day_at(now) { continue }
+  for series_id, series in @rounds {
+    for week, trip in series.trips(last_day(now) / 7) {
+      date = date_of(7 * week + Int(trip.weekday))
+      if day_of(date) < day_at(now) or not series.is_running(date) { continue }
+      for stop in trip.stops {
         calls.push(Call {
-          visit: Visit { village_id: stop.village_id, series_id, usual_date: date_of(day) },
-          slot: slot_at(date_of(day), stop.arrives, stop.stay),
+          visit: Visit { village_id: stop.village_id, series_id, usual_date: date },
+          slot: slot_at(date, stop.arrives, stop.stay),
         })
       }
-
-      day += 7 * (Int(round.rhythm) + 1)
     }
   }
 

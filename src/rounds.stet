@@ -2,9 +2,9 @@
 import calls { Edit, Seen }
 import time { Date }
 import server/backend { Now, Tx, User }
-import ../share/round { ListedRound, Round, Stops }
-import ./access
 import ../share/oslo
+import ../share/round { first_day, ListedRound, Round, Stops }
+import ./access
 import ./draft { Draft, SavedRound, SavedVisit }
 import ./state { State }
 import ./villages
@@ -15,7 +15,10 @@ export query pattern(user: User, db: State, now: Now) -> Pattern {
   Pattern { today: oslo.date(now), rounds: access.draft(db, user).listed_rounds() }
 }
 
-export query one(user: User, db: State, id: Text) -> Round { find(access.draft(db, user), id) }
+// The round as it is this week.
+export query one(user: User, db: State, now: Now, id: Text) -> Round {
+  find(access.draft(db, user), id).as_of(oslo.date(now))
+}
 
 export mutation add(user: User, edit db: State, edit tx: Tx, round: Round) -> Text {
   access.permit(user, :edit_draft)
@@ -32,17 +35,17 @@ export mutation update(
   change: Edit<Round>,
 ) -> Round {
   access.permit(user, :edit_draft)
-  round = checked(db.draft, change.over(find(db.draft, id)))
+  (listed, today) = (find(db.draft, id), oslo.date(tx.now))
+  round = checked(db.draft, change.over(listed.as_of(today)))
   keep_overdue(edit db, tx.now)
-  db.draft.rounds.put(id, SavedRound { round })
+  db.draft.put_round(listed.edited(round, today))
   round
 }
 
 export mutation remove(user: User, edit db: State, edit tx: Tx, seen: Seen<ListedRound>) {
   access.permit(user, :edit_draft)
   id = seen.value.id
-  round = db.draft.rounds.get(id)?.round else return
-  seen.check_unchanged(ListedRound { id, round })
+  seen.check_unchanged(db.draft.rounds.get(id)?.listed(id) else return)
   keep_overdue(edit db, tx.now)
   db.draft.rounds.remove(id)
 }
@@ -54,23 +57,29 @@ fn keep_overdue(edit db: State, now: Moment) {
     db.draft.forecast(db.published, now).overdue.map(call => SavedVisit { visit: call.visit })
 }
 
-fn find(draft: Draft, id: Str) -> Round {
-  draft.rounds.get(id)?.round else fail calls.not_found("That round has been deleted.")
+fn find(draft: Draft, id: Str) -> ListedRound {
+  draft.rounds.get(id)?.listed(id) else fail calls.not_found("That round has been deleted.")
 }
 
-// Returns the round with its stops in order. One that the boat couldn't sail is still saved, since
-// this is a draft, and the plan then flags it.
+// One that the boat couldn't sail is still saved, since this is a draft, and the plan then flags
+// it.
 fn checked(draft: Draft, round: Round) -> Round {
-  if round.stops.is_empty() { fail calls.invalid("Add at least one stop.") }
-  if round.next_dates(round.starts_on, 1).is_empty() {
+  stops = checked_stops(draft, round.stops)
+  if first_day(round.starts_on, round.weekday) is not some(first)
+      or not round.is_running_on(first) {
     fail calls.invalid("It would end before its first {round.weekday.title}.", field: "ends_on")
   }
 
-  if Set.of(round.stops.map(stop => stop.id)).size < round.stops.size {
+  Round { ..round, stops }
+}
+
+// Returns them in order.
+fn checked_stops(draft: Draft, stops: Stops) -> Stops {
+  if stops.is_empty() { fail calls.invalid("Add at least one stop.") }
+  if Set.of(stops.map(stop => stop.id)).size < stops.size {
     fail calls.invalid("Two stops have been mixed up. Remove one, and add it again.")
   }
 
-  for stop in round.stops { _ = villages.find(draft, stop.village_id) }
-  stops = Stops.of(round.stops.sorted_by(stop => stop.arrives)) else panic("they're the same stops")
-  Round { ..round, stops }
+  for stop in stops { _ = villages.find(draft, stop.village_id) }
+  Stops.of(stops.sorted_by(stop => stop.arrives)) else panic("they're the same stops")
 }

@@ -50,6 +50,16 @@ test "a village isn't removed while a round calls there" with scenarios {
   })
 }
 
+test "a village can be removed as soon as it's taken off its round" with scenarios {
+  play(() => {
+    f = fjord()
+    id = f.add_tuesdays()
+    f.edit_round(id, weekly(:tuesday, [(f.nes, "12:00")]))
+    f.liv.send(Server.villages.remove(Seen.of(f.liv.send(Server.villages.list())[0])))
+    expect not f.listed(id).ever_calls_at(f.vik) and f.listed(id).ever_calls_at(f.nes)
+  })
+}
+
 // ## Through the page
 
 test "the librarian drafts a round, and is told about each leg as they type"

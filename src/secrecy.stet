@@ -122,7 +122,7 @@ pub fn crew_screens_are_refused(
     and is_refused(() => plan.week(user, db, now, date))
     and is_refused(() => problems.list(user, db, now))
     and is_refused(() => review.of_draft(user, db, now))
-    and is_refused(() => rounds.one(user, db, id))
+    and is_refused(() => rounds.one(user, db, now, id))
     and is_refused(() => rounds.pattern(user, db, now))
     and is_refused(() => sailing_times.list(user, db))
     and is_refused(() => villages.list(user, db))

@@ -180,8 +180,8 @@ pub State is saved_state.Stored {
     villages_exist = after.published.calls.all_changes(before.published.calls, (_, _, row) => {
       row is not some(new) or villages.has(new.call.visit.village_id)
     })
-      and rounds.all_changes(before.draft.rounds, (_, _, row) => {
-        row is not some(new) or new.round.stops.all(stop => villages.has(stop.village_id))
+      and rounds.all_changes(before.draft.rounds, (id, _, row) => {
+        row is not some(new) or new.listed(id).only_calls_where(place => villages.has(place))
       })
       and exceptions.all_changes(before.draft.exceptions, (_, _, row) => {
         row?.destination() is not some(id) or villages.has(id)
@@ -217,9 +217,7 @@ pub spec fn State.never_calls_at(self, id: Str) -> Bool {
   (every starts: Moment { @published.call_at(starts)?.visit.village_id != id })
     and (every key: Text { @draft.exceptions.row(key)?.destination() != id })
     and every key: Text {
-      if @draft.rounds.row(key) is some(saved) {
-        every stop in saved.round.stops { stop.village_id != id }
-      }
+      if @draft.rounds.row(key) is some(saved) { not saved.listed(key).ever_calls_at(id) }
     }
 }
 
@@ -228,9 +226,7 @@ fn State.needs_village(self, id: Str) -> Bool {
 
   @published.calls.all().values().any(row => row.call.visit.village_id == id)
     or @draft.exceptions.all().values().any(saved => saved.destination() == id)
-    or @draft.rounds.all()
-      .values()
-      .any(saved => saved.round.stops.any(stop => stop.village_id == id))
+    or @draft.listed_rounds().any(listed => listed.ever_calls_at(id))
 }
 
 pub proof fn new_state_is_valid() { claim State {}.is_valid() }

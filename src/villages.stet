@@ -2,6 +2,7 @@
 import calls { Edit, Seen }
 import unicode
 import server/backend { Tx, User }
+import ../share/oslo
 import ../share/village { ListedVillage, Village }
 import ./access
 import ./draft { Draft, SavedVillage }
@@ -33,6 +34,10 @@ export mutation remove(user: User, edit db: State, edit tx: Tx, seen: Seen<Liste
   village = db.draft.villages.get(id)?.village else return
   seen.check_unchanged(ListedVillage { id, village })
   check_is_unused(db, seen.value, tx.now)
+  for listed in db.draft.listed_rounds() {
+    if listed.ever_calls_at(id) { db.draft.put_round(listed.without_village(id)) }
+  }
+
   db.draft.villages.remove(id)
   for pair in db.draft.sailing_times.all().keys() {
     if pair.0 == id or pair.1 == id { db.draft.sailing_times.remove(pair) }
@@ -71,9 +76,9 @@ fn check_is_unused(db: State, listed: ListedVillage, now: Moment) {
     fail calls.invalid("{name} has an exception. Withdraw that first.")
   }
 
-  for saved in db.draft.rounds.all().values() {
-    if saved.round.stops.any(stop => stop.village_id == listed.id) {
-      fail calls.invalid("Take {name} off the round {saved.round.name} first.")
+  for it in db.draft.listed_rounds() {
+    if it.needs(listed.id, oslo.date(now)) {
+      fail calls.invalid("Take {name} off the round {it.round.name} first.")
     }
   }
 }

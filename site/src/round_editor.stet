@@ -3,7 +3,7 @@ import editing { Draft }
 import icons { Icon }
 import router
 import time { Date, TimeOfDay }
-import ../../share/round { ClockTime, Rhythm, Round, Stop, Weekday }
+import ../../share/round { ClockTime, ListedRound, Rhythm, Round, Stop, Weekday }
 import ../../share/sailing
 import ../../share/sailing { Crossing }
 import ../../share/village { ListedVillage }
@@ -64,6 +64,7 @@ view EditRound(id: Text) at "/rounds/{id}" in Narrow {
       villages={@villages}
       crossings={@crossings}
       today={@pattern.today}
+      saved={@pattern.rounds.first_where(listed => listed.id == id)}
     />
   </form>
 }
@@ -73,6 +74,7 @@ view RoundFields(
   villages: List<ListedVillage>,
   crossings: List<Crossing>,
   today: Date,
+  saved: ListedRound? = none,
 ) {
   <Field label="Name" value={edit @draft.name} required autocomplete="off"/>
   <div class="fields">
@@ -93,7 +95,10 @@ view RoundFields(
     <Field label="From" type="date" value={edit @draft.starts_on} required/>
     <Field label="Until (optional)" type="date" value={edit @draft.ends_on}/>
   </div>
-  if @draft.value() is some(round) { <p class="muted next-dates">{next_dates(round, today)}</p> }
+  if @draft.value() is some(round) {
+    listed = saved?.edited(round, today) else ListedRound { id: "", round }
+    <p class="muted next-dates">{next_dates(listed, today)}</p>
+  }
   <h2>"Stops"</h2>
   <StopFields draft={edit @draft} villages={villages} crossings={crossings}/>
   <footer>

@@ -3,7 +3,7 @@ import calls
 import icons { Icon }
 import time { Date }
 import widgets/dialog
-import ../../share/round { ListedRound, Round }
+import ../../share/round { ListedRound }
 import ../../share/village
 import ../../share/village { ListedVillage }
 import ../../share/wording
@@ -33,14 +33,14 @@ view RoundsScreen() at "/rounds" in Wide {
     </div>
   }
   <div class="cards">
-    for listed in @pattern.rounds.sorted_by(it => Int(it.round.weekday)) {
+    for listed in @pattern.rounds.sorted_by(it => Int(it.latest_trip(@pattern.today).weekday)) {
       <RoundCard listed={listed} villages={@villages} today={@pattern.today} may_edit={@may_edit}/>
     }
   </div>
 }
 
 view RoundCard(listed: ListedRound, villages: List<ListedVillage>, today: Date, may_edit: Bool) {
-  live round = listed.round
+  live round = listed.as_of(today)
   live decision = calls.deciding_on(listed)
 
   <article class="card stack round">
@@ -58,7 +58,7 @@ view RoundCard(listed: ListedRound, villages: List<ListedVillage>, today: Date, 
       }
     </ol>
     <p class="muted next-dates">
-      {next_dates(@round, today)}
+      {next_dates(listed, today)}
       if @round.ends_on is some(last) and last >= today { " Ends {wording.full_date(last)}." }
     </p>
     if may_edit {
@@ -86,7 +86,7 @@ view RoundCard(listed: ListedRound, villages: List<ListedVillage>, today: Date, 
   </article>
 }
 
-pub fn next_dates(round: Round, today: Date) -> Text {
-  dates = round.next_dates(today, 3).map(wording.day_and_month)
+pub fn next_dates(listed: ListedRound, today: Date) -> Text {
+  dates = listed.next_dates(today, 3).map(wording.day_and_month)
   if dates.is_empty() { "It has no more dates." } else { "Usual dates: {dates.join(", ")}." }
 }

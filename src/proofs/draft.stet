@@ -35,8 +35,8 @@ pub proof fn draft_is_followed(
   prove every call in planned.usual { is_made_or_excused(after, draft, call, facts.now) }
   prove every listed in facts.rounds {
     every date: Date {
-      every stop in listed.round.stops {
-        if oslo.date(facts.now) <= date <= facts.through and listed.round.sails_on(date) {
+      every stop in listed.stops_on(date) {
+        if oslo.date(facts.now) <= date <= facts.through {
           is_made_or_excused(after, draft, forecast.call_of(listed.id, stop, date), facts.now)
         }
       }

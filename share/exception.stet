@@ -29,8 +29,8 @@ pub fn Exception.slot(self) -> Slot? {
 // Whether it's about any of these days.
 pub fn Exception.touches(self, from: Date, until: Date) -> Bool {
   match self {
-    :cancel(visit) => from <= visit.usual_date <= until
-    :move(visit, slot) => from <= visit.usual_date <= until or slot.touches(from, until)
+    :cancel(visit) => from <= visit.known_as <= until
+    :move(visit, slot) => from <= visit.known_as <= until or slot.touches(from, until)
     :extra(_, slot) => slot.touches(from, until)
     :closure(first, last) => first <= until and last >= from
   }
@@ -44,6 +44,16 @@ pub data Entry {
   reason: Reason,
   made_at: Moment,
   stands_for: Call? = none,
+  shifted_to: Date? = none,  // as in the call that it was made for
+}
+
+// Its visit's usual date when it was made, or a closure's first day.
+pub fn Entry.date(self) -> Date {
+  match @exception {
+    :cancel(visit) | :move(visit, _) => @shifted_to else visit.known_as
+    :extra(_, at) => at.date()
+    :closure(first, _) => first
+  }
 }
 
 // - stranded: its round has been edited, and no longer makes that visit.

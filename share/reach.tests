@@ -8,7 +8,7 @@ pub fn call_at(village_id: Str, day: Int, arrives: Str) -> Call {
   date = Date.of(2027, 3, day) else panic("no such day")
   clock = ClockTime.of(TimeOfDay.parse(arrives) else panic("not a time")) else panic("seconds")
   Call {
-    visit: Visit { village_id, series_id: "round", usual_date: date },
+    visit: Visit { village_id, series_id: "round", known_as: date },
     slot: visit.slot_on(date, clock, 60),
   }
 }

@@ -151,6 +151,19 @@ pub fn ListedRound.stops_on(self, date: Date) -> List<Stop> {
   if weekday_of(date) == trip.weekday and @round.is_running_on(date) { trip.stops } else { [] }
 }
 
+// The day that it has for a village in that date's week, whatever its first and last dates.
+pub fn ListedRound.day_for(self, village_id: Str, date: Date) -> Date? {
+  trip = try @trip_in_week(date)
+  if trip.calls_at(village_id) { first_day(date.monday(), trip.weekday) } else { none }
+}
+
+// Whether it still has the visit that was usually on that date, on whichever weekday. A new weekday
+// doesn't lose the visit by falling outside the round's dates.
+pub fn ListedRound.has_visit(self, village_id: Str, usual_date: Date) -> Bool {
+  @day_for(village_id, usual_date) is some(day)
+    and (@round.is_running_on(day) or @round.is_running_on(usual_date))
+}
+
 // So no weekday gives a village two of its visits in one week.
 pub proof fn sails_once_a_week(listed: ListedRound, one: Date, other: Date) {
   require one.monday() == other.monday() and one != other

@@ -39,14 +39,16 @@ fn reason_for(
   planned: Forecast,
   record: [Entry],
 ) -> Text? {
-  if planned.called_off.first_where(off => off.visit == own) is some(off) { return off.note }
+  if planned.called_off.first_where(off => is_own(off.visit, own, planned)) is some(off) {
+    return off.note
+  }
 
   // The call may have passed to another visit. And a cancellation that has nothing left to do, such
   // as an extra visit's, still says why the call is gone.
   visits = visits_at(village_id, line, planned, record)
   standing = planned.verdicts.filter(it => it.fate is not :too_late).map(it => copy it.entry)
   cancellation = standing.last_where(
-    it => it.exception is :cancel(visit) and (visit == own or visits.has(visit))
+    it => it.exception is :cancel(visit) and (is_own(visit, own, planned) or visits.has(visit))
   )
   if cancellation is some(entry) { return entry.reason }
   if planned.called_off.first_where(off => visits.has(off.visit)) is some(off) { return off.note }
@@ -55,6 +57,12 @@ fn reason_for(
   alike = record.filter(entry => entry.reason == line.reason)
   blamed = try line.was.first_where(slot => fates.closure_during(alike, slot) is not none)
   fates.closure_during(standing, blamed)?.reason
+}
+
+// A visit that loses both its call and its exception is known afresh, by its round's new weekday.
+fn is_own(visit: Visit, own: Visit?, planned: Forecast) -> Bool {
+  own is some(named)
+    and (visit == named or (visit.shares_week_with(named) and planned.exception_id(named) is none))
 }
 
 // The village's visits that are off at one of the line's times, or had it through an exception.

@@ -33,6 +33,7 @@ pub data SavedException {
   made: Stamp,
   withdrawn: Stamp? = none,
   stands_for: Call? = none,
+  shifted_to: Date? = none,
 }
 
 // A visit has at most one exception that hasn't been withdrawn.
@@ -41,7 +42,7 @@ pub data ExceptionIndexes { visit: store.Index<(Text, Text, Date)> }
 pub ExceptionIndexes is store.Indexes<Text, SavedException> {
   fn add_keys(edit self, _id: Text, saved: SavedException) {
     if saved.withdrawn is none and saved.exception.visit() is some(visit) {
-      @visit.add_unique((visit.series_id, visit.village_id, visit.usual_date))
+      @visit.add_unique((visit.series_id, visit.village_id, visit.known_as))
     }
   }
 }
@@ -150,7 +151,14 @@ pub fn Draft.record(self) -> List<Entry> {
 }
 
 pub fn SavedException.entry(self, id: Str) -> Entry {
-  Entry { id, exception: @exception, reason: @reason, made_at: @made.at, stands_for: @stands_for }
+  Entry {
+    id,
+    exception: @exception,
+    reason: @reason,
+    made_at: @made.at,
+    stands_for: @stands_for,
+    shifted_to: @shifted_to,
+  }
 }
 
 // The village that it sends the boat to, if it still stands.
@@ -166,6 +174,7 @@ pub fn Draft.add_exception(
   reason: Reason,
   made: Stamp,
   stands_for: Call? = none,
+  shifted_to: Date? = none,
 ) {
   @overdue.retain(saved => saved.visit != exception.visit())
   @exceptions.insert(id, SavedException {
@@ -174,6 +183,7 @@ pub fn Draft.add_exception(
     revision: @revision,
     made,
     stands_for,
+    shifted_to,
   })
 }
 
@@ -207,8 +217,7 @@ fn Draft.put_back(self, since: Moment) -> List<(Visit, Slot)> {
 
 fn Draft.is_in_its_round(self, visit: Visit) -> Bool {
   saved = @rounds.get(visit.series_id) else return false
-  stops = saved.listed(visit.series_id).stops_on(visit.usual_date)
-  stops.any(stop => stop.village_id == visit.village_id)
+  saved.listed(visit.series_id).has_visit(visit.village_id, visit.known_as)
 }
 
 // Whether the facts have just its rounds, and the exceptions that stand.

@@ -30,7 +30,15 @@ export mutation move(user: User, edit db: State, edit tx: Tx, seen: Seen<Standin
 
   moved: Exception = if which.is_extra { :extra(which, slot) } else { :move(which, slot) }
   stands_for = taken_over(db, standing, tx.now)
-  record(edit db, edit tx, standing.exception_id, moved, to.reason, stands_for)
+  record(
+    edit db,
+    edit tx,
+    standing.exception_id,
+    moved,
+    to.reason,
+    stands_for,
+    standing.call.shifted_to,
+  )
 }
 
 export mutation cancel(
@@ -44,7 +52,8 @@ export mutation cancel(
   standing = check_standing(db, seen, tx.now)
   if standing.is_off { fail calls.invalid("That visit is already canceled.") }
   stands_for = taken_over(db, standing, tx.now)
-  record(edit db, edit tx, standing.exception_id, :cancel(standing.call.visit), reason, stands_for)
+  Call { visit: which, shifted_to, .. } = standing.call
+  record(edit db, edit tx, standing.exception_id, :cancel(which), reason, stands_for, shifted_to)
 }
 
 export mutation add_visit(user: User, edit db: State, edit tx: Tx, village_id: Text, at: NewTime) {
@@ -97,7 +106,7 @@ fn is_overdue(db: State, standing: Standing, now: Moment) -> Bool {
 }
 
 fn extra_visit(id: Str, village_id: Str, slot: Slot) -> Exception {
-  :extra(Visit { village_id, series_id: id, usual_date: slot.date(), is_extra: true }, slot)
+  :extra(Visit { village_id, series_id: id, known_as: slot.date(), is_extra: true }, slot)
 }
 
 // Saves an exception, in place of the one that the librarian was looking at, if there was one.
@@ -108,10 +117,11 @@ fn record(
   exception: Exception,
   reason: Reason,
   stands_for: Call? = none,
+  shifted_to: Date? = none,
 ) {
   stamp = Stamp { by: tx.user_id, at: tx.now }
   if old_id is some(id) { db.draft.withdraw(id, stamp) }
-  db.draft.add_exception(tx.new_id(), exception, reason, stamp, stands_for)
+  db.draft.add_exception(tx.new_id(), exception, reason, stamp, stands_for, shifted_to)
 }
 
 // The call that residents know this visit by, if it was published for one that has left the draft.

@@ -2,6 +2,8 @@
 import time { Date }
 import ../share/exception { Entry, Fate }
 import ../share/oslo
+import ../share/round
+import ../share/round { ListedRound }
 import ../share/visit { Call, Slot, Visit }
 
 // What an exception is judged against.
@@ -11,11 +13,18 @@ pub data Setting {
   begun: Map<Visit, Slot>,    // the published calls that have begun
   awaited: Map<Visit, Slot>,  // the coming time that residents know, or else the usual one
   published: [Call],
+  rounds: [ListedRound],
   closures: List<Entry>,
 }
 
-pub fn Setting.new(now: Moment, usual: [Call], published: [Call], entries: [Entry]) -> Setting {
-  from published
+pub fn Setting.new(
+  now: Moment,
+  usual: [Call],
+  published: [Call],
+  rounds: [ListedRound],
+  entries: [Entry],
+) -> Setting {
+  from published, rounds
 
   claim result.now == now and result.published == published
   claim every call in published {
@@ -59,6 +68,7 @@ pub fn Setting.new(now: Moment, usual: [Call], published: [Call], entries: [Entr
     begun,
     awaited,
     published,
+    rounds,
     closures: entries.filter(entry => entry.exception is :closure(_, _)),
   }
 }
@@ -113,29 +123,29 @@ pub fn fate(entry: Entry, setting: Setting) -> Fate {
   }
 
   match entry.exception {
-    :cancel(visit) => setting.fate_of_cancel(visit, entry.stands_for)
-    :move(visit, slot) | :extra(visit, slot) => setting.fate_of_new_time(visit, slot)
+    :cancel(visit) => setting.fate_of_cancel(visit, entry.date(), entry.stands_for)
+    :move(visit, slot) | :extra(visit, slot) => setting.fate_of_new_time(visit, entry.date(), slot)
     :closure(first, last) => setting.fate_of_closure(first, last, entry.made_at)
   }
 }
 
-fn Setting.fate_of_cancel(self, visit: Visit, stands_for: Call?) -> Fate {
+fn Setting.fate_of_cancel(self, visit: Visit, usual_date: Date, stands_for: Call?) -> Fate {
   if @has_begun(visit) { return :too_late }
-  if @is_stranded(visit) { return :stranded }
+  if @is_stranded(visit, usual_date) { return :stranded }
   if @awaited.has(visit) { return :in_effect }
   call = stands_for else return :over
   if not @published.has(call) { return :over }
   if call.slot.starts > @now { :in_effect } else { :too_late }
 }
 
-fn Setting.fate_of_new_time(self, visit: Visit, slot: Slot) -> Fate {
+fn Setting.fate_of_new_time(self, visit: Visit, usual_date: Date, slot: Slot) -> Fate {
   if @has_begun(visit) {
     return if @begun.get(visit) == slot { :over } else { :too_late }
   }
 
   has_passed = slot.starts <= @now
   if has_passed and not @awaited.has(visit) { return :too_late }
-  if @is_stranded(visit) { return :stranded }
+  if @is_stranded(visit, usual_date) { return :stranded }
   if has_passed { return :missed }
   if closure_during(@closures, slot) is none { :in_effect } else { :closed }
 }
@@ -151,8 +161,22 @@ pub fn Setting.has_begun(self, visit: Visit) -> Bool { @begun.has(visit) }
 
 // Editing a round says nothing about days that have passed, so a visit that was put off from one of
 // those keeps its new time.
-fn Setting.is_stranded(self, visit: Visit) -> Bool {
-  not visit.is_extra and visit.usual_date >= oslo.date(@now) and not @usual.has(visit)
+fn Setting.is_stranded(self, visit: Visit, usual_date: Date) -> Bool {
+  today = oslo.date(@now)
+  if visit.is_extra or @usual.has(visit) or usual_date < today.monday() { return false }
+  listed = @rounds.first_where(it => it.id == visit.series_id) else return usual_date >= today
+
+  // A change may have given it a later weekday since the exception was made.
+  trips = listed.changes_by(usual_date).filter_map(change => copy change.trip)
+  is_to_come = usual_date >= today
+    or (trips.last_where(it => it.calls_at(visit.village_id)) is some(trip)
+      and round.first_day(usual_date.monday(), trip.weekday) is some(day)
+      and day >= today)
+
+  // An earlier release may have left the week with a second visit, which is the round's.
+  is_to_come
+    and (not listed.has_visit(visit.village_id, usual_date)
+      or @usual.any(other => other.shares_week_with(visit)))
 }
 
 pub fn closure_during(entries: [Entry], slot: Slot) -> Entry? {

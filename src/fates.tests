@@ -1,12 +1,13 @@
 // The rounds here call at Vik at 10:00 and Nes at 12:00, on Tuesdays 2 and 9 March.
 import ../share/exception { Exception }
+import ../share/round { RoundChange, Trip, Weekday }
 import ../share/visit
 import ./fjord { clock, march, weekly }
 import ./forecast
 import ./forecast { at, brief, Facts, later, timetable, two_weeks }
 
 fn vik(day: Int) -> Visit {
-  Visit { village_id: "vik", series_id: "inner", usual_date: march(day) }
+  Visit { village_id: "vik", series_id: "inner", known_as: march(day) }
 }
 
 fn extra(day: Int) -> Exception {
@@ -54,8 +55,9 @@ test "a visit can be moved out of a closure, and one that's inside is flagged an
 
 test "an exception is flagged if its round no longer makes the visit" {
   var facts = given(two_weeks(), [each(:cancel(vik(9)), :move(vik(9), slot(11)))])
-  match each("weekday", "stop", "end", "round") {
-    "weekday" => facts.rounds[0].round.weekday = :wednesday
+  match each("rhythm", "break", "stop", "end", "round") {
+    "rhythm" => facts.rounds[0].round.rhythm = :fortnightly
+    "break" => facts.rounds[0].changes = [RoundChange { week: march(8), trip: none }]
     "stop" => facts.rounds[0].round.stops = []
     "end" => facts.rounds[0].round.ends_on = march(8)
     else => facts.rounds.clear()
@@ -68,6 +70,32 @@ test "an exception stays with its visit when the round only gets new times" {
   var facts = given(two_weeks(), [:cancel(vik(2)), :move(vik(9), slot(11))])
   facts.rounds[0].round = weekly(:tuesday, [("vik", "09:00")])
   expect timetable(facts) == "vik 11 15:00"
+}
+
+// The round has that weekday from the week of 1 March.
+fn on_weekday(facts: Facts, weekday: Weekday) -> Facts {
+  change = RoundChange { week: march(1), trip: Trip { ..facts.rounds[0].round.trip(), weekday } }
+  Facts { ..facts, rounds: [facts.rounds[0].with_change(change)] }
+}
+
+test "an exception stays with its visit on any weekday, even one that has passed" (day: Weekday) {
+  published = later(given(two_weeks(), [:move(vik(2), slot(5)), :cancel(vik(9))]), at(2, "09:00"))
+  planned = forecast.of(on_weekday(published, day))
+  expect planned.verdicts.map(verdict => verdict.fate) == [:in_effect, :in_effect]
+  expect planned.calls.filter(it => it.visit.village_id == "vik").map(brief) == ["vik 5 15:00"]
+}
+
+test "a visit that has been made, or was canceled, isn't made on a later weekday" {
+  facts = later(given(two_weeks(), [:cancel(vik(2))]), at(3, "10:00"))
+  expect timetable(on_weekday(facts, :thursday)) == "vik 11 10:00, nes 11 12:00"
+}
+
+test "an exception is flagged if its round loses the visit before its new weekday" {
+  (today, fate) = each((4, Fate.stranded), (5, Fate.in_effect))
+  facts = on_weekday(given(two_weeks(), [:move(vik(2), slot(6))]), :thursday)
+  var ended = later(facts, at(today, "09:00"))
+  ended.rounds[0].round.starts_on = march(8)
+  expect fates_in(ended) == [fate]
 }
 
 test "a visit that was put off keeps its new time, even if its round is then deleted" {

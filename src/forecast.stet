@@ -134,9 +134,12 @@ pub fn of(facts: Facts) -> Forecast {
   claim every date in oslo.date(facts.now).through(facts.through) {
     every listed in facts.rounds {
       every stop in listed.stops_on(date) {
-        if facts.is_open(call_of(listed.id, stop, date)) {
-          result.usual.has(call_of(listed.id, stop, date))
-        }
+        visit.slot_on(date, stop.arrives, stop.stay).starts <= facts.now
+          or result.usual.any(call => is_call_for(call, listed.id, stop, date))
+          or any made in facts.published {
+            made.slot.starts <= facts.now
+              and made.visit.shares_week_with(visit_on(listed.id, stop, date))
+          }
       }
     }
   }
@@ -145,6 +148,9 @@ pub fn of(facts: Facts) -> Forecast {
     call.slot.starts > facts.now
       and is_usual(call, facts.rounds, oslo.date(facts.now), facts.through)
   }
+
+  // Nor does it get a second in one week.
+  claim every call in result.calls { facts.is_no_second(call.visit) }
 
   claim every call in result.usual {
     result.calls.has(call)
@@ -200,13 +206,13 @@ pub fn of(facts: Facts) -> Forecast {
         facts.now,
       ))
 
-  usual = usual_calls(facts.rounds, oslo.date(facts.now), facts.through)
+  usual = usual_calls(facts.rounds, known_visits(facts), oslo.date(facts.now), facts.through)
   prove every call in usual { facts.is_on_the_map(call.visit.village_id) }
-  setting = Setting(facts.now, usual, facts.published, facts.exceptions)
+  setting = Setting(facts.now, usual, facts.published, facts.rounds, facts.exceptions)
   verdicts = facts.exceptions.map(entry => Verdict { entry, fate: fates.fate(entry, setting) })
   applied = to_apply(verdicts)
 
-  // If a round gets a later time on the day that it sailed, its visits aren't made again.
+  // If a round gets a later time in the week that it sailed, its visits aren't made again.
   coming = usual.filter(call => call.slot.starts > facts.now and not setting.has_begun(call.visit))
   prove every call in usual {
     if facts.is_open(call) { coming.has(call) }
@@ -267,6 +273,17 @@ pub spec fn Facts.is_open(self, call: Call) -> Bool {
     and every known in @published { known.visit != call.visit or known.slot.starts > @now }
 }
 
+// Whether it has been published, or has an exception.
+pub spec fn Facts.knows(self, visit: Visit) -> Bool {
+  (any call in @published { call.visit == visit })
+    or any entry in @exceptions { entry.exception.visit() == visit }
+}
+
+// Whether it's known already, or else its round has no known visit there that week.
+pub spec fn Facts.is_no_second(self, visit: Visit) -> Bool {
+  @knows(visit) or every other: Visit { not (other.shares_week_with(visit) and @knows(other)) }
+}
+
 // Whether a round stops there, or a call there has been published.
 pub spec fn Facts.is_on_the_map(self, village_id: Text) -> Bool {
   (any call in @published { call.visit.village_id == village_id })
@@ -290,17 +307,22 @@ pub spec fn Facts.is_closed(self, slot: Slot) -> Bool {
 }
 
 pub spec fn is_usual(call: Call, rounds: [ListedRound], first: Date, last: Date) -> Bool {
-  date = call.visit.usual_date
+  date = call.usual_date()
   first <= date <= last and any listed in rounds {
-    any stop in listed.stops_on(date) { call == call_of(listed.id, stop, date) }
+    any stop in listed.stops_on(date) { is_call_for(call, listed.id, stop, date) }
   }
 }
 
-pub spec fn call_of(round_id: Text, stop: Stop, date: Date) -> Call {
-  Call {
-    visit: Visit { village_id: stop.village_id, series_id: round_id, usual_date: date },
-    slot: visit.slot_on(date, stop.arrives, stop.stay),
-  }
+// Whether it's the call that a round's stop makes on that date.
+pub spec fn is_call_for(call: Call, round_id: Text, stop: Stop, date: Date) -> Bool {
+  call.visit.shares_week_with(visit_on(round_id, stop, date))
+    and call.usual_date() == date
+    and call.slot == visit.slot_on(date, stop.arrives, stop.stay)
+    and call.note.is_empty()
+}
+
+pub spec fn visit_on(round_id: Text, stop: Stop, date: Date) -> Visit {
+  Visit { village_id: stop.village_id, series_id: round_id, known_as: date }
 }
 
 // `usual` has the calls that the rounds would still make.
@@ -414,7 +436,11 @@ pub fn voyage(facts: Facts, coming: [Call]) -> List<Call> {
 }
 
 fn one_time_call(entry: Entry) -> Call? {
-  Call { visit: try entry.exception.visit(), slot: try entry.exception.slot(), note: entry.reason }
+  call_by(entry, try entry.exception.visit(), try entry.exception.slot())
+}
+
+fn call_by(entry: Entry, visit: Visit, slot: Slot) -> Call {
+  Call { visit, slot, note: entry.reason, shifted_to: entry.shifted_to }
 }
 
 // The visits that a closure or a cancellation takes away.
@@ -451,57 +477,56 @@ fn closed_call(call: Call, applied: [Entry]) -> Call? {
 // It's shown at the time that residents know, if they still expect it.
 fn canceled_call(entry: Entry, setting: Setting) -> Call? {
   :cancel(visit) = entry.exception else return none
-  if setting.awaited.get(visit) is some(slot) { return Call { visit, slot, note: entry.reason } }
+  if setting.awaited.get(visit) is some(slot) { return call_by(entry, visit, slot) }
   known = try setting.published.first_where(call => {
     call.visit.village_id == visit.village_id and call == entry.stands_for
   })
 
-  Call { visit, slot: known.slot, note: entry.reason }
+  call_by(entry, visit, known.slot)
+}
+
+fn known_visits(facts: Facts) -> Set<Visit> {
+  claim every visit: Visit { result.has(visit) == facts.knows(visit) }
+
+  Set.of(
+    facts.published.map(call => copy call.visit)
+      + facts.exceptions.filter_map(entry => entry.exception.visit())
+  )
 }
 
 // The calls that the rounds alone would make on these days.
-pub fn usual_calls(rounds: [ListedRound], first: Date, last: Date) -> List<Call> {
-  claim every call in result { is_usual(call, rounds, first, last) }
+fn usual_calls(rounds: [ListedRound], known: Set<Visit>, first: Date, last: Date) -> List<Call> {
+  claim every call in result {
+    is_usual(call, rounds, first, last) and is_named(call.visit, known)
+  }
+
   claim every date in first.through(last) {
     every listed in rounds { has_trip(result, listed, date) }
   }
 
-  var calls = List<Call>()
-  dates = first.through(last)
-  for days_done, date in dates {
-    invariant every call in calls { is_usual(call, rounds, first, last) }
-    invariant every day in dates[..days_done] {
-      every listed in rounds { has_trip(calls, listed, day) }
-    }
+  first.through(last).flat_map(date => rounds.flat_map(listed => {
+    listed.stops_on(date).map(stop => usual_call(listed.id, stop, date, known))
+  }))
+}
 
-    spec before_today = calls
-    for rounds_done, listed in rounds {
-      invariant every call in calls { is_usual(call, rounds, first, last) }
-      invariant every call in before_today { calls.has(call) }
-      invariant every earlier in rounds[..rounds_done] { has_trip(calls, earlier, date) }
+fn usual_call(round_id: Text, stop: Stop, date: Date, known: Set<Visit>) -> Call {
+  claim is_call_for(result, round_id, stop, date) and is_named(result.visit, known)
 
-      stops = listed.stops_on(date)
-      spec before_trip = calls
-      for stops_done, stop in stops {
-        invariant every call in calls { is_usual(call, rounds, first, last) }
-        invariant every call in before_trip { calls.has(call) }
-        invariant every earlier in stops[..stops_done] {
-          calls.has(call_of(listed.id, earlier, date))
-        }
-
-        prove is_usual(call_of(listed.id, stop, date), rounds, first, last)
-        calls.push(Call {
-          visit: Visit { village_id: stop.village_id, series_id: listed.id, usual_date: date },
-          slot: visit.slot_on(date, stop.arrives, stop.stay),
-        })
-      }
-    }
+  which = Visit { village_id: stop.village_id, series_id: round_id, known_as: date }.among(known)
+  Call {
+    shifted_to: if which.known_as == date { none } else { date },
+    visit: which,
+    slot: visit.slot_on(date, stop.arrives, stop.stay),
   }
+}
 
-  calls
+spec fn is_named(visit: Visit, known: Set<Visit>) -> Bool {
+  known.has(visit) or every other in known { not other.shares_week_with(visit) }
 }
 
 // Whether they include each of the round's stops, if it sails that day.
 spec fn has_trip(calls: [Call], listed: ListedRound, date: Date) -> Bool {
-  every stop in listed.stops_on(date) { calls.has(call_of(listed.id, stop, date)) }
+  every stop in listed.stops_on(date) {
+    any call in calls { is_call_for(call, listed.id, stop, date) }
+  }
 }

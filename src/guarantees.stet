@@ -8,7 +8,9 @@ import time { Date }
 import ../share/notice { Notice, VillageNews }
 import ../share/oslo
 import ../share/reach
+import ../share/round { Stop }
 import ../share/sailing
+import ../share/visit
 import ../share/visit { Call, Slot, Visit }
 import ./comparing
 import ./draft { Draft }
@@ -24,6 +26,7 @@ pub spec fn hold(before: Published, after: Published, draft: Draft, now: Moment)
     and is_next_edition(before, after, draft, now)
     and follows_exceptions(after, draft, now)
     and follows_rounds(after, draft, now)
+    and gives_no_second_visit(before, after, draft, now)
     and keeps_put_back_visits(before, after, draft, now)
 }
 
@@ -200,7 +203,7 @@ pub spec fn follows_rounds(published: Published, draft: Draft, now: Moment) -> B
         every date: Date {
           every stop in saved.listed(id).stops_on(date) {
             if oslo.date(now) <= date <= edition.through {
-              is_made_or_excused(published, draft, forecast.call_of(id, stop, date), now)
+              is_made_or_excused(published, draft, id, stop, date, now)
             }
           }
         }
@@ -217,14 +220,43 @@ pub spec fn follows_rounds(published: Published, draft: Draft, now: Moment) -> B
 pub spec fn is_made_or_excused(
   published: Published,
   draft: Draft,
-  call: Call,
+  round_id: Text,
+  stop: Stop,
+  date: Date,
   now: Moment,
 ) -> Bool {
-  published.call_at(call.slot.starts) == call
-    or call.slot.starts <= now
-    or was_made(published, call.visit, now)
-    or has_exception(draft, call.visit)
-    or is_closed(draft, call.slot, now)
+  slot = visit.slot_on(date, stop.arrives, stop.stay)
+  (published.call_at(slot.starts) is some(call)
+      and forecast.is_call_for(call, round_id, stop, date))
+    or slot.starts <= now
+    or is_closed(draft, slot, now)
+    or any same: Visit {
+      same.shares_week_with(forecast.visit_on(round_id, stop, date))
+        and (was_made(published, same, now) or has_exception(draft, same))
+    }
+}
+
+// Once a round's visit to a village has been published or given an exception, the round brings the
+// village no other that week.
+pub spec fn gives_no_second_visit(
+  before: Published,
+  after: Published,
+  draft: Draft,
+  now: Moment,
+) -> Bool {
+  opaque
+
+  every starts: Moment {
+    if starts > now and after.call_at(starts)?.visit is some(coming) {
+      is_known(before, draft, coming) or every other: Visit {
+        not (other.shares_week_with(coming) and is_known(before, draft, other))
+      }
+    }
+  }
+}
+
+pub spec fn is_known(published: Published, draft: Draft, visit: Visit) -> Bool {
+  has_exception(draft, visit) or any starts: Moment { published.call_at(starts)?.visit == visit }
 }
 
 // A village doesn't lose a visit because its published move was withdrawn, however late that's
@@ -259,9 +291,8 @@ pub spec fn is_put_back(published: Published, draft: Draft, call: Call) -> Bool 
   })
     and (draft.overdue.any(saved => saved.visit == call.visit)
       or (draft.rounds.row(call.visit.series_id) is some(saved)
-        and any stop in saved.listed(call.visit.series_id).stops_on(call.visit.usual_date) {
-          stop.village_id == call.visit.village_id
-        }))
+        and saved.listed(call.visit.series_id)
+          .has_visit(call.visit.village_id, call.visit.known_as)))
 }
 
 pub spec fn is_back_as_usual(
@@ -303,7 +334,7 @@ pub spec fn is_closed(draft: Draft, slot: Slot, now: Moment) -> Bool {
 }
 
 pub spec fn is_usual(draft: Draft, call: Call) -> Bool {
-  (id, date) = (call.visit.series_id, call.visit.usual_date)
+  (id, date) = (call.visit.series_id, call.usual_date())
   draft.rounds.row(id) is some(saved)
-    and any stop in saved.listed(id).stops_on(date) { call == forecast.call_of(id, stop, date) }
+    and any stop in saved.listed(id).stops_on(date) { forecast.is_call_for(call, id, stop, date) }
 }

@@ -106,7 +106,7 @@ fn Season.edit_draft(edit self) {
 
   standing =
     @fjord.liv.send(Server.exception_log.list()).filter_map(it => it.verdict?.entry.exception)
-  expect standing == @model.exceptions
+  expect standing.map(model.exception_by_week) == @model.exceptions
 }
 
 // Chance alone would seldom withdraw an exception between its publishing and its day.
@@ -215,7 +215,7 @@ fn Season.change_visit(edit self) {
   standings = @standings(date_of(@some_day()))
   if standings.is_empty() { return }
   (standing, to) = (@one_of(standings), @some_time())
-  (visit, slot) = (copy standing.call.visit, model.slot_at(to.date, to.arrives, to.stay))
+  (visit, slot) = (model.by_week(standing.call.visit), model.slot_at(to.date, to.arrives, to.stay))
   has_begun = @model.published.any(it => it.visit == visit and it.slot.starts <= now())
   if @dice.below(3) == 0 {
     return @cancel(standing) catch refusal {
@@ -230,15 +230,16 @@ fn Season.change_visit(edit self) {
   }
 
   expect is_open
-  @replace(if visit.is_extra { :extra(visit, slot) } else { :move(visit, slot) })
+  @replace(if visit.is_extra { :extra(visit, slot) } else { :move(visit, slot) }, standing)
 }
 
 fn Season.cancel(edit self, standing: Standing) {
   @fjord.liv.send(Server.exceptions.cancel(Seen.of(standing), ""))
-  @replace(:cancel(standing.call.visit))
+  @replace(:cancel(model.by_week(standing.call.visit)), standing)
 }
 
-fn Season.replace(edit self, new: Exception) {
+fn Season.replace(edit self, new: Exception, standing: Standing) {
+  @model.usual_dates[model.by_week(standing.call.visit)] = standing.call.usual_date()
   @model.withdrawn += @model.exceptions.filter(it => model.visit_in(it) == model.visit_in(new))
   @model.was_overdue.retain(visit => visit != model.visit_in(new))
   @model.exceptions.retain(it => model.visit_in(it) != model.visit_in(new))
@@ -248,7 +249,7 @@ fn Season.replace(edit self, new: Exception) {
 fn Season.withdraw(edit self, verdict: Verdict) {
   logged = @fjord.liv.send(Server.exception_log.list()).filter(it => it.verdict is not none)
   @fjord.liv.send(Server.exceptions.withdraw(Seen.of(verdict)))
-  @model.withdrawn.push(verdict.entry.exception)
+  @model.withdrawn.push(model.exception_by_week(verdict.entry.exception))
   _ = @model.exceptions.remove(
     logged.find_where(it => it.entry == verdict.entry) else panic("unlisted")
   )
@@ -273,7 +274,7 @@ fn Season.settle(edit self) {
     )
   }
 
-  expect found.overdue.map(call => copy call.visit) == @model.overdue(now())
+  expect found.overdue.map(call => model.by_week(call.visit)) == @model.overdue(now())
   if found.overdue.first() is some(call) { return @cancel_call(call) }
 
   leg = copy found.legs.first()?.first else panic("nothing is flagged")

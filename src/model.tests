@@ -102,12 +102,27 @@ pub data Model {
   minutes: Map<(Text, Text), Int> = Map(),  // in both directions
   exceptions: List<Exception> = [],         // those that stand
   published: List<Call> = [],               // past ones too, in order, and with no notes
+  usual_dates: Map<Visit, Date> = Map(),    // when each visit was first given its exception
   through: Int = -1,                        // the last day that's published
   withdrawn: List<Exception> = [],          // since it was last published
   was_overdue: List<Visit> = [],            // a moment ago, which no edit of a round settles
 }
 
 pub fn last_day(now: Moment) -> Int { day_at(now) / 7 * 7 + 26 * 7 - 1 }
+
+// Here a round's visit is known by its Monday, and each call has its usual date.
+pub fn by_week(visit: Visit) -> Visit {
+  if visit.is_extra { return visit }
+  Visit { ..visit, known_as: date_of(7 * week_of(visit.known_as)) }
+}
+
+pub fn exception_by_week(exception: Exception) -> Exception {
+  match exception {
+    :cancel(visit) => :cancel(by_week(visit))
+    :move(visit, to) => :move(by_week(visit), to)
+    else => exception
+  }
+}
 
 pub fn visit_in(exception: Exception) -> Visit? {
   match exception {
@@ -132,9 +147,10 @@ pub fn Model.coming(self, now: Moment) -> List<Call>? {
     visit = visit_in(exception) else continue
     if made.any(it => it.visit == visit) { continue }
     is_still_to_be_made = (usual + @published).any(it => it.visit == visit and it.slot.starts > now)
+    usual_date = @usual_dates.get(visit) else visit.known_as
     has_lost_its_round = not visit.is_extra
-      and day_of(visit.usual_date) >= day_at(now)
-      and not usual.any(it => it.visit == visit)
+      and max(day_of(usual_date), @changed_day(visit) else -100) >= day_at(now)
+      and not @has_visit(visit, usual_date)
 
     match exception {
       :move(_, slot) | :extra(_, slot) if slot.starts <= now => if is_still_to_be_made {
@@ -142,7 +158,7 @@ pub fn Model.coming(self, now: Moment) -> List<Call>? {
       }
       :move(_, slot) | :extra(_, slot) => {
         if has_lost_its_round or @is_closed(slot) { return none }
-        calls.push(Call { visit, slot })
+        calls.push(Call { visit, slot, shifted_to: usual_date })
       }
       else => if has_lost_its_round { return none }
     }
@@ -176,11 +192,33 @@ pub fn Model.overdue(self, now: Moment) -> List<Visit> {
   })
 
   put_back.map(call => copy call.visit).filter(visit => {
-    match @usual(visit.usual_date.start_of_day()).first_where(it => it.visit == visit) {
+    match @usual(visit.known_as.start_of_day()).first_where(it => it.visit == visit) {
       some(usual) => usual.slot.starts <= now
       none => @was_overdue.has(visit)
     }
   })
+}
+
+// Whether its round calls there that week, or would but for a weekday that's outside its dates.
+fn Model.has_visit(self, visit: Visit, usual_date: Date) -> Bool {
+  series = @rounds.get(visit.series_id) else return false
+  week = week_of(visit.known_as)
+  trip = series.trips(week).get(week) else return false
+  trip.stops.any(stop => stop.village_id == visit.village_id)
+    and [usual_date, date_of(7 * week + Int(trip.weekday))].any(date => series.is_running(date))
+}
+
+// The last day that a change gave it.
+fn Model.changed_day(self, visit: Visit) -> Int? {
+  (series, week) = (try @rounds.get(visit.series_id), week_of(visit.known_as))
+  for from in reverse series.changes.keys().sorted() {
+    trip = series.changes[from] else continue
+    if from <= week and trip.stops.any(stop => stop.village_id == visit.village_id) {
+      return 7 * week + Int(trip.weekday)
+    }
+  }
+
+  none
 }
 
 // What the rounds alone would do, from the start of today.
@@ -192,7 +230,8 @@ fn Model.usual(self, now: Moment) -> List<Call> {
       if day_of(date) < day_at(now) or not series.is_running(date) { continue }
       for stop in trip.stops {
         calls.push(Call {
-          visit: Visit { village_id: stop.village_id, series_id, usual_date: date },
+          visit: Visit { village_id: stop.village_id, series_id, known_as: date_of(7 * week) },
+          shifted_to: date,
           slot: slot_at(date, stop.arrives, stop.stay),
         })
       }

@@ -69,7 +69,7 @@ export query fit(
   facts = access.draft(db, user).facts(db.published, now)
   if at.date > facts.through { return Fit {} }
   call = Call {
-    visit: Visit { village_id, series_id: "", usual_date: at.date },
+    visit: Visit { village_id, series_id: "", known_as: at.date },
     slot: visit.slot_on(at.date, at.arrives, at.stay),
   }
 

@@ -40,7 +40,8 @@ test "exceptions that lose their visits wait for the librarian to settle them"
     id = f.add_tuesdays()
     f.cancel(f.nes, 9)
     f.move(f.vik, 9, on(12, "15:00"))
-    f.edit_round(id, weekly(:wednesday, [(f.vik, "10:00"), (f.nes, "12:00")]))
+    f.liv.send(Server.rounds.remove(Seen.of(f.listed(id))))
+    _ = f.liv.send(Server.rounds.add(weekly(:wednesday, [(f.vik, "10:00"), (f.nes, "12:00")])))
     listed: List<Text> = [
       "Cancel Nes on Tue 9 Mar",
       "Move Vik from Tue 9 Mar to Fri 12 Mar, 15:00–16:00",

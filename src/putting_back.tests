@@ -122,8 +122,13 @@ test "however a move is withdrawn, only the librarian can take the village's vis
     skip_to(day, "10:00")
     expect is_held_up(f)
 
-    // A round's edits say nothing about a time that has passed.
+    // A round's edits say nothing about a time that has passed, unless they give it a later one.
     edit_the_round(f, later_edit)
+    if later_edit is :thursday {
+      expect not is_held_up(f) and notices(f)[0] == "Moved Fri 5 Mar to Thu 4 Mar"
+      skip_to(4, "10:00")
+    }
+
     expect is_held_up(f) and f.standing(f.vik, 5).call.slot.date() == march(5)
 
     // On the day itself, an exception to a visit that its round has lost is flagged for that.
@@ -139,9 +144,16 @@ test "a visit that its round loses in good time goes as any other does" with sce
     f = put_off()
     if is_withdrawn_first { f.withdraw_last() }
     edit_the_round(f, how)
+    if how is :monday and not is_withdrawn_first {
+      expect f.withdraw_last() fails e and e.message.starts_with("Its usual time has passed.")
+      return
+    }
+
     if not is_withdrawn_first { f.withdraw_last() }
     skip_to(3, "10:00")
-    expect is_held_up(f) == (how is :no_edit | :renamed | :earlier)
+    expect is_held_up(f) == (how is :no_edit | :renamed | :earlier | :monday)
+    skip_to(4, "10:00")
+    expect is_held_up(f) == (how is not (:without_vik | :removed))
   })
 }
 

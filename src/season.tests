@@ -160,7 +160,7 @@ fn Season.check_exceptions(self) {
       :closure(day, _) =>
         expect not @calls.any(it => it.slot.date() == day and it.slot.starts > now())
       :cancel(visit) => {
-        week = @fjord.sverre.send(Server.plan.week(visit.usual_date))
+        week = @fjord.sverre.send(Server.plan.week(visit.known_as))
         expect not week.days.any(day => day.calls.any(it => it.standing.call.visit == visit))
       }
     }

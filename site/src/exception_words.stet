@@ -1,16 +1,16 @@
 // How an exception and its fate are put to the crew.
-import ../../share/exception { Exception, Verdict }
+import ../../share/exception { Entry, Verdict }
 import ../../share/village
 import ../../share/village { ListedVillage }
 import ../../share/wording
 
-pub fn describe(exception: Exception, villages: [ListedVillage]) -> Text {
-  name = village.name_in(villages, exception.visit()?.village_id else "")
-  match exception {
-    :cancel(visit) => "Cancel {name} on {wording.day(visit.usual_date)}"
-    :move(visit, to) if to.date() == visit.usual_date =>
+pub fn describe(entry: Entry, villages: [ListedVillage]) -> Text {
+  name = village.name_in(villages, entry.exception.visit()?.village_id else "")
+  match entry.exception {
+    :cancel(_) => "Cancel {name} on {wording.day(entry.date())}"
+    :move(_, to) if to.date() == entry.date() =>
       "Move {name} on {wording.day(to.date())} to {wording.hours(to)}"
-    :move(visit, to) => "Move {name} from {wording.day(visit.usual_date)} to {wording.when(to)}"
+    :move(_, to) => "Move {name} from {wording.day(entry.date())} to {wording.when(to)}"
     :extra(_, at) => "Extra visit to {name} on {wording.when(at)}"
     :closure(first, last) if first == last => "Out of service on {wording.day(first)}"
     :closure(first, last) => "Out of service from {wording.day(first)} to {wording.day(last)}"

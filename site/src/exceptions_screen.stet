@@ -117,12 +117,8 @@ fn row_for(logged: LoggedException, villages: [ListedVillage]) -> Row {
   entry = logged.entry
   Row {
     id: entry.id,
-    what: exception_words.describe(entry.exception, villages),
-    date: match entry.exception {
-      :cancel(visit) | :move(visit, _) => visit.usual_date
-      :extra(_, at) => at.date()
-      :closure(first, _) => first
-    },
+    what: exception_words.describe(entry, villages),
+    date: entry.date(),
     reason: entry.reason,
     status: match logged.verdict?.fate {
       none => :withdrawn

@@ -75,8 +75,8 @@ view CallTile(planned: PlannedCall, board: Board) {
   >
     if @call.visit.is_extra {
       <small>"Extra visit"</small>
-    } else if @call.visit.usual_date != @call.slot.date() {
-      <small>"Moved from {wording.day(@call.visit.usual_date)}"</small>
+    } else if @call.usual_date() != @call.slot.date() {
+      <small>"Moved from {wording.day(@call.usual_date())}"</small>
     } else if planned.standing.exception_id is not none {
       <small>"Changed time"</small>
     }

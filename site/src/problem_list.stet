@@ -86,7 +86,7 @@ view OverdueProblem(call: Call, villages: List<ListedVillage>) {
 
   <li>
     <div>
-      <strong>"{@name} wasn't put back to {wording.day(call.visit.usual_date)} in time"</strong>
+      <strong>"{@name} wasn't put back to {wording.day(call.usual_date())} in time"</strong>
       <small>
         "That time passed before it was published, and the village still expects the boat on "
         "{wording.when(call.slot)}. Cancel the visit, or move it, even to that same time."
@@ -97,7 +97,7 @@ view OverdueProblem(call: Call, villages: List<ListedVillage>) {
 }
 
 view ExceptionProblem(flagged: FlaggedException, villages: List<ListedVillage>, may_edit: Bool) {
-  live title = exception_words.describe(flagged.verdict.entry.exception, villages)
+  live title = exception_words.describe(flagged.verdict.entry, villages)
   live decision = calls.deciding_on(flagged.verdict)
 
   <li>

@@ -13,6 +13,7 @@ pub proof fn draft_is_followed(
   require after.has_same_past(before, facts.now) and after.has_just_coming(planned.calls, facts.now)
   require after.latest()?.through == facts.through
   claim follows_exceptions(after, draft, facts.now) and follows_rounds(after, draft, facts.now)
+  claim gives_no_second_visit(before, after, draft, facts.now)
 
   prove every visit: Visit {
     was_made(after, visit, facts.now)
@@ -32,20 +33,16 @@ pub proof fn draft_is_followed(
 
   prove every call in planned.calls { is_usual(draft, call) or facts.is_one_time(call) }
   prove follows_exceptions(after, draft, facts.now)
-  prove every call in planned.usual { is_made_or_excused(after, draft, call, facts.now) }
   prove every listed in facts.rounds {
     every date: Date {
       every stop in listed.stops_on(date) {
         if oslo.date(facts.now) <= date <= facts.through {
-          is_made_or_excused(after, draft, forecast.call_of(listed.id, stop, date), facts.now)
+          is_made_or_excused(after, draft, listed.id, stop, date, facts.now)
         }
       }
     }
   } by {
     prove oslo.date(facts.now).through(facts.through).has(date)
-    prove if facts.is_open(forecast.call_of(listed.id, stop, date)) {
-      planned.usual.has(forecast.call_of(listed.id, stop, date))
-    }
   }
 }
 

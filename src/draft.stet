@@ -8,7 +8,6 @@ import ../share/village { ListedVillage, Village }
 import ../share/visit { Call, Slot, Visit }
 import ./forecast
 import ./forecast { Facts, Forecast }
-import ./guarantees
 import ./published { Published }
 import ./tables { has_rows_of }
 
@@ -194,30 +193,13 @@ pub fn Draft.withdraw(edit self, id: Str, stamp: Stamp) {
   }
 }
 
-// The moves that have been withdrawn since then, to put their visits back. One that its round has
-// lost has nowhere to go back to, unless it was overdue already.
-fn Draft.put_back(self, since: Moment) -> List<(Visit, Slot)> {
-  claim every id: Text {
-    if @exceptions.row(id) is some(saved)
-        and saved.exception is :move(visit, slot)
-        and saved.withdrawn is some(stamp)
-        and stamp.at >= since
-        and (@is_in_its_round(visit) or @overdue.has(SavedVisit { visit })) {
-      result.has((visit, slot))
-    }
-  }
-
-  @exceptions.all().to_list().filter_map(((_, saved)) => {
-    :move(visit, slot) = saved.exception else return none
-    withdrawn = try saved.withdrawn
-    if withdrawn.at < since { return none }
-    if @is_in_its_round(visit) or @overdue.has(SavedVisit { visit }) { (visit, slot) } else { none }
+// Whether the move behind this call has been withdrawn since then.
+pub fn Draft.has_put_back(self, call: Call, since: Moment) -> Bool {
+  @exceptions.all().values().any(saved => {
+    saved.exception == :move(call.visit, call.slot)
+      and saved.withdrawn is some(stamp)
+      and stamp.at >= since
   })
-}
-
-fn Draft.is_in_its_round(self, visit: Visit) -> Bool {
-  saved = @rounds.get(visit.series_id) else return false
-  saved.listed(visit.series_id).has_visit(visit.village_id, visit.known_as)
 }
 
 // Whether the facts have just its rounds, and the exceptions that stand.
@@ -234,18 +216,14 @@ pub spec fn Draft.is_listed_by(self, facts: Facts) -> Bool {
 
 pub fn Draft.facts(self, published: Published, now: Moment) -> Facts {
   claim @is_listed_by(result)
-  claim every call: Call {
-    if guarantees.is_put_back(published, self, call) {
-      result.put_back.has((call.visit, call.slot))
-    }
-  }
+  claim every saved in @overdue { result.was_overdue.has(saved.visit) }
 
   published_at = published.latest()?.at else now
   Facts {
     rounds: @listed_rounds(),
     crossings: @crossings(),
     exceptions: @entries(),
-    put_back: @put_back(published_at),
+    was_overdue: @overdue.map(saved => copy saved.visit),
     published: published.all_calls(),
     now,
     // What's published is never cut short, even if the clock is put back.

@@ -8,6 +8,7 @@ import ../share/oslo
 import ../share/round { ClockTime, ListedRound, Round, Stop, Stops, Weekday }
 import ../share/sailing { SailingMinutes }
 import ../share/village { Village }
+import ../share/wording
 import ./exceptions
 import ./exceptions { NewTime }
 import ./people { invited }
@@ -60,6 +61,8 @@ pub fn Fjord.edit_round(self, id: Str, round: Round) {
   _ = @liv.send(Server.rounds.update(id, Edit.of(@liv.send(Server.rounds.one(id)), round)))
 }
 
+pub fn Fjord.round_id(self) -> Text { copy @liv.send(Server.rounds.pattern()).rounds[0].id }
+
 pub fn Fjord.listed(self, id: Str) -> ListedRound {
   @liv.send(Server.rounds.pattern()).rounds.first_where(it => it.id == id)
     else panic("no such round")
@@ -99,6 +102,11 @@ pub fn Fjord.publish(self) {
 // What a visitor sees in a village's list of changes.
 pub fn changes_at(village_id: Str) -> List<Change> {
   anonymous().send(Server.timetable.village(village_id)).changes
+}
+
+// Its published calls that are still to come.
+pub fn coming_at(village_id: Str) -> List<Text> {
+  anonymous().send(Server.timetable.village(village_id)).coming.map(it => wording.when(it.slot))
 }
 
 // Puts the clock forward to that time on a day in March.

@@ -22,9 +22,9 @@ pub fn last_day(now: Moment) -> Date {
 pub data Facts {
   rounds: List<ListedRound>,
   crossings: List<Crossing>,
-  exceptions: List<Entry> = [],        // at most one for each visit
-  put_back: List<(Visit, Slot)> = [],  // the moves that have been withdrawn since the last edition
-  published: List<Call> = [],          // past ones too, in order
+  exceptions: List<Entry> = [],   // at most one for each visit
+  was_overdue: List<Visit> = [],  // when a round was last edited
+  published: List<Call> = [],     // past ones too, in order
   now: Moment,
   through: Date,
 }
@@ -33,7 +33,7 @@ pub data Forecast {
   calls: List<Call>,       // those still to begin, in order
   called_off: List<Call>,  // the calls that won't be made, each with the reason as its note
   usual: List<Call>,       // the coming calls that the rounds alone would make
-  overdue: List<Call>,     // the published calls whose visits weren't put back in time
+  overdue: List<Call>,     // the published calls whose visits have no usual time to come
   verdicts: List<Verdict>,
   bad_legs: List<BadLeg>,
   through: Date,
@@ -170,13 +170,13 @@ pub fn of(facts: Facts) -> Forecast {
     }
   }
 
-  // A visit that's put back has a usual time to go to. If not, it's flagged, and stays at the time
-  // that residents know.
+  // A published visit that its round still has, and that has no exception, has a usual time to go
+  // to. If not, it's flagged, and stays at the time that residents know.
   claim every known in facts.published {
-    if facts.put_back.has((known.visit, known.slot))
+    if facts.still_has(known)
         and facts.is_open(known)
         and (every entry in facts.exceptions { entry.exception.visit() != known.visit }) {
-      result.usual.any(call => call.visit == known.visit)
+      result.usual.any(call => call.visit.shares_week_with(known.visit))
         or (result.overdue.has(known) and result.calls.has(known))
     }
   }
@@ -375,14 +375,23 @@ fn left_waiting(published: [Call], verdicts: [Verdict], usual: [Call]) -> List<C
   })
 }
 
-// A visit that's put back is overdue if its usual time passes before that's published. It too stays
-// at the time that residents know, until it's moved or canceled, or the boat makes that call.
+// A visit is overdue if it's put back, or its round is changed, and its usual time passes before
+// that's published. It too stays at the time that residents know, until it's settled.
 fn overdue_calls(facts: Facts, setting: Setting, usual: [Call]) -> List<Call> {
+  coming = Set.of(usual.map(call => copy call.visit))
   facts.published.filter(known => {
-    facts.put_back.any(((visit, slot)) => visit == known.visit and slot == known.slot)
-      and not setting.has_begun(known.visit)
+    not setting.has_begun(known.visit)
+      and not coming.has(known.visit)
       and not has_exception(known, facts.exceptions)
-      and not usual.any(call => call.visit == known.visit)
+      and facts.still_has(known)
+      and not usual.any(call => call.visit.shares_week_with(known.visit))
+  })
+}
+
+// Whether its round has the call's visit, or had it when its usual time passed.
+pub fn Facts.still_has(self, call: Call) -> Bool {
+  @was_overdue.has(call.visit) or @rounds.any(listed => {
+    listed.id == call.visit.series_id and listed.has_visit(call.visit.village_id, call.usual_date())
   })
 }
 

@@ -27,7 +27,7 @@ pub spec fn hold(before: Published, after: Published, draft: Draft, now: Moment)
     and follows_exceptions(after, draft, now)
     and follows_rounds(after, draft, now)
     and gives_no_second_visit(before, after, draft, now)
-    and keeps_put_back_visits(before, after, draft, now)
+    and keeps_visits(before, after, draft, now)
 }
 
 // ## Sailing time
@@ -259,53 +259,42 @@ pub spec fn is_known(published: Published, draft: Draft, visit: Visit) -> Bool {
   has_exception(draft, visit) or any starts: Moment { published.call_at(starts)?.visit == visit }
 }
 
-// A village doesn't lose a visit because its published move was withdrawn, however late that's
-// published. Only an exception or a closure can take it away.
-pub spec fn keeps_put_back_visits(
-  before: Published,
-  after: Published,
-  draft: Draft,
-  now: Moment,
-) -> Bool {
+// A village doesn't lose a published visit to a new weekday or time, or because its move was
+// withdrawn, however late that's published. Only an exception or a closure can take it away.
+pub spec fn keeps_visits(before: Published, after: Published, draft: Draft, now: Moment) -> Bool {
   opaque
 
   every starts: Moment {
     if starts > now
         and before.call_at(starts) is some(known)
-        and is_put_back(before, draft, known)
+        and is_in_its_round(draft, known)
         and not was_made(after, known.visit, now) {
-      has_exception(draft, known.visit) or is_back_as_usual(after, draft, known.visit, now)
+      has_exception(draft, known.visit) or is_kept_as_usual(after, draft, known.visit, now)
     }
   }
 }
 
-// Whether the move behind this call has been withdrawn since the last edition, and its round has
-// the visit, or had it when its usual time passed.
-pub spec fn is_put_back(published: Published, draft: Draft, call: Call) -> Bool {
-  (any id: Text {
-    draft.exceptions.row(id) is some(saved)
-      and saved.exception == :move(call.visit, call.slot)
-      and saved.withdrawn is some(stamp)
-      and published.latest() is some(edition)
-      and stamp.at >= edition.at
-  })
-    and (draft.overdue.any(saved => saved.visit == call.visit)
-      or (draft.rounds.row(call.visit.series_id) is some(saved)
-        and saved.listed(call.visit.series_id)
-          .has_visit(call.visit.village_id, call.visit.known_as)))
+// Whether its round calls there that week, or did when its usual time passed.
+pub spec fn is_in_its_round(draft: Draft, call: Call) -> Bool {
+  Visit { series_id, village_id, .. } = call.visit
+  draft.overdue.any(saved => saved.visit == call.visit)
+    or (draft.rounds.row(series_id) is some(saved)
+      and saved.listed(series_id).has_visit(village_id, call.usual_date()))
 }
 
-pub spec fn is_back_as_usual(
+pub spec fn is_kept_as_usual(
   published: Published,
   draft: Draft,
   visit: Visit,
   now: Moment,
 ) -> Bool {
   any call: Call {
-    call.visit == visit
+    call.visit.shares_week_with(visit)
       and call.slot.starts > now
       and is_usual(draft, call)
-      and (published.call_at(call.slot.starts) == call or is_closed(draft, call.slot, now))
+      and (published.call_at(call.slot.starts) == call
+        or is_closed(draft, call.slot, now)
+        or has_exception(draft, call.visit))
   }
 }
 

@@ -45,7 +45,8 @@ test "through months of edits, the server publishes just what a plain model woul
     var season = Season { fjord: fjord(), dice: random.new(seed + change_of_clocks) }
     season.begin()
     while today() < change_of_clocks + 45 {
-      season.model.was_overdue = season.model.overdue(now())
+      season.model.was_overdue =
+        season.model.overdue(now()).filter(visit => model.week_of(visit.known_as) <= today() / 7)
       match season.dice.below(11) {
         0 | 1 => season.pass_time()
         2 | 3 => season.settle_and_publish()
@@ -240,7 +241,6 @@ fn Season.cancel(edit self, standing: Standing) {
 
 fn Season.replace(edit self, new: Exception, standing: Standing) {
   @model.usual_dates[model.by_week(standing.call.visit)] = standing.call.usual_date()
-  @model.withdrawn += @model.exceptions.filter(it => model.visit_in(it) == model.visit_in(new))
   @model.was_overdue.retain(visit => visit != model.visit_in(new))
   @model.exceptions.retain(it => model.visit_in(it) != model.visit_in(new))
   @model.exceptions.push(new)
@@ -249,7 +249,6 @@ fn Season.replace(edit self, new: Exception, standing: Standing) {
 fn Season.withdraw(edit self, verdict: Verdict) {
   logged = @fjord.liv.send(Server.exception_log.list()).filter(it => it.verdict is not none)
   @fjord.liv.send(Server.exceptions.withdraw(Seen.of(verdict)))
-  @model.withdrawn.push(model.exception_by_week(verdict.entry.exception))
   _ = @model.exceptions.remove(
     logged.find_where(it => it.entry == verdict.entry) else panic("unlisted")
   )
@@ -274,8 +273,8 @@ fn Season.settle(edit self) {
     )
   }
 
-  expect found.overdue.map(call => model.by_week(call.visit)) == @model.overdue(now())
-  if found.overdue.first() is some(call) { return @cancel_call(call) }
+  expect found.overdue.map(it => model.by_week(it.call.visit)) == @model.overdue(now())
+  if found.overdue.first() is some(overdue) { return @cancel_call(overdue.call) }
 
   leg = copy found.legs.first()?.first else panic("nothing is flagged")
   if leg.leg is not :timed(0..=20, _) {
@@ -330,7 +329,6 @@ fn Season.publish(edit self, coming: [Call]) {
 
   @model.published = @model.published.filter(call => call.slot.starts <= now()) + coming
   @model.through = model.last_day(now())
-  @model.withdrawn.clear()
   @editions += 1
   for call in coming { @ever_told.add((call.visit.village_id, call.slot)) }
   @check_villages()

@@ -104,7 +104,6 @@ pub data Model {
   published: List<Call> = [],               // past ones too, in order, and with no notes
   usual_dates: Map<Visit, Date> = Map(),    // when each visit was first given its exception
   through: Int = -1,                        // the last day that's published
-  withdrawn: List<Exception> = [],          // since it was last published
   was_overdue: List<Visit> = [],            // a moment ago, which no edit of a round settles
 }
 
@@ -183,20 +182,18 @@ pub fn Model.coming(self, now: Moment) -> List<Call>? {
   calls
 }
 
-// The visits that were put back from their published calls, and have missed their usual times.
+// The published visits that their rounds have, but with no time that's still to come.
 pub fn Model.overdue(self, now: Moment) -> List<Visit> {
-  put_back = @published.filter(call => {
+  usual = @usual(now)
+  awaited = @published.filter(call => {
     call.slot.starts > now
-      and @withdrawn.has(:move(call.visit, call.slot))
       and not @exceptions.any(it => visit_in(it) == call.visit)
+      and not usual.any(it => it.visit == call.visit and it.slot.starts > now)
+      and (@has_visit(call.visit, call.shifted_to else panic("it has one"))
+        or @was_overdue.has(call.visit))
   })
 
-  put_back.map(call => copy call.visit).filter(visit => {
-    match @usual(visit.known_as.start_of_day()).first_where(it => it.visit == visit) {
-      some(usual) => usual.slot.starts <= now
-      none => @was_overdue.has(visit)
-    }
-  })
+  awaited.map(call => copy call.visit)
 }
 
 // Whether its round calls there that week, or would but for a weekday that's outside its dates.

@@ -3,8 +3,9 @@ import time { Date }
 import server/backend { Now, User }
 import ../share/exception { Verdict }
 import ../share/reach { BadLeg }
-import ../share/visit { Call }
+import ../share/visit { Call, Visit }
 import ./access
+import ./draft { Draft }
 import ./forecast { Forecast }
 import ./state { State }
 
@@ -20,15 +21,20 @@ pub data FlaggedException {
   may_withdraw: Bool,
 }
 
-// `overdue` has the published calls whose visits weren't put back in time.
+// Why a published visit has no usual time to come.
+pub type Lapse = put_back | new_time | outside_dates
+
+pub data Overdue { call: Call, usual_date: Date, lapse: Lapse }
+
 pub data Problems {
   legs: List<LegProblem>,
   exceptions: List<FlaggedException>,
-  overdue: List<Call>,
+  overdue: List<Overdue>,
 }
 
 export query list(user: User, db: State, now: Now) -> Problems {
-  planned = access.draft(db, user).forecast(db.published, now)
+  draft = access.draft(db, user)
+  planned = draft.forecast(db.published, now)
   flagged = planned.verdicts.filter(verdict => verdict.fate.is_flagged)
   Problems {
     legs: grouped(planned.bad_legs),
@@ -38,8 +44,25 @@ export query list(user: User, db: State, now: Now) -> Problems {
       may_keep_as_extra: verdict.orphaned_call(now) is not none,
       may_withdraw: planned.why_not_withdraw(verdict) is none,
     }),
-    overdue: planned.overdue,
+    overdue: planned.overdue.map(
+      call => explained(draft, call, db.published.latest()?.at else now)
+    ),
   }
+}
+
+fn explained(draft: Draft, call: Call, published_at: Moment) -> Overdue {
+  Visit { series_id, village_id, .. } = call.visit
+  listed = draft.rounds.get(series_id)?.listed(series_id)
+  day = listed?.day_for(village_id, call.usual_date())
+  lapse: Lapse = if day is some(date) and listed?.round.is_running_on(date) == false {
+    :outside_dates
+  } else if draft.has_put_back(call, published_at) {
+    :put_back
+  } else {
+    :new_time
+  }
+
+  Overdue { call, usual_date: day else call.usual_date(), lapse }
 }
 
 fn shown_on(planned: Forecast, verdict: Verdict) -> Date? {

@@ -105,7 +105,7 @@ fn put_out(
     guarantees.news_is_right(before, published, now, told, planned.calls, until, all_news)
     guarantees.time_is_left(before, published, facts, planned.calls)
     guarantees.draft_is_followed(before, published, draft, facts, planned)
-    guarantees.put_back_visits_are_kept(before, published, draft, facts, planned)
+    guarantees.visits_are_kept(before, published, draft, facts, planned)
     prove guarantees.is_next_edition(before, published, draft, now)
   }
 

@@ -8,6 +8,7 @@ import ../share/wording
 import ./exception_log
 import ./fjord { Fjord, march, on, published_fjord, skip_to, weekly }
 import ./main { play }
+import ./problems
 import ./review
 import ./rounds
 import ./timetable
@@ -134,6 +135,9 @@ test "however a move is withdrawn, only the librarian can take the village's vis
     // On the day itself, an exception to a visit that its round has lost is flagged for that.
     f.cancel(f.vik, 5, "No crew")
     if f.verdicts()[0].fate is :stranded { f.withdraw_last() }
+
+    // Nes, which expects the boat at noon, has missed its Monday too.
+    if later_edit is :monday and day == 2 { f.cancel(f.nes, 2) }
     f.publish()
   })
 }
@@ -157,7 +161,8 @@ test "a visit that its round loses in good time goes as any other does" with sce
   })
 }
 
-test "a round's new time that passes unpublished isn't blamed on a move" with scenarios {
+test "a round's new time that passes unpublished is flagged, and isn't blamed on a move"
+    with scenarios {
   play(() => {
     f = published_fjord()
     match each("no move", "never published", "published and put back") {
@@ -178,6 +183,8 @@ test "a round's new time that passes unpublished isn't blamed on a move" with sc
 
     edit_the_round(f, :earlier)
     skip_to(2, "09:00")
+    expect is_held_up(f) and f.liv.send(Server.problems.list()).overdue[0].lapse is :new_time
+    f.cancel(f.vik, 2)
     expect notices(f)[0] == "Canceled Tue 2 Mar"
     f.publish()
   })

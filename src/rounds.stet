@@ -53,8 +53,9 @@ export mutation remove(user: User, edit db: State, edit tx: Tx, seen: Seen<Liste
 // An edit says nothing about a time that has passed. So a visit that has missed its usual time
 // stays flagged, though its round may no longer show that it had one.
 fn keep_overdue(edit db: State, now: Moment) {
-  db.draft.overdue =
-    db.draft.forecast(db.published, now).overdue.map(call => SavedVisit { visit: call.visit })
+  overdue = db.draft.forecast(db.published, now).overdue
+  missed = overdue.filter(call => call.usual_date().monday() <= oslo.date(now))
+  db.draft.overdue = missed.map(call => SavedVisit { visit: call.visit })
 }
 
 fn find(draft: Draft, id: Str) -> ListedRound {

@@ -3,10 +3,9 @@ import calls
 import icons { Icon }
 import ../../share/village
 import ../../share/village { ListedVillage }
-import ../../share/visit { Call }
 import ../../share/wording
 import ../../src/exceptions
-import ../../src/problems { FlaggedException, LegProblem, Problems }
+import ../../src/problems { FlaggedException, LegProblem, Overdue, Problems }
 import ./exception_words
 import ./sailing_chart { SailingTimeEditor }
 
@@ -20,8 +19,8 @@ pub view ProblemList(problems: Problems, villages: List<ListedVillage>, may_edit
         for flagged in problems.exceptions key flagged.verdict.entry.id {
           <ExceptionProblem flagged={flagged} villages={villages} may_edit={may_edit}/>
         }
-        for call in problems.overdue key call.visit {
-          <OverdueProblem call={call} villages={villages}/>
+        for overdue in problems.overdue key overdue.call.visit {
+          <OverdueProblem overdue={overdue} villages={villages}/>
         }
         for problem in problems.legs key problem.first.to.visit {
           <LegProblemRow problem={problem} villages={villages} may_edit={may_edit}/>
@@ -81,18 +80,34 @@ view LegProblemRow(problem: LegProblem, villages: List<ListedVillage>, may_edit:
   </li>
 }
 
-view OverdueProblem(call: Call, villages: List<ListedVillage>) {
-  live name = village.name_in(villages, call.visit.village_id)
+view OverdueProblem(overdue: Overdue, villages: List<ListedVillage>) {
+  live name = village.name_in(villages, overdue.call.visit.village_id)
+  live day = wording.day(overdue.usual_date)
+  live expects = "still expects the boat on {wording.when(overdue.call.slot)}"
+  live advice = "Cancel the visit, or move it, even to that same time"
 
   <li>
     <div>
-      <strong>"{@name} wasn't put back to {wording.day(call.usual_date())} in time"</strong>
-      <small>
-        "That time passed before it was published, and the village still expects the boat on "
-        "{wording.when(call.slot)}. Cancel the visit, or move it, even to that same time."
-      </small>
+      match overdue.lapse {
+        :put_back => {
+          <strong>"{@name} wasn't put back to {@day} in time"</strong>
+          <small>
+            "That time passed before it was published, and the village {@expects}. {@advice}."
+          </small>
+        }
+        :new_time => {
+          <strong>"{@name}'s new time wasn't published before it passed"</strong>
+          <small>"The village {@expects}. {@advice}, or undo the round's change."</small>
+        }
+        :outside_dates => {
+          <strong>"{@name}'s new day, {@day}, is outside its round's dates"</strong>
+          <small>
+            "The village {@expects}. {@advice}, or edit the round's dates, or undo its change."
+          </small>
+        }
+      }
     </div>
-    <a class="button small" href="/plan?week={call.slot.date()}">"Show the week"</a>
+    <a class="button small" href="/plan?week={overdue.call.slot.date()}">"Show the week"</a>
   </li>
 }
 

@@ -46,7 +46,7 @@ pub proof fn draft_is_followed(
   }
 }
 
-pub proof fn put_back_visits_are_kept(
+pub proof fn visits_are_kept(
   before: Published,
   after: Published,
   draft: Draft,
@@ -54,21 +54,24 @@ pub proof fn put_back_visits_are_kept(
   planned: Forecast,
 ) {
   require before.is_listed_by(facts.published) and draft.is_listed_by(facts)
-  require every call: Call {
-    if is_put_back(before, draft, call) { facts.put_back.has((call.visit, call.slot)) }
-  }
-
+  require every saved in draft.overdue { facts.was_overdue.has(saved.visit) }
   require identical(planned, forecast.of(facts)) and not planned.has_problems()
   require after.has_same_past(before, facts.now) and after.has_just_coming(planned.calls, facts.now)
-  claim keeps_put_back_visits(before, after, draft, facts.now)
+  claim keeps_visits(before, after, draft, facts.now)
+
+  prove every known in facts.published {
+    not is_in_its_round(draft, known) or facts.still_has(known)
+  }
 
   prove every call in planned.usual {
-    has_exception(draft, call.visit) or is_back_as_usual(after, draft, call.visit, facts.now)
+    after.call_at(call.slot.starts) == call
+      or is_closed(draft, call.slot, facts.now)
+      or has_exception(draft, call.visit)
   } by {
-    prove is_usual(draft, call) and call.slot.starts > facts.now
     prove is_closed(draft, call.slot, facts.now) == facts.is_closed(call.slot)
   }
 
+  prove every call in planned.usual { is_usual(draft, call) and call.slot.starts > facts.now }
   prove every known in facts.published {
     if known.slot.starts > facts.now and not was_made(after, known.visit, facts.now) {
       facts.is_open(known)

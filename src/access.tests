@@ -2,11 +2,11 @@ import calls { Edit, Seen }
 import server/access_test { Customer }
 import server/scenarios { TestClient, anonymous }
 import server/two_worlds
-import ../share/round { Round }
+import ../share/round { Round, RoundChange }
 import ../share/village { Village }
 import ./account { joined, signed_in }
 import ./exceptions
-import ./fjord { Fjord, fjord, march, on, weekly }
+import ./fjord { Fjord, fjord, march, on, pause_from, weekly }
 import ./handover
 import ./homes
 import ./main { play }
@@ -55,6 +55,7 @@ test "a resident can't tell that the librarian has edited the draft" with scenar
       f.liv.send(moving)
       _ = f.liv.send(Server.villages.update(f.vik, renaming))
       _ = f.liv.send(Server.villages.add(Village { name: "Øyra" }))
+      f.add_change(pause_from(22, "Boat in the yard"))
       f.liv.post_call(Server.exceptions.close(march(9), march(16), "Repairs"))
     })
   })
@@ -132,6 +133,13 @@ fn plan_a_village(librarian: TestClient, skipper: TestClient, name: Str) -> Text
   arrives: Text = "{10 + 2 * turn}:00"
   round = weekly(:tuesday, [(id, arrives)])
   round_id = librarian.send(Server.rounds.add(round))
+  stops = librarian.send(Server.villages.list())[..2].map(it => (copy it.id, copy arrives))
+  first = RoundChange { week: march(36), trip: weekly(:friday, stops).trip() }
+  second = RoundChange { ..first, week: march(43) }
+  librarian.send(Server.rounds.add_change(round_id, first))
+  _ = librarian.send(Server.rounds.update_change(round_id, first.week, Edit.of(first, second)))
+  librarian.send(Server.rounds.withdraw_change(round_id, Seen.of(second)))
+  librarian.send(Server.rounds.add_change(round_id, first))
   f.cancel(id, 16)
   f.move(id, 23, on(24, arrives))
   f.edit_round(round_id, Round { ..round, ends_on: march(16) })

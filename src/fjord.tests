@@ -5,7 +5,7 @@ import server/scenarios { anonymous, checkpoint, move_clock, TestClient }
 import ../share/exception { Reason, Standing, Verdict }
 import ../share/notice { Change }
 import ../share/oslo
-import ../share/round { ClockTime, ListedRound, Round, Stop, Stops, Weekday }
+import ../share/round { ClockTime, ListedRound, Round, RoundChange, Stop, Stops, Weekday }
 import ../share/sailing { SailingMinutes }
 import ../share/village { Village }
 import ../share/wording
@@ -62,6 +62,35 @@ pub fn Fjord.edit_round(self, id: Str, round: Round) {
 }
 
 pub fn Fjord.round_id(self) -> Text { copy @liv.send(Server.rounds.pattern()).rounds[0].id }
+
+// The Tuesday round's stops, on that weekday from the week of that day.
+pub fn Fjord.from(self, day: Int, weekday: Weekday, reason: Reason = "") -> RoundChange {
+  trip = weekly(weekday, [(@vik, "10:00"), (@nes, "12:00")]).trip()
+  RoundChange { week: march(day), trip, reason }
+}
+
+pub fn pause_from(day: Int, reason: Reason = "") -> RoundChange {
+  RoundChange { week: march(day), trip: none, reason }
+}
+
+// These three are for the first round.
+pub fn Fjord.add_change(self, change: RoundChange) {
+  @liv.send(Server.rounds.add_change(@round_id(), change))
+}
+
+pub fn Fjord.update_change(self, day: Int, change: RoundChange) {
+  _ = @liv.send(
+    Server.rounds.update_change(@round_id(), march(day), Edit.of(@change_for(day), change))
+  )
+}
+
+pub fn Fjord.withdraw_change(self, day: Int) {
+  @liv.send(Server.rounds.withdraw_change(@round_id(), Seen.of(@change_for(day))))
+}
+
+fn Fjord.change_for(self, day: Int) -> RoundChange {
+  @listed(@round_id()).change_for(march(day)) else panic("no such change")
+}
 
 pub fn Fjord.listed(self, id: Str) -> ListedRound {
   @liv.send(Server.rounds.pattern()).rounds.first_where(it => it.id == id)

@@ -1,13 +1,13 @@
 // Plays months against the real server and a plain model, side by side. There are several rounds
 // of every rhythm, changing sailing times, long closures, and night calls across a change of
 // clocks. The server has to publish just when the model would, and just the same calls.
-import calls { Seen }
+import calls { Edit, Seen }
 import random
 import time
 import server/scenarios { anonymous, checkpoint, move_clock }
 import ../share/exception { Exception, Standing, Verdict }
 import ../share/notice { VillageNews }
-import ../share/round { Rhythm, Round, Stop, Stops, Trip, Weekday }
+import ../share/round { Rhythm, Round, RoundChange, Stop, Stops, Trip, Weekday }
 import ../share/sailing { SailingMinutes }
 import ../share/visit { Call, Slot }
 import ./account { signed_in }
@@ -47,10 +47,11 @@ test "through months of edits, the server publishes just what a plain model woul
     while today() < change_of_clocks + 45 {
       season.model.was_overdue =
         season.model.overdue(now()).filter(visit => model.week_of(visit.known_as) <= today() / 7)
-      match season.dice.below(11) {
+      match season.dice.below(13) {
         0 | 1 => season.pass_time()
         2 | 3 => season.settle_and_publish()
         4 => season.change_and_take_back()
+        5 | 6 => season.change_from_a_week()
         else => season.edit_draft()
       }
     }
@@ -173,6 +174,42 @@ fn Season.change_round(edit self, id: Str) {
 
   @fjord.edit_round(id, round)
   @model.rounds[id].edit_in(today() / 7, round)
+}
+
+// Adds a change, or else edits or withdraws the one that the week has.
+fn Season.change_from_a_week(edit self) {
+  if @model.rounds.is_empty() { return }
+  id = @one_of(@model.rounds.keys())
+  week = today() / 7 + @one_of([-1, 0, 0, 0, 1, 2, 5])
+  (was, other) = (@model.rounds[id].last_trip(week), @some_round())
+  change = RoundChange {
+    week: date_of(7 * week + @dice.below(7)),
+    trip: match @dice.below(6) {
+      0 => none
+      1 => Trip { ..was, rhythm: other.rhythm }
+      2 => Trip { ..was, stops: other.stops }
+      else => Trip { ..was, weekday: other.weekday }
+    },
+  }
+
+  saved =
+    @model.rounds[id].changes.get(week).map(trip => RoundChange { week: date_of(7 * week), trip })
+  is_withdrawn = saved is not none and @dice.below(2) == 0
+  liv = copy @fjord.liv
+  {
+    match saved {
+      none => liv.send(Server.rounds.add_change(id, change))
+      some(seen) if is_withdrawn => liv.send(Server.rounds.withdraw_change(id, Seen.of(seen)))
+      some(seen) => _ = liv.send(Server.rounds.update_change(id, seen.week, Edit.of(seen, change)))
+    }
+  } catch refusal {
+    expect refusal.kind is :invalid and week < today() / 7
+    return
+  }
+
+  expect week >= today() / 7
+  @model.rounds[id].changes[week] = change.trip
+  if is_withdrawn { _ = @model.rounds[id].changes.swap_remove(week) }
 }
 
 fn Season.set_time(edit self, from: Str, to: Str, minutes: Int?) {

@@ -3,7 +3,8 @@ import calls { Edit, Seen }
 import time { Date }
 import server/backend { Now, Tx, User }
 import ../share/oslo
-import ../share/round { first_day, ListedRound, Round, Stops }
+import ../share/round { first_day, ListedRound, Round, RoundChange, Stops, Trip }
+import ../share/wording
 import ./access
 import ./draft { Draft, SavedRound, SavedVisit }
 import ./state { State }
@@ -37,8 +38,7 @@ export mutation update(
   access.permit(user, :edit_draft)
   (listed, today) = (find(db.draft, id), oslo.date(tx.now))
   round = checked(db.draft, change.over(listed.as_of(today)))
-  keep_overdue(edit db, tx.now)
-  db.draft.put_round(listed.edited(round, today))
+  save(edit db, listed.edited(round, today), tx.now)
   round
 }
 
@@ -48,6 +48,84 @@ export mutation remove(user: User, edit db: State, edit tx: Tx, seen: Seen<Liste
   seen.check_unchanged(db.draft.rounds.get(id)?.listed(id) else return)
   keep_overdue(edit db, tx.now)
   db.draft.rounds.remove(id)
+}
+
+// ## Changes from a chosen week
+
+export mutation add_change(user: User, edit db: State, edit tx: Tx, id: Text, change: RoundChange) {
+  access.permit(user, :edit_draft)
+  listed = find(db.draft, id)
+  save(edit db, listed.with_change(checked_change(db.draft, listed, change, tx.now)), tx.now)
+}
+
+export mutation update_change(
+  user: User,
+  edit db: State,
+  edit tx: Tx,
+  id: Text,
+  week: Date,
+  change: Edit<RoundChange>,
+) -> RoundChange {
+  access.permit(user, :edit_draft)
+  listed = find(db.draft, id)
+  entered = change.over(open_change(listed, week, tx.now))
+  others = listed.without_change(week)
+  saved = checked_change(db.draft, others, entered, tx.now)
+  save(edit db, others.with_change(saved), tx.now)
+  saved
+}
+
+export mutation withdraw_change(
+  user: User,
+  edit db: State,
+  edit tx: Tx,
+  id: Text,
+  seen: Seen<RoundChange>,
+) {
+  access.permit(user, :edit_draft)
+  listed = find(db.draft, id)
+  seen.check_unchanged(open_change(listed, seen.value.week, tx.now))
+  save(edit db, listed.without_change(seen.value.week), tx.now)
+}
+
+fn open_change(listed: ListedRound, week: Date, now: Moment) -> RoundChange {
+  change = listed.change_for(week)
+    else fail calls.invalid("That change has been withdrawn, or moved to another week.")
+  if not change.is_open(oslo.date(now)) {
+    fail calls.invalid("Its first week has ended. Make a new change from this week.")
+  }
+
+  change
+}
+
+// Any day stands for its week.
+fn checked_change(
+  draft: Draft,
+  listed: ListedRound,
+  change: RoundChange,
+  now: Moment,
+) -> RoundChange {
+  tidied = RoundChange { ..change, week: change.week.monday() }
+  if not tidied.is_open(oslo.date(now)) {
+    fail calls.invalid("That week has passed.", field: "week")
+  }
+
+  if listed.change_for(tidied.week) is not none {
+    fail calls.invalid(
+      "It already has a change from the week of {wording.long_date(tidied.week)}. Edit that one.",
+      field: "week",
+    )
+  }
+
+  trip = change.trip else return tidied
+  RoundChange { ..tidied, trip: Trip { ..trip, stops: checked_stops(draft, trip.stops) } }
+}
+
+// ## Saving
+
+fn save(edit db: State, listed: ListedRound, now: Moment) {
+  keep_overdue(edit db, now)
+  db.draft.put_round(listed)
 }
 
 // An edit says nothing about a time that has passed. So a visit that has missed its usual time

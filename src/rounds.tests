@@ -1,7 +1,7 @@
 import test_tabs { css }
 import server/scenarios
 import ../share/round { Weekday }
-import ./fjord { fjord, march, weekly }
+import ./fjord { fjord, march, pause_from, skip_to, weekly }
 import ./main { play }
 
 test "a round's stops are saved in the order of their times" with scenarios {
@@ -123,5 +123,93 @@ test "the rounds are listed from Monday to Sunday" with scenarios, test_tabs {
 
     expect f.sverre.open_tab("/rounds").texts(css(".round hgroup p"))
       == ["Every week on Monday", "Every week on Friday", "Every week on Sunday"]
+  })
+}
+
+// ## Changes from a chosen week
+
+const april_5 = "Inner fjord's change from 5 April 2027"
+
+test "the librarian changes a round from a chosen week, and the crew see that listed with it"
+    with scenarios, test_tabs {
+  play(() => {
+    f = fjord()
+    _ = f.add_tuesdays()
+    tab = f.liv.open_tab("/rounds")
+    tab.click("Change Inner fjord from a week")
+    tab.type("From the week of", "2027-02-22")
+    tab.type("Day", "Thursday")
+    tab.type("Reason", "New school hours")
+    tab.click("Save to the draft")
+    expect tab.has_text(css("form"), "That week has passed.")
+    tab.type("From the week of", "2027-04-07")
+    expect tab.is_visible("It holds from Monday 5 April 2027.")
+    expect tab.texts(css(".next-dates")) == ["Usual dates: 8 Apr, 15 Apr, 22 Apr."]
+    tab.click("Save to the draft")
+
+    skippers = f.sverre.open_tab("/rounds")
+    expect skippers.is_visible("Every week on Tuesday") and skippers.count(css(".round a")) == 0
+    expect skippers.texts(css(".changes li > div > *")) == [
+      "From the week of 5 April 2027",
+      "Every week on Thursday",
+      "Vik 10:00 (1 h), Nes 12:00 (1 h)",
+      "New school hours",
+    ]
+
+    tab.click("Edit {april_5}")
+    tab.type("From the week of", "2027-03-08")
+    tab.type("Arrival 1", "09:45")
+    tab.click("Save to the draft")
+    expect tab.texts(css(".next-dates")) == ["Usual dates: 2 Mar, 11 Mar, 18 Mar."]
+    expect tab.is_visible("Vik 09:45 (1 h), Nes 12:00 (1 h)")
+    tab.click("Withdraw Inner fjord's change from 8 March 2027")
+    tab.click("Withdraw it")
+    expect tab.count(css(".changes")) == 0
+  })
+}
+
+test "a round takes a break, and then sails as it did before that" with scenarios, test_tabs {
+  play(() => {
+    f = fjord()
+    id = f.add_tuesdays()
+    f.add_change(f.from(8, :thursday))
+    tab = f.liv.open_tab("/rounds")
+    tab.click("Change Inner fjord from a week")
+    tab.type("From the week of", "2027-03-15")
+    tab.click("The round sails")
+    expect not tab.is_visible("Add a stop")
+    tab.click("Save to the draft")
+    tab.click("Change Inner fjord from a week")
+    tab.type("From the week of", "2027-04-05")
+    tab.click("Save to the draft")
+    expect f.listed(id).changes == [f.from(8, :thursday), pause_from(15), f.from(36, :thursday)]
+
+    // A break stays one when its reason is edited, and can be turned back into sailing.
+    for sails in [false, true] {
+      tab.click("Edit Inner fjord's change from 15 March 2027")
+      expect tab.is_visible(
+        "It holds from Monday 15 March 2027, until the change from 5 April 2027."
+      )
+      tab.type("Reason", "Yard")
+      if sails { tab.click("The round sails") }
+      tab.click("Save to the draft")
+      expect f.listed(id).changes[1]
+        == if sails { f.from(15, :thursday, "Yard") } else { pause_from(15, "Yard") }
+    }
+  })
+}
+
+test "a change whose first week has ended is listed, with no way to edit it"
+    with scenarios, test_tabs {
+  play(() => {
+    f = fjord()
+    _ = f.add_tuesdays()
+    f.add_change(pause_from(1))
+    f.add_change(f.from(36, :thursday))
+    skip_to(8, "10:00")
+    tab = f.liv.open_tab("/rounds")
+    expect tab.is_visible("Doesn't sail at present") and tab.count(css(".changes li")) == 2
+    expect tab.texts(css(".next-dates")) == ["Usual dates: 8 Apr, 15 Apr, 22 Apr."]
+    expect tab.count(css(".changes a")) == 1 and tab.is_visible("Withdraw {april_5}")
   })
 }

@@ -4,6 +4,7 @@ import calls { CallError }
 import site
 import ./layout { Narrow }
 import ./account_screen
+import ./change_editor
 import ./exceptions_screen
 import ./overview_screen
 import ./people_screen

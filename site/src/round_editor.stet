@@ -3,7 +3,7 @@ import editing { Draft }
 import icons { Icon }
 import router
 import time { Date, TimeOfDay }
-import ../../share/round { ClockTime, ListedRound, Rhythm, Round, Stop, Weekday }
+import ../../share/round { ClockTime, ListedRound, Rhythm, Round, Stop, Stops, Weekday }
 import ../../share/sailing
 import ../../share/sailing { Crossing }
 import ../../share/village { ListedVillage }
@@ -47,10 +47,22 @@ view EditRound(id: Text) at "/rounds/{id}" in Narrow {
   live pattern = await Server.rounds.pattern()
   live villages = await Server.villages.list()
   live crossings = await Server.sailing_times.list()
+  live listed = @pattern.rounds.first_where(it => it.id == id)
   var draft = Draft.of(@saved)
 
   <title>"Edit {@saved.name}"</title>
-  <h1>"Edit {@saved.name}"</h1>
+  <hgroup>
+    <h1>"Edit {@saved.name}"</h1>
+    <p>
+      if @listed?.is_paused(@pattern.today) == true {
+        "It's on a break. A new day, rhythm or stops have it sail again from this week. You can also "
+      } else {
+        "A new day, rhythm or stops hold from this week, until its next change. You can also "
+      }
+      <a href="/rounds/{id}/changes/new">"choose a week"</a>
+      "."
+    </p>
+  </hgroup>
   <form
     edits={edit @draft}
     key={id}
@@ -64,7 +76,7 @@ view EditRound(id: Text) at "/rounds/{id}" in Narrow {
       villages={@villages}
       crossings={@crossings}
       today={@pattern.today}
-      saved={@pattern.rounds.first_where(listed => listed.id == id)}
+      saved={@listed}
     />
   </form>
 }
@@ -77,20 +89,7 @@ view RoundFields(
   saved: ListedRound? = none,
 ) {
   <Field label="Name" value={edit @draft.name} required autocomplete="off"/>
-  <div class="fields">
-    <label>
-      "How often"
-      <select value={edit @draft.rhythm}>
-        for rhythm in Rhythm.all { <option value={rhythm.name}>{rhythm.title}</option> }
-      </select>
-    </label>
-    <label>
-      "Day"
-      <select value={edit @draft.weekday}>
-        for weekday in Weekday.all { <option value={weekday.name}>{weekday.title}</option> }
-      </select>
-    </label>
-  </div>
+  <DayFields rhythm={edit @draft.rhythm} weekday={edit @draft.weekday}/>
   <div class="fields">
     <Field label="From" type="date" value={edit @draft.starts_on} required/>
     <Field label="Until (optional)" type="date" value={edit @draft.ends_on}/>
@@ -99,32 +98,53 @@ view RoundFields(
     listed = saved?.edited(round, today) else ListedRound { id: "", round }
     <p class="muted next-dates">{next_dates(listed, today)}</p>
   }
-  <h2>"Stops"</h2>
-  <StopFields draft={edit @draft} villages={villages} crossings={crossings}/>
+  <StopFields stops={edit @draft.stops} villages={villages} crossings={crossings}/>
+  <SaveButtons/>
+}
+
+pub view DayFields(edit rhythm: Draft<Rhythm>, edit weekday: Draft<Weekday>) {
+  <div class="fields">
+    <label>
+      "How often"
+      <select value={edit @rhythm}>
+        for choice in Rhythm.all { <option value={choice.name}>{choice.title}</option> }
+      </select>
+    </label>
+    <label>
+      "Day"
+      <select value={edit @weekday}>
+        for choice in Weekday.all { <option value={choice.name}>{choice.title}</option> }
+      </select>
+    </label>
+  </div>
+}
+
+pub view SaveButtons() {
   <footer>
     <button type="button" on.click={router.push("/rounds")}>"Cancel"</button>
     <button class="primary">"Save to the draft"</button>
   </footer>
 }
 
-view StopFields(
-  edit draft: Draft<Round>,
+pub view StopFields(
+  edit stops: Draft<Stops>,
   villages: List<ListedVillage>,
   crossings: List<Crossing>,
 ) {
   // Once a village is chosen, offer the first quarter of an hour at which the boat can be there.
   fn suggest_arrival(i: Size) {
-    if i == 0 or not @draft.stops[i].arrives.text().is_empty() { return }
-    previous = @draft.stops[i - 1].value() else return
-    earliest = earliest_minute(previous, @draft.stops[i].village_id.text(), crossings) else return
+    if i == 0 or not @stops[i].arrives.text().is_empty() { return }
+    previous = @stops[i - 1].value() else return
+    earliest = earliest_minute(previous, @stops[i].village_id.text(), crossings) else return
     quarter = earliest.ceil_div(15) * 15
     if quarter < 24 * 60 and ClockTime.of(at_minute(quarter)) is some(arrives) {
-      @draft.stops[i].arrives.set(arrives)
+      @stops[i].arrives.set(arrives)
     }
   }
 
-  for i, stop in @draft.stops {
-    if i > 0 and @draft.stops[i - 1].value() is some(previous) and stop.value() is some(next) {
+  <h2>"Stops"</h2>
+  for i, stop in @stops {
+    if i > 0 and @stops[i - 1].value() is some(previous) and stop.value() is some(next) {
       <LegHint previous={previous} next={next} crossings={crossings}/>
     }
     <div class="fields stop">
@@ -132,7 +152,7 @@ view StopFields(
         "Village"
         <select
           aria-label="Village {i + 1}"
-          value={edit @draft.stops[i].village_id}
+          value={edit @stops[i].village_id}
           required
           on.change={suggest_arrival(i)}
         >
@@ -144,28 +164,28 @@ view StopFields(
         label="Arrives"
         aria-label="Arrival {i + 1}"
         type="time"
-        value={edit @draft.stops[i].arrives}
+        value={edit @stops[i].arrives}
         required
       />
       <Field
         label="Stays (min)"
         aria-label="Stay {i + 1}"
         inputmode="numeric"
-        value={edit @draft.stops[i].stay}
+        value={edit @stops[i].stay}
         required
       />
       <button
         type="button"
         class="ghost icon"
         aria-label="Remove stop {i + 1}"
-        on.click={_ = @draft.stops.remove(i)}
+        on.click={_ = @stops.remove(i)}
       >
         <Icon name={icons.x}/>
       </button>
     </div>
   }
   <div>
-    <button type="button" on.click={@draft.stops.add().id.set(Random.below(1 << 50))}>
+    <button type="button" on.click={@stops.add().id.set(Random.below(1 << 50))}>
       <Icon name={icons.plus}/>"Add a stop"
     </button>
   </div>

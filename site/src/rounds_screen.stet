@@ -3,7 +3,7 @@ import calls
 import icons { Icon }
 import time { Date }
 import widgets/dialog
-import ../../share/round { ListedRound }
+import ../../share/round { ListedRound, RoundChange, Stop, Trip }
 import ../../share/village
 import ../../share/village { ListedVillage }
 import ../../share/wording
@@ -46,7 +46,9 @@ view RoundCard(listed: ListedRound, villages: List<ListedVillage>, today: Date, 
   <article class="card stack round">
     <hgroup>
       <h2>{@round.name}</h2>
-      <p>"{@round.rhythm.title} on {@round.weekday.title}"</p>
+      <p>
+        if listed.is_paused(today) { "Doesn't sail at present" } else { {how_often(@round.trip())} }
+      </p>
     </hgroup>
     <ol class="route">
       for stop in @round.stops {
@@ -61,9 +63,28 @@ view RoundCard(listed: ListedRound, villages: List<ListedVillage>, today: Date, 
       {next_dates(listed, today)}
       if @round.ends_on is some(last) and last >= today { " Ends {wording.full_date(last)}." }
     </p>
+    if not listed.changes.is_empty() {
+      <ul class="list changes" aria-label="Changes to {@round.name}">
+        for change in listed.changes key change.week {
+          <ChangeRow
+            listed={listed}
+            change={change}
+            villages={villages}
+            may_edit={may_edit and change.is_open(today)}
+          />
+        }
+      </ul>
+    }
     if may_edit {
       <div class="row">
         <a class="button" href="/rounds/{listed.id}" aria-label="Edit {@round.name}">"Edit"</a>
+        <a
+          class="button"
+          href="/rounds/{listed.id}/changes/new"
+          aria-label="Change {@round.name} from a week"
+        >
+          "Change from a week"
+        </a>
         <button
           class="ghost"
           aria-label="Delete {@round.name}"
@@ -84,6 +105,57 @@ view RoundCard(listed: ListedRound, villages: List<ListedVillage>, today: Date, 
       </div>
     }
   </article>
+}
+
+view ChangeRow(
+  listed: ListedRound,
+  change: RoundChange,
+  villages: List<ListedVillage>,
+  may_edit: Bool,
+) {
+  live title = "{listed.round.name}'s change from {wording.full_date(change.week)}"
+  live decision = calls.deciding_on(change)
+
+  <li>
+    <div>
+      <strong>"From the week of {wording.full_date(change.week)}"</strong>
+      if change.trip is some(trip) {
+        <small>{how_often(trip)}</small>
+        <small>{trip.stops.map(stop => stop_text(stop, villages)).join(", ")}</small>
+      } else {
+        <small>"Doesn't sail"</small>
+      }
+      if not change.reason.is_blank() { <small class="reason">{change.reason}</small> }
+    </div>
+    if may_edit {
+      <a
+        class="button small"
+        href="/rounds/{listed.id}/changes/{change.week}"
+        aria-label="Edit {@title}"
+      >
+        "Edit"
+      </a>
+      <button
+        class="ghost small"
+        aria-label="Withdraw {@title}"
+        on.click={
+          detail = "The round goes on as it was before, until its next change."
+          if await dialog.confirm("Withdraw {@title}?", detail, accept: "Withdraw it") {
+            await Server.rounds.withdraw_change(listed.id, @decision.seen)
+          }
+        }
+      >
+        "Withdraw"
+      </button>
+    }
+  </li>
+}
+
+fn how_often(trip: Trip) -> Text { "{trip.rhythm.title} on {trip.weekday.title}" }
+
+fn stop_text(stop: Stop, villages: [ListedVillage]) -> Text {
+  name = village.name_in(villages, stop.village_id)
+  "{name} {wording.clock(stop.arrives)} ({wording.minutes(stop.stay)})"
 }
 
 pub fn next_dates(listed: ListedRound, today: Date) -> Text {

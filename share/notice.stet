@@ -2,9 +2,18 @@
 import time { Date }
 import ./visit { Slot, Visit }
 
+// The change to a round that a reason comes from.
+pub data Origin { round_id: Text, week: Date }
+
 // `was` is none for a call that's added, and `now` is none for one that's canceled. `visit` is
 // the one that had the old time. It's missing from the notices that earlier releases saved.
-pub data Notice { was: Slot?, now: Slot?, reason: Text = "", visit: Visit? = none } where was != now
+pub data Notice {
+  was: Slot?,
+  now: Slot?,
+  reason: Text = "",
+  visit: Visit? = none,
+  origin: Origin? = none,
+} where was != now
 
 // A new reason for the canceled line that has that time. It isn't news, so nobody is mailed.
 pub data Correction { was: Slot, reason: Text }
@@ -32,7 +41,7 @@ pub fn Notice.soonest(self) -> Moment {
 
 // What has become of a call after one notice or several. `was` has each time that it has been given
 // and no longer has, since a resident may have missed any of the notices.
-pub data Change { was: List<Slot>, now: Slot?, reason: Text }
+pub data Change { was: List<Slot>, now: Slot?, reason: Text, origin: Origin? = none }
 
 pub fn Change.kind(self) -> Kind {
   if @now is none { :canceled } else if @was.is_empty() { :added } else { :moved }
@@ -44,7 +53,12 @@ pub fn Change.date(self) -> Date {
 }
 
 pub fn Notice.as_change(self) -> Change {
-  Change { was: if @was is some(slot) { [slot] } else { [] }, now: @now, reason: @reason }
+  Change {
+    was: if @was is some(slot) { [slot] } else { [] },
+    now: @now,
+    reason: @reason,
+    origin: @origin,
+  }
 }
 
 // Sums up what a village has been told, oldest first. A change is listed until all of its times

@@ -2,6 +2,7 @@
 import time { Date }
 import server/store
 import ../share/notice { Correction, Notice, VillageNews, Word }
+import ../share/round { ListedRound }
 import ../share/sailing { Crossing }
 import ../share/village { ListedVillage }
 import ../share/visit { Call }
@@ -16,6 +17,7 @@ pub data Edition {
   through: Date,
   villages: List<ListedVillage>,
   crossings: List<Crossing>,
+  rounds: List<ListedRound> = [],  // Earlier releases didn't save these.
 }
 
 pub data PublishedCall { call: Call }

@@ -9,6 +9,7 @@ import ../share/oslo
 import ../share/reach
 import ../share/visit { Slot }
 import ./access
+import ./causes { Causes }
 import ./comparing
 import ./correcting
 import ./draft { Draft }
@@ -97,6 +98,7 @@ fn put_out(
     through: planned.through,
     villages: draft.listed_villages(),
     crossings: copy facts.crossings,
+    rounds: copy facts.rounds,
   }
 
   published.add_edition(edition, planned.calls, all_news)
@@ -155,8 +157,10 @@ pub fn news(
   (told, until) = (published.calls_after(now), told_until(published, now))
   called_off = planned.with_reasons(told)
   record = draft.record()
+  causes = Causes { rounds: draft.listed_rounds(), published: published.latest()?.rounds else [] }
   draft.listed_villages().map(listed => {
     notices = comparing.notices_for(listed.id, told, planned.calls, until, called_off)
+      .map(notice => causes.explain(notice, planned, called_off))
     all_told = published.told_to(listed.id) + notices.map(it => Word.notice(it))
     VillageNews {
       id: listed.id,

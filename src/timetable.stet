@@ -68,11 +68,16 @@ pub fn of_village(published: Published, id: Str, now: Moment) -> VillageTimetabl
   }
 }
 
-// A call's note can be corrected with no notice, so that's the reason to show.
+// A call's note can be corrected with no notice, so that's the reason to show, unless it has none
+// and a round's change accounts for the line.
 fn current_changes(published: Published, id: Str, visits: [Stopover], now: Moment) -> List<Change> {
-  notice.net_changes(published.told_to(id), now).map(change => Change {
-    ..change,
-    reason: visits.first_where(it => it.slot == change.now)?.note else change.reason,
+  notice.net_changes(published.told_to(id), now).map(change => {
+    note = visits.first_where(it => it.slot == change.now)?.note else return change
+    if note.is_blank() and change.origin is not none {
+      change
+    } else {
+      Change { ..change, reason: note }
+    }
   })
 }
 

@@ -144,11 +144,7 @@ view ChangeFields(
     next = others.changes.first_where(it => it.week > monday)?.week
     <p class="muted span">
       "It holds from Monday {wording.full_date(monday)}"
-      if next is some(until) {
-        ", until the change from {wording.full_date(until)}."
-      } else {
-        "."
-      }
+      if next is some(until) { ", until the change from {wording.full_date(until)}." } else { "." }
     </p>
   }
   <label><input type="checkbox" checked={edit @draft.trip}/> "The round sails"</label>

@@ -1,0 +1,86 @@
+// Finds the change to a round that accounts for a notice, or for a line that's already shown.
+import time { Date }
+import ../share/notice { Notice, Origin }
+import ../share/round { ListedRound, RoundChange }
+import ../share/visit
+import ../share/visit { Call, Slot, Visit }
+import ./forecast { Forecast }
+
+pub data Cause { origin: Origin, reason: Text }
+
+// The rounds in the draft, and as they were last published.
+pub data Causes { rounds: List<ListedRound>, published: List<ListedRound> }
+
+// Gives a notice the reason of the change that brings it, unless an exception or a closure does.
+pub fn Causes.explain(self, notice: Notice, planned: Forecast, called_off: [Call]) -> Notice {
+  claim result.was == notice.was and result.now == notice.now
+
+  cause = @of_notice(notice, planned, called_off) else return notice
+  Notice { ..notice, reason: cause.reason, origin: cause.origin }
+}
+
+fn Causes.of_notice(self, notice: Notice, planned: Forecast, called_off: [Call]) -> Cause? {
+  if notice.now is some(slot) {
+    new = try planned.calls.first_where(call => call.slot == slot)?.visit
+    if planned.exception_id(new) is not none { return none }
+    return @bringing(new) else try @bringing(try notice.visit)
+  }
+
+  lost = try notice.visit
+  if called_off.any(off => off.visit == lost) { return none }
+  @taking_away(lost) else try @bringing(lost)
+}
+
+// The change that holds in the visit's week.
+pub fn Causes.holding(self, which: Visit) -> Cause? {
+  listed = try @round(which.series_id)
+  cause(listed, try listed.changes_by(which.known_as).last())
+}
+
+// The same, if that's new or edited since the last edition, and the visit is different for it.
+pub fn Causes.bringing(self, which: Visit) -> Cause? {
+  listed = try @round(which.series_id)
+  change = try listed.changes_by(which.known_as).last()
+  told = @published.first_where(it => it.id == listed.id)?.changes else []
+  if told.has(change) { return none }
+  was = usual_slot(ListedRound { ..listed, changes: told }, which)
+  if was == usual_slot(listed, which) { none } else { cause(listed, change) }
+}
+
+// The same, if it's why the round doesn't make the visit.
+pub fn Causes.taking_away(self, which: Visit) -> Cause? {
+  listed = try @round(which.series_id)
+  change = try listed.changes_by(which.known_as).last()
+  would_call = if change.trip is none {
+    listed.latest_trip(which.known_as).calls_at(which.village_id)
+  } else {
+    usual_slot(listed.without_change(change.week), which) is not none
+  }
+
+  if would_call and usual_slot(listed, which) is none { cause(listed, change) } else { none }
+}
+
+// The change that a line came from, if it's still there. One that repeats it with another reason
+// takes over, since that's the only way to correct a reason once its first week has ended.
+pub fn Causes.behind(self, origin: Origin, date: Date) -> Cause? {
+  listed = try @round(origin.round_id)
+  var found = try listed.change_for(origin.week)
+  for later in listed.changes_by(date).filter(it => it.week > origin.week) {
+    if later.trip != found.trip { break }
+    if not later.reason.is_blank() { found = later }
+  }
+
+  cause(listed, found)
+}
+
+fn Causes.round(self, id: Str) -> read ListedRound? { @rounds.first_where(it => it.id == id) }
+
+fn cause(listed: ListedRound, change: RoundChange) -> Cause {
+  Cause { origin: Origin { round_id: listed.id, week: change.week }, reason: change.reason }
+}
+
+fn usual_slot(listed: ListedRound, which: Visit) -> Slot? {
+  day = try listed.day_for(which.village_id, which.known_as)
+  stop = try listed.stops_on(day).first_where(it => it.village_id == which.village_id)
+  visit.slot_on(day, stop.arrives, stop.stay)
+}

@@ -15,8 +15,8 @@ pub data Notice {
   origin: Origin? = none,
 } where was != now
 
-// A new reason for the canceled line that has that time. It isn't news, so nobody is mailed.
-pub data Correction { was: Slot, reason: Text }
+// A new reason for the line that has that time. It isn't news, so nobody is mailed.
+pub data Correction { was: Slot, reason: Text, origin: Origin? = none }
 
 pub type Word = notice(Notice) | correction(Correction)
 
@@ -70,7 +70,9 @@ pub fn net_changes(told: [Word], now: Moment) -> List<Change> {
       :notice(sent) => sent
       :correction(correction) => {
         for edit listed in changes {
-          if listed.was.has(correction.was) { listed.reason = correction.reason }
+          if listed.was.has(correction.was) or listed.now == correction.was {
+            (listed.reason, listed.origin) = (correction.reason, correction.origin)
+          }
         }
 
         continue

@@ -73,6 +73,15 @@ pub fn Causes.behind(self, origin: Origin, date: Date) -> Cause? {
   cause(listed, found)
 }
 
+// Whether that change still gives the village the time that it has in that date's week. Another may
+// have taken its place since.
+pub fn Causes.still_gives(self, origin: Origin, village_id: Str, date: Date) -> Bool {
+  listed = @round(origin.round_id) else return false
+  which = Visit { village_id, series_id: listed.id, known_as: date }
+  usual_slot(ListedRound { ..listed, changes: listed.changes_by(origin.week) }, which)
+    == usual_slot(listed, which)
+}
+
 fn Causes.round(self, id: Str) -> read ListedRound? { @rounds.first_where(it => it.id == id) }
 
 fn cause(listed: ListedRound, change: RoundChange) -> Cause {

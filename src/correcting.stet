@@ -1,9 +1,10 @@
-// Finds the canceled lines whose reasons are out of date. A notice is never rewritten, so each of
-// those gets a correction.
+// Finds the lines whose reasons are out of date. A notice is never rewritten, so each of those gets
+// a correction.
 import ../share/exception { Entry }
 import ../share/notice
 import ../share/notice { Change, Correction, Word }
-import ../share/visit { Visit }
+import ../share/visit { Slot, Visit }
+import ./causes { Cause, Causes }
 import ./fates
 import ./forecast { Forecast }
 
@@ -14,13 +15,58 @@ pub fn corrections(
   told: [Word],
   planned: Forecast,
   record: [Entry],
+  causes: Causes,
   now: Moment,
 ) -> List<Correction> {
-  canceled = notice.net_changes(told, now).filter(line => line.now is none)
-  canceled.filter_map(line => {
-    reason = try reason_for(village_id, line, own_visit(line, told), planned, record)
-    if reason == line.reason { none } else { Correction { was: try line.was.last(), reason } }
+  notice.net_changes(told, now).filter_map(line => {
+    if line.now is some(slot) { return of_new_time(village_id, line, slot, planned, causes) }
+    (own, was) = (own_visit(line, told), try line.was.last())
+    correction = match reason_for(village_id, line, own, planned, record) {
+      some(reason) => Correction { was, reason }
+      none => from_change(was, try cause_of_loss(line, own, causes))
+    }
+
+    if correction.reason == line.reason { none } else { correction }
   })
+}
+
+fn from_change(slot: Slot, cause: Cause?) -> Correction {
+  Correction { was: slot, reason: cause?.reason else "", origin: cause?.origin }
+}
+
+// An exception's reason is its call's note, so a moved or added line only has one of its own if it
+// comes from a round's change.
+fn of_new_time(
+  village_id: Str,
+  line: Change,
+  slot: Slot,
+  planned: Forecast,
+  causes: Causes,
+) -> Correction? {
+  followed = if line.origin is some(origin)
+      and causes.still_gives(origin, village_id, line.date()) {
+    causes.behind(origin, line.date())
+  } else {
+    none
+  }
+
+  cause = match planned.calls.first_where(it => it.slot == slot) {
+    none => some(try followed)  // It has begun.
+    some(call) if not call.note.is_blank() => return none
+    some(call) if planned.exception_id(call.visit) is not none => none
+    some(call) if line.origin is none => causes.bringing(call.visit)
+    some(call) => if followed is none { causes.holding(call.visit) } else { followed }
+  }
+
+  correction = from_change(slot, cause)
+  shown = if line.origin is none { "" } else { line.reason }
+  if correction.reason == shown { none } else { correction }
+}
+
+// The change that takes a canceled line's call away, or else the one that did.
+fn cause_of_loss(line: Change, own: Visit?, causes: Causes) -> Cause? {
+  cause = causes.taking_away(try own) else try causes.behind(try line.origin, line.date())
+  if cause.reason.is_blank() and line.origin is none { none } else { cause }
 }
 
 fn own_visit(line: Change, told: [Word]) -> Visit? {

@@ -166,7 +166,7 @@ pub fn news(
       id: listed.id,
       name: listed.village.name,
       notices,
-      corrections: correcting.corrections(listed.id, all_told, planned, record, now),
+      corrections: correcting.corrections(listed.id, all_told, planned, record, causes, now),
     }
   })
 }

@@ -2,17 +2,20 @@
 import calls { Seen }
 import test_tabs { css, open_tab }
 import server/scenarios { checkpoint, last_as_reply, wait }
+import ../share/exception { Reason }
 import ../share/round { Round, RoundChange }
 import ./account { joined }
 import ./exceptions
 import ./fjord {
-  changes_at, coming_at, day_in, Fjord, fjord, march, on, pause_from, published_fjord, weekly,
+  changes_at, coming_at, day_in, Fjord, fjord, march, on, pause_from, published_fjord, skip_to,
+  weekly,
 }
 import ./homes
 import ./joining_lines { lines_at, lines_in }
 import ./main { play }
 import ./notice_mail { mails_to }
 import ./rounds
+import ./review
 
 const april_5 = 36
 
@@ -133,5 +136,180 @@ test "an exception, a closure or a last date accounts for its own notices"
     ]
 
     expect changes_at(f.vik).last()?.reason == "" and changes_at(f.vik).last()?.kind() == :canceled
+  })
+}
+
+// ## Correcting it
+
+const june_21 = 113
+
+fn summer_break(f: Fjord) {
+  f.add_change(pause_from(june_21, "Summer break"))
+  f.add_change(f.from(day_in(8, 9), :tuesday))
+}
+
+// Each reason in the village's list, with how many calls have it.
+fn reasons_at(village_id: Str) -> List<Text> {
+  reasons = changes_at(village_id).map(change => copy change.reason)
+  Set.of(reasons).map(reason => "{reasons.count(it => it == reason)} {reason}")
+}
+
+test "a break is one canceled line, and its reason is corrected with no notice and no mail"
+    with scenarios, test_tabs {
+  play(() => {
+    f = published_fjord()
+    joined("ragna").send(Server.homes.choose(f.vik, true))
+    summer_break(f)
+    f.publish()
+    dates = "every week from 22 June to 3 August"
+    expect lines_at(f.vik) == ["Canceled | Tuesdays 10:00–11:00 | {dates} | Summer break"]
+    expect lines_at(f.nes) == ["Canceled | Tuesdays 12:00–13:00 | {dates} | Summer break"]
+    expect coming_at(f.vik)[15..17] == ["Tue 15 Jun, 10:00–11:00", "Tue 10 Aug, 10:00–11:00"]
+
+    wait(1m)
+    since = checkpoint()
+    f.update_change(june_21, pause_from(june_21, "Boat in the yard"))
+    expect reasons_at(f.vik) == ["7 Summer break"]
+    skippers = f.sverre.open_tab("/publish")
+    edits = skippers.texts(css(".other-edits li"))
+    expect edits.size == 14
+      and edits[0]
+        == "Vik's canceled visit on Tue 22 Jun, 10:00–11:00 gets the reason “Boat in the yard”."
+    expect skippers.is_visible("The boat can reach every call. No village gets a notice.")
+    f.publish()
+    wait(1m)
+    expect lines_at(f.vik) == ["Canceled | Tuesdays 10:00–11:00 | {dates} | Boat in the yard"]
+    expect lines_at(f.nes) == ["Canceled | Tuesdays 12:00–13:00 | {dates} | Boat in the yard"]
+    expect since.outgoing_calls("MAIL").is_empty()
+  })
+}
+
+test "a moved line's reason can be given, corrected and taken back" with scenarios {
+  (first, second) = each(
+    (Reason("School"), Reason("Ferry")),
+    (Reason(""), Reason("Ferry")),
+    (Reason("School"), Reason("")),
+  )
+
+  how = each("edited", "made again", "made again a week earlier")
+  play(() => {
+    f = published_fjord()
+    f.add_change(f.from(april_5, :thursday, first))
+    f.publish()
+    if how == "edited" {
+      f.update_change(april_5, f.from(april_5, :thursday, second))
+    } else {
+      f.withdraw_change(april_5)
+      f.add_change(f.from(if how == "made again" { april_5 } else { 29 }, :thursday, second))
+    }
+
+    edits = f.sverre.send(Server.review.of_draft()).other_edits
+    expect edits.size == 42 and edits[0].starts_with("Vik's visit on Thu 8 Apr, 10:00–11:00 ")
+    f.publish()
+    expect changes_at(f.vik).all(line => line.reason == second)
+    expect f.publish() fails e and e.message.contains("already published")
+  })
+}
+
+test "a line keeps its own change's reason through later changes that leave it alone"
+    with scenarios {
+  play(() => {
+    f = published_fjord()
+    school_hours(f)
+    f.publish()
+    later = weekly(:thursday, [(f.vik, "10:00"), (f.nes, "13:00")]).trip()
+    f.add_change(RoundChange { week: march(day_in(5, 3)), trip: later, reason: "Quay works" })
+    f.add_change(pause_from(june_21, "Summer break"))
+    f.add_change(f.from(day_in(8, 9), :thursday))
+    f.publish()
+    expect reasons_at(f.vik) == ["14 New school hours", "7 Summer break"]
+    expect reasons_at(f.nes) == ["7 New school hours", "7 Quay works", "7 Summer break"]
+    f.update_change(april_5, f.from(april_5, :thursday, "New term"))
+    f.publish()
+    expect reasons_at(f.vik) == ["14 New term", "7 Summer break"]
+  })
+}
+
+test "a change that's put off keeps its lines, though another takes its first week" with scenarios {
+  play(() => {
+    f = published_fjord()
+    school_hours(f)
+    f.publish()
+    f.update_change(april_5, f.from(april_5 + 7, :thursday, "New school hours"))
+    f.publish()
+    f.add_change(pause_from(april_5, "Repairs"))
+    f.publish()
+    expect reasons_at(f.vik) == ["1 Repairs", "20 New school hours"]
+  })
+}
+
+test "after its first week, a change that repeats it corrects the reason" with scenarios {
+  is_break = each(false, true)
+  play(() => {
+    f = published_fjord()
+    change = if is_break { pause_from(1) } else { f.from(1, :thursday) }
+    f.add_change(RoundChange { ..change, reason: "Librarian in hospital" })
+    f.publish()
+    skip_to(8, "09:00")
+    f.add_change(RoundChange { ..change, week: march(8), reason: "No crew" })
+    f.publish()
+    expect reasons_at(f.vik) == ["25 No crew"]
+  })
+}
+
+test "a call that has begun is corrected with the rest of its line" with scenarios {
+  play(() => {
+    f = published_fjord()
+    f.add_change(f.from(8, :monday, "School"))
+    f.publish()
+    skip_to(8, "15:00")
+    f.update_change(8, f.from(8, :monday, "Ferry"))
+    expect f.sverre.send(Server.review.of_draft()).other_edits[0]
+      == "Vik's visit on Mon 8 Mar, 10:00–11:00 gets the reason “Ferry”."
+    f.publish()
+    expect reasons_at(f.vik) == ["25 Ferry"]
+  })
+}
+
+test "a break takes over from a closure that's withdrawn, unless it has no reason" with scenarios {
+  reason = each(Reason("Summer break"), Reason(""))
+  play(() => {
+    f = published_fjord()
+    f.liv.send(Server.exceptions.close(march(june_21), march(june_21 + 6), "Repairs"))
+    f.add_change(pause_from(june_21, reason))
+    f.publish()
+    expect reasons_at(f.vik) == ["1 Repairs", "9 {reason}"]
+    f.withdraw_last()
+    f.publish()
+    expect reasons_at(f.vik)
+      == if reason.is_empty() { ["1 Repairs", "9 "] } else { ["10 {reason}"] }
+  })
+}
+
+test "neither a break nor a closure is blamed for a call that was gone already" with scenarios {
+  play(() => {
+    f = published_fjord()
+    only_nes = weekly(:tuesday, [(f.nes, "12:00")]).trip()
+    f.add_change(RoundChange { week: march(april_5), trip: only_nes, reason: "Quay closed" })
+    f.publish()
+    f.add_change(pause_from(june_21, "Summer break"))
+    f.liv.send(Server.exceptions.close(march(april_5), march(april_5 + 6), "Repairs"))
+    f.publish()
+    expect reasons_at(f.vik) == ["21 Quay closed"]
+  })
+}
+
+test "calls that a change adds have its reason, until an exception has them" with scenarios {
+  play(() => {
+    f = published_fjord()
+    f.time(f.vik, f.dal, none, 60)
+    trip = weekly(:tuesday, [(f.vik, "10:00"), (f.nes, "12:00"), (f.dal, "14:00")]).trip()
+    f.add_change(RoundChange { week: march(8), trip, reason: "New stop" })
+    f.publish()
+    expect reasons_at(f.dal) == ["25 New stop"] and changes_at(f.vik).is_empty()
+    f.move(f.dal, 9, on(10, "14:00"))
+    f.move(f.dal, 10, on(9, "14:00"))
+    f.publish()
+    expect reasons_at(f.dal) == ["1 ", "24 New stop"]
   })
 }

@@ -42,7 +42,9 @@ export query of_draft(user: User, db: State, now: Now) -> Review {
     call_count: planned.calls.size,
     published_through: latest?.through,
     news,
-    other_edits: edits + note_edits(db, planned.calls, news) + news.flat_map(reason_edits),
+    other_edits: edits
+      + note_edits(db, planned.calls, news)
+      + news.flat_map(it => reason_edits(db, it, planned.calls, now)),
     history: db.published.editions.all()
       .reversed()
       .limit(history_size)
@@ -103,7 +105,7 @@ fn note_edits(db: State, planned: [Call], news: [VillageNews]) -> List<Text> {
   })
 }
 
-fn reason_edits(village: VillageNews) -> List<Text> {
+fn reason_edits(db: State, village: VillageNews, planned: [Call], now: Moment) -> List<Text> {
   village.corrections.map(it => {
     change = if it.reason.is_blank() {
       "no longer has a reason"
@@ -111,7 +113,14 @@ fn reason_edits(village: VillageNews) -> List<Text> {
       "gets the reason “{it.reason}”"
     }
 
-    "{village.name}'s canceled visit on {wording.when(it.was)} {change}."
+    call = if it.was.starts > now {
+      planned.first_where(coming => coming.slot == it.was)
+    } else {
+      db.published.calls.get(it.was.starts)?.call
+    }
+
+    is_on = call?.visit.village_id == village.id and call?.slot == it.was
+    "{village.name}'s {if is_on { "visit" } else { "canceled visit" }} on {wording.when(it.was)} {change}."
   })
 }
 

@@ -2,6 +2,7 @@
 import calls { Edit, Seen }
 import test_tabs { BrowserTab, css }
 import server/scenarios { move_clock }
+import ../share/exception { Reason }
 import ../share/village { Village, VillageName }
 import ./account { signed_in }
 import ./exceptions
@@ -31,6 +32,35 @@ test "the plan's two reminders can be read whole, with their links" with scenari
     expect not tab.overflows_horizontally(css("html"))
     tab.click("Review them")
     expect tab.address() == "/publish"
+  })
+}
+
+test "a joined line reads whole, open or closed, and so do a round's changes"
+    with scenarios, test_tabs {
+  set_time_limit(2m)
+  play(() => {
+    f = published_fjord()
+    for day in [9, 30, 51, 72, 114] { f.cancel(f.vik, day, "No crew") }
+    f.add_change(
+      f.from(8, :wednesday, Reason("New school hours in Ytre Langevågsbotnen ".repeat(4)))
+    )
+    tab = f.liv.open_tab("/")
+    tab.resize(width, 800)
+    for screen in ["/rounds", "/rounds/{f.round_id()}/changes/2027-03-08"] {
+      tab.visit(screen)
+      expect is_whole(tab, css("main *:not(option)"))
+        and not tab.overflows_horizontally(css("html"))
+    }
+
+    for screen in ["/publish", "/villages/{f.vik}"] {
+      if screen != "/publish" { f.publish() }
+      tab.visit(screen)
+      for is_open in [false, true] {
+        if is_open { tab.click("All 20 calls") }
+        expect is_whole(tab, css(".joined *")) and not tab.overflows_horizontally(css(".joined"))
+        expect not tab.overflows_horizontally(css("html"))
+      }
+    }
   })
 }
 

@@ -2,7 +2,8 @@
 """Runs the built server with far more than one boat could serve, and times what each screen asks.
 
 There are 40 villages with every sailing time, eight calls on every day, and 200 exceptions.
-Then a closure cancels all the rest, and its reason is corrected.
+Every round then gets a new weekday and twelve later changes, and a reason is corrected.
+Last, a closure cancels all the rest, and its reason is corrected too.
 """
 import datetime, http.cookiejar, json, os, re, subprocess, time, urllib.error, urllib.request, uuid
 
@@ -93,6 +94,31 @@ def correct_a_closure(admin, skipper, monday):
     assert publish(skipper)["canceled"] == 0
 
 
+def change_rounds(admin, skipper, monday):
+    """Each round sails a day later, and Sunday's on Monday."""
+    rounds = admin.call("rounds/pattern")["rounds"]
+    changes = [
+        {"week": str(monday), "trip": {"weekday": weekday, "stops": listed["round"]["stops"]}, "reason": "School"}
+        for listed, weekday in zip(rounds, WEEKDAYS[1:] + WEEKDAYS[:1])
+    ]
+    for listed, change in zip(rounds, changes):
+        admin.timed("rounds/add_change", id=listed["id"], change=change)
+        for week in range(30, 42):
+            later = change | {"week": str(monday + datetime.timedelta(weeks=week))}
+            admin.call("rounds/add_change", id=listed["id"], change=later)
+    assert publish(skipper)["moved"] == 25 * 56 - 200
+
+    for listed, change in zip(rounds, changes):
+        edit = {"was": change, "now": change | {"reason": "Ferry"}}
+        admin.timed("rounds/update_change", id=listed["id"], week=change["week"], change=edit)
+    assert len(skipper.call("review/of_draft")["other_edits"]) == 25 * 56 - 200
+    assert publish(skipper)["moved"] == 0
+    admin.timed("rounds/withdraw_change", id=rounds[-1]["id"], seen=later)
+
+    # One line for each of the 56 stops, and the ten of cancellations.
+    assert sum(village["change_count"] for village in Client().timed("timetable/overview")["villages"]) == 66
+
+
 def main():
     admin = wait_for(lambda: Client("admin@example.com"))
     skipper = invite_skipper(admin)
@@ -110,6 +136,7 @@ def main():
     assert sum(village["change_count"] for village in villages) == 10  # Each stop's 20 are one line.
     assert len(Client().timed("timetable/village", id=ids[39])["coming"]) == 25
 
+    change_rounds(admin, skipper, next_monday)
     correct_a_closure(admin, skipper, next_monday)
     Client().timed("timetable/overview")
     changes = Client().timed("timetable/village", id=ids[0])["changes"]

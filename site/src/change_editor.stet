@@ -142,7 +142,7 @@ view ChangeFields(
   />
   if @draft.week.value()?.monday() is some(monday) {
     next = others.changes.first_where(it => it.week > monday)?.week
-    <p class="muted span">
+    <p class="muted">
       "It holds from Monday {wording.full_date(monday)}"
       if next is some(until) { ", until the change from {wording.full_date(until)}." } else { "." }
     </p>

@@ -8,6 +8,7 @@ del { text-decoration: none }
 small { color: var(--muted-foreground); font-size: 0.9em; font-style: italic }
 .more { align-self: start; justify-self: start }
 
+.joined > div { justify-self: stretch }
 .dates { margin: 0 }
 .dates::first-letter { text-transform: uppercase }
 details { margin: 0.25rem 0 0; font-size: 0.9em }

@@ -12,6 +12,7 @@
 .route li:last-child::before { bottom: 50% }
 .route li::after { top: calc(50% - 6px); width: 12px; height: 12px; border: 2px solid var(--primary-text); border-radius: 50%; background: var(--card); box-sizing: border-box }
 
+.changes { border-top: 1px solid var(--border) }
 .changes li { flex-wrap: wrap; row-gap: 0.4rem }
 .changes li > div { flex-basis: 100%; overflow-wrap: anywhere }
 .reason { font-style: italic }

@@ -63,18 +63,6 @@ view RoundCard(listed: ListedRound, villages: List<ListedVillage>, today: Date, 
       {next_dates(listed, today)}
       if @round.ends_on is some(last) and last >= today { " Ends {wording.full_date(last)}." }
     </p>
-    if not listed.changes.is_empty() {
-      <ul class="list changes" aria-label="Changes to {@round.name}">
-        for change in listed.changes key change.week {
-          <ChangeRow
-            listed={listed}
-            change={change}
-            villages={villages}
-            may_edit={may_edit and change.is_open(today)}
-          />
-        }
-      </ul>
-    }
     if may_edit {
       <div class="row">
         <a class="button" href="/rounds/{listed.id}" aria-label="Edit {@round.name}">"Edit"</a>
@@ -103,6 +91,18 @@ view RoundCard(listed: ListedRound, villages: List<ListedVillage>, today: Date, 
           "Delete"
         </button>
       </div>
+    }
+    if not listed.changes.is_empty() {
+      <ul class="list changes" aria-label="Changes to {@round.name}">
+        for change in listed.changes key change.week {
+          <ChangeRow
+            listed={listed}
+            change={change}
+            villages={villages}
+            may_edit={may_edit and change.is_open(today)}
+          />
+        }
+      </ul>
     }
   </article>
 }

@@ -202,6 +202,9 @@ pub fn ListedRound.needs(self, village_id: Str, today: Date) -> Bool {
 
 // So that withdrawing a change can't bring back a village that has been removed.
 pub fn ListedRound.without_village(self, village_id: Str) -> ListedRound {
+  claim result.id == @id and not result.ever_calls_at(village_id)
+  claim every id: Text { not result.ever_calls_at(id) or @ever_calls_at(id) }
+
   ListedRound {
     ..self,
     round: Round { ..@round, stops: other_stops(@round.stops, village_id) },
@@ -230,6 +233,7 @@ pub fn ListedRound.change_for(self, week: Date) -> RoundChange? {
 
 pub fn ListedRound.without_change(self, week: Date) -> ListedRound {
   claim result.is_same_before(self, week)
+  claim every id: Text { not result.ever_calls_at(id) or @ever_calls_at(id) }
 
   rest = @changes.filter(change => change.week != week)
   prove every monday: Date {
@@ -248,6 +252,9 @@ pub fn ListedRound.without_change(self, week: Date) -> ListedRound {
 // It takes the place of any other change for its week.
 pub fn ListedRound.with_change(self, change: RoundChange) -> ListedRound {
   claim result.is_same_before(self, change.week)
+  claim every id: Text {
+    not result.ever_calls_at(id) or @ever_calls_at(id) or change.trip?.calls_at(id) == true
+  }
 
   earlier = @changes.filter(other => other.week < change.week)
   later = @changes.filter(other => other.week > change.week)
@@ -288,6 +295,10 @@ spec fn ListedRound.is_same_before(self, other: ListedRound, week: Date) -> Bool
 
 // The name and the dates are edited at once, and the rest from this week.
 pub fn ListedRound.edited(self, to: Round, today: Date) -> ListedRound {
+  claim every id: Text {
+    not result.ever_calls_at(id) or @ever_calls_at(id) or to.trip().calls_at(id)
+  }
+
   var listed = if to.trip() == @latest_trip(today) {
     copy self
   } else {

@@ -50,7 +50,7 @@ pub fn Visit.among(self, known: Set<Visit>) -> Visit {
   if known.has(self) { return self }
   monday = @known_as.monday()
   week = monday.through(oslo.days_after(monday, 6)).map(date => Visit { ..self, known_as: date })
-  week.last_where(other => known.has(other)) else self
+  week.last_where(other => known.has(other) and other.shares_week_with(self)) else self
 }
 
 // `note` tells residents why the call is out of the ordinary. `shifted_to` is its visit's usual

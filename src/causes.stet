@@ -11,12 +11,22 @@ pub data Cause { origin: Origin, reason: Text }
 // The rounds in the draft, and as they were last published.
 pub data Causes { rounds: List<ListedRound>, published: List<ListedRound> }
 
-// Gives a notice the reason of the change that brings it, unless an exception or a closure does.
-pub fn Causes.explain(self, notice: Notice, planned: Forecast, called_off: [Call]) -> Notice {
-  claim result.was == notice.was and result.now == notice.now
+// Gives each notice the reason of the change that brings it, unless an exception or a closure does.
+pub fn Causes.explain(
+  self,
+  notices: [Notice],
+  planned: Forecast,
+  called_off: [Call],
+) -> List<Notice> {
+  claim every new in result { notices.any(it => it.was == new.was and it.now == new.now) }
+  claim every notice in notices {
+    result.any(it => it.was == notice.was and it.now == notice.now)
+  }
 
-  cause = @of_notice(notice, planned, called_off) else return notice
-  Notice { ..notice, reason: cause.reason, origin: cause.origin }
+  notices.map(notice => match @of_notice(notice, planned, called_off) {
+    some(found) => Notice { ..notice, reason: found.reason, origin: found.origin }
+    none => notice
+  })
 }
 
 fn Causes.of_notice(self, notice: Notice, planned: Forecast, called_off: [Call]) -> Cause? {

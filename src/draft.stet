@@ -66,11 +66,14 @@ pub spec fn Draft.has_village(self, id: Text) -> Bool { @villages.row(id) is not
 // Whether its rounds and exceptions only send the boat to villages that it has.
 pub spec fn Draft.has_its_villages(self) -> Bool {
   every id: Text {
-    (if @rounds.row(id) is some(saved) {
-      every village_id: Text {
-        if saved.listed(id).ever_calls_at(village_id) { @has_village(village_id) }
-      }
-    }) and if @exceptions.row(id)?.destination() is some(village_id) { @has_village(village_id) }
+    (if @rounds.row(id) is some(saved) { @has_villages_for(saved.listed(id)) })
+      and if @exceptions.row(id)?.destination() is some(village_id) { @has_village(village_id) }
+  }
+}
+
+pub spec fn Draft.has_villages_for(self, listed: ListedRound) -> Bool {
+  every id: Text {
+    if listed.ever_calls_at(id) { @has_village(id) }
   }
 }
 
@@ -128,6 +131,27 @@ pub fn Draft.listed_rounds(self) -> List<ListedRound> {
 pub fn Draft.put_round(edit self, listed: ListedRound) {
   ListedRound { id, round, changes, recounted_from } = listed
   @rounds.put(id, SavedRound { round, changes, recounted_from })
+}
+
+// Takes a village out of the trips that its rounds have had.
+pub fn Draft.take_off_rounds(edit self, village_id: Str) {
+  claim every id: Text {
+    if @rounds.row(id) is some(saved) { not saved.listed(id).ever_calls_at(village_id) }
+  }
+
+  claim if (old self).has_its_villages() { @has_its_villages() }
+
+  all = @listed_rounds()
+  for done, listed in all {
+    invariant if (old self).has_its_villages() { @has_its_villages() }
+    invariant every id: Text {
+      if @rounds.row(id) is some(saved) and saved.listed(id).ever_calls_at(village_id) {
+        all[done..].has(saved.listed(id))
+      }
+    }
+
+    if listed.ever_calls_at(village_id) { @put_round(listed.without_village(village_id)) }
+  }
 }
 
 // The exceptions that haven't been withdrawn, oldest first.

@@ -134,12 +134,8 @@ pub fn of(facts: Facts) -> Forecast {
   claim every date in oslo.date(facts.now).through(facts.through) {
     every listed in facts.rounds {
       every stop in listed.stops_on(date) {
-        visit.slot_on(date, stop.arrives, stop.stay).starts <= facts.now
+        facts.is_spent(listed.id, stop, date)
           or result.usual.any(call => is_call_for(call, listed.id, stop, date))
-          or any made in facts.published {
-            made.slot.starts <= facts.now
-              and made.visit.shares_week_with(visit_on(listed.id, stop, date))
-          }
       }
     }
   }
@@ -208,6 +204,7 @@ pub fn of(facts: Facts) -> Forecast {
 
   usual = usual_calls(facts.rounds, known_visits(facts), oslo.date(facts.now), facts.through)
   prove every call in usual { facts.is_on_the_map(call.visit.village_id) }
+  prove every call in usual { facts.is_no_second(call.visit) }
   setting = Setting(facts.now, usual, facts.published, facts.rounds, facts.exceptions)
   verdicts = facts.exceptions.map(entry => Verdict { entry, fate: fates.fate(entry, setting) })
   applied = to_apply(verdicts)
@@ -226,6 +223,7 @@ pub fn of(facts: Facts) -> Forecast {
     or verdicts.any(verdict => verdict.fate.stops_publishing)
   calls = apply(applied, coming, waiting)
   prove every entry in applied { facts.exceptions.has(entry) }
+  prove every call in calls { usual.has(call) or facts.knows(call.visit) }
   prove every entry in applied {
     if entry.exception.slot() is some(slot) { slot.starts > facts.now }
   }
@@ -243,6 +241,26 @@ pub fn of(facts: Facts) -> Forecast {
     if entry.exception.visit() is some(visit) and setting.awaited.has(visit) {
       calls.any(call => call.visit == visit) or called_off.any(call => call.visit == visit)
     }
+  }
+
+  prove every verdict in verdicts {
+    every known in facts.published {
+      if verdict.entry.exception.visit() == known.visit and facts.is_open(known) {
+        verdict.fate is :stranded | :in_effect | :closed | :missed
+      }
+    }
+  }
+
+  prove every verdict in verdicts {
+    every known in facts.published {
+      if verdict.entry.exception.visit() == known.visit and verdict.fate is :missed {
+        waiting.has(known) or coming.any(call => call.visit == known.visit)
+      }
+    }
+  }
+
+  prove every known in waiting {
+    calls.any(call => call.visit == known.visit) or called_off.any(call => call.visit == known.visit)
   }
 
   prove every wanted in coming {
@@ -271,6 +289,13 @@ pub spec fn is_in_order(calls: [Call]) -> Bool {
 pub spec fn Facts.is_open(self, call: Call) -> Bool {
   call.slot.starts > @now
     and every known in @published { known.visit != call.visit or known.slot.starts > @now }
+}
+
+// Whether a stop's time on that date has passed, or its round has called there that week.
+pub spec fn Facts.is_spent(self, round_id: Text, stop: Stop, date: Date) -> Bool {
+  visit.slot_on(date, stop.arrives, stop.stay).starts <= @now or any made in @published {
+    made.slot.starts <= @now and made.visit.shares_week_with(visit_on(round_id, stop, date))
+  }
 }
 
 // Whether it has been published, or has an exception.
@@ -378,6 +403,18 @@ fn left_waiting(published: [Call], verdicts: [Verdict], usual: [Call]) -> List<C
 // A visit is overdue if it's put back, or its round is changed, and its usual time passes before
 // that's published. It too stays at the time that residents know, until it's settled.
 fn overdue_calls(facts: Facts, setting: Setting, usual: [Call]) -> List<Call> {
+  claim every call in result {
+    facts.published.has(call) and not setting.has_begun(call.visit)
+  }
+
+  claim every known in facts.published {
+    result.has(known)
+      or setting.has_begun(known.visit)
+      or has_exception(known, facts.exceptions)
+      or not facts.still_has(known)
+      or usual.any(call => call.visit.shares_week_with(known.visit))
+  }
+
   coming = Set.of(usual.map(call => copy call.visit))
   facts.published.filter(known => {
     not setting.has_begun(known.visit)
@@ -513,9 +550,41 @@ fn usual_calls(rounds: [ListedRound], known: Set<Visit>, first: Date, last: Date
     every listed in rounds { has_trip(result, listed, date) }
   }
 
-  first.through(last).flat_map(date => rounds.flat_map(listed => {
-    listed.stops_on(date).map(stop => usual_call(listed.id, stop, date, known))
-  }))
+  var calls = List<Call>()
+  dates = first.through(last)
+  for days_done, date in dates {
+    invariant every call in calls {
+      is_usual(call, rounds, first, last) and is_named(call.visit, known)
+    }
+
+    invariant every day in dates[..days_done] {
+      every listed in rounds { has_trip(calls, listed, day) }
+    }
+
+    spec before_today = calls
+    for rounds_done, listed in rounds {
+      invariant every call in calls {
+        is_usual(call, rounds, first, last) and is_named(call.visit, known)
+      }
+
+      invariant every call in before_today { calls.has(call) }
+      invariant every earlier in rounds[..rounds_done] { has_trip(calls, earlier, date) }
+
+      calls += trip_calls(listed, date, known)
+    }
+  }
+
+  calls
+}
+
+fn trip_calls(listed: ListedRound, date: Date, known: Set<Visit>) -> List<Call> {
+  claim has_trip(result, listed, date)
+  claim every call in result {
+    is_named(call.visit, known)
+      and any stop in listed.stops_on(date) { is_call_for(call, listed.id, stop, date) }
+  }
+
+  listed.stops_on(date).map(stop => usual_call(listed.id, stop, date, known))
 }
 
 fn usual_call(round_id: Text, stop: Stop, date: Date, known: Set<Visit>) -> Call {

@@ -158,9 +158,10 @@ pub fn news(
   called_off = planned.with_reasons(told)
   record = draft.record()
   causes = Causes { rounds: draft.listed_rounds(), published: published.latest()?.rounds else [] }
-  draft.listed_villages().map(listed => {
-    notices = comparing.notices_for(listed.id, told, planned.calls, until, called_off)
-      .map(notice => causes.explain(notice, planned, called_off))
+  all_news = draft.listed_villages().map(listed => {
+    differences = comparing.notices_for(listed.id, told, planned.calls, until, called_off)
+    notices = causes.explain(differences, planned, called_off)
+    prove comparing.are_right(notices, listed.id, told, planned.calls, until)
     all_told = published.told_to(listed.id) + notices.map(it => Word.notice(it))
     VillageNews {
       id: listed.id,
@@ -169,6 +170,17 @@ pub fn news(
       corrections: correcting.corrections(listed.id, all_told, planned, record, causes, now),
     }
   })
+
+  prove every id: Text {
+    if draft.has_village(id) { all_news.any(village => village.id == id) }
+  }
+
+  prove every village in all_news { comparing.are_right(village.notices, village.id, told, planned.calls, until) }
+  prove if published.is_filed_by_start() and draft.has_villages_of(published) {
+    every call in told { draft.has_village(call.visit.village_id) }
+  }
+
+  all_news
 }
 
 fn told_until(published: Published, now: Moment) -> Moment {

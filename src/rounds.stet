@@ -124,6 +124,9 @@ fn checked_change(
 // ## Saving
 
 fn save(edit db: State, listed: ListedRound, now: Moment) {
+  proved require if db.is_valid() { db.draft.has_villages_for(listed) }
+  claim if (old db).is_valid() { db.is_valid() }
+
   keep_overdue(edit db, now)
   db.draft.put_round(listed)
 }
@@ -137,6 +140,8 @@ fn keep_overdue(edit db: State, now: Moment) {
 }
 
 fn find(draft: Draft, id: Str) -> ListedRound {
+  claim if succeeds and draft.has_its_villages() { draft.has_villages_for(result) }
+
   draft.rounds.get(id)?.listed(id) else fail calls.not_found("That round has been deleted.")
 }
 
@@ -154,6 +159,10 @@ fn checked(draft: Draft, round: Round) -> Round {
 
 // Returns them in order.
 fn checked_stops(draft: Draft, stops: Stops) -> Stops {
+  claim if succeeds {
+    every stop in result { draft.has_village(stop.village_id) }
+  }
+
   if stops.is_empty() { fail calls.invalid("Add at least one stop.") }
   if Set.of(stops.map(stop => stop.id)).size < stops.size {
     fail calls.invalid("Two stops have been mixed up. Remove one, and add it again.")

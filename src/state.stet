@@ -213,12 +213,16 @@ pub spec fn State.is_valid(self) -> Bool {
     and @draft.has_villages_of(@published)
 }
 
-pub spec fn State.never_calls_at(self, id: Str) -> Bool {
+// Whether no call there has been published, or is asked for by an exception.
+pub spec fn State.has_no_call_at(self, id: Str) -> Bool {
   (every starts: Moment { @published.call_at(starts)?.visit.village_id != id })
-    and (every key: Text { @draft.exceptions.row(key)?.destination() != id })
-    and every key: Text {
-      if @draft.rounds.row(key) is some(saved) { not saved.listed(key).ever_calls_at(id) }
-    }
+    and every key: Text { @draft.exceptions.row(key)?.destination() != id }
+}
+
+pub spec fn State.never_calls_at(self, id: Str) -> Bool {
+  @has_no_call_at(id) and every key: Text {
+    if @draft.rounds.row(key) is some(saved) { not saved.listed(key).ever_calls_at(id) }
+  }
 }
 
 fn State.needs_village(self, id: Str) -> Bool {

@@ -34,10 +34,7 @@ export mutation remove(user: User, edit db: State, edit tx: Tx, seen: Seen<Liste
   village = db.draft.villages.get(id)?.village else return
   seen.check_unchanged(ListedVillage { id, village })
   check_is_unused(db, seen.value, tx.now)
-  for listed in db.draft.listed_rounds() {
-    if listed.ever_calls_at(id) { db.draft.put_round(listed.without_village(id)) }
-  }
-
+  db.draft.take_off_rounds(id)
   db.draft.villages.remove(id)
   for pair in db.draft.sailing_times.all().keys() {
     if pair.0 == id or pair.1 == id { db.draft.sailing_times.remove(pair) }
@@ -57,7 +54,7 @@ fn check_name_is_free(draft: Draft, id: Str, name: Str) {
 }
 
 fn check_is_unused(db: State, listed: ListedVillage, now: Moment) {
-  claim if succeeds and db.is_valid() { db.never_calls_at(listed.id) }
+  claim if succeeds and db.is_valid() { db.has_no_call_at(listed.id) }
   claim if succeeds { not db.published.has_news_for(listed.id, now) }
 
   name = listed.village.name

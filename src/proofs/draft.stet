@@ -33,6 +33,13 @@ pub proof fn draft_is_followed(
 
   prove every call in planned.calls { is_usual(draft, call) or facts.is_one_time(call) }
   prove follows_exceptions(after, draft, facts.now)
+  prove every visit: Visit { is_known(before, draft, visit) == facts.knows(visit) }
+  prove every call in planned.usual {
+    after.call_at(call.slot.starts) == call
+      or is_closed(draft, call.slot, facts.now)
+      or has_exception(draft, call.visit)
+  }
+
   prove every listed in facts.rounds {
     every date: Date {
       every stop in listed.stops_on(date) {
@@ -42,7 +49,11 @@ pub proof fn draft_is_followed(
       }
     }
   } by {
-    prove oslo.date(facts.now).through(facts.through).has(date)
+    if oslo.date(facts.now) <= date <= facts.through {
+      prove oslo.date(facts.now).through(facts.through).has(date)
+      prove facts.is_spent(listed.id, stop, date)
+        or planned.usual.any(call => forecast.is_call_for(call, listed.id, stop, date))
+    }
   }
 }
 

@@ -5,7 +5,7 @@ import calls { Edit, Seen }
 import random
 import time
 import server/scenarios { anonymous, checkpoint, move_clock }
-import ../share/exception { Exception, Standing, Verdict }
+import ../share/exception { Exception, Reason, Standing, Verdict }
 import ../share/notice { VillageNews }
 import ../share/round { Rhythm, Round, RoundChange, Stop, Stops, Trip, Weekday }
 import ../share/sailing { SailingMinutes }
@@ -190,10 +190,11 @@ fn Season.change_from_a_week(edit self) {
       2 => Trip { ..was, stops: other.stops }
       else => Trip { ..was, weekday: other.weekday }
     },
+    reason: @one_of([Reason(""), Reason("School"), Reason("Yard")]),
   }
 
-  saved =
-    @model.rounds[id].changes.get(week).map(trip => RoundChange { week: date_of(7 * week), trip })
+  saved = @fjord.listed(id).change_for(date_of(7 * week))
+  expect saved.map(it => copy it.trip) == @model.rounds[id].changes.get(week)
   is_withdrawn = saved is not none and @dice.below(2) == 0
   liv = copy @fjord.liv
   {
@@ -360,6 +361,8 @@ fn Season.publish(edit self, coming: [Call]) {
     return
   }
 
+  // One publishing leaves every reason right.
+  expect @fjord.sverre.send(Server.review.of_draft()).news.all(it => it.corrections.is_empty())
   for village in news {
     @check_notices(village, slots_of(village.id, told), slots_of(village.id, coming))
   }

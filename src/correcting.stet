@@ -111,9 +111,12 @@ fn is_own(visit: Visit, own: Visit?, planned: Forecast) -> Bool {
     and (visit == named or (visit.shares_week_with(named) and planned.exception_id(named) is none))
 }
 
-// The village's visits that are off at one of the line's times, or had it through an exception.
+// The village's visits that would be at one of the line's times, or had it through an exception.
 fn visits_at(village_id: Str, line: Change, planned: Forecast, record: [Entry]) -> List<Visit> {
-  off = planned.called_off.filter(call => line.was.has(call.slot)).map(call => copy call.visit)
+  // Until it's published, one that's off is at the time that residents know, and not its usual one.
+  at_its_time = planned.called_off.filter(call => line.was.has(call.slot))
+    + planned.usual.filter(call => line.was.has(call.slot))
+  current = at_its_time.map(call => copy call.visit)
   earlier = record
     .filter(
       entry => line.was.any(
@@ -122,5 +125,5 @@ fn visits_at(village_id: Str, line: Change, planned: Forecast, record: [Entry]) 
     )
     .filter_map(entry => entry.exception.visit())
 
-  (off + earlier).filter(visit => visit.village_id == village_id)
+  (current + earlier).filter(visit => visit.village_id == village_id)
 }

@@ -260,7 +260,8 @@ pub fn of(facts: Facts) -> Forecast {
   }
 
   prove every known in waiting {
-    calls.any(call => call.visit == known.visit) or called_off.any(call => call.visit == known.visit)
+    calls.any(call => call.visit == known.visit)
+      or called_off.any(call => call.visit == known.visit)
   }
 
   prove every wanted in coming {

@@ -175,7 +175,10 @@ pub fn news(
     if draft.has_village(id) { all_news.any(village => village.id == id) }
   }
 
-  prove every village in all_news { comparing.are_right(village.notices, village.id, told, planned.calls, until) }
+  prove every village in all_news {
+    comparing.are_right(village.notices, village.id, told, planned.calls, until)
+  }
+
   prove if published.is_filed_by_start() and draft.has_villages_of(published) {
     every call in told { draft.has_village(call.visit.village_id) }
   }

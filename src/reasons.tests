@@ -5,6 +5,7 @@ import server/scenarios { checkpoint, last_as_reply, wait }
 import ../share/exception { Reason }
 import ../share/round { Round, RoundChange }
 import ./account { joined }
+import ./canceling { reason_for_the_9th }
 import ./exceptions
 import ./fjord {
   changes_at, coming_at, day_in, Fjord, fjord, march, on, pause_from, published_fjord, skip_to,
@@ -311,5 +312,21 @@ test "calls that a change adds have its reason, until an exception has them" wit
     f.move(f.dal, 10, on(9, "14:00"))
     f.publish()
     expect reasons_at(f.dal) == ["1 ", "24 New stop"]
+  })
+}
+
+test "a line is corrected at once if a canceled visit's round is given that line's time"
+    with scenarios {
+  play(() => {
+    f = published_fjord()
+    other = f.liv.send(Server.rounds.add(weekly(:friday, [(f.vik, "10:00")])))
+    f.add_change(pause_from(8, "Yard"))
+    f.publish()
+    f.cancel(f.vik, 12, "Gale")
+    tuesdays = weekly(:tuesday, [(f.vik, "10:00")]).trip()
+    f.liv.send(Server.rounds.add_change(other, RoundChange { week: march(8), trip: tuesdays }))
+    f.publish()
+    expect reason_for_the_9th(f) == "Gale"
+    expect f.publish() fails e and e.message.contains("already published")
   })
 }

@@ -1,7 +1,7 @@
 # Notes
 
 ## Open questions
-- **What if a new weekday falls outside the round's first or last date?** The boat doesn't sail outside those dates, and a village mustn't silently lose its visit. So a published visit is flagged, like one whose new time has passed. Editing the round's dates settles it too.
+- **What if a new weekday falls outside the round's first or last date?** The boat doesn't sail outside those dates, and a village mustn't silently lose its visit. So a published visit is flagged, like one whose new time has passed. Giving the round dates that take in the new day settles it too. Until that week begins, so does an edit that drops the visit.
 - **What if an edit or a withdrawal changes what a later change follows?** The later one keeps its week, weekday, rhythm, stops and reason. Whether it's a new rhythm, or starts the round again, goes by what now comes before it, so its weeks may shift.
 
 ## Rules that always hold

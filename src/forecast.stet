@@ -193,6 +193,7 @@ pub fn of(facts: Facts) -> Forecast {
 
   // Nothing is flagged just if the boat can sail every leg, beginning at its last call, and has
   // the notice that it needs.
+  claim voyage(facts, result.calls) returns _
   claim result.bad_legs.is_empty()
     == (reach.can_sail(voyage(facts, result.calls), facts.crossings)
       and reach.all_have_notice(

@@ -6,7 +6,6 @@ import time { Date }
 import server/backend { Tx, User }
 import ../share/notice { Kind, VillageNews, Word }
 import ../share/oslo
-import ../share/reach
 import ../share/visit { Slot }
 import ./access
 import ./causes { Causes }
@@ -79,13 +78,6 @@ fn put_out(
 
   all_news = news(draft, planned, published, now)
   if refusal(draft, planned, published, all_news) is some(reason) { fail calls.invalid(reason) }
-  prove reach.can_sail(forecast.voyage(facts, planned.calls), facts.crossings)
-  prove reach.all_have_notice(
-    forecast.voyage(facts, planned.calls),
-    facts.crossings,
-    facts.published,
-    now,
-  )
   seen.check_unchanged(
     propose(draft, planned, all_news),
     "The draft has changed since you looked. Read it again before you publish.",
@@ -105,7 +97,7 @@ fn put_out(
   prove if is_valid { guarantees.hold(before, published, draft, now) } by {
     (told, until) = (before.calls_after(now), told_until(before, now))
     guarantees.news_is_right(before, published, now, told, planned.calls, until, all_news)
-    guarantees.time_is_left(before, published, facts, planned.calls)
+    guarantees.forecast_leaves_time(before, published, facts, planned)
     guarantees.draft_is_followed(before, published, draft, facts, planned)
     guarantees.visits_are_kept(before, published, draft, facts, planned)
     prove guarantees.is_next_edition(before, published, draft, now)

@@ -1,7 +1,22 @@
 // A forecast with no bad legs leaves enough time, and gives enough notice, once it's published.
 part of guarantees
 
-pub proof fn time_is_left(before: Published, after: Published, facts: Facts, coming: [Call]) {
+pub proof fn forecast_leaves_time(
+  before: Published,
+  after: Published,
+  facts: Facts,
+  planned: Forecast,
+) {
+  require before.is_listed_by(facts.published) and after.has_same_past(before, facts.now)
+  require identical(planned, forecast.of(facts)) and not planned.has_problems()
+  require after.has_just_coming(planned.calls, facts.now)
+  require after.latest() is some(edition) and edition.crossings == facts.crossings
+  claim leaves_enough_time(after, facts.now) and gives_enough_notice(before, after, facts.now)
+
+  time_is_left(before, after, facts, planned.calls)
+}
+
+proof fn time_is_left(before: Published, after: Published, facts: Facts, coming: [Call]) {
   require before.is_listed_by(facts.published) and after.has_same_past(before, facts.now)
   require after.has_just_coming(coming, facts.now) and forecast.is_in_order(coming)
   require after.latest() is some(edition) and edition.crossings == facts.crossings

@@ -241,6 +241,10 @@ pub spec fn Draft.is_listed_by(self, facts: Facts) -> Bool {
 pub fn Draft.facts(self, published: Published, now: Moment) -> Facts {
   claim @is_listed_by(result)
   claim every saved in @overdue { result.was_overdue.has(saved.visit) }
+  claim result.through == forecast.last_day(max(now, published.latest()?.at else now))
+  claim every crossing in result.crossings {
+    @sailing_times.row((crossing.from, crossing.to)) == crossing.minutes
+  }
 
   published_at = published.latest()?.at else now
   Facts {

@@ -186,7 +186,7 @@ pub fn of(facts: Facts) -> Forecast {
         or (facts.published.has(call) and result.has_problems()))
   }
 
-  claim is_in_order(result.calls)
+  claim is_in_order(result.calls) and result.through == facts.through
 
   // A call that's off can be given a new time, so its village has to be a real one.
   claim every call in result.called_off { facts.is_on_the_map(call.visit.village_id) }

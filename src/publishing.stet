@@ -94,6 +94,8 @@ fn put_out(
   }
 
   published.add_edition(edition, planned.calls, all_news)
+  prove published.latest()?.through == facts.through
+  prove facts.now == now and published.has_just_coming(planned.calls, now)
   prove if is_valid { guarantees.hold(before, published, draft, now) } by {
     (told, until) = (before.calls_after(now), told_until(before, now))
     guarantees.news_is_right(before, published, now, told, planned.calls, until, all_news)

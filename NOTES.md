@@ -1,8 +1,9 @@
 # Notes
 
 ## Open questions
-- **What if a new weekday falls outside the round's first or last date?** The boat doesn't sail outside those dates, and a village mustn't silently lose its visit. So a published visit is flagged, like one whose new time has passed. Giving the round dates that take in the new day settles it too. Until that week begins, so does an edit that drops the visit.
-- **What if an edit or a withdrawal changes what a later change follows?** The later one keeps its week, weekday, rhythm, stops and reason. Whether it's a new rhythm, or starts the round again, goes by what now comes before it, so its weeks may shift.
+- **Can a day be moved once its first call has begun?** Each call is checked as a single move is, and one that has begun can't move. So the day is refused, and the calls that are left are moved one at a time. The same goes for putting a day back. The other choice is to move just those that are left.
+- **What if one of a moved day's calls is then moved, canceled or put back by itself?** That's the later decision, so the call has left the day's move, and "Put the day back" returns only the others.
+- **What if a round gets a new weekday or time while one of its days is moved?** "Put the day back" gives the times that the calls had before, as the ticket says, so they stay exceptions to the round. "Put it back as usual" gives a call the round's new time.
 
 ## Rules that always hold
 Who may see and do what:
@@ -24,6 +25,8 @@ The timetable:
 9. A change to a round never alters an earlier week.
 10. A new weekday or time never gives a village a second visit from that round in one week, or silently costs it one.
 11. A joined line names exactly the calls that it replaces: no date more, and none fewer.
+12. Moving a day, or putting it back, changes nothing if it's refused.
+13. Neither changes a call that wasn't on that day.
 
 ## Other rules
 - All times are Norwegian, wherever the reader is. Sailing time is real time, so the night when the clocks go forward is an hour shorter.
@@ -36,6 +39,8 @@ The timetable:
 - A round has one change for each week at most, so a second is refused. Each can be edited, even to another week, or withdrawn, until its first week has ended.
 - Editing a round's weekday, rhythm or stops with no week chosen is a change from this week. It edits this week's change if there's one, and withdraws that if it puts the round back as it was. A round's name, and its first and last dates, are edited at once.
 - A round keeps to its weeks, unless it gets a new rhythm or starts sailing again. Then it counts from the chosen week. If its first date is edited, it counts from the first of its weekdays from that date, unless a change has it count from a later week.
+- If an edit or a withdrawal changes what a later change follows, the later one keeps its week, weekday, rhythm, stops and reason. Whether it's a new rhythm, or starts the round again, goes by what now comes before it, so its weeks may shift.
+- The boat doesn't sail outside a round's first and last dates. If a new weekday falls outside them, a published visit is flagged, like one whose new time has passed. Giving the round dates that take in the new day settles it too. Until that week begins, so does an edit that drops the visit.
 - A visit stays the same visit while its round calls at that village in that week, on whichever weekday. One that has been made isn't made again. If an earlier release gave a village two visits from a round in one week, both stay.
 - A round calls at each village once. One that the boat couldn't sail can be saved, but not published.
 - Two villages can't share a name. A village can't be removed while a round or a current exception needs it, if it has a published visit, or while it has a notice about a time that's still to come. A round only needs the stops that it has from this week on, and withdrawing a change doesn't bring back a removed village.
@@ -43,6 +48,9 @@ The timetable:
 - A closure, for a holiday or a repair, takes the boat out of service for whole days, from today on. It only stops calls, so its days count as sailing time. One that's published late cancels the calls that are left, and is flagged once it has ended.
 - A visit has one exception at a time. Moving or canceling it again replaces that, and the old one stays on record.
 - A visit can be moved out of a closure, but not into one, into the past, or beyond the timetable's end. A move or a cancellation can't be withdrawn if the visit has no usual time to go back to.
+- Whoever may move a visit can move a whole day, to a date, which may be the same, and a time for its first call. A day's calls are those that start on it, extra and moved ones too, but not those that are canceled or that a closure has taken away. The others keep their distance from the first, in real minutes, and each keeps its stay.
+- Each of a day's calls is checked as a single move is, and a refusal names its village. Changing neither the date nor the time is refused. They become moved calls like any others, all with the day's reason, even a blank one, and one that's out of reach is saved and flagged.
+- Each call of a moved day offers "Put the day back", which returns them all to the times and reasons that they had just before. So a day that was moved twice goes back one move at a time. It's refused, and names the village, if a call has begun or its round has lost it, or if its earlier time has passed or is now in a closure.
 - An exception stays with its visit when the round gets a new weekday or time, and withdrawing it gives the visit those. If the round no longer calls there that week, or a closure covers its new time, it's flagged and nothing can be published until the librarian settles it.
 - An exception whose time passes before it's published has no effect, and is flagged until it's withdrawn. It only stops publishing if its visit is still to be made. That visit then stays in the plan, where it can be moved or canceled.
 - If a visit's usual time has passed, or passes unpublished, while its published call is still to come, it's flagged and stops publishing. That's so whether its round got a new weekday or time, or its move was withdrawn to put it back, or both. The visit stays in the plan at the time that residents know, until the librarian cancels it or moves it, even to that same time. The flag goes if the published call begins first, or if its round gives it a time that week that's still to come, as when the change is undone. No other edit of the round settles it.
@@ -57,6 +65,7 @@ The timetable:
 - The notices that a change brings in its own weeks carry its reason, unless an exception or a closure accounts for them. Those that come of withdrawing it don't. Editing the reason corrects their lines. Once its first week has ended, a change that repeats it with another reason does that.
 - After each publishing, a canceled line shows the reason of the cancellation, or else the closure, or else the round's change, that then takes its call away, even a blank one. But a change with no reason only replaces another change's. If none does, it keeps the reason that it last showed. A closure doesn't take away a call that's gone anyway, unless the line shows a closure's reason already.
 - Some cancellations can't be withdrawn: an extra visit's, one whose usual time has passed, and one that its round has lost. To take back such a reason, the librarian adds an extra visit at the line's time, and cancels it with the right reason.
-- The skipper reads each corrected reason beforehand, among the edits that bring no notice. A correction brings no notice and no new mail, and a mail that's still waiting gives the same reason as the page.
+- The skipper reads each corrected reason beforehand, among the edits that bring no notice. A village's corrections are joined there as its lines are: three or more that give the same reason, to calls that are all on or all canceled and differ only by whole weeks, are one sentence, which opens to show each call.
+- A correction brings no notice and no new mail, and a mail that's still waiting gives the same reason as the page.
 - Choosing a village turns its mail on. A mail that's held up or refused by the relay is tried until its calls have all passed, and says how they stand when it's sent.
 - The librarian can ask the skipper to publish, and the skipper can send the draft back with a reason. Each is mailed when it's their turn. The skipper may also publish without being asked.

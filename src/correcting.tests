@@ -202,7 +202,10 @@ fn Story.publish(self) {
     if line.reason != showed { corrected += 1 }
   }
 
-  expect read.other_edits.count(it => it.starts_with("Vik's canceled visit")) == corrected
+  expect read.corrected
+      .filter(it => it.text.starts_with("Vik's canceled visit"))
+      .sum(it => it.calls.size)
+    == corrected
 }
 
 fn Story.cause(self) -> Text? {
@@ -281,7 +284,8 @@ test "a moved visit's corrected reason is read by the skipper, and outlasts the 
     f.move(f.vik, 9, on(4, "10:00", "Librarian in hospital"))
     f.publish()
     f.move(f.vik, 4, on(4, "10:00", reason))
-    expect f.sverre.send(Server.review.of_draft()).other_edits == [for_the_skipper]
+    read = f.sverre.send(Server.review.of_draft())
+    expect read.other_edits == [for_the_skipper] and read.corrected.is_empty()
     f.publish()
     skip_to(5, "10:00")
     expect changes_at(f.vik).map(it => copy it.reason) == [reason]

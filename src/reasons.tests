@@ -172,10 +172,17 @@ test "a break is one canceled line, and its reason is corrected with no notice a
     f.update_change(june_21, pause_from(june_21, "Boat in the yard"))
     expect reasons_at(f.vik) == ["7 Summer break"]
     skippers = f.sverre.open_tab("/publish")
-    edits = skippers.texts(css(".other-edits li"))
-    expect edits.size == 14
-      and edits[0]
-        == "Vik's canceled visit on Tue 22 Jun, 10:00–11:00 gets the reason “Boat in the yard”."
+    expect skippers.texts(css(".other-edits li > span")) == [
+      "Vik's canceled visits on Tuesdays 10:00–11:00, {dates}, get the reason “Boat in the yard”.",
+      "Nes's canceled visits on Tuesdays 12:00–13:00, {dates}, get the reason “Boat in the yard”.",
+    ]
+
+    expect skippers.texts(css(".other-edits summary")) == ["All 7 calls", "All 7 calls"]
+    skippers.click(css(".other-edits li:first-child summary"))
+    expect skippers.texts(css(".other-edits li:first-child details div"))
+      == ["22 Jun", "29 Jun", "6 Jul", "13 Jul", "20 Jul", "27 Jul", "3 Aug"].map(
+        day => "Tue {day}, 10:00–11:00"
+      )
     expect skippers.is_visible("The boat can reach every call. No village gets a notice.")
     f.publish()
     wait(1m)
@@ -204,8 +211,11 @@ test "a moved line's reason can be given, corrected and taken back" with scenari
       f.add_change(f.from(if how == "made again" { april_5 } else { 29 }, :thursday, second))
     }
 
-    edits = f.sverre.send(Server.review.of_draft()).other_edits
-    expect edits.size == 42 and edits[0].starts_with("Vik's visit on Thu 8 Apr, 10:00–11:00 ")
+    corrected = f.sverre.send(Server.review.of_draft()).corrected
+    effect = if second.is_empty() { "no longer have a reason" } else { "get the reason “Ferry”" }
+    expect corrected.map(line => Int(line.calls.size)) == [21, 21]
+    expect corrected[0].text
+      == "Vik's visits on Thursdays 10:00–11:00, every week from 8 April to 26 August, {effect}."
     f.publish()
     expect changes_at(f.vik).all(line => line.reason == second)
     expect f.publish() fails e and e.message.contains("already published")
@@ -265,8 +275,8 @@ test "a call that has begun is corrected with the rest of its line" with scenari
     f.publish()
     skip_to(8, "15:00")
     f.update_change(8, f.from(8, :monday, "Ferry"))
-    expect f.sverre.send(Server.review.of_draft()).other_edits[0]
-      == "Vik's visit on Mon 8 Mar, 10:00–11:00 gets the reason “Ferry”."
+    expect f.sverre.send(Server.review.of_draft()).corrected[0].text
+      == "Vik's visits on Mondays 10:00–11:00, every week from 8 March to 23 August, get the reason “Ferry”."
     f.publish()
     expect reasons_at(f.vik) == ["25 Ferry"]
   })

@@ -1,10 +1,12 @@
 // What the skipper reads before publishing.
 import time { Date }
 import server/backend { Now, User }
-import ../share/notice { VillageNews }
+import ../share/joined
+import ../share/joined { Line }
+import ../share/notice { Change, Correction, VillageNews }
 import ../share/sailing
 import ../share/village
-import ../share/visit { Call }
+import ../share/visit { Call, Slot }
 import ../share/wording
 import ./access
 import ./account
@@ -16,7 +18,10 @@ import ./state { State }
 
 pub data PastEdition { key number: Int, at: Moment, skipper: Text, notified: List<Text> }
 
-// `other_edits` are those that get published too, but bring no notice.
+// One sentence, about a single call's reason, or those of alike calls.
+pub data CorrectedLine { text: Text, calls: List<Slot> }
+
+// `other_edits` and `corrected` get published too, but bring no notice.
 pub data Review {
   proposal: Proposal,
   refusal: Text?,
@@ -24,6 +29,7 @@ pub data Review {
   published_through: Date?,
   news: List<VillageNews>,
   other_edits: List<Text>,
+  corrected: List<CorrectedLine>,
   history: List<PastEdition>,
 }
 
@@ -42,9 +48,8 @@ export query of_draft(user: User, db: State, now: Now) -> Review {
     call_count: planned.calls.size,
     published_through: latest?.through,
     news,
-    other_edits: edits
-      + note_edits(db, planned.calls, news)
-      + news.flat_map(it => reason_edits(db, it, planned.calls, now)),
+    other_edits: edits + note_edits(db, planned.calls, news),
+    corrected: news.flat_map(it => corrected_lines(db, it, planned.calls, now)),
     history: db.published.editions.all()
       .reversed()
       .limit(history_size)
@@ -105,23 +110,59 @@ fn note_edits(db: State, planned: [Call], news: [VillageNews]) -> List<Text> {
   })
 }
 
-fn reason_edits(db: State, village: VillageNews, planned: [Call], now: Moment) -> List<Text> {
-  village.corrections.map(it => {
-    change = if it.reason.is_blank() {
-      "no longer has a reason"
-    } else {
-      "gets the reason “{it.reason}”"
-    }
-
-    call = if it.was.starts > now {
-      planned.first_where(coming => coming.slot == it.was)
-    } else {
-      db.published.calls.get(it.was.starts)?.call
-    }
-
-    is_on = call?.visit.village_id == village.id and call?.slot == it.was
-    "{village.name}'s {if is_on { "visit" } else { "canceled visit" }} on {wording.when(it.was)} {change}."
+fn corrected_lines(
+  db: State,
+  village: VillageNews,
+  planned: [Call],
+  now: Moment,
+) -> List<CorrectedLine> {
+  changes = village.corrections.map(it => as_change(db, village.id, it, planned, now))
+  joined.lines(changes).map(line => CorrectedLine {
+    text: sentence(village.name, line),
+    calls: line.changes.map(only_slot),
   })
+}
+
+// A correction says no more than a time, whether the boat calls then, and the new reason.
+fn as_change(
+  db: State,
+  village_id: Str,
+  correction: Correction,
+  planned: [Call],
+  now: Moment,
+) -> Change {
+  Correction { was: slot, reason, .. } = correction
+  call = if slot.starts > now {
+    planned.first_where(coming => coming.slot == slot)
+  } else {
+    db.published.calls.get(slot.starts)?.call
+  }
+
+  is_on = call?.visit.village_id == village_id and call?.slot == slot
+  if is_on {
+    Change { was: [], now: slot, reason }
+  } else {
+    Change { was: [slot], now: none, reason }
+  }
+}
+
+fn only_slot(change: Change) -> Slot { change.now else change.was[0] }
+
+fn sentence(name: Str, line: Line) -> Text {
+  first = line.changes[0]
+  visit = if first.now is none { "canceled visit" } else { "visit" }
+  (subject, gets, has) = if line.changes.size == 1 {
+    ("{visit} on {wording.when(only_slot(first))}", "gets", "has")
+  } else {
+    (
+      "{visit}s on {joined.weekly_time(first, only_slot(first))}, {line.dates().text()},",
+      "get",
+      "have",
+    )
+  }
+
+  if first.reason.is_blank() { return "{name}'s {subject} no longer {has} a reason." }
+  "{name}'s {subject} {gets} the reason “{first.reason}”."
 }
 
 fn past_edition(db: State, number: Int, edition: Edition) -> PastEdition {

@@ -2,8 +2,9 @@ import calls { Edit }
 import test_tabs { css }
 import server/scenarios { becomes_true }
 import ../share/exception { Reason }
+import ../share/round { RoundChange, Trip }
 import ../share/village { Village }
-import ./fjord { fjord, march, on, weekly }
+import ./fjord { fjord, march, on, pause_from, published_fjord, weekly }
 import ./main { play }
 import ./exceptions
 import ./villages
@@ -91,5 +92,55 @@ test "an edit that arrives while the skipper is confirming isn't published"
     tab.click("Publish")
     expect tab.has_text(css("body"), "has changed since")
     expect tab.is_visible("Residents can't see a timetable yet.")
+  })
+}
+
+test "corrections are joined only if three or more are alike, and name just their own dates"
+    with scenarios {
+  play(() => {
+    f = published_fjord()
+    cancellations = [(f.vik, 2), (f.vik, 9), (f.vik, 16), (f.vik, 23), (f.nes, 9), (f.nes, 16)]
+    for (village_id, day) in cancellations { f.cancel(village_id, day, "Gale") }
+    f.publish()
+    for verdict in f.verdicts() {
+      f.liv.send(Server.exceptions.withdraw(calls.Seen.of(verdict)))
+    }
+
+    for (village_id, day) in cancellations {
+      f.cancel(village_id, day, if village_id == f.vik and day == 16 { "" } else { "No crew" })
+    }
+
+    expect f.sverre.send(Server.review.of_draft()).corrected.map(line => copy line.text) == [
+      "Vik's canceled visits on Tuesdays 10:00–11:00, on 2, 9 and 23 March, get the reason “No crew”.",
+      "Vik's canceled visit on Tue 16 Mar, 10:00–11:00 no longer has a reason.",
+      "Nes's canceled visit on Tue 9 Mar, 12:00–13:00 gets the reason “No crew”.",
+      "Nes's canceled visit on Tue 16 Mar, 12:00–13:00 gets the reason “No crew”.",
+    ]
+  })
+}
+
+test "a correction to a call that's on isn't joined with those to canceled ones" with scenarios {
+  play(() => {
+    f = fjord()
+    _ = f.add_tuesdays()
+    f.add_change(pause_from(8))
+    f.add_change(f.from(29, :tuesday))
+    f.publish()
+
+    // A fortnightly rhythm adds the 9th and the 23rd, and takes every other later Tuesday away.
+    f.withdraw_change(29)
+    trip = Trip {
+      ..weekly(:tuesday, [(f.vik, "10:00"), (f.nes, "12:00")]).trip(),
+      rhythm: :fortnightly,
+    }
+
+    f.update_change(8, RoundChange { week: march(8), trip, reason: "School" })
+    f.publish()
+    f.update_change(8, RoundChange { week: march(8), trip, reason: "Ferry" })
+    expect f.sverre.send(Server.review.of_draft()).corrected[..3].map(line => copy line.text) == [
+      "Vik's visit on Tue 9 Mar, 10:00–11:00 gets the reason “Ferry”.",
+      "Vik's visit on Tue 23 Mar, 10:00–11:00 gets the reason “Ferry”.",
+      "Vik's canceled visits on Tuesdays 10:00–11:00, every other week from 30 March to 17 August, get the reason “Ferry”.",
+    ]
   })
 }

@@ -83,13 +83,17 @@ def publish(skipper):
     return proposal
 
 
+def corrected_calls(skipper):
+    return [len(line["calls"]) for line in skipper.call("review/of_draft")["corrected"]]
+
+
 def correct_a_closure(admin, skipper, monday):
     days = {"first": str(monday), "last": str(monday + datetime.timedelta(weeks=26))}
     admin.call("exceptions/close", reason="Easter", **days)
     canceled = publish(skipper)["canceled"]
     admin.timed("exceptions/withdraw", seen=admin.call("exception_log/list")[-1]["verdict"])
     admin.call("exceptions/close", reason="Engine repair", **days)
-    assert len(skipper.call("review/of_draft")["other_edits"]) == canceled
+    assert sum(corrected_calls(skipper)) == canceled
     admin.timed("handover/ask_to_publish", message="")
     assert publish(skipper)["canceled"] == 0
 
@@ -111,7 +115,8 @@ def change_rounds(admin, skipper, monday):
     for listed, change in zip(rounds, changes):
         edit = {"was": change, "now": change | {"reason": "Ferry"}}
         admin.timed("rounds/update_change", id=listed["id"], week=change["week"], change=edit)
-    assert len(skipper.call("review/of_draft")["other_edits"]) == 25 * 56 - 200
+    corrected = corrected_calls(skipper)
+    assert (len(corrected), sum(corrected)) == (56, 25 * 56 - 200)  # One sentence for each stop.
     assert publish(skipper)["moved"] == 0
     admin.timed("rounds/withdraw_change", id=rounds[-1]["id"], seen=later)
 

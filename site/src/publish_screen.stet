@@ -11,7 +11,7 @@ import ../../src/handover
 import ../../src/problems
 import ../../src/publishing
 import ../../src/review
-import ../../src/review { PastEdition, Review }
+import ../../src/review { CorrectedLine, PastEdition, Review }
 import ../../src/villages
 import ./handover_card { AskForm, HandoverNote, SendBackForm }
 import ./layout { Wide }
@@ -47,11 +47,12 @@ view PublishScreen() at "/publish" in Wide {
     if @me.allowed.has(:publish) and @is_asked { <SendBackForm revision={@status.revision}/> }
   </Decision>
   <News draft={@draft}/>
-  if not @draft.other_edits.is_empty() {
+  if not @draft.other_edits.is_empty() or not @draft.corrected.is_empty() {
     <section>
       <h2>"Also in this draft"</h2>
       <ul class="other-edits">
         for i, line in @draft.other_edits key i { <li>{line}</li> }
+        for i, line in @draft.corrected key i { <CorrectedRow line={line}/> }
       </ul>
     </section>
   }
@@ -122,6 +123,18 @@ view News(draft: Review) {
       }
     </section>
   }
+}
+
+view CorrectedRow(line: CorrectedLine) {
+  <li>
+    <span>{line.text}</span>
+    if line.calls.size > 1 {
+      <details>
+        <summary>"All {line.calls.size} calls"</summary>
+        for i, slot in line.calls key i { <div>{wording.when(slot)}</div> }
+      </details>
+    }
+  </li>
 }
 
 view History(editions: List<PastEdition>) {

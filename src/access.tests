@@ -113,6 +113,7 @@ fn set_up_users(name: Str) -> Customer {
       "/_calls/people/*", "/_calls/villages/*", "/_calls/sailing_times/*", "/_calls/rounds/*",
       "/_calls/handover/*", "/_calls/review/*", "/_calls/exception_log/*", "/_calls/problems/*",
       "/_calls/sample/*", "/_calls/plan/*", "/_calls/exceptions/*", "/_calls/publishing/*",
+      "/_calls/days/*",
     ],
     refused: [
       (signed_out, "/_calls/account/me"),
@@ -140,6 +141,7 @@ fn plan_a_village(librarian: TestClient, skipper: TestClient, name: Str) -> Text
   _ = librarian.send(Server.rounds.update_change(round_id, first.week, Edit.of(first, second)))
   librarian.send(Server.rounds.withdraw_change(round_id, Seen.of(second)))
   librarian.send(Server.rounds.add_change(round_id, first))
+  f.move_day(9, 10, arrives)
   f.cancel(id, 16)
   f.move(id, 23, on(24, arrives))
   f.edit_round(round_id, Round { ..round, ends_on: march(16) })

@@ -13,6 +13,7 @@ import ./comparing
 import ./draft { Stamp }
 import ./fates
 import ./forecast
+import ./forecast { Forecast }
 import ./state { State }
 import ./villages
 
@@ -28,13 +29,12 @@ export mutation move(user: User, edit db: State, edit tx: Tx, seen: Seen<Standin
     fail calls.invalid("That's when it is already. Choose another date or time.")
   }
 
-  moved: Exception = if which.is_extra { :extra(which, slot) } else { :move(which, slot) }
-  stands_for = taken_over(db, standing, tx.now)
+  stands_for = taken_over(db, db.draft.forecast(db.published, tx.now), standing, tx.now)
   record(
     edit db,
     edit tx,
     standing.exception_id,
-    moved,
+    moved(which, slot),
     to.reason,
     stands_for,
     standing.call.shifted_to,
@@ -51,7 +51,7 @@ export mutation cancel(
   access.permit(user, :edit_draft)
   standing = check_standing(db, seen, tx.now)
   if standing.is_off { fail calls.invalid("That visit is already canceled.") }
-  stands_for = taken_over(db, standing, tx.now)
+  stands_for = taken_over(db, db.draft.forecast(db.published, tx.now), standing, tx.now)
   Call { visit: which, shifted_to, .. } = standing.call
   record(edit db, edit tx, standing.exception_id, :cancel(which), reason, stands_for, shifted_to)
 }
@@ -105,6 +105,10 @@ fn is_overdue(db: State, standing: Standing, now: Moment) -> Bool {
   db.draft.forecast(db.published, now).overdue.has(standing.call)
 }
 
+pub fn moved(which: Visit, slot: Slot) -> Exception {
+  if which.is_extra { :extra(which, slot) } else { :move(which, slot) }
+}
+
 fn extra_visit(id: Str, village_id: Str, slot: Slot) -> Exception {
   :extra(Visit { village_id, series_id: id, known_as: slot.date(), is_extra: true }, slot)
 }
@@ -126,8 +130,8 @@ fn record(
 
 // The call that residents know this visit by, if it was published for one that has left the draft.
 // It has the same time, or else a notice would show it as moved to this one.
-fn taken_over(db: State, standing: Standing, now: Moment) -> Call? {
-  (call, planned) = (standing.call, db.draft.forecast(db.published, now))
+pub fn taken_over(db: State, planned: Forecast, standing: Standing, now: Moment) -> Call? {
+  call = standing.call
   village_id = call.visit.village_id
   told = db.published.calls_after(now).filter(it => it.visit.village_id == village_id)
   if standing.exception_id is some(id)
@@ -161,15 +165,26 @@ fn check_verdict(db: State, seen: Seen<Verdict>, now: Moment) -> Verdict {
   verdict
 }
 
-// A call that's out of reach is let through, since moving the next one may put that right.
 fn open_slot(db: State, at: NewTime, now: Moment) -> Slot {
+  check_date(at.date, now)
+  slot = visit.slot_on(at.date, at.arrives, at.stay)
+  check_slot(db, slot, now)
+  slot
+}
+
+// A date may be too far off to make a slot of, so it's checked by itself first.
+pub fn check_date(date: Date, now: Moment) {
   last_day = forecast.last_day(now)
-  if at.date > last_day {
+  if date > last_day {
     fail calls.invalid("The timetable only runs to {wording.full_date(last_day)}.", field: "date")
   }
 
-  if at.date < oslo.date(now) { fail calls.invalid("That day has passed.", field: "date") }
-  slot = visit.slot_on(at.date, at.arrives, at.stay)
+  if date < oslo.date(now) { fail calls.invalid("That day has passed.", field: "date") }
+}
+
+// A call that's out of reach is let through, since moving the next one may put that right.
+pub fn check_slot(db: State, slot: Slot, now: Moment) {
+  check_date(slot.date(), now)
   if slot.starts <= now {
     fail calls.invalid("That time has passed.", field: "arrives")
   }
@@ -177,6 +192,4 @@ fn open_slot(db: State, at: NewTime, now: Moment) -> Slot {
   if fates.closure_during(db.draft.entries(), slot) is not none {
     fail calls.invalid("The boat is out of service that day.", field: "date")
   }
-
-  slot
 }

@@ -9,6 +9,8 @@ import ../share/round { ClockTime, ListedRound, Round, RoundChange, Stop, Stops,
 import ../share/sailing { SailingMinutes }
 import ../share/village { Village }
 import ../share/wording
+import ./days
+import ./days { DayCalls, NewDay }
 import ./exceptions
 import ./exceptions { NewTime }
 import ./people { invited }
@@ -110,6 +112,16 @@ pub fn Fjord.move(self, village_id: Str, day: Int, to: NewTime) {
 
 pub fn Fjord.cancel(self, village_id: Str, day: Int, reason: Reason = "") {
   @liv.send(Server.exceptions.cancel(Seen.of(@standing(village_id, day)), reason))
+}
+
+pub fn Fjord.day(self, day: Int) -> DayCalls {
+  shown = copy @liv.send(Server.plan.week(march(day))).days[march(day).weekday() - 1]
+  DayCalls { date: shown.date, standings: shown.calls.map(it => copy it.standing) }
+}
+
+pub fn Fjord.move_day(self, day: Int, to_day: Int, arrives: Str, reason: Reason = "") {
+  to = NewDay { date: march(to_day), arrives: clock(arrives), reason }
+  @liv.send(Server.days.move(Seen.of(@day(day)), to))
 }
 
 pub fn Fjord.verdicts(self) -> List<Verdict> { @liv.send(Server.plan.week(none)).verdicts }

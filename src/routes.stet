@@ -3,6 +3,7 @@ import server/backend
 import server/http
 import ./account
 import ./account_mail
+import ./days
 import ./exception_log
 import ./exceptions
 import ./handover
@@ -31,6 +32,7 @@ pub fn config() -> http.Config {
 // A file's add_routes serves its queries and mutations.
 pub fn add(edit router: backend.Router) {
   account.add_routes(edit router)
+  days.add_routes(edit router)
   exception_log.add_routes(edit router)
   exceptions.add_routes(edit router)
   handover.add_routes(edit router)

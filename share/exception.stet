@@ -36,6 +36,10 @@ pub fn Exception.touches(self, from: Date, until: Date) -> Bool {
   }
 }
 
+// A call's part in moving a whole day, whose calls share the `id`. It `was` at that time, with that
+// `note`, and `replaced_id` is the exception that it had then.
+pub data DayMove { id: Text, was: Slot, note: Reason, replaced_id: Text? }
+
 // `stands_for` is the published call that its visit had taken over from another, as when one round
 // replaces another, or a move is kept as an extra visit.
 pub data Entry {
@@ -45,6 +49,7 @@ pub data Entry {
   made_at: Moment,
   stands_for: Call? = none,
   shifted_to: Date? = none,  // as in the call that it was made for
+  day_move: DayMove? = none,
 }
 
 // Its visit's usual date when it was made, or a closure's first day.
@@ -79,6 +84,14 @@ pub data Verdict { entry: Entry, fate: Fate }
 pub fn Verdict.orphaned_call(self, now: Moment) -> (Visit, Slot)? {
   :move(visit, slot) = @entry.exception else return none
   if @fate is :stranded | :too_late and slot.starts > now { (visit, slot) } else { none }
+}
+
+// The exceptions that are left of one day's move. A call that's changed again has a new one.
+pub data MovedDay { id: Text, entries: List<Entry> }
+
+pub fn moved_day(verdicts: [Verdict], id: Str) -> MovedDay {
+  members = verdicts.filter(verdict => verdict.entry.day_move?.id == id)
+  MovedDay { id, entries: members.map(verdict => copy verdict.entry) }
 }
 
 // A coming visit as it stands in the draft, with the exception that's about it.

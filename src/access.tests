@@ -142,6 +142,8 @@ fn plan_a_village(librarian: TestClient, skipper: TestClient, name: Str) -> Text
   librarian.send(Server.rounds.withdraw_change(round_id, Seen.of(second)))
   librarian.send(Server.rounds.add_change(round_id, first))
   f.move_day(9, 10, arrives)
+  f.put_day_back(id, 10)
+  f.move_day(9, 8 + 3 * turn, arrives)
   f.cancel(id, 16)
   f.move(id, 23, on(24, arrives))
   f.edit_round(round_id, Round { ..round, ends_on: march(16) })

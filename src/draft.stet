@@ -1,7 +1,7 @@
 // What the librarian works on. Residents see none of it.
 import time { Date }
 import server/store
-import ../share/exception { Entry, Exception, Reason }
+import ../share/exception { DayMove, Entry, Exception, Reason }
 import ../share/round { ListedRound, Round, RoundChange }
 import ../share/sailing { Crossing, SailingMinutes }
 import ../share/village { ListedVillage, Village }
@@ -33,6 +33,7 @@ pub data SavedException {
   withdrawn: Stamp? = none,
   stands_for: Call? = none,
   shifted_to: Date? = none,
+  day_move: DayMove? = none,
 }
 
 // A visit has at most one exception that hasn't been withdrawn.
@@ -181,6 +182,7 @@ pub fn SavedException.entry(self, id: Str) -> Entry {
     made_at: @made.at,
     stands_for: @stands_for,
     shifted_to: @shifted_to,
+    day_move: @day_move,
   }
 }
 
@@ -198,6 +200,7 @@ pub fn Draft.add_exception(
   made: Stamp,
   stands_for: Call? = none,
   shifted_to: Date? = none,
+  day_move: DayMove? = none,
 ) {
   @overdue.retain(saved => saved.visit != exception.visit())
   @exceptions.insert(id, SavedException {
@@ -207,6 +210,7 @@ pub fn Draft.add_exception(
     made,
     stands_for,
     shifted_to,
+    day_move,
   })
 }
 

@@ -2,7 +2,8 @@
 import calls { Edit, Seen }
 import time { Date, TimeOfDay }
 import server/scenarios { anonymous, checkpoint, move_clock, TestClient }
-import ../share/exception { Reason, Standing, Verdict }
+import ../share/exception
+import ../share/exception { MovedDay, Reason, Standing, Verdict }
 import ../share/notice { Change }
 import ../share/oslo
 import ../share/round { ClockTime, ListedRound, Round, RoundChange, Stop, Stops, Weekday }
@@ -122,6 +123,17 @@ pub fn Fjord.day(self, day: Int) -> DayCalls {
 pub fn Fjord.move_day(self, day: Int, to_day: Int, arrives: Str, reason: Reason = "") {
   to = NewDay { date: march(to_day), arrives: clock(arrives), reason }
   @liv.send(Server.days.move(Seen.of(@day(day)), to))
+}
+
+// What "Put the day back" is about, when it's offered by that call.
+pub fn Fjord.moved_day(self, village_id: Str, day: Int) -> MovedDay {
+  (id, verdicts) = (copy @standing(village_id, day).exception_id, @verdicts())
+  day_move = verdicts.first_where(it => it.entry.id == id)?.entry.day_move
+  exception.moved_day(verdicts, day_move?.id else panic("it wasn't moved with its day"))
+}
+
+pub fn Fjord.put_day_back(self, village_id: Str, day: Int) {
+  @liv.send(Server.days.put_back(Seen.of(@moved_day(village_id, day))))
 }
 
 pub fn Fjord.verdicts(self) -> List<Verdict> { @liv.send(Server.plan.week(none)).verdicts }

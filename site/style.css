@@ -40,6 +40,9 @@ main.narrow form { max-width: none }
 .fit p { margin: 0 }
 dialog:has(.fit) { width: 33rem }
 
+/* A day's refusal names a village, however long that is. */
+dialog:has(.day-calls) { overflow-wrap: anywhere }
+
 @media (max-width: 40rem) {
   .stop > label, form.fields > div { flex-basis: 100% }
   form.fields > button { margin-top: 0 }

@@ -6,7 +6,7 @@ import ../share/exception { Reason }
 import ../share/village { Village, VillageName }
 import ./account { signed_in }
 import ./exceptions
-import ./fjord { on, published_fjord, skip_to }
+import ./fjord { march, on, pause_from, published_fjord, skip_to }
 import ./main { play }
 import ./villages
 
@@ -104,5 +104,42 @@ test "no screen scrolls sideways, or cuts off what it says of the draft" with sc
     tab.click("Change Vik, Tue 2 Mar, 14:05–15:05")
     expect tab.count(css(".fit .status")) == 2
     check_fit(tab)
+  })
+}
+
+fn check_dialog(tab: BrowserTab) {
+  expect is_whole(tab, css("dialog *")) and not tab.overflows_horizontally(css("dialog"))
+  expect not tab.overflows_horizontally(css("html"))
+}
+
+test "moving a day and putting it back read whole, and so does a joined correction"
+    with scenarios, test_tabs {
+  set_time_limit(2m)
+  play(() => {
+    f = published_fjord()
+    longest = Village { name: VillageName("Langevågsbotnen".repeat(4).first_bytes(59)) }
+    _ = f.liv.send(Server.villages.update(f.nes, Edit.of(Village { name: "Nes" }, longest)))
+    f.add_change(pause_from(22, "Repairs"))
+    f.publish()
+    f.update_change(22, pause_from(22, Reason("Slipway".repeat(28))))
+    f.liv.send(Server.exceptions.close(march(12), march(12), ""))
+    tab = f.liv.open_tab("/publish")
+    tab.resize(width, 800)
+    tab.click(css(".other-edits li:first-child summary"))
+    expect is_whole(tab, css(".other-edits *")) and not tab.overflows_horizontally(css("html"))
+
+    tab.visit("/plan?week=2027-03-09")
+    expect is_whole(tab, css(".move-day *"))
+    tab.click("Move the day, Tue 9 Mar")
+    tab.type("Date", "2027-03-11")
+    tab.type("First call arrives", "22:30")
+    tab.click(css("dialog .primary"))
+    expect tab.has_text(css("dialog"), "can't move to Fri 12 Mar")
+    check_dialog(tab)
+    tab.type("First call arrives", "10:00")
+    tab.click(css("dialog .primary"))
+    tab.click("Change Vik, Thu 11 Mar, 10:00–11:00")
+    expect tab.is_visible("Put the day back")
+    check_dialog(tab)
   })
 }

@@ -1,7 +1,7 @@
 import test_tabs { BrowserTab, css }
 import server/scenarios { wait }
 import ./exceptions
-import ./fjord { fjord, march, on, weekly }
+import ./fjord { fjord, march, on, published_fjord, weekly }
 import ./main { play }
 import ./rounds
 
@@ -125,5 +125,96 @@ test "the skipper can't open a visit, and nobody can open one that has begun"
     expect skippers.count(css("button.call:enabled")) == 0
       and not skippers.is_visible("Extra visit")
     expect f.liv.open_tab("/plan").texts(css("button.call:enabled strong")) == ["Nes"]
+  })
+}
+
+test "the librarian moves a day, and puts it back from any of its calls" with scenarios, test_tabs {
+  play(() => {
+    f = published_fjord()
+    f.liv.send(Server.exceptions.close(march(12), march(12), "Repairs"))
+    expect f.sverre.open_tab("/plan?week=2027-03-09").count(css(".move-day")) == 0
+    tab = f.liv.open_tab("/plan?week=2027-03-09")
+    expect tab.count(css(".move-day")) == 1
+    tab.click("Move the day, Tue 9 Mar")
+    expect tab.texts(css(".day-calls li")) == ["Vik, 10:00–11:00", "Nes, 12:00–13:00"]
+    tab.click(css("dialog .primary"))
+    expect tab.is_visible("That's when it is already. Choose another date or time.")
+    tab.type("Date", "2027-03-11")
+    tab.type("First call arrives", "22:30")
+    tab.type("Reason", "Gale")
+    tab.click(css("dialog .primary"))
+    expect tab.is_visible("Nes can't move to Fri 12 Mar. The boat is out of service that day.")
+    tab.type("First call arrives", "10:00")
+    tab.click(css("dialog .primary"))
+    expect tab.count(css("dialog")) == 0 and f.standing(f.nes, 11).call.note == "Gale"
+    expect tab.texts(css(".call small")) == [
+      "Moved to Thu 11 Mar",
+      "Moved to Thu 11 Mar",
+      "Moved from Tue 9 Mar",
+      "Moved from Tue 9 Mar",
+    ]
+    expect f.sverre.open_tab("/publish").texts(css(".stats dd"))[1..] == ["2", "0", "0"]
+
+    // Moving it again begins with the reason that it has.
+    tab.click("Move the day, Thu 11 Mar")
+    expect (tab.value("Date"), tab.value("Reason")) == ("2027-03-11", "Gale")
+    tab.type("First call arrives", "11:30")
+    tab.click(css("dialog .primary"))
+    expect tab.count(css("dialog")) == 0
+
+    for (call, earlier) in [
+      ("Vik, Thu 11 Mar, 11:30–12:30", "Thu 11"),
+      ("Nes, Thu 11 Mar, 12:00–13:00", "Tue 9"),
+    ] {
+      tab.click("Change {call}")
+      expect tab.texts(css(".day-calls li"))
+        == ["Vik, {earlier} Mar, 10:00–11:00", "Nes, {earlier} Mar, 12:00–13:00"]
+      tab.click("Put the day back")
+      expect tab.count(css("dialog")) == 0
+    }
+
+    expect tab.texts(css(".call time")) == ["10:00–11:00", "12:00–13:00"]
+    expect tab.count(css(".call small")) == 0 and day(tab, 4) == "No calls"
+  })
+}
+
+test "only a call that was moved with its day offers to put that back, even an extra one"
+    with scenarios, test_tabs {
+  play(() => {
+    f = published_fjord()
+    f.liv.send(Server.exceptions.add_visit(f.dal, on(2, "15:00")))
+    f.move_day(2, 3, "10:00")
+    f.move(f.nes, 3, on(3, "12:15"))
+    tab = f.liv.open_tab("/plan")
+    tab.click("Change Nes, Wed 3 Mar, 12:15–13:15")
+    expect not tab.is_visible("Put the day back")
+    tab.click("Close")
+    tab.click("Change Dal, Wed 3 Mar, 15:00–16:00")
+    expect tab.texts(css(".day-calls li"))
+      == ["Vik, Tue 2 Mar, 10:00–11:00", "Dal, Tue 2 Mar, 15:00–16:00"]
+    tab.click("Put the day back")
+    expect tab.texts(css(".call:not(.gone) strong")) == ["Vik", "Dal", "Nes"]
+  })
+}
+
+test "a day that has begun says which call stops it, and a past one offers nothing"
+    with scenarios, test_tabs {
+  play(() => {
+    f = published_fjord()
+    f.move_day(2, 1, "11:00")
+    f.publish()
+    wait(65m)
+    tab = f.liv.open_tab("/plan")
+    tab.click("Change Nes, Mon 1 Mar, 13:00–14:00")
+    tab.click("Put the day back")
+    expect tab.has_text(css("body"), "Vik's call has begun, or is no longer in the draft")
+    tab.click("Close")
+    tab.click("Move the day, Mon 1 Mar")
+    tab.type("Date", "2027-03-03")
+    tab.click(css("dialog .primary"))
+    expect tab.is_visible("Vik's call has begun, so the whole day can't move.")
+    wait(2h)
+    tab.reload()
+    expect tab.count(css(".move-day")) == 0
   })
 }

@@ -1,4 +1,4 @@
-.day { display: grid; grid-template-columns: 5.5rem 1fr; align-items: center; margin: 0; padding: 0.65rem 1rem }
+.day { display: grid; grid-template-columns: 5.5rem 1fr auto; align-items: center; margin: 0; padding: 0.65rem 1rem }
 .day + .day { border-top: 1px solid var(--border) }
 .day.today { box-shadow: inset 4px 0 var(--primary) }
 .day.closed { background: repeating-linear-gradient(135deg, transparent 0 8px, var(--muted) 8px 16px) }
@@ -8,6 +8,7 @@ p { margin: 0 }
 
 .voyage { display: flex; flex-wrap: wrap; align-items: center; row-gap: 0.6rem }
 .hop { display: flex; align-items: center }
+.move-day { margin-inline-start: 0.75rem }
 .closure { display: flex; flex-basis: 100%; align-items: center; gap: 0.5rem; max-width: none; padding-block: 0.3rem; font-weight: 500 }
 
 /* A leg is drawn as the dotted line that charts use for a ferry route. */
@@ -31,6 +32,7 @@ p { margin: 0 }
 
 @media (max-width: 40rem) {
   .day { grid-template-columns: 4rem 1fr; align-items: start }
+  .move-day { grid-column: 2; margin: 0.5rem 0 0 }
   .voyage, .hop { display: grid; gap: 0; width: 100% }
   .voyage > .muted { line-height: 2.3 }
   .leg { display: flex; gap: 0.5rem; margin-inline-start: 1.25rem; padding: 0.35rem 0.75rem; border-inline-start: 2px dotted currentColor }

@@ -7,7 +7,9 @@ import ../../share/village
 import ../../share/village { ListedVillage }
 import ../../share/visit { Call }
 import ../../share/wording
+import ../../src/days { DayCalls }
 import ../../src/plan { Approach, Day, Gone, PlannedCall }
+import ./day_dialog { MoveDayButton }
 import ./visit_dialog { VisitDialog }
 
 // What all of a week's days share.
@@ -42,6 +44,14 @@ pub view DayRow(day: Day, board: Board) {
       }
       for gone in day.gone key gone.usual.visit { <GoneTile gone={gone} board={board}/> }
     </div>
+    if board.may_edit and day.calls.any(planned => planned.stage is not :begun) {
+      <div class="move-day">
+        <MoveDayButton
+          day={DayCalls { date: day.date, standings: day.calls.map(it => copy it.standing) }}
+          villages={board.villages}
+        />
+      </div>
+    }
   </li>
 }
 
@@ -126,7 +136,7 @@ view Tile(
   if @is_open {
     <VisitDialog
       seen={@decision.seen}
-      verdict={board.verdicts.first_where(it => it.entry.id == standing.exception_id)}
+      verdicts={board.verdicts}
       villages={board.villages}
       on.close={@is_open = false}
     />

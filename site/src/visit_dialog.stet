@@ -4,6 +4,7 @@ import editing { Draft }
 import widgets/dialog
 import widgets/tabs
 import widgets/toasts
+import ../../share/exception
 import ../../share/exception { Standing, Verdict }
 import ../../share/oslo
 import ../../share/round { ClockTime, StayMinutes }
@@ -13,18 +14,19 @@ import ../../share/visit { Call }
 import ../../share/wording
 import ../../src/exceptions
 import ../../src/exceptions { NewTime }
+import ./day_dialog { PutDayBack }
 import ./new_time_fields { NewTimeFields, ReasonField }
 
 type Choice = move | cancel
 
-// `verdict` is the exception that the visit already has, if there is one.
 pub view VisitDialog(
   seen: Seen<Standing>,
-  verdict: Verdict?,
+  verdicts: List<Verdict>,
   villages: List<ListedVillage>,
   on.close,
 ) {
   live call = seen.value.call
+  live verdict = verdicts.first_where(it => it.entry.id == seen.value.exception_id)
   var choice = Choice.move
 
   <dialog.Dialog aria-label="Change this visit" on.close={on.close()}>
@@ -33,7 +35,10 @@ pub view VisitDialog(
         <h2>{village.name_in(villages, @call.visit.village_id)}</h2>
         <p>"{wording.when(@call.slot)}{if seen.value.is_off { ", canceled" } else { "" }}"</p>
       </hgroup>
-      if verdict is some(current) and not @call.visit.is_extra {
+      if @verdict?.entry.day_move is some(day_move) {
+        <PutDayBack moved={exception.moved_day(verdicts, day_move.id)} villages={villages} on.close={on.close()}/>
+      }
+      if @verdict is some(current) and not @call.visit.is_extra {
         <PutBack verdict={current} on.close={on.close()}/>
       }
       if not seen.value.is_off {

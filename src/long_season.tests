@@ -5,12 +5,15 @@ import calls { Edit, Seen }
 import random
 import time
 import server/scenarios { anonymous, checkpoint, move_clock }
+import ../share/exception
 import ../share/exception { Exception, Reason, Standing, Verdict }
 import ../share/notice { VillageNews }
 import ../share/round { Rhythm, Round, RoundChange, Stop, Stops, Trip, Weekday }
 import ../share/sailing { SailingMinutes }
-import ../share/visit { Call, Slot }
+import ../share/visit { Call, Slot, Visit }
 import ./account { signed_in }
+import ./days
+import ./days { DayCalls, NewDay }
 import ./exception_log
 import ./exceptions
 import ./exceptions { NewTime }
@@ -24,6 +27,9 @@ import ./review
 import ./rounds
 import ./timetable
 
+// What a visit had before its day was moved. The moves are numbered.
+data Earlier { move: Int, slot: Slot, exception: Exception? }
+
 type Season {
   fjord: Fjord,
   dice: random.Rng,
@@ -31,6 +37,9 @@ type Season {
   ever_told: Set<(Text, Slot)> = Set(),
   editions: Int = 0,
   refusals: Int = 0,
+  earlier: Map<Visit, List<Earlier>> = Map(),  // the latest last, until it's changed by itself
+  days_moved: Int = 0,
+  days_put_back: Int = 0,
 }
 
 fn now() -> Moment { Moment.from_ms(checkpoint().at) }
@@ -47,16 +56,19 @@ test "through months of edits, the server publishes just what a plain model woul
     while today() < change_of_clocks + 45 {
       season.model.was_overdue =
         season.model.overdue(now()).filter(visit => model.week_of(visit.known_as) <= today() / 7)
-      match season.dice.below(13) {
+      match season.dice.below(16) {
         0 | 1 => season.pass_time()
         2 | 3 => season.settle_and_publish()
         4 => season.change_and_take_back()
         5 | 6 => season.change_from_a_week()
+        7 | 8 => season.move_a_day()
+        9 => season.put_a_day_back()
         else => season.edit_draft()
       }
     }
 
     expect season.editions >= 8 and season.refusals >= 3
+    expect season.days_moved >= 1 and season.days_put_back >= 1
   })
 }
 
@@ -106,6 +118,10 @@ fn Season.edit_draft(edit self) {
     else => @change_visit()
   }
 
+  @check_exceptions()
+}
+
+fn Season.check_exceptions(self) {
   standing =
     @fjord.liv.send(Server.exception_log.list()).filter_map(it => it.verdict?.entry.exception)
   expect standing.map(model.exception_by_week) == @model.exceptions
@@ -269,7 +285,11 @@ fn Season.change_visit(edit self) {
   }
 
   expect is_open
-  @replace(if visit.is_extra { :extra(visit, slot) } else { :move(visit, slot) }, standing)
+  @replace(new_time(visit, slot), standing)
+}
+
+fn new_time(visit: Visit, slot: Slot) -> Exception {
+  if visit.is_extra { :extra(visit, slot) } else { :move(visit, slot) }
 }
 
 fn Season.cancel(edit self, standing: Standing) {
@@ -278,6 +298,7 @@ fn Season.cancel(edit self, standing: Standing) {
 }
 
 fn Season.replace(edit self, new: Exception, standing: Standing) {
+  _ = @earlier.swap_remove(model.by_week(standing.call.visit))
   @model.usual_dates[model.by_week(standing.call.visit)] = standing.call.usual_date()
   @model.was_overdue.retain(visit => visit != model.visit_in(new))
   @model.exceptions.retain(it => model.visit_in(it) != model.visit_in(new))
@@ -287,6 +308,10 @@ fn Season.replace(edit self, new: Exception, standing: Standing) {
 fn Season.withdraw(edit self, verdict: Verdict) {
   logged = @fjord.liv.send(Server.exception_log.list()).filter(it => it.verdict is not none)
   @fjord.liv.send(Server.exceptions.withdraw(Seen.of(verdict)))
+  if verdict.entry.exception.visit() is some(visit) {
+    _ = @earlier.swap_remove(model.by_week(visit))
+  }
+
   _ = @model.exceptions.remove(
     logged.find_where(it => it.entry == verdict.entry) else panic("unlisted")
   )
@@ -333,6 +358,104 @@ fn Season.cancel_call(edit self, call: Call) {
   days = @fjord.liv.send(Server.plan.week(date_of(day_at(call.slot.starts)))).days
   planned = days.flat_map(day => day.calls.map(it => copy it.standing))
   @cancel(planned.first_where(it => it.call == call) else panic("it isn't in the plan"))
+}
+
+// ## Whole days
+
+// Each visit in the weeks that a move can reach, as the plan shows it.
+fn Season.shown(self) -> Map<Visit, Standing> {
+  standings = [0, 7, 14, 21].flat_map(days => @standings(date_of(today() + days)))
+  Map.of(standings, it => (model.by_week(it.call.visit), copy it))
+}
+
+// The plan has these visits at these times, and every other just as it was `before`.
+fn Season.check_only_moved(self, before: Map<Visit, Standing>, slots: Map<Visit, Slot>) {
+  after = @shown()
+  for visit, standing in before { expect slots.has(visit) or after.get(visit) == standing }
+  for visit, _ in after { expect slots.has(visit) or before.has(visit) }
+  for visit, slot in slots {
+    shown = @standings(date_of(day_at(slot.starts))).filter(it => not it.is_off)
+    expect shown.any(it => model.by_week(it.call.visit) == visit and it.call.slot == slot)
+  }
+
+  @check_exceptions()
+}
+
+fn Season.may_call_at(self, visit: Visit, slot: Slot) -> Bool {
+  slot.starts > now()
+    and not @model.is_closed(slot)
+    and not @model.published.any(it => it.visit == visit and it.slot.starts <= now())
+}
+
+fn Season.move_a_day(edit self) {
+  days = @fjord.liv.send(Server.plan.week(date_of(@some_day()))).days
+    .filter(it => not it.calls.is_empty())
+  if days.is_empty() { return }
+  (day, at, before) = (@one_of(days), @some_time(), @shown())
+  standings = day.calls.map(it => copy it.standing)
+  first = standings.map(it => it.call.slot.starts).min() else panic("it has calls")
+  shift = model.slot_at(at.date, at.arrives, 1).starts - first
+  slots = Map.of(standings, it => {
+    (
+      model.by_week(it.call.visit),
+      Slot { starts: it.call.slot.starts + shift, ends: it.call.slot.ends + shift },
+    )
+  })
+
+  is_open = shift != 0s and slots.all((visit, slot) => @may_call_at(visit, slot))
+  to = NewDay { date: at.date, arrives: at.arrives, reason: "Gale" }
+  @fjord.liv.send(
+    Server.days.move(Seen.of(DayCalls { date: day.date, standings }), to)
+  ) catch refusal {
+    expect refusal.kind is :invalid and not is_open
+    return @check_only_moved(before, Map())
+  }
+
+  expect is_open
+  @days_moved += 1
+  for standing in standings {
+    visit = model.by_week(standing.call.visit)
+    had = @model.exceptions.first_where(it => it == new_time(visit, standing.call.slot))
+    var earlier = List<Earlier>()
+    if had is not none and @earlier.get(visit) is some(moves) { earlier += moves }
+    earlier.push(Earlier { move: @days_moved, slot: standing.call.slot, exception: had })
+    @replace(new_time(visit, slots[visit]), standing)
+    @earlier[visit] = earlier
+  }
+
+  @check_only_moved(before, slots)
+  if @dice.below(2) == 0 { @settle_and_publish() }
+}
+
+fn Season.put_a_day_back(edit self) {
+  verdicts = @fjord.verdicts()
+  offered = verdicts.filter(it => it.entry.day_move is not none)
+  if offered.is_empty() { return }
+  (entry, before) = (copy @one_of(offered).entry, @shown())
+  pressed = model.by_week(entry.exception.visit() else panic("it's a move"))
+  move = @earlier[pressed].last()?.move else panic("its day wasn't moved")
+  visits = @model.exceptions.filter_map(model.visit_in)
+    .filter(it => @earlier.get(it)?.last()?.move == move)
+  slots =
+    Map.of(visits, visit => (copy visit, @earlier[visit].last()?.slot else panic("it has one")))
+  is_open = slots.all((visit, slot) => before.has(visit) and @may_call_at(visit, slot))
+  moved = exception.moved_day(verdicts, entry.day_move?.id else "")
+  @fjord.liv.send(Server.days.put_back(Seen.of(moved))) catch refusal {
+    expect refusal.kind is :invalid and not is_open
+    return @check_only_moved(before, Map())
+  }
+
+  expect is_open
+  @days_put_back += 1
+  for visit in visits {
+    last = @earlier[visit].pop() else panic("it has one")
+    @model.exceptions.retain(it => model.visit_in(it) != visit)
+    if last.exception is not none or not @model.is_usual(visit, last.slot, now()) {
+      @model.exceptions.push(new_time(visit, last.slot))
+    }
+  }
+
+  @check_only_moved(before, slots)
 }
 
 // ## The skipper

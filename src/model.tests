@@ -238,6 +238,10 @@ fn Model.usual(self, now: Moment) -> List<Call> {
   calls
 }
 
+pub fn Model.is_usual(self, visit: Visit, slot: Slot, now: Moment) -> Bool {
+  @usual(now).any(call => call.visit == visit and call.slot == slot)
+}
+
 pub fn Model.is_closed(self, slot: Slot) -> Bool {
   any day in day_at(slot.starts)..=day_at(slot.ends - 1m) {
     @exceptions.any(it => it is :closure(first, last) and day_of(first) <= day <= day_of(last))

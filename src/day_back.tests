@@ -9,7 +9,6 @@ import ./fjord { Fjord, march, on, published_fjord, skip_to, weekly }
 import ./main { play }
 import ./problems
 import ./review
-import ./rounds
 
 fn gale() -> Fjord {
   f = published_fjord()

@@ -10,7 +10,7 @@ import ../share/village
 import ../share/visit { Call, Slot, Visit }
 import ../share/wording
 import ./access
-import ./draft { Draft, Stamp }
+import ./draft { Draft, SavedException, SavedVisit, Stamp }
 import ./exceptions
 import ./forecast { Forecast }
 import ./state { State }
@@ -21,10 +21,11 @@ pub data DayCalls { date: Date, standings: List<Standing> }
 // `arrives` is the first call's time.
 pub data NewDay { date: Date, arrives: ClockTime, reason: Reason = "" }
 
-// What's to be saved for one visit. The exception that it has is withdrawn, and if it has no `slot`
-// that leaves it as usual.
+// What's to be saved for one call. Its old exception is withdrawn, and if it gets no `slot` that
+// leaves it as usual.
 data Step {
-  standing: Standing,
+  call: Call,
+  old_id: Text?,
   slot: Slot?,
   reason: Reason = "",
   stands_for: Call? = none,
@@ -34,29 +35,63 @@ data Step {
 const day_has_changed = "That day has changed since you opened it. Look at it again."
 
 export mutation move(user: User, edit db: State, edit tx: Tx, seen: Seen<DayCalls>, to: NewDay) {
+  spec before = old db.draft
+  spec day = seen.value.standings.map(standing => standing.call)
+  claim if fails { identical(db, old db) }
+  claim if (old db).is_valid() { db.is_valid() }
+
+  // It's about all the calls that start on that day, and no others.
+  claim if succeeds {
+    day == before.forecast(db.published, tx.now).calls
+        .filter(it => it.slot.date() == seen.value.date)
+      and differs_only_for(db.draft, before, day.map(call => call.visit), tx)
+  }
+
+  // Each keeps its distance from the first, and its stay, and gets the reason.
+  claim if succeeds {
+    shift = oslo.moment(to.date, to.arrives) - day[0].slot.starts
+    every call in day {
+      any slot: Slot {
+        is_shifted(slot, call.slot, shift) and gives(db.draft, before, call.visit, slot, to.reason)
+      }
+    }
+  }
+
   access.permit(user, :edit_draft)
   planned = db.draft.forecast(db.published, tx.now)
   standings = check_day(db, planned, seen, tx.now)
   first = standings.first() else fail calls.invalid("That day has no calls.")
-  shift = shift_for(db, first.call, to, tx.now)
-  id = tx.new_id()
-  steps = standings.map(standing => {
-    Call { visit: which, slot: was, note, .. } = standing.call
-    slot = Slot { starts: was.starts + shift, ends: was.ends + shift }
-    exceptions.check_slot(db, slot, tx.now) catch why { fail refusal(db, which, slot.date(), why) }
-    Step {
-      standing,
-      slot,
-      reason: to.reason,
-      stands_for: exceptions.taken_over(db, planned, standing, tx.now),
-      day_move: DayMove { id, was, note, replaced_id: standing.exception_id },
-    }
-  })
-
+  (shift, id, now) = (shift_for(db, first.call, to, tx.now), tx.new_id(), tx.now)
+  steps = standings.map(standing => step_on(db, planned, standing, shift, to.reason, id, now))
+  prove steps.map(step => step.call.visit) == day.map(call => call.visit)
   save(edit db.draft, edit tx, steps)
 }
 
 export mutation put_back(user: User, edit db: State, edit tx: Tx, seen: Seen<MovedDay>) {
+  spec before = old db.draft
+  spec entries = seen.value.entries
+  claim if fails { identical(db, old db) }
+  claim if (old db).is_valid() { db.is_valid() }
+
+  // It's only about calls that were moved with that day.
+  claim if succeeds {
+    (every entry in entries {
+      before.has_entry(entry) and entry.day_move?.id == seen.value.id
+    }) and differs_only_for(db.draft, before, entries.filter_map(it => it.exception.visit()), tx)
+  }
+
+  // Each gets the time that it had, by a new exception or because that's its usual time.
+  claim if succeeds {
+    usual = before.forecast(db.published, tx.now).usual
+    every entry in entries {
+      db.draft.standing(entry.id) is none
+        and entry.exception.visit() is some(which)
+        and entry.day_move is some(earlier)
+        and (gives(db.draft, before, which, earlier.was, earlier.note)
+          or any call in usual { call.visit == which and call.slot == earlier.was })
+    }
+  }
+
   access.permit(user, :edit_draft)
   planned = db.draft.forecast(db.published, tx.now)
   moved = exception.moved_day(planned.verdicts, seen.value.id)
@@ -72,6 +107,15 @@ export mutation put_back(user: User, edit db: State, edit tx: Tx, seen: Seen<Mov
 
 // The day's calls, which all have to be still to come, and as the librarian saw them.
 fn check_day(db: State, planned: Forecast, seen: Seen<DayCalls>, now: Moment) -> List<Standing> {
+  claim if succeeds {
+    result == seen.value.standings
+      and result.map(it => it.call) == planned.calls.filter(it => it.slot.date() == seen.value.date)
+      and every standing in result {
+        planned.calls.has(standing.call)
+          and standing.exception_id == planned.exception_id(standing.call.visit)
+      }
+  }
+
   date = seen.value.date
   begun =
     db.published.all_calls().first_where(it => it.slot.starts <= now and it.slot.date() == date)
@@ -84,12 +128,15 @@ fn check_day(db: State, planned: Forecast, seen: Seen<DayCalls>, now: Moment) ->
     .map(call => Standing { call, exception_id: planned.exception_id(call.visit) })
 
   seen.check_unchanged(DayCalls { date, standings }, day_has_changed)
-
   standings
 }
 
 // How far the day moves, in real time.
 fn shift_for(db: State, first: Call, to: NewDay, now: Moment) -> Duration {
+  claim if succeeds {
+    result == oslo.moment(to.date, to.arrives) - first.slot.starts
+  }
+
   exceptions.check_date(to.date, now) catch why { fail refusal(db, first.visit, to.date, why) }
   (was, starts) = (first.slot.starts, oslo.moment(to.date, to.arrives))
 
@@ -101,8 +148,48 @@ fn shift_for(db: State, first: Call, to: NewDay, now: Moment) -> Duration {
   starts - was
 }
 
+// Moves a call by `shift`, and keeps what it had for putting the day back.
+fn step_on(
+  db: State,
+  planned: Forecast,
+  standing: Standing,
+  shift: Duration,
+  reason: Reason,
+  id: Str,
+  now: Moment,
+) -> Step {
+  claim if succeeds {
+    (result.call, result.old_id, result.reason) == (standing.call, standing.exception_id, reason)
+      and result.slot is some(slot)
+      and is_shifted(slot, standing.call.slot, shift)
+  }
+
+  Call { visit: which, slot: was, note, .. } = standing.call
+  slot = Slot { starts: was.starts + shift, ends: was.ends + shift }
+  exceptions.check_slot(db, slot, now) catch why { fail refusal(db, which, slot.date(), why) }
+  Step {
+    call: standing.call,
+    old_id: standing.exception_id,
+    slot,
+    reason,
+    stands_for: exceptions.taken_over(db, planned, standing, now),
+    day_move: DayMove { id, was, note, replaced_id: standing.exception_id },
+  }
+}
+
 // Gives a call the time and the note that it had before its day was moved.
 fn step_back(db: State, planned: Forecast, entry: Entry, now: Moment) -> Step {
+  claim if succeeds {
+    (planned.calls.has(result.call) or planned.called_off.has(result.call))
+      and result.old_id == entry.id
+      and entry.exception.visit() == result.call.visit
+      and entry.day_move is some(earlier)
+      and ((result.slot == earlier.was and result.reason == earlier.note)
+        or any call in planned.usual {
+          call.visit == result.call.visit and call.slot == earlier.was
+        })
+  }
+
   which = entry.exception.visit() else panic("a day's move is about visits")
   DayMove { was, note, replaced_id, .. } = entry.day_move else panic("it was found by this")
   standing = planned.standing(which) else fail calls.invalid(
@@ -115,11 +202,12 @@ fn step_back(db: State, planned: Forecast, entry: Entry, now: Moment) -> Step {
   replaced = if replaced_id is some(id) { db.draft.exceptions.get(id) } else { none }
   had_exception = replaced?.exception.slot() == was
   if not had_exception and planned.usual.any(call => call.visit == which and call.slot == was) {
-    return Step { standing, slot: none }
+    return Step { call: standing.call, old_id: entry.id, slot: none }
   }
 
   Step {
-    standing,
+    call: standing.call,
+    old_id: entry.id,
     slot: was,
     reason: note,
     stands_for: exceptions.taken_over(db, planned, standing, now),
@@ -136,20 +224,76 @@ fn name_of(db: State, which: Visit) -> Text {
 }
 
 fn save(edit draft: Draft, edit tx: Tx, steps: [Step]) {
+  spec before = old draft
+  spec visits = steps.map(step => step.call.visit)
+  spec stays_valid = before.has_its_villages()
+    and every step in steps { before.has_village(step.call.visit.village_id) }
+  proved require every step in steps { step.replaces_its_own(draft) }
+  claim differs_only_for(draft, before, visits, tx)
+  claim every step in steps { step.is_saved_in(draft, before) }
+  claim if stays_valid { draft.has_its_villages() }
+
   stamp = Stamp { by: tx.user_id, at: tx.now }
-  for step in steps {
-    Standing { call, exception_id, .. } = step.standing
-    if exception_id is some(id) { draft.withdraw(id, stamp) }
+  for done, step in steps {
+    invariant differs_only_for(draft, before, visits, tx)
+    invariant every it in steps { it.replaces_its_own(draft) }
+
+    invariant every it in steps[..done] { it.is_saved_in(draft, before) }
+    invariant if stays_valid { draft.has_its_villages() }
+
+    if step.old_id is some(id) { draft.withdraw(id, stamp) }
     slot = step.slot else continue
-    moved = exceptions.moved(call.visit, slot)
     draft.add_exception(
       tx.new_id(),
-      moved,
+      exceptions.moved(step.call.visit, slot),
       step.reason,
       stamp,
       step.stands_for,
-      call.shifted_to,
+      step.call.shifted_to,
       step.day_move,
     )
   }
+}
+
+spec fn Step.replaces_its_own(self, draft: Draft) -> Bool {
+  if @old_id is some(id) { draft.exceptions.row(id)?.exception.visit() == @call.visit }
+}
+
+spec fn Step.is_saved_in(self, draft: Draft, before: Draft) -> Bool {
+  (if @old_id is some(id) { draft.standing(id) is none })
+    and if @slot is some(slot) { gives(draft, before, @call.visit, slot, @reason) }
+}
+
+// Whether a new exception gives the visit that time, with that reason.
+spec fn gives(draft: Draft, before: Draft, which: Visit, slot: Slot, reason: Reason) -> Bool {
+  any id: Text {
+    before.exceptions.row(id) is none
+      and draft.standing(id) is some(new)
+      and new.visit() == which
+      and new.slot() == slot
+      and draft.exceptions.row(id)?.reason == reason
+  }
+}
+
+spec fn is_shifted(slot: Slot, was: Slot, shift: Duration) -> Bool {
+  slot.starts == was.starts + shift and slot.ends == was.ends + shift
+}
+
+// Whether all that differs is that these visits have exceptions added or withdrawn, and may no
+// longer be overdue.
+spec fn differs_only_for(after: Draft, before: Draft, visits: [Visit], tx: Tx) -> Bool {
+  identical(after, Draft { ..before, exceptions: after.exceptions, overdue: after.overdue })
+    and (every saved: SavedVisit {
+      after.overdue.has(saved) == before.overdue.has(saved) or visits.has(saved.visit)
+    })
+    and every id: Text {
+      (was, now) = (before.exceptions.row(id), after.exceptions.row(id))
+      now == was
+        or (now?.exception.visit() is some(which)
+          and visits.has(which)
+          and if was is some(saved) {
+            saved.withdrawn is none
+              and now == SavedException { ..saved, withdrawn: Stamp { by: tx.user_id, at: tx.now } }
+          })
+    }
 }

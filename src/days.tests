@@ -4,7 +4,6 @@ import ./exceptions { NewTime }
 import ./fjord { changes_at, clock, day_in, Fjord, march, on, published_fjord, skip_to, weekly }
 import ./main { play }
 import ./problems
-import ./review
 import ./rounds
 import ./villages
 

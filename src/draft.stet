@@ -90,6 +90,10 @@ pub spec fn Draft.standing(self, id: Text) -> Exception? {
   if saved.withdrawn is none { saved.exception } else { none }
 }
 
+pub spec fn Draft.has_entry(self, entry: Entry) -> Bool {
+  @exceptions.row(entry.id)?.entry(entry.id) == entry
+}
+
 // In the order that they were added, which is usually the order along the fjord.
 pub fn Draft.listed_villages(self) -> List<ListedVillage> {
   claim every listed in result { @villages.row(listed.id)?.village == listed.village }
@@ -158,6 +162,7 @@ pub fn Draft.take_off_rounds(edit self, village_id: Str) {
 // The exceptions that haven't been withdrawn, oldest first.
 pub fn Draft.entries(self) -> List<Entry> {
   claim every entry in result { @standing(entry.id) == entry.exception }
+  claim every entry in result { @has_entry(entry) }
   claim every id: Text {
     if @standing(id) is some(exception) {
       any entry in result { entry.exception == exception }
@@ -244,6 +249,7 @@ pub spec fn Draft.is_listed_by(self, facts: Facts) -> Bool {
 
 pub fn Draft.facts(self, published: Published, now: Moment) -> Facts {
   claim @is_listed_by(result)
+  claim every entry in result.exceptions { @has_entry(entry) }
   claim every saved in @overdue { result.was_overdue.has(saved.visit) }
   claim result.through == forecast.last_day(max(now, published.latest()?.at else now))
   claim every crossing in result.crossings {
@@ -264,6 +270,12 @@ pub fn Draft.facts(self, published: Published, now: Moment) -> Facts {
 }
 
 pub fn Draft.forecast(self, published: Published, now: Moment) -> Forecast {
+  claim every verdict in result.verdicts { @has_entry(verdict.entry) }
+  claim if published.is_filed_by_start() and @has_its_villages() and @has_villages_of(published) {
+    (every call in result.calls { @has_village(call.visit.village_id) })
+      and every call in result.called_off { @has_village(call.visit.village_id) }
+  }
+
   forecast.of(@facts(published, now))
 }
 

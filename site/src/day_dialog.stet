@@ -76,7 +76,11 @@ fn as_it_is(day: DayCalls) -> NewDay {
   NewDay {
     date: day.date,
     arrives: ClockTime.of(oslo.clock(first.slot.starts)) else panic("calls start on the minute"),
-    reason: if day.standings.all(it => it.call.note == first.note) { first.note } else { Reason("") },
+    reason: if day.standings.all(it => it.call.note == first.note) {
+      first.note
+    } else {
+      Reason("")
+    },
   }
 }
 
@@ -89,7 +93,8 @@ pub view PutDayBack(moved: MovedDay, villages: List<ListedVillage>, on.close) {
       for entry in moved.entries key entry.id {
         (which, day_move) = (entry.exception.visit() else continue, entry.day_move else continue)
         <li>
-          "{village.name_in(villages, which.village_id)}, " <time>{wording.when(day_move.was)}</time>
+          "{village.name_in(villages, which.village_id)}, "
+          <time>{wording.when(day_move.was)}</time>
         </li>
       }
     </ul>

@@ -36,7 +36,11 @@ pub view VisitDialog(
         <p>"{wording.when(@call.slot)}{if seen.value.is_off { ", canceled" } else { "" }}"</p>
       </hgroup>
       if @verdict?.entry.day_move is some(day_move) {
-        <PutDayBack moved={exception.moved_day(verdicts, day_move.id)} villages={villages} on.close={on.close()}/>
+        <PutDayBack
+          moved={exception.moved_day(verdicts, day_move.id)}
+          villages={villages}
+          on.close={on.close()}
+        />
       }
       if @verdict is some(current) and not @call.visit.is_extra {
         <PutBack verdict={current} on.close={on.close()}/>

@@ -4,8 +4,10 @@ import tasks
 import test_tabs { css }
 import server/scenarios { anonymous, becomes_true, kill, start, stored_rows, wait }
 import ./account { signed_in }
+import ./days
+import ./days { as_usual, calls_on, NewDay }
 import ./exceptions
-import ./fjord { on, published_fjord }
+import ./fjord { clock, march, on, published_fjord }
 import ./main { play }
 import ./people { invited }
 import ./publishing
@@ -33,6 +35,69 @@ test "when two librarians change one visit at once, one is saved and the other i
     })
 
     expect f.verdicts().size == 1 and stored_rows("draft.exceptions").size == 1
+  })
+}
+
+test "when a day is moved as one of its calls is canceled, just one of those is saved"
+    with scenarios {
+  play(() => {
+    f = published_fjord()
+    (admin, to) = (signed_in("admin"), NewDay { date: march(11), arrives: clock("10:00") })
+    moving = Server.days.move(Seen.of(f.day(9)), to)
+    canceling = Server.exceptions.cancel(Seen.of(f.standing(f.nes, 9)), "")
+    simulate(only: [], () => {
+      replies = tasks.map_index(2, i => {
+        if i == 0 { f.liv.post_call(moving) } else { admin.post_call(canceling) }
+      })
+
+      expect replies.count(reply => reply.contains("has changed since you opened it")) == 1
+    })
+
+    is_moved = calls_on(f, 9).is_empty() and calls_on(f, 11) == as_usual
+    is_canceled = calls_on(f, 9) == ["Vik 10:00–11:00"] and calls_on(f, 11).is_empty()
+    expect is_moved or is_canceled
+  })
+}
+
+test "when two librarians put a day back at once, it goes back by one move" with scenarios {
+  play(() => {
+    f = published_fjord()
+    f.move_day(9, 11, "10:00")
+    f.move_day(11, 12, "10:00")
+    (admin, putting_back) =
+      (signed_in("admin"), Server.days.put_back(Seen.of(f.moved_day(f.vik, 12))))
+    simulate(only: [], () => {
+      replies = tasks.map_index(2, i => {
+        if i == 0 { f.liv.post_call(putting_back) } else { admin.post_call(putting_back) }
+      })
+
+      expect replies.count(reply => reply.contains("has already been put back")) == 1
+    })
+
+    expect calls_on(f, 11) == as_usual and calls_on(f, 12).is_empty()
+  })
+}
+
+test "whatever fails as a day is moved or put back, all of its calls go or none does"
+    with scenarios {
+  set_time_limit(5m)
+  is_going_back = each(false, true)
+  play(() => {
+    f = published_fjord()
+    if is_going_back { f.move_day(9, 11, "10:00") }
+    step = if is_going_back {
+      Server.days.put_back(Seen.of(f.moved_day(f.vik, 11)))
+    } else {
+      Server.days.move(Seen.of(f.day(9)), NewDay { date: march(11), arrives: clock("10:00") })
+    }
+
+    liv = f.liv.with_header("idempotency-key", "once")
+    simulate(() => { _ = liv.post_call(step) })
+
+    expect calls_on(f, 9) + calls_on(f, 11) == as_usual and calls_on(f, 9).size != 1
+    liv.send(step)
+    expect calls_on(f, if is_going_back { 9 } else { 11 }) == as_usual
+    expect stored_rows("draft.exceptions").size == 2
   })
 }
 

@@ -2,6 +2,7 @@
 """Runs the built server with far more than one boat could serve, and times what each screen asks.
 
 There are 40 villages with every sailing time, eight calls on every day, and 200 exceptions.
+Twelve weeks' calls are piled onto one day, which is moved and put back.
 Every round then gets a new weekday and twelve later changes, and a reason is corrected.
 Last, a closure cancels all the rest, and its reason is corrected too.
 """
@@ -98,6 +99,32 @@ def correct_a_closure(admin, skipper, monday):
     assert publish(skipper)["canceled"] == 0
 
 
+def move_a_crowded_day(admin, monday):
+    def day_of(date):
+        shown = admin.call("plan/week", date=str(date))["days"][date.weekday()]
+        return {"date": str(date), "standings": [call["standing"] for call in shown["calls"]]}
+
+    def move(send, date, to):
+        send("days/move", seen=day_of(date), to={"date": str(to), "arrives": "08:00", "reason": "Storm"})
+
+    def put_back(send):
+        entries = [verdict["entry"] for verdict in admin.call("plan/week")["verdicts"]]
+        id = entries[-1]["day_move"]["id"]
+        send("days/put_back", seen={"id": id, "entries": [it for it in entries if (it.get("day_move") or {}).get("id") == id]})
+
+    days = [monday + datetime.timedelta(days=n) for n in range(12 * 7) if n % 7]
+    for day in days:
+        move(admin.call, day, monday)
+    crowded = day_of(monday)
+    assert len(crowded["standings"]) == 12 * (56 - 10)
+    move(admin.timed, monday, days[0])
+    put_back(admin.timed)
+    assert [it["call"] for it in day_of(monday)["standings"]] == [it["call"] for it in crowded["standings"]]
+    while admin.call("plan/week")["verdicts"][-1]["entry"].get("day_move"):
+        put_back(admin.call)
+    assert len(admin.call("plan/week")["verdicts"]) == 200
+
+
 def change_rounds(admin, skipper, monday):
     """Each round sails a day later, and Sunday's on Monday."""
     rounds = admin.call("rounds/pattern")["rounds"]
@@ -141,6 +168,7 @@ def main():
     assert sum(village["change_count"] for village in villages) == 10  # Each stop's 20 are one line.
     assert len(Client().timed("timetable/village", id=ids[39])["coming"]) == 25
 
+    move_a_crowded_day(admin, next_monday)
     change_rounds(admin, skipper, next_monday)
     correct_a_closure(admin, skipper, next_monday)
     Client().timed("timetable/overview")

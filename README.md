@@ -1,6 +1,6 @@
 # The library boat
 
-The timetable of a library boat in a Norwegian fjord. The librarian drafts repeating rounds, changes to them from a chosen week, and one-time exceptions, and the app turns them into dated calls and flags any that the boat couldn't reach. The skipper reads what each village would be told, and publishes. Residents see their village's next visits and only its own changes, with alike ones joined in one line, and can have those mailed to them. NOTES.md has the rules, and the questions that the brief left open.
+The timetable of a library boat in a Norwegian fjord. The librarian drafts repeating rounds, changes to them from a chosen week, and one-time exceptions, and can move a whole day's calls and put them back. The app turns them into dated calls and flags any that the boat couldn't reach. The skipper reads what each village would be told, and publishes. Residents see their village's next visits and only its own changes, with alike ones joined in one line, and can have those mailed to them. NOTES.md has the rules, and the questions that the brief left open.
 
 ## Trying it
     ADMIN_EMAIL=you@example.com ADMIN_PASSWORD=a-long-password stet run --watch
@@ -38,6 +38,12 @@ Proved of the functions that decide:
 - Each of a village's lines is shown, by itself or joined with just those that are alike, if there are three or more. A joined line's dates, counted off on a calendar, are those of its calls: none more, and none fewer. What counts as alike, that no line is shown twice, their order, the choice of the shorter form and the words are only tested.
 - The draft has no leg flagged just when the boat can sail them all, beginning at its last call, and with enough notice.
 
+Proved of moving a day, and of putting it back (src/days.stet):
+- If it's refused, nothing changes.
+- A move is about all the draft's coming calls that start on that day, and putting it back is only about calls that were moved with it. Neither changes anything but those visits' exceptions, and their flags for having no usual time. That the plan then shows every other call as it was is only tested.
+- A move gives each call an exception with the day's reason, and shifts its start and its end by as much as it takes to start the first call at the chosen time.
+- Putting it back withdraws each call's move, and gives it the time and the reason that were recorded with that move, unless that's its usual time. That those are the ones that it had before, and that none of the day's calls is left out, is only tested. So is which moves are refused.
+
 Proved about what's kept from residents (src/secrecy.stet):
 - The list of villages, a village's timetable, a resident's own timetable and their choosing of a village come out the same, refusals too, whatever the draft and the crew's messages are. So do the mail about changes and who gets it.
 - Each of the crew's ten queries refuses a resident with the same message. A query that's added later has to be listed there.
@@ -53,14 +59,14 @@ Where the proofs stop:
 
 Sailing time and notices are also checked at each publishing, by src/audit.stet, and nothing is saved if that fails.
 
-The rest is only tested: whether two differences are shown as one move, the reasons that residents are given and which of those get corrected, which change a reason comes from, that an exception stays with its visit on a new weekday, that the upgrade brings no notice, that a correction sends no mail, how a village's list sums up its notices, that a village's page shows the published calls, the crew's lists, that the crew's mutations tell a resident nothing, the wording and sending of mail, and the whole page. src/season.tests plays days of dense random edits against the server. src/long_season.tests plays months of them, across both changes of clocks, and the server has to publish just when and what the plain model in src/model.tests would. src/canceling.tests cancels calls that have passed from one round to another, src/correcting.tests corrects reasons in any order, src/changing.tests, src/new_weekday.tests and src/reasons.tests change rounds, src/upgrading.tests has what the last release could leave in a week, src/phone.tests measures the screens at 390 px, and src/together.tests has the races, crashes and old screens.
+The rest is only tested: whether two differences are shown as one move, the reasons that residents are given and which of those get corrected, which corrections are joined, which change a reason comes from, that an exception stays with its visit on a new weekday, that the upgrade brings no notice, that a correction sends no mail, how a village's list sums up its notices, that a village's page shows the published calls, the crew's lists, that the crew's mutations tell a resident nothing, the wording and sending of mail, and the whole page. src/season.tests plays days of dense random edits against the server. src/long_season.tests plays months of them, across both changes of clocks, and the server has to publish just when and what the plain model in src/model.tests would. src/canceling.tests cancels calls that have passed from one round to another, src/correcting.tests corrects reasons in any order, src/changing.tests, src/new_weekday.tests and src/reasons.tests change rounds, src/days.tests and src/day_back.tests move days and put them back, src/upgrading.tests has what the last release could leave in a week, src/phone.tests measures the screens at 390 px, and src/together.tests has the races, crashes and old screens.
 
 ## Where things are
 - share/ has what both sides use: rounds and their changes, visits, exceptions, notices, joined lines and Norwegian time.
-- src/ is the server. Start with state.stet and guarantees.stet for the rules, and access.stet for who may do what. forecast.stet and fates.stet expand the draft, comparing.stet makes the notices, causes.stet finds the change behind each, correcting.stet corrects their reasons, and publishing.stet is the only way from draft.stet to published.stet. src/proofs/ has the lemmas.
+- src/ is the server. Start with state.stet and guarantees.stet for the rules, and access.stet for who may do what. exceptions.stet changes single visits and days.stet whole days, forecast.stet and fates.stet expand the draft, comparing.stet makes the notices, causes.stet finds the change behind each, correcting.stet corrects their reasons, and publishing.stet is the only way from draft.stet to published.stet. src/proofs/ has the lemmas.
 - site/ is the page, with a file for each screen.
 
-The page uses Stet's look, data table, dialogs, tabs, toasts and icons. It leaves out extra/sortable, since a round's stops go in the order of their times, and the combobox, since a plain select holds one fjord's villages. The plan isn't a data table, because each of its days is a route with any number of calls, and nor are a round's changes, which are a few lines on its card.
+The page uses Stet's look, data table, dialogs, tabs, toasts and icons. It leaves out extra/sortable, since a round's stops go in the order of their times, and the combobox, since a plain select holds one fjord's villages. The plan isn't a data table, because each of its days is a route with any number of calls, and nor are a round's changes or a moved day's calls, which are a few lines on a card or in a dialog.
 
 ## Putting it online
 Stet's pages are experimental, and `stet doc KNOWN.pages` lists their known bugs.

@@ -73,6 +73,10 @@ fn check_is_unused(db: State, listed: ListedVillage, now: Moment) {
     fail calls.invalid("{name} has an exception. Withdraw that first.")
   }
 
+  prove if db.is_valid() {
+    every key: Text { db.draft.exceptions.row(key)?.destination() != listed.id }
+  }
+
   for it in db.draft.listed_rounds() {
     if it.needs(listed.id, oslo.date(now)) {
       fail calls.invalid("Take {name} off the round {it.round.name} first.")

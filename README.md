@@ -10,56 +10,76 @@ Open http://127.0.0.1:8081 and sign in. Under **Villages**, load the sample fjor
 `stet test` runs the tests, which need Node 22.15 or later, and Chromium. `stet prove` checks the proofs.
 
 ## What's proved, and what's tested
+A *visit* is one village's turn, and a *call* is that visit at a certain time. Its *usual* time is the one that its round gives it. An *exception* is a move, a cancellation, an extra visit or a closure, and it *stands* until it's withdrawn. Each publishing makes an *edition*.
+
 Proved of every change that the server can save, including any mutation that's added later:
 - Only a librarian or an admin changes the draft, and only a skipper changes what's published. Only the crew pass the draft on, and only an admin sets someone else's name.
 - The draft's revision goes up with each edit, and only then.
 - A published call that has begun is never changed or removed, and none is added in the past. An edition, its notices and its corrected reasons are never rewritten.
-- An exception is never edited or deleted. It can only be marked as withdrawn, with who did that and when, and editing a round or a village never withdraws one.
-- Rounds, their changes, exceptions and published calls only send the boat to villages that are in the draft, so a village that they need is never removed. Nor is one that has a notice about a time that's still to come.
+- An exception is never edited or deleted. It can only be marked as withdrawn, with who did that and when. Editing a round or a village never withdraws one.
+- A village is never removed while a round, a move, an extra visit or a published call sends the boat there, or while it has a notice about a time that's still to come.
 - Nobody changes someone else's choice of village.
 
-Proved of every change to what's published (src/guarantees.stet):
+Proved of every publishing (src/guarantees.stet):
+- It makes one new edition, with the draft's revision and villages.
 - The boat has time to sail to each coming call from the one before it, even if that one has begun, by the draft's sailing times.
-- There's time from the moment of publishing to sail from the last call to the next, unless that village already had a published call that was still to come and started no later.
+- The next call gives the boat enough notice to sail there from its last one, unless that village already expected it by then.
 - Each new notice is about a time that its village has lost or gained. Every lost time gets one, and so does every gained time in the weeks that were already published.
-- A move or an extra visit that stands has its call, unless its time has passed or its visit has been made. A visit that's canceled or moved gets no call but one that an exception asks for, and no coming call touches a closure that hasn't ended.
-- Each of the rounds' coming visits is made, to the timetable's end, unless it has been made already, on whichever day of its week, or an exception or a closure is about it. There's no other call, and no visit that has been made gets another.
-- Once a round's visit to a village has been published or given an exception, no different visit from that round is added to that week. That one visit never has two coming calls is only tested.
-- If a coming call's round still calls at that village that week, the visit is published at its usual time, unless an exception or a closure is about it. So it can't be lost to a new weekday or time, or by publishing late after its move was withdrawn.
-- It's one new edition, with the draft's revision and villages.
+- Each of the rounds' coming visits is published at its usual time, to the timetable's end, unless it has already been made that week, or an exception or a closure is about it.
+- A move or an extra visit that stands has its call, unless its time has passed or its visit has been made. There are no other coming calls than these and the rounds'.
+- A visit that's canceled or moved gets no call from its round, and no coming call falls in a closure.
+- A visit that has been made gets no second call. Once a round's visit to a village is published or has an exception, that round adds no other visit there that week. That one visit never has two coming calls is only tested.
+- A village keeps a published visit while its round still calls there that week, unless an exception or a closure is about it. So it can't be lost to a new weekday or time, or because a withdrawn move was published late.
 
-Proved of the functions that decide:
-- Publishing only succeeds for the revision and the last day that the skipper agreed to, and for notices and corrected reasons with the fingerprint that they agreed to. That different ones have different fingerprints, and that the page shows what it sends back, is only tested.
-- Every exception that stands gets a verdict, and is in effect, over or flagged. A move or an extra visit is only over if its call was published and has begun. A cancellation is only over if its visit has no published call, of its own or taken over from another visit, and no round would still make it. Finding the call that it took over is only tested. A closure is only over once its last day has passed, and if no call that began after it was entered was published for its days.
-- An exception never hides a visit that a village is waiting for: it stays in the draft, as a call or as canceled, unless it's flagged because its round has lost it. A move or a cancellation that can still take effect, or that missed its time while the village waits, can only be withdrawn if the visit has a usual time to go back to.
-- A published visit that's still to come, is in its round and has no exception, has a usual time that's still to come. If not, it's flagged and stays in the draft at its published time. That the flag outlasts a later edit of its round is only tested.
-- Until its first change, a round whose first date hasn't been edited sails on the first of its weekdays from its start, and then by its rhythm until its end. Under a change, it only calls on that change's weekday, at its stops, and not at all in a break. It never sails twice in a week. Which weeks it sails in after a change, or a new first date, is only tested.
-- Putting a change into a round, or taking one out, leaves its stops on each day of the earlier weeks as they were. That a week which has ended is refused is only tested.
-- Each of a village's lines is shown, by itself or joined with just those that are alike, if there are three or more. A joined line's dates, counted off on a calendar, are those of its calls: none more, and none fewer. What counts as alike, that no line is shown twice, their order, the choice of the shorter form and the words are only tested.
-- The draft has no leg flagged just when the boat can sail them all, beginning at its last call, and with enough notice.
+Proved of the functions that decide. That the mutations and the screens follow these answers is only tested, except as the two lists above say:
+- Publishing only succeeds for the revision and the last day that the skipper agreed to, and for notices and corrected reasons with the fingerprint that they agreed to. That different ones have different fingerprints is only tested.
+- No leg is flagged if the boat can sail them all, from its last call and with enough notice. Otherwise at least one is.
+- Every exception that stands is in effect, over or flagged.
+  - A move or an extra visit is only over once its published call has begun.
+  - A cancellation is only over if its visit has no published call, and no round would still make it. That includes a call that it took over from another visit, but finding that call is only tested.
+  - A closure is only over once its last day has passed, and if no published call on its days began after it was entered.
+- An exception never hides a visit that a village is waiting for. The visit stays in the draft, as a call or as canceled, unless it's flagged because its round has lost it.
+- A move or a cancellation that still matters may only be withdrawn if its visit has a usual time to go back to, or its round has lost it.
+- A published, coming visit that's still in its round, but has no exception and no usual time to come, is flagged and stays at its published time. That the flag outlasts a later edit of its round is only tested.
+- A round sails on the first of its weekdays from its start, and then by its rhythm until its end. Which weeks it sails in after a change, or a new first date, is only tested.
+- Under a change, a round's usual calls are only on that change's weekday and at its stops, and it has none in a break. It never has them on two days of one week. None of that covers its moved visits.
+- Adding or withdrawing a round's change leaves its usual calls in the earlier weeks as they were. That a week which has ended is refused is only tested.
+- Joining loses none of a village's lines, and only joins three or more that are alike. A joined line's dates are those of its calls: none more, and none fewer. What counts as alike, that no line comes twice, their order and their words are only tested.
 
 Proved of moving a day, and of putting it back (src/days.stet):
-- If it's refused, nothing changes.
-- A move is about all the draft's coming calls that start on that day, and putting it back is only about calls that were moved with it. Neither changes anything but those visits' exceptions, and their flags for having no usual time. That the plan then shows every other call as it was is only tested.
-- A move gives each call an exception with the day's reason, and shifts its start and its end by as much as it takes to start the first call at the chosen time.
-- Putting it back withdraws each call's move, and gives it the time and the reason that were recorded with that move, unless that's its usual time. That those are the ones that it had before, and that none of the day's calls is left out, is only tested. So is which moves are refused.
+- If it's refused, nothing changes. Which are refused is only tested.
+- A move takes all the draft's coming calls that start on that day. Each gets an exception with the day's reason, which keeps its stay and its distance from the first, and the first gets the chosen time.
+- Putting a day back only takes calls that were moved with it, and withdraws their moves. That it leaves none out is only tested.
+- Each of those gets back the time and the reason that were recorded with its move. **That's only tested for a call that goes back to its usual time, as most do.** So is that the right ones were recorded.
+- Neither changes anything but those visits' exceptions, and their flags for having no usual time. What the plan then shows, of those calls and of the others, is only tested.
 
 Proved about what's kept from residents (src/secrecy.stet):
-- The list of villages, a village's timetable, a resident's own timetable and their choosing of a village come out the same, refusals too, whatever the draft and the crew's messages are. So do the mail about changes and who gets it.
+- The draft and the crew's messages make no difference to the list of villages, a village's timetable, a resident's own timetable, or their choosing of a village, even when those are refused. Nor do they to the mail about changes, or who gets it.
 - Each of the crew's ten queries refuses a resident with the same message. A query that's added later has to be listed there.
-- Someone else's choice of village makes no difference to a resident's own choice or timetable. The compiler checks that only those two queries and the mail can look at a choice.
+- Someone else's choice of village makes no difference to a resident's own choice or timetable. The compiler checks that code can only read the caller's own choice, apart from the mail.
 
 Where the proofs stop:
-- The claims and the code share Norwegian time: which day a moment is on, which moment a clock time means, which days a call touches, and where the 26 weeks end. Those are only tested, against a separate calendar. They also share the weeks in each rhythm, whether a round calls at a village in some week, which visit and time an exception names, and which of a village's notices are still to come, and those are only tested too.
-- They say what may be saved, and not that a good draft is accepted. That's tested, as is which flag an exception gets, and so whether it stops publishing.
+- **Which flag an exception gets, and so whether it stops publishing, is only tested.** So nothing proves that a moved visit is held back once its round is stopped or deleted, and REVIEWS.md has a case where it isn't.
+- The proofs say what may be saved. That a good draft is accepted is only tested.
 - The app doesn't know where the boat really is. It takes the boat to be at the last call that has begun, or on its way to a village that expects it, and counts a closure's days as sailing time. The skipper has to judge the rest.
-- They trust Stet's store, the server's clock, and sign-in to find the right user. They say nothing of a call that panics, which saves nothing.
-- The store refuses a second standing exception for one visit, on every change. That isn't proved.
+- The claims and the code share some helpers, so a slip in one of those wouldn't be noticed. They're only tested:
+  - Norwegian time, against a separate calendar: which day a moment is on, which moment a clock time means, which days a call touches, and where the 26 weeks end.
+  - The weeks in each rhythm, whether a round calls at a village in some week, which visit and time an exception names, and which of a village's notices are still to come.
+- The proofs trust Stet's store, the server's clock, and sign-in to find the right user. They say nothing of a request that panics, which saves nothing.
 - The rules are about changes. Of the rows that another release saved, a start checks only that calls are filed under their times and that their villages, and those of rounds and exceptions, exist.
 
-Sailing time and notices are also checked at each publishing, by src/audit.stet, and nothing is saved if that fails.
+Checked as the server runs, and nothing is saved if that fails:
+- A visit has only one exception that stands. That isn't proved.
+- Sailing time and notices are checked again at each publishing, by src/audit.stet.
 
-The rest is only tested: whether two differences are shown as one move, the reasons that residents are given and which of those get corrected, which corrections are joined, which change a reason comes from, that an exception stays with its visit on a new weekday, that the upgrade brings no notice, that a correction sends no mail, how a village's list sums up its notices, that a village's page shows the published calls, the crew's lists, that the crew's mutations tell a resident nothing, the wording and sending of mail, and the whole page. src/season.tests plays days of dense random edits against the server. src/long_season.tests plays months of them, across both changes of clocks, and the server has to publish just when and what the plain model in src/model.tests would. src/canceling.tests cancels calls that have passed from one round to another, src/correcting.tests corrects reasons in any order, src/changing.tests, src/new_weekday.tests and src/reasons.tests change rounds, src/days.tests and src/day_back.tests move days and put them back, src/upgrading.tests has what the last release could leave in a week, src/phone.tests measures the screens at 390 px, and src/together.tests has the races, crashes and old screens.
+The rest is only tested:
+- **What residents read:** that a village's page shows the published calls, how its list sums up its notices, whether two differences are shown as one move, and the wording and sending of mail.
+- **Reasons:** which one residents are given, which change it comes from, which get corrected, which corrections are joined, and that a correction sends no mail.
+- **The crew's work:** their lists, that an exception stays with its visit on a new weekday, and that their mutations tell a resident nothing.
+- That the upgrade brings no notice.
+- The whole page, including that it shows the skipper what it sends back as agreed.
+
+src/season.tests plays days of dense random edits against the server. src/long_season.tests plays months of them, across both changes of clocks, and the server has to publish just when and what the plain model in src/model.tests would. src/canceling.tests cancels calls that have passed from one round to another, src/correcting.tests corrects reasons in any order, src/changing.tests, src/new_weekday.tests and src/reasons.tests change rounds, src/days.tests and src/day_back.tests move days and put them back, src/upgrading.tests has what the last release could leave in a week, src/phone.tests measures the screens at 390 px, and src/together.tests has the races, crashes and old screens.
 
 ## Where things are
 - share/ has what both sides use: rounds and their changes, visits, exceptions, notices, joined lines and Norwegian time.

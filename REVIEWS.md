@@ -39,3 +39,36 @@ These look deliberate, and README.md or NOTES.md names most of them. Each was tr
 - **The page:** typing left in one call's dialog, a day that changes under its open dialog, and both dialogs at 390 px. A 57-letter name with no space overflows its tile in the plan and its card in the review, which no real village would.
 
 Nothing was tried at a larger size than test/large_fjord.py has, and nor was an upgrade from an earlier release.
+
+## 9 January 2027, a second review, of aa093cc
+
+The code is as it was for the first review, whose three bugs aren't repeated here. The cases begin as they do there.
+
+### Bugs, worst first
+
+**1. Withdrawing an extra visit's move that was left unpublished cancels the visit itself.**
+- **Input:** Add an extra visit to Vik on Friday 5 March at 10:00, and publish. Move it to Wednesday 3 March at 10:00, for "Gale", and don't publish. On Wednesday at 10:30 the plan flags it: "That time passed before it was published, and the village is still waiting." Press that flag's "Withdraw", and publish.
+- **Right:** Vik keeps Friday's call, or else the withdrawal is refused. NOTES.md's rule 7 is "Withdrawing a move never costs a village its visit just because the skipper published late." It also says that such an exception "has no effect", and that a move "can't be withdrawn if the visit has no usual time to go back to."
+- **Seen:** The button asks nothing, and Friday's call leaves the plan with no flag. Vik's page and mail say "Canceled: Fri 5 Mar, 10:00–11:00", with no reason. Nobody had canceled it.
+- A moved day does the same. Publish an extra visit to Dal on 9 March at 14:00, move that day to 5 March at 10:00, and leave it unpublished until 16:00 on the 5th. Withdraw its three flags. Vik and Nes keep 9 March, but Dal's visit is canceled.
+
+**2. A canceled line takes its reason from an old cancellation of another visit.**
+- **Input:** Add an extra visit to Vik on 16 March at 10:00, when the round calls anyway. Cancel the extra one, for "Entered by mistake", and publish. Vik still has its call, and is told nothing. Then change the round so that it doesn't sail from the week of 8 March, for "Boat in the yard", and publish.
+- **Right:** One line, for every week from 9 March to 24 August, with "Boat in the yard". NOTES.md says that a canceled line shows the reason of whatever "then takes its call away", which is the break. The extra visit's cancellation was over before that.
+- **Seen:** The review has the right line, but also a correction that nobody made: "Vik's canceled visit on Tue 16 Mar, 10:00–11:00 gets the reason “Entered by mistake”." Vik's page then has the break "except 16 March", and 16 March by itself with "Entered by mistake". Editing the break's reason doesn't mend that line.
+- It also happens if a published extra visit is canceled because a new round has taken its time. If that cancellation has no reason, the line loses the break's and shows none.
+
+### For the owner to decide
+NOTES.md allows these, or doesn't rule them out. Each was tried, and could hurt someone.
+- **A second move that's left unpublished undoes the first.** Move Vik's 9 March to 12 March, for "Quay repairs", and publish. Move it again to 3 March, and let that time pass. The plan has it on 9 March, and withdrawing the flag moves Vik back there, though residents know the 12th.
+- **"Put it back as usual" cancels a visit whose usual day is closed.** Close 9 March, move Vik's visit to 11 March, publish, and put it back. The page says "The visit is back as usual in the draft", and publishing cancels Thursday's call.
+- **A village that's taken off a round comes back after a break.** Enter a break from the week of 21 June, and sailing again from 9 August. Then edit the round with no week chosen, and remove Nes. Nes still has calls from 10 August.
+- **A new rhythm can put off the start of a round that hasn't begun.** Add a weekly Tuesday round from 6 April, and edit it to every fourth week. It counts from this week, so its first call is on 27 April.
+- **A late move isn't flagged if its round has replaced another.** Delete the round, add the same one again, and move Vik's 2 March to 4 March. The review has one moved call. On 3 March, after the boat has called, nothing is flagged, and Vik gets Thursday as a second visit.
+
+### What else was tried, and held
+- **Upgrades.** The built servers of 4cdd8f2, e68c876 and b18eaa9 each saved 25 random timetables, which this one then opened. Villages' pages were the same, no exception went missing, and no upgrade brought a notice or blocked publishing. Nine from the two older releases brought corrected reasons for the skipper to read, which weren't checked one by one.
+- **1,200 random runs,** with two rounds, extra visits, closures, moved days and time passing after each publishing. No request failed unexpectedly. Each time that a village had lost was in its list once, no line contradicted its coming visits, and time alone never brought a notice or blocked publishing. These runs also showed bug 2 with a second round's canceled visit in place of the extra one. In one such run, a correction appeared with no edit.
+- **Size and age.** 400 residents each got their mail, though the server was killed while sending, and two got it twice. Five years of weekly edits and publishing left the right lines and no flags.
+- **Accounts:** inviting an address that has an account, and joining with one that's invited.
+- **The page:** an edit while the skipper's confirmation is open, two people editing one round, a round's form left open past Sunday's midnight, a village's page left open overnight, and long web addresses as reasons at 390 px.

@@ -1,9 +1,7 @@
 # Notes
 
 ## Open questions
-- **Can a day be moved once its first call has begun?** Each call is checked as a single move is, and one that has begun can't move. So the day is refused, and the calls that are left are moved one at a time. The same goes for putting a day back. The other choice is to move just those that are left.
-- **What if one of a moved day's calls is then moved, canceled or put back by itself?** That's the later decision, so the call has left the day's move, and "Put the day back" returns only the others.
-- **What if a round gets a new weekday or time while one of its days is moved?** "Put the day back" gives the times that the calls had before, as the ticket says, so they stay exceptions to the round. "Put it back as usual" gives a call the round's new time.
+There are none.
 
 ## Rules that always hold
 Who may see and do what:
@@ -51,6 +49,9 @@ The timetable:
 - Whoever may move a visit can move a whole day, to a date, which may be the same, and a time for its first call. A day's calls are those that start on it, extra and moved ones too, but not those that are canceled or that a closure has taken away. The others keep their distance from the first, in real minutes, and each keeps its stay.
 - Each of a day's calls is checked as a single move is, and a refusal names its village. Changing neither the date nor the time is refused. They become moved calls like any others, all with the day's reason, even a blank one, and one that's out of reach is saved and flagged.
 - Each call of a moved day offers "Put the day back", which returns them all to the times and reasons that they had just before. So a day that was moved twice goes back one move at a time. It's refused, and names the village, if a call has begun or its round has lost it, or if its earlier time has passed or is now in a closure.
+- A day can't be moved or put back once one of its calls has begun. The calls that are left are moved one at a time.
+- A call that's moved, canceled or put back by itself has left its day's move, and "Put the day back" returns only the others.
+- If a round gets a new weekday or time while one of its days is moved, "Put the day back" still gives the times that the calls had, so they stay exceptions. "Put it back as usual" gives a call the round's new time.
 - An exception stays with its visit when the round gets a new weekday or time, and withdrawing it gives the visit those. If the round no longer calls there that week, or a closure covers its new time, it's flagged and nothing can be published until the librarian settles it.
 - An exception whose time passes before it's published has no effect, and is flagged until it's withdrawn. It only stops publishing if its visit is still to be made. That visit then stays in the plan, where it can be moved or canceled.
 - If a visit's usual time has passed, or passes unpublished, while its published call is still to come, it's flagged and stops publishing. That's so whether its round got a new weekday or time, or its move was withdrawn to put it back, or both. The visit stays in the plan at the time that residents know, until the librarian cancels it or moves it, even to that same time. The flag goes if the published call begins first, or if its round gives it a time that week that's still to come, as when the change is undone. No other edit of the round settles it.

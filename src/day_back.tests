@@ -16,7 +16,7 @@ fn gale() -> Fjord {
   f
 }
 
-fn check_nothing_to_read(f: Fjord) {
+pub fn check_nothing_to_read(f: Fjord) {
   read = f.sverre.send(Server.review.of_draft())
   expect read.news.all(it => it.notices.is_empty())
   expect read.other_edits.is_empty() and read.corrected.is_empty()

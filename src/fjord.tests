@@ -3,7 +3,7 @@ import calls { Edit, Seen }
 import time { Date, TimeOfDay }
 import server/scenarios { anonymous, checkpoint, move_clock, TestClient }
 import ../share/exception
-import ../share/exception { MovedDay, Reason, Standing, Verdict }
+import ../share/exception { Fate, MovedDay, Reason, Standing, Verdict }
 import ../share/notice { Change }
 import ../share/oslo
 import ../share/round { ClockTime, ListedRound, Round, RoundChange, Stop, Stops, Weekday }
@@ -16,6 +16,7 @@ import ./exceptions
 import ./exceptions { NewTime }
 import ./people { invited }
 import ./plan
+import ./problems
 import ./publishing
 import ./publishing { Proposal }
 import ./rounds
@@ -63,6 +64,8 @@ pub fn Fjord.add_tuesdays(self) -> Text {
 pub fn Fjord.edit_round(self, id: Str, round: Round) {
   _ = @liv.send(Server.rounds.update(id, Edit.of(@liv.send(Server.rounds.one(id)), round)))
 }
+
+pub fn Fjord.remove_round(self, id: Str) { @liv.send(Server.rounds.remove(Seen.of(@listed(id)))) }
 
 pub fn Fjord.round_id(self) -> Text { copy @liv.send(Server.rounds.pattern()).rounds[0].id }
 
@@ -137,6 +140,11 @@ pub fn Fjord.put_day_back(self, village_id: Str, day: Int) {
 }
 
 pub fn Fjord.verdicts(self) -> List<Verdict> { @liv.send(Server.plan.week(none)).verdicts }
+
+// Why each flagged exception is in the crew's list of problems.
+pub fn Fjord.flags(self) -> List<Fate> {
+  @liv.send(Server.problems.list()).exceptions.map(flagged => flagged.verdict.fate)
+}
 
 pub fn Fjord.withdraw_last(self) {
   @liv.send(Server.exceptions.withdraw(Seen.of(@verdicts().last() else panic("there's none"))))

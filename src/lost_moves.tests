@@ -1,0 +1,85 @@
+// Moves whose rounds are stopped or deleted, seen after their usual days have passed.
+import calls { Seen }
+import server/scenarios
+import ./day_back { check_nothing_to_read }
+import ./days { calls_on, in_the_gale, moves_at }
+import ./exceptions
+import ./fjord { coming_at, Fjord, on, pause_from, published_fjord, skip_to, weekly }
+import ./main { play }
+import ./rounds
+
+fn put_off_to_the_12th(day: Int) -> Fjord {
+  f = published_fjord()
+  f.move_day(day, 12, "10:00", "Gale")
+  f.publish()
+  f
+}
+
+fn in_the_yard() -> Fjord {
+  f = put_off_to_the_12th(9)
+  f.add_change(pause_from(8, "Boat in the yard"))
+  skip_to(10, "09:00")
+  f
+}
+
+test "a move that its round has lost stops publishing after its usual day too" with scenarios {
+  how = each("stopped before", "stopped after", "deleted after")
+  play(() => {
+    f = put_off_to_the_12th(9)
+    if how == "stopped before" { f.add_change(pause_from(8, "Boat in the yard")) }
+    skip_to(10, "09:00")
+    if how == "stopped after" { f.add_change(pause_from(8, "Boat in the yard")) }
+    if how == "deleted after" { f.remove_round(f.round_id()) }
+    expect f.flags() == [:stranded, :stranded]
+    expect f.publish() fails e and e.message.contains("has problems")
+  })
+}
+
+test "a break that begins after a visit's usual week leaves its move alone" with scenarios {
+  play(() => {
+    f = put_off_to_the_12th(2)
+    f.add_change(pause_from(8, "Boat in the yard"))
+    expect f.flags().is_empty()
+    skip_to(10, "09:00")
+    expect f.flags().is_empty() and calls_on(f, 12) == in_the_gale
+    f.publish()
+  })
+}
+
+test "a lost move is kept as an extra visit, or withdrawn with the break's reason" with scenarios {
+  play(() => {
+    f = in_the_yard()
+    f.withdraw_last()
+    f.liv.send(Server.exceptions.keep_as_extra(Seen.of(f.verdicts()[0])))
+    f.publish()
+    expect coming_at(f.vik) == ["Fri 12 Mar, 10:00–11:00"] and coming_at(f.nes).is_empty()
+    expect moves_at(f.nes)[0]
+      == "Tue 9 Mar, 12:00–13:00 and Fri 12 Mar, 12:00–13:00 → canceled Boat in the yard"
+  })
+}
+
+test "withdrawing the break gives the moves their round back" with scenarios {
+  play(() => {
+    f = in_the_yard()
+    f.withdraw_change(8)
+    expect f.flags().is_empty() and calls_on(f, 12) == in_the_gale
+    check_nothing_to_read(f)
+  })
+}
+
+test "a deleted round's move that was never published stays flagged in later weeks" with scenarios {
+  play(() => {
+    f = published_fjord()
+    id = f.liv.send(Server.rounds.add(weekly(:thursday, [(f.nes, "10:00")])))
+    f.move(f.nes, 4, on(19, "10:00"))
+    f.remove_round(id)
+    for day in [5, 8] {
+      skip_to(day, "09:00")
+      expect f.flags() == [:stranded]
+      expect f.publish() fails e and e.message.contains("has problems")
+    }
+
+    f.withdraw_last()
+    check_nothing_to_read(f)
+  })
+}

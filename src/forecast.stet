@@ -125,6 +125,16 @@ pub fn of(facts: Facts) -> Forecast {
     }
   }
 
+  // A visit that its round has lost gets no call, unless that's flagged.
+  claim if not result.has_problems() {
+    every call in result.calls {
+      call.visit.is_extra or result.usual.has(call) or any listed in facts.rounds {
+        listed.id == call.visit.series_id
+          and listed.has_visit(call.visit.village_id, call.usual_date())
+      }
+    }
+  }
+
   // Nobody is sent out during a closure, unless that's flagged.
   claim if not result.has_problems() {
     every call in result.calls { not facts.is_closed(call.slot) }

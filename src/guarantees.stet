@@ -26,6 +26,7 @@ pub spec fn hold(before: Published, after: Published, draft: Draft, now: Moment)
     and is_next_edition(before, after, draft, now)
     and follows_exceptions(after, draft, now)
     and follows_rounds(after, draft, now)
+    and has_no_lost_visit(after, draft, now)
     and gives_no_second_visit(before, after, draft, now)
     and keeps_visits(before, after, draft, now)
 }
@@ -236,6 +237,24 @@ pub spec fn is_made_or_excused(
     }
 }
 
+// No village is promised a visit by a round that's deleted, or doesn't call there in the visit's
+// usual week, however long ago that was.
+pub spec fn has_no_lost_visit(published: Published, draft: Draft, now: Moment) -> Bool {
+  opaque
+
+  every starts: Moment {
+    if starts > now and published.call_at(starts) is some(call) {
+      call.visit.is_extra or is_usual(draft, call) or round_calls_that_week(draft, call)
+    }
+  }
+}
+
+pub spec fn round_calls_that_week(draft: Draft, call: Call) -> Bool {
+  Visit { series_id, village_id, .. } = call.visit
+  draft.rounds.row(series_id) is some(saved)
+    and saved.listed(series_id).has_visit(village_id, call.usual_date())
+}
+
 // Once a round's visit to a village has been published or given an exception, the round brings the
 // village no other that week.
 pub spec fn gives_no_second_visit(
@@ -276,10 +295,7 @@ pub spec fn keeps_visits(before: Published, after: Published, draft: Draft, now:
 
 // Whether its round calls there that week, or did when its usual time passed.
 pub spec fn is_in_its_round(draft: Draft, call: Call) -> Bool {
-  Visit { series_id, village_id, .. } = call.visit
-  draft.overdue.any(saved => saved.visit == call.visit)
-    or (draft.rounds.row(series_id) is some(saved)
-      and saved.listed(series_id).has_visit(village_id, call.usual_date()))
+  draft.overdue.any(saved => saved.visit == call.visit) or round_calls_that_week(draft, call)
 }
 
 pub spec fn is_kept_as_usual(

@@ -147,9 +147,8 @@ pub fn Model.coming(self, now: Moment) -> List<Call>? {
     if made.any(it => it.visit == visit) { continue }
     is_still_to_be_made = (usual + @published).any(it => it.visit == visit and it.slot.starts > now)
     usual_date = @usual_dates.get(visit) else visit.known_as
-    has_lost_its_round = not visit.is_extra
-      and max(day_of(usual_date), @changed_day(visit) else -100) >= day_at(now)
-      and not @has_visit(visit, usual_date)
+    has_lost_its_round = not visit.is_extra and not @has_visit(visit, usual_date)
+    is_its_day_to_come = max(day_of(usual_date), @changed_day(visit) else -100) >= day_at(now)
 
     match exception {
       :move(_, slot) | :extra(_, slot) if slot.starts <= now => if is_still_to_be_made {
@@ -159,7 +158,7 @@ pub fn Model.coming(self, now: Moment) -> List<Call>? {
         if has_lost_its_round or @is_closed(slot) { return none }
         calls.push(Call { visit, slot, shifted_to: usual_date })
       }
-      else => if has_lost_its_round { return none }
+      else => if has_lost_its_round and is_its_day_to_come { return none }
     }
   }
 

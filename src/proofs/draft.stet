@@ -14,6 +14,7 @@ pub proof fn draft_is_followed(
   require after.latest()?.through == facts.through
   claim follows_exceptions(after, draft, facts.now) and follows_rounds(after, draft, facts.now)
   claim gives_no_second_visit(before, after, draft, facts.now)
+  claim has_no_lost_visit(after, draft, facts.now)
 
   prove every visit: Visit {
     was_made(after, visit, facts.now)

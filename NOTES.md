@@ -25,6 +25,7 @@ The timetable:
 11. A joined line names exactly the calls that it replaces: no date more, and none fewer.
 12. Moving a day, or putting it back, changes nothing if it's refused.
 13. Neither changes a call that wasn't on that day.
+14. A moved visit that its round has lost is never published until the librarian settles it.
 
 ## Other rules
 - All times are Norwegian, wherever the reader is. Sailing time is real time, so the night when the clocks go forward is an hour shorter.
@@ -53,6 +54,7 @@ The timetable:
 - A call that's moved, canceled or put back by itself has left its day's move, and "Put the day back" returns only the others.
 - If a round gets a new weekday or time while one of its days is moved, "Put the day back" still gives the times that the calls had, so they stay exceptions. "Put it back as usual" gives a call the round's new time.
 - An exception stays with its visit when the round gets a new weekday or time, and withdrawing it gives the visit those. If the round no longer calls there that week, or a closure covers its new time, it's flagged and nothing can be published until the librarian settles it.
+- A move whose new time is still to come is flagged whenever its round is deleted, or doesn't call at that village in the visit's usual week, even after that week has passed. The librarian keeps it as an extra visit, withdraws it, or gives the round the visit back. A break that begins after that week leaves the move alone. A cancellation that its round has lost is only flagged until its usual day is over.
 - An exception whose time passes before it's published has no effect, and is flagged until it's withdrawn. It only stops publishing if its visit is still to be made. That visit then stays in the plan, where it can be moved or canceled.
 - If a visit's usual time has passed, or passes unpublished, while its published call is still to come, it's flagged and stops publishing. That's so whether its round got a new weekday or time, or its move was withdrawn to put it back, or both. The visit stays in the plan at the time that residents know, until the librarian cancels it or moves it, even to that same time. The flag goes if the published call begins first, or if its round gives it a time that week that's still to come, as when the change is undone. No other edit of the round settles it.
 - If a round stops calling at a village in some week, before that visit is flagged, the visit is canceled with a notice but no flag.

@@ -26,7 +26,7 @@ pub fn Setting.new(
 ) -> Setting {
   from published, rounds
 
-  claim result.now == now and result.published == published
+  claim result.now == now and result.published == published and result.rounds == rounds
   claim every call in published {
     if call.slot.starts <= now {
       result.begun.has(call.visit)
@@ -131,7 +131,7 @@ pub fn fate(entry: Entry, setting: Setting) -> Fate {
 
 fn Setting.fate_of_cancel(self, visit: Visit, usual_date: Date, stands_for: Call?) -> Fate {
   if @has_begun(visit) { return :too_late }
-  if @is_stranded(visit, usual_date) { return :stranded }
+  if @has_lost_before_its_day(visit, usual_date) { return :stranded }
   if @awaited.has(visit) { return :in_effect }
   call = stands_for else return :over
   if not @published.has(call) { return :over }
@@ -145,8 +145,9 @@ fn Setting.fate_of_new_time(self, visit: Visit, usual_date: Date, slot: Slot) ->
 
   has_passed = slot.starts <= @now
   if has_passed and not @awaited.has(visit) { return :too_late }
-  if @is_stranded(visit, usual_date) { return :stranded }
+  if @has_lost_before_its_day(visit, usual_date) { return :stranded }
   if has_passed { return :missed }
+  if @has_lost(visit, usual_date) { return :stranded }
   if closure_during(@closures, slot) is none { :in_effect } else { :closed }
 }
 
@@ -159,9 +160,17 @@ fn Setting.fate_of_closure(self, first: Date, last: Date, made_at: Moment) -> Fa
 
 pub fn Setting.has_begun(self, visit: Visit) -> Bool { @begun.has(visit) }
 
-// Editing a round says nothing about days that have passed, so a visit that was put off from one of
-// those keeps its new time.
-fn Setting.is_stranded(self, visit: Visit, usual_date: Date) -> Bool {
+// Whether the visit's round is deleted, or doesn't call there that week, even if that has passed.
+fn Setting.has_lost(self, visit: Visit, usual_date: Date) -> Bool {
+  not visit.is_extra
+    and not @rounds.any(
+      it => it.id == visit.series_id and it.has_visit(visit.village_id, usual_date)
+    )
+}
+
+// An exception that sends the boat nowhere only needs its round until the visit's usual day is
+// over.
+fn Setting.has_lost_before_its_day(self, visit: Visit, usual_date: Date) -> Bool {
   today = oslo.date(@now)
   if visit.is_extra or @usual.has(visit) or usual_date < today.monday() { return false }
   listed = @rounds.first_where(it => it.id == visit.series_id) else return usual_date >= today

@@ -90,18 +90,25 @@ test "a visit that has been made, or was canceled, isn't made on a later weekday
   expect timetable(on_weekday(facts, :thursday)) == "vik 11 10:00, nes 11 12:00"
 }
 
-test "an exception is flagged if its round loses the visit before its new weekday" {
-  (today, fate) = each((4, Fate.stranded), (5, Fate.in_effect))
-  facts = on_weekday(given(two_weeks(), [:move(vik(2), slot(6))]), :thursday)
+test "a lost visit's cancellation is flagged until its new weekday, and its move after that too" {
+  move = Exception.move(vik(2), slot(6))
+  (exception, today, fate) = each(
+    (move, 4, Fate.stranded),
+    (move, 5, Fate.stranded),
+    (Exception.cancel(vik(2)), 4, Fate.stranded),
+    (Exception.cancel(vik(2)), 5, Fate.over),
+  )
+
+  facts = on_weekday(given(two_weeks(), [exception]), :thursday)
   var ended = later(facts, at(today, "09:00"))
   ended.rounds[0].round.starts_on = march(8)
   expect fates_in(ended) == [fate]
 }
 
-test "a visit that was put off keeps its new time, even if its round is then deleted" {
+test "a visit that was put off is flagged if its round is deleted after its usual day" {
   var facts = later(given(two_weeks(), [:move(vik(2), slot(5))]), at(3, "10:00"))
   facts.rounds.clear()
-  expect timetable(facts) == "vik 5 15:00" and fates_in(facts) == [:in_effect]
+  expect timetable(facts) == "" and fates_in(facts) == [:stranded]
 }
 
 test "a published exception is over once its time has passed" {

@@ -118,6 +118,10 @@ pub fn Fjord.cancel(self, village_id: Str, day: Int, reason: Reason = "") {
   @liv.send(Server.exceptions.cancel(Seen.of(@standing(village_id, day)), reason))
 }
 
+pub fn Fjord.close(self, day: Int) {
+  @liv.send(Server.exceptions.close(march(day), march(day), "Repairs"))
+}
+
 pub fn Fjord.day(self, day: Int) -> DayCalls {
   shown = copy @liv.send(Server.plan.week(march(day))).days[march(day).weekday() - 1]
   DayCalls { date: shown.date, standings: shown.calls.map(it => copy it.standing) }
@@ -146,9 +150,11 @@ pub fn Fjord.flags(self) -> List<Fate> {
   @liv.send(Server.problems.list()).exceptions.map(flagged => flagged.verdict.fate)
 }
 
-pub fn Fjord.withdraw_last(self) {
-  @liv.send(Server.exceptions.withdraw(Seen.of(@verdicts().last() else panic("there's none"))))
+pub fn Fjord.withdraw(self, verdict: Verdict) {
+  @liv.send(Server.exceptions.withdraw(Seen.of(verdict)))
 }
+
+pub fn Fjord.withdraw_last(self) { @withdraw(@verdicts().last() else panic("there's none")) }
 
 pub fn on(day: Int, arrives: Str, reason: Reason = "") -> NewTime {
   NewTime { date: march(day), arrives: clock(arrives), stay: 60, reason }

@@ -1,10 +1,14 @@
 // Withdrawing a move whose time passed before it was published.
 import test_tabs
 import server/scenarios
+import ../share/exception { Standing }
+import ../share/round { RoundChange }
+import ../share/visit
+import ../share/visit { Call }
 import ./day_back { check_nothing_to_read }
 import ./days { as_usual, calls_on }
 import ./exceptions
-import ./fjord { Fjord, march, on, published_fjord, skip_to }
+import ./fjord { clock, Fjord, march, on, published_fjord, skip_to, weekly }
 import ./main { play }
 
 // Vik's extra visit is published for Friday the 5th, and has missed its move to Wednesday.
@@ -74,5 +78,95 @@ test "a closure that has since covered the published time then flags the visit" 
     f.withdraw(f.verdicts()[0])
     expect f.flags() == [:closed] and calls_on(f, day).size == 1
     expect f.publish() fails e and e.message.contains("has problems")
+  })
+}
+
+// ## Any history
+
+type Known = as_usual | put_back | extra | moved | moved_with_its_day | only_a_note
+
+type Since = nothing | moved_on | moved_and_back | canceled | withdrawn | new_time | missed_before
+
+// Publishes a visit to Vik in the week of the 8th, and returns its day.
+fn publish_as(f: Fjord, known: Known) -> Int {
+  match known {
+    :as_usual => return 9
+    :extra => f.liv.send(Server.exceptions.add_visit(f.vik, on(12, "10:00", "Author visit")))
+    :moved_with_its_day => f.move_day(9, 12, "10:00")
+    else => f.move(f.vik, 9, on(12, "10:00", "Quay repairs"))
+  }
+
+  if known is :only_a_note | :put_back { f.move(f.vik, 12, on(9, "10:00", "Other quay")) }
+  f.publish()
+  if known is :put_back {
+    f.withdraw_last()
+    f.publish()
+  }
+
+  if known is :only_a_note | :put_back { 9 } else { 12 }
+}
+
+fn withdraw_for_vik(f: Fjord) {
+  f.withdraw(
+    f.verdicts().first_where(it => it.entry.exception.visit()?.village_id == f.vik) else return
+  )
+}
+
+// Edits the draft, and returns the day on which the plan then shows the visit.
+fn edit_since(f: Fjord, day: Int, since: Since) -> Int {
+  match since {
+    :nothing => {}
+    :moved_on | :moved_and_back => f.move(f.vik, day, on(13, "10:00", "Funeral"))
+    :canceled => f.cancel(f.vik, day, "No crew")
+    :withdrawn => withdraw_for_vik(f)
+    :new_time => f.add_change(RoundChange {
+      week: march(8),
+      trip: weekly(:tuesday, [(f.vik, "08:00"), (f.nes, "12:00")]).trip(),
+    })
+    :missed_before => {
+      f.move(f.vik, day, on(1, "15:00", "Fog"))
+      skip_to(1, "16:00")
+      withdraw_for_vik(f)
+    }
+  }
+
+  if since is :moved_and_back { f.move(f.vik, 13, on(day, "10:00")) }
+  match since {
+    :moved_on => 13
+    :withdrawn => 9
+    else => day
+  }
+}
+
+test "a late move falls back on a published move or extra visit, and otherwise on the round"
+    with scenarios {
+  set_time_limit(5m)
+  (known, since, is_whole_day) = (each(Known.all), each(Since.all), each(false, true))
+
+  // These leave no call to move.
+  if (known is :extra and since is :withdrawn) or (is_whole_day and since is :canceled) { return }
+  play(() => {
+    f = published_fjord()
+    day = publish_as(f, known)
+    published = f.standing(f.vik, day).call
+    drafted = edit_since(f, day, since)
+    if is_whole_day {
+      f.move_day(drafted, 3, "10:00", "Gale")
+    } else {
+      f.move(f.vik, drafted, on(3, "10:00", "Gale"))
+    }
+
+    skip_to(3, "15:00")
+    follows_round = known is :as_usual | :put_back
+    expected = if follows_round and since is :new_time {
+      Call { ..published, slot: visit.slot_on(march(9), clock("08:00"), 60) }
+    } else {
+      published
+    }
+
+    expect f.flags()[0] is :missed and f.standing(f.vik, day).call == expected
+    withdraw_for_vik(f)
+    Standing { call, is_off, exception_id } = f.standing(f.vik, day)
+    expect call == expected and not is_off and (exception_id is none) == follows_round
   })
 }

@@ -26,6 +26,7 @@ The timetable:
 12. Moving a day, or putting it back, changes nothing if it's refused.
 13. Neither changes a call that wasn't on that day.
 14. A moved visit that its round has lost is never published until the librarian settles it.
+15. Withdrawing a move that missed its time never takes away a published extra visit, or undoes a published move, unless the round has lost that visit.
 
 ## Other rules
 - All times are Norwegian, wherever the reader is. Sailing time is real time, so the night when the clocks go forward is an hour shorter.
@@ -56,6 +57,7 @@ The timetable:
 - An exception stays with its visit when the round gets a new weekday or time, and withdrawing it gives the visit those. If the round no longer calls there that week, or a closure covers its new time, it's flagged and nothing can be published until the librarian settles it.
 - A move whose new time is still to come is flagged whenever its round is deleted, or doesn't call at that village in the visit's usual week, even after that week has passed. The librarian keeps it as an extra visit, withdraws it, or gives the round the visit back. A break that begins after that week leaves the move alone. A cancellation that its round has lost is only flagged until its usual day is over.
 - An exception whose time passes before it's published has no effect, and is flagged until it's withdrawn. It only stops publishing if its visit is still to be made. That visit then stays in the plan, where it can be moved or canceled.
+- If a visit is published as moved or extra, and a later move misses its time, it stays at its published time and reason, both while that's flagged and once it's withdrawn. The withdrawal lists it as a new exception, which is no part of a day's move, and is flagged if a closure covers it. Withdrawing an extra visit in any other state removes it.
 - If a visit's usual time has passed, or passes unpublished, while its published call is still to come, it's flagged and stops publishing. That's so whether its round got a new weekday or time, or its move was withdrawn to put it back, or both. The visit stays in the plan at the time that residents know, until the librarian cancels it or moves it, even to that same time. The flag goes if the published call begins first, or if its round gives it a time that week that's still to come, as when the change is undone. No other edit of the round settles it.
 - If a round stops calling at a village in some week, before that visit is flagged, the visit is canceled with a notice but no flag.
 - A visit can take over a published call, as when one round replaces another, or a move is kept as an extra visit. Canceling the visit then gives the village its reason for that call, and is flagged if the boat makes the call anyway.

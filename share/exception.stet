@@ -78,7 +78,11 @@ pub table Fate | is_flagged: Bool | stops_publishing: Bool {
 // The crew's list of problems goes by `is_flagged`, so it has every exception that isn't working.
 claim every fate: Fate { fate.is_flagged == (fate is not (:in_effect | :over)) }
 
-pub data Verdict { entry: Entry, fate: Fate }
+// What a visit is left with if its exception is withdrawn, where that isn't its usual call.
+// - published: the move has missed its time, so the visit keeps the call that residents know.
+pub type Fallback = published(Call)
+
+pub data Verdict { entry: Entry, fate: Fate, fallback: Fallback? = none }
 
 // The call that a flagged move was meant to make, if it could still be made as an extra visit.
 pub fn Verdict.orphaned_call(self, now: Moment) -> (Visit, Slot)? {

@@ -201,7 +201,8 @@ fn step_back(db: State, planned: Forecast, entry: Entry, now: Moment) -> Step {
   // An exception that had missed its time wasn't why the call was there, so it isn't brought back.
   replaced = if replaced_id is some(id) { db.draft.exceptions.get(id) } else { none }
   had_exception = replaced?.exception.slot() == was
-  if not had_exception and planned.usual.any(call => call.visit == which and call.slot == was) {
+  was_usual = note.is_empty() and planned.usual.any(it => it.visit == which and it.slot == was)
+  if was_usual and not had_exception {
     return Step { call: standing.call, old_id: entry.id, slot: none }
   }
 

@@ -8,7 +8,7 @@ import ../share/village { ListedVillage, Village }
 import ../share/visit { Call, Slot, Visit }
 import ./forecast
 import ./forecast { Facts, Forecast }
-import ./published { Published }
+import ./published { Edition, Published }
 import ./tables { has_rows_of }
 
 // A row wraps what the page sends, so that a caller can't set a field that's added to it later.
@@ -235,6 +235,21 @@ pub fn Draft.has_put_back(self, call: Call, since: Moment) -> Bool {
   })
 }
 
+// The exceptions that stood when the edition was published, and no longer do.
+fn Draft.undone_since(self, edition: Edition) -> List<Exception> {
+  var undone = List<Exception>()
+  for row in @exceptions.all() {
+    saved = row.value()
+    if saved.revision < edition.draft_revision
+        and saved.withdrawn is some(stamp)
+        and stamp.at >= edition.at {
+      undone.push(saved.exception)
+    }
+  }
+
+  undone
+}
+
 // Whether the facts have just its rounds, and the exceptions that stand.
 pub spec fn Draft.is_listed_by(self, facts: Facts) -> Bool {
   (every listed in facts.rounds { @rounds.row(listed.id)?.listed(listed.id) == listed })
@@ -256,11 +271,13 @@ pub fn Draft.facts(self, published: Published, now: Moment) -> Facts {
     @sailing_times.row((crossing.from, crossing.to)) == crossing.minutes
   }
 
-  published_at = published.latest()?.at else now
+  latest = published.latest()
+  published_at = latest?.at else now
   Facts {
     rounds: @listed_rounds(),
     crossings: @crossings(),
     exceptions: @entries(),
+    undone: latest.map(edition => @undone_since(edition)) else [],
     was_overdue: @overdue.map(saved => copy saved.visit),
     published: published.all_calls(),
     now,

@@ -87,7 +87,13 @@ export mutation withdraw(user: User, edit db: State, edit tx: Tx, seen: Seen<Ver
     fail calls.invalid(reason)
   }
 
-  db.draft.withdraw(verdict.entry.id, Stamp { by: tx.user_id, at: tx.now })
+  // The exception behind a published call has been replaced, so keeping the call takes a new one.
+  if verdict.fallback is some(:published(known)) {
+    kept = moved(known.visit, known.slot)
+    record(edit db, edit tx, verdict.entry.id, kept, known.note, shifted_to: known.shifted_to)
+  } else {
+    db.draft.withdraw(verdict.entry.id, Stamp { by: tx.user_id, at: tx.now })
+  }
 }
 
 // For a move that has lost its visit, when the boat should still call at the new time.

@@ -1,6 +1,6 @@
 // Expands the draft into dated calls: what the timetable would be if it were published now.
 import time { Date }
-import ../share/exception { Entry, Standing, Verdict }
+import ../share/exception { Entry, Exception, Fallback, Fate, Standing, Verdict }
 import ../share/oslo
 import ../share/reach
 import ../share/reach { BadLeg }
@@ -23,6 +23,7 @@ pub data Facts {
   rounds: List<ListedRound>,
   crossings: List<Crossing>,
   exceptions: List<Entry> = [],   // at most one for each visit
+  undone: List<Exception> = [],   // published, and withdrawn or replaced since
   was_overdue: List<Visit> = [],  // when a round was last edited
   published: List<Call> = [],     // past ones too, in order
   now: Moment,
@@ -217,7 +218,7 @@ pub fn of(facts: Facts) -> Forecast {
   prove every call in usual { facts.is_on_the_map(call.visit.village_id) }
   prove every call in usual { facts.is_no_second(call.visit) }
   setting = Setting(facts.now, usual, facts.published, facts.rounds, facts.exceptions)
-  verdicts = facts.exceptions.map(entry => Verdict { entry, fate: fates.fate(entry, setting) })
+  verdicts = facts.exceptions.map(entry => judge(entry, facts, setting))
   applied = to_apply(verdicts)
 
   // If a round gets a later time in the week that it sailed, its visits aren't made again.
@@ -227,12 +228,13 @@ pub fn of(facts: Facts) -> Forecast {
   }
 
   overdue = overdue_calls(facts, setting, coming)
-  waiting = left_waiting(facts.published, verdicts, coming) + overdue
+  regular = without_kept(coming, verdicts)
+  waiting = left_waiting(facts.published, verdicts, regular) + overdue
   prove every call in waiting { facts.is_open(call) }
   prove waiting.is_empty()
     or not overdue.is_empty()
     or verdicts.any(verdict => verdict.fate.stops_publishing)
-  calls = apply(applied, coming, waiting)
+  calls = apply(applied, regular, waiting)
   prove every entry in applied { facts.exceptions.has(entry) }
   prove every call in calls { usual.has(call) or facts.knows(call.visit) }
   prove every entry in applied {
@@ -240,7 +242,7 @@ pub fn of(facts: Facts) -> Forecast {
   }
 
   prove every call in coming { call.slot.starts > facts.now }
-  called_off = off_calls(applied, coming, setting)
+  called_off = off_calls(applied, regular, setting)
   prove every visit, _ in setting.awaited { facts.is_on_the_map(visit.village_id) }
   prove every known in facts.published {
     if facts.is_open(known) {
@@ -265,7 +267,7 @@ pub fn of(facts: Facts) -> Forecast {
   prove every verdict in verdicts {
     every known in facts.published {
       if verdict.entry.exception.visit() == known.visit and verdict.fate is :missed {
-        waiting.has(known) or coming.any(call => call.visit == known.visit)
+        waiting.has(known) or regular.any(call => call.visit == known.visit)
       }
     }
   }
@@ -275,7 +277,7 @@ pub fn of(facts: Facts) -> Forecast {
       or called_off.any(call => call.visit == known.visit)
   }
 
-  prove every wanted in coming {
+  prove every wanted in regular {
     calls.any(call => call.visit == wanted.visit)
       or called_off.any(call => call.visit == wanted.visit)
   }
@@ -376,6 +378,30 @@ pub spec fn Facts.is_done(self, entry: Entry, usual: [Call]) -> Bool {
   }
 }
 
+fn judge(entry: Entry, facts: Facts, setting: Setting) -> Verdict {
+  fate = fates.fate(entry, setting)
+  Verdict { entry, fate, fallback: fallback(entry, fate, facts) }
+}
+
+// A move that has missed its time has no effect, so it mustn't undo one that's published.
+fn fallback(entry: Entry, fate: Fate, facts: Facts) -> Fallback? {
+  if fate is not :missed { return none }
+  :published(try facts.published.first_where(known => {
+    known.visit == entry.exception.visit() and facts.was_one_time(known)
+  }))
+}
+
+// Whether a published call is an extra visit, or was moved there.
+pub fn Facts.was_one_time(self, known: Call) -> Bool {
+  known.visit.is_extra or @undone.has(:move(known.visit, known.slot))
+}
+
+// Leaves out the visits that keep their published calls.
+fn without_kept(usual: [Call], verdicts: [Verdict]) -> List<Call> {
+  keeping = verdicts.filter(verdict => verdict.fallback is some(:published(_)))
+  usual.filter(call => not keeping.any(verdict => verdict.entry.exception.visit() == call.visit))
+}
+
 // A call that's caught in a closure stays in view, so that the librarian can move it.
 fn to_apply(verdicts: [Verdict]) -> List<Entry> {
   claim every verdict in verdicts {
@@ -389,8 +415,8 @@ fn to_apply(verdicts: [Verdict]) -> List<Entry> {
   verdicts.filter(it => it.fate is :in_effect | :closed).map(it => copy it.entry)
 }
 
-// A visit that has missed its new time falls back on its usual one. If it has none, it stays in
-// view at the time that residents know, so that the librarian can move or cancel it.
+// A visit that has missed its new time falls back on its call in `usual`. If it has none there, it
+// stays in view at the time that residents know, so that the librarian can move or cancel it.
 fn left_waiting(published: [Call], verdicts: [Verdict], usual: [Call]) -> List<Call> {
   claim every call in result {
     published.has(call)

@@ -8,7 +8,7 @@ import ../share/visit { Call }
 import ./day_back { check_nothing_to_read }
 import ./days { as_usual, calls_on }
 import ./exceptions
-import ./fjord { clock, Fjord, march, on, published_fjord, skip_to, weekly }
+import ./fjord { clock, Fjord, march, on, pause_from, published_fjord, skip_to, weekly }
 import ./main { play }
 
 // Vik's extra visit is published for Friday the 5th, and has missed its move to Wednesday.
@@ -66,6 +66,42 @@ test "a late second move leaves the published one, both flagged and withdrawn" w
     expect f.flags() == [:missed] and calls_on(f, 12) == ["Vik 10:00–11:00 Quay repairs"]
     f.withdraw_last()
     expect f.flags().is_empty() and calls_on(f, 12) == ["Vik 10:00–11:00 Quay repairs"]
+    check_nothing_to_read(f)
+  })
+}
+
+test "the visit's dialog doesn't offer a usual time that withdrawing wouldn't give"
+    with scenarios, test_tabs {
+  play(() => {
+    f = late_second_move()
+    tab = f.liv.open_tab("/plan?week=2027-03-08")
+    tab.click("Change Vik, Fri 12 Mar, 10:00–11:00")
+    expect not tab.screen().contains("as usual")
+    tab.click("Withdraw the late move")
+    expect tab.is_visible("The late move is withdrawn from the draft.")
+    expect f.flags().is_empty() and calls_on(f, 12) == ["Vik 10:00–11:00 Quay repairs"]
+  })
+}
+
+test "a late move's withdrawal doesn't keep a visit that its round has lost" with scenarios {
+  play(() => {
+    f = late_second_move()
+    f.add_change(pause_from(8))
+    expect f.flags() == [:stranded]
+    f.withdraw_last()
+    expect f.verdicts().is_empty() and calls_on(f, 12).is_empty()
+  })
+}
+
+test "a day that's moved and put back gives a flagged visit its published reason again"
+    with scenarios {
+  play(() => {
+    f = published_fjord()
+    f.move(f.vik, publish_as(f, :only_a_note), on(3, "10:00", "Gale"))
+    skip_to(3, "10:30")
+    f.move_day(9, 11, "10:00")
+    f.put_day_back(f.vik, 11)
+    expect calls_on(f, 9) == ["Vik 10:00–11:00 Other quay", "Nes 12:00–13:00"]
     check_nothing_to_read(f)
   })
 }

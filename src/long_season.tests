@@ -28,7 +28,7 @@ import ./rounds
 import ./timetable
 
 // What a visit had before its day was moved. The moves are numbered.
-data Earlier { move: Int, slot: Slot, exception: Exception? }
+data Earlier { move: Int, slot: Slot, note: Text, exception: Exception? }
 
 type Season {
   fjord: Fjord,
@@ -312,9 +312,7 @@ fn Season.withdraw(edit self, verdict: Verdict) {
     _ = @earlier.swap_remove(model.by_week(visit))
   }
 
-  _ = @model.exceptions.remove(
-    logged.find_where(it => it.entry == verdict.entry) else panic("unlisted")
-  )
+  @model.withdraw(logged.find_where(it => it.entry == verdict.entry) else panic("unlisted"), now())
 }
 
 // Settles the first thing that stops publishing. The plan has to show one.
@@ -418,7 +416,13 @@ fn Season.move_a_day(edit self) {
     had = @model.exceptions.first_where(it => it == new_time(visit, standing.call.slot))
     var earlier = List<Earlier>()
     if had is not none and @earlier.get(visit) is some(moves) { earlier += moves }
-    earlier.push(Earlier { move: @days_moved, slot: standing.call.slot, exception: had })
+    earlier.push(Earlier {
+      move: @days_moved,
+      slot: standing.call.slot,
+      note: standing.call.note,
+      exception: had,
+    })
+
     @replace(new_time(visit, slots[visit]), standing)
     @earlier[visit] = earlier
   }
@@ -450,7 +454,9 @@ fn Season.put_a_day_back(edit self) {
   for visit in visits {
     last = @earlier[visit].pop() else panic("it has one")
     @model.exceptions.retain(it => model.visit_in(it) != visit)
-    if last.exception is not none or not @model.is_usual(visit, last.slot, now()) {
+    if last.exception is not none
+        or not last.note.is_empty()
+        or not @model.is_usual(visit, last.slot, now()) {
       @model.exceptions.push(new_time(visit, last.slot))
     }
   }
@@ -491,6 +497,7 @@ fn Season.publish(edit self, coming: [Call]) {
   }
 
   @model.published = @model.published.filter(call => call.slot.starts <= now()) + coming
+  @model.published_exceptions = @model.exceptions
   @model.through = model.last_day(now())
   @editions += 1
   for call in coming { @ever_told.add((call.visit.village_id, call.slot)) }

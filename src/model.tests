@@ -99,12 +99,13 @@ fn Series.is_running(self, date: Date) -> Bool {
 
 pub data Model {
   rounds: Map<Text, Series> = Map(),
-  minutes: Map<(Text, Text), Int> = Map(),  // in both directions
-  exceptions: List<Exception> = [],         // those that stand
-  published: List<Call> = [],               // past ones too, in order, and with no notes
-  usual_dates: Map<Visit, Date> = Map(),    // when each visit was first given its exception
-  through: Int = -1,                        // the last day that's published
-  was_overdue: List<Visit> = [],            // a moment ago, which no edit of a round settles
+  minutes: Map<(Text, Text), Int> = Map(),     // in both directions
+  exceptions: List<Exception> = [],            // those that stand
+  published_exceptions: List<Exception> = [],  // those that stood at the last publishing
+  published: List<Call> = [],                  // past ones too, in order, and with no notes
+  usual_dates: Map<Visit, Date> = Map(),       // when each visit was first given its exception
+  through: Int = -1,                           // the last day that's published
+  was_overdue: List<Visit> = [],               // a moment ago, which no edit of a round settles
 }
 
 pub fn last_day(now: Moment) -> Int { day_at(now) / 7 * 7 + 26 * 7 - 1 }
@@ -179,6 +180,17 @@ pub fn Model.coming(self, now: Moment) -> List<Call>? {
   }
 
   calls
+}
+
+// If it has missed its time, the published move or extra visit takes its place.
+pub fn Model.withdraw(edit self, position: Int, now: Moment) {
+  :move(visit, slot) | :extra(visit, slot) = @exceptions.remove(position) else return
+  known = @published.first_where(it => it.visit == visit and it.slot.starts > now) else return
+  usual_date = known.shifted_to else panic("it has one")
+  if slot.starts > now or not (visit.is_extra or @has_visit(visit, usual_date)) { return }
+  earlier = @published_exceptions.first_where(it => visit_in(it) == visit) else return
+  @exceptions.push(earlier)
+  @usual_dates[visit] = usual_date
 }
 
 // The published visits that their rounds have, but with no time that's still to come.

@@ -101,7 +101,8 @@ fn Season.change_round(edit self) {
 fn Season.withdraw(edit self) {
   verdicts = @fjord.verdicts()
   verdict = verdicts.first_where(it => it.fate.stops_publishing) else verdicts.last() else return
-  @fjord.liv.send(Server.exceptions.withdraw(Seen.of(verdict)))
+  @fjord.withdraw(verdict)
+  if verdict.fallback is some(:published(_)) { @exceptions_made += 1 }
 }
 
 // ## The skipper

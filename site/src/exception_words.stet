@@ -28,3 +28,10 @@ pub fn explain(verdict: Verdict) -> Str {
     :in_effect | :over => ""
   }
 }
+
+pub fn once_withdrawn(verdict: Verdict) -> Text {
+  match verdict.fallback {
+    none => "The visit is back as usual in the draft."
+    some(:published(_)) => "The late move is withdrawn from the draft."
+  }
+}

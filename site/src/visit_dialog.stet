@@ -16,6 +16,7 @@ import ../../src/exceptions
 import ../../src/exceptions { NewTime }
 import ./day_dialog { PutDayBack }
 import ./new_time_fields { NewTimeFields, ReasonField }
+import ./exception_words
 
 type Choice = move | cancel
 
@@ -78,11 +79,15 @@ view PutBack(verdict: Verdict, on.close) {
       class="small end"
       on.click={
         await Server.exceptions.withdraw(@decision.seen)
-        toasts.show("The visit is back as usual in the draft.", kind: :success)
+        toasts.show(exception_words.once_withdrawn(verdict), kind: :success)
         await on.close()
       }
     >
-      "Put it back as usual"
+      if verdict.fallback is some(:published(_)) {
+        "Withdraw the late move"
+      } else {
+        "Put it back as usual"
+      }
     </button>
   </div>
 }

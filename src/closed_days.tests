@@ -1,6 +1,6 @@
 // Withdrawing an exception to a visit whose usual day is closed.
 import test_tabs { BrowserTab, css }
-import server/scenarios { becomes_true, wait }
+import server/scenarios { wait }
 import ./days { calls_on }
 import ./fjord { Fjord, on, published_fjord, skip_to, weekly }
 import ./main { play }
@@ -39,5 +39,58 @@ test "putting a visit back on a closed day says so first, and can be backed out 
     tab.click(if goes_on { "Withdraw it" } else { "Keep the move" })
     expect calls_on(f, 11) == if goes_on { [] } else { ["Vik 10:00–11:00"] }
     expect f.standing(f.vik, 9).is_off == goes_on and not tab.screen().contains("is back")
+  })
+}
+
+type Plight =
+  | drafted
+  | published
+  | caught_in_a_closure
+  | missed
+  | missed_after_publishing
+  | canceled
+
+test "wherever a move is withdrawn, the page warns just if a closure then cancels the visit"
+    with scenarios, test_tabs {
+  set_time_limit(5m)
+
+  // Vik's usual call runs past midnight, so the 10th closes it too, and the 8th doesn't.
+  (place, plight, closed_day) = (each(Place.all), each(Plight.all), each(8, 9, 10))
+  if place is :flag and plight is :drafted | :published | :canceled { return }
+  play(() => {
+    f = published_fjord()
+    f.edit_round(f.round_id(), weekly(:tuesday, [(f.vik, "23:30")]))
+    f.publish()
+    if plight is :canceled { f.cancel(f.vik, 9) } else { f.move(f.vik, 9, on(12, "10:00")) }
+    if plight is :published | :missed_after_publishing { f.publish() }
+    if plight is :caught_in_a_closure { f.close(12) }
+    if plight is :missed | :missed_after_publishing { f.move(f.vik, 12, on(3, "10:00")) }
+    f.close(closed_day)
+    skip_to(3, "10:30")
+
+    tab = press_withdraw(f, place)
+    asked = tab.screen()
+    has_warned = asked.contains("will be canceled")
+    expect has_warned == asked.contains(warning(closed_day))
+    expect tab.is_visible("Withdraw it") == (has_warned or place is :exception_list)
+    if tab.is_visible("Withdraw it") { tab.click("Withdraw it") }
+
+    after = f.standing(f.vik, 9)
+    expect f.flags().is_empty()
+      and (after.exception_id is none) == (plight is not :missed_after_publishing)
+    expect has_warned == (after.is_off and plight is not :canceled)
+    expect tab.screen().contains("is back")
+      == (place is :visit_dialog and not after.is_off and after.exception_id is none)
+  })
+}
+
+test "a screen from before the closure can't withdraw the move unwarned" with scenarios {
+  play(() => {
+    f = published_fjord()
+    f.move(f.vik, 9, on(11, "10:00"))
+    seen = copy f.verdicts()[0]
+    f.close(9)
+    expect f.withdraw(seen) fails e and e.message.contains("changed")
+    expect calls_on(f, 11) == ["Vik 10:00–11:00"]
   })
 }

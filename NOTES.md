@@ -48,6 +48,7 @@ The timetable:
 - A closure, for a holiday or a repair, takes the boat out of service for whole days, from today on. It only stops calls, so its days count as sailing time. One that's published late cancels the calls that are left, and is flagged once it has ended.
 - A visit has one exception at a time. Moving or canceling it again replaces that, and the old one stays on record.
 - A visit can be moved out of a closure, but not into one, into the past, or beyond the timetable's end. A move or a cancellation can't be withdrawn if the visit has no usual time to go back to.
+- Wherever withdrawing a move would leave its visit to be canceled by a closure, the librarian is first told which day is closed, and can back out. A screen from before the closure is stopped. Withdrawing a cancellation there asks nothing more, since the visit is off already. Neither says that the visit is back.
 - Whoever may move a visit can move a whole day, to a date, which may be the same, and a time for its first call. A day's calls are those that start on it, extra and moved ones too, but not those that are canceled or that a closure has taken away. The others keep their distance from the first, in real minutes, and each keeps its stay.
 - Each of a day's calls is checked as a single move is, and a refusal names its village. Changing neither the date nor the time is refused. They become moved calls like any others, all with the day's reason, even a blank one, and one that's out of reach is saved and flagged.
 - Each call of a moved day offers "Put the day back", which returns them all to the times and reasons that they had just before. So a day that was moved twice goes back one move at a time. It's refused, and names the village, if a call has begun or its round has lost it, or if its earlier time has passed or is now in a closure.

@@ -80,7 +80,8 @@ claim every fate: Fate { fate.is_flagged == (fate is not (:in_effect | :over)) }
 
 // What a visit is left with if its exception is withdrawn, where that isn't its usual call.
 // - published: the move has missed its time, so the visit keeps the call that residents know.
-pub type Fallback = published(Call)
+// - closed: the boat is out of service that day, which takes the usual call away.
+pub type Fallback = published(Call) | closed(Date)
 
 pub data Verdict { entry: Entry, fate: Fate, fallback: Fallback? = none }
 

@@ -94,3 +94,17 @@ test "a screen from before the closure can't withdraw the move unwarned" with sc
     expect calls_on(f, 11) == ["Vik 10:00–11:00"]
   })
 }
+
+test "nor can a question that was asked before it" with scenarios, test_tabs {
+  play(() => {
+    f = published_fjord()
+    f.move(f.vik, 9, on(11, "10:00"))
+    tab = press_withdraw(f, :exception_list)
+    f.close(9)
+    wait(5s)
+    tab.click("Withdraw it")
+    expect calls_on(f, 11) == ["Vik 10:00–11:00"]
+    tab.click("Withdraw: Move Vik from Tue 9 Mar to Thu 11 Mar, 10:00–11:00")
+    expect tab.screen().contains(warning(9))
+  })
+}

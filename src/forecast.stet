@@ -218,8 +218,6 @@ pub fn of(facts: Facts) -> Forecast {
   prove every call in usual { facts.is_on_the_map(call.visit.village_id) }
   prove every call in usual { facts.is_no_second(call.visit) }
   setting = Setting(facts.now, usual, facts.published, facts.rounds, facts.exceptions)
-  verdicts = facts.exceptions.map(entry => judge(entry, facts, setting))
-  applied = to_apply(verdicts)
 
   // If a round gets a later time in the week that it sailed, its visits aren't made again.
   coming = usual.filter(call => call.slot.starts > facts.now and not setting.has_begun(call.visit))
@@ -227,6 +225,8 @@ pub fn of(facts: Facts) -> Forecast {
     if facts.is_open(call) { coming.has(call) }
   }
 
+  verdicts = facts.exceptions.map(entry => judge(entry, facts, setting, coming))
+  applied = to_apply(verdicts)
   overdue = overdue_calls(facts, setting, coming)
   regular = without_kept(coming, verdicts)
   waiting = left_waiting(facts.published, verdicts, regular) + overdue
@@ -378,17 +378,27 @@ pub spec fn Facts.is_done(self, entry: Entry, usual: [Call]) -> Bool {
   }
 }
 
-fn judge(entry: Entry, facts: Facts, setting: Setting) -> Verdict {
+// `usual` has the calls that the rounds would still make.
+fn judge(entry: Entry, facts: Facts, setting: Setting, usual: [Call]) -> Verdict {
   fate = fates.fate(entry, setting)
-  Verdict { entry, fate, fallback: fallback(entry, fate, facts) }
+  Verdict { entry, fate, fallback: fallback(entry, fate, facts, usual) }
 }
 
-// A move that has missed its time has no effect, so it mustn't undo one that's published.
-fn fallback(entry: Entry, fate: Fate, facts: Facts) -> Fallback? {
-  if fate is not :missed { return none }
-  :published(try facts.published.first_where(known => {
-    known.visit == entry.exception.visit() and facts.was_one_time(known)
-  }))
+fn fallback(entry: Entry, fate: Fate, facts: Facts, usual: [Call]) -> Fallback? {
+  if fate is :over { return none }
+  which = try entry.exception.visit()
+
+  // A move that has missed its time has no effect, so it mustn't undo one that's published.
+  if fate is :missed
+      and facts.published.first_where(it => it.visit == which and facts.was_one_time(it))
+        is some(known) {
+    return :published(known)
+  }
+
+  slot = try usual.first_where(call => call.visit == which)?.slot
+  some(:closure(first, _)) =
+    fates.closure_during(facts.exceptions, slot)?.exception else return none
+  :closed(max(first, slot.date()))
 }
 
 // Whether a published call is an extra visit, or was moved there.

@@ -33,5 +33,6 @@ pub fn once_withdrawn(verdict: Verdict) -> Text {
   match verdict.fallback {
     none => "The visit is back as usual in the draft."
     some(:published(_)) => "The late move is withdrawn from the draft."
+    some(:closed(day)) => "The visit is canceled in the draft, since the boat is out of service on {wording.long_date(day)}."
   }
 }

@@ -3,7 +3,6 @@ import calls
 import fields
 import time { Date }
 import extra/data_table
-import widgets/dialog
 import widgets/tabs
 import ../../share/exception { Verdict }
 import ../../share/village { ListedVillage }
@@ -17,6 +16,7 @@ import ../../src/villages
 import ./exception_dialogs { ExceptionButtons }
 import ./exception_words
 import ./layout { Wide }
+import ./withdrawing
 
 table Status | title: Str      | tone: Literal {
   drafted    | "Not published" | "warning"
@@ -104,7 +104,7 @@ view WithdrawButton(verdict: Verdict, title: Text) {
     class="ghost small"
     aria-label="Withdraw: {title}"
     on.click={
-      if await dialog.confirm("Withdraw this exception?", title, accept: "Withdraw it") {
+      if await withdrawing.is_agreed(verdict, title) {
         await Server.exceptions.withdraw(@decision.seen)
       }
     }

@@ -8,6 +8,7 @@ import ../../src/exceptions
 import ../../src/problems { FlaggedException, LegProblem, Overdue, Problems }
 import ./exception_words
 import ./sailing_chart { SailingTimeEditor }
+import ./withdrawing
 
 pub view ProblemList(problems: Problems, villages: List<ListedVillage>, may_edit: Bool) {
   live count = problems.legs.size + problems.exceptions.size + problems.overdue.size
@@ -131,7 +132,11 @@ view ExceptionProblem(flagged: FlaggedException, villages: List<ListedVillage>, 
       <button
         class="small"
         aria-label="Withdraw: {@title}"
-        on.click={await Server.exceptions.withdraw(@decision.seen)}
+        on.click={
+          if await withdrawing.is_agreed(flagged.verdict) {
+            await Server.exceptions.withdraw(@decision.seen)
+          }
+        }
       >
         "Withdraw"
       </button>

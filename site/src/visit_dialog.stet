@@ -17,6 +17,7 @@ import ../../src/exceptions { NewTime }
 import ./day_dialog { PutDayBack }
 import ./new_time_fields { NewTimeFields, ReasonField }
 import ./exception_words
+import ./withdrawing
 
 type Choice = move | cancel
 
@@ -78,9 +79,11 @@ view PutBack(verdict: Verdict, on.close) {
     <button
       class="small end"
       on.click={
-        await Server.exceptions.withdraw(@decision.seen)
-        toasts.show(exception_words.once_withdrawn(verdict), kind: :success)
-        await on.close()
+        if await withdrawing.is_agreed(verdict) {
+          await Server.exceptions.withdraw(@decision.seen)
+          toasts.show(exception_words.once_withdrawn(verdict), kind: :success)
+          await on.close()
+        }
       }
     >
       if verdict.fallback is some(:published(_)) {

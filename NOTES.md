@@ -27,6 +27,7 @@ The timetable:
 13. Neither changes a call that wasn't on that day.
 14. A moved visit that its round has lost is never published until the librarian settles it.
 15. Withdrawing a move that missed its time never takes away a published extra visit, or undoes a published move, unless the round has lost that visit.
+16. A canceled line never takes its reason from a cancellation that was published while its call stayed on.
 
 ## Other rules
 - All times are Norwegian, wherever the reader is. Sailing time is real time, so the night when the clocks go forward is an hour shorter.
@@ -70,7 +71,8 @@ The timetable:
 - The list of villages and a mail's subject count lines. The skipper's totals count calls.
 - The notices that a change brings in its own weeks carry its reason, unless an exception or a closure accounts for them. Those that come of withdrawing it don't. Editing the reason corrects their lines. Once its first week has ended, a change that repeats it with another reason does that.
 - After each publishing, a canceled line shows the reason of the cancellation, or else the closure, or else the round's change, that then takes its call away, even a blank one. But a change with no reason only replaces another change's. If none does, it keeps the reason that it last showed. A closure doesn't take away a call that's gone anyway, unless the line shows a closure's reason already.
-- Some cancellations can't be withdrawn: an extra visit's, one whose usual time has passed, and one that its round has lost. To take back such a reason, the librarian adds an extra visit at the line's time, and cancels it with the right reason.
+- A cancellation only gives a line its reason if it was made after the last publishing that had the line's call, at any of its times. So a reason doesn't come back once the call has been on again.
+ be withdrawn: an extra visit's, one whose usual time has passed, and one that its round has lost. To take back such a reason, the librarian adds an extra visit at the line's time, and cancels it with the right reason.
 - The skipper reads each corrected reason beforehand, among the edits that bring no notice. A village's corrections are joined there as its lines are: three or more that give the same reason, to calls that are all on or all canceled and differ only by whole weeks, are one sentence, which opens to show each call.
 - A correction brings no notice and no new mail, and a mail that's still waiting gives the same reason as the page.
 - Choosing a village turns its mail on. A mail that's held up or refused by the relay is tried until its calls have all passed, and says how they stand when it's sent.

@@ -47,6 +47,7 @@ pub data Entry {
   exception: Exception,
   reason: Reason,
   made_at: Moment,
+  revision: Int = 0,  // the draft's, just before it was made
   stands_for: Call? = none,
   shifted_to: Date? = none,  // as in the call that it was made for
   day_move: DayMove? = none,

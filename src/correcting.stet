@@ -2,17 +2,21 @@
 // a correction.
 import ../share/exception { Entry }
 import ../share/notice
-import ../share/notice { Change, Correction, Word }
+import ../share/notice { Change, Correction, Notice, Word }
 import ../share/visit { Slot, Visit }
 import ./causes { Cause, Causes }
 import ./fates
 import ./forecast { Forecast }
 
-// `told` is all that the village will have been told, and `record` has every exception that was
-// ever made.
+// A notice, with the draft's revision in the edition before its own.
+pub data Sent { notice: Notice, revision_before: Int }
+
+// `told` is all that the village will have been told, `sent` has the notices among that, and
+// `record` has every exception that was ever made.
 pub fn corrections(
   village_id: Str,
   told: [Word],
+  sent: [Sent],
   planned: Forecast,
   record: [Entry],
   causes: Causes,
@@ -21,7 +25,7 @@ pub fn corrections(
   notice.net_changes(told, now).filter_map(line => {
     if line.now is some(slot) { return of_new_time(village_id, line, slot, planned, causes) }
     (own, was) = (own_visit(line, told), try line.was.last())
-    correction = match reason_for(village_id, line, own, planned, record) {
+    correction = match reason_for(village_id, line, own, last_on_in(was, sent), planned, record) {
       some(reason) => Correction { was, reason }
       none => from_change(was, try cause_of_loss(line, own, causes))
     }
@@ -77,25 +81,51 @@ fn own_visit(line: Change, told: [Word]) -> Visit? {
   none
 }
 
-// The reason of the cancellation or the closure that takes the line's call away, if one does.
+// The last revision that was published with the call that had that time, there or wherever it was
+// moved to.
+fn last_on_in(was: Slot, sent: [Sent]) -> Int {
+  var revision = 0, moved_to: Slot? = none
+  for it in sent {
+    if it.notice.was is some(lost) and (lost == was or lost == moved_to) {
+      (revision, moved_to) = (it.revision_before, it.notice.now)
+    }
+  }
+
+  revision
+}
+
+// Whether that revision of the draft already had the cancellation that the visit has now.
+fn was_canceled_in(revision: Int, visit: Visit, planned: Forecast) -> Bool {
+  planned.verdicts.any(it => it.entry.revision < revision and it.entry.exception == :cancel(visit))
+}
+
+// The reason of the cancellation or the closure that takes the line's call away, if one does. The
+// call was still on in the revision `last_on`, so no cancellation that's as old as that does.
 fn reason_for(
   village_id: Str,
   line: Change,
   own: Visit?,
+  last_on: Int,
   planned: Forecast,
   record: [Entry],
 ) -> Text? {
-  if planned.called_off.first_where(off => is_own(off.visit, own, planned)) is some(off) {
-    return off.note
-  }
+  own_call = planned.called_off.first_where(off => {
+    is_own(off.visit, own, planned) and not was_canceled_in(last_on, off.visit, planned)
+  })
+
+  if own_call is some(off) { return off.note }
 
   // The call may have passed to another visit. And a cancellation that has nothing left to do, such
   // as an extra visit's, still says why the call is gone.
   visits = visits_at(village_id, line, planned, record)
+    .filter(visit => not was_canceled_in(last_on, visit, planned))
   standing = planned.verdicts.filter(it => it.fate is not :too_late).map(it => copy it.entry)
-  cancellation = standing.last_where(
-    it => it.exception is :cancel(visit) and (is_own(visit, own, planned) or visits.has(visit))
-  )
+  cancellation = standing.last_where(it => {
+    it.exception is :cancel(visit)
+      and it.revision >= last_on
+      and (is_own(visit, own, planned) or visits.has(visit))
+  })
+
   if cancellation is some(entry) { return entry.reason }
   if planned.called_off.first_where(off => visits.has(off.visit)) is some(off) { return off.note }
 

@@ -185,6 +185,7 @@ pub fn SavedException.entry(self, id: Str) -> Entry {
     exception: @exception,
     reason: @reason,
     made_at: @made.at,
+    revision: @revision,
     stands_for: @stands_for,
     shifted_to: @shifted_to,
     day_move: @day_move,

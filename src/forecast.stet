@@ -67,11 +67,14 @@ pub fn Forecast.exception_id(self, visit: Visit) -> Text? {
 }
 
 // The calls that are off, and those of `told` that an exception takes away under another visit's
-// name. Each has the reason as its note.
-pub fn Forecast.with_reasons(self, told: [Call]) -> List<Call> {
+// name. Each has the reason as its note. `told` was published from that `revision` of the draft, so
+// a cancellation that it had didn't take them away.
+pub fn Forecast.with_reasons(self, told: [Call], revision: Int) -> List<Call> {
   applied = to_apply(@verdicts)
   @called_off + told.filter_map(call => {
-    cancellation = applied.first_where(it => it.exception is :cancel(_) and it.stands_for == call)
+    cancellation = applied.first_where(
+      it => it.exception is :cancel(_) and it.stands_for == call and it.revision >= revision
+    )
     cause = cancellation else try fates.closure_during(applied, call.slot)
     Call { ..call, note: cause.reason }
   })

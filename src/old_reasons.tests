@@ -112,6 +112,8 @@ test "a line has the reason of what took its call away, until a later cancellati
     expect reason_for_the_16th(f) == reason
     expect f.sverre.send(Server.review.of_draft()).corrected.is_empty()
 
+    // These two are corrected by withdrawing them, which correcting.tests does.
+    if loss is :closed | :canceled { return }
     f.liv.send(Server.exceptions.add_visit(f.vik, on(16, "10:00")))
     f.cancel(f.vik, 16, "Engine parts")
     f.publish()

@@ -83,12 +83,22 @@ pub fn Published.last_begun(self, now: Moment) -> Call? {
   @calls.all().through(now).reversed().limit(1).values().first()?.call
 }
 
-// The village's notices and corrections, oldest first. An edition's notices come first.
-pub fn Published.told_to(self, village_id: Str) -> List<Word> {
-  notices = @bulletins.all()
+// The revision of the draft that an edition was made from. It's 0 before the first edition.
+pub fn Published.revision_of(self, number: Int) -> Int {
+  @editions.read(number, edition => edition.draft_revision) else 0
+}
+
+// The village's notices, oldest first, each with its edition's number.
+pub fn Published.notices_to(self, village_id: Str) -> List<(Int, Notice)> {
+  @bulletins.all()
     .under(village_id)
     .to_list()
-    .flat_map(((key, row)) => row.notices.map(it => (key.1, Word.notice(it))))
+    .flat_map(((key, row)) => row.notices.map(it => (key.1, it)))
+}
+
+// The village's notices and corrections, oldest first. An edition's notices come first.
+pub fn Published.told_to(self, village_id: Str) -> List<Word> {
+  notices = @notices_to(village_id).map(((edition, it)) => (edition, Word.notice(it)))
   corrections = @errata.all()
     .under(village_id)
     .to_list()

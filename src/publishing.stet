@@ -11,6 +11,7 @@ import ./access
 import ./causes { Causes }
 import ./comparing
 import ./correcting
+import ./correcting { Sent }
 import ./draft { Draft }
 import ./forecast
 import ./forecast { Forecast }
@@ -149,7 +150,8 @@ pub fn news(
   }
 
   (told, until) = (published.calls_after(now), told_until(published, now))
-  called_off = planned.with_reasons(told)
+  revision = published.revision_of(published.editions.size())
+  called_off = planned.with_reasons(told, revision)
   record = draft.record()
   causes = Causes { rounds: draft.listed_rounds(), published: published.latest()?.rounds else [] }
   all_news = draft.listed_villages().map(listed => {
@@ -157,11 +159,16 @@ pub fn news(
     notices = causes.explain(differences, planned, called_off)
     prove comparing.are_right(notices, listed.id, told, planned.calls, until)
     all_told = published.told_to(listed.id) + notices.map(it => Word.notice(it))
+    sent = published.notices_to(listed.id).map(((edition, notice)) => Sent {
+      notice,
+      revision_before: published.revision_of(edition - 1),
+    }) + notices.map(notice => Sent { notice, revision_before: revision })
+
     VillageNews {
       id: listed.id,
       name: listed.village.name,
       notices,
-      corrections: correcting.corrections(listed.id, all_told, planned, record, causes, now),
+      corrections: correcting.corrections(listed.id, all_told, sent, planned, record, causes, now),
     }
   })
 

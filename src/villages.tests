@@ -1,5 +1,6 @@
 import test_tabs { css }
 import server/scenarios { anonymous, wait }
+import ../share/village { VillageName }
 import ./exceptions
 import ./fjord { fjord, on }
 import ./main { play }
@@ -64,5 +65,31 @@ test "a village stays until the visits that it was told are canceled have passed
     wait(1m)
     expect anonymous().send(Server.timetable.village(f.dal)).changes.is_empty()
     f.liv.send(removing)
+  })
+}
+
+test "a new or changed name can't have a control character" with scenarios {
+  play(() => {
+    f = fjord()
+    renaming = Edit.of(Village { name: "Dal" }, Village { name: "Søndre Ålvik" })
+    names: List<VillageName> = [
+      "Vik\u{0}",
+      "Ytre\tDal",
+      "Ytre\nDal",
+      "Ytre\rDal",
+      "\u{7f}Dal",
+      "Da\u{85}l",
+    ]
+    for name in names {
+      expect f.liv.send(Server.villages.add(Village { name })) fails e
+        and e.message == "A name can't have a tab, a line break or another control character."
+      expect f.liv.send(
+        Server.villages.update(f.dal, Edit.of(Village { name: "Dal" }, Village { name }))
+      ) fails e
+        and e.message.contains("control character")
+        and e.field == "name"
+    }
+
+    expect f.liv.send(Server.villages.update(f.dal, renaming)).name == "Søndre Ålvik"
   })
 }

@@ -45,6 +45,7 @@ The timetable:
 - A visit stays the same visit while its round calls at that village in that week, on whichever weekday. One that has been made isn't made again. If an earlier release gave a village two visits from a round in one week, both stay.
 - A round calls at each village once. One that the boat couldn't sail can be saved, but not published.
 - Two villages can't share a name. A village can't be removed while a round or a current exception needs it, if it has a published visit, or while it has a notice about a time that's still to come. A round only needs the stops that it has from this week on, and withdrawing a change doesn't bring back a removed village.
+- A village's new or changed name can't have a control character, such as a tab or a line break. One that's saved already may stay.
 - A changed stay counts as a move. A lost call and a new one in the same week read as a move too, if there's only one way to pair them.
 - A closure, for a holiday or a repair, takes the boat out of service for whole days, from today on. It only stops calls, so its days count as sailing time. One that's published late cancels the calls that are left, and is flagged once it has ended.
 - A visit has one exception at a time. Moving or canceling it again replaces that, and the old one stays on record.

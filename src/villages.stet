@@ -15,7 +15,7 @@ export query list(user: User, db: State) -> List<ListedVillage> {
 export mutation add(user: User, edit db: State, edit tx: Tx, village: Village) -> Text {
   access.permit(user, :edit_draft)
   id = tx.new_id()
-  check_name_is_free(db.draft, id, village.name)
+  check_name(db.draft, id, village.name)
   db.draft.villages.insert(id, SavedVillage { village })
   id
 }
@@ -23,7 +23,7 @@ export mutation add(user: User, edit db: State, edit tx: Tx, village: Village) -
 export mutation update(user: User, edit db: State, id: Text, change: Edit<Village>) -> Village {
   access.permit(user, :edit_draft)
   village = change.over(find(db.draft, id))
-  check_name_is_free(db.draft, id, village.name)
+  check_name(db.draft, id, village.name)
   db.draft.villages.put(id, SavedVillage { village })
   village
 }
@@ -45,7 +45,15 @@ pub fn find(draft: Draft, id: Str) -> Village {
   draft.villages.get(id)?.village else fail calls.invalid("That village has been removed.")
 }
 
-fn check_name_is_free(draft: Draft, id: Str, name: Str) {
+fn check_name(draft: Draft, id: Str, name: Str) {
+  // This isn't in the name's type, since a name that was saved with one still has to open.
+  if name.has_controls() and draft.villages.get(id)?.village.name != name {
+    fail calls.invalid(
+      "A name can't have a tab, a line break or another control character.",
+      field: "name",
+    )
+  }
+
   for other in draft.listed_villages() {
     if other.id != id and unicode.name_key(other.village.name) == unicode.name_key(name) {
       fail calls.invalid("There's already a village called {other.village.name}.", field: "name")

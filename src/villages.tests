@@ -93,3 +93,10 @@ test "a new or changed name can't have a control character" with scenarios {
     expect f.liv.send(Server.villages.update(f.dal, renaming)).name == "Søndre Ålvik"
   })
 }
+
+test "a name that was saved with one may stay as it is, so its quay can be edited" {
+  var draft = Draft {}
+  draft.villages.insert("vik", SavedVillage { village: Village { name: "Vik\u{0}" } })
+  expect check_name(draft, "vik", each("Vik\u{0}", "Vik")) succeeds
+  expect check_name(draft, "vik", "Vika\u{0}") fails _
+}

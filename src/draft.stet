@@ -90,6 +90,16 @@ pub spec fn Draft.standing(self, id: Text) -> Exception? {
   if saved.withdrawn is none { saved.exception } else { none }
 }
 
+// Whether an exception that stands gives the call's visit that time and that note.
+pub spec fn Draft.asks_for(self, call: Call) -> Bool {
+  any id: Text {
+    @standing(id) is some(exception)
+      and exception.visit() == call.visit
+      and exception.slot() == call.slot
+      and @exceptions.row(id)?.reason == call.note
+  }
+}
+
 pub spec fn Draft.has_entry(self, entry: Entry) -> Bool {
   @exceptions.row(entry.id)?.entry(entry.id) == entry
 }

@@ -81,6 +81,17 @@ export mutation close(
 }
 
 export mutation withdraw(user: User, edit db: State, edit tx: Tx, seen: Seen<Verdict>) {
+  spec facts = (old db.draft).facts(old db.published, old tx.now)
+  spec which = seen.value.entry.exception.visit()
+  claim if (old db).is_valid() { db.is_valid() }
+
+  // Withdrawing a move that missed its time doesn't undo a published move or extra visit.
+  claim if succeeds
+      and seen.value.fate is :missed
+      and facts.published.any(known => known.visit == which and facts.was_one_time(known)) {
+    any known in facts.published { known.visit == which and db.draft.asks_for(known) }
+  }
+
   access.permit(user, :edit_draft)
   verdict = check_verdict(db, seen, tx.now)
   if db.draft.forecast(db.published, tx.now).why_not_withdraw(verdict) is some(reason) {
@@ -163,6 +174,14 @@ fn check_standing(db: State, seen: Seen<Standing>, now: Moment) -> Standing {
 }
 
 fn check_verdict(db: State, seen: Seen<Verdict>, now: Moment) -> Verdict {
+  claim if succeeds {
+    result == seen.value and db.draft.facts(db.published, now).keeps_what_is_published(result)
+  }
+
+  claim if succeeds and db.is_valid() and result.fallback is some(:published(known)) {
+    db.draft.has_village(known.visit.village_id)
+  }
+
   verdicts = db.draft.forecast(db.published, now).verdicts
   verdict = verdicts.first_where(it => it.entry.id == seen.value.entry.id)
     else fail calls.invalid("That exception has already been withdrawn or replaced.")

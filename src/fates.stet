@@ -83,6 +83,11 @@ pub fn fate(entry: Entry, setting: Setting) -> Fate {
     not setting.begun.has(visit)
   }
 
+  claim if result is :in_effect | :closed
+      and entry.exception is :move(visit, _) | :extra(visit, _) {
+    not is_lost(visit, entry.shifted_to else visit.known_as, setting.rounds)
+  }
+
   // A new time only counts as over if the boat really called then.
   claim if result is :over
       and entry.exception.slot() is some(slot)
@@ -124,7 +129,8 @@ pub fn fate(entry: Entry, setting: Setting) -> Fate {
 
   match entry.exception {
     :cancel(visit) => setting.fate_of_cancel(visit, entry.date(), entry.stands_for)
-    :move(visit, slot) | :extra(visit, slot) => setting.fate_of_new_time(visit, entry.date(), slot)
+    :move(visit, slot) | :extra(visit, slot) =>
+      setting.fate_of_new_time(visit, entry.shifted_to else visit.known_as, slot)
     :closure(first, last) => setting.fate_of_closure(first, last, entry.made_at)
   }
 }
@@ -147,7 +153,7 @@ fn Setting.fate_of_new_time(self, visit: Visit, usual_date: Date, slot: Slot) ->
   if has_passed and not @awaited.has(visit) { return :too_late }
   if @has_lost_before_its_day(visit, usual_date) { return :stranded }
   if has_passed { return :missed }
-  if @has_lost(visit, usual_date) { return :stranded }
+  if is_lost(visit, usual_date, @rounds) { return :stranded }
   if closure_during(@closures, slot) is none { :in_effect } else { :closed }
 }
 
@@ -161,9 +167,9 @@ fn Setting.fate_of_closure(self, first: Date, last: Date, made_at: Moment) -> Fa
 pub fn Setting.has_begun(self, visit: Visit) -> Bool { @begun.has(visit) }
 
 // Whether the visit's round is deleted, or doesn't call there that week, even if that has passed.
-fn Setting.has_lost(self, visit: Visit, usual_date: Date) -> Bool {
+pub fn is_lost(visit: Visit, usual_date: Date, rounds: [ListedRound]) -> Bool {
   not visit.is_extra
-    and not @rounds.any(
+    and not rounds.any(
       it => it.id == visit.series_id and it.has_visit(visit.village_id, usual_date)
     )
 }

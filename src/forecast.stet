@@ -132,10 +132,7 @@ pub fn of(facts: Facts) -> Forecast {
   // A visit that its round has lost gets no call, unless that's flagged.
   claim if not result.has_problems() {
     every call in result.calls {
-      call.visit.is_extra or result.usual.has(call) or any listed in facts.rounds {
-        listed.id == call.visit.series_id
-          and listed.has_visit(call.visit.village_id, call.usual_date())
-      }
+      result.usual.has(call) or not fates.is_lost(call.visit, call.usual_date(), facts.rounds)
     }
   }
 
@@ -179,6 +176,8 @@ pub fn of(facts: Facts) -> Forecast {
       }
     }
   }
+
+  claim every verdict in result.verdicts { facts.keeps_what_is_published(verdict) }
 
   // A published visit that its round still has, and that has no exception, has a usual time to go
   // to. If not, it's flagged, and stays at the time that residents know.
@@ -229,9 +228,20 @@ pub fn of(facts: Facts) -> Forecast {
   }
 
   verdicts = facts.exceptions.map(entry => judge(entry, facts, setting, coming))
+  prove every verdict in verdicts {
+    facts.exceptions.has(verdict.entry) and verdict.fate == fates.fate(verdict.entry, setting)
+  }
+
   applied = to_apply(verdicts)
+  prove every entry in applied {
+    if one_time_call(entry) is some(call) {
+      not fates.is_lost(call.visit, call.usual_date(), facts.rounds)
+    }
+  }
+
   overdue = overdue_calls(facts, setting, coming)
   regular = without_kept(coming, verdicts)
+  prove every call in coming { regular.has(call) or has_exception(call, facts.exceptions) }
   waiting = left_waiting(facts.published, verdicts, regular) + overdue
   prove every call in waiting { facts.is_open(call) }
   prove waiting.is_empty()
@@ -239,6 +249,10 @@ pub fn of(facts: Facts) -> Forecast {
     or verdicts.any(verdict => verdict.fate.stops_publishing)
   calls = apply(applied, regular, waiting)
   prove every entry in applied { facts.exceptions.has(entry) }
+  prove every call in regular {
+    calls.has(call) or has_exception(call, facts.exceptions) or facts.is_closed(call.slot)
+  }
+
   prove every call in calls { usual.has(call) or facts.knows(call.visit) }
   prove every entry in applied {
     if entry.exception.slot() is some(slot) { slot.starts > facts.now }
@@ -381,6 +395,21 @@ pub spec fn Facts.is_done(self, entry: Entry, usual: [Call]) -> Bool {
   }
 }
 
+// Whether it falls back on its visit's published call just if it has missed its time, and that call
+// is a move or an extra visit.
+pub spec fn Facts.keeps_what_is_published(self, verdict: Verdict) -> Bool {
+  which = verdict.entry.exception.visit()
+  if verdict.fallback is some(:published(known)) {
+    verdict.fate is :missed
+      and @published.has(known)
+      and known.visit == which
+      and @was_one_time(known)
+  } else {
+    verdict.fate is not :missed
+      or every known in @published { known.visit != which or not @was_one_time(known) }
+  }
+}
+
 // `usual` has the calls that the rounds would still make.
 fn judge(entry: Entry, facts: Facts, setting: Setting, usual: [Call]) -> Verdict {
   fate = fates.fate(entry, setting)
@@ -388,6 +417,8 @@ fn judge(entry: Entry, facts: Facts, setting: Setting, usual: [Call]) -> Verdict
 }
 
 fn fallback(entry: Entry, fate: Fate, facts: Facts, usual: [Call]) -> Fallback? {
+  claim facts.keeps_what_is_published(Verdict { entry, fate, fallback: result })
+
   if fate is :over { return none }
   which = try entry.exception.visit()
 
@@ -411,6 +442,11 @@ pub fn Facts.was_one_time(self, known: Call) -> Bool {
 
 // Leaves out the visits that keep their published calls.
 fn without_kept(usual: [Call], verdicts: [Verdict]) -> List<Call> {
+  claim every call in result { usual.has(call) }
+  claim every call in usual {
+    result.has(call) or verdicts.any(verdict => verdict.entry.exception.visit() == call.visit)
+  }
+
   keeping = verdicts.filter(verdict => verdict.fallback is some(:published(_)))
   usual.filter(call => not keeping.any(verdict => verdict.entry.exception.visit() == call.visit))
 }

@@ -102,6 +102,7 @@ fn put_out(
     guarantees.news_is_right(before, published, now, told, planned.calls, until, all_news)
     guarantees.forecast_leaves_time(before, published, facts, planned)
     guarantees.draft_is_followed(before, published, draft, facts, planned)
+    guarantees.lost_visits_are_held_back(published, draft, facts, planned)
     guarantees.visits_are_kept(before, published, draft, facts, planned)
     prove guarantees.is_next_edition(before, published, draft, now)
   }

@@ -14,7 +14,6 @@ pub proof fn draft_is_followed(
   require after.latest()?.through == facts.through
   claim follows_exceptions(after, draft, facts.now) and follows_rounds(after, draft, facts.now)
   claim gives_no_second_visit(before, after, draft, facts.now)
-  claim has_no_lost_visit(after, draft, facts.now)
 
   prove every visit: Visit {
     was_made(after, visit, facts.now)
@@ -88,5 +87,21 @@ pub proof fn visits_are_kept(
     if known.slot.starts > facts.now and not was_made(after, known.visit, facts.now) {
       facts.is_open(known)
     }
+  }
+}
+
+pub proof fn lost_visits_are_held_back(
+  after: Published,
+  draft: Draft,
+  facts: Facts,
+  planned: Forecast,
+) {
+  require draft.is_listed_by(facts) and after.has_just_coming(planned.calls, facts.now)
+  require identical(planned, forecast.of(facts)) and not planned.has_problems()
+  claim has_no_lost_visit(after, draft, facts.now)
+
+  prove every call in planned.usual { is_usual(draft, call) }
+  prove every call in planned.calls {
+    planned.usual.has(call) or call.visit.is_extra or round_calls_that_week(draft, call)
   }
 }

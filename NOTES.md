@@ -1,7 +1,8 @@
 # Notes
 
 ## Open questions
-There are none.
+- **Should other text be refused for a control character?** Only a village's name is. Its quay and the reasons are public too, and the crew see the names of rounds and people.
+- **Should a late move undo a published cancellation?** If a canceled visit is given a new time that passes unpublished, withdrawing that move puts it back as usual, and its village is told. The other choice is to leave it canceled.
 
 ## Rules that always hold
 Who may see and do what:

@@ -27,6 +27,7 @@ Proved of every publishing (src/guarantees.stet):
 - Each new notice is about a time that its village has lost or gained. Every lost time gets one, and so does every gained time in the weeks that were already published.
 - Each of the rounds' coming visits is published at its usual time, to the timetable's end, unless it has already been made that week, or an exception or a closure is about it.
 - A move or an extra visit that stands has its call, unless its time has passed or its visit has been made. There are no other coming calls than these and the rounds'.
+- No coming call, moved or not, is from a round that's deleted or that doesn't call at its village in the visit's usual week. So such a move has to be settled before anything is published, unless its time has passed or its visit has been made.
 - A visit that's canceled or moved gets no call from its round, and no coming call falls in a closure.
 - A visit that has been made gets no second call. Once a round's visit to a village is published or has an exception, that round adds no other visit there that week. That one visit never has two coming calls is only tested.
 - A village keeps a published visit while its round still calls there that week, unless an exception or a closure is about it. So it can't be lost to a new weekday or time, or because a withdrawn move was published late.
@@ -46,6 +47,9 @@ Proved of the functions that decide. That the mutations and the screens follow t
 - Adding or withdrawing a round's change leaves its usual calls in the earlier weeks as they were. That a week which has ended is refused is only tested.
 - Joining loses none of a village's lines, and only joins three or more that are alike. A joined line's dates are those of its calls: none more, and none fewer. What counts as alike, that no line comes twice, their order and their words are only tested.
 
+Proved of withdrawing (src/exceptions.stet):
+- If a visit is published as extra or moved, and a later move is flagged for missing its time, withdrawing that leaves an exception with the published time and reason. Telling that a published call was a move is only tested, and so is where the plan shows it meanwhile.
+
 Proved of moving a day, and of putting it back (src/days.stet):
 - If it's refused, nothing changes. Which are refused is only tested.
 - A move takes all the draft's coming calls that start on that day. Each gets an exception with the day's reason, which keeps its stay and its distance from the first, and the first gets the chosen time.
@@ -59,7 +63,7 @@ Proved about what's kept from residents (src/secrecy.stet):
 - Someone else's choice of village makes no difference to a resident's own choice or timetable. The compiler checks that code can only read the caller's own choice, apart from the mail.
 
 Where the proofs stop:
-- **Which flag an exception gets, and so whether it stops publishing, is only tested.** So nothing proves that a moved visit is held back once its round is stopped or deleted, and REVIEWS.md has a case where it isn't.
+- **Which flag an exception gets is only tested.** So is whether it stops publishing, except as the list for every publishing says.
 - The proofs say what may be saved. That a good draft is accepted is only tested.
 - The app doesn't know where the boat really is. It takes the boat to be at the last call that has begun, or on its way to a village that expects it, and counts a closure's days as sailing time. The skipper has to judge the rest.
 - The claims and the code share some helpers, so a slip in one of those wouldn't be noticed. They're only tested:
@@ -74,12 +78,12 @@ Checked as the server runs, and nothing is saved if that fails:
 
 The rest is only tested:
 - **What residents read:** that a village's page shows the published calls, how its list sums up its notices, whether two differences are shown as one move, and the wording and sending of mail.
-- **Reasons:** which one residents are given, which change it comes from, which get corrected, which corrections are joined, and that a correction sends no mail.
-- **The crew's work:** their lists, that an exception stays with its visit on a new weekday, and that their mutations tell a resident nothing.
+- **Reasons:** which one residents are given, that it never comes from a cancellation that left their call on, which change it comes from, which get corrected, which corrections are joined, and that a correction sends no mail.
+- **The crew's work:** their lists, that an exception stays with its visit on a new weekday, the warning that a closure would cancel a visit that's put back, which names are refused, and that their mutations tell a resident nothing.
 - That the upgrade brings no notice.
 - The whole page, including that it shows the skipper what it sends back as agreed.
 
-src/season.tests plays days of dense random edits against the server. src/long_season.tests plays months of them, across both changes of clocks, and the server has to publish just when and what the plain model in src/model.tests would. src/canceling.tests cancels calls that have passed from one round to another, src/correcting.tests corrects reasons in any order, src/changing.tests, src/new_weekday.tests and src/reasons.tests change rounds, src/days.tests and src/day_back.tests move days and put them back, src/upgrading.tests has what the last release could leave in a week, src/phone.tests measures the screens at 390 px, and src/together.tests has the races, crashes and old screens.
+src/season.tests plays days of dense random edits against the server. src/long_season.tests plays months of them, across both changes of clocks, and the server has to publish just when and what the plain model in src/model.tests would. src/canceling.tests cancels calls that have passed from one round to another, src/correcting.tests corrects reasons in any order, src/changing.tests, src/new_weekday.tests and src/reasons.tests change rounds, src/days.tests and src/day_back.tests move days and put them back, src/lost_moves.tests, src/late_moves.tests and src/closed_days.tests settle and withdraw moves, src/old_reasons.tests has cancellations that left a call on, src/upgrading.tests has what the last release could leave in a week, src/phone.tests measures the screens at 390 px, and src/together.tests has the races, crashes and old screens.
 
 ## Where things are
 - share/ has what both sides use: rounds and their changes, visits, exceptions, notices, joined lines and Norwegian time.

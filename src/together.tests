@@ -7,7 +7,7 @@ import ./account { signed_in }
 import ./days
 import ./days { as_usual, calls_on, NewDay }
 import ./exceptions
-import ./fjord { clock, march, on, published_fjord }
+import ./fjord { clock, march, on, published_fjord, skip_to }
 import ./main { play }
 import ./people { invited }
 import ./publishing
@@ -75,6 +75,27 @@ test "when two librarians put a day back at once, it goes back by one move" with
     })
 
     expect calls_on(f, 11) == as_usual and calls_on(f, 12).is_empty()
+  })
+}
+
+test "when two librarians withdraw a late move at once, the published visit stays" with scenarios {
+  play(() => {
+    f = published_fjord()
+    f.liv.send(Server.exceptions.add_visit(f.vik, on(5, "10:00")))
+    f.publish()
+    f.move(f.vik, 5, on(3, "10:00"))
+    skip_to(3, "10:30")
+    (admin, withdrawing) =
+      (signed_in("admin"), Server.exceptions.withdraw(Seen.of(f.verdicts()[0])))
+    simulate(only: [], () => {
+      replies = tasks.map_index(2, i => {
+        if i == 0 { f.liv.post_call(withdrawing) } else { admin.post_call(withdrawing) }
+      })
+
+      expect replies.count(reply => reply.contains("has already been withdrawn")) == 1
+    })
+
+    expect calls_on(f, 5) == ["Vik 10:00–11:00"] and f.flags().is_empty()
   })
 }
 

@@ -99,6 +99,14 @@ def correct_a_closure(admin, skipper, monday):
     assert publish(skipper)["canceled"] == 0
 
 
+def stop_a_round(admin, monday):
+    """Sunday's round loses its twelve weeks of moved calls, and gets them back."""
+    id, change = admin.call("rounds/pattern")["rounds"][-1]["id"], {"week": str(monday), "trip": None}
+    admin.call("rounds/add_change", id=id, change=change)
+    assert len(admin.timed("problems/list")["exceptions"]) == 12 * 8
+    admin.call("rounds/withdraw_change", id=id, seen=change)
+
+
 def move_a_crowded_day(admin, monday):
     def day_of(date):
         shown = admin.call("plan/week", date=str(date))["days"][date.weekday()]
@@ -117,6 +125,7 @@ def move_a_crowded_day(admin, monday):
         move(admin.call, day, monday)
     crowded = day_of(monday)
     assert len(crowded["standings"]) == 12 * (56 - 10)
+    stop_a_round(admin, monday)
     move(admin.timed, monday, days[0])
     put_back(admin.timed)
     assert [it["call"] for it in day_of(monday)["standings"]] == [it["call"] for it in crowded["standings"]]

@@ -97,9 +97,15 @@ fn put_out(
   published.add_edition(edition, planned.calls, all_news)
   prove published.latest()?.through == facts.through
   prove facts.now == now and published.has_just_coming(planned.calls, now)
-  prove if is_valid { guarantees.hold(before, published, draft, now) } by {
+  prove if is_valid {
+    guarantees.notices_are_true(before, published)
+      and guarantees.changes_are_told(before, published)
+  } by {
     (told, until) = (before.calls_after(now), told_until(before, now))
     guarantees.news_is_right(before, published, now, told, planned.calls, until, all_news)
+  }
+
+  prove if is_valid { guarantees.hold(before, published, draft, now) } by {
     guarantees.forecast_leaves_time(before, published, facts, planned)
     guarantees.draft_is_followed(before, published, draft, facts, planned)
     guarantees.lost_visits_are_held_back(published, draft, facts, planned)

@@ -4,7 +4,7 @@ import calls { Seen }
 import server/scenarios { anonymous, wait }
 import ../share/round { Round }
 import ./exceptions
-import ./fjord { Fjord, fjord, march, on, weekly }
+import ./fjord { canceled_reason_on, Fjord, fjord, march, on, weekly }
 import ./main { play }
 import ./problems
 import ./rounds
@@ -37,11 +37,6 @@ pub fn hand_over(f: Fjord, how: Handover) -> Int {
   if how is :new_weekday { 10 } else { 9 }
 }
 
-pub fn reason_for_the_9th(f: Fjord) -> Text? {
-  changes = anonymous().send(Server.timetable.village(f.vik)).changes
-  changes.first_where(it => it.now is none and it.was.any(slot => slot.date() == march(9)))?.reason
-}
-
 test "a cancellation reaches the village with its reason, or else it's flagged" with scenarios {
   (how, is_moved_first, is_in_time) = (each(Handover.all), each(false, true), each(false, true))
   play(() => {
@@ -52,7 +47,7 @@ test "a cancellation reaches the village with its reason, or else it's flagged" 
     expect f.verdicts().map(it => it.fate) == [:in_effect]
     if is_in_time {
       f.publish()
-      expect reason_for_the_9th(f) == "Gale"
+      expect canceled_reason_on(f.vik, 9) == "Gale"
     }
 
     wait(24h * 10)
@@ -71,7 +66,7 @@ test "a closure's reason reaches the village too" with scenarios {
     _ = hand_over(f, how)
     f.liv.send(Server.exceptions.close(march(8), march(12), "Repairs"))
     f.publish()
-    expect reason_for_the_9th(f) == "Repairs"
+    expect canceled_reason_on(f.vik, 9) == "Repairs"
   })
 }
 

@@ -1,8 +1,7 @@
 // Withdrawing an exception to a visit whose usual day is closed.
 import test_tabs { BrowserTab, css }
 import server/scenarios { wait }
-import ./days { calls_on }
-import ./fjord { Fjord, on, published_fjord, skip_to, weekly }
+import ./fjord { calls_on, Fjord, on, published_fjord, skip_to, weekly }
 import ./main { play }
 
 type Place = visit_dialog | exception_list | flag

@@ -2,7 +2,7 @@ import ../share/oslo
 import ../share/reach { call_at }
 import ../share/visit { Visit }
 import ../share/wording
-import ./forecast { at }
+import ./fjord { at }
 
 fn vik(day: Int, arrives: Str = "10:00") -> Call { call_at("vik", day, arrives) }
 

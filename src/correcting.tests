@@ -6,20 +6,18 @@ import server/scenarios { checkpoint, set_peer, stored_rows, wait }
 import ../share/exception { Reason }
 import ../share/notice { Change }
 import ./account { joined }
-import ./canceling { hand_over, Handover, reason_for_the_9th }
+import ./canceling { hand_over, Handover }
 import ./exception_log
 import ./exceptions
-import ./fjord { changes_at, Fjord, fjord, march, on, published_fjord, skip_to, weekly }
+import ./fjord {
+  canceled_reason_on, canceled_reasons_at, changes_at, Fjord, fjord, mails_to, march, on,
+  published_fjord, skip_to, weekly,
+}
 import ./homes
 import ./main { play }
-import ./notice_mail { mails_to }
 import ./plan
 import ./review
 import ./rounds
-
-fn reasons_at(village_id: Str) -> List<Text> {
-  changes_at(village_id).filter(it => it.kind() is :canceled).map(it => copy it.reason)
-}
 
 fn close(f: Fjord, reason: Reason) {
   f.liv.send(Server.exceptions.close(march(15), march(21), reason))
@@ -44,7 +42,7 @@ test "a cancellation's reason is corrected through the skipper, with no notice a
     since = checkpoint()
     f.withdraw_last()
     f.cancel(f.vik, 16, reason)
-    expect reasons_at(f.vik) == ["Librarian in hospital"]
+    expect canceled_reasons_at(f.vik) == ["Librarian in hospital"]
 
     skippers = f.sverre.open_tab("/publish")
     expect skippers.texts(css(".other-edits li")) == [for_the_skipper]
@@ -71,7 +69,7 @@ test "a closure's reason is corrected in each village" with scenarios {
     close(f, "Engine repair")
     f.publish()
     for id in [copy f.vik, copy f.nes] {
-      expect reasons_at(id) == ["Engine repair"]
+      expect canceled_reasons_at(id) == ["Engine repair"]
       expect changes_at(id).map(change => change.was.map(slot => slot.date())) == [[march(16)]]
     }
 
@@ -247,7 +245,7 @@ test "a reason can be corrected after its call has passed to another round" with
       }
 
       f.publish()
-      expect reason_for_the_9th(f) == reason
+      expect canceled_reason_on(f.vik, 9) == reason
     }
   })
 }
@@ -265,10 +263,10 @@ test "a closure isn't blamed for a call that was gone already" with scenarios {
     }
 
     f.publish()
-    before = reasons_at(f.vik)
+    before = canceled_reasons_at(f.vik)
     f.liv.send(Server.exceptions.close(march(if is_extra { 17 } else { 16 }), march(21), "Easter"))
     f.publish()
-    expect reasons_at(f.vik) == before
+    expect canceled_reasons_at(f.vik) == before
   })
 }
 

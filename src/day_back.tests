@@ -3,23 +3,18 @@ import calls { Seen }
 import server/scenarios { kill, start, stored_rows }
 import ./account { joined }
 import ./days
-import ./days { as_usual, calls_on, check_refused, fjord_with_thursdays, in_the_gale, moves_at }
 import ./exceptions
-import ./fjord { Fjord, march, on, published_fjord, skip_to, weekly }
+import ./fjord {
+  as_usual, calls_on, check_nothing_to_read, check_refused, Fjord, fjord_with_thursdays,
+  in_the_gale, march, moves_at, on, published_fjord, skip_to, weekly,
+}
 import ./main { play }
 import ./problems
-import ./review
 
 fn gale() -> Fjord {
   f = published_fjord()
   f.move_day(9, 11, "10:00", "Gale")
   f
-}
-
-pub fn check_nothing_to_read(f: Fjord) {
-  read = f.sverre.send(Server.review.of_draft())
-  expect read.news.all(it => it.notices.is_empty())
-  expect read.other_edits.is_empty() and read.corrected.is_empty()
 }
 
 test "a day that's put back before it's published brings no notice" with scenarios {

@@ -1,47 +1,12 @@
 import server/scenarios { stored_rows }
 import ./account { joined, signed_in }
 import ./exceptions { NewTime }
-import ./fjord { changes_at, clock, day_in, Fjord, march, on, published_fjord, skip_to, weekly }
+import ./fjord {
+  as_usual, calls_on, changes_at, check_refused, clock, day_in, Fjord, fjord_with_thursdays,
+  in_the_gale, march, moves_at, on, published_fjord, skip_to,
+}
 import ./main { play }
 import ./problems
-import ./rounds
-import ./villages
-
-// The calls that the plan has on a day in March, as in "Vik 10:00–11:00 Gale".
-pub fn calls_on(f: Fjord, day: Int) -> List<Text> {
-  names = f.liv.send(Server.villages.list())
-  f.day(day).standings.map(it => {
-    name = village.name_in(names, it.call.visit.village_id)
-    Text("{name} {wording.hours(it.call.slot)} {it.call.note}".trim())
-  })
-}
-
-pub const as_usual: List<Text> = ["Vik 10:00–11:00", "Nes 12:00–13:00"]
-pub const in_the_gale: List<Text> = ["Vik 10:00–11:00 Gale", "Nes 12:00–13:00 Gale"]
-
-// A village's lines, as in "Tue 9 Mar, 10:00–11:00 → Thu 11 Mar, 10:00–11:00 Gale".
-pub fn moves_at(village_id: Str) -> List<Text> {
-  changes_at(village_id).map(line => {
-    now = line.now.map(wording.when) else "canceled"
-    Text("{line.was.map(wording.when).join(" and ")} → {now} {line.reason}".trim())
-  })
-}
-
-// Checks that the step is refused with that message, and saves nothing.
-pub fn check_refused(f: Fjord, message: Str, step: fn() fails CallError) {
-  before = (f.proposal(), stored_rows("draft.exceptions"))
-  expect step() fails e and e.message == message
-  expect (f.proposal(), stored_rows("draft.exceptions")) == before
-}
-
-// Dal is 45 minutes from both villages, and a second round calls there on Thursdays.
-pub fn fjord_with_thursdays() -> Fjord {
-  f = published_fjord()
-  f.time(f.vik, f.dal, none, 45)
-  _ = f.liv.send(Server.rounds.add(weekly(:thursday, [(f.dal, "13:30")])))
-  f.publish()
-  f
-}
 
 test "a day moves in one step, and each village gets one moved line with the reason"
     with scenarios {

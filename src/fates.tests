@@ -2,9 +2,9 @@
 import ../share/exception { Exception }
 import ../share/round { RoundChange, Trip, Weekday }
 import ../share/visit
-import ./fjord { clock, march, weekly }
+import ./fjord { at, brief, calls_in, clock, later, march, two_weeks, weekly }
 import ./forecast
-import ./forecast { at, brief, Facts, later, timetable, two_weeks }
+import ./forecast { Facts }
 
 fn vik(day: Int) -> Visit {
   Visit { village_id: "vik", series_id: "inner", known_as: march(day) }
@@ -31,26 +31,26 @@ fn unpublished(exceptions: [Exception], now: Moment) -> Facts {
 
 test "canceling, moving and adding each change one call" {
   facts = given(two_weeks(), [:cancel(vik(2)), :move(vik(9), slot(3)), extra(12)])
-  expect timetable(facts) == "nes 2 12:00, vik 3 15:00, nes 9 12:00, vik 12 15:00"
+  expect calls_in(facts) == "nes 2 12:00, vik 3 15:00, nes 9 12:00, vik 12 15:00"
   expect fates_in(facts) == [:in_effect, :in_effect, :in_effect]
   expect forecast.of(facts).called_off.map(call => (brief(call), copy call.note))
     == [("vik 2 10:00", "Gale")]
 }
 
 test "a closure cancels the calls on its days, from the first to the last" {
-  expect timetable(given(two_weeks(), [:closure(march(2), march(9))])) == ""
-  expect timetable(given(two_weeks(), [:closure(march(3), march(8))])) == timetable(two_weeks())
+  expect calls_in(given(two_weeks(), [:closure(march(2), march(9))])) == ""
+  expect calls_in(given(two_weeks(), [:closure(march(3), march(8))])) == calls_in(two_weeks())
 }
 
 test "a visit can be moved out of a closure, and one that's inside is flagged and not dropped" {
   closure = Exception.closure(march(8), march(10))
   rescued = given(two_weeks(), [closure, :move(vik(9), slot(11))])
-  expect timetable(rescued) == "vik 2 10:00, nes 2 12:00, vik 11 15:00"
+  expect calls_in(rescued) == "vik 2 10:00, nes 2 12:00, vik 11 15:00"
   expect not forecast.of(rescued).has_problems()
 
   caught = given(two_weeks(), [each(:move(vik(2), slot(10)), extra(10)), closure])
   expect fates_in(caught) == [:closed, :in_effect] and forecast.of(caught).has_problems()
-  expect timetable(caught).contains("vik 10 15:00")
+  expect calls_in(caught).contains("vik 10 15:00")
 }
 
 test "an exception is flagged if its round no longer makes the visit" {
@@ -69,7 +69,7 @@ test "an exception is flagged if its round no longer makes the visit" {
 test "an exception stays with its visit when the round only gets new times" {
   var facts = given(two_weeks(), [:cancel(vik(2)), :move(vik(9), slot(11))])
   facts.rounds[0].round = weekly(:tuesday, [("vik", "09:00")])
-  expect timetable(facts) == "vik 11 15:00"
+  expect calls_in(facts) == "vik 11 15:00"
 }
 
 // The round has that weekday from the week of 1 March.
@@ -87,7 +87,7 @@ test "an exception stays with its visit on any weekday, even one that has passed
 
 test "a visit that has been made, or was canceled, isn't made on a later weekday" {
   facts = later(given(two_weeks(), [:cancel(vik(2))]), at(3, "10:00"))
-  expect timetable(on_weekday(facts, :thursday)) == "vik 11 10:00, nes 11 12:00"
+  expect calls_in(on_weekday(facts, :thursday)) == "vik 11 10:00, nes 11 12:00"
 }
 
 test "a lost visit's cancellation is flagged until its new weekday, and its move after that too" {
@@ -108,7 +108,7 @@ test "a lost visit's cancellation is flagged until its new weekday, and its move
 test "a visit that was put off is flagged if its round is deleted after its usual day" {
   var facts = later(given(two_weeks(), [:move(vik(2), slot(5))]), at(3, "10:00"))
   facts.rounds.clear()
-  expect timetable(facts) == "" and fates_in(facts) == [:stranded]
+  expect calls_in(facts) == "" and fates_in(facts) == [:stranded]
 }
 
 test "a published exception is over once its time has passed" {
@@ -119,7 +119,7 @@ test "a published exception is over once its time has passed" {
   expect fates_in(facts) == [:over, :over, :over, :over]
 
   // The visit that was brought forward isn't made again on its usual day.
-  expect timetable(facts) == "nes 9 12:00"
+  expect calls_in(facts) == "nes 9 12:00"
 }
 
 test "a cancellation or a closure is in effect until its last minute" {
@@ -133,7 +133,7 @@ test "a cancellation or a closure is in effect until its last minute" {
 test "a cancellation takes effect again if its round gets a later time that day" {
   var facts = later(given(two_weeks(), [:cancel(vik(2))]), at(2, "11:00"))
   facts.rounds[0].round = weekly(:tuesday, [("vik", "14:00")])
-  expect fates_in(facts) == [:in_effect] and timetable(facts) == "vik 9 14:00"
+  expect fates_in(facts) == [:in_effect] and calls_in(facts) == "vik 9 14:00"
 }
 
 test "an exception that wasn't published in time is flagged, but doesn't stop other changes" {
@@ -141,13 +141,13 @@ test "an exception that wasn't published in time is flagged, but doesn't stop ot
     each(:cancel(vik(2)), :move(vik(2), slot(5)), extra(2), Exception.closure(march(2), march(2)))
   facts = unpublished([late], at(3, "00:00"))
   expect fates_in(facts) == [:too_late] and not forecast.of(facts).has_problems()
-  expect timetable(facts) == "vik 9 10:00, nes 9 12:00"
+  expect calls_in(facts) == "vik 9 10:00, nes 9 12:00"
 }
 
 test "a village doesn't lose a visit that was to be brought forward to a time that has passed" {
   facts = unpublished([:move(vik(9), slot(3))], at(3, "15:00"))
   expect fates_in(facts) == [:missed] and forecast.of(facts).has_problems()
-  expect timetable(facts) == "vik 9 10:00, nes 9 12:00"
+  expect calls_in(facts) == "vik 9 10:00, nes 9 12:00"
 
   // If its round has lost it too, withdrawing the move is the way out.
   planned = forecast.of(Facts { ..facts, rounds: [] })
@@ -163,5 +163,5 @@ test "a visit with no usual time that misses its new one stays where residents e
 
   facts = given(later(given(two_weeks(), [first]), at(3, "16:00")), [second])
   expect fates_in(facts) == [:missed] and forecast.of(facts).has_problems()
-  expect timetable(facts) == "vik 5 15:00, vik 9 10:00, nes 9 12:00"
+  expect calls_in(facts) == "vik 5 15:00, vik 9 10:00, nes 9 12:00"
 }

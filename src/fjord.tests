@@ -1,19 +1,27 @@
-// The small fjord that the scenes share. A scene starts on Monday 1 March 2027, at 10:00 in Norway.
-import calls { Edit, Seen }
+// The small fjord, and the helpers that more than one file of tests needs. A scene starts on Monday
+// 1 March 2027, at 10:00 in Norway.
+import calls { CallError, Edit, Seen }
+import test_tabs { BrowserTab, css, open_tab }
 import time { Date, TimeOfDay }
-import server/scenarios { anonymous, checkpoint, move_clock, TestClient }
+import server/scenarios {
+  anonymous, Checkpoint, checkpoint, last_as_reply, move_clock, stored_rows, TestClient,
+}
 import ../share/exception
 import ../share/exception { Fate, MovedDay, Reason, Standing, Verdict }
 import ../share/notice { Change }
 import ../share/oslo
 import ../share/round { ClockTime, ListedRound, Round, RoundChange, Stop, Stops, Weekday }
-import ../share/sailing { SailingMinutes }
+import ../share/sailing { Crossing, SailingMinutes }
+import ../share/village
 import ../share/village { Village }
+import ../share/visit { Call }
 import ../share/wording
 import ./days
 import ./days { DayCalls, NewDay }
 import ./exceptions
 import ./exceptions { NewTime }
+import ./forecast
+import ./forecast { Facts }
 import ./people { invited }
 import ./plan
 import ./problems
@@ -52,8 +60,33 @@ pub fn published_fjord() -> Fjord {
   f
 }
 
+// Dal is 45 minutes from both villages, and a second round calls there on Thursdays.
+pub fn fjord_with_thursdays() -> Fjord {
+  f = published_fjord()
+  f.time(f.vik, f.dal, none, 45)
+  _ = f.liv.send(Server.rounds.add(weekly(:thursday, [(f.dal, "13:30")])))
+  f.publish()
+  f
+}
+
+// ## Sailing times and rounds
+
 pub fn Fjord.time(self, from: Str, to: Str, was: SailingMinutes?, minutes: SailingMinutes?) {
   _ = @liv.send(Server.sailing_times.set(from, to, Edit.of(was, minutes)))
+}
+
+// A weekly round that stays for an hour in each village, and arrives at the time that's given.
+pub fn weekly(weekday: Weekday, arrivals: [(Text, Text)]) -> Round {
+  stops = List.filled_by(arrivals.size, id => {
+    Stop { id, village_id: arrivals[id].0, arrives: clock(arrivals[id].1), stay: 60 }
+  })
+
+  Round {
+    name: if weekday is :tuesday { "Inner fjord" } else { "Outer fjord" },
+    weekday,
+    starts_on: march(1),
+    stops: Stops.of(stops) else panic("a village comes twice"),
+  }
 }
 
 // Adds a round that's in Vik from 10:00 to 11:00, and in Nes from 12:00 to 13:00.
@@ -102,6 +135,8 @@ pub fn Fjord.listed(self, id: Str) -> ListedRound {
   @liv.send(Server.rounds.pattern()).rounds.first_where(it => it.id == id)
     else panic("no such round")
 }
+
+// ## The plan and its exceptions
 
 // A village's call on a day in March, as the librarian's plan shows it.
 pub fn Fjord.standing(self, village_id: Str, day: Int) -> Standing {
@@ -160,11 +195,40 @@ pub fn on(day: Int, arrives: Str, reason: Reason = "") -> NewTime {
   NewTime { date: march(day), arrives: clock(arrives), stay: 60, reason }
 }
 
+// The calls that the plan has on a day in March, as in "Vik 10:00–11:00 Gale".
+pub fn calls_on(f: Fjord, day: Int) -> List<Text> {
+  names = f.liv.send(Server.villages.list())
+  f.day(day).standings.map(it => {
+    name = village.name_in(names, it.call.visit.village_id)
+    Text("{name} {wording.hours(it.call.slot)} {it.call.note}".trim())
+  })
+}
+
+pub const as_usual: List<Text> = ["Vik 10:00–11:00", "Nes 12:00–13:00"]
+pub const in_the_gale: List<Text> = ["Vik 10:00–11:00 Gale", "Nes 12:00–13:00 Gale"]
+
+// Checks that the step is refused with that message, and saves nothing.
+pub fn check_refused(f: Fjord, message: Str, step: fn() fails CallError) {
+  before = (f.proposal(), stored_rows("draft.exceptions"))
+  expect step() fails e and e.message == message
+  expect (f.proposal(), stored_rows("draft.exceptions")) == before
+}
+
+// ## The skipper
+
 pub fn Fjord.proposal(self) -> Proposal { @sverre.send(Server.review.of_draft()).proposal }
 
 pub fn Fjord.publish(self) {
   @sverre.send(Server.publishing.publish(Seen.of(@proposal())))
 }
+
+pub fn check_nothing_to_read(f: Fjord) {
+  read = f.sverre.send(Server.review.of_draft())
+  expect read.news.all(it => it.notices.is_empty())
+  expect read.other_edits.is_empty() and read.corrected.is_empty()
+}
+
+// ## What residents read
 
 // What a visitor sees in a village's list of changes.
 pub fn changes_at(village_id: Str) -> List<Change> {
@@ -176,10 +240,54 @@ pub fn coming_at(village_id: Str) -> List<Text> {
   anonymous().send(Server.timetable.village(village_id)).coming.map(it => wording.when(it.slot))
 }
 
+// A village's lines, as in "Tue 9 Mar, 10:00–11:00 → Thu 11 Mar, 10:00–11:00 Gale".
+pub fn moves_at(village_id: Str) -> List<Text> {
+  changes_at(village_id).map(line => {
+    now = line.now.map(wording.when) else "canceled"
+    Text("{line.was.map(wording.when).join(" and ")} → {now} {line.reason}".trim())
+  })
+}
+
+// The reason on each of its canceled lines.
+pub fn canceled_reasons_at(village_id: Str) -> List<Text> {
+  changes_at(village_id).filter(it => it.kind() is :canceled).map(it => copy it.reason)
+}
+
+// The reason on its canceled line for that day in March, if it has one.
+pub fn canceled_reason_on(village_id: Str, day: Int) -> Text? {
+  changes_at(village_id)
+    .first_where(it => it.now is none and it.was.any(slot => slot.date() == march(day)))?.reason
+}
+
+// Each reason in its list, with how many calls have it, as in "7 Summer break".
+pub fn reason_counts_at(village_id: Str) -> List<Text> {
+  reasons = changes_at(village_id).map(change => copy change.reason)
+  Set.of(reasons).map(reason => "{reasons.count(it => it == reason)} {reason}")
+}
+
+// Each line as it reads before it's opened.
+pub fn lines_in(tab: BrowserTab, list: Str = ".notices") -> List<Text> {
+  List.filled_by(tab.count(css("{list} > li")), i => {
+    row: Text = "{list} > li:nth-child({i + 1})"
+    tab.texts(css("{row} > .badge, {row} > div > :not(details)")).join(" | ")
+  })
+}
+
+pub fn lines_at(village_id: Str) -> List<Text> { lines_in(open_tab("/villages/{village_id}")) }
+
+pub fn mails_to(name: Str, since: Checkpoint) -> List<Text> {
+  sent = since.outgoing_calls("MAIL {name}@example.com")
+  List.filled_by(sent.size, i => copy last_as_reply(sent[..i + 1]).body)
+}
+
+// ## Dates and times
+
 // Puts the clock forward to that time on a day in March.
 pub fn skip_to(day: Int, shown: Str) {
-  move_clock(oslo.moment(march(day), clock(shown)) - Moment.from_ms(checkpoint().at))
+  move_clock(at(day, shown) - Moment.from_ms(checkpoint().at))
 }
+
+pub fn at(day: Int, time: Str) -> Moment { oslo.moment(march(day), clock(time)) }
 
 // The days run on past the end of March, so the 32nd is 1 April.
 pub fn march(day: Int) -> Date {
@@ -194,16 +302,29 @@ pub fn clock(text: Str) -> ClockTime {
   ClockTime.of(TimeOfDay.parse(text) else panic("not a time")) else panic("it has seconds")
 }
 
-// A weekly round that stays for an hour in each village, and arrives at the time that's given.
-pub fn weekly(weekday: Weekday, arrivals: [(Text, Text)]) -> Round {
-  stops = List.filled_by(arrivals.size, id => {
-    Stop { id, village_id: arrivals[id].0, arrives: clock(arrivals[id].1), stay: 60 }
-  })
+// ## Forecasts, with no server
 
-  Round {
-    name: if weekday is :tuesday { "Inner fjord" } else { "Outer fjord" },
-    weekday,
-    starts_on: march(1),
-    stops: Stops.of(stops) else panic("a village comes twice"),
+// Tuesdays in Vik at 10:00 and Nes at 12:00, from Monday 1 March to Sunday the 14th.
+pub fn two_weeks() -> Facts {
+  Facts {
+    rounds: [
+      ListedRound { id: "inner", round: weekly(:tuesday, [("vik", "10:00"), ("nes", "12:00")]) },
+    ],
+    crossings: [Crossing { from: "nes", to: "vik", minutes: 30 }],
+    now: at(1, "10:00"),
+    through: march(14),
   }
 }
+
+// Those facts once they've been published, and time has passed.
+pub fn later(facts: Facts, now: Moment) -> Facts {
+  begun = facts.published.filter(call => call.slot.starts <= facts.now)
+  Facts { ..facts, published: begun + forecast.of(facts).calls, now }
+}
+
+// As in "vik 2 10:00", for Vik on March 2.
+pub fn brief(call: Call) -> Text {
+  "{call.visit.village_id} {call.slot.date().day} {wording.clock(oslo.clock(call.slot.starts))}"
+}
+
+pub fn calls_in(facts: Facts) -> Text { forecast.of(facts).calls.map(brief).join(", ") }

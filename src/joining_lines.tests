@@ -3,20 +3,9 @@ import test_tabs { BrowserTab, css, open_tab }
 import server/scenarios { anonymous, checkpoint, wait }
 import ./account { joined }
 import ./exceptions
-import ./fjord { day_in, march, on, published_fjord }
+import ./fjord { day_in, lines_at, lines_in, mails_to, march, on, published_fjord }
 import ./homes
 import ./main { play }
-import ./notice_mail { mails_to }
-
-// Each line as it reads before it's opened.
-pub fn lines_in(tab: BrowserTab, list: Str = ".notices") -> List<Text> {
-  List.filled_by(tab.count(css("{list} > li")), i => {
-    row: Text = "{list} > li:nth-child({i + 1})"
-    tab.texts(css("{row} > .badge, {row} > div > :not(details)")).join(" | ")
-  })
-}
-
-pub fn lines_at(village_id: Str) -> List<Text> { lines_in(open_tab("/villages/{village_id}")) }
 
 test "cancellations with one reason are joined, until fewer than three are left"
     with scenarios, test_tabs {

@@ -5,10 +5,11 @@ import ../share/exception { Standing }
 import ../share/round { RoundChange }
 import ../share/visit
 import ../share/visit { Call }
-import ./day_back { check_nothing_to_read }
-import ./days { as_usual, calls_on }
 import ./exceptions
-import ./fjord { clock, Fjord, march, on, pause_from, published_fjord, skip_to, weekly }
+import ./fjord {
+  as_usual, calls_on, check_nothing_to_read, clock, Fjord, march, on, pause_from, published_fjord,
+  skip_to, weekly,
+}
 import ./main { play }
 
 // Vik's extra visit is published for Friday the 5th, and has missed its move to Wednesday.

@@ -1,10 +1,11 @@
 // Moves whose rounds are stopped or deleted, seen after their usual days have passed.
 import calls { Seen }
 import server/scenarios
-import ./day_back { check_nothing_to_read }
-import ./days { calls_on, in_the_gale, moves_at }
 import ./exceptions
-import ./fjord { coming_at, Fjord, on, pause_from, published_fjord, skip_to, weekly }
+import ./fjord {
+  calls_on, check_nothing_to_read, coming_at, Fjord, in_the_gale, moves_at, on, pause_from,
+  published_fjord, skip_to, weekly,
+}
 import ./main { play }
 import ./rounds
 

@@ -2,16 +2,11 @@ import server/scenarios {
   Checkpoint, checkpoint, kill, last_as_reply, move_clock, PeerResponse, set_peer, start, wait,
 }
 import ./account { joined, signed_in }
-import ./fjord { fjord, on }
+import ./fjord { fjord, mails_to, on }
 import ./main { play }
 import ./people { invited }
 import ./handover
 import ./homes
-
-pub fn mails_to(name: Str, since: Checkpoint) -> List<Text> {
-  sent = since.outgoing_calls("MAIL {name}@example.com")
-  List.filled_by(sent.size, i => copy last_as_reply(sent[..i + 1]).body)
-}
 
 test "only those who follow a village with changes are mailed, and only its own" with scenarios {
   play(() => {

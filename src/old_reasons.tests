@@ -6,7 +6,8 @@ import ../share/joined
 import ../share/round { Round }
 import ./exceptions
 import ./fjord {
-  changes_at, coming_at, day_in, Fjord, march, on, pause_from, published_fjord, weekly,
+  canceled_reason_on, changes_at, coming_at, day_in, Fjord, march, on, pause_from, published_fjord,
+  weekly,
 }
 import ./main { play }
 import ./review
@@ -25,11 +26,6 @@ fn add_and_cancel(f: Fjord, reason: Reason) {
   cancel_the_other(f, reason)
 }
 
-fn reason_for_the_16th(f: Fjord) -> Text? {
-  changes_at(f.vik)
-    .first_where(it => it.now is none and it.was.any(slot => slot.date() == march(16)))?.reason
-}
-
 test "a break's line has the break's reason, and can still be corrected" with scenarios {
   play(() => {
     f = published_fjord()
@@ -45,7 +41,7 @@ test "a break's line has the break's reason, and can still be corrected" with sc
 
     add_and_cancel(f, "Engine parts")
     f.publish()
-    expect reason_for_the_16th(f) == "Engine parts"
+    expect canceled_reason_on(f.vik, 16) == "Engine parts"
   })
 }
 
@@ -109,7 +105,7 @@ test "a line has the reason of what took its call away, until a later cancellati
     reason = lose(f, loss)
     expect f.sverre.send(Server.review.of_draft()).corrected.is_empty()
     f.publish()
-    expect reason_for_the_16th(f) == reason
+    expect canceled_reason_on(f.vik, 16) == reason
     expect f.sverre.send(Server.review.of_draft()).corrected.is_empty()
 
     // These two are corrected by withdrawing them, which correcting.tests does.
@@ -117,7 +113,7 @@ test "a line has the reason of what took its call away, until a later cancellati
     f.liv.send(Server.exceptions.add_visit(f.vik, on(16, "10:00")))
     f.cancel(f.vik, 16, "Engine parts")
     f.publish()
-    expect reason_for_the_16th(f) == "Engine parts"
+    expect canceled_reason_on(f.vik, 16) == "Engine parts"
   })
 }
 
@@ -133,6 +129,6 @@ test "a call stays on while it's moved, even if its line later loses that time" 
     f.publish()
     f.liv.send(Server.exceptions.add_visit(f.vik, on(18, "10:00")))
     f.publish()
-    expect reason_for_the_16th(f) == "Boat in the yard"
+    expect canceled_reason_on(f.vik, 16) == "Boat in the yard"
   })
 }

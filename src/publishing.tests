@@ -4,8 +4,7 @@ import ../share/reach { call_at }
 import ../share/village { Village }
 import ./account { signed_in }
 import ./draft { SavedRound, SavedVillage, Stamp }
-import ./fjord { fjord, weekly }
-import ./forecast { at }
+import ./fjord { at, fjord, weekly }
 import ./main { play }
 import ./people { invited }
 import ./published { Bulletin }

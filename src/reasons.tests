@@ -5,16 +5,13 @@ import server/scenarios { checkpoint, last_as_reply, wait }
 import ../share/exception { Reason }
 import ../share/round { Round, RoundChange }
 import ./account { joined }
-import ./canceling { reason_for_the_9th }
 import ./exceptions
 import ./fjord {
-  changes_at, coming_at, day_in, Fjord, fjord, march, on, pause_from, published_fjord, skip_to,
-  weekly,
+  canceled_reason_on, changes_at, coming_at, day_in, Fjord, fjord, lines_at, lines_in, mails_to,
+  march, on, pause_from, published_fjord, reason_counts_at, skip_to, weekly,
 }
 import ./homes
-import ./joining_lines { lines_at, lines_in }
 import ./main { play }
-import ./notice_mail { mails_to }
 import ./rounds
 import ./review
 
@@ -149,12 +146,6 @@ fn summer_break(f: Fjord) {
   f.add_change(f.from(day_in(8, 9), :tuesday))
 }
 
-// Each reason in the village's list, with how many calls have it.
-fn reasons_at(village_id: Str) -> List<Text> {
-  reasons = changes_at(village_id).map(change => copy change.reason)
-  Set.of(reasons).map(reason => "{reasons.count(it => it == reason)} {reason}")
-}
-
 test "a break is one canceled line, and its reason is corrected with no notice and no mail"
     with scenarios, test_tabs {
   play(() => {
@@ -170,7 +161,7 @@ test "a break is one canceled line, and its reason is corrected with no notice a
     wait(1m)
     since = checkpoint()
     f.update_change(june_21, pause_from(june_21, "Boat in the yard"))
-    expect reasons_at(f.vik) == ["7 Summer break"]
+    expect reason_counts_at(f.vik) == ["7 Summer break"]
     skippers = f.sverre.open_tab("/publish")
     expect skippers.texts(css(".other-edits li > span")) == [
       "Vik's canceled visits on Tuesdays 10:00–11:00, {dates}, get the reason “Boat in the yard”.",
@@ -233,11 +224,11 @@ test "a line keeps its own change's reason through later changes that leave it a
     f.add_change(pause_from(june_21, "Summer break"))
     f.add_change(f.from(day_in(8, 9), :thursday))
     f.publish()
-    expect reasons_at(f.vik) == ["14 New school hours", "7 Summer break"]
-    expect reasons_at(f.nes) == ["7 New school hours", "7 Quay works", "7 Summer break"]
+    expect reason_counts_at(f.vik) == ["14 New school hours", "7 Summer break"]
+    expect reason_counts_at(f.nes) == ["7 New school hours", "7 Quay works", "7 Summer break"]
     f.update_change(april_5, f.from(april_5, :thursday, "New term"))
     f.publish()
-    expect reasons_at(f.vik) == ["14 New term", "7 Summer break"]
+    expect reason_counts_at(f.vik) == ["14 New term", "7 Summer break"]
   })
 }
 
@@ -250,7 +241,7 @@ test "a change that's put off keeps its lines, though another takes its first we
     f.publish()
     f.add_change(pause_from(april_5, "Repairs"))
     f.publish()
-    expect reasons_at(f.vik) == ["1 Repairs", "20 New school hours"]
+    expect reason_counts_at(f.vik) == ["1 Repairs", "20 New school hours"]
   })
 }
 
@@ -264,7 +255,7 @@ test "after its first week, a change that repeats it corrects the reason" with s
     skip_to(8, "09:00")
     f.add_change(RoundChange { ..change, week: march(8), reason: "No crew" })
     f.publish()
-    expect reasons_at(f.vik) == ["25 No crew"]
+    expect reason_counts_at(f.vik) == ["25 No crew"]
   })
 }
 
@@ -278,7 +269,7 @@ test "a call that has begun is corrected with the rest of its line" with scenari
     expect f.sverre.send(Server.review.of_draft()).corrected[0].text
       == "Vik's visits on Mondays 10:00–11:00, every week from 8 March to 23 August, get the reason “Ferry”."
     f.publish()
-    expect reasons_at(f.vik) == ["25 Ferry"]
+    expect reason_counts_at(f.vik) == ["25 Ferry"]
   })
 }
 
@@ -289,10 +280,10 @@ test "a break takes over from a closure that's withdrawn, unless it has no reaso
     f.liv.send(Server.exceptions.close(march(june_21), march(june_21 + 6), "Repairs"))
     f.add_change(pause_from(june_21, reason))
     f.publish()
-    expect reasons_at(f.vik) == ["1 Repairs", "9 {reason}"]
+    expect reason_counts_at(f.vik) == ["1 Repairs", "9 {reason}"]
     f.withdraw_last()
     f.publish()
-    expect reasons_at(f.vik)
+    expect reason_counts_at(f.vik)
       == if reason.is_empty() { ["1 Repairs", "9 "] } else { ["10 {reason}"] }
   })
 }
@@ -306,7 +297,7 @@ test "neither a break nor a closure is blamed for a call that was gone already" 
     f.add_change(pause_from(june_21, "Summer break"))
     f.liv.send(Server.exceptions.close(march(april_5), march(april_5 + 6), "Repairs"))
     f.publish()
-    expect reasons_at(f.vik) == ["21 Quay closed"]
+    expect reason_counts_at(f.vik) == ["21 Quay closed"]
   })
 }
 
@@ -317,11 +308,11 @@ test "calls that a change adds have its reason, until an exception has them" wit
     trip = weekly(:tuesday, [(f.vik, "10:00"), (f.nes, "12:00"), (f.dal, "14:00")]).trip()
     f.add_change(RoundChange { week: march(8), trip, reason: "New stop" })
     f.publish()
-    expect reasons_at(f.dal) == ["25 New stop"] and changes_at(f.vik).is_empty()
+    expect reason_counts_at(f.dal) == ["25 New stop"] and changes_at(f.vik).is_empty()
     f.move(f.dal, 9, on(10, "14:00"))
     f.move(f.dal, 10, on(9, "14:00"))
     f.publish()
-    expect reasons_at(f.dal) == ["1 ", "24 New stop"]
+    expect reason_counts_at(f.dal) == ["1 ", "24 New stop"]
   })
 }
 
@@ -336,7 +327,7 @@ test "a line is corrected at once if a canceled visit's round is given that line
     tuesdays = weekly(:tuesday, [(f.vik, "10:00")]).trip()
     f.liv.send(Server.rounds.add_change(other, RoundChange { week: march(8), trip: tuesdays }))
     f.publish()
-    expect reason_for_the_9th(f) == "Gale"
+    expect canceled_reason_on(f.vik, 9) == "Gale"
     expect f.publish() fails e and e.message.contains("already published")
   })
 }

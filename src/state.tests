@@ -6,8 +6,7 @@ import ../share/sailing { Crossing, SailingMinutes }
 import ../share/village { Village }
 import ../share/visit { Call }
 import ./draft { SavedException, SavedRound, SavedVillage }
-import ./fjord { march, weekly }
-import ./forecast { at }
+import ./fjord { at, march, weekly }
 import ./published { Bulletin, Edition, Errata, PublishedCall }
 
 fn edition(minutes: SailingMinutes) -> Edition {

@@ -1,6 +1,6 @@
 import test_tabs { css, open_tab }
 import server/scenarios { anonymous, becomes_true, move_clock, wait }
-import ./fjord { fjord, march, on }
+import ./fjord { fjord, on }
 import ./main { play }
 import ./exceptions
 

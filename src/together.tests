@@ -5,9 +5,9 @@ import test_tabs { css }
 import server/scenarios { anonymous, becomes_true, kill, start, stored_rows, wait }
 import ./account { signed_in }
 import ./days
-import ./days { as_usual, calls_on, NewDay }
+import ./days { NewDay }
 import ./exceptions
-import ./fjord { clock, march, on, published_fjord, skip_to }
+import ./fjord { as_usual, calls_on, clock, march, on, published_fjord, skip_to }
 import ./main { play }
 import ./people { invited }
 import ./publishing

@@ -7,9 +7,8 @@ import ../share/round { Round, Weekday }
 import ../share/village { Village }
 import ../share/visit { Call }
 import ./draft { SavedRound, SavedVillage, Stamp }
-import ./fjord { march, weekly }
+import ./fjord { at, brief, march, weekly }
 import ./forecast
-import ./forecast { at, brief }
 import ./published { Bulletin, Edition, PublishedCall }
 import ./publishing
 import ./state { State }

@@ -91,7 +91,7 @@ const not_for_the_librarian =
 fn play_in_the_fjord(scene: fn()) {
   play(() => {
     f = fjord()
-    _ = f.liv.send(Server.rounds.add(weekly(:friday, [(f.nes, "10:00")])))
+    _ = f.add_round(weekly(:friday, [(f.nes, "10:00")]))
     f.publish()
     scene()
   })
@@ -147,9 +147,9 @@ fn plan_a_village(librarian: TestClient, skipper: TestClient, name: Str) -> Text
   f.cancel(id, 16)
   f.move(id, 23, on(24, arrives))
   f.edit_round(round_id, Round { ..round, ends_on: march(16) })
-  librarian.send(Server.exceptions.keep_as_extra(Seen.of(f.verdicts().last() else panic("none"))))
-  librarian.send(Server.exceptions.add_visit(id, on(20, arrives)))
-  librarian.send(Server.exceptions.withdraw(Seen.of(f.verdicts().last() else panic("none"))))
+  f.keep_as_extra(f.verdicts().last() else panic("none"))
+  f.add_visit(id, on(20, arrives))
+  f.withdraw_last()
 
   // The crew share one draft, and this is rightly refused if the test's own writes have left that
   // with problems since the first customer was set up.

@@ -3,11 +3,8 @@
 import calls { Seen }
 import server/scenarios { anonymous, wait }
 import ../share/round { Round }
-import ./exceptions
-import ./fjord { canceled_reason_on, Fjord, fjord, march, on, weekly }
+import ./fjord { canceled_reason_on, changes_at, Fjord, fjord, march, on, weekly }
 import ./main { play }
-import ./problems
-import ./rounds
 import ./timetable
 
 pub type Handover = same_round | new_round | new_time | new_weekday | next_round | kept_as_extra
@@ -15,23 +12,21 @@ pub type Handover = same_round | new_round | new_time | new_weekday | next_round
 // Publishes a call at Vik on Tuesday the 9th, and hands it over. Returns its day in the draft.
 pub fn hand_over(f: Fjord, how: Handover) -> Int {
   tuesdays = weekly(:tuesday, [(f.vik, "10:00")])
-  id = f.liv.send(Server.rounds.add(tuesdays))
+  id = f.add_round(tuesdays)
   if how is :kept_as_extra { f.move(f.vik, 9, on(9, "11:00")) }
   f.publish()
-  if how is :new_round | :new_time | :kept_as_extra {
-    f.liv.send(Server.rounds.remove(Seen.of(f.liv.send(Server.rounds.pattern()).rounds[0])))
-  }
+  if how is :new_round | :new_time | :kept_as_extra { f.remove_round(f.round_id()) }
 
   match how {
     :same_round => {}
-    :new_round => _ = f.liv.send(Server.rounds.add(tuesdays))
-    :new_time => _ = f.liv.send(Server.rounds.add(weekly(:tuesday, [(f.vik, "14:00")])))
+    :new_round => _ = f.add_round(tuesdays)
+    :new_time => _ = f.add_round(weekly(:tuesday, [(f.vik, "14:00")]))
     :new_weekday => f.edit_round(id, weekly(:wednesday, [(f.vik, "10:00")]))
     :next_round => {
       f.edit_round(id, Round { ..tuesdays, ends_on: march(7) })
-      _ = f.liv.send(Server.rounds.add(Round { ..tuesdays, starts_on: march(8) }))
+      _ = f.add_round(Round { ..tuesdays, starts_on: march(8) })
     }
-    :kept_as_extra => f.liv.send(Server.exceptions.keep_as_extra(Seen.of(f.verdicts()[0])))
+    :kept_as_extra => f.keep_as_extra(f.verdicts()[0])
   }
 
   if how is :new_weekday { 10 } else { 9 }
@@ -53,7 +48,7 @@ test "a cancellation reaches the village with its reason, or else it's flagged" 
     wait(24h * 10)
     if not is_in_time { f.publish() }
     made = anonymous().send(Server.timetable.village(f.vik)).recent
-    flagged = f.liv.send(Server.problems.list()).exceptions
+    flagged = f.problems().exceptions
     expect made.any(it => it.slot.date() >= march(8)) == not is_in_time
     expect flagged.map(it => it.verdict.fate) == if is_in_time { [] } else { [:too_late] }
   })
@@ -64,7 +59,7 @@ test "a closure's reason reaches the village too" with scenarios {
   play(() => {
     f = fjord()
     _ = hand_over(f, how)
-    f.liv.send(Server.exceptions.close(march(8), march(12), "Repairs"))
+    f.close_from(8, 12, "Repairs")
     f.publish()
     expect canceled_reason_on(f.vik, 9) == "Repairs"
   })
@@ -74,15 +69,15 @@ test "a cancellation that's published in time isn't taken for the village's othe
     with scenarios {
   play(() => {
     f = fjord()
-    _ = f.liv.send(Server.rounds.add(weekly(:tuesday, [(f.vik, "10:00")])))
-    _ = f.liv.send(Server.rounds.add(weekly(:tuesday, [(f.vik, "18:00")])))
+    _ = f.add_round(weekly(:tuesday, [(f.vik, "10:00")]))
+    evenings = f.add_round(weekly(:tuesday, [(f.vik, "18:00")]))
     f.publish()
     f.cancel(f.vik, 2, "Gale")
-    f.liv.send(Server.rounds.remove(Seen.of(f.liv.send(Server.rounds.pattern()).rounds[1])))
+    f.remove_round(evenings)
     f.publish()
-    changes = anonymous().send(Server.timetable.village(f.vik)).changes
+    changes = changes_at(f.vik)
     expect changes[..2].map(it => copy it.reason) == ["Gale", ""]
     wait(48h)
-    expect f.liv.send(Server.problems.list()).exceptions.is_empty()
+    expect f.problems().exceptions.is_empty()
   })
 }

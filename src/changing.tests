@@ -8,7 +8,6 @@ import ./fjord {
   changes_at, coming_at, day_in, fjord, march, pause_from, published_fjord, skip_to, weekly,
 }
 import ./main { play }
-import ./problems
 import ./rounds
 import ./villages
 
@@ -73,7 +72,7 @@ test "a change that the boat couldn't sail is saved, but flagged from its own we
     f = published_fjord()
     trip = weekly(:tuesday, [(f.nes, "11:15"), (f.vik, "10:00")]).trip()
     f.add_change(RoundChange { week: march(day_in(4, 5)), trip })
-    legs = f.liv.send(Server.problems.list()).legs
+    legs = f.problems().legs
     expect legs.map(it => (it.first.to.slot.date(), it.count)) == [(march(day_in(4, 6)), 21)]
     expect f.publish() fails e and e.message.contains("has problems")
   })

@@ -8,7 +8,6 @@ import ../share/notice { Change }
 import ./account { joined }
 import ./canceling { hand_over, Handover }
 import ./exception_log
-import ./exceptions
 import ./fjord {
   canceled_reason_on, canceled_reasons_at, changes_at, Fjord, fjord, mails_to, march, on,
   published_fjord, skip_to, weekly,
@@ -16,12 +15,8 @@ import ./fjord {
 import ./homes
 import ./main { play }
 import ./plan
-import ./review
-import ./rounds
 
-fn close(f: Fjord, reason: Reason) {
-  f.liv.send(Server.exceptions.close(march(15), march(21), reason))
-}
+fn close(f: Fjord, reason: Reason) { f.close_from(15, 21, reason) }
 
 test "a cancellation's reason is corrected through the skipper, with no notice and no mail"
     with scenarios, test_tabs {
@@ -129,7 +124,7 @@ test "each publishing gives a canceled line the reason of whatever then takes it
 fn Story.withdraw(self, is_closure: Bool) {
   log = @fjord.liv.send(Server.exception_log.list()).filter_map(it => copy it.verdict)
   verdict = log.first_where(it => (it.entry.exception is :closure(_, _)) == is_closure) else return
-  @fjord.liv.send(Server.exceptions.withdraw(Seen.of(verdict)))
+  @fjord.withdraw(verdict)
 }
 
 // Where the plan shows it. A canceled visit is shown at the time that residents know.
@@ -174,7 +169,7 @@ fn Story.edit_draft(edit self, choice: Int, reason: Reason) {
 fn Story.edit_round(edit self, arrives: Str?) {
   var stops: List<(Text, Text)> = [(@fjord.nes, "12:00")]
   if arrives is some(time) { stops.insert(0, (@fjord.vik, time)) }
-  @fjord.edit_round(@fjord.liv.send(Server.rounds.pattern()).rounds[0].id, weekly(:tuesday, stops))
+  @fjord.edit_round(@fjord.round_id(), weekly(:tuesday, stops))
   @is_in_round = arrives is not none
 }
 
@@ -185,7 +180,7 @@ fn Story.lines(self) -> List<Change> {
 }
 
 fn Story.publish(self) {
-  (before, read) = (@lines(), @fjord.sverre.send(Server.review.of_draft()))
+  (before, read) = (@lines(), @fjord.review())
   if read.refusal is some(why) {
     expect why.contains("already published")
     return
@@ -232,11 +227,11 @@ test "a reason can be corrected after its call has passed to another round" with
     for reason in [Reason("Gale"), Reason("No crew")] {
       if is_closure {
         if reason != "Gale" { f.withdraw_last() }
-        f.liv.send(Server.exceptions.close(march(8), march(12), reason))
+        f.close_from(8, 12, reason)
       } else {
         // An extra visit's cancellation is over once it's published, so it's added afresh.
         if reason != "Gale" and how is :kept_as_extra {
-          f.liv.send(Server.exceptions.add_visit(f.vik, on(9, "11:00")))
+          f.add_visit(f.vik, on(9, "11:00"))
         } else if reason != "Gale" {
           f.withdraw_last()
         }
@@ -255,16 +250,16 @@ test "a closure isn't blamed for a call that was gone already" with scenarios {
   play(() => {
     f = published_fjord()
     if is_extra {
-      f.liv.send(Server.exceptions.add_visit(f.vik, on(17, "10:00")))
+      f.add_visit(f.vik, on(17, "10:00"))
       f.publish()
       f.cancel(f.vik, 17, "Author ill")
     } else {
-      f.liv.send(Server.rounds.remove(Seen.of(f.liv.send(Server.rounds.pattern()).rounds[0])))
+      f.remove_round(f.round_id())
     }
 
     f.publish()
     before = canceled_reasons_at(f.vik)
-    f.liv.send(Server.exceptions.close(march(if is_extra { 17 } else { 16 }), march(21), "Easter"))
+    f.close_from(if is_extra { 17 } else { 16 }, 21, "Easter")
     f.publish()
     expect canceled_reasons_at(f.vik) == before
   })
@@ -282,7 +277,7 @@ test "a moved visit's corrected reason is read by the skipper, and outlasts the 
     f.move(f.vik, 9, on(4, "10:00", "Librarian in hospital"))
     f.publish()
     f.move(f.vik, 4, on(4, "10:00", reason))
-    read = f.sverre.send(Server.review.of_draft())
+    read = f.review()
     expect read.other_edits == [for_the_skipper] and read.corrected.is_empty()
     f.publish()
     skip_to(5, "10:00")

@@ -3,13 +3,11 @@ import calls { Seen }
 import server/scenarios { kill, start, stored_rows }
 import ./account { joined }
 import ./days
-import ./exceptions
 import ./fjord {
   as_usual, calls_on, check_nothing_to_read, check_refused, Fjord, fjord_with_thursdays,
-  in_the_gale, march, moves_at, on, published_fjord, skip_to, weekly,
+  in_the_gale, moves_at, on, published_fjord, skip_to, weekly,
 }
 import ./main { play }
-import ./problems
 
 fn gale() -> Fjord {
   f = published_fjord()
@@ -67,7 +65,7 @@ test "a moved call and an extra one get back their own times and reasons" with s
     f = published_fjord()
     f.time(f.vik, f.dal, none, 45)
     f.move(f.nes, 9, on(9, "12:30", "School trip"))
-    f.liv.send(Server.exceptions.add_visit(f.dal, on(9, "15:00", "Author")))
+    f.add_visit(f.dal, on(9, "15:00", "Author"))
     f.publish()
     f.move_day(9, 11, "10:00", "Gale")
     f.put_day_back(f.dal, 11)
@@ -131,7 +129,7 @@ test "if one call can't go back, the message names its village, and none does" w
     f.move_day(9, day, "10:00", "Gale")
     f.publish()
     match how {
-      "closed" => f.liv.send(Server.exceptions.close(march(9), march(9), "Gale"))
+      "closed" => f.close_from(9, 9, "Gale")
       "passed" => skip_to(9, "10:30")
       "lost" => f.edit_round(f.round_id(), weekly(:tuesday, [(f.vik, "10:00")]))
       else => skip_to(8, "10:30")
@@ -155,7 +153,7 @@ test "a day that's put back, and published too late, costs no village its visit"
     f.publish()
     f.put_day_back(f.vik, 11)
     skip_to(9, "14:00")
-    expect f.liv.send(Server.problems.list()).overdue.map(it => it.lapse) == [:put_back, :put_back]
+    expect f.problems().overdue.map(it => it.lapse) == [:put_back, :put_back]
     expect f.publish() fails e and e.message.contains("has problems")
 
     // They have no usual time left, so they go back to the times that residents know.

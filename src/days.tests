@@ -6,7 +6,6 @@ import ./fjord {
   in_the_gale, march, moves_at, on, published_fjord, skip_to,
 }
 import ./main { play }
-import ./problems
 
 test "a day moves in one step, and each village gets one moved line with the reason"
     with scenarios {
@@ -48,7 +47,7 @@ test "a call may pass midnight, and then belongs to the next day" with scenarios
 test "if one call is refused, the message names its village, and none moves" with scenarios {
   play(() => {
     f = published_fjord()
-    f.liv.send(Server.exceptions.close(march(12), march(12), "Repairs"))
+    f.close(12)
     too_late = "can't move to Mon 30 Aug. The timetable only runs to 29 August 2027."
     refused: List<(Int, Text, Text)> = [
       (11, "22:30", "Nes can't move to Fri 12 Mar. The boat is out of service that day."),
@@ -89,7 +88,7 @@ test "a call that the moved day puts out of reach is unchanged, but flagged" wit
     before = f.standing(f.dal, 11)
     f.move_day(9, 11, arrives, "Gale")
     expect f.standing(f.dal, 11) == before
-    flagged = f.liv.send(Server.problems.list()).legs.map(it => copy it.first.to)
+    flagged = f.problems().legs.map(it => copy it.first.to)
     if is_flagged {
       expect flagged == [before.call]
       expect f.publish() fails e and e.message.contains("has problems")
@@ -135,7 +134,7 @@ test "a day's extra and moved calls go with it, and its canceled ones stay cance
     f = published_fjord()
     f.cancel(f.vik, 9)
     f.move(f.nes, 16, NewTime { ..on(9, "15:00", "School trip"), stay: 20 })
-    f.liv.send(Server.exceptions.add_visit(f.dal, on(9, "08:00", "Author")))
+    f.add_visit(f.dal, on(9, "08:00", "Author"))
     f.move_day(9, 10, "09:00", "Gale")
     expect calls_on(f, 10)
       == ["Dal 09:00–10:00 Gale", "Nes 13:00–14:00 Gale", "Nes 16:00–16:20 Gale"]

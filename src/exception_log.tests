@@ -1,9 +1,8 @@
 import test_tabs { css }
 import server/scenarios { wait }
 import ./account { signed_in }
-import ./fjord { fjord, march, on }
+import ./fjord { fjord, on }
 import ./main { play }
-import ./exceptions
 
 test "each exception is listed with its status, and with who withdrew it"
     with scenarios, test_tabs {
@@ -11,7 +10,7 @@ test "each exception is listed with its status, and with who withdrew it"
     f = fjord()
     _ = f.add_tuesdays()
     f.cancel(f.vik, 2, "Gale")
-    f.liv.send(Server.exceptions.close(march(25), march(29), "Easter"))
+    f.close_from(25, 29, "Easter")
     f.publish()
     f.move(f.nes, 9, on(10, "12:00"))
     wait(48h)

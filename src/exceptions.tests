@@ -12,7 +12,7 @@ test "moving a visit again replaces its exception, and the old one stays on reco
     expect f.cancel(f.vik, 2) fails e and e.message == "That visit is already canceled."
     expect f.verdicts().size == 1 and stored_rows("draft.exceptions").size == 3
 
-    f.liv.send(Server.exceptions.withdraw(Seen.of(f.verdicts()[0])))
+    f.withdraw(f.verdicts()[0])
     expect not f.standing(f.vik, 2).is_off and stored_rows("draft.exceptions").size == 3
   })
 }
@@ -28,7 +28,7 @@ test "an old screen can't replace or withdraw a newer exception" with scenarios 
 
     first_move = copy f.verdicts()[0]
     f.move(f.vik, 3, on(4, "10:00"))
-    expect f.liv.send(Server.exceptions.withdraw(Seen.of(first_move))) fails e
+    expect f.withdraw(first_move) fails e
       and e.message == "That exception has already been withdrawn or replaced."
   })
 }
@@ -37,7 +37,7 @@ test "a new time has to be ahead, in the timetable, and not in a closure" with s
   play(() => {
     f = fjord()
     _ = f.add_tuesdays()
-    f.liv.send(Server.exceptions.close(march(4), march(5), "Repairs"))
+    f.close_from(4, 5, "Repairs")
     refused = [
       (on(1, "09:59"), "That time has passed."),
       (NewTime { ..on(1, "12:00"), date: oslo.days_after(march(1), -1) }, "That day has passed."),
@@ -51,7 +51,7 @@ test "a new time has to be ahead, in the timetable, and not in a closure" with s
 
     for (time, message) in refused {
       expect f.move(f.vik, 2, time) fails e and e.message == message
-      expect f.liv.send(Server.exceptions.add_visit(f.dal, time)) fails e and e.message == message
+      expect f.add_visit(f.dal, time) fails e and e.message == message
     }
 
     expect f.move(f.vik, 2, on(2, "10:00")) fails e and e.message.contains("when it is already")
@@ -63,9 +63,8 @@ test "a closure can't begin in the past, or end before it begins" with scenarios
   play(() => {
     f = fjord()
     wait(24h)
-    expect f.liv.send(Server.exceptions.close(march(1), march(5), "")) fails e
-      and e.field == "first"
-    expect f.liv.send(Server.exceptions.close(march(5), march(4), "")) fails e and e.field == "last"
+    expect f.close_from(1, 5, "") fails e and e.field == "first"
+    expect f.close_from(5, 4, "") fails e and e.field == "last"
   })
 }
 
@@ -94,8 +93,7 @@ test "a move can't be withdrawn once its usual time has passed, or once it's bee
     wait(48h)
     expect f.liv.send(withdrawing) fails e and e.message.starts_with("Its usual time has passed.")
     wait(48h)
-    expect f.liv.send(Server.exceptions.withdraw(Seen.of(made))) fails e
-      and e.message == "That's in the past, which doesn't change."
+    expect f.withdraw(made) fails e and e.message == "That's in the past, which doesn't change."
   })
 }
 
@@ -106,13 +104,13 @@ test "a move that loses its round stops publishing, until it's kept as an extra 
     id = f.add_tuesdays()
     f.move(f.vik, 9, on(11, "10:00", "School trip"))
     f.publish()
-    expect f.liv.send(Server.exceptions.keep_as_extra(Seen.of(f.verdicts()[0]))) fails _
+    expect f.keep_as_extra(f.verdicts()[0]) fails _
 
     f.edit_round(id, weekly(:tuesday, [(f.nes, "12:00")]))
     expect f.verdicts().map(verdict => verdict.fate) == [:stranded]
     expect f.publish() fails e and e.message.contains("has problems")
 
-    f.liv.send(Server.exceptions.keep_as_extra(Seen.of(f.verdicts()[0])))
+    f.keep_as_extra(f.verdicts()[0])
     kept = f.standing(f.vik, 11).call
     expect kept.visit.is_extra and kept.note == "School trip"
 
@@ -126,10 +124,10 @@ test "a canceled extra visit is put back by giving it a time, and not by withdra
     with scenarios {
   play(() => {
     f = fjord()
-    f.liv.send(Server.exceptions.add_visit(f.dal, on(5, "10:00")))
+    f.add_visit(f.dal, on(5, "10:00"))
     f.publish()
     f.cancel(f.dal, 5, "Author ill")
-    expect f.liv.send(Server.exceptions.withdraw(Seen.of(f.verdicts()[0]))) fails e
+    expect f.withdraw(f.verdicts()[0]) fails e
       and e.message.starts_with("It has no usual time to go back to.")
     f.move(f.dal, 5, on(5, "10:00"))
     expect (f.proposal().moved, f.proposal().added, f.proposal().canceled) == (0, 0, 0)
@@ -139,7 +137,7 @@ test "a canceled extra visit is put back by giving it a time, and not by withdra
 test "a village can be removed once its only exception has come to nothing" with scenarios {
   play(() => {
     f = fjord()
-    f.liv.send(Server.exceptions.add_visit(f.dal, on(5, "10:00")))
+    f.add_visit(f.dal, on(5, "10:00"))
     removing = Server.villages.remove(Seen.of(f.liv.send(Server.villages.list())[2]))
     expect f.liv.send(removing) fails e
       and e.message == "Dal has an exception. Withdraw that first."

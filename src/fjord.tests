@@ -25,13 +25,15 @@ import ./forecast { Facts }
 import ./people { invited }
 import ./plan
 import ./problems
+import ./problems { Problems }
 import ./publishing
 import ./publishing { Proposal }
+import ./review
+import ./review { Review }
 import ./rounds
 import ./sailing_times
 import ./timetable
 import ./villages
-import ./review
 
 pub data Fjord { liv: TestClient, sverre: TestClient, vik: Text, nes: Text, dal: Text }
 
@@ -64,7 +66,7 @@ pub fn published_fjord() -> Fjord {
 pub fn fjord_with_thursdays() -> Fjord {
   f = published_fjord()
   f.time(f.vik, f.dal, none, 45)
-  _ = f.liv.send(Server.rounds.add(weekly(:thursday, [(f.dal, "13:30")])))
+  _ = f.add_round(weekly(:thursday, [(f.dal, "13:30")]))
   f.publish()
   f
 }
@@ -89,9 +91,11 @@ pub fn weekly(weekday: Weekday, arrivals: [(Text, Text)]) -> Round {
   }
 }
 
+pub fn Fjord.add_round(self, round: Round) -> Text { @liv.send(Server.rounds.add(round)) }
+
 // Adds a round that's in Vik from 10:00 to 11:00, and in Nes from 12:00 to 13:00.
 pub fn Fjord.add_tuesdays(self) -> Text {
-  @liv.send(Server.rounds.add(weekly(:tuesday, [(@vik, "10:00"), (@nes, "12:00")])))
+  @add_round(weekly(:tuesday, [(@vik, "10:00"), (@nes, "12:00")]))
 }
 
 pub fn Fjord.edit_round(self, id: Str, round: Round) {
@@ -153,8 +157,14 @@ pub fn Fjord.cancel(self, village_id: Str, day: Int, reason: Reason = "") {
   @liv.send(Server.exceptions.cancel(Seen.of(@standing(village_id, day)), reason))
 }
 
-pub fn Fjord.close(self, day: Int) {
-  @liv.send(Server.exceptions.close(march(day), march(day), "Repairs"))
+pub fn Fjord.add_visit(self, village_id: Str, time: NewTime) {
+  @liv.send(Server.exceptions.add_visit(village_id, time))
+}
+
+pub fn Fjord.close(self, day: Int) { @close_from(day, day, "Repairs") }
+
+pub fn Fjord.close_from(self, first: Int, last: Int, reason: Reason) {
+  @liv.send(Server.exceptions.close(march(first), march(last), reason))
 }
 
 pub fn Fjord.day(self, day: Int) -> DayCalls {
@@ -180,9 +190,11 @@ pub fn Fjord.put_day_back(self, village_id: Str, day: Int) {
 
 pub fn Fjord.verdicts(self) -> List<Verdict> { @liv.send(Server.plan.week(none)).verdicts }
 
+pub fn Fjord.problems(self) -> Problems { @liv.send(Server.problems.list()) }
+
 // Why each flagged exception is in the crew's list of problems.
 pub fn Fjord.flags(self) -> List<Fate> {
-  @liv.send(Server.problems.list()).exceptions.map(flagged => flagged.verdict.fate)
+  @problems().exceptions.map(flagged => flagged.verdict.fate)
 }
 
 pub fn Fjord.withdraw(self, verdict: Verdict) {
@@ -190,6 +202,10 @@ pub fn Fjord.withdraw(self, verdict: Verdict) {
 }
 
 pub fn Fjord.withdraw_last(self) { @withdraw(@verdicts().last() else panic("there's none")) }
+
+pub fn Fjord.keep_as_extra(self, verdict: Verdict) {
+  @liv.send(Server.exceptions.keep_as_extra(Seen.of(verdict)))
+}
 
 pub fn on(day: Int, arrives: Str, reason: Reason = "") -> NewTime {
   NewTime { date: march(day), arrives: clock(arrives), stay: 60, reason }
@@ -216,14 +232,16 @@ pub fn check_refused(f: Fjord, message: Str, step: fn() fails CallError) {
 
 // ## The skipper
 
-pub fn Fjord.proposal(self) -> Proposal { @sverre.send(Server.review.of_draft()).proposal }
+pub fn Fjord.review(self) -> Review { @sverre.send(Server.review.of_draft()) }
+
+pub fn Fjord.proposal(self) -> Proposal { @review().proposal }
 
 pub fn Fjord.publish(self) {
   @sverre.send(Server.publishing.publish(Seen.of(@proposal())))
 }
 
 pub fn check_nothing_to_read(f: Fjord) {
-  read = f.sverre.send(Server.review.of_draft())
+  read = f.review()
   expect read.news.all(it => it.notices.is_empty())
   expect read.other_edits.is_empty() and read.corrected.is_empty()
 }

@@ -3,7 +3,6 @@ import server/scenarios { becomes_true, checkpoint, move_clock }
 import ./account { signed_in }
 import ./fjord { fjord, weekly }
 import ./main { play }
-import ./rounds
 import ./sample
 
 test "the draft goes to the skipper, comes back, and is then published" with scenarios, test_tabs {
@@ -39,7 +38,7 @@ test "each can only take their own turn, and a draft with problems isn't handed 
     with scenarios {
   play(() => {
     f = fjord()
-    id = f.liv.send(Server.rounds.add(weekly(:tuesday, [(f.vik, "10:00"), (f.nes, "11:00")])))
+    id = f.add_round(weekly(:tuesday, [(f.vik, "10:00"), (f.nes, "11:00")]))
     asking = Server.handover.ask_to_publish("")
     expect f.liv.send(asking) fails e and e.message.contains("has problems")
 

@@ -2,8 +2,7 @@
 import test_tabs { BrowserTab, css, open_tab }
 import server/scenarios { anonymous, checkpoint, wait }
 import ./account { joined }
-import ./exceptions
-import ./fjord { day_in, lines_at, lines_in, mails_to, march, on, published_fjord }
+import ./fjord { day_in, lines_at, lines_in, mails_to, on, published_fjord }
 import ./homes
 import ./main { play }
 
@@ -56,14 +55,12 @@ test "a joined line opens to show each call" with scenarios, test_tabs {
 test "a mail joins its own lines, and its subject counts them" with scenarios {
   play(() => {
     f = published_fjord()
-    f.liv.send(Server.exceptions.close(march(22), march(23), "Easter"))
+    f.close_from(22, 23, "Easter")
     f.publish()
     joined("ragna").send(Server.homes.choose(f.vik, true))
     since = checkpoint()
-    f.liv.send(Server.exceptions.close(march(24), march(day_in(4, 13)), "Easter"))
-    for day in [4, 11, 18] {
-      f.liv.send(Server.exceptions.add_visit(f.vik, on(day, "10:00")))
-    }
+    f.close_from(24, day_in(4, 13), "Easter")
+    for day in [4, 11, 18] { f.add_visit(f.vik, on(day, "10:00")) }
 
     f.publish()
     wait(1m)

@@ -5,7 +5,6 @@ import ../share/exception { Standing }
 import ../share/round { RoundChange }
 import ../share/visit
 import ../share/visit { Call }
-import ./exceptions
 import ./fjord {
   as_usual, calls_on, check_nothing_to_read, clock, Fjord, march, on, pause_from, published_fjord,
   skip_to, weekly,
@@ -15,7 +14,7 @@ import ./main { play }
 // Vik's extra visit is published for Friday the 5th, and has missed its move to Wednesday.
 fn late_extra_visit() -> Fjord {
   f = published_fjord()
-  f.liv.send(Server.exceptions.add_visit(f.vik, on(5, "10:00", "Author visit")))
+  f.add_visit(f.vik, on(5, "10:00", "Author visit"))
   f.publish()
   f.move(f.vik, 5, on(3, "10:00", "Gale"))
   skip_to(3, "10:30")
@@ -50,7 +49,7 @@ test "so does one whose whole day was moved" with scenarios {
   play(() => {
     f = published_fjord()
     f.time(f.vik, f.dal, none, 45)
-    f.liv.send(Server.exceptions.add_visit(f.dal, on(9, "14:00")))
+    f.add_visit(f.dal, on(9, "14:00"))
     f.publish()
     f.move_day(9, 5, "10:00")
     skip_to(5, "16:00")
@@ -128,7 +127,7 @@ type Since = nothing | moved_on | moved_and_back | canceled | withdrawn | new_ti
 fn publish_as(f: Fjord, known: Known) -> Int {
   match known {
     :as_usual => return 9
-    :extra => f.liv.send(Server.exceptions.add_visit(f.vik, on(12, "10:00", "Author visit")))
+    :extra => f.add_visit(f.vik, on(12, "10:00", "Author visit"))
     :moved_with_its_day => f.move_day(9, 12, "10:00")
     else => f.move(f.vik, 9, on(12, "10:00", "Quay repairs"))
   }

@@ -22,8 +22,6 @@ import ./main { play }
 import ./model
 import ./model { date_of, day_at, Model, Series }
 import ./plan
-import ./problems
-import ./review
 import ./rounds
 import ./timetable
 
@@ -173,7 +171,7 @@ fn Season.some_round(edit self) -> Round {
 
 fn Season.add_round(edit self) {
   round = @some_round()
-  @model.rounds[@fjord.liv.send(Server.rounds.add(round))] = Series { round }
+  @model.rounds[@fjord.add_round(round)] = Series { round }
 }
 
 fn Season.change_round(edit self, id: Str) {
@@ -248,7 +246,7 @@ fn Season.note_time(edit self, from: Str, to: Str, minutes: Int?) {
 fn Season.add_visit(edit self) {
   (village_id, at) = (@one_of(@villages()), @some_time())
   slot = model.slot_at(at.date, at.arrives, at.stay)
-  @fjord.liv.send(Server.exceptions.add_visit(village_id, at)) catch refusal {
+  @fjord.add_visit(village_id, at) catch refusal {
     expect slot.starts <= now() or @model.is_closed(slot)
     expect refusal.kind is :invalid
     return
@@ -307,7 +305,7 @@ fn Season.replace(edit self, new: Exception, standing: Standing) {
 
 fn Season.withdraw(edit self, verdict: Verdict) {
   logged = @fjord.liv.send(Server.exception_log.list()).filter(it => it.verdict is not none)
-  @fjord.liv.send(Server.exceptions.withdraw(Seen.of(verdict)))
+  @fjord.withdraw(verdict)
   if verdict.entry.exception.visit() is some(visit) {
     _ = @earlier.swap_remove(model.by_week(visit))
   }
@@ -317,7 +315,7 @@ fn Season.withdraw(edit self, verdict: Verdict) {
 
 // Settles the first thing that stops publishing. The plan has to show one.
 fn Season.settle(edit self) {
-  found = @fjord.liv.send(Server.problems.list())
+  found = @fjord.problems()
   if found.exceptions.first_where(it => it.verdict.fate.stops_publishing) is some(flagged) {
     if flagged.verdict.fate is :closed {
       return @withdraw(
@@ -344,7 +342,7 @@ fn Season.settle(edit self) {
 
   id = copy leg.to.visit.series_id
   if found.legs[0].count > 2 and @model.rounds.has(id) {
-    @fjord.liv.send(Server.rounds.remove(Seen.of(@fjord.listed(id))))
+    @fjord.remove_round(id)
     _ = @model.rounds.swap_remove(id)
     return
   }
@@ -477,7 +475,7 @@ fn Season.settle_and_publish(edit self) {
 
 fn Season.publish(edit self, coming: [Call]) {
   told = @model.published.filter(call => call.slot.starts > now())
-  news = @fjord.sverre.send(Server.review.of_draft()).news
+  news = @fjord.review().news
   @fjord.publish() catch refusal {
     expect refusal.message
       == if @editions == 0 {
@@ -491,7 +489,7 @@ fn Season.publish(edit self, coming: [Call]) {
   }
 
   // One publishing leaves every reason right.
-  expect @fjord.sverre.send(Server.review.of_draft()).news.all(it => it.corrections.is_empty())
+  expect @fjord.review().news.all(it => it.corrections.is_empty())
   for village in news {
     @check_notices(village, slots_of(village.id, told), slots_of(village.id, coming))
   }

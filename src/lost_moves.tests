@@ -1,13 +1,10 @@
 // Moves whose rounds are stopped or deleted, seen after their usual days have passed.
-import calls { Seen }
 import server/scenarios
-import ./exceptions
 import ./fjord {
   calls_on, check_nothing_to_read, coming_at, Fjord, in_the_gale, moves_at, on, pause_from,
   published_fjord, skip_to, weekly,
 }
 import ./main { play }
-import ./rounds
 
 fn put_off_to_the_12th(day: Int) -> Fjord {
   f = published_fjord()
@@ -51,7 +48,7 @@ test "a lost move is kept as an extra visit, or withdrawn with the break's reaso
   play(() => {
     f = in_the_yard()
     f.withdraw_last()
-    f.liv.send(Server.exceptions.keep_as_extra(Seen.of(f.verdicts()[0])))
+    f.keep_as_extra(f.verdicts()[0])
     f.publish()
     expect coming_at(f.vik) == ["Fri 12 Mar, 10:00–11:00"] and coming_at(f.nes).is_empty()
     expect moves_at(f.nes)[0]
@@ -71,7 +68,7 @@ test "withdrawing the break gives the moves their round back" with scenarios {
 test "a deleted round's move that was never published stays flagged in later weeks" with scenarios {
   play(() => {
     f = published_fjord()
-    id = f.liv.send(Server.rounds.add(weekly(:thursday, [(f.nes, "10:00")])))
+    id = f.add_round(weekly(:thursday, [(f.nes, "10:00")]))
     f.move(f.nes, 4, on(19, "10:00"))
     f.remove_round(id)
     for day in [5, 8] {

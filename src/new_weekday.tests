@@ -1,19 +1,16 @@
 // A new weekday or time never gives a village a second visit that week, or silently costs it one.
-import calls { Seen }
 import test_tabs { css }
 import server/scenarios
 import ../share/round { Round, Weekday }
 import ./fjord { changes_at, coming_at, Fjord, fjord, march, on, published_fjord, skip_to, weekly }
 import ./main { play }
-import ./problems
-import ./rounds
 
 fn sail_on(f: Fjord, weekday: Weekday, at_vik: Str = "10:00") {
   round = weekly(weekday, [(f.vik, at_vik), (f.nes, "12:00")])
   f.edit_round(f.round_id(), Round { ..round, name: "Inner fjord" })
 }
 
-fn is_flagged(f: Fjord) -> Bool { not f.liv.send(Server.problems.list()).overdue.is_empty() }
+fn is_flagged(f: Fjord) -> Bool { not f.problems().overdue.is_empty() }
 
 test "a visit that has been made isn't made again on a later weekday" with scenarios {
   play(() => {
@@ -74,7 +71,7 @@ test "the flag goes if the change is undone, or the boat calls, but not if the r
       "undone" => sail_on(f, :tuesday)
       "called" => skip_to(2, "12:00")
       else => {
-        f.liv.send(Server.rounds.remove(Seen.of(f.listed(f.round_id()))))
+        f.remove_round(f.round_id())
         expect is_flagged(f)
         return
       }
@@ -90,7 +87,7 @@ test "a new weekday that's after the round's last date doesn't silently lose tha
   play(() => {
     f = fjord()
     round = Round { ..weekly(:tuesday, [(f.vik, "10:00")]), ends_on: march(16) }
-    id = f.liv.send(Server.rounds.add(round))
+    id = f.add_round(round)
     f.publish()
     f.edit_round(id, Round { ..round, weekday: :thursday })
     expect f.liv.open_tab("/plan").texts(css(".problems strong"))
@@ -119,7 +116,7 @@ test "the crew are shown a visit's new weekday, and not the one that it first ha
     f.cancel(f.nes, 18)
     tab = f.liv.open_tab("/plan?week=2027-03-08")
     expect tab.texts(css(".call small")) == ["Moved to Fri 12 Mar", "Moved from Thu 11 Mar"]
-    f.liv.send(Server.rounds.remove(Seen.of(f.listed(f.round_id()))))
+    f.remove_round(f.round_id())
     tab.reload()
     expect tab.texts(css(".problems strong"))
       == ["Move Vik from Thu 11 Mar to Fri 12 Mar, 10:00–11:00", "Cancel Nes on Thu 18 Mar"]

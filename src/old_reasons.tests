@@ -10,8 +10,6 @@ import ./fjord {
   weekly,
 }
 import ./main { play }
-import ./review
-import ./rounds
 
 // Cancels the call that Vik has on the 16th beside the first round's.
 fn cancel_the_other(f: Fjord, reason: Reason) {
@@ -22,7 +20,7 @@ fn cancel_the_other(f: Fjord, reason: Reason) {
 }
 
 fn add_and_cancel(f: Fjord, reason: Reason) {
-  f.liv.send(Server.exceptions.add_visit(f.vik, on(16, "10:00")))
+  f.add_visit(f.vik, on(16, "10:00"))
   cancel_the_other(f, reason)
 }
 
@@ -32,7 +30,7 @@ test "a break's line has the break's reason, and can still be corrected" with sc
     add_and_cancel(f, "Entered by mistake")
     f.publish()
     f.add_change(pause_from(8, "Boat in the yard"))
-    expect f.sverre.send(Server.review.of_draft()).corrected.is_empty()
+    expect f.review().corrected.is_empty()
     f.publish()
     changes = changes_at(f.vik)
     expect joined.lines(changes).size == 1 and changes.all(it => it.reason == "Boat in the yard")
@@ -61,7 +59,7 @@ fn cancel_in_vain(f: Fjord, how: Old, reason: Reason) {
         ends_on: march(16),
       }
 
-      _ = f.liv.send(Server.rounds.add(once))
+      _ = f.add_round(once)
       cancel_the_other(f, reason)
     }
     :of_a_stand_in | :an_earlier_correction => {
@@ -103,14 +101,14 @@ test "a line has the reason of what took its call away, until a later cancellati
     f = published_fjord()
     cancel_in_vain(f, how, old_reason)
     reason = lose(f, loss)
-    expect f.sverre.send(Server.review.of_draft()).corrected.is_empty()
+    expect f.review().corrected.is_empty()
     f.publish()
     expect canceled_reason_on(f.vik, 16) == reason
-    expect f.sverre.send(Server.review.of_draft()).corrected.is_empty()
+    expect f.review().corrected.is_empty()
 
     // These two are corrected by withdrawing them, which correcting.tests does.
     if loss is :closed | :canceled { return }
-    f.liv.send(Server.exceptions.add_visit(f.vik, on(16, "10:00")))
+    f.add_visit(f.vik, on(16, "10:00"))
     f.cancel(f.vik, 16, "Engine parts")
     f.publish()
     expect canceled_reason_on(f.vik, 16) == "Engine parts"
@@ -127,7 +125,7 @@ test "a call stays on while it's moved, even if its line later loses that time" 
     f.add_change(pause_from(8, "Boat in the yard"))
     f.withdraw_last()
     f.publish()
-    f.liv.send(Server.exceptions.add_visit(f.vik, on(18, "10:00")))
+    f.add_visit(f.vik, on(18, "10:00"))
     f.publish()
     expect canceled_reason_on(f.vik, 16) == "Boat in the yard"
   })

@@ -5,8 +5,7 @@ import server/scenarios { move_clock }
 import ../share/exception { Reason }
 import ../share/village { Village, VillageName }
 import ./account { signed_in }
-import ./exceptions
-import ./fjord { march, on, pause_from, published_fjord, skip_to }
+import ./fjord { on, pause_from, published_fjord, skip_to }
 import ./main { play }
 import ./villages
 
@@ -95,9 +94,9 @@ test "no screen scrolls sideways, or cuts off what it says of the draft" with sc
     }
 
     // A visit that's put back too late, and then another at too short notice.
-    f.liv.send(Server.exceptions.withdraw(Seen.of(f.verdicts()[0])))
+    f.withdraw(f.verdicts()[0])
     skip_to(2, "14:00")
-    f.liv.send(Server.exceptions.add_visit(f.vik, on(2, "14:05")))
+    f.add_visit(f.vik, on(2, "14:05"))
     tab.reload()
     expect tab.is_visible("2 things to settle")
     check_fit(tab)
@@ -122,7 +121,7 @@ test "moving a day and putting it back read whole, and so does a joined correcti
     f.add_change(pause_from(22, "Repairs"))
     f.publish()
     f.update_change(22, pause_from(22, Reason("Slipway".repeat(28))))
-    f.liv.send(Server.exceptions.close(march(12), march(12), ""))
+    f.close_from(12, 12, "")
     tab = f.liv.open_tab("/publish")
     tab.resize(width, 800)
     tab.click(css(".other-edits li:first-child summary"))

@@ -1,9 +1,7 @@
 import test_tabs { BrowserTab, css }
 import server/scenarios { wait }
-import ./exceptions
-import ./fjord { fjord, march, on, published_fjord, weekly }
+import ./fjord { fjord, on, published_fjord, weekly }
 import ./main { play }
-import ./rounds
 
 // What the plan shows for a day of the week, from 1 for Monday.
 pub fn day(tab: BrowserTab, weekday: Int) -> Text {
@@ -17,7 +15,7 @@ test "the plan shows each call, its leg, and what has become of the rest"
   play(() => {
     f = fjord()
     stops: List<(Text, Text)> = [(f.vik, "10:00"), (f.nes, "11:40"), (f.dal, "13:15")]
-    _ = f.liv.send(Server.rounds.add(weekly(:tuesday, stops)))
+    _ = f.add_round(weekly(:tuesday, stops))
     tab = f.sverre.open_tab("/plan")
     expect tab.is_visible("Week 9") and tab.is_visible("1 Mar to 7 Mar 2027")
     expect day(tab, 1) == "No calls"
@@ -27,7 +25,7 @@ test "the plan shows each call, its leg, and what has become of the rest"
 
     f.cancel(f.dal, 9)
     f.move(f.vik, 9, on(11, "08:00"))
-    f.liv.send(Server.exceptions.close(march(12), march(13), "Engine service"))
+    f.close_from(12, 13, "Engine service")
     tab.click("Week after")
     expect tab.texts(css(".call strong")) == ["Nes", "Vik", "Dal", "Vik"]
     expect tab.texts(css(".call time"))
@@ -131,7 +129,7 @@ test "the skipper can't open a visit, and nobody can open one that has begun"
 test "the librarian moves a day, and puts it back from any of its calls" with scenarios, test_tabs {
   play(() => {
     f = published_fjord()
-    f.liv.send(Server.exceptions.close(march(12), march(12), "Repairs"))
+    f.close(12)
     expect f.sverre.open_tab("/plan?week=2027-03-09").count(css(".move-day")) == 0
     tab = f.liv.open_tab("/plan?week=2027-03-09")
     expect tab.count(css(".move-day")) == 1
@@ -182,7 +180,7 @@ test "only a call that was moved with its day offers to put that back, even an e
     with scenarios, test_tabs {
   play(() => {
     f = published_fjord()
-    f.liv.send(Server.exceptions.add_visit(f.dal, on(2, "15:00")))
+    f.add_visit(f.dal, on(2, "15:00"))
     f.move_day(2, 3, "10:00")
     f.move(f.nes, 3, on(3, "12:15"))
     tab = f.liv.open_tab("/plan")

@@ -1,17 +1,15 @@
 import calls { Seen }
 import test_tabs { css }
 import server/scenarios { anonymous, becomes_true, wait }
-import ./exceptions
-import ./fjord { fjord, march, on, weekly }
+import ./fjord { fjord, on, weekly }
 import ./main { play }
-import ./rounds
 import ./timetable
 
 test "a round's fault is listed once, and a missing time can be entered on the spot"
     with scenarios, test_tabs {
   play(() => {
     f = fjord()
-    _ = f.liv.send(Server.rounds.add(weekly(:tuesday, [(f.vik, "10:00"), (f.dal, "12:00")])))
+    _ = f.add_round(weekly(:tuesday, [(f.vik, "10:00"), (f.dal, "12:00")]))
     tab = f.liv.open_tab("/plan")
 
     // It sails there on 26 Tuesdays, and back before 25 of them.
@@ -40,8 +38,8 @@ test "exceptions that lose their visits wait for the librarian to settle them"
     id = f.add_tuesdays()
     f.cancel(f.nes, 9)
     f.move(f.vik, 9, on(12, "15:00"))
-    f.liv.send(Server.rounds.remove(Seen.of(f.listed(id))))
-    _ = f.liv.send(Server.rounds.add(weekly(:wednesday, [(f.vik, "10:00"), (f.nes, "12:00")])))
+    f.remove_round(id)
+    _ = f.add_round(weekly(:wednesday, [(f.vik, "10:00"), (f.nes, "12:00")]))
     listed: List<Text> = [
       "Cancel Nes on Tue 9 Mar",
       "Move Vik from Tue 9 Mar to Fri 12 Mar, 15:00–16:00",
@@ -83,11 +81,11 @@ test "a cancellation that nobody published is flagged, though its round has repl
     f = fjord()
     _ = f.add_tuesdays()
     f.publish()
-    f.liv.send(Server.rounds.remove(Seen.of(f.liv.send(Server.rounds.pattern()).rounds[0])))
+    f.remove_round(f.round_id())
     _ = f.add_tuesdays()
     f.cancel(f.vik, 2)
     wait(48h)
-    expect f.liv.send(Server.problems.list()).exceptions.map(it => it.verdict.fate) == [:too_late]
+    expect f.flags() == [:too_late]
   })
 }
 
@@ -98,7 +96,7 @@ test "a closure that's published late is only blamed for the days that it missed
     f = fjord()
     _ = f.add_tuesdays()
     f.publish()
-    f.liv.send(Server.exceptions.close(march(2), march(10), "Repairs"))
+    f.close_from(2, 10, "Repairs")
     wait(24h * days_late)
     f.publish()
     wait(24h * (10 - days_late))
@@ -126,7 +124,7 @@ test "a visit that was put off, and then missed a newer time, can still be given
     wait(6h)
 
     // Vik still expects the boat on the 12th, and Tuesday the 2nd has passed.
-    expect f.liv.send(Server.exceptions.withdraw(Seen.of(f.verdicts()[0]))) fails e
+    expect f.withdraw(f.verdicts()[0]) fails e
       and e.message == "Its usual time has passed. Move it again, or cancel it."
 
     tab = f.liv.open_tab("/plan")

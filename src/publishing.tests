@@ -8,7 +8,6 @@ import ./fjord { at, fjord, weekly }
 import ./main { play }
 import ./people { invited }
 import ./published { Bulletin }
-import ./rounds
 import ./villages
 
 test "the fingerprint changes with every part of a notice" {
@@ -87,7 +86,7 @@ test "only the skipper publishes, and only once" with scenarios {
 test "a draft isn't published while a call is out of reach or a leg has no time" with scenarios {
   play(() => {
     f = fjord()
-    _ = f.liv.send(Server.rounds.add(weekly(:tuesday, [(f.vik, "10:00"), (f.dal, "12:00")])))
+    _ = f.add_round(weekly(:tuesday, [(f.vik, "10:00"), (f.dal, "12:00")]))
     expect f.publish() fails e and e.message.contains("has problems")
     f.time(f.vik, f.dal, none, 61)
     expect f.publish() fails e and e.message.contains("has problems")

@@ -8,9 +8,6 @@ import ../share/wording
 import ./exception_log
 import ./fjord { Fjord, march, on, published_fjord, skip_to, weekly }
 import ./main { play }
-import ./problems
-import ./review
-import ./rounds
 import ./timetable
 
 fn put_off() -> Fjord {
@@ -28,7 +25,7 @@ fn put_back() -> Fjord {
 
 // The notices that publishing would bring Vik.
 fn notices(f: Fjord) -> List<Text> {
-  f.sverre.send(Server.review.of_draft()).news[0].notices.map(notice => {
+  f.review().news[0].notices.map(notice => {
     days = [notice.was, notice.now].filter_map(slot => wording.day(try slot?.date()))
     Text("{notice.as_change().kind().title} {days.join(" to ")} {notice.reason}".trim())
   })
@@ -96,7 +93,7 @@ type Withdrawal = at_once | after_another_move | after_canceling
 type RoundEdit = no_edit | renamed | earlier | monday | thursday | without_vik | removed
 
 fn edit_the_round(f: Fjord, how: RoundEdit) {
-  listed = copy f.liv.send(Server.rounds.pattern()).rounds[0]
+  listed = f.listed(f.round_id())
   f.edit_round(listed.id, match how {
     :no_edit => return
     :renamed => Round { ..listed.round, name: "The Tuesday round" }
@@ -104,13 +101,11 @@ fn edit_the_round(f: Fjord, how: RoundEdit) {
     :monday => Round { ..listed.round, weekday: :monday }
     :thursday => Round { ..listed.round, weekday: :thursday }
     :without_vik => weekly(:tuesday, [(f.nes, "12:00")])
-    :removed => return f.liv.send(Server.rounds.remove(Seen.of(listed)))
+    :removed => return f.remove_round(listed.id)
   })
 }
 
-fn is_held_up(f: Fjord) -> Bool {
-  f.sverre.send(Server.review.of_draft()).refusal?.contains("has problems") == true
-}
+fn is_held_up(f: Fjord) -> Bool { f.review().refusal?.contains("has problems") == true }
 
 test "however a move is withdrawn, only the librarian can take the village's visit away"
     with scenarios {
@@ -183,7 +178,7 @@ test "a round's new time that passes unpublished is flagged, and isn't blamed on
 
     edit_the_round(f, :earlier)
     skip_to(2, "09:00")
-    expect is_held_up(f) and f.liv.send(Server.problems.list()).overdue[0].lapse is :new_time
+    expect is_held_up(f) and f.problems().overdue[0].lapse is :new_time
     f.cancel(f.vik, 2)
     expect notices(f)[0] == "Canceled Tue 2 Mar"
     f.publish()
@@ -194,7 +189,7 @@ test "the flag goes if the round gets a later time that day" with scenarios {
   play(() => {
     f = put_back()
     skip_to(2, "10:30")
-    id = copy f.liv.send(Server.rounds.pattern()).rounds[0].id
+    id = f.round_id()
     f.edit_round(id, weekly(:tuesday, [(f.nes, "12:00"), (f.vik, "14:00")]))
     expect not is_held_up(f) and notices(f)[0] == "Moved Fri 5 Mar to Tue 2 Mar"
     skip_to(2, "14:00")

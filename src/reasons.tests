@@ -5,7 +5,6 @@ import server/scenarios { checkpoint, last_as_reply, wait }
 import ../share/exception { Reason }
 import ../share/round { Round, RoundChange }
 import ./account { joined }
-import ./exceptions
 import ./fjord {
   canceled_reason_on, changes_at, coming_at, day_in, Fjord, fjord, lines_at, lines_in, mails_to,
   march, on, pause_from, published_fjord, reason_counts_at, skip_to, weekly,
@@ -13,7 +12,6 @@ import ./fjord {
 import ./homes
 import ./main { play }
 import ./rounds
-import ./review
 
 const april_5 = 36
 
@@ -84,7 +82,7 @@ test "an earlier stop on a fortnightly round is one line, for that village alone
   play(() => {
     f = fjord()
     round = weekly(:tuesday, [(f.vik, "10:00"), (f.nes, "12:00")])
-    _ = f.liv.send(Server.rounds.add(Round { ..round, rhythm: :fortnightly, starts_on: march(2) }))
+    _ = f.add_round(Round { ..round, rhythm: :fortnightly, starts_on: march(2) })
     f.publish()
     earlier = Round {
       ..weekly(:tuesday, [(f.vik, "09:45"), (f.nes, "12:00")]),
@@ -123,7 +121,7 @@ test "an exception, a closure or a last date accounts for its own notices"
     school_hours(f)
     f.cancel(f.vik, day_in(4, 15))
     f.move(f.vik, day_in(4, 22), on(day_in(4, 23), "10:00", "School trip"))
-    f.liv.send(Server.exceptions.close(march(day_in(4, 29)), march(day_in(4, 29)), "Repairs"))
+    f.close(day_in(4, 29))
     id = f.round_id()
     f.edit_round(id, Round { ..f.liv.send(Server.rounds.one(id)), ends_on: march(day_in(8, 22)) })
     f.publish()
@@ -202,7 +200,7 @@ test "a moved line's reason can be given, corrected and taken back" with scenari
       f.add_change(f.from(if how == "made again" { april_5 } else { 29 }, :thursday, second))
     }
 
-    corrected = f.sverre.send(Server.review.of_draft()).corrected
+    corrected = f.review().corrected
     effect = if second.is_empty() { "no longer have a reason" } else { "get the reason “Ferry”" }
     expect corrected.map(line => Int(line.calls.size)) == [21, 21]
     expect corrected[0].text
@@ -266,7 +264,7 @@ test "a call that has begun is corrected with the rest of its line" with scenari
     f.publish()
     skip_to(8, "15:00")
     f.update_change(8, f.from(8, :monday, "Ferry"))
-    expect f.sverre.send(Server.review.of_draft()).corrected[0].text
+    expect f.review().corrected[0].text
       == "Vik's visits on Mondays 10:00–11:00, every week from 8 March to 23 August, get the reason “Ferry”."
     f.publish()
     expect reason_counts_at(f.vik) == ["25 Ferry"]
@@ -277,7 +275,7 @@ test "a break takes over from a closure that's withdrawn, unless it has no reaso
   reason = each(Reason("Summer break"), Reason(""))
   play(() => {
     f = published_fjord()
-    f.liv.send(Server.exceptions.close(march(june_21), march(june_21 + 6), "Repairs"))
+    f.close_from(june_21, june_21 + 6, "Repairs")
     f.add_change(pause_from(june_21, reason))
     f.publish()
     expect reason_counts_at(f.vik) == ["1 Repairs", "9 {reason}"]
@@ -295,7 +293,7 @@ test "neither a break nor a closure is blamed for a call that was gone already" 
     f.add_change(RoundChange { week: march(april_5), trip: only_nes, reason: "Quay closed" })
     f.publish()
     f.add_change(pause_from(june_21, "Summer break"))
-    f.liv.send(Server.exceptions.close(march(april_5), march(april_5 + 6), "Repairs"))
+    f.close_from(april_5, april_5 + 6, "Repairs")
     f.publish()
     expect reason_counts_at(f.vik) == ["21 Quay closed"]
   })
@@ -320,7 +318,7 @@ test "a line is corrected at once if a canceled visit's round is given that line
     with scenarios {
   play(() => {
     f = published_fjord()
-    other = f.liv.send(Server.rounds.add(weekly(:friday, [(f.vik, "10:00")])))
+    other = f.add_round(weekly(:friday, [(f.vik, "10:00")]))
     f.add_change(pause_from(8, "Yard"))
     f.publish()
     f.cancel(f.vik, 12, "Gale")

@@ -6,9 +6,7 @@ import ../share/round { RoundChange, Trip }
 import ../share/village { Village }
 import ./fjord { fjord, march, on, pause_from, published_fjord, weekly }
 import ./main { play }
-import ./exceptions
 import ./villages
-import ./rounds
 
 test "the skipper reads what each village will be told, and publishes" with scenarios, test_tabs {
   play(() => {
@@ -16,7 +14,7 @@ test "the skipper reads what each village will be told, and publishes" with scen
     _ = f.add_tuesdays()
     f.publish()
     f.move(f.vik, 2, on(3, "14:00", "School trip"))
-    f.liv.send(Server.exceptions.close(march(22), march(31), "Easter"))
+    f.close_from(22, 31, "Easter")
 
     tab = f.sverre.open_tab("/publish")
     expect tab.texts(css(".stats dd")) == ["48", "1", "0", "4"]
@@ -49,7 +47,7 @@ test "edits that bring no notice are shown to the skipper too" with scenarios, t
     _ = f.liv.send(Server.villages.update(f.nes, renaming))
 
     // The same calls, from a new round.
-    f.liv.send(Server.rounds.remove(calls.Seen.of(f.liv.send(Server.rounds.pattern()).rounds[0])))
+    f.remove_round(f.round_id())
     expect f.add_tuesdays() != id
     f.move(f.vik, 9, on(9, "14:00"))
     f.move(f.vik, 9, on(9, "10:00", "Book sale"))
@@ -102,15 +100,13 @@ test "corrections are joined only if three or more are alike, and name just thei
     cancellations = [(f.vik, 2), (f.vik, 9), (f.vik, 16), (f.vik, 23), (f.nes, 9), (f.nes, 16)]
     for (village_id, day) in cancellations { f.cancel(village_id, day, "Gale") }
     f.publish()
-    for verdict in f.verdicts() {
-      f.liv.send(Server.exceptions.withdraw(calls.Seen.of(verdict)))
-    }
+    for verdict in f.verdicts() { f.withdraw(verdict) }
 
     for (village_id, day) in cancellations {
       f.cancel(village_id, day, if village_id == f.vik and day == 16 { "" } else { "No crew" })
     }
 
-    expect f.sverre.send(Server.review.of_draft()).corrected.map(line => copy line.text) == [
+    expect f.review().corrected.map(line => copy line.text) == [
       "Vik's canceled visits on Tuesdays 10:00–11:00, on 2, 9 and 23 March, get the reason “No crew”.",
       "Vik's canceled visit on Tue 16 Mar, 10:00–11:00 no longer has a reason.",
       "Nes's canceled visit on Tue 9 Mar, 12:00–13:00 gets the reason “No crew”.",
@@ -137,7 +133,7 @@ test "a correction to a call that's on isn't joined with those to canceled ones"
     f.update_change(8, RoundChange { week: march(8), trip, reason: "School" })
     f.publish()
     f.update_change(8, RoundChange { week: march(8), trip, reason: "Ferry" })
-    expect f.sverre.send(Server.review.of_draft()).corrected[..3].map(line => copy line.text) == [
+    expect f.review().corrected[..3].map(line => copy line.text) == [
       "Vik's visit on Tue 9 Mar, 10:00–11:00 gets the reason “Ferry”.",
       "Vik's visit on Tue 23 Mar, 10:00–11:00 gets the reason “Ferry”.",
       "Vik's canceled visits on Tuesdays 10:00–11:00, every other week from 30 March to 17 August, get the reason “Ferry”.",

@@ -7,7 +7,7 @@ import ./main { play }
 test "a round's stops are saved in the order of their times" with scenarios {
   play(() => {
     f = fjord()
-    id = f.liv.send(Server.rounds.add(weekly(:tuesday, [(f.nes, "12:00"), (f.vik, "10:00")])))
+    id = f.add_round(weekly(:tuesday, [(f.nes, "12:00"), (f.vik, "10:00")]))
     expect f.sverre.send(Server.rounds.one(id)).stops.map(stop => copy stop.village_id)
       == [f.vik, f.nes]
   })
@@ -16,13 +16,11 @@ test "a round's stops are saved in the order of their times" with scenarios {
 test "a round needs stops, real villages and at least one date" with scenarios {
   play(() => {
     f = fjord()
-    expect f.liv.send(Server.rounds.add(weekly(:tuesday, []))) fails e
-      and e.message == "Add at least one stop."
-    expect f.liv.send(Server.rounds.add(weekly(:tuesday, [("atlantis", "10:00")]))) fails e
+    expect f.add_round(weekly(:tuesday, [])) fails e and e.message == "Add at least one stop."
+    expect f.add_round(weekly(:tuesday, [("atlantis", "10:00")])) fails e
       and e.message == "That village has been removed."
     too_short = Round { ..weekly(:tuesday, [(f.vik, "10:00")]), ends_on: march(1) }
-    expect f.liv.send(Server.rounds.add(too_short)) fails e
-      and e.message == "It would end before its first Tuesday."
+    expect f.add_round(too_short) fails e and e.message == "It would end before its first Tuesday."
   })
 }
 
@@ -30,7 +28,7 @@ test "an edit or a deletion from an old screen doesn't undo a newer edit" with s
   play(() => {
     f = fjord()
     round = weekly(:tuesday, [(f.vik, "10:00")])
-    id = f.liv.send(Server.rounds.add(round))
+    id = f.add_round(round)
     _ = f.liv.send(Server.rounds.update(id, Edit.of(round, Round { ..round, weekday: :friday })))
     renaming = Edit.of(round, Round { ..round, name: "Islands" })
     expect f.liv.send(Server.rounds.update(id, renaming)) fails e and e.message.contains("changed")
@@ -43,7 +41,7 @@ test "an edit or a deletion from an old screen doesn't undo a newer edit" with s
 test "a village isn't removed while a round calls there" with scenarios {
   play(() => {
     f = fjord()
-    _ = f.liv.send(Server.rounds.add(weekly(:tuesday, [(f.vik, "10:00")])))
+    _ = f.add_round(weekly(:tuesday, [(f.vik, "10:00")]))
     vik = copy f.liv.send(Server.villages.list())[0]
     expect f.liv.send(Server.villages.remove(Seen.of(vik))) fails e
       and e.message == "Take Vik off the round Inner fjord first."
@@ -94,7 +92,7 @@ test "the librarian edits a round, can't call anywhere twice, and deletes it"
     with scenarios, test_tabs {
   play(() => {
     f = fjord()
-    _ = f.liv.send(Server.rounds.add(weekly(:tuesday, [(f.vik, "10:00"), (f.nes, "12:00")])))
+    _ = f.add_round(weekly(:tuesday, [(f.vik, "10:00"), (f.nes, "12:00")]))
     expect not f.sverre.open_tab("/rounds").is_visible("Edit Inner fjord")
 
     tab = f.liv.open_tab("/rounds")
@@ -118,7 +116,7 @@ test "the rounds are listed from Monday to Sunday" with scenarios, test_tabs {
   play(() => {
     f = fjord()
     for weekday in [Weekday.friday, Weekday.monday, Weekday.sunday] {
-      _ = f.liv.send(Server.rounds.add(weekly(weekday, [(f.vik, "10:00")])))
+      _ = f.add_round(weekly(weekday, [(f.vik, "10:00")]))
     }
 
     expect f.sverre.open_tab("/rounds").texts(css(".round hgroup p"))

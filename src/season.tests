@@ -76,7 +76,7 @@ fn Season.try_an_edit(edit self) {
     1 | 2 => return @withdraw()
     3 | 4 => liv.send(Server.exceptions.move(Seen.of(standing else return), time))
     5 => liv.send(Server.exceptions.cancel(Seen.of(standing else return), ""))
-    6 => liv.send(Server.exceptions.add_visit(@villages()[@dice.below(3)], time))
+    6 => @fjord.add_visit(@villages()[@dice.below(3)], time)
     else => liv.send(Server.exceptions.close(time.date, time.date, ""))
   }
 

@@ -3,7 +3,6 @@
 import calls { Seen }
 import test_tabs { BrowserTab, css }
 import server/scenarios { stored_rows }
-import ./exceptions
 import ./fjord { changes_at, fjord, on, published_fjord, skip_to }
 import ./main { play }
 import ./publishing
@@ -15,7 +14,7 @@ test "a visit that's too soon to sail to is flagged, and isn't published"
   play(() => {
     f = published_fjord()
     skip_to(2, "14:00")
-    f.liv.send(Server.exceptions.add_visit(f.vik, on(2, "14:05")))
+    f.add_visit(f.vik, on(2, "14:05"))
     expect f.publish() fails e and e.message.contains("has problems")
     tab = f.liv.open_tab("/plan")
     expect flags(tab) == ["The notice is too short to reach Vik, which is 30 min from Nes"]
@@ -29,7 +28,7 @@ test "a visit where the boat last called needs no notice" with scenarios {
   play(() => {
     f = published_fjord()
     skip_to(2, "14:00")
-    f.liv.send(Server.exceptions.add_visit(f.nes, on(2, "14:05")))
+    f.add_visit(f.nes, on(2, "14:05"))
     f.publish()
     expect changes_at(f.nes).map(change => change.kind()) == [:added]
   })
@@ -40,7 +39,7 @@ test "the notice is counted when the skipper presses Publish" with scenarios, te
   play(() => {
     f = published_fjord()
     skip_to(2, "14:00")
-    f.liv.send(Server.exceptions.add_visit(f.vik, on(2, "14:35")))
+    f.add_visit(f.vik, on(2, "14:35"))
     skip_to(2, "14:04")
     publishing = Server.publishing.publish(Seen.of(f.proposal()))
     if is_in_time { return f.sverre.send(publishing) }
@@ -57,7 +56,7 @@ test "a skipper who confirms too late sees the flag on the same screen" with sce
   play(() => {
     f = published_fjord()
     skip_to(2, "14:04")
-    f.liv.send(Server.exceptions.add_visit(f.vik, on(2, "14:35")))
+    f.add_visit(f.vik, on(2, "14:35"))
     tab = f.sverre.open_tab("/publish")
     tab.click("Publish the timetable")
     skip_to(2, "14:06")
@@ -90,7 +89,7 @@ test "the boat may be on its way to a village that expects it by then" with scen
 test "before the boat's first call, any notice will do" with scenarios {
   play(() => {
     f = if each(true, false) { published_fjord() } else { fjord() }
-    f.liv.send(Server.exceptions.add_visit(f.nes, on(1, "10:05")))
+    f.add_visit(f.nes, on(1, "10:05"))
     f.publish()
   })
 }

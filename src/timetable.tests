@@ -2,7 +2,6 @@ import test_tabs { css, open_tab }
 import server/scenarios { anonymous, becomes_true, move_clock, wait }
 import ./fjord { fjord, on }
 import ./main { play }
-import ./exceptions
 
 test "a visitor sees nothing until it's published, and then each village's next visit"
     with scenarios, test_tabs {
@@ -32,7 +31,7 @@ test "each village sees its own changes, and only once they're published"
     f.publish()
     f.move(f.vik, 2, on(4, "15:00", "School trip"))
     f.cancel(f.vik, 16, "Gale")
-    f.liv.send(Server.exceptions.add_visit(f.vik, on(13, "11:00", "Author's talk")))
+    f.add_visit(f.vik, on(13, "11:00", "Author's talk"))
     tab = open_tab("/villages/{f.vik}")
     expect tab.is_visible("Nothing has changed.")
     expect tab.texts(css(".next-visit p"))

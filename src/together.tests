@@ -81,7 +81,7 @@ test "when two librarians put a day back at once, it goes back by one move" with
 test "when two librarians withdraw a late move at once, the published visit stays" with scenarios {
   play(() => {
     f = published_fjord()
-    f.liv.send(Server.exceptions.add_visit(f.vik, on(5, "10:00")))
+    f.add_visit(f.vik, on(5, "10:00"))
     f.publish()
     f.move(f.vik, 5, on(3, "10:00"))
     skip_to(3, "10:30")

@@ -1,7 +1,6 @@
 import test_tabs { css }
 import server/scenarios { anonymous, wait }
 import ../share/village { VillageName }
-import ./exceptions
 import ./fjord { fjord, on }
 import ./main { play }
 import ./people { invited }
@@ -53,7 +52,7 @@ test "the skipper sees the villages, but can't change them" with scenarios, test
 test "a village stays until the visits that it was told are canceled have passed" with scenarios {
   play(() => {
     f = fjord()
-    f.liv.send(Server.exceptions.add_visit(f.dal, on(5, "10:00")))
+    f.add_visit(f.dal, on(5, "10:00"))
     f.publish()
     f.cancel(f.dal, 5, "The quay is closed")
     f.publish()

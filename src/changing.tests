@@ -1,8 +1,8 @@
 // Changing a round from a chosen week.
 import calls { Edit, Seen }
 import tasks
-import server/scenarios { move_clock }
-import ../share/round { Round, RoundChange, Trip }
+import server/scenarios
+import ../share/round { RoundChange, Trip }
 import ./account { signed_in }
 import ./fjord {
   changes_at, coming_at, day_in, fjord, march, pause_from, published_fjord, skip_to, weekly,

@@ -1,6 +1,6 @@
 // Alike lines are shown as one, wherever a village's changes are listed.
-import test_tabs { BrowserTab, css, open_tab }
-import server/scenarios { anonymous, checkpoint, wait }
+import test_tabs { css, open_tab }
+import server/scenarios { checkpoint, wait }
 import ./account { joined }
 import ./fjord { day_in, lines_at, lines_in, mails_to, on, published_fjord }
 import ./homes

@@ -1,6 +1,4 @@
-import server/scenarios {
-  Checkpoint, checkpoint, kill, last_as_reply, move_clock, PeerResponse, set_peer, start, wait,
-}
+import server/scenarios { checkpoint, kill, move_clock, PeerResponse, set_peer, start, wait }
 import ./account { joined, signed_in }
 import ./fjord { fjord, mails_to, on }
 import ./main { play }

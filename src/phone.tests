@@ -1,5 +1,5 @@
 // The screens on a phone that's 390 px wide.
-import calls { Edit, Seen }
+import calls { Edit }
 import test_tabs { BrowserTab, css }
 import server/scenarios { move_clock }
 import ../share/exception { Reason }

@@ -1,4 +1,3 @@
-import calls { Seen }
 import test_tabs { css }
 import server/scenarios { anonymous, becomes_true, wait }
 import ./fjord { fjord, on, weekly }

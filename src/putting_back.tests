@@ -1,6 +1,5 @@
 // Vik's visit on Tuesday the 2nd is put off to Friday the 5th, and that's published. On Monday the
 // librarian puts it back.
-import calls { Seen }
 import test_tabs { css }
 import server/scenarios { anonymous }
 import ../share/round { Round }

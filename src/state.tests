@@ -5,7 +5,7 @@ import ../share/reach { call_at }
 import ../share/sailing { Crossing, SailingMinutes }
 import ../share/village { Village }
 import ../share/visit { Call }
-import ./draft { SavedException, SavedRound, SavedVillage }
+import ./draft { SavedRound, SavedVillage }
 import ./fjord { at, march, weekly }
 import ./published { Bulletin, Edition, Errata, PublishedCall }
 

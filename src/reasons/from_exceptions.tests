@@ -1,20 +1,17 @@
-// Correcting the reason that a village has been given for a canceled call.
-import calls { Seen }
+// The reason that a cancellation, a closure or a move gives its line, and correcting it.
 import random
 import test_tabs { css, open_tab }
 import server/scenarios { checkpoint, set_peer, stored_rows, wait }
-import ../share/exception { Reason }
-import ../share/notice { Change }
-import ./account { joined }
-import ./canceling { hand_over, Handover }
-import ./exception_log
-import ./fjord {
-  canceled_reason_on, canceled_reasons_at, changes_at, Fjord, fjord, mails_to, march, on,
-  published_fjord, skip_to, weekly,
+import ../../share/exception { Reason }
+import ../../share/notice { Change }
+import ../account { joined }
+import ../exception_log
+import ../fjord {
+  canceled_reasons_at, changes_at, Fjord, mails_to, march, on, published_fjord, skip_to, weekly,
 }
-import ./homes
-import ./main { play }
-import ./plan
+import ../homes
+import ../main { play }
+import ../plan
 
 fn close(f: Fjord, reason: Reason) { f.close_from(15, 21, reason) }
 
@@ -87,6 +84,46 @@ test "a mail that's still waiting gives the corrected reason" with scenarios {
     wait(20m)
     expect mails_to("ragna", since).map(body => Text(body.lines()[0]))
       == ["Canceled: Tue 16 Mar, 10:00–11:00. No crew"]
+  })
+}
+
+test "a closure isn't blamed for a call that was gone already" with scenarios {
+  is_extra = each(false, true)
+  play(() => {
+    f = published_fjord()
+    if is_extra {
+      f.add_visit(f.vik, on(17, "10:00"))
+      f.publish()
+      f.cancel(f.vik, 17, "Author ill")
+    } else {
+      f.remove_round(f.round_id())
+    }
+
+    f.publish()
+    before = canceled_reasons_at(f.vik)
+    f.close_from(if is_extra { 17 } else { 16 }, 21, "Easter")
+    f.publish()
+    expect canceled_reasons_at(f.vik) == before
+  })
+}
+
+test "a moved visit's corrected reason is read by the skipper, and outlasts the call"
+    with scenarios {
+  (reason, for_the_skipper) = each(
+    (Reason("School trip"), "Vik on Thu 4 Mar has the note “School trip”."),
+    (Reason(""), "Vik on Thu 4 Mar no longer has a note."),
+  )
+
+  play(() => {
+    f = published_fjord()
+    f.move(f.vik, 9, on(4, "10:00", "Librarian in hospital"))
+    f.publish()
+    f.move(f.vik, 4, on(4, "10:00", reason))
+    read = f.review()
+    expect read.other_edits == [for_the_skipper] and read.corrected.is_empty()
+    f.publish()
+    skip_to(5, "10:00")
+    expect changes_at(f.vik).map(it => copy it.reason) == [reason]
   })
 }
 
@@ -216,71 +253,4 @@ fn Story.first_reason(self, line: Change) -> Text {
 fn Story.blamed_closure(self, line: Change, showed: Text) -> Text? {
   is_blamed = @excuses.has(showed) and line.was.any(slot => slot.date() == march(16))
   if is_blamed { @closure } else { none }
-}
-
-test "a reason can be corrected after its call has passed to another round" with scenarios {
-  (how, is_closure) = (each(Handover.all), each(false, true))
-  if is_closure and how is :kept_as_extra { return }  // It would flag the extra visit.
-  play(() => {
-    f = fjord()
-    day = hand_over(f, how)
-    for reason in [Reason("Gale"), Reason("No crew")] {
-      if is_closure {
-        if reason != "Gale" { f.withdraw_last() }
-        f.close_from(8, 12, reason)
-      } else {
-        // An extra visit's cancellation is over once it's published, so it's added afresh.
-        if reason != "Gale" and how is :kept_as_extra {
-          f.add_visit(f.vik, on(9, "11:00"))
-        } else if reason != "Gale" {
-          f.withdraw_last()
-        }
-
-        f.cancel(f.vik, day, reason)
-      }
-
-      f.publish()
-      expect canceled_reason_on(f.vik, 9) == reason
-    }
-  })
-}
-
-test "a closure isn't blamed for a call that was gone already" with scenarios {
-  is_extra = each(false, true)
-  play(() => {
-    f = published_fjord()
-    if is_extra {
-      f.add_visit(f.vik, on(17, "10:00"))
-      f.publish()
-      f.cancel(f.vik, 17, "Author ill")
-    } else {
-      f.remove_round(f.round_id())
-    }
-
-    f.publish()
-    before = canceled_reasons_at(f.vik)
-    f.close_from(if is_extra { 17 } else { 16 }, 21, "Easter")
-    f.publish()
-    expect canceled_reasons_at(f.vik) == before
-  })
-}
-
-test "a moved visit's corrected reason is read by the skipper, and outlasts the call"
-    with scenarios {
-  (reason, for_the_skipper) = each(
-    (Reason("School trip"), "Vik on Thu 4 Mar has the note “School trip”."),
-    (Reason(""), "Vik on Thu 4 Mar no longer has a note."),
-  )
-
-  play(() => {
-    f = published_fjord()
-    f.move(f.vik, 9, on(4, "10:00", "Librarian in hospital"))
-    f.publish()
-    f.move(f.vik, 4, on(4, "10:00", reason))
-    read = f.review()
-    expect read.other_edits == [for_the_skipper] and read.corrected.is_empty()
-    f.publish()
-    skip_to(5, "10:00")
-    expect changes_at(f.vik).map(it => copy it.reason) == [reason]
-  })
 }

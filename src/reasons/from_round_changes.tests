@@ -1,17 +1,17 @@
-// The reason that a round's change gives its notices.
-import calls { Seen }
+// The reason that a round's change gives its lines, and correcting it.
+import calls
 import test_tabs { css, open_tab }
-import server/scenarios { checkpoint, last_as_reply, wait }
-import ../share/exception { Reason }
-import ../share/round { Round, RoundChange }
-import ./account { joined }
-import ./fjord {
+import server/scenarios { checkpoint, wait }
+import ../../share/exception { Reason }
+import ../../share/round { Round, RoundChange }
+import ../account { joined }
+import ../fjord {
   canceled_reason_on, changes_at, coming_at, day_in, Fjord, fjord, lines_at, lines_in, mails_to,
   march, on, pause_from, published_fjord, reason_counts_at, skip_to, weekly,
 }
-import ./homes
-import ./main { play }
-import ./rounds
+import ../homes
+import ../main { play }
+import ../rounds
 
 const april_5 = 36
 

@@ -1,15 +1,16 @@
-// Cancellations that were published while Vik's call on the 16th stayed on.
+// A line takes no reason from a cancellation that was published while its call stayed on. Here
+// that's Vik's call on the 16th.
 import calls { Seen }
 import server/scenarios
-import ../share/exception { Reason }
-import ../share/joined
-import ../share/round { Round }
-import ./exceptions
-import ./fjord {
+import ../../share/exception { Reason }
+import ../../share/joined
+import ../../share/round { Round }
+import ../exceptions
+import ../fjord {
   canceled_reason_on, changes_at, coming_at, day_in, Fjord, march, on, pause_from, published_fjord,
   weekly,
 }
-import ./main { play }
+import ../main { play }
 
 // Cancels the call that Vik has on the 16th beside the first round's.
 fn cancel_the_other(f: Fjord, reason: Reason) {

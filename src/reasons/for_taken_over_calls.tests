@@ -1,16 +1,17 @@
-// A published call can pass to another visit in the draft before it's canceled. These scenes try
-// each way that can happen, and go only by what the village and the crew are shown.
-import calls { Seen }
+// The reason for a published call that another visit takes over before it's canceled. These scenes
+// try each way that can happen, and go only by what the village and the crew are shown.
 import server/scenarios { anonymous, wait }
-import ../share/round { Round }
-import ./fjord { canceled_reason_on, changes_at, Fjord, fjord, march, on, weekly }
-import ./main { play }
-import ./timetable
+import ../../share/exception { Reason }
+import ../../share/round { Round }
+import ../fjord { canceled_reason_on, changes_at, Fjord, fjord, march, on, weekly }
+import ../main { play }
+import ../timetable
 
-pub type Handover = same_round | new_round | new_time | new_weekday | next_round | kept_as_extra
+type Takeover = same_round | new_round | new_time | new_weekday | next_round | kept_as_extra
 
-// Publishes a call at Vik on Tuesday the 9th, and hands it over. Returns its day in the draft.
-pub fn hand_over(f: Fjord, how: Handover) -> Int {
+// Publishes a call at Vik on Tuesday the 9th, and has a visit in the draft take it over. Returns
+// that visit's day.
+fn take_over(f: Fjord, how: Takeover) -> Int {
   tuesdays = weekly(:tuesday, [(f.vik, "10:00")])
   id = f.add_round(tuesdays)
   if how is :kept_as_extra { f.move(f.vik, 9, on(9, "11:00")) }
@@ -33,10 +34,10 @@ pub fn hand_over(f: Fjord, how: Handover) -> Int {
 }
 
 test "a cancellation reaches the village with its reason, or else it's flagged" with scenarios {
-  (how, is_moved_first, is_in_time) = (each(Handover.all), each(false, true), each(false, true))
+  (how, is_moved_first, is_in_time) = (each(Takeover.all), each(false, true), each(false, true))
   play(() => {
     f = fjord()
-    day = hand_over(f, how)
+    day = take_over(f, how)
     if is_moved_first { f.move(f.vik, day, on(15, "10:00")) }
     f.cancel(f.vik, if is_moved_first { 15 } else { day }, "Gale")
     expect f.verdicts().map(it => it.fate) == [:in_effect]
@@ -55,10 +56,10 @@ test "a cancellation reaches the village with its reason, or else it's flagged" 
 }
 
 test "a closure's reason reaches the village too" with scenarios {
-  how = each(Handover.all.filter(it => it is not :kept_as_extra))  // It would flag the extra visit.
+  how = each(Takeover.all.filter(it => it is not :kept_as_extra))  // It would flag the extra visit.
   play(() => {
     f = fjord()
-    _ = hand_over(f, how)
+    _ = take_over(f, how)
     f.close_from(8, 12, "Repairs")
     f.publish()
     expect canceled_reason_on(f.vik, 9) == "Repairs"
@@ -79,5 +80,32 @@ test "a cancellation that's published in time isn't taken for the village's othe
     expect changes[..2].map(it => copy it.reason) == ["Gale", ""]
     wait(48h)
     expect f.problems().exceptions.is_empty()
+  })
+}
+
+test "a reason can be corrected after its call has passed to another round" with scenarios {
+  (how, is_closure) = (each(Takeover.all), each(false, true))
+  if is_closure and how is :kept_as_extra { return }  // It would flag the extra visit.
+  play(() => {
+    f = fjord()
+    day = take_over(f, how)
+    for reason in [Reason("Gale"), Reason("No crew")] {
+      if is_closure {
+        if reason != "Gale" { f.withdraw_last() }
+        f.close_from(8, 12, reason)
+      } else {
+        // An extra visit's cancellation is over once it's published, so it's added afresh.
+        if reason != "Gale" and how is :kept_as_extra {
+          f.add_visit(f.vik, on(9, "11:00"))
+        } else if reason != "Gale" {
+          f.withdraw_last()
+        }
+
+        f.cancel(f.vik, day, reason)
+      }
+
+      f.publish()
+      expect canceled_reason_on(f.vik, 9) == reason
+    }
   })
 }

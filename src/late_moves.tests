@@ -6,8 +6,8 @@ import ../share/round { RoundChange }
 import ../share/visit
 import ../share/visit { Call }
 import ./fjord {
-  as_usual, calls_on, check_nothing_to_read, clock, Fjord, march, on, pause_from, published_fjord,
-  skip_to, weekly,
+  as_usual, calls_on, check_nothing_to_read, clock, Fjord, in_the_gale, lines_at, march, on,
+  pause_from, published_fjord, skip_to, weekly,
 }
 import ./main { play }
 
@@ -114,6 +114,50 @@ test "a closure that has since covered the published time then flags the visit" 
     f.withdraw(f.verdicts()[0])
     expect f.flags() == [:closed] and calls_on(f, day).size == 1
     expect f.publish() fails e and e.message.contains("has problems")
+  })
+}
+
+test "a day's late second move leaves the first, whether it's withdrawn or put back"
+    with scenarios, test_tabs {
+  is_put_back = each(false, true)
+  play(() => {
+    f = published_fjord()
+    f.move_day(9, 12, "10:00", "Gale")
+    f.publish()
+    f.move_day(12, 3, "10:00", "Ice")
+    skip_to(3, "14:30")
+    expect f.flags() == [:missed, :missed]
+    if is_put_back {
+      f.put_day_back(f.vik, 12)
+    } else {
+      for verdict in f.verdicts() { f.withdraw(verdict) }
+    }
+
+    expect calls_on(f, 12) == in_the_gale and f.flags().is_empty()
+    check_nothing_to_read(f)
+    tab = f.liv.open_tab("/plan?week=2027-03-08")
+    tab.click("Change Vik, Fri 12 Mar, 10:00–11:00")
+    expect tab.is_visible("Put it back as usual")
+    expect tab.is_visible("Put the day back") == is_put_back
+    if is_put_back {
+      tab.click("Put the day back")
+      expect calls_on(f, 9) == as_usual and calls_on(f, 12).is_empty()
+    }
+  })
+}
+
+test "withdrawing a canceled visit's late move puts it back as usual" with scenarios, test_tabs {
+  play(() => {
+    f = published_fjord()
+    f.cancel(f.vik, 9, "Quay closed")
+    f.publish()
+    f.move(f.vik, 9, on(3, "10:00"))
+    skip_to(3, "10:30")
+    expect f.flags() == [:missed]
+    f.withdraw_last()
+    expect (f.proposal().moved, f.proposal().added, f.proposal().canceled) == (0, 1, 0)
+    f.publish()
+    expect lines_at(f.vik) == ["Added | Tue 9 Mar, 10:00–11:00"]
   })
 }
 

@@ -1,4 +1,5 @@
 // Moves whose rounds are stopped or deleted, seen after their usual days have passed.
+import test_tabs { css }
 import server/scenarios
 import ./fjord {
   calls_on, check_nothing_to_read, coming_at, Fjord, in_the_gale, moves_at, on, pause_from,
@@ -79,5 +80,45 @@ test "a deleted round's move that was never published stays flagged in later wee
 
     f.withdraw_last()
     check_nothing_to_read(f)
+  })
+}
+
+test "a lost cancellation is flagged until its usual day is over, and a lost move after that"
+    with scenarios {
+  play(() => {
+    f = published_fjord()
+    f.cancel(f.vik, 9)
+    f.move(f.nes, 9, on(12, "12:00"))
+    f.publish()
+    f.add_change(pause_from(8))
+    skip_to(9, "23:30")
+    expect f.flags() == [:stranded, :stranded]
+    expect f.problems().exceptions.map(it => it.may_keep_as_extra) == [false, true]
+    skip_to(10, "00:30")
+    expect f.problems().exceptions.map(it => it.verdict.entry.exception.visit()?.village_id)
+      == [some(f.nes)]
+  })
+}
+
+test "a late move is flagged as lost until its usual day is over, and then as late"
+    with scenarios, test_tabs {
+  play(() => {
+    f = published_fjord()
+    f.move(f.vik, 9, on(12, "10:00", "Quay repairs"))
+    f.publish()
+    f.move(f.vik, 12, on(3, "10:00"))
+    f.add_change(pause_from(8))
+    skip_to(3, "10:30")
+    tab = f.liv.open_tab("/plan")
+    expect tab.texts(css(".problems small")) == ["Its round no longer makes that visit."]
+    expect tab.texts(css(".problems button")) == ["Withdraw"] and calls_on(f, 12).is_empty()
+
+    skip_to(10, "09:00")
+    tab.reload()
+    expect tab.texts(css(".problems small"))
+      == ["That time passed before it was published, and the village is still waiting."]
+    expect tab.count(css(".problems button")) == 0
+    expect calls_on(f, 12) == ["Vik 10:00–11:00 Quay repairs"]
+    expect f.publish() fails e and e.message.contains("has problems")
   })
 }

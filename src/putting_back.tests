@@ -184,6 +184,24 @@ test "a round's new time that passes unpublished is flagged, and isn't blamed on
   })
 }
 
+test "a withdrawn move to the published time is blamed, even if it was never published"
+    with scenarios, test_tabs {
+  play(() => {
+    f = published_fjord()
+    f.add_change(f.from(1, :thursday))
+    f.publish()
+    f.move(f.vik, 4, on(5, "10:00"))
+    f.move(f.vik, 5, on(4, "10:00"))
+    f.withdraw_last()
+    f.withdraw_change(1)
+    skip_to(2, "14:00")
+    expect f.liv.open_tab("/plan").texts(css(".problems strong")) == [
+      "Vik wasn't put back to Tue 2 Mar in time",
+      "Nes's new time wasn't published before it passed",
+    ]
+  })
+}
+
 test "the flag goes if the round gets a later time that day" with scenarios {
   play(() => {
     f = put_back()

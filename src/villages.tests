@@ -1,7 +1,7 @@
 import test_tabs { css }
 import server/scenarios { anonymous, wait }
 import ../share/village { VillageName }
-import ./fjord { fjord, on }
+import ./fjord { canceled_reasons_at, fjord, on, published_fjord }
 import ./main { play }
 import ./people { invited }
 import ./timetable
@@ -90,6 +90,18 @@ test "a new or changed name can't have a control character" with scenarios {
     }
 
     expect f.liv.send(Server.villages.update(f.dal, renaming)).name == "Søndre Ålvik"
+  })
+}
+
+test "a quay or a reason may have one" with scenarios {
+  play(() => {
+    f = published_fjord()
+    os = Village { name: "Os", quay: "Old\tquay" }
+    id = f.liv.send(Server.villages.add(os))
+    f.cancel(f.vik, 9, "No\tcrew")
+    f.publish()
+    expect anonymous().send(Server.timetable.village(id)).village == os
+    expect canceled_reasons_at(f.vik) == ["No\tcrew"]
   })
 }
 

@@ -7,7 +7,8 @@ import ../../share/notice { Change }
 import ../account { joined }
 import ../exception_log
 import ../fjord {
-  canceled_reasons_at, changes_at, Fjord, mails_to, march, on, published_fjord, skip_to, weekly,
+  canceled_reasons_at, changes_at, Fjord, lines_at, mails_to, march, on, published_fjord, skip_to,
+  weekly,
 }
 import ../homes
 import ../main { play }
@@ -124,6 +125,40 @@ test "a moved visit's corrected reason is read by the skipper, and outlasts the 
     f.publish()
     skip_to(5, "10:00")
     expect changes_at(f.vik).map(it => copy it.reason) == [reason]
+  })
+}
+
+test "moved visits' corrected reasons are a sentence each, though their lines are joined"
+    with scenarios, test_tabs {
+  play(() => {
+    f = published_fjord()
+    for day in [9, 16, 23] { f.move(f.vik, day, on(day + 2, "10:00", "Gale")) }
+    f.publish()
+    for day in [11, 18, 25] { f.move(f.vik, day, on(day, "10:00", "Quay repairs")) }
+    read = f.review()
+    expect read.news.all(it => it.notices.is_empty()) and read.corrected.is_empty()
+    expect read.other_edits
+      == [11, 18, 25].map(day => "Vik on Thu {day} Mar has the note “Quay repairs”.")
+    f.publish()
+    expect lines_at(f.vik) == [
+      "Moved | Thursdays 10:00–11:00 | Was Tuesdays 10:00–11:00 | every week from 11 March to 25 March | Quay repairs",
+    ]
+  })
+}
+
+test "a day that's moved onto another's published time reads as canceled, with no reason"
+    with scenarios, test_tabs {
+  play(() => {
+    f = published_fjord()
+    f.move_day(16, 18, "10:00", "Gale")
+    f.move_day(9, 16, "10:00", "Gale")
+    read = f.review()
+    expect read.news.map(it => Int(it.notices.size)) == [2, 2, 0]
+    expect read.other_edits
+      == ["Vik", "Nes"].map(name => "{name} on Tue 16 Mar has the note “Gale”.")
+    f.publish()
+    expect lines_at(f.vik)
+      == ["Canceled | Tue 9 Mar, 10:00–11:00", "Added | Thu 18 Mar, 10:00–11:00 | Gale"]
   })
 }
 

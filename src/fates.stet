@@ -9,7 +9,7 @@ import ../share/visit { Call, Slot, Visit }
 // What an exception is judged against.
 pub data Setting {
   now: Moment,
-  usual: Set<Visit>,          // what the rounds alone would do, from the start of today
+  scheduled: Set<Visit>,      // what the rounds alone would do, from the start of today
   begun: Map<Visit, Slot>,    // the published calls that have begun
   awaited: Map<Visit, Slot>,  // the coming time that residents know, or else the usual one
   published: [Call],
@@ -19,7 +19,7 @@ pub data Setting {
 
 pub fn Setting.new(
   now: Moment,
-  usual: [Call],
+  scheduled: [Call],
   published: [Call],
   rounds: [ListedRound],
   entries: [Entry],
@@ -35,9 +35,9 @@ pub fn Setting.new(
     }
   }
 
-  claim every call in usual { call.slot.starts <= now or result.awaited.has(call.visit) }
+  claim every call in scheduled { call.slot.starts <= now or result.awaited.has(call.visit) }
   claim every visit, _ in result.awaited {
-    usual.any(call => call.visit == visit) or published.any(call => call.visit == visit)
+    scheduled.any(call => call.visit == visit) or published.any(call => call.visit == visit)
   }
 
   claim every visit, slot in result.begun {
@@ -49,7 +49,7 @@ pub fn Setting.new(
   }
 
   var visits = Set<Visit>(), begun = Map<Visit, Slot>(), awaited = Map<Visit, Slot>()
-  for call in usual {
+  for call in scheduled {
     visits.add(call.visit)
     if call.slot.starts > now { awaited[call.visit] = call.slot }
   }
@@ -64,7 +64,7 @@ pub fn Setting.new(
 
   Setting {
     now,
-    usual: visits,
+    scheduled: visits,
     begun,
     awaited,
     published,
@@ -178,7 +178,7 @@ pub fn is_lost(visit: Visit, usual_date: Date, rounds: [ListedRound]) -> Bool {
 // over.
 fn Setting.has_lost_before_its_day(self, visit: Visit, usual_date: Date) -> Bool {
   today = oslo.date(@now)
-  if visit.is_extra or @usual.has(visit) or usual_date < today.monday() { return false }
+  if visit.is_extra or @scheduled.has(visit) or usual_date < today.monday() { return false }
   listed = @rounds.first_where(it => it.id == visit.series_id) else return usual_date >= today
 
   // A change may have given it a later weekday since the exception was made.
@@ -191,7 +191,7 @@ fn Setting.has_lost_before_its_day(self, visit: Visit, usual_date: Date) -> Bool
   // An earlier release may have left the week with a second visit, which is the round's.
   is_to_come
     and (not listed.has_visit(visit.village_id, usual_date)
-      or @usual.any(other => other.shares_week_with(visit)))
+      or @scheduled.any(other => other.shares_week_with(visit)))
 }
 
 pub fn closure_during(entries: [Entry], slot: Slot) -> Entry? {

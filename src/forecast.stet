@@ -1,4 +1,5 @@
 // Expands the draft into dated calls: what the timetable would be if it were published now.
+// Throughout, `usual` is the list that a Forecast has by that name.
 part forecast/applying
 part forecast/expanding
 part forecast/holding
@@ -40,7 +41,7 @@ pub data Forecast {
   calls: List<Call>,       // those still to begin, in order
   called_off: List<Call>,  // the calls that won't be made, each with the reason as its note
   usual: List<Call>,       // the coming calls that the rounds alone would make
-  overdue: List<Call>,     // the published calls whose visits have no usual time to come
+  overdue: List<Call>,     // the published calls whose visits have no exception and no usual time
   verdicts: List<Verdict>,
   bad_legs: List<BadLeg>,
   through: Date,
@@ -205,18 +206,20 @@ pub fn of(facts: Facts) -> Forecast {
         facts.now,
       ))
 
-  usual = usual_calls(facts.rounds, known_visits(facts), oslo.date(facts.now), facts.through)
-  prove every call in usual { facts.is_on_the_map(call.visit.village_id) }
-  prove every call in usual { facts.is_no_second(call.visit) }
-  setting = Setting(facts.now, usual, facts.published, facts.rounds, facts.exceptions)
+  scheduled =
+    scheduled_calls(facts.rounds, known_visits(facts), oslo.date(facts.now), facts.through)
+  prove every call in scheduled { facts.is_on_the_map(call.visit.village_id) }
+  prove every call in scheduled { facts.is_no_second(call.visit) }
+  setting = Setting(facts.now, scheduled, facts.published, facts.rounds, facts.exceptions)
 
   // If a round gets a later time in the week that it sailed, its visits aren't made again.
-  coming = usual.filter(call => call.slot.starts > facts.now and not setting.has_begun(call.visit))
-  prove every call in usual {
-    if facts.is_open(call) { coming.has(call) }
+  usual =
+    scheduled.filter(call => call.slot.starts > facts.now and not setting.has_begun(call.visit))
+  prove every call in scheduled {
+    if facts.is_open(call) { usual.has(call) }
   }
 
-  verdicts = facts.exceptions.map(entry => judge(entry, facts, setting, coming))
+  verdicts = facts.exceptions.map(entry => judge(entry, facts, setting, usual))
   prove every verdict in verdicts {
     facts.exceptions.has(verdict.entry) and verdict.fate == fates.fate(verdict.entry, setting)
   }
@@ -228,27 +231,24 @@ pub fn of(facts: Facts) -> Forecast {
     }
   }
 
-  overdue = overdue_calls(facts, setting, coming)
-  regular = without_kept(coming, verdicts)
-  prove every call in coming { regular.has(call) or has_exception(call, facts.exceptions) }
-  waiting = left_waiting(facts.published, verdicts, regular) + overdue
-  prove every call in waiting { facts.is_open(call) }
-  prove waiting.is_empty()
+  held = held_calls(facts, setting, usual, verdicts)
+  overdue = held.filter(call => not has_exception(call, facts.exceptions))
+  prove every call in held { facts.is_open(call) }
+  prove held.is_empty()
     or not overdue.is_empty()
     or verdicts.any(verdict => verdict.fate.stops_publishing)
-  calls = apply(applied, regular, waiting)
+  untouched = untouched_calls(usual, applied, held)
   prove every entry in applied { facts.exceptions.has(entry) }
-  prove every call in regular {
-    calls.has(call) or has_exception(call, facts.exceptions) or facts.is_closed(call.slot)
-  }
-
-  prove every call in calls { usual.has(call) or facts.knows(call.visit) }
+  prove every call in usual { untouched.has(call) or has_exception(call, facts.exceptions) }
+  calls = on_calls(untouched, applied, held)
+  prove every call in untouched { calls.has(call) or facts.is_closed(call.slot) }
+  prove every call in calls { scheduled.has(call) or facts.knows(call.visit) }
   prove every entry in applied {
     if entry.exception.slot() is some(slot) { slot.starts > facts.now }
   }
 
-  prove every call in coming { call.slot.starts > facts.now }
-  called_off = off_calls(applied, regular, setting)
+  prove every call in usual { call.slot.starts > facts.now }
+  called_off = off_calls(untouched, applied, setting)
   prove every visit, _ in setting.awaited { facts.is_on_the_map(visit.village_id) }
   prove every known in facts.published {
     if facts.is_open(known) {
@@ -270,20 +270,12 @@ pub fn of(facts: Facts) -> Forecast {
     }
   }
 
-  prove every verdict in verdicts {
-    every known in facts.published {
-      if verdict.entry.exception.visit() == known.visit and verdict.fate is :missed {
-        waiting.has(known) or regular.any(call => call.visit == known.visit)
-      }
-    }
-  }
-
-  prove every known in waiting {
+  prove every known in held {
     calls.any(call => call.visit == known.visit)
       or called_off.any(call => call.visit == known.visit)
   }
 
-  prove every wanted in regular {
+  prove every wanted in usual {
     calls.any(call => call.visit == wanted.visit)
       or called_off.any(call => call.visit == wanted.visit)
   }
@@ -292,14 +284,13 @@ pub fn of(facts: Facts) -> Forecast {
     called_off,
     bad_legs: reach.bad_legs(voyage(facts, calls), facts.crossings, facts.published, facts.now),
     calls,
-    usual: coming,
+    usual,
     overdue,
     verdicts,
     through: facts.through,
   }
 }
 
-// `usual` has the calls that the rounds would still make.
 fn judge(entry: Entry, facts: Facts, setting: Setting, usual: [Call]) -> Verdict {
   fate = fates.fate(entry, setting)
   Verdict { entry, fate, fallback: fallback(entry, fate, facts, usual) }

@@ -14,47 +14,51 @@ fn to_apply(verdicts: [Verdict]) -> List<Entry> {
   verdicts.filter(it => it.fate is :in_effect | :closed).map(it => copy it.entry)
 }
 
-// The calls that are left once these exceptions are applied to the usual ones, in order. A closure
-// doesn't take away those that are `waiting`.
-fn apply(applied: [Entry], usual: [Call], waiting: [Call]) -> List<Call> {
+// The usual calls whose visits have no exception to apply, and aren't held.
+fn untouched_calls(usual: [Call], applied: [Entry], held: [Call]) -> List<Call> {
+  claim every call in result { usual.has(call) and not has_exception(call, applied) }
+  claim every call in usual {
+    result.has(call) or has_exception(call, applied) or held.any(it => it.visit == call.visit)
+  }
+
+  usual.filter(call => {
+    not has_exception(call, applied) and not held.any(it => it.visit == call.visit)
+  })
+}
+
+// The calls that the boat would make, in order. A closure only takes away untouched ones.
+fn on_calls(untouched: [Call], applied: [Entry], held: [Call]) -> List<Call> {
   claim is_in_order(result)
-  claim every call in waiting { result.has(call) or has_exception(call, applied) }
+  claim every call in held { result.has(call) or has_exception(call, applied) }
   claim every entry in applied {
     if one_time_call(entry) is some(call) { result.has(call) }
   }
 
   claim every call in result {
-    (usual.has(call)
-        and not has_exception(call, applied)
-        and fates.closure_during(applied, call.slot) is none)
+    (untouched.has(call) and fates.closure_during(applied, call.slot) is none)
       or applied.any(entry => one_time_call(entry) == call)
-      or (waiting.has(call) and not has_exception(call, applied))
+      or (held.has(call) and not has_exception(call, applied))
   }
 
-  claim every call in usual {
-    result.has(call)
-      or has_exception(call, applied)
-      or fates.closure_during(applied, call.slot) is not none
+  claim every call in untouched {
+    result.has(call) or fates.closure_during(applied, call.slot) is not none
   }
 
-  regular = usual.filter(call => {
-    not has_exception(call, applied) and fates.closure_during(applied, call.slot) is none
-  })
-
-  kept = waiting.filter(call => not has_exception(call, applied))
-  (regular + applied.filter_map(one_time_call) + kept).sorted_by(call => call.slot.starts)
+  open = untouched.filter(call => fates.closure_during(applied, call.slot) is none)
+  waiting = held.filter(call => not has_exception(call, applied))
+  (open + applied.filter_map(one_time_call) + waiting).sorted_by(call => call.slot.starts)
 }
 
-// The visits that a closure or a cancellation takes away.
-fn off_calls(applied: [Entry], usual: [Call], setting: Setting) -> List<Call> {
+// The calls that a closure or a cancellation takes away, each with the reason as its note.
+fn off_calls(untouched: [Call], applied: [Entry], setting: Setting) -> List<Call> {
   claim every off in result {
-    usual.any(call => call.visit == off.visit)
+    untouched.any(call => call.visit == off.visit)
       or setting.awaited.has(off.visit)
       or setting.published.any(call => call.visit.village_id == off.visit.village_id)
   }
 
-  claim every call in usual {
-    if not has_exception(call, applied) and fates.closure_during(applied, call.slot) is not none {
+  claim every call in untouched {
+    if fates.closure_during(applied, call.slot) is not none {
       result.any(off => off.visit == call.visit)
     }
   }
@@ -65,13 +69,11 @@ fn off_calls(applied: [Entry], usual: [Call], setting: Setting) -> List<Call> {
     }
   }
 
-  usual.filter_map(call => closed_call(call, applied))
+  untouched.filter_map(call => closed_call(call, applied))
     + applied.filter_map(entry => canceled_call(entry, setting))
 }
 
-// An exception that's about this very visit comes before a closure.
 fn closed_call(call: Call, applied: [Entry]) -> Call? {
-  if has_exception(call, applied) { return none }
   closure = try fates.closure_during(applied, call.slot)
   Call { ..call, note: closure.reason }
 }
@@ -87,8 +89,8 @@ fn canceled_call(entry: Entry, setting: Setting) -> Call? {
   call_by(entry, visit, known.slot)
 }
 
-fn has_exception(call: Call, applied: [Entry]) -> Bool {
-  applied.any(entry => entry.exception.visit() == call.visit)
+fn has_exception(call: Call, entries: [Entry]) -> Bool {
+  entries.any(entry => entry.exception.visit() == call.visit)
 }
 
 fn one_time_call(entry: Entry) -> Call? {

@@ -1,8 +1,8 @@
 // Expands the rounds into the calls that they alone would make.
 part of forecast
 
-// The calls that the rounds alone would make on these days.
-fn usual_calls(rounds: [ListedRound], known: Set<Visit>, first: Date, last: Date) -> List<Call> {
+// The calls that the rounds alone would make on these days, even at a time that has passed.
+fn scheduled_calls(rounds: [ListedRound], known: Set<Visit>, first: Date, last: Date) -> List<Call> {
   claim every call in result {
     is_usual(call, rounds, first, last) and is_named(call.visit, known)
   }
@@ -45,10 +45,10 @@ fn trip_calls(listed: ListedRound, date: Date, known: Set<Visit>) -> List<Call> 
       and any stop in listed.stops_on(date) { is_call_for(call, listed.id, stop, date) }
   }
 
-  listed.stops_on(date).map(stop => usual_call(listed.id, stop, date, known))
+  listed.stops_on(date).map(stop => stop_call(listed.id, stop, date, known))
 }
 
-fn usual_call(round_id: Text, stop: Stop, date: Date, known: Set<Visit>) -> Call {
+fn stop_call(round_id: Text, stop: Stop, date: Date, known: Set<Visit>) -> Call {
   claim is_call_for(result, round_id, stop, date) and is_named(result.visit, known)
 
   which = Visit { village_id: stop.village_id, series_id: round_id, known_as: date }.among(known)

@@ -73,7 +73,7 @@ pub spec fn visit_on(round_id: Text, stop: Stop, date: Date) -> Visit {
   Visit { village_id: stop.village_id, series_id: round_id, known_as: date }
 }
 
-// `usual` has the calls that the rounds would still make.
+// Whether the exception has nothing left to do.
 pub spec fn Facts.is_done(self, entry: Entry, usual: [Call]) -> Bool {
   match entry.exception {
     :cancel(visit) => (every call in @published {

@@ -5,6 +5,7 @@ part forecast/expanding
 part forecast/holding
 part forecast/specs
 part forecast/withdrawing
+part proofs/forecast
 
 import time { Date }
 import ../share/exception { Entry, Exception, Fallback, Fate, Standing, Verdict }
@@ -206,86 +207,24 @@ pub fn of(facts: Facts) -> Forecast {
         facts.now,
       ))
 
-  scheduled =
-    scheduled_calls(facts.rounds, known_visits(facts), oslo.date(facts.now), facts.through)
-  prove every call in scheduled { facts.is_on_the_map(call.visit.village_id) }
-  prove every call in scheduled { facts.is_no_second(call.visit) }
+  scheduled = scheduled_calls(facts)
   setting = Setting(facts.now, scheduled, facts.published, facts.rounds, facts.exceptions)
-
-  // If a round gets a later time in the week that it sailed, its visits aren't made again.
-  usual =
-    scheduled.filter(call => call.slot.starts > facts.now and not setting.has_begun(call.visit))
-  prove every call in scheduled {
-    if facts.is_open(call) { usual.has(call) }
-  }
-
+  usual = still_to_make(scheduled, setting)
   verdicts = facts.exceptions.map(entry => judge(entry, facts, setting, usual))
-  prove every verdict in verdicts {
-    facts.exceptions.has(verdict.entry) and verdict.fate == fates.fate(verdict.entry, setting)
-  }
-
   applied = to_apply(verdicts)
-  prove every entry in applied {
-    if one_time_call(entry) is some(call) {
-      not fates.is_lost(call.visit, call.usual_date(), facts.rounds)
-    }
-  }
-
   held = held_calls(facts, setting, usual, verdicts)
-  overdue = held.filter(call => not has_exception(call, facts.exceptions))
-  prove every call in held { facts.is_open(call) }
-  prove held.is_empty()
-    or not overdue.is_empty()
-    or verdicts.any(verdict => verdict.fate.stops_publishing)
   untouched = untouched_calls(usual, applied, held)
-  prove every entry in applied { facts.exceptions.has(entry) }
-  prove every call in usual { untouched.has(call) or has_exception(call, facts.exceptions) }
   calls = on_calls(untouched, applied, held)
-  prove every call in untouched { calls.has(call) or facts.is_closed(call.slot) }
-  prove every call in calls { scheduled.has(call) or facts.knows(call.visit) }
-  prove every entry in applied {
-    if entry.exception.slot() is some(slot) { slot.starts > facts.now }
-  }
-
-  prove every call in usual { call.slot.starts > facts.now }
   called_off = off_calls(untouched, applied, setting)
-  prove every visit, _ in setting.awaited { facts.is_on_the_map(visit.village_id) }
-  prove every known in facts.published {
-    if facts.is_open(known) {
-      setting.awaited.has(known.visit) and not setting.begun.has(known.visit)
-    }
-  }
 
-  prove every entry in applied {
-    if entry.exception.visit() is some(visit) and setting.awaited.has(visit) {
-      calls.any(call => call.visit == visit) or called_off.any(call => call.visit == visit)
-    }
-  }
-
-  prove every verdict in verdicts {
-    every known in facts.published {
-      if verdict.entry.exception.visit() == known.visit and facts.is_open(known) {
-        verdict.fate is :stranded | :in_effect | :closed | :missed
-      }
-    }
-  }
-
-  prove every known in held {
-    calls.any(call => call.visit == known.visit)
-      or called_off.any(call => call.visit == known.visit)
-  }
-
-  prove every wanted in usual {
-    calls.any(call => call.visit == wanted.visit)
-      or called_off.any(call => call.visit == wanted.visit)
-  }
-
+  proof rounds_are_followed(facts, usual, verdicts, held, calls)
+  proof visits_stay_in_view(setting, usual, applied, held, calls, called_off)
   Forecast {
     called_off,
     bad_legs: reach.bad_legs(voyage(facts, calls), facts.crossings, facts.published, facts.now),
     calls,
     usual,
-    overdue,
+    overdue: held.filter(call => not has_exception(call, facts.exceptions)),
     verdicts,
     through: facts.through,
   }

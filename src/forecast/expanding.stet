@@ -1,8 +1,28 @@
 // Expands the rounds into the calls that they alone would make.
 part of forecast
 
-// The calls that the rounds alone would make on these days, even at a time that has passed.
-fn scheduled_calls(rounds: [ListedRound], known: Set<Visit>, first: Date, last: Date) -> List<Call> {
+// From the start of today, so some of them may have passed.
+fn scheduled_calls(facts: Facts) -> List<Call> {
+  claim every call in result {
+    is_usual(call, facts.rounds, oslo.date(facts.now), facts.through)
+      and facts.is_on_the_map(call.visit.village_id)
+      and facts.is_no_second(call.visit)
+  }
+
+  claim every date in oslo.date(facts.now).through(facts.through) {
+    every listed in facts.rounds { has_trip(result, listed, date) }
+  }
+
+  calls_between(facts.rounds, known_visits(facts), oslo.date(facts.now), facts.through)
+}
+
+// The usual calls. If a round gets a later time in the week that it sailed, its visits aren't made
+// again.
+fn still_to_make(scheduled: [Call], setting: Setting) -> List<Call> {
+  scheduled.filter(call => call.slot.starts > setting.now and not setting.has_begun(call.visit))
+}
+
+fn calls_between(rounds: [ListedRound], known: Set<Visit>, first: Date, last: Date) -> List<Call> {
   claim every call in result {
     is_usual(call, rounds, first, last) and is_named(call.visit, known)
   }

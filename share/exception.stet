@@ -1,4 +1,5 @@
 // A one-time departure from the rounds, and what becomes of it.
+import json { Json }
 import time { Date }
 import ./visit { Call, Slot, Visit }
 
@@ -56,13 +57,13 @@ pub data Entry {
 // Its visit's usual date when it was made, or a closure's first day.
 pub fn Entry.date(self) -> Date {
   match @exception {
-    :cancel(visit) | :move(visit, _) => @shifted_to else visit.known_as
+    :cancel(visit) | :move(visit, _) => visit.usual_date(@shifted_to)
     :extra(_, at) => at.date()
     :closure(first, _) => first
   }
 }
 
-// - stranded: its round has been edited, and no longer makes that visit.
+// - lost: its round has been edited or deleted, and no longer makes that visit.
 // - closed: it puts a call on a day when the boat is out of service.
 // - missed: its time passed before it was published, and the visit is still to be made.
 // - too_late: its time passed before it was published, and nothing is left to decide. That mustn't
@@ -70,11 +71,14 @@ pub fn Entry.date(self) -> Date {
 pub table Fate | is_flagged: Bool | stops_publishing: Bool {
   in_effect    | false            | false
   over         | false            | false
-  stranded     | true             | true
+  lost         | true             | true
   closed       | true             | true
   missed       | true             | true
   too_late     | true             | false
 }
+
+// Open tabs and scripts know `lost` by its old name.
+pub Fate is Json { lost as "stranded" }
 
 // The crew's list of problems goes by `is_flagged`, so it has every exception that isn't working.
 claim every fate: Fate { fate.is_flagged == (fate is not (:in_effect | :over)) }
@@ -87,9 +91,9 @@ pub type Fallback = published(Call) | closed(Date)
 pub data Verdict { entry: Entry, fate: Fate, fallback: Fallback? = none }
 
 // The call that a flagged move was meant to make, if it could still be made as an extra visit.
-pub fn Verdict.orphaned_call(self, now: Moment) -> (Visit, Slot)? {
+pub fn Verdict.call_to_keep(self, now: Moment) -> (Visit, Slot)? {
   :move(visit, slot) = @entry.exception else return none
-  if @fate is :stranded | :too_late and slot.starts > now { (visit, slot) } else { none }
+  if @fate is :lost | :too_late and slot.starts > now { (visit, slot) } else { none }
 }
 
 // The exceptions that are left of one day's move. A call that's changed again has a new one.

@@ -33,6 +33,9 @@ pub data Visit { village_id: Text, series_id: Text, known_as: Date, is_extra: Bo
 
 pub Visit is Bytes { known_as as "usual_date" }
 
+// `shifted_to` is from one of its calls or exceptions.
+pub fn Visit.usual_date(self, shifted_to: Date?) -> Date { shifted_to else @known_as }
+
 // Whether they're one round's visits to one village in one week.
 pub fn Visit.shares_week_with(self, other: Visit) -> Bool {
   @village_id == other.village_id
@@ -57,4 +60,4 @@ pub fn Visit.among(self, known: Set<Visit>) -> Visit {
 // date, if that isn't the one that it's known as.
 pub data Call { visit: Visit, slot: Slot, note: Reason = "", shifted_to: Date? = none }
 
-pub fn Call.usual_date(self) -> Date { @shifted_to else @visit.known_as }
+pub fn Call.usual_date(self) -> Date { @visit.usual_date(@shifted_to) }

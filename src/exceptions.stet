@@ -111,7 +111,7 @@ export mutation withdraw(user: User, edit db: State, edit tx: Tx, seen: Seen<Ver
 export mutation keep_as_extra(user: User, edit db: State, edit tx: Tx, seen: Seen<Verdict>) {
   access.permit(user, :edit_draft)
   verdict = check_verdict(db, seen, tx.now)
-  (lost, slot) = verdict.orphaned_call(tx.now)
+  (lost, slot) = verdict.call_to_keep(tx.now)
     else fail calls.invalid("Only a move that has lost its visit can be kept as an extra one.")
 
   extra = extra_visit(tx.new_id(), lost.village_id, slot)

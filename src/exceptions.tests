@@ -107,7 +107,7 @@ test "a move that loses its round stops publishing, until it's kept as an extra 
     expect f.keep_as_extra(f.verdicts()[0]) fails _
 
     f.edit_round(id, weekly(:tuesday, [(f.nes, "12:00")]))
-    expect f.verdicts().map(verdict => verdict.fate) == [:stranded]
+    expect f.verdicts().map(verdict => verdict.fate) == [:lost]
     expect f.publish() fails e and e.message.contains("has problems")
 
     f.keep_as_extra(f.verdicts()[0])

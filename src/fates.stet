@@ -85,7 +85,7 @@ pub fn fate(entry: Entry, setting: Setting) -> Fate {
 
   claim if result is :in_effect | :closed
       and entry.exception is :move(visit, _) | :extra(visit, _) {
-    not is_lost(visit, entry.shifted_to else visit.known_as, setting.rounds)
+    not is_lost(visit, visit.usual_date(entry.shifted_to), setting.rounds)
   }
 
   // A new time only counts as over if the boat really called then.
@@ -130,14 +130,14 @@ pub fn fate(entry: Entry, setting: Setting) -> Fate {
   match entry.exception {
     :cancel(visit) => setting.fate_of_cancel(visit, entry.date(), entry.stands_for)
     :move(visit, slot) | :extra(visit, slot) =>
-      setting.fate_of_new_time(visit, entry.shifted_to else visit.known_as, slot)
+      setting.fate_of_new_time(visit, visit.usual_date(entry.shifted_to), slot)
     :closure(first, last) => setting.fate_of_closure(first, last, entry.made_at)
   }
 }
 
 fn Setting.fate_of_cancel(self, visit: Visit, usual_date: Date, stands_for: Call?) -> Fate {
   if @has_begun(visit) { return :too_late }
-  if @has_lost_before_its_day(visit, usual_date) { return :stranded }
+  if @flags_as_lost(visit, usual_date, sends_the_boat: false) { return :lost }
   if @awaited.has(visit) { return :in_effect }
   call = stands_for else return :over
   if not @published.has(call) { return :over }
@@ -151,9 +151,10 @@ fn Setting.fate_of_new_time(self, visit: Visit, usual_date: Date, slot: Slot) ->
 
   has_passed = slot.starts <= @now
   if has_passed and not @awaited.has(visit) { return :too_late }
-  if @has_lost_before_its_day(visit, usual_date) { return :stranded }
+
+  // A missed move holds its visit in the plan, and a lost one doesn't, so this has to come first.
+  if @flags_as_lost(visit, usual_date, sends_the_boat: not has_passed) { return :lost }
   if has_passed { return :missed }
-  if is_lost(visit, usual_date, @rounds) { return :stranded }
   if closure_during(@closures, slot) is none { :in_effect } else { :closed }
 }
 
@@ -166,34 +167,6 @@ fn Setting.fate_of_closure(self, first: Date, last: Date, made_at: Moment) -> Fa
 
 pub fn Setting.has_begun(self, visit: Visit) -> Bool { @begun.has(visit) }
 
-// Whether the visit's round is deleted, or doesn't call there that week, even if that has passed.
-pub fn is_lost(visit: Visit, usual_date: Date, rounds: [ListedRound]) -> Bool {
-  not visit.is_extra
-    and not rounds.any(
-      it => it.id == visit.series_id and it.has_visit(visit.village_id, usual_date)
-    )
-}
-
-// An exception that sends the boat nowhere only needs its round until the visit's usual day is
-// over.
-fn Setting.has_lost_before_its_day(self, visit: Visit, usual_date: Date) -> Bool {
-  today = oslo.date(@now)
-  if visit.is_extra or @scheduled.has(visit) or usual_date < today.monday() { return false }
-  listed = @rounds.first_where(it => it.id == visit.series_id) else return usual_date >= today
-
-  // A change may have given it a later weekday since the exception was made.
-  trips = listed.changes_by(usual_date).filter_map(change => copy change.trip)
-  is_to_come = usual_date >= today
-    or (trips.last_where(it => it.calls_at(visit.village_id)) is some(trip)
-      and round.first_day(usual_date.monday(), trip.weekday) is some(day)
-      and day >= today)
-
-  // An earlier release may have left the week with a second visit, which is the round's.
-  is_to_come
-    and (not listed.has_visit(visit.village_id, usual_date)
-      or @scheduled.any(other => other.shares_week_with(visit)))
-}
-
 pub fn closure_during(entries: [Entry], slot: Slot) -> Entry? {
   claim (result is not none) == any entry in entries {
     entry.exception is :closure(first, last) and slot.touches(first, last)
@@ -202,4 +175,48 @@ pub fn closure_during(entries: [Entry], slot: Slot) -> Entry? {
   entries.first_where(
     entry => entry.exception is :closure(first, last) and slot.touches(first, last)
   )
+}
+
+// ## Lost visits
+// `is_in_round` is the one test of whether a round has a visit, and the others add to it on
+// purpose:
+// - `is_lost` leaves out an extra visit, which has no round to lose it.
+// - `is_owed` remembers a visit that was overdue, since a later edit of its round doesn't settle
+//   it.
+// - `flags_as_lost` stops asking once the answer can make no difference to where the boat goes.
+
+// Whether its round is still there, and calls at its village that week, even if that has passed.
+fn is_in_round(visit: Visit, usual_date: Date, rounds: [ListedRound]) -> Bool {
+  rounds.any(it => it.id == visit.series_id and it.has_visit(visit.village_id, usual_date))
+}
+
+pub fn is_lost(visit: Visit, usual_date: Date, rounds: [ListedRound]) -> Bool {
+  not visit.is_extra and not is_in_round(visit, usual_date, rounds)
+}
+
+// Whether its round has the call's visit, or had it when its usual time passed.
+pub fn is_owed(call: Call, rounds: [ListedRound], was_overdue: [Visit]) -> Bool {
+  was_overdue.has(call.visit) or is_in_round(call.visit, call.usual_date(), rounds)
+}
+
+// A move whose time is still to come `sends_the_boat`, so it always needs its round. Any other
+// exception only needs it until the visit's usual day is over.
+fn Setting.flags_as_lost(self, visit: Visit, usual_date: Date, sends_the_boat: Bool) -> Bool {
+  if sends_the_boat and is_lost(visit, usual_date, @rounds) { return true }
+  if visit.is_extra or @scheduled.has(visit) or @is_day_over(visit, usual_date) { return false }
+
+  // Saved data may have two of a round's visits in one week, and then it only has the scheduled
+  // one.
+  is_lost(visit, usual_date, @rounds) or @scheduled.any(other => other.shares_week_with(visit))
+}
+
+// A change may have given the visit a later weekday since `usual_date` was noted.
+fn Setting.is_day_over(self, visit: Visit, usual_date: Date) -> Bool {
+  today = oslo.date(@now)
+  if usual_date >= today { return false }
+  if usual_date < today.monday() { return true }
+  listed = @rounds.first_where(it => it.id == visit.series_id) else return true
+  trips = listed.changes_by(usual_date).filter_map(change => copy change.trip)
+  trip = trips.last_where(it => it.calls_at(visit.village_id)) else return true
+  round.first_day(usual_date.monday(), trip.weekday) is not some(day) or day < today
 }

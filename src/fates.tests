@@ -63,7 +63,7 @@ test "an exception is flagged if its round no longer makes the visit" {
     else => facts.rounds.clear()
   }
 
-  expect fates_in(facts) == [:stranded] and forecast.of(facts).has_problems()
+  expect fates_in(facts) == [:lost] and forecast.of(facts).has_problems()
 }
 
 test "an exception stays with its visit when the round only gets new times" {
@@ -93,9 +93,9 @@ test "a visit that has been made, or was canceled, isn't made on a later weekday
 test "a lost visit's cancellation is flagged until its new weekday, and its move after that too" {
   move = Exception.move(vik(2), slot(6))
   (exception, today, fate) = each(
-    (move, 4, Fate.stranded),
-    (move, 5, Fate.stranded),
-    (Exception.cancel(vik(2)), 4, Fate.stranded),
+    (move, 4, Fate.lost),
+    (move, 5, Fate.lost),
+    (Exception.cancel(vik(2)), 4, Fate.lost),
     (Exception.cancel(vik(2)), 5, Fate.over),
   )
 
@@ -108,7 +108,7 @@ test "a lost visit's cancellation is flagged until its new weekday, and its move
 test "a visit that was put off is flagged if its round is deleted after its usual day" {
   var facts = later(given(two_weeks(), [:move(vik(2), slot(5))]), at(3, "10:00"))
   facts.rounds.clear()
-  expect calls_in(facts) == "" and fates_in(facts) == [:stranded]
+  expect calls_in(facts) == "" and fates_in(facts) == [:lost]
 }
 
 test "a published exception is over once its time has passed" {
@@ -151,7 +151,7 @@ test "a village doesn't lose a visit that was to be brought forward to a time th
 
   // If its round has lost it too, withdrawing the move is the way out.
   planned = forecast.of(Facts { ..facts, rounds: [] })
-  expect planned.verdicts[0].fate is :stranded
+  expect planned.verdicts[0].fate is :lost
   expect planned.why_not_withdraw(planned.verdicts[0]) is none
 }
 

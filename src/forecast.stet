@@ -161,7 +161,7 @@ pub fn of(facts: Facts) -> Forecast {
   claim every verdict in result.verdicts {
     every known in facts.published {
       if verdict.entry.exception.visit() == known.visit and facts.is_open(known) {
-        verdict.fate is :stranded
+        verdict.fate is :lost
           or result.calls.any(call => call.visit == known.visit)
           or result.called_off.any(call => call.visit == known.visit)
       }
@@ -173,7 +173,7 @@ pub fn of(facts: Facts) -> Forecast {
   // A published visit that its round still has, and that has no exception, has a usual time to go
   // to. If not, it's flagged, and stays at the time that residents know.
   claim every known in facts.published {
-    if facts.still_has(known)
+    if fates.is_owed(known, facts.rounds, facts.was_overdue)
         and facts.is_open(known)
         and (every entry in facts.exceptions { entry.exception.visit() != known.visit }) {
       result.usual.any(call => call.visit.shares_week_with(known.visit))

@@ -14,6 +14,7 @@ import ../share/visit
 import ../share/visit { Call, Slot, Visit }
 import ./comparing
 import ./draft { Draft }
+import ./fates
 import ./forecast
 import ./forecast { Facts, Forecast }
 import ./published { Published }

@@ -87,7 +87,7 @@ test "a late move's withdrawal doesn't keep a visit that its round has lost" wit
   play(() => {
     f = late_second_move()
     f.add_change(pause_from(8))
-    expect f.flags() == [:stranded]
+    expect f.flags() == [:lost]
     f.withdraw_last()
     expect f.verdicts().is_empty() and calls_on(f, 12).is_empty()
   })

@@ -6,6 +6,7 @@ import ./fjord {
   published_fjord, skip_to, weekly,
 }
 import ./main { play }
+import ./problems
 
 fn put_off_to_the_12th(day: Int) -> Fjord {
   f = published_fjord()
@@ -29,7 +30,7 @@ test "a move that its round has lost stops publishing after its usual day too" w
     skip_to(10, "09:00")
     if how == "stopped after" { f.add_change(pause_from(8, "Boat in the yard")) }
     if how == "deleted after" { f.remove_round(f.round_id()) }
-    expect f.flags() == [:stranded, :stranded]
+    expect f.flags() == [:lost, :lost]
     expect f.publish() fails e and e.message.contains("has problems")
   })
 }
@@ -74,7 +75,7 @@ test "a deleted round's move that was never published stays flagged in later wee
     f.remove_round(id)
     for day in [5, 8] {
       skip_to(day, "09:00")
-      expect f.flags() == [:stranded]
+      expect f.flags() == [:lost]
       expect f.publish() fails e and e.message.contains("has problems")
     }
 
@@ -92,7 +93,7 @@ test "a lost cancellation is flagged until its usual day is over, and a lost mov
     f.publish()
     f.add_change(pause_from(8))
     skip_to(9, "23:30")
-    expect f.flags() == [:stranded, :stranded]
+    expect f.flags() == [:lost, :lost]
     expect f.problems().exceptions.map(it => it.may_keep_as_extra) == [false, true]
     skip_to(10, "00:30")
     expect f.problems().exceptions.map(it => it.verdict.entry.exception.visit()?.village_id)
@@ -120,5 +121,11 @@ test "a late move is flagged as lost until its usual day is over, and then as la
     expect tab.count(css(".problems button")) == 0
     expect calls_on(f, 12) == ["Vik 10:00–11:00 Quay repairs"]
     expect f.publish() fails e and e.message.contains("has problems")
+  })
+}
+
+test "open tabs and scripts are sent a lost move's flag by its old name" with scenarios {
+  play(() => {
+    expect in_the_yard().liv.post_call(Server.problems.list()).body.contains(`"fate":"stranded"`)
   })
 }

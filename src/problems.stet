@@ -41,7 +41,7 @@ export query list(user: User, db: State, now: Now) -> Problems {
     exceptions: flagged.map(verdict => FlaggedException {
       verdict,
       shown_on: shown_on(planned, verdict),
-      may_keep_as_extra: verdict.orphaned_call(now) is not none,
+      may_keep_as_extra: verdict.call_to_keep(now) is not none,
       may_withdraw: planned.why_not_withdraw(verdict) is none,
     }),
     overdue: planned.overdue.map(

@@ -128,7 +128,7 @@ test "however a move is withdrawn, only the librarian can take the village's vis
 
     // On the day itself, an exception to a visit that its round has lost is flagged for that.
     f.cancel(f.vik, 5, "No crew")
-    if f.verdicts()[0].fate is :stranded { f.withdraw_last() }
+    if f.verdicts()[0].fate is :lost { f.withdraw_last() }
 
     // Nes, which expects the boat at noon, has missed its Monday too.
     if later_edit is :monday and day == 2 { f.cancel(f.nes, 2) }

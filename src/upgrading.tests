@@ -90,5 +90,5 @@ test "an exception stays flagged if the last release gave its week's new visit o
   )
 
   expect db.draft.forecast(db.published, at(3, "12:00")).verdicts.map(it => it.fate)
-    == [:stranded, :in_effect]
+    == [:lost, :in_effect]
 }

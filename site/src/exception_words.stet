@@ -19,7 +19,7 @@ pub fn describe(entry: Entry, villages: [ListedVillage]) -> Text {
 
 pub fn explain(verdict: Verdict) -> Str {
   match verdict.fate {
-    :stranded => "Its round no longer makes that visit."
+    :lost => "Its round no longer makes that visit."
     :closed => "The boat is out of service that day."
     :missed => "That time passed before it was published, and the village is still waiting."
     :too_late if verdict.entry.exception is :closure(_, _) => "It wasn't published in time to stop every call on those days. This doesn't hold up publishing."

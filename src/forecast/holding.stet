@@ -26,7 +26,7 @@ fn held_calls(facts: Facts, setting: Setting, usual: [Call], verdicts: [Verdict]
     result.has(known)
       or setting.has_begun(known.visit)
       or has_exception(known, facts.exceptions)
-      or not facts.still_has(known)
+      or not fates.is_owed(known, facts.rounds, facts.was_overdue)
       or usual.any(call => call.visit.shares_week_with(known.visit))
   }
 
@@ -45,13 +45,6 @@ fn held_calls(facts: Facts, setting: Setting, usual: [Call], verdicts: [Verdict]
 fn is_overdue(known: Call, facts: Facts, setting: Setting, usual: [Call]) -> Bool {
   not setting.has_begun(known.visit)
     and not has_exception(known, facts.exceptions)
-    and facts.still_has(known)
+    and fates.is_owed(known, facts.rounds, facts.was_overdue)
     and not usual.any(call => call.visit.shares_week_with(known.visit))
-}
-
-// Whether its round has the call's visit, or had it when its usual time passed.
-pub fn Facts.still_has(self, call: Call) -> Bool {
-  @was_overdue.has(call.visit) or @rounds.any(listed => {
-    listed.id == call.visit.series_id and listed.has_visit(call.visit.village_id, call.usual_date())
-  })
 }

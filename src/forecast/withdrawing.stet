@@ -5,11 +5,11 @@ pub fn Forecast.why_not_withdraw(self, verdict: Verdict) -> Str? {
   // Withdrawing puts a visit back as usual, unless its round has lost it or it's too late to
   // matter.
   claim if result is none and verdict.entry.exception is :move(visit, _) | :cancel(visit) {
-    verdict.fate is :stranded | :too_late or @usual.any(call => call.visit == visit)
+    verdict.fate is :lost | :too_late or @usual.any(call => call.visit == visit)
   }
 
   if verdict.fate is :over { return "That's in the past, which doesn't change." }
-  if verdict.fate is :stranded | :too_late { return none }
+  if verdict.fate is :lost | :too_late { return none }
   has_usual_time = @usual.any(call => call.visit == verdict.entry.exception.visit())
   match verdict.entry.exception {
     :move(_, _) if not has_usual_time => "Its usual time has passed. Move it again, or cancel it."

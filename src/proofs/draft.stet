@@ -71,7 +71,7 @@ pub proof fn visits_are_kept(
   claim keeps_visits(before, after, draft, facts.now)
 
   prove every known in facts.published {
-    not is_in_its_round(draft, known) or facts.still_has(known)
+    not is_in_its_round(draft, known) or fates.is_owed(known, facts.rounds, facts.was_overdue)
   }
 
   prove every call in planned.usual {

@@ -10,7 +10,7 @@ import ../share/village
 import ../share/visit { Call, Slot, Visit }
 import ../share/wording
 import ./access
-import ./draft { Draft, SavedException, SavedVisit, Stamp }
+import ./draft { Draft, NewException, SavedException, SavedVisit, Stamp }
 import ./exceptions
 import ./forecast { Forecast }
 import ./state { State }
@@ -21,16 +21,9 @@ pub data DayCalls { date: Date, standings: List<Standing> }
 // `arrives` is the first call's time.
 pub data NewDay { date: Date, arrives: ClockTime, reason: Reason = "" }
 
-// What's to be saved for one call. Its old exception is withdrawn, and if it gets no `slot` that
+// What's to be saved for one call. Its old exception is withdrawn, and if it gets no `new` one that
 // leaves it as usual.
-data Step {
-  call: Call,
-  old_id: Text?,
-  slot: Slot?,
-  reason: Reason = "",
-  stands_for: Call? = none,
-  day_move: DayMove? = none,
-}
+data Step { call: Call, old_id: Text?, new: NewException? }
 
 const day_has_changed = "That day has changed since you opened it. Look at it again."
 
@@ -64,7 +57,7 @@ export mutation move(user: User, edit db: State, edit tx: Tx, seen: Seen<DayCall
   (shift, id, now) = (shift_for(db, first.call, to, tx.now), tx.new_id(), tx.now)
   steps = standings.map(standing => step_on(db, planned, standing, shift, to.reason, id, now))
   prove steps.map(step => step.call.visit) == day.map(call => call.visit)
-  save(edit db.draft, edit tx, steps)
+  save_all(edit db.draft, edit tx, steps)
 }
 
 export mutation put_back(user: User, edit db: State, edit tx: Tx, seen: Seen<MovedDay>) {
@@ -102,7 +95,7 @@ export mutation put_back(user: User, edit db: State, edit tx: Tx, seen: Seen<Mov
   // These come first, since the page isn't sent a move that's over, and a refusal has to name it.
   steps = moved.entries.map(entry => step_back(db, planned, entry, tx.now))
   seen.check_unchanged(moved, day_has_changed)
-  save(edit db.draft, edit tx, steps)
+  save_all(edit db.draft, edit tx, steps)
 }
 
 // The day's calls, which all have to be still to come, and as the librarian saw them.
@@ -159,22 +152,20 @@ fn step_on(
   now: Moment,
 ) -> Step {
   claim if succeeds {
-    (result.call, result.old_id, result.reason) == (standing.call, standing.exception_id, reason)
-      and result.slot is some(slot)
+    (result.call, result.old_id) == (standing.call, standing.exception_id)
+      and result.new is some(new)
+      and new.exception.visit() == standing.call.visit
+      and new.reason == reason
+      and new.exception.slot() is some(slot)
       and is_shifted(slot, standing.call.slot, shift)
   }
 
   Call { visit: which, slot: was, note, .. } = standing.call
   slot = Slot { starts: was.starts + shift, ends: was.ends + shift }
   exceptions.check_slot(db, slot, now) catch why { fail refusal(db, which, slot.date(), why) }
-  Step {
-    call: standing.call,
-    old_id: standing.exception_id,
-    slot,
-    reason,
-    stands_for: exceptions.taken_over(db, planned, standing, now),
-    day_move: DayMove { id, was, note, replaced_id: standing.exception_id },
-  }
+  var new = exceptions.for_visit(db, planned, standing, slot, reason, now)
+  new.day_move = DayMove { id, was, note, replaced_id: standing.exception_id }
+  Step { call: standing.call, old_id: standing.exception_id, new }
 }
 
 // Gives a call the time and the note that it had before its day was moved.
@@ -183,8 +174,9 @@ fn step_back(db: State, planned: Forecast, entry: Entry, now: Moment) -> Step {
     (planned.calls.has(result.call) or planned.called_off.has(result.call))
       and result.old_id == entry.id
       and entry.exception.visit() == result.call.visit
+      and (if result.new is some(new) { new.exception.visit() == result.call.visit })
       and entry.day_move is some(earlier)
-      and ((result.slot == earlier.was and result.reason == earlier.note)
+      and ((result.new?.exception.slot() == earlier.was and result.new?.reason == earlier.note)
         or any call in planned.usual {
           call.visit == result.call.visit and call.slot == earlier.was
         })
@@ -203,17 +195,12 @@ fn step_back(db: State, planned: Forecast, entry: Entry, now: Moment) -> Step {
   had_exception = replaced?.exception.slot() == was
   was_usual = note.is_empty() and planned.usual.any(it => it.visit == which and it.slot == was)
   if was_usual and not had_exception {
-    return Step { call: standing.call, old_id: entry.id, slot: none }
+    return Step { call: standing.call, old_id: entry.id, new: none }
   }
 
-  Step {
-    call: standing.call,
-    old_id: entry.id,
-    slot: was,
-    reason: note,
-    stands_for: exceptions.taken_over(db, planned, standing, now),
-    day_move: if had_exception { replaced?.day_move } else { none },
-  }
+  var new = exceptions.for_visit(db, planned, standing, was, note, now)
+  if had_exception { new.day_move = replaced?.day_move }
+  Step { call: standing.call, old_id: entry.id, new }
 }
 
 fn refusal(db: State, which: Visit, date: Date, why: CallError) -> CallError {
@@ -224,7 +211,7 @@ fn name_of(db: State, which: Visit) -> Text {
   village.name_in(db.draft.listed_villages(), which.village_id)
 }
 
-fn save(edit draft: Draft, edit tx: Tx, steps: [Step]) {
+fn save_all(edit draft: Draft, edit tx: Tx, steps: [Step]) {
   spec before = old draft
   spec visits = steps.map(step => step.call.visit)
   spec stays_valid = before.has_its_villages()
@@ -234,7 +221,6 @@ fn save(edit draft: Draft, edit tx: Tx, steps: [Step]) {
   claim every step in steps { step.is_saved_in(draft, before) }
   claim if stays_valid { draft.has_its_villages() }
 
-  stamp = Stamp { by: tx.user_id, at: tx.now }
   for done, step in steps {
     invariant differs_only_for(draft, before, visits, tx)
     invariant every it in steps { it.replaces_its_own(draft) }
@@ -242,27 +228,20 @@ fn save(edit draft: Draft, edit tx: Tx, steps: [Step]) {
     invariant every it in steps[..done] { it.is_saved_in(draft, before) }
     invariant if stays_valid { draft.has_its_villages() }
 
-    if step.old_id is some(id) { draft.withdraw(id, stamp) }
-    slot = step.slot else continue
-    draft.add_exception(
-      tx.new_id(),
-      exceptions.moved(step.call.visit, slot),
-      step.reason,
-      stamp,
-      step.stands_for,
-      step.call.shifted_to,
-      step.day_move,
-    )
+    exceptions.save(edit draft, edit tx, step.old_id, step.new)
   }
 }
 
 spec fn Step.replaces_its_own(self, draft: Draft) -> Bool {
-  if @old_id is some(id) { draft.exceptions.row(id)?.exception.visit() == @call.visit }
+  (if @old_id is some(id) { draft.exceptions.row(id)?.exception.visit() == @call.visit })
+    and if @new is some(new) { new.exception.visit() == @call.visit }
 }
 
 spec fn Step.is_saved_in(self, draft: Draft, before: Draft) -> Bool {
   (if @old_id is some(id) { draft.standing(id) is none })
-    and if @slot is some(slot) { gives(draft, before, @call.visit, slot, @reason) }
+    and if @new is some(new) and new.exception.slot() is some(slot) {
+      gives(draft, before, @call.visit, slot, new.reason)
+    }
 }
 
 // Whether a new exception gives the visit that time, with that reason.

@@ -36,6 +36,15 @@ pub data SavedException {
   day_move: DayMove? = none,
 }
 
+// What an exception is made from. An `Entry` has the same fields, and says what they mean.
+pub data NewException {
+  exception: Exception,
+  reason: Reason,
+  stands_for: Call? = none,
+  shifted_to: Date? = none,
+  day_move: DayMove? = none,
+}
+
 // A visit has at most one exception that hasn't been withdrawn.
 pub data ExceptionIndexes { visit: store.Index<(Text, Text, Date)> }
 
@@ -208,16 +217,8 @@ pub fn SavedException.destination(self) -> Text? {
   @exception.visit()?.village_id
 }
 
-pub fn Draft.add_exception(
-  edit self,
-  id: Str,
-  exception: Exception,
-  reason: Reason,
-  made: Stamp,
-  stands_for: Call? = none,
-  shifted_to: Date? = none,
-  day_move: DayMove? = none,
-) {
+pub fn Draft.add_exception(edit self, id: Str, take new: NewException, made: Stamp) {
+  NewException { exception, reason, stands_for, shifted_to, day_move } = take new
   @overdue.retain(saved => saved.visit != exception.visit())
   @exceptions.insert(id, SavedException {
     exception,

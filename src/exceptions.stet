@@ -10,7 +10,7 @@ import ../share/visit { Call, Slot, Visit }
 import ../share/wording
 import ./access
 import ./comparing
-import ./draft { Stamp }
+import ./draft { Draft, NewException, Stamp }
 import ./fates
 import ./forecast
 import ./forecast { Forecast }
@@ -21,24 +21,17 @@ pub data NewTime { date: Date, arrives: ClockTime, stay: StayMinutes, reason: Re
 
 export mutation move(user: User, edit db: State, edit tx: Tx, seen: Seen<Standing>, to: NewTime) {
   access.permit(user, :edit_draft)
-  standing = check_standing(db, seen, tx.now)
-  (which, slot) = (copy standing.call.visit, open_slot(db, to, tx.now))
+  planned = db.draft.forecast(db.published, tx.now)
+  standing = check_standing(planned, seen)
+  slot = open_slot(db, to, tx.now)
   if standing.exception_id is none
       and slot == standing.call.slot
-      and not is_overdue(db, standing, tx.now) {
+      and not planned.overdue.has(standing.call) {
     fail calls.invalid("That's when it is already. Choose another date or time.")
   }
 
-  stands_for = taken_over(db, db.draft.forecast(db.published, tx.now), standing, tx.now)
-  record(
-    edit db,
-    edit tx,
-    standing.exception_id,
-    moved(which, slot),
-    to.reason,
-    stands_for,
-    standing.call.shifted_to,
-  )
+  new = for_visit(db, planned, standing, slot, to.reason, tx.now)
+  save(edit db.draft, edit tx, standing.exception_id, new)
 }
 
 export mutation cancel(
@@ -49,18 +42,19 @@ export mutation cancel(
   reason: Reason,
 ) {
   access.permit(user, :edit_draft)
-  standing = check_standing(db, seen, tx.now)
+  planned = db.draft.forecast(db.published, tx.now)
+  standing = check_standing(planned, seen)
   if standing.is_off { fail calls.invalid("That visit is already canceled.") }
-  stands_for = taken_over(db, db.draft.forecast(db.published, tx.now), standing, tx.now)
-  Call { visit: which, shifted_to, .. } = standing.call
-  record(edit db, edit tx, standing.exception_id, :cancel(which), reason, stands_for, shifted_to)
+  new = for_visit(db, planned, standing, none, reason, tx.now)
+  save(edit db.draft, edit tx, standing.exception_id, new)
 }
 
 export mutation add_visit(user: User, edit db: State, edit tx: Tx, village_id: Text, at: NewTime) {
   access.permit(user, :edit_draft)
   _ = villages.find(db.draft, village_id)
   slot = open_slot(db, at, tx.now)
-  record(edit db, edit tx, none, extra_visit(tx.new_id(), village_id, slot), at.reason)
+  extra = extra_visit(tx.new_id(), village_id, slot)
+  save(edit db.draft, edit tx, none, NewException { exception: extra, reason: at.reason })
 }
 
 export mutation close(
@@ -77,7 +71,7 @@ export mutation close(
     fail calls.invalid("The last day can't be before the first.", field: "last")
   }
 
-  record(edit db, edit tx, none, :closure(first, last), reason)
+  save(edit db.draft, edit tx, none, NewException { exception: :closure(first, last), reason })
 }
 
 export mutation withdraw(user: User, edit db: State, edit tx: Tx, seen: Seen<Verdict>) {
@@ -93,36 +87,66 @@ export mutation withdraw(user: User, edit db: State, edit tx: Tx, seen: Seen<Ver
   }
 
   access.permit(user, :edit_draft)
-  verdict = check_verdict(db, seen, tx.now)
-  if db.draft.forecast(db.published, tx.now).why_not_withdraw(verdict) is some(reason) {
-    fail calls.invalid(reason)
-  }
-
-  // The exception behind a published call has been replaced, so keeping the call takes a new one.
-  if verdict.fallback is some(:published(known)) {
-    kept = moved(known.visit, known.slot)
-    record(edit db, edit tx, verdict.entry.id, kept, known.note, shifted_to: known.shifted_to)
-  } else {
-    db.draft.withdraw(verdict.entry.id, Stamp { by: tx.user_id, at: tx.now })
-  }
+  planned = db.draft.forecast(db.published, tx.now)
+  verdict = check_verdict(planned, seen)
+  if planned.why_not_withdraw(verdict) is some(reason) { fail calls.invalid(reason) }
+  save(edit db.draft, edit tx, verdict.entry.id, keeping_published(verdict))
 }
 
 // For a move that has lost its visit, when the boat should still call at the new time.
 export mutation keep_as_extra(user: User, edit db: State, edit tx: Tx, seen: Seen<Verdict>) {
   access.permit(user, :edit_draft)
-  verdict = check_verdict(db, seen, tx.now)
+  verdict = check_verdict(db.draft.forecast(db.published, tx.now), seen)
   (lost, slot) = verdict.call_to_keep(tx.now)
     else fail calls.invalid("Only a move that has lost its visit can be kept as an extra one.")
 
   extra = extra_visit(tx.new_id(), lost.village_id, slot)
-  record(edit db, edit tx, verdict.entry.id, extra, verdict.entry.reason)
+  new = NewException { exception: extra, reason: verdict.entry.reason }
+  save(edit db.draft, edit tx, verdict.entry.id, new)
 }
 
-fn is_overdue(db: State, standing: Standing, now: Moment) -> Bool {
-  db.draft.forecast(db.published, now).overdue.has(standing.call)
+// ## Saving
+
+// Withdraws the exception that the librarian was looking at, if there was one, and adds the `new`
+// one, if there is one. Every change to the exceptions goes through here.
+pub fn save(edit draft: Draft, edit tx: Tx, old_id: Text?, take new: NewException?) {
+  stamp = Stamp { by: tx.user_id, at: tx.now }
+  if old_id is some(id) { draft.withdraw(id, stamp) }
+  if new is some(added) { draft.add_exception(tx.new_id(), added, stamp) }
 }
 
-pub fn moved(which: Visit, slot: Slot) -> Exception {
+// The exception that gives a visit that time, or cancels it if `slot` is none.
+pub fn for_visit(
+  db: State,
+  planned: Forecast,
+  standing: Standing,
+  slot: Slot?,
+  reason: Reason,
+  now: Moment,
+) -> NewException {
+  claim result.exception.visit() == standing.call.visit
+  claim result.exception.slot() == slot and result.reason == reason
+
+  which = standing.call.visit
+  NewException {
+    exception: if slot is some(to) { moved(which, to) } else { :cancel(which) },
+    reason,
+    stands_for: taken_over(db, planned, standing, now),
+    shifted_to: standing.call.shifted_to,
+  }
+}
+
+// The exception behind a published call has been replaced, so keeping the call takes a new one.
+fn keeping_published(verdict: Verdict) -> NewException? {
+  some(:published(known)) = verdict.fallback else return none
+  NewException {
+    exception: moved(known.visit, known.slot),
+    reason: known.note,
+    shifted_to: known.shifted_to,
+  }
+}
+
+fn moved(which: Visit, slot: Slot) -> Exception {
   if which.is_extra { :extra(which, slot) } else { :move(which, slot) }
 }
 
@@ -130,24 +154,9 @@ fn extra_visit(id: Str, village_id: Str, slot: Slot) -> Exception {
   :extra(Visit { village_id, series_id: id, known_as: slot.date(), is_extra: true }, slot)
 }
 
-// Saves an exception, in place of the one that the librarian was looking at, if there was one.
-fn record(
-  edit db: State,
-  edit tx: Tx,
-  old_id: Text?,
-  exception: Exception,
-  reason: Reason,
-  stands_for: Call? = none,
-  shifted_to: Date? = none,
-) {
-  stamp = Stamp { by: tx.user_id, at: tx.now }
-  if old_id is some(id) { db.draft.withdraw(id, stamp) }
-  db.draft.add_exception(tx.new_id(), exception, reason, stamp, stands_for, shifted_to)
-}
-
 // The call that residents know this visit by, if it was published for one that has left the draft.
 // It has the same time, or else a notice would show it as moved to this one.
-pub fn taken_over(db: State, planned: Forecast, standing: Standing, now: Moment) -> Call? {
+fn taken_over(db: State, planned: Forecast, standing: Standing, now: Moment) -> Call? {
   call = standing.call
   village_id = call.visit.village_id
   told = db.published.calls_after(now).filter(it => it.visit.village_id == village_id)
@@ -162,28 +171,25 @@ pub fn taken_over(db: State, planned: Forecast, standing: Standing, now: Moment)
   told.first_where(it => it.slot == slot and planned.standing(it.visit) is none)
 }
 
-// The visit as it stands in the draft, which has to be as the librarian saw it.
-fn check_standing(db: State, seen: Seen<Standing>, now: Moment) -> Standing {
-  claim if succeeds and db.is_valid() { db.draft.has_village(result.call.visit.village_id) }
+// ## Checking what's asked
 
-  standing = db.draft.forecast(db.published, now).standing(seen.value.call.visit)
+// The visit as it stands in the draft, which has to be as the librarian saw it.
+fn check_standing(planned: Forecast, seen: Seen<Standing>) -> Standing {
+  claim if succeeds {
+    planned.calls.has(result.call) or planned.called_off.has(result.call)
+  }
+
+  standing = planned.standing(seen.value.call.visit)
     else fail calls.invalid("That visit has already begun, or is no longer in the draft.")
 
   seen.check_unchanged(standing, "That visit has changed since you opened it. Look at it again.")
   standing
 }
 
-fn check_verdict(db: State, seen: Seen<Verdict>, now: Moment) -> Verdict {
-  claim if succeeds {
-    result == seen.value and db.draft.facts(db.published, now).keeps_what_is_published(result)
-  }
+fn check_verdict(planned: Forecast, seen: Seen<Verdict>) -> Verdict {
+  claim if succeeds { result == seen.value and planned.verdicts.has(result) }
 
-  claim if succeeds and db.is_valid() and result.fallback is some(:published(known)) {
-    db.draft.has_village(known.visit.village_id)
-  }
-
-  verdicts = db.draft.forecast(db.published, now).verdicts
-  verdict = verdicts.first_where(it => it.entry.id == seen.value.entry.id)
+  verdict = planned.verdicts.first_where(it => it.entry.id == seen.value.entry.id)
     else fail calls.invalid("That exception has already been withdrawn or replaced.")
 
   seen.check_unchanged(verdict)

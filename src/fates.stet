@@ -178,11 +178,9 @@ pub fn closure_during(entries: [Entry], slot: Slot) -> Entry? {
 }
 
 // ## Lost visits
-// `is_in_round` is the one test of whether a round has a visit, and the others add to it on
-// purpose:
+// `is_in_round` is the one test of whether a round has a visit. Its three uses differ on purpose:
 // - `is_lost` leaves out an extra visit, which has no round to lose it.
-// - `is_owed` remembers a visit that was overdue, since a later edit of its round doesn't settle
-//   it.
+// - `is_owed` remembers an overdue visit, since a later edit of its round doesn't settle that.
 // - `flags_as_lost` stops asking once the answer can make no difference to where the boat goes.
 
 // Whether its round is still there, and calls at its village that week, even if that has passed.

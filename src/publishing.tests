@@ -3,7 +3,7 @@ import ../share/notice { Correction, Notice }
 import ../share/reach { call_at }
 import ../share/village { Village }
 import ./account { signed_in }
-import ./draft { SavedRound, SavedVillage, Stamp }
+import ./draft { NewException, SavedRound, SavedVillage, Stamp }
 import ./fjord { at, fjord, weekly }
 import ./main { play }
 import ./people { invited }
@@ -47,7 +47,8 @@ test "a reason that an earlier release left stuck is corrected, with no further 
   var db = State {}
   db.draft.villages.insert("vik", SavedVillage { village: Village { name: "Vik" } })
   db.draft.rounds.insert("round", SavedRound { round: weekly(:tuesday, [("vik", "10:00")]) })
-  db.draft.add_exception("second", :cancel(lost.visit), "No crew", Stamp { by: "liv", at: now })
+  corrected = NewException { exception: :cancel(lost.visit), reason: "No crew" }
+  db.draft.add_exception("second", corrected, Stamp { by: "liv", at: now })
   planned = db.draft.forecast(db.published, now)
   first = propose(db.draft, planned, news(db.draft, planned, db.published, now))
   _ = put_out(edit db.published, db.draft, Seen.of(first), "sverre", now)

@@ -5,7 +5,7 @@ import ../share/reach { call_at }
 import ../share/sailing { Crossing, SailingMinutes }
 import ../share/village { Village }
 import ../share/visit { Call }
-import ./draft { SavedRound, SavedVillage }
+import ./draft { NewException, SavedRound, SavedVillage }
 import ./fjord { at, march, weekly }
 import ./published { Bulletin, Edition, Errata, PublishedCall }
 
@@ -36,7 +36,8 @@ fn broken_at(time: Str, role: Role, make_edit: fn(edit State)) -> Text? {
     before.draft.villages.insert(id, SavedVillage { village: Village { name: "A village" } })
   }
 
-  before.draft.add_exception("easter", :closure(march(25), march(29)), "Easter", by("liv"))
+  easter = NewException { exception: :closure(march(25), march(29)), reason: "Easter" }
+  before.draft.add_exception("easter", easter, by("liv"))
   before.published.editions.insert(1, edition(30))
   before.published.errata.insert(("vik", 1), Errata { corrections: [] })
   put_call(edit before, call_at("vik", 2, "10:00"))
@@ -184,7 +185,8 @@ fn send_to(edit db: State, village_id: Str, by_round: Bool) {
     db.draft.rounds.put("outer", SavedRound { round: weekly(:friday, [(village_id, "10:00")]) })
   } else {
     call = call_at(village_id, 5, "10:00")
-    db.draft.add_exception("extra", :extra(call.visit, call.slot), "", by("ann"))
+    extra = NewException { exception: :extra(call.visit, call.slot), reason: "" }
+    db.draft.add_exception("extra", extra, by("ann"))
   }
 }
 

@@ -6,7 +6,7 @@ import ../share/reach { call_at }
 import ../share/round { Round, Weekday }
 import ../share/village { Village }
 import ../share/visit { Call }
-import ./draft { SavedRound, SavedVillage, Stamp }
+import ./draft { NewException, SavedRound, SavedVillage, Stamp }
 import ./fjord { at, brief, march, weekly }
 import ./forecast
 import ./published { Bulletin, Edition, PublishedCall }
@@ -25,7 +25,7 @@ fn saved(weekday: Weekday, calls: [Call], exceptions: [Exception]) -> State {
   db.draft.rounds.insert("round", SavedRound { round })
   for i, exception in exceptions {
     stamp = Stamp { by: "liv", at: at(1, "10:00") }
-    db.draft.add_exception("{i}", exception, Reason("Reason {i}"), stamp)
+    db.draft.add_exception("{i}", NewException { exception, reason: Reason("Reason {i}") }, stamp)
   }
 
   db.published.editions.insert(1, Edition {

@@ -77,7 +77,7 @@ export mutation put_back(user: User, edit db: State, edit tx: Tx, seen: Seen<Mov
   claim if succeeds {
     usual = before.forecast(db.published, tx.now).usual
     every entry in entries {
-      db.draft.standing(entry.id) is none
+      db.draft.current_exception(entry.id) is none
         and entry.exception.visit() is some(which)
         and entry.day_move is some(earlier)
         and (gives(db.draft, before, which, earlier.was, earlier.note)
@@ -238,7 +238,7 @@ spec fn Step.replaces_its_own(self, draft: Draft) -> Bool {
 }
 
 spec fn Step.is_saved_in(self, draft: Draft, before: Draft) -> Bool {
-  (if @old_id is some(id) { draft.standing(id) is none })
+  (if @old_id is some(id) { draft.current_exception(id) is none })
     and if @new is some(new) and new.exception.slot() is some(slot) {
       gives(draft, before, @call.visit, slot, new.reason)
     }
@@ -248,7 +248,7 @@ spec fn Step.is_saved_in(self, draft: Draft, before: Draft) -> Bool {
 spec fn gives(draft: Draft, before: Draft, which: Visit, slot: Slot, reason: Reason) -> Bool {
   any id: Text {
     before.exceptions.row(id) is none
-      and draft.standing(id) is some(new)
+      and draft.current_exception(id) is some(new)
       and new.visit() == which
       and new.slot() == slot
       and draft.exceptions.row(id)?.reason == reason

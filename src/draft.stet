@@ -94,7 +94,7 @@ pub spec fn Draft.has_villages_of(self, published: Published) -> Bool {
 }
 
 // The exception with that id, unless it has been withdrawn.
-pub spec fn Draft.standing(self, id: Text) -> Exception? {
+pub spec fn Draft.current_exception(self, id: Text) -> Exception? {
   saved = try @exceptions.row(id)
   if saved.withdrawn is none { saved.exception } else { none }
 }
@@ -102,7 +102,7 @@ pub spec fn Draft.standing(self, id: Text) -> Exception? {
 // Whether an exception that stands gives the call's visit that time and that note.
 pub spec fn Draft.asks_for(self, call: Call) -> Bool {
   any id: Text {
-    @standing(id) is some(exception)
+    @current_exception(id) is some(exception)
       and exception.visit() == call.visit
       and exception.slot() == call.slot
       and @exceptions.row(id)?.reason == call.note
@@ -180,10 +180,10 @@ pub fn Draft.take_off_rounds(edit self, village_id: Str) {
 
 // The exceptions that haven't been withdrawn, oldest first.
 pub fn Draft.entries(self) -> List<Entry> {
-  claim every entry in result { @standing(entry.id) == entry.exception }
+  claim every entry in result { @current_exception(entry.id) == entry.exception }
   claim every entry in result { @has_entry(entry) }
   claim every id: Text {
-    if @standing(id) is some(exception) {
+    if @current_exception(id) is some(exception) {
       any entry in result { entry.exception == exception }
     }
   }
@@ -194,7 +194,7 @@ pub fn Draft.entries(self) -> List<Entry> {
 }
 
 // Every exception, withdrawn or not.
-pub fn Draft.record(self) -> List<Entry> {
+pub fn Draft.all_entries(self) -> List<Entry> {
   @exceptions.all().to_list().map(((id, saved)) => saved.entry(id))
 }
 
@@ -238,37 +238,32 @@ pub fn Draft.withdraw(edit self, id: Str, stamp: Stamp) {
   }
 }
 
-// Whether the move behind this call has been withdrawn since then.
-pub fn Draft.has_put_back(self, call: Call, since: Moment) -> Bool {
-  @exceptions.all().values().any(saved => {
-    saved.exception == :move(call.visit, call.slot)
-      and saved.withdrawn is some(stamp)
-      and stamp.at >= since
-  })
-}
-
-// The exceptions that stood when the edition was published, and no longer do.
-fn Draft.undone_since(self, edition: Edition) -> List<Exception> {
-  var undone = List<Exception>()
+// The exceptions that have been withdrawn or replaced since the edition, whether or not it had
+// them.
+pub fn Draft.withdrawn_since(self, edition: Edition) -> List<SavedException> {
+  var withdrawn = List<SavedException>()
   for row in @exceptions.all() {
     saved = row.value()
-    if saved.revision < edition.draft_revision
-        and saved.withdrawn is some(stamp)
-        and stamp.at >= edition.at {
-      undone.push(saved.exception)
-    }
+    if saved.withdrawn is some(stamp) and stamp.at >= edition.at { withdrawn.push(saved) }
   }
 
-  undone
+  withdrawn
+}
+
+// Just those that it had, since only they can be why a published call is where it is.
+fn Draft.undone_since(self, edition: Edition) -> List<Exception> {
+  @withdrawn_since(edition).filter_map(saved => {
+    if saved.revision < edition.draft_revision { saved.exception } else { none }
+  })
 }
 
 // Whether the facts have just its rounds, and the exceptions that stand.
 pub spec fn Draft.is_listed_by(self, facts: Facts) -> Bool {
   (every listed in facts.rounds { @rounds.row(listed.id)?.listed(listed.id) == listed })
-    and (every entry in facts.exceptions { @standing(entry.id) == entry.exception })
+    and (every entry in facts.exceptions { @current_exception(entry.id) == entry.exception })
     and every id: Text {
       (if @rounds.row(id) is some(saved) { facts.rounds.has(saved.listed(id)) })
-        and if @standing(id) is some(exception) {
+        and if @current_exception(id) is some(exception) {
           any entry in facts.exceptions { entry.exception == exception }
         }
     }

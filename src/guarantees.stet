@@ -178,7 +178,7 @@ pub spec fn follows_exceptions(published: Published, draft: Draft, now: Moment) 
   opaque
 
   (every id: Text {
-    if draft.standing(id) is some(exception)
+    if draft.current_exception(id) is some(exception)
         and exception.visit() is some(visit)
         and exception.slot() is some(slot)
         and slot.starts > now
@@ -320,12 +320,12 @@ pub spec fn was_made(published: Published, visit: Visit, now: Moment) -> Bool {
 }
 
 pub spec fn has_exception(draft: Draft, visit: Visit) -> Bool {
-  any id: Text { draft.standing(id)?.visit() == visit }
+  any id: Text { draft.current_exception(id)?.visit() == visit }
 }
 
 pub spec fn is_one_time(draft: Draft, call: Call) -> Bool {
   any id: Text {
-    draft.standing(id) is some(exception)
+    draft.current_exception(id) is some(exception)
       and exception.visit() == call.visit
       and exception.slot() == call.slot
   }
@@ -333,7 +333,7 @@ pub spec fn is_one_time(draft: Draft, call: Call) -> Bool {
 
 pub spec fn is_closed(draft: Draft, slot: Slot, now: Moment) -> Bool {
   any id: Text {
-    draft.standing(id) is some(:closure(first, last))
+    draft.current_exception(id) is some(:closure(first, last))
       and oslo.date(now) <= last
       and slot.touches(first, last)
   }

@@ -7,6 +7,7 @@ import ../share/visit { Call, Visit }
 import ./access
 import ./draft { Draft }
 import ./forecast { Forecast }
+import ./published { Published }
 import ./state { State }
 
 // A fault in a round comes back each time that it sails, so it's listed once, with a count.
@@ -44,25 +45,30 @@ export query list(user: User, db: State, now: Now) -> Problems {
       may_keep_as_extra: verdict.call_to_keep(now) is not none,
       may_withdraw: planned.why_not_withdraw(verdict) is none,
     }),
-    overdue: planned.overdue.map(
-      call => explained(draft, call, db.published.latest()?.at else now)
-    ),
+    overdue: planned.overdue.map(call => explained(draft, call, db.published)),
   }
 }
 
-fn explained(draft: Draft, call: Call, published_at: Moment) -> Overdue {
+fn explained(draft: Draft, call: Call, published: Published) -> Overdue {
   Visit { series_id, village_id, .. } = call.visit
   listed = draft.rounds.get(series_id)?.listed(series_id)
   day = listed?.day_for(village_id, call.usual_date())
   lapse: Lapse = if day is some(date) and listed?.round.is_running_on(date) == false {
     :outside_dates
-  } else if draft.has_put_back(call, published_at) {
+  } else if was_put_back(draft, call, published) {
     :put_back
   } else {
     :new_time
   }
 
   Overdue { call, usual_date: day else call.usual_date(), lapse }
+}
+
+// Whether a move to the call's time has been withdrawn since it was published. The move needn't
+// have been published itself, since it's the librarian who is told that they put the visit back.
+fn was_put_back(draft: Draft, call: Call, published: Published) -> Bool {
+  published.latest() is some(edition)
+    and draft.withdrawn_since(edition).any(saved => saved.exception == :move(call.visit, call.slot))
 }
 
 fn shown_on(planned: Forecast, verdict: Verdict) -> Date? {

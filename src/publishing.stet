@@ -159,7 +159,7 @@ pub fn news(
   (told, until) = (published.calls_after(now), told_until(published, now))
   revision = published.revision_of(published.editions.size())
   called_off = planned.with_reasons(told, revision)
-  record = draft.record()
+  record = draft.all_entries()
   causes = Causes { rounds: draft.listed_rounds(), published: published.latest()?.rounds else [] }
   all_news = draft.listed_villages().map(listed => {
     differences = comparing.notices_for(listed.id, told, planned.calls, until, called_off)

@@ -63,9 +63,9 @@ pub fn Notice.as_change(self) -> Change {
 
 // Sums up what a village has been told, oldest first. A change is listed until all of its times
 // have passed, and the soonest comes first.
-pub fn net_changes(told: [Word], now: Moment) -> List<Change> {
+pub fn net_changes(words: [Word], now: Moment) -> List<Change> {
   var changes = List<Change>()
-  for word in told {
+  for word in words {
     notice = match word {
       :notice(sent) => sent
       :correction(correction) => {

@@ -1,45 +1,16 @@
 // Finds the change to a round that accounts for a notice, or for a line that's already shown.
+// reasons.stet says when its reason is the one to give.
 import time { Date }
-import ../share/notice { Notice, Origin }
+import ../share/notice { Origin }
 import ../share/round { ListedRound, RoundChange }
 import ../share/visit
-import ../share/visit { Call, Slot, Visit }
-import ./forecast { Forecast }
+import ../share/visit { Slot, Visit }
 
-pub data Cause { origin: Origin, reason: Text }
+// `origin` is none unless the reason is a round's change's.
+pub data Cause { reason: Text, origin: Origin? = none }
 
 // The rounds in the draft, and as they were last published.
 pub data Causes { rounds: List<ListedRound>, published: List<ListedRound> }
-
-// Gives each notice the reason of the change that brings it, unless an exception or a closure does.
-pub fn Causes.explain(
-  self,
-  notices: [Notice],
-  planned: Forecast,
-  called_off: [Call],
-) -> List<Notice> {
-  claim every new in result { notices.any(it => it.was == new.was and it.now == new.now) }
-  claim every notice in notices {
-    result.any(it => it.was == notice.was and it.now == notice.now)
-  }
-
-  notices.map(notice => match @of_notice(notice, planned, called_off) {
-    some(found) => Notice { ..notice, reason: found.reason, origin: found.origin }
-    none => notice
-  })
-}
-
-fn Causes.of_notice(self, notice: Notice, planned: Forecast, called_off: [Call]) -> Cause? {
-  if notice.now is some(slot) {
-    new = try planned.calls.first_where(call => call.slot == slot)?.visit
-    if planned.exception_id(new) is not none { return none }
-    return @bringing(new) else try @bringing(try notice.visit)
-  }
-
-  lost = try notice.visit
-  if called_off.any(off => off.visit == lost) { return none }
-  @taking_away(lost) else try @bringing(lost)
-}
 
 // The change that holds in the visit's week.
 pub fn Causes.holding(self, which: Visit) -> Cause? {
@@ -51,9 +22,9 @@ pub fn Causes.holding(self, which: Visit) -> Cause? {
 pub fn Causes.bringing(self, which: Visit) -> Cause? {
   listed = try @round(which.series_id)
   change = try listed.changes_by(which.known_as).last()
-  told = @published.first_where(it => it.id == listed.id)?.changes else []
-  if told.has(change) { return none }
-  was = usual_slot(ListedRound { ..listed, changes: told }, which)
+  known = @published.first_where(it => it.id == listed.id)?.changes else []
+  if known.has(change) { return none }
+  was = usual_slot(ListedRound { ..listed, changes: known }, which)
   if was == usual_slot(listed, which) { none } else { cause(listed, change) }
 }
 

@@ -9,11 +9,10 @@ pub fn notices_for(
   told: [Call],
   planned: [Call],
   told_until: Moment,
-  called_off: [Call],
 ) -> List<Notice> {
   claim are_right(result, village_id, told, planned, told_until)
 
-  notices(calls_at(village_id, told), calls_at(village_id, planned), told_until, called_off)
+  notices(calls_at(village_id, told), calls_at(village_id, planned), told_until)
     .sorted_by(notice => notice.soonest())
 }
 
@@ -65,8 +64,8 @@ pub spec fn has_call(calls: [Call], village_id: Str, slot: Slot) -> Bool {
 }
 
 // `told` and `planned` are one village's coming calls. It has been told nothing about the time from
-// `told_until` on, so a call there isn't news. `called_off` has the reasons for canceling.
-fn notices(told: [Call], planned: [Call], told_until: Moment, called_off: [Call]) -> List<Notice> {
+// `told_until` on, so a call there isn't news. A notice only has its new call's note as a reason.
+fn notices(told: [Call], planned: [Call], told_until: Moment) -> List<Notice> {
   // A notice is only about a time that the village has lost or gained.
   claim every notice in result {
     (if notice.was is some(slot) { is_among(slot, told) and not is_among(slot, planned) })
@@ -88,12 +87,7 @@ fn notices(told: [Call], planned: [Call], told_until: Moment, called_off: [Call]
   new = planned.filter(call => not has_slot(told, call.slot))
   changed = gone.map(call => match replacement(call, gone, new) {
     some(other) => Notice { was: call.slot, now: other.slot, reason: other.note, visit: call.visit }
-    none => Notice {
-      was: call.slot,
-      now: none,
-      reason: reason_for(call, called_off),
-      visit: call.visit,
-    }
+    none => Notice { was: call.slot, now: none, visit: call.visit }
   })
 
   added = new
@@ -125,8 +119,4 @@ fn unmatched_that_week(call: Call, calls: [Call], others: [Call]) -> List<Call> 
   calls.filter(it => {
     it.slot.date().monday() == monday and not others.any(other => other.visit == it.visit)
   })
-}
-
-fn reason_for(call: Call, called_off: [Call]) -> Text {
-  called_off.first_where(other => other.visit == call.visit)?.note else ""
 }

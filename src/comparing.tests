@@ -15,7 +15,7 @@ fn brief(slot: Slot?) -> Text {
 
 // The village has been told about the time up to Sunday 14 March.
 fn told_about(told: [Call], planned: [Call]) -> List<Text> {
-  notices(told, planned, at(15, "00:00"), []).map(it => "{brief(it.was)} > {brief(it.now)}")
+  notices(told, planned, at(15, "00:00")).map(it => "{brief(it.was)} > {brief(it.now)}")
 }
 
 expect told_about([], []).is_empty()
@@ -51,11 +51,4 @@ test "a move isn't guessed between weeks, or when it could be either of two call
     == ["2 10:00 > none", "3 10:00 > none", "none > 4 10:00"]
   expect told_about([vik(2), vik(3)], [moved(vik(3), vik(4))])
     == ["2 10:00 > none", "3 10:00 > 4 10:00"]
-}
-
-test "a notice gives the reason for its own call" {
-  planned = [Call { ..moved(vik(9), vik(10)), note: "Dentist" }]
-  called_off = [Call { ..vik(16), note: "Easter" }, Call { ..vik(2), note: "Gale" }]
-  expect notices([vik(2), vik(9)], planned, at(15, "00:00"), called_off).map(it => copy it.reason)
-    == ["Gale", "Dentist"]
 }

@@ -166,7 +166,7 @@ fn taken_over(db: State, planned: Forecast, standing: Standing, now: Moment) -> 
     return earlier
   }
 
-  notices = comparing.notices_for(village_id, told, planned.calls, now, [])
+  notices = comparing.notices_for(village_id, told, planned.calls, now)
   slot = notices.first_where(it => it.now == call.slot)?.was else call.slot
   told.first_where(it => it.slot == slot and planned.standing(it.visit) is none)
 }

@@ -74,20 +74,6 @@ pub fn Forecast.exception_id(self, visit: Visit) -> Text? {
   @verdicts.first_where(verdict => verdict.entry.exception.visit() == visit)?.entry.id
 }
 
-// The calls that are off, and those of `told` that an exception takes away under another visit's
-// name. Each has the reason as its note. `told` was published from that `revision` of the draft, so
-// a cancellation that it had didn't take them away.
-pub fn Forecast.with_reasons(self, told: [Call], revision: Int) -> List<Call> {
-  applied = to_apply(@verdicts)
-  @called_off + told.filter_map(call => {
-    cancellation = applied.first_where(
-      it => it.exception is :cancel(_) and it.stands_for == call and it.revision >= revision
-    )
-    cause = cancellation else try fates.closure_during(applied, call.slot)
-    Call { ..call, note: cause.reason }
-  })
-}
-
 pub fn of(facts: Facts) -> Forecast {
   // Every exception gets a verdict, and one that's in effect shows in the calls.
   claim result.verdicts.map(verdict => verdict.entry) == facts.exceptions

@@ -28,6 +28,9 @@ pub data Bulletin { notices: List<Notice> }
 // The reasons that one edition corrected for one village.
 pub data Errata { corrections: List<Correction> }
 
+// A notice or a correction, with the number of the edition that brought it.
+pub data Sent { edition: Int, word: Word }
+
 pub data Published {
   editions: store.Table<Int, Edition> = store.Table(),            // numbered from 1
   calls: store.Table<Moment, PublishedCall> = store.Table(),      // by when they start
@@ -88,22 +91,17 @@ pub fn Published.revision_of(self, number: Int) -> Int {
   @editions.read(number, edition => edition.draft_revision) else 0
 }
 
-// The village's notices, oldest first, each with its edition's number.
-pub fn Published.notices_to(self, village_id: Str) -> List<(Int, Notice)> {
-  @bulletins.all()
-    .under(village_id)
-    .to_list()
-    .flat_map(((key, row)) => row.notices.map(it => (key.1, it)))
-}
-
 // The village's notices and corrections, oldest first. An edition's notices come first.
-pub fn Published.told_to(self, village_id: Str) -> List<Word> {
-  notices = @notices_to(village_id).map(((edition, it)) => (edition, Word.notice(it)))
-  corrections = @errata.all()
-    .under(village_id)
-    .to_list()
-    .flat_map(((key, row)) => row.corrections.map(it => (key.1, Word.correction(it))))
-  (notices + corrections).sorted_by(((edition, _)) => edition).map(((_, word)) => copy word)
+pub fn Published.sent_to(self, village_id: Str) -> List<Sent> {
+  notices = @bulletins.all().under(village_id).to_list().flat_map(((key, row)) => {
+    row.notices.map(it => Sent { edition: key.1, word: :notice(it) })
+  })
+
+  corrections = @errata.all().under(village_id).to_list().flat_map(((key, row)) => {
+    row.corrections.map(it => Sent { edition: key.1, word: :correction(it) })
+  })
+
+  (notices + corrections).sorted_by(sent => sent.edition)
 }
 
 // Whether the village has been told about a time that hasn't passed.

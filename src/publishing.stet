@@ -4,20 +4,18 @@ import codec
 import sha256
 import time { Date }
 import server/backend { Tx, User }
-import ../share/notice { Kind, VillageNews, Word }
+import ../share/notice { Kind, VillageNews }
 import ../share/oslo
 import ../share/visit { Slot }
 import ./access
-import ./causes { Causes }
 import ./comparing
-import ./correcting
-import ./correcting { Sent }
 import ./draft { Draft }
 import ./forecast
 import ./forecast { Forecast }
 import ./guarantees
 import ./notice_mail
 import ./published { Edition, Published }
+import ./reasons { Reasons }
 import ./state { State }
 
 // What the skipper agrees to. The revision says which draft it is. The rest can change with no
@@ -157,26 +155,12 @@ pub fn news(
   }
 
   (told, until) = (published.calls_after(now), told_until(published, now))
-  revision = published.revision_of(published.editions.size())
-  called_off = planned.with_reasons(told, revision)
-  record = draft.all_entries()
-  causes = Causes { rounds: draft.listed_rounds(), published: published.latest()?.rounds else [] }
+  sources = Reasons(draft, planned, published)
   all_news = draft.listed_villages().map(listed => {
-    differences = comparing.notices_for(listed.id, told, planned.calls, until, called_off)
-    notices = causes.explain(differences, planned, called_off)
+    notices = sources.explain(comparing.notices_for(listed.id, told, planned.calls, until))
     prove comparing.are_right(notices, listed.id, told, planned.calls, until)
-    all_told = published.told_to(listed.id) + notices.map(it => Word.notice(it))
-    sent = published.notices_to(listed.id).map(((edition, notice)) => Sent {
-      notice,
-      revision_before: published.revision_of(edition - 1),
-    }) + notices.map(notice => Sent { notice, revision_before: revision })
-
-    VillageNews {
-      id: listed.id,
-      name: listed.village.name,
-      notices,
-      corrections: correcting.corrections(listed.id, all_told, sent, planned, record, causes, now),
-    }
+    corrections = sources.corrections(listed.id, notices, now)
+    VillageNews { id: listed.id, name: listed.village.name, notices, corrections }
   })
 
   prove every id: Text {

@@ -98,15 +98,15 @@ fn note_edits(db: State, planned: [Call], news: [VillageNews]) -> List<Text> {
   planned.filter_map(call => {
     was = db.published.calls.get(call.slot.starts)?.call
     if was == call or (call.note.is_blank() and (was?.note else "").is_blank()) { return none }
-    told = try news.first_where(it => it.id == call.visit.village_id)
-    if told.notices.any(notice => notice.now == call.slot) { return none }
+    its_news = try news.first_where(it => it.id == call.visit.village_id)
+    if its_news.notices.any(notice => notice.now == call.slot) { return none }
     change = if call.note.is_blank() {
       "no longer has a note"
     } else {
       "has the note “{call.note}”"
     }
 
-    "{told.name} on {wording.day(call.slot.date())} {change}."
+    "{its_news.name} on {wording.day(call.slot.date())} {change}."
   })
 }
 

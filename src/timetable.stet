@@ -9,6 +9,7 @@ import ../share/oslo
 import ../share/village { ListedVillage, Village }
 import ../share/visit { Call, Slot }
 import ./published { Published }
+import ./reasons
 import ./state { State }
 
 pub data Stopover { slot: Slot, note: Text }
@@ -68,17 +69,10 @@ pub fn of_village(published: Published, id: Str, now: Moment) -> VillageTimetabl
   }
 }
 
-// A call's note can be corrected with no notice, so that's the reason to show, unless it has none
-// and a round's change accounts for the line.
 fn current_changes(published: Published, id: Str, visits: [Stopover], now: Moment) -> List<Change> {
-  notice.net_changes(published.told_to(id), now).map(change => {
-    note = visits.first_where(it => it.slot == change.now)?.note else return change
-    if note.is_blank() and change.origin is not none {
-      change
-    } else {
-      Change { ..change, reason: note }
-    }
-  })
+  words = published.sent_to(id).map(sent => copy sent.word)
+  notice.net_changes(words, now)
+    .map(line => reasons.as_shown(line, visits.first_where(it => it.slot == line.now)?.note))
 }
 
 fn stopover(call: Call) -> Stopover { Stopover { slot: call.slot, note: call.note } }

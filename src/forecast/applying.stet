@@ -2,7 +2,7 @@
 part of forecast
 
 // A call that's caught in a closure stays in view, so that the librarian can move it.
-fn to_apply(verdicts: [Verdict]) -> List<Entry> {
+pub fn to_apply(verdicts: [Verdict]) -> List<Entry> {
   claim every verdict in verdicts {
     if verdict.fate is :in_effect | :closed { result.has(verdict.entry) }
   }

@@ -16,6 +16,16 @@ import ../plan
 
 fn close(f: Fjord, reason: Reason) { f.close_from(15, 21, reason) }
 
+test "a notice gives the reason for its own call" with scenarios {
+  play(() => {
+    f = published_fjord()
+    f.cancel(f.vik, 16, "Easter")
+    f.cancel(f.vik, 2, "Gale")
+    f.move(f.vik, 9, on(10, "10:00", "Dentist"))
+    expect f.review().news[0].notices.map(it => copy it.reason) == ["Gale", "Dentist", "Easter"]
+  })
+}
+
 test "a cancellation's reason is corrected through the skipper, with no notice and no mail"
     with scenarios, test_tabs {
   (reason, for_the_skipper) = each(

@@ -1,4 +1,6 @@
 // What a village is told about one call.
+import bytes { Bytes }
+import json { Json }
 import time { Date }
 import ./visit { Slot, Visit }
 
@@ -15,8 +17,13 @@ pub data Notice {
   origin: Origin? = none,
 } where was != now
 
-// A new reason for the line that has that time. It isn't news, so nobody is mailed.
-pub data Correction { was: Slot, reason: Text, origin: Origin? = none }
+// A new reason for the line that has that time, whether the boat still calls then or not. It isn't
+// news, so nobody is mailed.
+pub data Correction { slot: Slot, reason: Text, origin: Origin? = none }
+
+// Saved rows, open tabs and scripts know `slot` by its old name.
+pub Correction is Bytes { slot as "was" }
+pub Correction is Json { slot as "was" }
 
 pub type Word = notice(Notice) | correction(Correction)
 
@@ -70,7 +77,7 @@ pub fn net_changes(words: [Word], now: Moment) -> List<Change> {
       :notice(sent) => sent
       :correction(correction) => {
         for edit listed in changes {
-          if listed.was.has(correction.was) or listed.now == correction.was {
+          if listed.was.has(correction.slot) or listed.now == correction.slot {
             (listed.reason, listed.origin) = (correction.reason, correction.origin)
           }
         }

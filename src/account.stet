@@ -1,7 +1,7 @@
 // Joining, signing in, and a user's own account.
 import calls
 import server/backend { Password, Session, User }
-import ../share/joining { anyone_may_join }
+import ../share/sign_up { anyone_may_join }
 import ./access
 import ./access { Action }
 import ./account_mail

@@ -203,7 +203,7 @@ fn fingerprint(all_news: [VillageNews]) -> Text {
     }
 
     for correction in village.corrections {
-      hash.add("{village.id} {times(correction.was)} corrected ")
+      hash.add("{village.id} {times(correction.slot)} corrected ")
       hash.add("{correction.reason.size} {correction.reason}\n")
     }
   }

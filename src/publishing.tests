@@ -30,9 +30,9 @@ test "the fingerprint changes with every part of a notice" {
 test "the fingerprint changes with every part of a correction, and tells it from a notice" {
   (first, second) = (call_at("vik", 2, "10:00").slot, call_at("vik", 3, "10:00").slot)
   corrections = [
-    Correction { was: first, reason: "" },
-    Correction { was: second, reason: "" },
-    Correction { was: first, reason: "Gale" },
+    Correction { slot: first, reason: "" },
+    Correction { slot: second, reason: "" },
+    Correction { slot: first, reason: "Gale" },
   ]
 
   prints = ["vik", "nes"].flat_map(id => corrections.map(correction => fingerprint([
@@ -59,7 +59,7 @@ test "a reason that an earlier release left stuck is corrected, with no further 
   })
 
   all_news = news(db.draft, planned, db.published, now)
-  expect all_news[0].corrections == [Correction { was: lost.slot, reason: "No crew" }]
+  expect all_news[0].corrections == [Correction { slot: lost.slot, reason: "No crew" }]
   second = Seen.of(propose(db.draft, planned, all_news))
   _ = put_out(edit db.published, db.draft, second, "sverre", now)
   expect put_out(edit db.published, db.draft, second, "sverre", now) fails e

@@ -86,7 +86,7 @@ pub fn Reasons.corrections(self, village_id: Str, new: [Notice], now: Moment) ->
 }
 
 fn correction(slot: Slot, cause: Cause) -> Correction {
-  Correction { was: slot, reason: cause.reason, origin: cause.origin }
+  Correction { slot, reason: cause.reason, origin: cause.origin }
 }
 
 // What a round's change has to say of a moved or added line, which may be blank. An exception's

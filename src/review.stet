@@ -131,7 +131,7 @@ fn as_change(
   planned: [Call],
   now: Moment,
 ) -> Change {
-  Correction { was: slot, reason, .. } = correction
+  Correction { slot, reason, .. } = correction
   call = if slot.starts > now {
     planned.first_where(coming => coming.slot == slot)
   } else {

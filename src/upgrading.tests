@@ -1,5 +1,6 @@
-// The last release knew a visit by its date, so a new weekday made another visit. Whatever that has
-// left in the saved rows, this one tells no village anything until the draft is edited.
+// Before a round could be changed from a chosen week, a visit was known by its date, so a new
+// weekday made another visit. Whatever those early releases have left in the saved rows, no village
+// is told anything until the draft is edited.
 import ../share/exception { Exception, Reason }
 import ../share/notice { Notice }
 import ../share/reach { call_at }
@@ -56,7 +57,7 @@ fn is_quiet(db: State) -> Bool {
   not planned.has_problems() and news.all(it => it.notices.is_empty() and it.corrections.is_empty())
 }
 
-test "a second visit that the last release published in one week stays" {
+test "a second visit that an early release published in one week stays" {
   expect is_quiet(saved(:thursday, [vik(2), vik(4), vik(11)], []))
   expect is_quiet(saved(:thursday, [vik(4), vik(11)], [:cancel(vik(2).visit)]))
   put_off = Exception.move(vik(2).visit, vik(5).slot)
@@ -77,12 +78,12 @@ test "two cancellations in one week keep their own reasons" {
   expect is_quiet(db)
 }
 
-test "a weekday that the last release left unpublished follows the new rules" {
+test "a weekday that an early release left unpublished follows the new rules" {
   db = saved(:thursday, [vik(2), vik(9)], [:move(vik(9).visit, vik(12).slot)])
   expect coming(db) == ["vik 12 10:00"]
 }
 
-test "an exception stays flagged if the last release gave its week's new visit one too" {
+test "an exception stays flagged if an early release gave its week's new visit one too" {
   db = saved(
     :thursday,
     [vik(2), vik(9)],

@@ -1,6 +1,6 @@
 // Signing in and joining. Either one loads the page afresh, at the same address.
 import calls
-import ../../share/joining { anyone_may_join }
+import ../../share/sign_up { anyone_may_join }
 import ../../src/account
 import ./layout { Field }
 

@@ -13,6 +13,7 @@ import ../fjord {
 import ../homes
 import ../main { play }
 import ../plan
+import ../review
 
 fn close(f: Fjord, reason: Reason) { f.close_from(15, 21, reason) }
 
@@ -46,6 +47,7 @@ test "a cancellation's reason is corrected through the skipper, with no notice a
     f.withdraw_last()
     f.cancel(f.vik, 16, reason)
     expect canceled_reasons_at(f.vik) == ["Librarian in hospital"]
+    expect f.sverre.post_call(Server.review.of_draft()).body.contains(`"corrections":[{"was":`)
 
     skippers = f.sverre.open_tab("/publish")
     expect skippers.texts(css(".other-edits li")) == [for_the_skipper]

@@ -297,10 +297,21 @@ pub fn Draft.forecast(self, published: Published, now: Moment) -> Forecast {
   claim every verdict in result.verdicts { @has_entry(verdict.entry) }
   claim if published.is_filed_by_start() and @has_its_villages() and @has_villages_of(published) {
     (every call in result.calls { @has_village(call.visit.village_id) })
-      and every call in result.called_off { @has_village(call.visit.village_id) }
+      and (every call in result.called_off { @has_village(call.visit.village_id) })
+      and every verdict in result.verdicts {
+        if verdict.fallback is some(:published(known)) { @has_village(known.visit.village_id) }
+      }
   }
 
-  forecast.of(@facts(published, now))
+  facts = @facts(published, now)
+  spec is_valid = published.is_filed_by_start() and @has_its_villages() and @has_villages_of(published)
+  prove every call in facts.published { not is_valid or @has_village(call.visit.village_id) }
+  prove every id: Text { not (is_valid and facts.is_on_the_map(id)) or @has_village(id) }
+  prove every call: Call {
+    not (is_valid and facts.is_one_time(call)) or @has_village(call.visit.village_id)
+  }
+
+  forecast.of(facts)
 }
 
 pub fn Draft.is_same_as(self, before: Draft) -> Bool {

@@ -90,7 +90,11 @@ export mutation withdraw(user: User, edit db: State, edit tx: Tx, seen: Seen<Ver
   planned = db.draft.forecast(db.published, tx.now)
   verdict = check_verdict(planned, seen)
   if planned.why_not_withdraw(verdict) is some(reason) { fail calls.invalid(reason) }
-  save(edit db.draft, edit tx, verdict.entry.id, keeping_published(verdict))
+  prove facts.keeps_what_is_published(verdict)
+  kept = keeping_published(verdict)
+  prove if db.is_valid() and kept?.exception.visit() is some(it) { db.draft.has_village(it.village_id) }
+  save(edit db.draft, edit tx, verdict.entry.id, kept)
+  prove if seen.value.fallback is some(:published(known)) { db.draft.asks_for(known) }
 }
 
 // For a move that has lost its visit, when the boat should still call at the new time.
@@ -109,7 +113,22 @@ export mutation keep_as_extra(user: User, edit db: State, edit tx: Tx, seen: See
 
 // Withdraws the exception that the librarian was looking at, if there was one, and adds the `new`
 // one, if there is one. Every change to the exceptions goes through here.
-pub fn save(edit draft: Draft, edit tx: Tx, old_id: Text?, take new: NewException?) {
+pub fn save(edit draft: Draft, edit tx: Tx, old_id: Text?, new: NewException?) {
+  spec before = old draft
+  claim identical(draft, Draft { ..before, exceptions: draft.exceptions, overdue: draft.overdue })
+  claim if before.has_its_villages()
+      and (new?.exception.visit() is not some(which) or before.has_village(which.village_id)) {
+    draft.has_its_villages()
+  }
+
+  claim if new is some(added) {
+    any id: Text {
+      before.exceptions.row(id) is none
+        and draft.current_exception(id) == added.exception
+        and draft.exceptions.row(id)?.reason == added.reason
+    }
+  }
+
   stamp = Stamp { by: tx.user_id, at: tx.now }
   if old_id is some(id) { draft.withdraw(id, stamp) }
   if new is some(added) { draft.add_exception(tx.new_id(), added, stamp) }
@@ -138,6 +157,14 @@ pub fn for_visit(
 
 // The exception behind a published call has been replaced, so keeping the call takes a new one.
 fn keeping_published(verdict: Verdict) -> NewException? {
+  claim if verdict.fallback is some(:published(known)) {
+    result is some(new)
+      and (new.exception.visit(), new.exception.slot()) == (some(known.visit), some(known.slot))
+      and new.reason == known.note
+  } else {
+    result is none
+  }
+
   some(:published(known)) = verdict.fallback else return none
   NewException {
     exception: moved(known.visit, known.slot),

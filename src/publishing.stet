@@ -73,6 +73,8 @@ fn put_out(
   planned = forecast.of(facts)
   prove if is_valid {
     every call in planned.calls { draft.has_village(call.visit.village_id) }
+  } by {
+    prove identical(planned, draft.forecast(published, now))
   }
 
   all_news = news(draft, planned, published, now)

@@ -1,5 +1,7 @@
-import test_tabs { css }
-import server/scenarios
+import test_tabs { BrowserTab, css, open_tab }
+import server/scenarios { checkpoint }
+import ./account { mailed_code, sign_in_by_form }
+import ./fjord { lines_in }
 import ./main { play }
 import ./people { invited }
 import ./publishing
@@ -17,6 +19,56 @@ test "the sample fjord loads once, into the draft, and can be published" with sc
       Server.publishing.publish(calls.Seen.of(sverre.send(Server.review.of_draft()).proposal))
     )
   })
+}
+
+test "README.md's example works as it says" with scenarios, test_tabs {
+  play(() => {
+    tab = open_tab("/")
+    tab.click("Sign in or join")
+    sign_in_by_form(tab, "admin", "a-password")
+    tab.click("Villages")
+    tab.click("Try it with a sample fjord")
+
+    since = checkpoint()
+    tab.click("Your account")
+    tab.click("People")
+    tab.type("Their name", "Sverre")
+    tab.type("Their email", "sverre@example.com")
+    tab.type("Their role", "skipper")
+    tab.click("Invite")
+    skippers = open_tab("/reset#{mailed_code("sverre", since)}", browser: "private")
+    skippers.type("Password", "a-password")
+    skippers.click("Set password")
+    skippers.click("Sign in with it")
+    sign_in_by_form(skippers, "sverre", "a-password")
+
+    skippers.click("Publish")
+    publish_in(skippers, "No village gets a notice.")
+
+    tab.click("Plan")
+    tab.click("Week after")
+    tab.click("Change Balestrand, Wed 10 Mar, 09:30–11:30")
+    tab.type("Date", "2027-03-12")
+    tab.type("Reason", "Gale")
+    tab.click("Move visit")
+    skippers.reload()
+    publish_in(skippers, "Notices go to 1 village.")
+
+    tab.click("Timetable")
+    tab.click(css(".card h2", text: "Balestrand"))
+    expect tab.is_visible("Changes for Balestrand")
+    expect lines_in(tab) == ["Moved | Fri 12 Mar, 09:30–11:30 | Was Wed 10 Mar, 09:30–11:30 | Gale"]
+    tab.click("All villages")
+    tab.click(css(".card h2", text: "Fjærland"))
+    expect tab.is_visible("Nothing has changed.")
+  })
+}
+
+fn publish_in(tab: BrowserTab, effect: Str) {
+  expect tab.is_visible("The boat can reach every call. {effect}")
+  tab.click("Publish the timetable")
+  tab.click(css("dialog button", text: "Publish"))
+  expect tab.screen().contains("The timetable is published.")
 }
 
 test "neither a resident nor the skipper can load the sample" with scenarios {

@@ -59,7 +59,7 @@ What a village is told:
 - A visit has one exception at a time. Moving or canceling it again replaces that, and the old one stays on record. The exception stays with its visit when the round gets a new weekday or time, and withdrawing it gives the visit those. Withdrawing an extra visit removes it.
 - A closure takes the boat out of service for whole days, from today on. One that's published late cancels the calls that are left, and is flagged once it has ended.
 - A visit can be moved out of a closure, but not into one, into the past, or beyond the timetable's end. If a closure later covers its new time, it's flagged and stops publishing.
-- A move or a cancellation can't be withdrawn if the visit has no usual time to go back to, unless its round has lost it or it's flagged as having had no effect.
+- A move or a cancellation can't be withdrawn if the visit has no usual time to go back to, unless it's flagged as lost, or as too late to matter.
 - Wherever withdrawing a move would leave its visit to be canceled by a closure, the librarian is first told which day is closed, and can back out. A screen from before the closure is stopped. A cancellation gets no such warning, since its visit is off already. Neither says that the visit is back.
 - A visit can take over a published call, as when one round replaces another, or a move is kept as an extra visit. Canceling the visit then gives the village its reason for that call, and is flagged if the boat makes the call anyway.
 - An exception is over once it has nothing left to do. So canceling an extra visit is over as soon as residents don't expect that visit, even if its day is still to come.
@@ -77,7 +77,7 @@ What a village is told:
 
 ### Moving a whole day
 - Whoever may move a visit can move a whole day, to a date, which may be the same, and a time for its first call. Changing neither is refused. A day's calls are those that start on it, extra and moved ones too, but not those that are off. They keep their stays and their distance from the first, in real minutes, and become moved calls like any others, all with the day's reason, even a blank one. One that's out of reach is saved and flagged.
-- Each call of a moved day offers "Put the day back", which returns them all to the times and reasons that they had just before. So a day that was moved twice goes back one move at a time. A call that's moved, canceled or put back by itself has left its day's move. "Put it back as usual" gives one call its round's present time.
+- Each call of a moved day offers "Put the day back", which returns them all to the times and reasons that they had just before. So a day that was moved twice goes back one move at a time. "Put it back as usual" gives one call its round's present time.
 - Both ways, each call is checked as a single move is, and a refusal names its village. Neither works once one of the day's calls has begun, so the rest are then moved one at a time. Nor can a day go back if its round has lost one of its calls.
 
 ### Publishing and mail

@@ -23,8 +23,8 @@ Start the app from the project's folder:
 - **A village gets a notice only when its own dates or times differ.** It's proved that each notice is about a time that its village has lost or gained. Every lost time gets one, and so does every gained time in the weeks that were already published. How notices are summed up in lines, and which reason each gives, are only tested.
 - **Edits reach residents only through the skipper.** It's proved that only a librarian or an admin changes the draft, and only a skipper changes what's published. The draft makes no difference to the timetables and the mail about changes that residents get. Publishing only succeeds for the draft that the skipper agreed to, and for notices with the same fingerprint. That different notices have different fingerprints is only tested.
 - **Past visits never change.** It's proved that a call which has begun is never changed or removed, that none is added in the past, and that a notice is never rewritten.
-- **No exception is silently discarded.** It's proved that an exception can only be withdrawn, with a record of who did that, and that editing a round or a village withdraws none. Each of the others is in effect, over or flagged. Which flag it gets is only tested.
-- **The rounds and exceptions become the right calls.** It's proved that each of the rounds' coming visits is published, unless it has been made that week, or an exception or a closure is about it. A move or an extra visit has its call, unless it's too late for that. There are no other coming calls, none is in a closure, and none is from a round that has lost its visit. Which weeks a round sails in after a change is only tested.
+- **No exception is silently discarded.** It's proved that an exception can only be withdrawn, with a record of who did that, and that editing a round or a village withdraws none. Each one that isn't withdrawn is in effect, over or flagged. Which flag it gets is only tested.
+- **The rounds and exceptions become the right calls.** It's proved that each of the rounds' coming visits is published, to the timetable's end, unless it has been made that week, or an exception or a closure is about it. A move or an extra visit has its call, unless it's too late for that. There are no other coming calls, none is in a closure, and none is from a round that has lost its visit. Which weeks a round sails in after a change is only tested.
 
 src/state.stet, src/guarantees.stet and src/secrecy.stet state these exactly. Smaller claims, such as those on moving a day and joining lines, are beside their code.
 
@@ -44,13 +44,14 @@ Rounds and moved days:
 - A break doesn't flag a visit that was moved into it from an earlier week.
 - A village that's taken off a round comes back with any later change that has it, such as the end of a break.
 - A new rhythm counts from the chosen week, so it can put off the start of a round that hasn't begun.
-- "Put the day back" leaves out a call that has been changed since, and gives the old weekday even if the round has a new one.
+- "Put the day back" leaves out a call that has since been moved, canceled or put back by itself. If the round has a new weekday or time, the calls still get their old ones, as exceptions.
 
 What people read:
 - A call that's moved twice loses its first time from its line, once both of its old times have passed.
 - If a visit is moved to the time that another has just left, its village reads of a canceled call with no reason, and an added one.
 - The skipper's review doesn't join the corrected reasons of moved or extra visits.
 - A resident may get a mail twice if the server is killed while it's sending.
+- A very long village name with no spaces overflows its place in the plan and the review.
 
 Accounts:
 - An admin can get round the skipper, by inviting a second address of their own as one.

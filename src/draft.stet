@@ -304,9 +304,13 @@ pub fn Draft.forecast(self, published: Published, now: Moment) -> Forecast {
   }
 
   facts = @facts(published, now)
-  spec is_valid = published.is_filed_by_start() and @has_its_villages() and @has_villages_of(published)
+  spec is_valid =
+    published.is_filed_by_start() and @has_its_villages() and @has_villages_of(published)
   prove every call in facts.published { not is_valid or @has_village(call.visit.village_id) }
-  prove every id: Text { not (is_valid and facts.is_on_the_map(id)) or @has_village(id) }
+  prove every id: Text {
+    not (is_valid and facts.is_on_the_map(id)) or @has_village(id)
+  }
+
   prove every call: Call {
     not (is_valid and facts.is_one_time(call)) or @has_village(call.visit.village_id)
   }

@@ -1,5 +1,6 @@
 // Expands the draft into dated calls: what the timetable would be if it were published now.
-// Throughout, `usual` is the list that a Forecast has by that name.
+// `of` expands the rounds, judges each exception, holds the calls that publishing late would lose,
+// and applies the exceptions. In every part, `usual` is the list that a Forecast has by that name.
 part forecast/applying
 part forecast/expanding
 part forecast/holding

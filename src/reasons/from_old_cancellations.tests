@@ -107,7 +107,7 @@ test "a line has the reason of what took its call away, until a later cancellati
     expect canceled_reason_on(f.vik, 16) == reason
     expect f.review().corrected.is_empty()
 
-    // These two are corrected by withdrawing them, which correcting.tests does.
+    // These two are corrected by withdrawing them, which from_exceptions.tests does.
     if loss is :closed | :canceled { return }
     f.add_visit(f.vik, on(16, "10:00"))
     f.cancel(f.vik, 16, "Engine parts")

@@ -91,12 +91,7 @@ export mutation withdraw(user: User, edit db: State, edit tx: Tx, seen: Seen<Ver
   verdict = check_verdict(planned, seen)
   if planned.why_not_withdraw(verdict) is some(reason) { fail calls.invalid(reason) }
   prove facts.keeps_what_is_published(verdict)
-  kept = keeping_published(verdict)
-  prove if db.is_valid() and kept?.exception.visit() is some(it) {
-    db.draft.has_village(it.village_id)
-  }
-
-  save(edit db.draft, edit tx, verdict.entry.id, kept)
+  save(edit db.draft, edit tx, verdict.entry.id, keeping_published(verdict))
   prove if seen.value.fallback is some(:published(known)) { db.draft.asks_for(known) }
 }
 

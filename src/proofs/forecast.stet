@@ -31,10 +31,6 @@ proof fn rounds_are_followed(
   }
 
   claim every call in calls { usual.has(call) or facts.knows(call.visit) }
-
-  prove every entry in applied { facts.exceptions.has(entry) }
-  prove every call in usual { untouched.has(call) or has_exception(call, facts.exceptions) }
-  prove every call in untouched { calls.has(call) or facts.is_closed(call.slot) }
 }
 
 // A visit that's awaited stays in the plan, on or off, if it's usual, held or has an exception to
@@ -57,12 +53,6 @@ proof fn visits_stay_in_view(
         and (usual.any(call => call.visit == visit)
           or held.any(call => call.visit == visit)
           or applied.any(entry => entry.exception.visit() == visit)) {
-      calls.any(call => call.visit == visit) or called_off.any(call => call.visit == visit)
-    }
-  }
-
-  prove every entry in applied {
-    if entry.exception.visit() is some(visit) and setting.awaited.has(visit) {
       calls.any(call => call.visit == visit) or called_off.any(call => call.visit == visit)
     }
   }

@@ -21,7 +21,8 @@ test "the sample fjord loads once, into the draft, and can be published" with sc
   })
 }
 
-test "README.md's example works as it says" with scenarios, test_tabs {
+// A scene can't use the example's command, address or links. test/readme_example.py does.
+test "the steps of README.md's example work as it says" with scenarios, test_tabs {
   play(() => {
     tab = open_tab("/")
     tab.click("Sign in or join")

@@ -60,10 +60,14 @@ class Window:
         private = browser.send("Target.createBrowserContext")
         target = browser.send("Target.createTarget", url="about:blank", width=1280, height=800, **private)
         self.session = browser.send("Target.attachToTarget", flatten=True, **target)["sessionId"]
-        self.visit(address)
+        browser.send("Page.navigate", self.session, url=address)
 
-    def visit(self, address):
-        self.browser.send("Page.navigate", self.session, url=address)
+    def reload(self):
+        self.evaluate("window.isOld = true, location.reload()")
+        self.expect(lambda: self.evaluate("!window.isOld"), "a new page")
+
+    def address(self):
+        return self.evaluate("location.href") or ""
 
     def evaluate(self, code):
         reply = self.browser.send("Runtime.evaluate", self.session, expression=code, returnByValue=True)
@@ -76,7 +80,7 @@ class Window:
         return "".join(self.texts("body"))
 
     def expect(self, attempt, wanted):
-        complaint = lambda: f"expected {wanted} at {self.evaluate('location.href')}, which shows {self.screen()!r}"
+        complaint = lambda: f"expected {wanted} at {self.address()}, which shows {self.screen()!r}"
         return wait_for(attempt, complaint)
 
     def read(self, words):

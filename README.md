@@ -7,17 +7,23 @@ A *visit* is one village's turn, and a *call* is that visit at a certain time. I
 ## Trying it
 Start the app from the project's folder:
 
-    ADMIN_EMAIL=you@example.com ADMIN_PASSWORD=a-long-password stet run --watch
+    ADMIN_EMAIL=you@example.com ADMIN_PASSWORD=a-long-password stet run
 
-1. **Load the sample fjord.** Open http://127.0.0.1:8081, press "Sign in or join", and sign in with that address and password. Under "Villages", press "Try it with a sample fjord". You'll see eight villages and their sailing times.
+The first build can take a minute. The app is ready when the terminal says "listening".
+
+1. **Load the sample fjord.** Open http://127.0.0.1:8080, press "Sign in or join", and sign in with that address and password. Under "Villages", press "Try it with a sample fjord". You'll see eight villages and their sailing times.
 2. **Get a skipper,** since an admin can draft but not publish. Press your name and then "People", and invite Sverre, at sverre@example.com, with the role skipper. The terminal prints the invitation in place of mailing it. Open its link in a private window, so that you stay signed in in the first. Set a password there, and sign in as Sverre.
 3. **Publish.** As Sverre, go to "Publish", press "Publish the timetable", and confirm. The page says "The timetable is published." The first timetable brings no notices.
 4. **Move a visit.** In your own window, go to "Plan", and press the right arrow for next week. Press Wednesday's call at Balestrand, set the date to that week's Friday, enter "Gale" as the reason, and press "Move visit". The plan now has it on Friday, but residents still see Wednesday.
 5. **Publish again.** As Sverre, reload the "Publish" page. It now has one moved call, and says "Notices go to 1 village." Publish it as before.
 6. **Read the change.** Go to "Timetable", which needs no account, and press Balestrand. Under "Changes for Balestrand" is one line. It says "Moved", gives Friday at 09:30–11:30, says that it was on Wednesday, and ends with "Gale". Every other village's page says "Nothing has changed."
 
+To work on the code, add `--watch` to the command, and open http://127.0.0.1:8081, which shows each edit. A mail's link still leads to port 8080, and its page is blank unless the project has been built before, without `--watch`. So change the link's port to 8081.
+
 ## What's proved, and what's only tested
-`stet prove` checks the proofs. `stet test` runs the tests, which need Node 22.15 or later, and Chromium. These are the promises of SPEC.md:
+`stet prove` checks the proofs. `stet test` runs the tests, which need Node 22.15 or later, and Chromium. With `--scripts` it also runs those in test/, which need Python 3.10 or later. One of them follows the example above on a fresh copy, and is skipped if port 8080 is busy.
+
+These are the promises of SPEC.md:
 
 - **Published calls leave enough sailing time.** It's proved that the boat has time to reach each coming call from the one before, by the entered sailing times. It also has enough notice to reach the next call, unless that village already expected it.
 - **A village gets a notice only when its own dates or times differ.** It's proved that each notice is about a time that its village has lost or gained. Every lost time gets one, and so does every gained time in the weeks that were already published. How notices are summed up in lines, and which reason each gives, are only tested.

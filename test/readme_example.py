@@ -100,6 +100,7 @@ def move_visit(admin):
     admin.press(f"Change Balestrand, {day(wednesday)}, 09:30–11:30")
     admin.type("Date", str(friday))
     admin.type("Reason", "Gale")
+    admin.read("On to Ortnevik: plenty of time")  # The form can't be sent until it has this answer.
     admin.press("Move visit")
     admin.read(f"Moved to {day(friday)}")
     return f"Moved\n{day(friday)}, 09:30–11:30\nWas {day(wednesday)}, 09:30–11:30\nGale"
